@@ -1,0 +1,2 @@
+# align
+Extends a few known matches between two large, imperfectly similar graphs into a correspondence.
