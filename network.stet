@@ -9,6 +9,11 @@ pub const outward: Ways = 1
 pub const inward: Ways = 2
 pub const both_ways: Ways = 3
 
+// The same directions, as seen from the other end.
+pub fn reversed(ways: Ways) -> Ways {
+  if ways == outward { inward } else if ways == inward { outward } else { ways }
+}
+
 pub data Edge { from: Node, to: Node, is_two_way: Bool }
 
 // One end's view of all the edges between two nodes.
