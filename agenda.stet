@@ -1,0 +1,37 @@
+// A queue of nodes, highest priority first, and then first come, first served. Priorities are
+// counts of neighbors, so there's a bucket for each.
+
+import ./network { Node }
+
+// A node may also be in buckets that it has since moved from, and is skipped there.
+// No bucket from top on has any nodes.
+pub type Agenda { priorities: List<u32?>, buckets: List<Deque<Node>> = [], top: Size = 0 }
+
+pub fn Agenda.new(node_count: Size) -> Agenda {
+  Agenda { priorities: List<u32?>.filled(node_count, none) }
+}
+
+// Adds a node, or changes its priority if it's already waiting.
+pub fn Agenda.put(edit self, node: Node, priority: u32) {
+  if @priorities[node] == priority { return }
+  @priorities[node] = priority
+  while @buckets.size <= priority { @buckets.push(Deque()) }
+  @buckets[priority].push_back(node)
+  @top = max(@top, Int(priority) + 1)
+}
+
+pub fn Agenda.pop(edit self) -> Node? {
+  while @top > 0 {
+    priority = u32(@top - 1)
+    while @buckets[priority].pop_front() is some(node) {
+      if @priorities[node] == priority {
+        @priorities[node] = none
+        return node
+      }
+    }
+
+    @top -= 1
+  }
+
+  none
+}
