@@ -3,7 +3,9 @@
 pub module
 
 import ./matching { Matching }
-import ./network { Node }
+import ./network { Network, Node }
+import ./poll { Bar }
+import ./search
 
 // A graph whose nodes have the caller's own ids. Adding a node or an edge again changes nothing.
 pub type Graph<Id: Key + Copy + Owned> { ids: Set<Id>, edges: List<network.Edge> }
@@ -33,6 +35,15 @@ fn Graph.number(edit self, take id: Id) -> Node {
   u32(@ids.size - 1)
 }
 
+pub type Positive = Int where it >= 1
+
+pub data Options {
+  // The fewest votes that a pair needs.
+  min_votes: Positive = 2,
+  // How many more votes a pair needs than each of its rivals.
+  margin: Positive = 1,
+}
+
 // Two nodes that stand for the same thing. The evidence has the positions, in Alignment.matches, of
 // the earlier matches that voted for this one, in rising order. A trusted pair has none.
 pub data Match<Left, Right> { left: Left, right: Right, evidence: List<Size> }
@@ -58,14 +69,23 @@ BadPair is Shown {
   }
 }
 
-// Aligns two graphs, starting from the trusted pairs.
+// Aligns two graphs, starting from the trusted pairs. Any other pair has to pass could_match, which
+// may be asked about a pair any number of times. A pair that fails it is nobody's rival.
 pub fn graphs<Left: Key + Copy + Owned, Right: Key + Copy + Owned>(
   left: Graph<Left>,
   right: Graph<Right>,
   trusted: [(Left, Right)],
+  options: Options = Options {},
+  could_match: pure fn(Left, Right) -> Bool = any_pair,
 ) -> Alignment<Left, Right> fails BadPair {
   split = left.ids.size
-  matched = match_trusted(left.ids, right.ids, trusted)
+  var matched = match_trusted(left.ids, right.ids, trusted)
+  both = side_by_side(left, right)
+  bar = Bar { min_votes: options.min_votes, margin: options.margin }
+  search.extend(edit matched, both, bar, (one, other) => {
+    could_match(left.ids.key_at(min(one, other)), right.ids.key_at(max(one, other) - split))
+  })
+
   matches = matched.pairs.map(pair => Match<Left, Right> {
     left: left.ids.key_at(pair.left),
     right: right.ids.key_at(pair.right - split),
@@ -73,6 +93,20 @@ pub fn graphs<Left: Key + Copy + Owned, Right: Key + Copy + Owned>(
   })
 
   Alignment { matches }
+}
+
+// The test that is used when the caller gives none.
+pub fn any_pair<Left, Right>(_left: Left, _right: Right) -> Bool { true }
+
+// One network that holds both graphs, with the right graph's nodes numbered after the left's.
+fn side_by_side<Left: Key + Copy + Owned, Right: Key + Copy + Owned>(
+  left: Graph<Left>,
+  right: Graph<Right>,
+) -> Network {
+  split = u32(left.ids.size)
+  moved =
+    right.edges.map(edge => network.Edge { ..edge, from: edge.from + split, to: edge.to + split })
+  Network(left.ids.size + right.ids.size, left.edges + moved)
 }
 
 fn match_trusted<Left: Key, Right: Key>(

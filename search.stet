@@ -1,0 +1,100 @@
+// Accepts pairs until no more can be. A pair is accepted when each of its nodes wins the other's
+// poll, since its rivals are just the other candidates in those two polls.
+//
+// A poll's outcome is kept until something happens that could change it: one of the node's
+// neighbors is matched, which casts new votes, or a candidate that decided the outcome is taken.
+
+import ./agenda { Agenda }
+import ./matching { Matching }
+import ./network { Network, Node }
+import ./poll { Bar, Counter }
+
+// What's known of an unmatched node's poll.
+type Outcome = out_of_date | no_winner | won_by(Node)
+
+type Search {
+  bar: Bar,
+  outcomes: List<Outcome>,
+  // How many of each node's neighbors are matched, which no candidate's votes can exceed.
+  voters: List<u32>,
+  // For each node, those that have to be polled again if it's taken.
+  watchers: List<List<Node>>,
+  // A node waits at the most votes that its winner could have, so the strongest pairs go first.
+  agenda: Agenda,
+  counter: Counter,
+}
+
+// could_match is given two nodes from opposite sides, in either order.
+pub fn extend(
+  edit matching: Matching,
+  network: Network,
+  bar: Bar,
+  could_match: pure fn(Node, Node) -> Bool,
+) {
+  var search = Search(network.node_count, bar)
+  for pair in matching.pairs { search.announce(network, matching, pair.left, pair.right) }
+
+  while search.agenda.pop() is some(node) {
+    if not matching.is_free(node) { continue }
+    match search.outcomes[node] {
+      :out_of_date => search.poll(network, matching, node, other => could_match(node, other))
+      :won_by(other) if search.outcomes[other] == :won_by(node) => {
+        matching.accept(network, min(node, other), max(node, other))
+        search.announce(network, matching, node, other)
+      }
+      // If the other node's poll comes to agree, that node's turn will accept the pair.
+      :won_by(_) | :no_winner => {}
+    }
+  }
+}
+
+fn Search.new(node_count: Size, bar: Bar) -> Search {
+  Search {
+    bar,
+    outcomes: List.filled(node_count, Outcome.no_winner),
+    voters: List<u32>.filled(node_count, 0),
+    watchers: List.filled(node_count, List<Node>()),
+    agenda: Agenda(node_count),
+    counter: Counter(node_count),
+  }
+}
+
+fn Search.poll(
+  edit self,
+  network: Network,
+  matching: Matching,
+  node: Node,
+  is_allowed: pure fn(Node) -> Bool,
+) {
+  result = @counter.poll(network, matching, node, is_allowed)
+  @outcomes[node] = :no_winner
+  if result.winner(@bar) is some(winner) {
+    @outcomes[node] = :won_by(winner.node)
+    @watchers[winner.node].push(node)
+    @agenda.put(node, u32(winner.votes))
+  } else if result.first is some(first) and first.votes >= @bar.fewest_votes() {
+    // There are enough votes, so it's the runner-up that's in the way.
+    second = result.second else panic("a candidate with enough votes and no rival wins")
+    @watchers[first.node].push(node)
+    @watchers[second.node].push(node)
+  }
+}
+
+// Reopens every poll that a new pair could change.
+fn Search.announce(edit self, network: Network, matching: Matching, one: Node, other: Node) {
+  for taken in [one, other] {
+    for link in network.links(taken) {
+      @voters[link.neighbor] += 1
+      if matching.is_free(link.neighbor) { @reopen(link.neighbor) }
+    }
+
+    for watcher in replace(edit @watchers[taken], []) {
+      if matching.is_free(watcher) { @reopen(watcher) }
+    }
+  }
+}
+
+fn Search.reopen(edit self, node: Node) {
+  @outcomes[node] = :out_of_date
+  if @voters[node] >= @bar.fewest_votes() { @agenda.put(node, @voters[node]) }
+}
