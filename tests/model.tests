@@ -1,0 +1,143 @@
+// Replays each answer on a slow, plain model of the spec, which shares no code with the package.
+
+import align { Alignment, Graph, Options }
+import random
+
+// Nodes are 0 up to size. A two-way edge is two arcs.
+data Plain { size: Int, arcs: Set<(Int, Int)> }
+
+// A pair passes the caller's test if it isn't banned.
+data Case {
+  left: Plain,
+  right: Plain,
+  trusted: List<(Int, Int)>,
+  banned: Set<(Int, Int)>,
+  options: Options,
+}
+
+fn Plain.graph(self) -> Graph<Int> {
+  var graph = Graph<Int>.new()
+  for (from, to) in @arcs {
+    if @arcs.has((to, from)) { graph.add_edge(from, to) } else { graph.add_one_way(from, to) }
+  }
+
+  for node in 0..@size { graph.add_node(node) }
+  graph
+}
+
+// The positions of the accepted pairs that are neighbors of a pair.
+fn Case.voters(self, accepted: [(Int, Int)], left: Int, right: Int) -> List<Int> {
+  var positions = List<Int>()
+  for at, (a, b) in accepted {
+    leads_to = @left.arcs.has((a, left)) and @right.arcs.has((b, right))
+    leads_from = @left.arcs.has((left, a)) and @right.arcs.has((right, b))
+    if leads_to or leads_from { positions.push(at) }
+  }
+
+  positions
+}
+
+// The votes of every pair that could still be matched.
+fn Case.open_pairs(self, accepted: [(Int, Int)]) -> Map<(Int, Int), Int> {
+  var open = Map<(Int, Int), Int>()
+  for left in 0..@left.size {
+    for right in 0..@right.size {
+      is_taken = accepted.any(((a, b)) => a == left or b == right)
+      if is_taken or @banned.has((left, right)) { continue }
+      open[(left, right)] = @voters(accepted, left, right).size
+    }
+  }
+
+  open
+}
+
+// The votes of every pair that may be accepted next.
+fn Case.acceptable(self, accepted: [(Int, Int)]) -> Map<(Int, Int), Int> {
+  open = @open_pairs(accepted)
+  open.filter((pair, votes) => {
+    votes >= @options.min_votes and votes >= @options.margin and open.all((other, other_votes) => {
+      is_rival = other != pair and (other.0 == pair.0 or other.1 == pair.1)
+      not is_rival or votes - other_votes >= @options.margin
+    })
+  })
+}
+
+fn check(case: Case) {
+  found = align.graphs(
+    case.left.graph(),
+    case.right.graph(),
+    case.trusted,
+    case.options,
+    (a, b) => { not case.banned.has((a, b)) },
+  )
+
+  pairs = found.matches.map(each => (each.left, each.right))
+  expect pairs.starts_with(case.trusted)
+  expect Set.of(pairs.map(pair => pair.0)).size == pairs.size
+  expect Set.of(pairs.map(pair => pair.1)).size == pairs.size
+  for at, each in found.matches {
+    if at < case.trusted.size {
+      expect each.evidence.is_empty()
+      continue
+    }
+
+    acceptable = case.acceptable(pairs[..at])
+    expect acceptable.has(pairs[at])
+    expect acceptable[pairs[at]] == acceptable.values().max()
+    expect each.evidence.map(position => Int(position))
+      == case.voters(pairs[..at], each.left, each.right)
+  }
+
+  expect case.acceptable(pairs).is_empty()
+}
+
+// Two damaged copies of one random graph. Now and then a trusted pair is wrong.
+fn random_case(edit rng: random.Rng, size: Int) -> Case {
+  var left = Plain { size: size - rng.below(2), arcs: Set() }
+  var right = Plain { size: size - rng.below(2), arcs: Set() }
+  loss = 0.3 * rng.float()
+  one_way_share = rng.float() * F64(rng.below(2))
+  for _ in 0..rng.between(size, 3 * size) {
+    (from, to) = (rng.below(size), rng.below(size))
+    is_two_way = not rng.chance(one_way_share)
+    if not rng.chance(loss) { left.join(from, to, is_two_way) }
+    if not rng.chance(loss) { right.join(from, to, is_two_way or rng.chance(loss)) }
+  }
+
+  var trusted = List.filled_by(rng.between(1, 4), node => (node, node))
+  if rng.chance(0.2) { trusted.push((4, 5)) }
+  var banned = Set<(Int, Int)>()
+  for _ in 0..rng.below(2) * rng.below(size * size) {
+    banned.add((rng.below(size), rng.below(size)))
+  }
+
+  options = Options { min_votes: 1 + rng.below(5) / 2, margin: 1 + rng.below(4) / 3 }
+  Case { left, right, trusted, banned, options }
+}
+
+fn Plain.join(edit self, from: Int, to: Int, is_two_way: Bool) {
+  if from >= @size or to >= @size { return }
+  @arcs.add((from, to))
+  if is_two_way { @arcs.add((to, from)) }
+}
+
+test "on random editions of a graph, every step follows the rules" (seed: u64) {
+  var rng = random.new(seed)
+  for size in 7..14 { check(random_case(edit rng, size)) }
+}
+
+type Few = u8 where it < 5
+type Small = Int where 1 <= it <= 3
+
+test "on any two tiny graphs, every step follows the rules" (
+  left_edges: List<(Few, Few, Bool)>,
+  right_edges: List<(Few, Few, Bool)>,
+  min_votes: Small,
+  margin: Small,
+) {
+  var left = Plain { size: 5, arcs: Set() }, right = Plain { size: 5, arcs: Set() }
+  for (from, to, is_two_way) in left_edges { left.join(from, to, is_two_way) }
+  for (from, to, is_two_way) in right_edges { right.join(from, to, is_two_way) }
+  options = Options { min_votes, margin }
+  check(Case { left, right, trusted: [(0, 0), (1, 1)], banned: Set(), options })
+}
