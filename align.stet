@@ -4,7 +4,7 @@ pub module
 
 import ./matching { Matching }
 import ./network { Network, Node }
-import ./poll { Bar }
+import ./poll { Bar, Poll }
 import ./search
 
 // A graph whose nodes have the caller's own ids. Adding a node or an edge again changes nothing.
@@ -49,7 +49,32 @@ pub data Options {
 pub data Match<Left, Right> { left: Left, right: Right, evidence: List<Size> }
 
 // The matches are in the order that they were accepted, starting with the trusted pairs.
-pub data Alignment<Left, Right> { matches: List<Match<Left, Right>> }
+pub data Alignment<Left, Right> {
+  matches: List<Match<Left, Right>>,
+  left: Leftovers<Left, Right>,
+  right: Leftovers<Right, Left>,
+}
+
+// What wasn't matched in one graph. Id is that graph's type of id, and Other is the other graph's.
+// Nodes are listed in the order that they were added.
+pub data Leftovers<Id, Other> {
+  // The unmatched nodes that have a candidate with at least one vote.
+  doubtful: List<Doubt<Id, Other>>,
+  // The other unmatched nodes.
+  unsupported: List<Id>,
+}
+
+// An unmatched node, a candidate that no other beats, and why that pair wasn't accepted.
+pub data Doubt<Id, Other> { node: Id, candidate: Other, votes: Size, reason: Reason<Id, Other> }
+
+pub type Reason<Id, Other> =
+  // The pair has fewer votes than min_votes, or than the margin.
+  | too_few_votes
+  // The node has another candidate, with this many votes, which the pair doesn't lead by the
+  // margin.
+  | other_candidate(Other, Size)
+  // The same is true of another node that could be the candidate's partner.
+  | other_suitor(Id, Size)
 
 // Why the trusted pairs were refused. Each case has the position of the first pair at fault.
 pub type BadPair =
@@ -78,21 +103,24 @@ pub fn graphs<Left: Key + Copy + Owned, Right: Key + Copy + Owned>(
   options: Options = Options {},
   could_match: pure fn(Left, Right) -> Bool = any_pair,
 ) -> Alignment<Left, Right> fails BadPair {
-  split = left.ids.size
+  left_side = Side<Left> { ids: left.ids, first: 0 }
+  right_side = Side<Right> { ids: right.ids, first: left.ids.size }
   var matched = match_trusted(left.ids, right.ids, trusted)
   both = side_by_side(left, right)
   bar = Bar { min_votes: options.min_votes, margin: options.margin }
-  search.extend(edit matched, both, bar, (one, other) => {
-    could_match(left.ids.key_at(min(one, other)), right.ids.key_at(max(one, other) - split))
+  polls = search.extend(edit matched, both, bar, (one, other) => {
+    could_match(left_side.id(min(one, other)), right_side.id(max(one, other)))
   })
 
-  matches = matched.pairs.map(pair => Match<Left, Right> {
-    left: left.ids.key_at(pair.left),
-    right: right.ids.key_at(pair.right - split),
-    evidence: pair.evidence,
-  })
-
-  Alignment { matches }
+  Alignment {
+    matches: matched.pairs.map(pair => Match<Left, Right> {
+      left: left_side.id(pair.left),
+      right: right_side.id(pair.right),
+      evidence: pair.evidence,
+    }),
+    left: leftovers(left_side, right_side, matched, polls, bar),
+    right: leftovers(right_side, left_side, matched, polls, bar),
+  }
 }
 
 // The test that is used when the caller gives none.
@@ -125,4 +153,52 @@ fn match_trusted<Left: Key, Right: Key>(
   }
 
   matched
+}
+
+// One graph's ids, and the number that its first node has in the network that holds both.
+type Side<Id: Key + Copy + Owned> { ids: read Set<Id>, first: Size }
+
+fn Side.id(self, node: Node) -> read Id { @ids.key_at(node - @first) }
+
+fn leftovers<Id: Key + Copy + Owned, Other: Key + Copy + Owned>(
+  here: Side<Id>,
+  there: Side<Other>,
+  matched: Matching,
+  polls: [Poll],
+  bar: Bar,
+) -> Leftovers<Id, Other> {
+  var found = Leftovers<Id, Other> { doubtful: [], unsupported: [] }
+  for number in here.first..here.first + here.ids.size {
+    node = u32(number)
+    if not matched.is_free(node) { continue }
+    if doubt(here, there, polls, bar, node) is some(doubted) {
+      found.doubtful.push(doubted)
+    } else {
+      found.unsupported.push(here.id(node))
+    }
+  }
+
+  found
+}
+
+// Says why an unmatched node's best candidate wasn't accepted, or returns none if it has none.
+fn doubt<Id: Key + Copy + Owned, Other: Key + Copy + Owned>(
+  here: Side<Id>,
+  there: Side<Other>,
+  polls: [Poll],
+  bar: Bar,
+  node: Node,
+) -> Doubt<Id, Other>? {
+  best = try polls[node].first
+  reason: Reason<Id, Other> = if best.votes < bar.fewest_votes() {
+    :too_few_votes
+  } else if polls[node].winner(bar) is none {
+    rival = polls[node].best_except(best.node) else panic("only a rival stops a win")
+    :other_candidate(there.id(rival.node), rival.votes)
+  } else {
+    rival = polls[best.node].best_except(node) else panic("a pair with no rival is accepted")
+    :other_suitor(here.id(rival.node), rival.votes)
+  }
+
+  Doubt { node: here.id(node), candidate: there.id(best.node), votes: best.votes, reason }
 }

@@ -25,6 +25,10 @@ pub fn Poll.winner(self, bar: Bar) -> Candidate? {
   if first.votes >= bar.min_votes and has_lead { first } else { none }
 }
 
+pub fn Poll.best_except(self, node: Node) -> Candidate? {
+  if @first?.node == node { @second } else { @first }
+}
+
 fn votes_of(candidate: Candidate?) -> Size { candidate?.votes else 0 }
 
 fn Poll.offer(edit self, candidate: Candidate) {

@@ -7,7 +7,7 @@
 import ./agenda { Agenda }
 import ./matching { Matching }
 import ./network { Network, Node }
-import ./poll { Bar, Counter }
+import ./poll { Bar, Counter, Poll }
 
 // What's known of an unmatched node's poll.
 type Outcome = out_of_date | no_winner | won_by(Node)
@@ -24,13 +24,14 @@ type Search {
   counter: Counter,
 }
 
+// Returns each node's poll as it stands at the end, which is empty for a matched node.
 // could_match is given two nodes from opposite sides, in either order.
 pub fn extend(
   edit matching: Matching,
   network: Network,
   bar: Bar,
   could_match: pure fn(Node, Node) -> Bool,
-) {
+) -> List<Poll> {
   var search = Search(network.node_count, bar)
   for pair in matching.pairs { search.announce(network, matching, pair.left, pair.right) }
 
@@ -46,6 +47,16 @@ pub fn extend(
       :won_by(_) | :no_winner => {}
     }
   }
+
+  var polls = List.filled(network.node_count, Poll {})
+  for number, edit poll in polls {
+    node = u32(number)
+    if matching.is_free(node) {
+      poll = search.counter.poll(network, matching, node, other => could_match(node, other))
+    }
+  }
+
+  polls
 }
 
 fn Search.new(node_count: Size, bar: Bar) -> Search {

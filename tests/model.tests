@@ -1,6 +1,6 @@
 // Replays each answer on a slow, plain model of the spec, which shares no code with the package.
 
-import align { Alignment, Graph, Options }
+import align { Graph, Leftovers, Options }
 import random
 
 // Nodes are 0 up to size. A two-way edge is two arcs.
@@ -89,6 +89,38 @@ fn check(case: Case) {
   }
 
   expect case.acceptable(pairs).is_empty()
+  case.check_unmatched(pairs, found.left)
+  case.mirrored().check_unmatched(mirror(pairs), found.right)
+}
+
+fn mirror(pairs: [(Int, Int)]) -> List<(Int, Int)> { pairs.map(((a, b)) => (b, a)) }
+
+fn Case.mirrored(self) -> Case {
+  banned = Set.of(mirror(@banned.keys()))
+  Case { left: @right, right: @left, trusted: mirror(@trusted), banned, options: @options }
+}
+
+fn Case.check_unmatched(self, pairs: [(Int, Int)], found: Leftovers<Int, Int>) {
+  listed = pairs.map(pair => pair.0) + found.doubtful.map(doubt => doubt.node) + found.unsupported
+  expect listed.sorted() == List.filled_by(@left.size, node => node)
+
+  open = @open_pairs(pairs)
+  expect open.all((pair, votes) => votes == 0 or not found.unsupported.has(pair.0))
+  for doubt in found.doubtful {
+    expect doubt.votes > 0 and open.get((doubt.node, doubt.candidate)) == doubt.votes
+    expect open.all((pair, votes) => pair.0 != doubt.node or votes <= doubt.votes)
+
+    has_enough = doubt.votes >= @options.min_votes and doubt.votes >= @options.margin
+    expect has_enough == (doubt.reason is not :too_few_votes)
+    (rival, rival_votes) = match doubt.reason {
+      :too_few_votes => continue
+      :other_candidate(other, votes) => ((doubt.node, other), votes)
+      :other_suitor(other, votes) => ((other, doubt.candidate), votes)
+    }
+
+    expect rival != (doubt.node, doubt.candidate) and open.get(rival) == rival_votes
+    expect doubt.votes - rival_votes < @options.margin
+  }
 }
 
 // Two damaged copies of one random graph. Now and then a trusted pair is wrong.
