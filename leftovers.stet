@@ -1,0 +1,67 @@
+// Reports what the search left unmatched.
+
+part of align
+
+// What wasn't matched in one graph. Id is that graph's type of id, and Other is the other graph's.
+// Nodes are listed in the order that they were added.
+pub data Leftovers<Id, Other> {
+  // The unmatched nodes that have a candidate with at least one vote.
+  doubtful: List<Doubt<Id, Other>>,
+  // The other unmatched nodes.
+  unsupported: List<Id>,
+}
+
+// An unmatched node, a candidate that no other beats, and why that pair wasn't accepted.
+pub data Doubt<Id, Other> { node: Id, candidate: Other, votes: Size, reason: Reason<Id, Other> }
+
+pub type Reason<Id, Other> =
+  // The pair has fewer votes than min_votes, or than the margin.
+  | too_few_votes
+  // The node has another candidate, with this many votes, which the pair doesn't lead by the
+  // margin.
+  | other_candidate(Other, Size)
+  // The same is true of another node that could be the candidate's partner.
+  | other_suitor(Id, Size)
+
+fn leftovers<Id: Key + Copy + Owned, Other: Key + Copy + Owned>(
+  here: Side<Id>,
+  there: Side<Other>,
+  matched: Matching,
+  polls: [Poll],
+  bar: Bar,
+) -> Leftovers<Id, Other> {
+  var found = Leftovers<Id, Other> { doubtful: [], unsupported: [] }
+  for number in here.first..here.first + here.ids.size {
+    node = u32(number)
+    if not matched.is_free(node) { continue }
+    if doubt(here, there, polls, bar, node) is some(doubted) {
+      found.doubtful.push(doubted)
+    } else {
+      found.unsupported.push(here.id(node))
+    }
+  }
+
+  found
+}
+
+// Says why an unmatched node's best candidate wasn't accepted, or returns none if it has none.
+fn doubt<Id: Key + Copy + Owned, Other: Key + Copy + Owned>(
+  here: Side<Id>,
+  there: Side<Other>,
+  polls: [Poll],
+  bar: Bar,
+  node: Node,
+) -> Doubt<Id, Other>? {
+  best = try polls[node].first
+  reason: Reason<Id, Other> = if best.votes < bar.fewest_votes() {
+    :too_few_votes
+  } else if polls[node].winner(bar) is none {
+    rival = polls[node].best_except(best.node) else panic("only a rival stops a win")
+    :other_candidate(there.id(rival.node), rival.votes)
+  } else {
+    rival = polls[best.node].best_except(node) else panic("a pair with no rival is accepted")
+    :other_suitor(here.id(rival.node), rival.votes)
+  }
+
+  Doubt { node: here.id(node), candidate: there.id(best.node), votes: best.votes, reason }
+}
