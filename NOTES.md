@@ -16,3 +16,4 @@
 
 ## Other rules
 - A pair has to lead by the margin even when no rival has a vote, so it needs at least as many votes as the margin.
+- Edges between the same two nodes are merged, so two opposite one-way edges are reported as one two-way edge. So is a loop, however it was added.

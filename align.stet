@@ -99,8 +99,8 @@ pub fn graphs<Left: Key + Copy + Owned, Right: Key + Copy + Owned>(
       right: right_side.id(pair.right),
       evidence: pair.evidence,
     }),
-    left: leftovers(left_side, right_side, matched, polls, bar),
-    right: leftovers(right_side, left_side, matched, polls, bar),
+    left: leftovers(left_side, right_side, both, matched, polls, bar),
+    right: leftovers(right_side, left_side, both, matched, polls, bar),
   }
 }
 

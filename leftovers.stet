@@ -9,7 +9,14 @@ pub data Leftovers<Id, Other> {
   doubtful: List<Doubt<Id, Other>>,
   // The other unmatched nodes.
   unsupported: List<Id>,
+  // The edges between matched nodes that the other graph doesn't have. If it has just one direction
+  // of a two-way edge, this lists the other direction.
+  extra_edges: List<Edge<Id>>,
+  // The edges that have an unmatched end, and so can't be looked for in the other graph.
+  unmatched_edges: List<Edge<Id>>,
 }
+
+pub data Edge<Id> { from: Id, to: Id, is_two_way: Bool }
 
 // An unmatched node, a candidate that no other beats, and why that pair wasn't accepted.
 pub data Doubt<Id, Other> { node: Id, candidate: Other, votes: Size, reason: Reason<Id, Other> }
@@ -26,25 +33,49 @@ pub type Reason<Id, Other> =
 fn leftovers<Id: Key + Copy + Owned, Other: Key + Copy + Owned>(
   here: Side<Id>,
   there: Side<Other>,
+  both: Network,
   matched: Matching,
   polls: [Poll],
   bar: Bar,
 ) -> Leftovers<Id, Other> {
-  var found = Leftovers<Id, Other> { doubtful: [], unsupported: [] }
+  var found = Leftovers<Id, Other> {
+    doubtful: [],
+    unsupported: [],
+    extra_edges: [],
+    unmatched_edges: [],
+  }
+
   for number in here.first..here.first + here.ids.size {
     node = u32(number)
-    if not matched.is_free(node) { continue }
     if doubt(here, there, polls, bar, node) is some(doubted) {
       found.doubtful.push(doubted)
-    } else {
+    } else if matched.is_free(node) {
       found.unsupported.push(here.id(node))
+    }
+
+    for link in both.links(node) {
+      // An edge is listed from its earlier end.
+      if link.neighbor < node { continue }
+      if matched.partner(node) is some(from) and matched.partner(link.neighbor) is some(to) {
+        missing = link.ways & ~both.ways(from, to)
+        if missing != 0 {
+          found.extra_edges.push(here.edge(node, link.neighbor, missing))
+        }
+      } else {
+        found.unmatched_edges.push(here.edge(node, link.neighbor, link.ways))
+      }
     }
   }
 
   found
 }
 
-// Says why an unmatched node's best candidate wasn't accepted, or returns none if it has none.
+fn Side.edge(self, node: Node, neighbor: Node, ways: network.Ways) -> Edge<Id> {
+  (from, to) = if ways == network.inward { (neighbor, node) } else { (node, neighbor) }
+  Edge { from: @id(from), to: @id(to), is_two_way: ways == network.both_ways }
+}
+
+// Says why a node's best candidate wasn't accepted, or returns none if its poll is empty.
 fn doubt<Id: Key + Copy + Owned, Other: Key + Copy + Owned>(
   here: Side<Id>,
   there: Side<Other>,

@@ -1,6 +1,6 @@
 // Replays each answer on a slow, plain model of the spec, which shares no code with the package.
 
-import align { Graph, Leftovers, Options }
+import align { Edge, Graph, Leftovers, Options }
 import random
 
 // Nodes are 0 up to size. A two-way edge is two arcs.
@@ -91,6 +91,8 @@ fn check(case: Case) {
   expect case.acceptable(pairs).is_empty()
   case.check_unmatched(pairs, found.left)
   case.mirrored().check_unmatched(mirror(pairs), found.right)
+  case.check_edges(pairs, found.left)
+  case.mirrored().check_edges(mirror(pairs), found.right)
 }
 
 fn mirror(pairs: [(Int, Int)]) -> List<(Int, Int)> { pairs.map(((a, b)) => (b, a)) }
@@ -121,6 +123,31 @@ fn Case.check_unmatched(self, pairs: [(Int, Int)], found: Leftovers<Int, Int>) {
     expect rival != (doubt.node, doubt.candidate) and open.get(rival) == rival_votes
     expect doubt.votes - rival_votes < @options.margin
   }
+}
+
+fn Case.check_edges(self, pairs: [(Int, Int)], found: Leftovers<Int, Int>) {
+  partners = Map.of(pairs, pair => pair)
+  var extra = List<(Int, Int)>(), unmatched = List<(Int, Int)>()
+  for (from, to) in @left.arcs {
+    if not partners.has(from) or not partners.has(to) {
+      unmatched.push((from, to))
+    } else if not @right.arcs.has((partners[from], partners[to])) {
+      extra.push((from, to))
+    }
+  }
+
+  expect arcs_of(found.extra_edges) == extra.sorted()
+  expect arcs_of(found.unmatched_edges) == unmatched.sorted()
+}
+
+fn arcs_of(edges: [Edge<Int>]) -> List<(Int, Int)> {
+  var arcs = List<(Int, Int)>()
+  for edge in edges {
+    arcs.push((edge.from, edge.to))
+    if edge.is_two_way and edge.from != edge.to { arcs.push((edge.to, edge.from)) }
+  }
+
+  arcs.sorted()
 }
 
 // Two damaged copies of one random graph. Now and then a trusted pair is wrong.
