@@ -1,0 +1,161 @@
+// Aligns two editions of a large generated graph, and prints the time and how many matches are
+// right. Its arguments are a shape and a number of nodes, as in "roads 1000000".
+
+import align { Graph, Options }
+import random
+
+// The last four are hard cases, with nodes that neighbor much of the graph.
+type Shape =
+  | sparse        // Random, with 12 neighbors a node.
+  | dense         // Random, with 200 neighbors a node.
+  | social        // A few nodes have thousands of neighbors.
+  | roads         // A grid with gaps, and a test that rules out places that are far apart.
+  | catalog       // A chain of assemblies, each of which uses two of eight common parts.
+  | lost_hub      // A chain, a third of which shares one neighbor that the right edition lacks.
+  | twin_hubs     // A chain, a third of which shares two neighbors that nothing tells apart.
+  | common_parts  // A catalog in which half of the assemblies use nothing but common parts.
+
+// A thing is a number from 0. The right edition calls it by the negative of that.
+data Editions { left: Graph<Int> = Graph.new(), right: Graph<Int> = Graph.new() }
+
+// Each edition lacks this share of the edges, and the right one lists them in another order.
+fn editions_of(edit rng: random.Rng, take edges: List<(Int, Int)>, loss: F64) -> Editions {
+  var editions = Editions {}
+  for (a, b) in edges {
+    if not rng.chance(loss) { editions.left.add_edge(a, b) }
+  }
+
+  rng.shuffle(edit edges)
+  for (a, b) in edges {
+    if not rng.chance(loss) { editions.right.add_edge(-a, -b) }
+  }
+
+  editions
+}
+
+fn random_edges(edit rng: random.Rng, size: Size, degree: Size) -> List<(Int, Int)> {
+  List.filled_by(size * degree / 2, _ => (rng.below(size), rng.below(size)))
+}
+
+// Each new node joins the ends of random earlier edges, which favors the popular nodes.
+fn social_edges(edit rng: random.Rng, size: Size) -> List<(Int, Int)> {
+  var edges: List<(Int, Int)> = [(0, 1)]
+  for node in 2..size {
+    for _ in 0..6 {
+      (a, b) = edges[rng.below(edges.size)]
+      edges.push((node, if rng.chance(0.5) { a } else { b }))
+    }
+  }
+
+  edges
+}
+
+fn road_edges(edit rng: random.Rng, size: Size) -> List<(Int, Int)> {
+  width = size.isqrt()
+  var edges = List<(Int, Int)>()
+  for node in 0..size {
+    if (node + 1) % width != 0 and node + 1 < size and rng.chance(0.8) {
+      edges.push((node, node + 1))
+    }
+
+    if node + width < size and rng.chance(0.8) { edges.push((node, node + width)) }
+  }
+
+  edges
+}
+
+const hub_count = 8
+
+// Each node from hub_count on is joined to the two before it.
+fn chain_edges(size: Size) -> List<(Int, Int)> {
+  var edges = List<(Int, Int)>()
+  for node in hub_count + 2..size { edges.extend([(node - 2, node), (node - 1, node)]) }
+  edges
+}
+
+fn edges_to_hubs(edit rng: random.Rng, size: Size) -> List<(Int, Int)> {
+  var edges = List<(Int, Int)>()
+  for node in hub_count..size {
+    edges.extend([(node, rng.below(hub_count)), (node, rng.below(hub_count))])
+  }
+
+  edges
+}
+
+fn generate(shape: Shape, size: Size) -> Editions {
+  var rng = random.new(1)
+  var edges = match shape {
+    :sparse => random_edges(edit rng, size, 12)
+    :dense => random_edges(edit rng, size, 200)
+    :social => social_edges(edit rng, size)
+    :roads => road_edges(edit rng, size)
+    :catalog => chain_edges(size) + edges_to_hubs(edit rng, size)
+    :common_parts => chain_edges(size / 2) + edges_to_hubs(edit rng, size)
+    :lost_hub | :twin_hubs => chain_edges(size)
+  }
+
+  if shape is :twin_hubs {
+    for node in hub_count..size by 3 { edges.extend([(node, 0), (node, 1)]) }
+  }
+
+  loss = match shape {
+    :sparse | :dense | :social => 0.05
+    :roads => 0.01
+    :catalog | :common_parts | :lost_hub | :twin_hubs => 0.0
+  }
+
+  var editions = editions_of(edit rng, edges, loss)
+  if shape is :lost_hub {
+    for node in hub_count..size by 3 { editions.left.add_edge(node, 0) }
+  }
+
+  editions
+}
+
+fn trusted_things(shape: Shape, size: Size) -> List<Int> {
+  match shape {
+    :sparse | :dense | :social | :roads => List.filled_by(size / 50, at => at * 50)
+    :catalog | :common_parts => List.filled_by(hub_count + 2, at => at)
+    :lost_hub | :twin_hubs => [hub_count, hub_count + 1]
+  }
+}
+
+// Whether two places are at most one block apart.
+fn is_near(a: Int, b: Int, width: Int) -> Bool {
+  (a % width - b % width).abs() <= 1 and (a / width - b / width).abs() <= 1
+}
+
+data Usage {}
+
+Usage is Shown {
+  fn text(self) -> Text { "give a shape, and a number of nodes from 100 to 100000000" }
+}
+
+fn main() {
+  [shape_name, size_text] = Env.args() else fail Usage {}
+  shape = Shape.from_name(shape_name.utf8_lossy()) else fail Usage {}
+  size = size_text.to_int() else fail Usage {}
+  if not 100 <= size <= 100_000_000 { fail Usage {} }
+
+  var editions = generate(shape, size)
+  trusted = trusted_things(shape, size).map(thing => (thing, -thing))
+  for (left, right) in trusted {
+    editions.left.add_node(left)
+    editions.right.add_node(right)
+  }
+
+  options = Options { min_votes: if shape is :roads { 1 } else { 2 } }
+  width = size.isqrt()
+  start = Clock.monotonic()
+  found = align.graphs(editions.left, editions.right, trusted, options, (left, right) => {
+    shape is not :roads or is_near(left, -right, width)
+  })
+
+  time = Clock.monotonic() - start
+  wrong = found.matches.count(each => each.left != -each.right)
+  right = found.matches.size - wrong
+  doubtful = found.left.doubtful.size
+  Console.print(
+    "{shape.name}: {right} right, {wrong} wrong, {doubtful} doubtful, in {time.ms()} ms"
+  )
+}
