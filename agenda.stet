@@ -20,13 +20,14 @@ pub fn Agenda.put(edit self, node: Node, priority: u32) {
   @top = max(@top, Int(priority) + 1)
 }
 
-pub fn Agenda.pop(edit self) -> Node? {
+// Removes the next node, and returns it with its priority.
+pub fn Agenda.pop(edit self) -> (Node, u32)? {
   while @top > 0 {
     priority = u32(@top - 1)
     while @buckets[priority].pop_front() is some(node) {
       if @priorities[node] == priority {
         @priorities[node] = none
-        return node
+        return (node, priority)
       }
     }
 

@@ -11,8 +11,8 @@ test "each node that was put comes out once, at its latest priority" (steps: Lis
       }
       :pop => {
         highest = model.values().max()
-        if agenda.pop() is some(node) {
-          expect highest is not none and model.swap_remove(node) == highest
+        if agenda.pop() is some((node, priority)) {
+          expect highest == priority and model.swap_remove(node) == highest
         } else {
           expect model.is_empty()
         }
@@ -24,5 +24,6 @@ test "each node that was put comes out once, at its latest priority" (steps: Lis
 test "nodes of one priority come out in the order that they were put" {
   var agenda = Agenda(3)
   for node in [u32(2), 0, 1, 2] { agenda.put(node, 5) }
-  expect agenda.pop() == 2 and agenda.pop() == 0 and agenda.pop() == 1 and agenda.pop() is none
+  for node in [u32(2), 0, 1] { expect agenda.pop() == (node, 5) }
+  expect agenda.pop() is none
 }

@@ -7,10 +7,10 @@
 import ./agenda { Agenda }
 import ./matching { Matching }
 import ./network { Network, Node }
-import ./poll { Bar, Counter, Poll }
+import ./poll { Bar, Candidate, Counter, Poll }
 
 // What's known of an unmatched node's poll.
-type Outcome = out_of_date | no_winner | won_by(Node)
+type Outcome = out_of_date | no_winner | won_by(Candidate)
 
 type Search {
   bar: Bar,
@@ -19,7 +19,7 @@ type Search {
   voters: List<u32>,
   // For each node, those that have to be polled again if it's taken.
   watchers: List<List<Node>>,
-  // A node waits at the most votes that its winner could have, so the strongest pairs go first.
+  // A node waits at the most votes that its winner could have, so strong pairs go first.
   agenda: Agenda,
   counter: Counter,
 }
@@ -35,16 +35,18 @@ pub fn extend(
   var search = Search(network.node_count, bar)
   for pair in matching.pairs { search.announce(network, matching, pair.left, pair.right) }
 
-  while search.agenda.pop() is some(node) {
+  while search.agenda.pop() is some((node, priority)) {
     if not matching.is_free(node) { continue }
-    match search.outcomes[node] {
-      :out_of_date => search.poll(network, matching, node, other => could_match(node, other))
-      :won_by(other) if search.outcomes[other] == :won_by(node) => {
-        matching.accept(network, min(node, other), max(node, other))
-        search.announce(network, matching, node, other)
-      }
-      // If the other node's poll comes to agree, that node's turn will accept the pair.
-      :won_by(_) | :no_winner => {}
+    winner = search.winner(network, matching, node, could_match) else continue
+    if not is_strong_enough(winner.votes, priority) {
+      search.agenda.put(node, u32(winner.votes))
+      continue
+    }
+
+    // If the winner's poll comes to agree later, its own turn will accept the pair.
+    if search.winner(network, matching, winner.node, could_match)?.node == node {
+      matching.accept(network, min(node, winner.node), max(node, winner.node))
+      search.announce(network, matching, node, winner.node)
     }
   }
 
@@ -59,6 +61,10 @@ pub fn extend(
   polls
 }
 
+// Whether a pair may go now, when no other can have more votes than the priority. To insist on the
+// very best pair would mean polling most of a dense graph again for each pair that's accepted.
+fn is_strong_enough(votes: Size, priority: u32) -> Bool { 4 * votes >= 3 * Int(priority) }
+
 fn Search.new(node_count: Size, bar: Bar) -> Search {
   Search {
     bar,
@@ -70,22 +76,29 @@ fn Search.new(node_count: Size, bar: Bar) -> Search {
   }
 }
 
-fn Search.poll(
+// The winner of an unmatched node's poll, which is only held again if it's out of date.
+fn Search.winner(
   edit self,
   network: Network,
   matching: Matching,
   node: Node,
-  is_allowed: pure fn(Node) -> Bool,
-) {
-  result = @counter.poll(network, matching, node, is_allowed)
+  could_match: pure fn(Node, Node) -> Bool,
+) -> Candidate? {
+  if @outcomes[node] is :out_of_date {
+    @record(node, @counter.poll(network, matching, node, other => could_match(node, other)))
+  }
+
+  if @outcomes[node] is :won_by(winner) { winner } else { none }
+}
+
+fn Search.record(edit self, node: Node, poll: Poll) {
   @outcomes[node] = :no_winner
-  if result.winner(@bar) is some(winner) {
-    @outcomes[node] = :won_by(winner.node)
+  if poll.winner(@bar) is some(winner) {
+    @outcomes[node] = :won_by(winner)
     @watchers[winner.node].push(node)
-    @agenda.put(node, u32(winner.votes))
-  } else if result.first is some(first) and first.votes >= @bar.fewest_votes() {
+  } else if poll.first is some(first) and first.votes >= @bar.fewest_votes() {
     // There are enough votes, so it's the runner-up that's in the way.
-    second = result.second else panic("a candidate with enough votes and no rival wins")
+    second = poll.second else panic("a candidate with enough votes and no rival wins")
     @watchers[first.node].push(node)
     @watchers[second.node].push(node)
   }

@@ -83,7 +83,7 @@ fn check(case: Case) {
 
     acceptable = case.acceptable(pairs[..at])
     expect acceptable.has(pairs[at])
-    expect acceptable[pairs[at]] == acceptable.values().max()
+    expect acceptable.all((_, votes) => 4 * acceptable[pairs[at]] >= 3 * votes)
     expect each.evidence.map(position => Int(position))
       == case.voters(pairs[..at], each.left, each.right)
   }
