@@ -83,7 +83,7 @@ fn doubt<Id: Key + Copy + Owned, Other: Key + Copy + Owned>(
   bar: Bar,
   node: Node,
 ) -> Doubt<Id, Other>? {
-  best = try polls[node].first
+  best = try polls[node].leader
   reason: Reason<Id, Other> = if best.votes < bar.fewest_votes() {
     :too_few_votes
   } else if polls[node].winner(bar) is none {

@@ -5,9 +5,10 @@
 // neighbors is matched, which casts new votes, or a candidate that decided the outcome is taken.
 
 import ./agenda { Agenda }
+import ./counter { Counter }
 import ./matching { Matching }
 import ./network { Network, Node }
-import ./poll { Bar, Candidate, Counter, Poll }
+import ./poll { Bar, Candidate, Poll }
 
 // What's known of an unmatched node's poll.
 type Outcome = out_of_date | no_winner | won_by(Candidate)
@@ -72,7 +73,7 @@ fn Search.new(node_count: Size, bar: Bar) -> Search {
     voters: List<u32>.filled(node_count, 0),
     watchers: List.filled(node_count, List<Node>()),
     agenda: Agenda(node_count),
-    counter: Counter(node_count),
+    counter: Counter(node_count, bar),
   }
 }
 
@@ -96,11 +97,10 @@ fn Search.record(edit self, node: Node, poll: Poll) {
   if poll.winner(@bar) is some(winner) {
     @outcomes[node] = :won_by(winner)
     @watchers[winner.node].push(node)
-  } else if poll.first is some(first) and first.votes >= @bar.fewest_votes() {
-    // There are enough votes, so it's the runner-up that's in the way.
-    second = poll.second else panic("a candidate with enough votes and no rival wins")
-    @watchers[first.node].push(node)
-    @watchers[second.node].push(node)
+  } else if poll.leader is some(leader) and leader.votes >= @bar.fewest_votes() {
+    rival = poll.rival else panic("a candidate with enough votes and no rival wins")
+    @watchers[leader.node].push(node)
+    @watchers[rival.node].push(node)
   }
 }
 

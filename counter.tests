@@ -1,0 +1,62 @@
+import random
+import ./network { Edge }
+
+const side_size = 12
+
+// Node 0 is polled. Left node n is matched to right node n + side_size, for n from 1 to matched.
+fn random_case(seed: u64) -> (Network, Matching) {
+  var rng = random.new(seed), edges = List<Edge>()
+  for base in [0, side_size] {
+    for _ in 0..rng.below(150) {
+      from = u32(base + rng.below(side_size))
+      to = u32(base + rng.below(side_size))
+      edges.push(Edge { from, to, is_two_way: rng.chance(0.5) })
+    }
+  }
+
+  var matching = Matching(2 * side_size)
+  for node in 1..=rng.below(side_size) { matching.trust(u32(node), u32(node + side_size)) }
+  (Network(2 * side_size, edges), matching)
+}
+
+fn plain_votes(network: Network, matching: Matching, right: Node) -> Int {
+  matching.pairs.count(pair => (network.ways(pair.left, 0) & network.ways(pair.right, right)) != 0)
+}
+
+fn is_allowed(right: Node) -> Bool { right % 5 != 0 }
+
+fn expect_true_poll(edit counter: Counter, network: Network, matching: Matching) {
+  var all_votes = Map<Node, Int>()
+  for number in side_size..2 * side_size {
+    right = u32(number)
+    votes = plain_votes(network, matching, right)
+    if votes > 0 and is_allowed(right) and matching.is_free(right) { all_votes[right] = votes }
+  }
+
+  poll = counter.poll(network, matching, 0, is_allowed)
+  expect poll.leader?.votes == all_votes.values().max()
+  leader = poll.leader else return
+  expect all_votes.swap_remove(leader.node) == leader.votes
+
+  close = all_votes.filter((_, votes) => leader.votes - votes < counter.bar.margin)
+  expect close.is_empty() == (poll.rival is none)
+  if poll.rival is some(rival) { expect close.get(rival.node) == rival.votes }
+}
+
+test "a poll finds the leader and any close rival, whichever lists count as long" (seed: u64) {
+  var rng = random.new(seed)
+  for long_factor in [0, 1, 16] {
+    for margin in 1..=3 {
+      (network, trusted) = random_case(rng.next())
+      var counter = Counter(2 * side_size, Bar { min_votes: 1, margin })
+      counter.long_factor = long_factor
+
+      // The same counter goes on while the rest of the nodes are matched.
+      var matching = trusted
+      for node in matching.pairs.size + 1..side_size {
+        expect_true_poll(edit counter, network, matching)
+        matching.trust(u32(node), u32(node + side_size))
+      }
+    }
+  }
+}
