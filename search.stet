@@ -13,11 +13,25 @@ import ./poll { Bar, Candidate, Poll }
 // What's known of an unmatched node's poll.
 type Outcome = out_of_date | no_winner | won_by(Candidate)
 
+type Standing {
+  outcome: Outcome = :no_winner,
+  // How many of the node's neighbors are matched, which no candidate's votes can exceed.
+  voters: u32 = 0,
+  // How many times its poll has been reopened since it was last held.
+  changes: Size = 0,
+}
+
+// A poll takes time for each voter. So a hub that can't be matched isn't polled again at each
+// change, but only when there's been a change for every few voters, or there's nothing else to do.
+const voters_per_change = 16
+
+fn Standing.is_put_off(self) -> Bool {
+  @outcome is :out_of_date and @changes * voters_per_change < @voters
+}
+
 type Search {
   bar: Bar,
-  outcomes: List<Outcome>,
-  // How many of each node's neighbors are matched, which no candidate's votes can exceed.
-  voters: List<u32>,
+  standings: List<Standing>,
   // For each node, those that have to be polled again if it's taken.
   watchers: List<List<Node>>,
   // A node waits at the most votes that its winner could have, so strong pairs go first.
@@ -45,6 +59,7 @@ pub fn extend(
     }
 
     // If the winner's poll comes to agree later, its own turn will accept the pair.
+    if search.standings[winner.node].is_put_off() { continue }
     if search.winner(network, matching, winner.node, could_match)?.node == node {
       matching.accept(network, min(node, winner.node), max(node, winner.node))
       search.announce(network, matching, node, winner.node)
@@ -69,8 +84,7 @@ fn is_strong_enough(votes: Size, priority: u32) -> Bool { 4 * votes >= 3 * Int(p
 fn Search.new(node_count: Size, bar: Bar) -> Search {
   Search {
     bar,
-    outcomes: List.filled(node_count, Outcome.no_winner),
-    voters: List<u32>.filled(node_count, 0),
+    standings: List.filled(node_count, Standing {}),
     watchers: List.filled(node_count, List<Node>()),
     agenda: Agenda(node_count),
     counter: Counter(node_count, bar),
@@ -85,17 +99,18 @@ fn Search.winner(
   node: Node,
   could_match: pure fn(Node, Node) -> Bool,
 ) -> Candidate? {
-  if @outcomes[node] is :out_of_date {
+  if @standings[node].outcome is :out_of_date {
     @record(node, @counter.poll(network, matching, node, other => could_match(node, other)))
   }
 
-  if @outcomes[node] is :won_by(winner) { winner } else { none }
+  if @standings[node].outcome is :won_by(winner) { winner } else { none }
 }
 
 fn Search.record(edit self, node: Node, poll: Poll) {
-  @outcomes[node] = :no_winner
+  @standings[node].changes = 0
+  @standings[node].outcome = :no_winner
   if poll.winner(@bar) is some(winner) {
-    @outcomes[node] = :won_by(winner)
+    @standings[node].outcome = :won_by(winner)
     @watchers[winner.node].push(node)
   } else if poll.leader is some(leader) and leader.votes >= @bar.fewest_votes() {
     rival = poll.rival else panic("a candidate with enough votes and no rival wins")
@@ -108,8 +123,9 @@ fn Search.record(edit self, node: Node, poll: Poll) {
 fn Search.announce(edit self, network: Network, matching: Matching, one: Node, other: Node) {
   for taken in [one, other] {
     for link in network.links(taken) {
-      @voters[link.neighbor] += 1
-      if matching.is_free(link.neighbor) { @reopen(link.neighbor) }
+      if not matching.is_free(link.neighbor) { continue }
+      @standings[link.neighbor].voters += 1
+      @reopen(link.neighbor)
     }
 
     for watcher in replace(edit @watchers[taken], []) {
@@ -119,6 +135,10 @@ fn Search.announce(edit self, network: Network, matching: Matching, one: Node, o
 }
 
 fn Search.reopen(edit self, node: Node) {
-  @outcomes[node] = :out_of_date
-  if @voters[node] >= @bar.fewest_votes() { @agenda.put(node, @voters[node]) }
+  edit standing = @standings[node]
+  standing.outcome = :out_of_date
+  standing.changes += 1
+  if standing.voters >= @bar.fewest_votes() {
+    @agenda.put(node, if standing.is_put_off() { 0 } else { standing.voters })
+  }
 }

@@ -62,6 +62,19 @@ fn Case.acceptable(self, accepted: [(Int, Int)]) -> Map<(Int, Int), Int> {
   })
 }
 
+// Whether either node has over 16 neighbors, so that the pair may be kept waiting.
+fn Case.has_hub(self, pair: (Int, Int)) -> Bool { @left.is_hub(pair.0) or @right.is_hub(pair.1) }
+
+fn Plain.is_hub(self, node: Int) -> Bool {
+  Set.of(@arcs.filter_map(((a, b)) => if a == node {
+    b
+  } else if b == node {
+    a
+  } else {
+    none
+  })).size > 16
+}
+
 fn check(case: Case) {
   found = align.graphs(
     case.left.graph(),
@@ -83,7 +96,10 @@ fn check(case: Case) {
 
     acceptable = case.acceptable(pairs[..at])
     expect acceptable.has(pairs[at])
-    expect acceptable.all((_, votes) => 4 * acceptable[pairs[at]] >= 3 * votes)
+    expect acceptable.all((other, votes) => {
+      4 * acceptable[pairs[at]] >= 3 * votes or case.has_hub(other)
+    })
+
     expect each.evidence.map(position => Int(position))
       == case.voters(pairs[..at], each.left, each.right)
   }
@@ -183,6 +199,23 @@ fn Plain.join(edit self, from: Int, to: Int, is_two_way: Bool) {
 test "on random editions of a graph, every step follows the rules" (seed: u64) {
   var rng = random.new(seed)
   for size in 7..14 { check(random_case(edit rng, size)) }
+}
+
+// With most nodes trusted from the start, the hubs have enough voters for their polls to be put
+// off.
+test "with hubs that are nearly alike, every step follows the rules" (seed: u64) {
+  var rng = random.new(seed)
+  var case = random_case(edit rng, 36)
+  case.trusted = List.filled_by(22, node => (node, node))
+  for node in 0..30 {
+    for hub in 32..35 {
+      is_in_both = rng.chance(0.95)
+      if is_in_both or rng.chance(0.2) { case.left.join(node, hub, is_two_way: true) }
+      if is_in_both or rng.chance(0.2) { case.right.join(node, hub, is_two_way: true) }
+    }
+  }
+
+  check(case)
 }
 
 type Few = u8 where it < 5

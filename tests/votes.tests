@@ -60,3 +60,14 @@ test "the caller's test rules out pairs and rivals, but not trusted pairs" {
 }
 
 test "two empty graphs have no matches" { expect aligned("", "", "") == "" }
+
+test "twin hubs are matched once a last vote tells them apart" {
+  var left = "s-x x-one", right = "s-x x-one", trusted = "s=s"
+  for n in 0..40 {
+    left.add(" t{n}-one t{n}-two")
+    right.add(" t{n}-one t{n}-two")
+    trusted.add(" t{n}=t{n}")
+  }
+
+  expect aligned(left, right, trusted, one_vote).ends_with("t39=t39 x=x one=one two=two")
+}
