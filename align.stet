@@ -84,6 +84,34 @@ pub fn graphs<Left: Key + Copy + Owned, Right: Key + Copy + Owned>(
   options: Options = Options {},
   could_match: pure fn(Left, Right) -> Bool = any_pair,
 ) -> Alignment<Left, Right> fails BadPair {
+  // No node is matched twice.
+  claim if succeeds {
+    every i, one in result.matches {
+      every j, other in result.matches {
+        i == j or (one.left != other.left and one.right != other.right)
+      }
+    }
+  }
+
+  // Every trusted pair is kept.
+  claim if succeeds {
+    every pair in trusted {
+      any each in result.matches {
+        each.left == pair.0 and each.right == pair.1 and each.evidence.is_empty()
+      }
+    }
+  }
+
+  // The trusted pairs are only refused for a good reason.
+  claim if fails { has_bad_pair(left.ids, right.ids, trusted) }
+
+  // Evidence comes from earlier matches.
+  claim if succeeds {
+    every at, each in result.matches {
+      every position in each.evidence { position < at }
+    }
+  }
+
   left_side = Side<Left> { ids: left.ids, first: 0 }
   right_side = Side<Right> { ids: right.ids, first: left.ids.size }
   var matched = match_trusted(left.ids, right.ids, trusted)
@@ -123,8 +151,22 @@ fn match_trusted<Left: Key, Right: Key>(
   right_ids: Set<Right>,
   trusted: [(Left, Right)],
 ) -> Matching fails BadPair {
+  claim if succeeds {
+    every pair in trusted { is_kept(left_ids, right_ids, result, pair) }
+  }
+
+  claim if fails { has_bad_pair(left_ids, right_ids, trusted) }
+
   var matched = Matching(left_ids.size + right_ids.size)
   for at, (left_id, right_id) in trusted {
+    invariant every pair in trusted[..at] { is_kept(left_ids, right_ids, matched, pair) }
+    invariant every each in matched.pairs {
+      each.evidence.is_empty() and each.left < left_ids.size <= each.right and any i in 0..at {
+        left_ids.position(trusted[i].0) == Int(each.left)
+          and right_ids.position(trusted[i].1) == each.right - left_ids.size
+      }
+    }
+
     left = u32(left_ids.position(left_id) else fail :unknown_left(at))
     right = u32(left_ids.size + (right_ids.position(right_id) else fail :unknown_right(at)))
     if matched.partner(left) == right { continue }
@@ -140,3 +182,29 @@ fn match_trusted<Left: Key, Right: Key>(
 type Side<Id: Key + Copy + Owned> { ids: read Set<Id>, first: Size }
 
 fn Side.id(self, node: Node) -> read Id { @ids.key_at(node - @first) }
+
+spec fn is_kept<Left: Key, Right: Key>(
+  left_ids: Set<Left>,
+  right_ids: Set<Right>,
+  matched: Matching,
+  pair: (Left, Right),
+) -> Bool {
+  any each in matched.pairs {
+    each.evidence.is_empty()
+      and left_ids.position(pair.0) == Int(each.left)
+      and right_ids.position(pair.1) == each.right - left_ids.size
+  }
+}
+
+// Whether a pair names an unknown node, or two pairs agree about one node and not the other.
+spec fn has_bad_pair<Left: Key, Right: Key>(
+  left_ids: Set<Left>,
+  right_ids: Set<Right>,
+  trusted: [(Left, Right)],
+) -> Bool {
+  any pair in trusted {
+    not left_ids.has(pair.0)
+      or not right_ids.has(pair.1)
+      or any other in trusted { (other.0 == pair.0) != (other.1 == pair.1) }
+  }
+}

@@ -47,10 +47,16 @@ pub fn extend(
   bar: Bar,
   could_match: pure fn(Node, Node) -> Bool,
 ) -> List<Poll> {
+  claim matching.pairs.starts_with(old matching.pairs)
+  claim matching.has_true_evidence(network, from: old matching.pairs.size)
+
   var search = Search(network.node_count, bar)
   for pair in matching.pairs { search.announce(network, matching, pair.left, pair.right) }
 
   while search.agenda.pop() is some((node, priority)) {
+    invariant matching.pairs.starts_with(old matching.pairs)
+    invariant matching.has_true_evidence(network, from: old matching.pairs.size)
+
     if not matching.is_free(node) { continue }
     winner = search.winner(network, matching, node, could_match) else continue
     if not is_strong_enough(winner.votes, priority) {
