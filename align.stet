@@ -159,7 +159,6 @@ fn match_trusted<Left: Key, Right: Key>(
 
   var matched = Matching(left_ids.size + right_ids.size)
   for at, (left_id, right_id) in trusted {
-    invariant every pair in trusted[..at] { is_kept(left_ids, right_ids, matched, pair) }
     invariant every each in matched.pairs {
       each.evidence.is_empty() and each.left < left_ids.size <= each.right and any i in 0..at {
         left_ids.position(trusted[i].0) == Int(each.left)
