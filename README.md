@@ -1,2 +1,76 @@
 # align
-Extends a few known matches between two large, imperfectly similar graphs into a correspondence.
+Extends a few known matches between two large, imperfectly similar graphs into a correspondence, such as between two editions of a road map or a parts catalog. It accepts a pair only when its neighbors give clear support.
+
+Add it to a Stet program with `stet add PATH_TO_THIS_FOLDER local/align`.
+
+```stet
+import local/align { Graph, Options }
+
+fn main() {
+  var before = Graph<Text>.new(), after = Graph<Int>.new()
+  for (a, b) in [("inn", "mill"), ("inn", "quay"), ("mill", "quay"), ("quay", "farm")] {
+    before.add_edge(a, b)
+  }
+
+  for (a, b) in [(1, 2), (1, 3), (2, 3), (3, 4)] { after.add_edge(a, b) }
+
+  trusted: List<(Text, Int)> = [("inn", 1), ("mill", 2)]
+  found = align.graphs(before, after, trusted, Options { min_votes: 2, margin: 1 })
+  for each in found.matches { Console.print("{each.left} is {each.right}") }
+  for doubt in found.left.doubtful { Console.print("{doubt.node} may be {doubt.candidate}") }
+}
+```
+```text
+inn is 1
+mill is 2
+quay is 3
+farm may be 4
+```
+demo/main.stet is a longer example, with a test of which nodes could match, evidence and changed roads.
+
+## How it decides
+An accepted pair casts one **vote** for each pair of its neighbors whose edges lead the same way. `add_edge` leads both ways and `add_one_way` one, and a graph may have both. A pair's **rivals** are the other pairs of unmatched nodes that share a node with it and pass your test. A pair is accepted when it has enough votes and leads every rival by the margin. Then it votes too, until no more can be accepted.
+
+| `align.graphs` takes | |
+|-|-|
+| `left`, `right` | The graphs. Their ids can be of any two key types. |
+| `trusted` | The known pairs. It fails with `BadPair` if one names an unknown node or contradicts an earlier one. |
+| `options` | `min_votes` (2 by default) and `margin` (1). Both are at least 1, so a tie is never accepted. |
+| `could_match` | Optional. Says whether a left id and a right id could match, as in `(a, b) => kind_of[a] == new_kind_of[b]`. |
+
+| It returns | |
+|-|-|
+| `matches` | The pairs in the order accepted, trusted ones first. Each one's `evidence` has the positions in this list of the pairs that voted for it. |
+| `left.doubtful` | Unmatched nodes, each with its best candidate, the votes, and why that wasn't enough. |
+| `left.unsupported` | Unmatched nodes with no candidate that has a vote. |
+| `left.extra_edges` | Edges between matched nodes that the other graph lacks. |
+| `left.unmatched_edges` | Edges with an unmatched end, which can't be compared. |
+| `right.…` | The same four for the right graph. |
+
+In a tree or a road map, few nodes ever get two votes. There, use `min_votes: 1` with a strict `could_match`. A match is never taken back, so raise the margin where a wrong one would be costly.
+
+## Speed
+Memory is in proportion to the graphs, even with hubs. These are from bench/main.stet, on one core, and the memory includes the input.
+
+| Each graph | Nodes | Trusted | Matched rightly | Wrongly | Time | Memory |
+|-|-:|-:|-:|-:|-:|-:|
+| Random, 6 million edges, 5% lost | 1,000,000 | 2% | 999,761 | 0 | 9 s | 590 MB |
+| Random, 5 million edges, 5% lost | 50,000 | 2% | 50,000 | 0 | 10 s | 350 MB |
+| A road grid, 1% lost, one vote needed | 1,000,000 | 2% | 724,384 | 27 | 2 s | 370 MB |
+| A catalog with 8 parts used everywhere | 1,000,000 | 10 | 1,000,000 | 0 | 4 s | 420 MB |
+
+The slow case is a hub whose many neighbors have no other support, with a `could_match` that passes few pairs. It then has to be asked about most pairs of those neighbors, which took 33 s for a hub with 20,000. The two graphs together must have fewer than 2^32 nodes.
+
+## What's proved
+The proofs are checked for the Int and Text ids, and the `could_match` functions, that the demo and the benchmark use.
+- No node is matched twice.
+- Every trusted pair is in the answer, unchanged. They're refused only if one names an unknown node or two contradict each other.
+- A match's evidence has only earlier matches.
+- Inside the search, where nodes are numbered, each of those neighbors the match on both sides. That the numbered graph has just your edges is only tested.
+- Given a node's candidates and their votes, one wins exactly when it has enough votes and leads all the others by the margin (proved.stet).
+
+## What's only tested
+- That a pair passes your test and leads every rival **at the moment it's accepted**. The comparison is proved, but finding the candidates, counting their votes and keeping the counts current are not.
+- That the evidence is complete, that the search doesn't stop early, and the lists of unmatched nodes and edges.
+
+tests/model.tests checks all of these by replaying each step of an answer on a plain model, for generated graphs. test/large.sh checks accuracy and time on large ones. Indexes and sums are checked at run time.
