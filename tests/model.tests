@@ -62,18 +62,13 @@ fn Case.acceptable(self, accepted: [(Int, Int)]) -> Map<(Int, Int), Int> {
   })
 }
 
-// Whether either node has over 16 neighbors, so that the pair may be kept waiting.
-fn Case.has_hub(self, pair: (Int, Int)) -> Bool { @left.is_hub(pair.0) or @right.is_hub(pair.1) }
-
-fn Plain.is_hub(self, node: Int) -> Bool {
-  Set.of(@arcs.filter_map(((a, b)) => if a == node {
-    b
-  } else if b == node {
-    a
-  } else {
-    none
-  })).size > 16
+// Whether either node has over 16 matched neighbors, so that the pair may be kept waiting.
+fn Case.has_hub(self, accepted: [(Int, Int)], pair: (Int, Int)) -> Bool {
+  accepted.count(each => @left.joins(each.0, pair.0)) > 16
+    or accepted.count(each => @right.joins(each.1, pair.1)) > 16
 }
+
+fn Plain.joins(self, a: Int, b: Int) -> Bool { @arcs.has((a, b)) or @arcs.has((b, a)) }
 
 fn check(case: Case) {
   found = align.graphs(
@@ -97,7 +92,7 @@ fn check(case: Case) {
     acceptable = case.acceptable(pairs[..at])
     expect acceptable.has(pairs[at])
     expect acceptable.all((other, votes) => {
-      4 * acceptable[pairs[at]] >= 3 * votes or case.has_hub(other)
+      4 * acceptable[pairs[at]] >= 3 * votes or case.has_hub(pairs[..at], other)
     })
 
     expect each.evidence.map(position => Int(position))

@@ -71,3 +71,19 @@ test "twin hubs are matched once a last vote tells them apart" {
 
   expect aligned(left, right, trusted, one_vote).ends_with("t39=t39 x=x one=one two=two")
 }
+
+// The pair of hubs has a vote from each trusted neighbor, and x=x has just one.
+fn hub_and_weak_pair(matched: Int, unmatched: Int) -> Text {
+  var sketch = "s-x", trusted = "s=s"
+  for n in 0..matched {
+    sketch.add(" t{n}-hub")
+    trusted.add(" t{n}=t{n}")
+  }
+
+  for n in 0..unmatched { sketch.add(" u{n}-hub") }
+  aligned(sketch, sketch, trusted, one_vote)
+}
+
+test "a node with up to 16 matched neighbors doesn't wait, however many others it has" {
+  expect hub_and_weak_pair(each(2, 16), unmatched: each(0, 40)).ends_with("hub=hub x=x")
+}
