@@ -1,5 +1,7 @@
 // A graph on numbered nodes, laid out so that a node's neighbors are quick to list and to look up.
 
+part proofs/network
+
 pub type Node = u32
 
 // The directions in which a node is joined to a neighbor, as bits.
@@ -20,54 +22,187 @@ pub data Edge { from: Node, to: Node, is_two_way: Bool }
 pub data Link { neighbor: Node, ways: Ways }
 
 // Node n's links are all_links[starts[n]..starts[n + 1]], in order of neighbor, with one for each.
-pub type Network { pub readonly node_count: Size, starts: List<Size>, all_links: List<Link> }
-  where starts.size == node_count + 1
+pub type Network {
+  pub readonly node_count: Size,
+  pub readonly edges: ProofOnly<List<Edge>>,
+  starts: List<Size>,
+  all_links: List<Link>,
+} where starts.size == node_count + 1
+  claim lays_out(@edges, @node_count, @starts, @all_links)
+
+// Whether one of the edges leads from one node to another.
+pub spec fn leads(edges: [Edge], from: Int, to: Int) -> Bool {
+  opaque
+  any edge in edges {
+    (edge.from == from and edge.to == to)
+      or (edge.is_two_way and edge.from == to and edge.to == from)
+  }
+}
+
+pub spec fn ways_between(edges: [Edge], node: Int, other: Int) -> Ways {
+  as_ways(leads(edges, node, other), leads(edges, other, node))
+}
+
+pub spec fn as_ways(is_outward: Bool, is_inward: Bool) -> Ways {
+  if is_outward {
+    if is_inward { both_ways } else { outward }
+  } else if is_inward {
+    inward
+  } else {
+    0
+  }
+}
+
+// Whether the links name each of a node's neighbors once, in order, with just the right directions.
+pub spec fn are_links_of(links: [Link], edges: [Edge], node: Int) -> Bool {
+  are_in_order(links)
+    and (every link in links {
+      link.ways != 0 and link.ways == ways_between(edges, node, link.neighbor)
+    })
+    and every other: Node {
+      ways_between(edges, node, other) == 0 or any link in links { link.neighbor == other }
+    }
+}
+
+spec fn are_in_order(links: [Link]) -> Bool {
+  every j in 0..links.size {
+    every i in 0..j { links[i].neighbor < links[j].neighbor }
+  }
+}
 
 // Both ends of each edge must be less than node_count. An edge may be repeated.
 pub fn Network.new(node_count: Size, edges: [Edge]) -> Network {
+  claim result.node_count == node_count and result.edges == edges
+
+  var (starts, links) = group_by_node(node_count, edges)
+  spec old_starts = starts
+  spec old_links = links
+  var all_links = List<Link>()
+  all_links.reserve(links.size)
+  for node in 0..node_count {
+    invariant starts.size == node_count + 1 and links.size == old_links.size
+    invariant every n in node..=node_count { starts[n] == old_starts[n] }
+    invariant every i in old_starts[node]..links.size { links[i] == old_links[i] }
+    invariant lays_out(edges, node, starts[..node] + [all_links.size], all_links)
+
+    edit stretch = links[starts[node]..starts[node + 1]]
+    prove stretch == old_links[old_starts[node]..old_starts[node + 1]]
+    prove stretch == ends_at(edges, node)
+    stretch.sort_by(link => link.neighbor)
+    spec starts_before = starts[..node] + [all_links.size]
+    spec links_before = all_links
+    starts[node] = all_links.size
+    append_merged(edit all_links, stretch)
+    proof merged_ends_are_links(edges, node, stretch, all_links[links_before.size..])
+    proof lays_out_one_more(edges, node, starts_before, links_before, all_links)
+    prove starts[..node + 1] + [all_links.size] == starts_before + [all_links.size]
+  }
+
+  spec last_starts = starts[..node_count] + [all_links.size]
+  starts[node_count] = all_links.size
+  prove starts == last_starts
+  Network { node_count, edges: proof_only(edges), starts, all_links }
+}
+
+// Makes a link for each end of each edge, and returns where each node's links start.
+fn group_by_node(node_count: Size, edges: [Edge]) -> (List<Size>, List<Link>) {
+  claim result.0.size == node_count + 1
+  claim every node in 0..node_count {
+    result.0[node] <= result.0[node + 1] <= result.1.size
+      and result.1[result.0[node]..result.0[node + 1]] == ends_at(edges, node)
+  }
+
   // This is a counting sort by node. Each node's stretch is filled from its end to its start.
   var starts = List<Size>.filled(node_count + 1, 0)
-  for edge in edges {
+  for at, edge in edges {
+    invariant starts.size == node_count + 1
+    invariant every n in 0..=node_count { starts[n] == ends_at(edges[..at], n).size }
+
     starts[edge.from] += 1
     starts[edge.to] += 1
   }
 
-  for node in 0..node_count { starts[node + 1] += starts[node] }
+  for node in 0..node_count {
+    invariant starts.size == node_count + 1
+    invariant every n in 0..=node { starts[n] == ends_before(edges, n + 1) }
+    invariant every n in node + 1..=node_count { starts[n] == ends_at(edges, n).size }
+
+    starts[node + 1] += starts[node]
+  }
 
   var links = List.filled(2 * edges.size, Link { neighbor: 0, ways: 0 })
-  for edge in edges {
+  for at, edge in edges {
+    invariant starts.size == node_count + 1 and links.size == 2 * edges.size
+    invariant every n in 0..=node_count {
+      holds_ends(links, starts[n], edges, n, ends_at(edges[..at], n))
+    }
+
     (forth, back) = if edge.is_two_way { (both_ways, both_ways) } else { (outward, inward) }
+    spec starts_before = starts
+    spec links_before = links
     starts[edge.from] -= 1
     links[starts[edge.from]] = Link { neighbor: edge.to, ways: forth }
     starts[edge.to] -= 1
     links[starts[edge.to]] = Link { neighbor: edge.from, ways: back }
-  }
-
-  var all_links = List<Link>()
-  all_links.reserve(links.size)
-  for node in 0..node_count {
-    edit stretch = links[starts[node]..starts[node + 1]]
-    stretch.sort_by(link => link.neighbor)
-    starts[node] = all_links.size
-    for at, link in stretch {
-      if at > 0 and stretch[at - 1].neighbor == link.neighbor {
-        all_links[all_links.size - 1].ways |= link.ways
-      } else {
-        all_links.push(link)
-      }
+    prove every n in 0..=node_count {
+      holds_ends(links, starts[n], edges, n, ends_at(edges[..at + 1], n))
+    } by {
+      fewer_ends(edges, at + 1, edge.from)
+      fewer_ends(edges, at + 1, edge.to)
+      fewer_ends(edges, at + 1, n)
+      stretches_are_apart(edges, n, edge.from)
+      stretches_are_apart(edges, n, edge.to)
+      prove holds_ends(links_before, starts_before[n], edges, n, ends_at(edges[..at], n))
+      prove ends_at(edges[..at + 1], n) == ends_of(edge, n) + ends_at(edges[..at], n)
+      cases n == edge.from, n == edge.to
     }
   }
 
-  starts[node_count] = all_links.size
-  Network { node_count, starts, all_links }
+  (starts, links)
+}
+
+// Adds one link for each neighbor, with the directions of all the sorted links that name it.
+fn append_merged(edit all_links: List<Link>, sorted: [Link]) {
+  spec first = old all_links.size
+  proved require every link in sorted { 1 <= link.ways <= 3 }
+  proved require every j in 0..sorted.size {
+    every i in 0..j { sorted[i].neighbor <= sorted[j].neighbor }
+  }
+
+  claim all_links.starts_with(old all_links) and is_merged(all_links[first..], sorted)
+
+  for at, link in sorted {
+    invariant all_links.starts_with(old all_links) and is_merged(all_links[first..], sorted[..at])
+    invariant if at == 0 {
+      all_links.size == first
+    } else {
+      all_links.size > first and all_links[all_links.size - 1].neighbor == sorted[at - 1].neighbor
+    }
+
+    spec merged = all_links[first..]
+    if at > 0 and sorted[at - 1].neighbor == link.neighbor {
+      all_links[all_links.size - 1].ways |= link.ways
+      proof merge_into_last(merged, sorted[..at], link, all_links[first..])
+    } else {
+      all_links.push(link)
+      proof merge_as_new(merged, sorted[..at], link)
+      prove all_links[first..] == merged + [link]
+    }
+
+    prove sorted[..at + 1] == sorted[..at] + [link]
+  }
 }
 
 pub fn Network.links(self, node: Node) -> [Link] {
+  claim node < @node_count and are_links_of(result, @edges, node)
+
   @all_links[@starts[node]..@starts[Int(node) + 1]]
 }
 
 // The directions in which a node is joined to another, or 0 if they aren't neighbors.
 pub fn Network.ways(self, node: Node, neighbor: Node) -> Ways {
+  claim result == ways_between(@edges, node, neighbor)
+
   links = @links(node)
   at = links.partition_point(link => link.neighbor < neighbor)
   if at < links.size and links[at].neighbor == neighbor { links[at].ways } else { 0 }
