@@ -2,36 +2,71 @@
 
 pub module
 
-part leftovers
+part leftovers, rules, proofs/align
 
-import ./matching { Matching }
+import ./matching { Matching, Pair }
 import ./network { Network, Node }
 import ./poll { Bar, Poll }
 import ./search
+import ./votes
 
 // A graph whose nodes have the caller's own ids. Adding a node or an edge again changes nothing.
 pub type Graph<Id: Key + Copy + Owned> { ids: Set<Id>, edges: List<network.Edge> }
+  claim every edge in @edges { edge.from < @ids.size and edge.to < @ids.size }
 
-pub fn Graph.new() -> Graph<Id> { Graph { ids: Set(), edges: [] } }
+pub fn Graph.new() -> Graph<Id> {
+  claim every a: Id {
+    not result.has(a) and every b: Id { not result.leads(a, b) }
+  }
+
+  Graph { ids: Set(), edges: [] }
+}
 
 // Adds a node, which is only needed for one that has no edges.
-pub fn Graph.add_node(edit self, take id: Id) { @ids.put(id) }
+pub fn Graph.add_node(edit self, take id: Id) {
+  claim every a: Id { @has(a) == ((old self).has(a) or a == id) }
+  claim every a: Id {
+    every b: Id { @leads(a, b) == (old self).leads(a, b) }
+  }
+
+  _ = @number(id)
+}
 
 // Adds an edge that leads both ways, and any end of it that's new.
-pub fn Graph.add_edge(edit self, take from: Id, take to: Id) { @join(from, to, is_two_way: true) }
+pub fn Graph.add_edge(edit self, take from: Id, take to: Id) {
+  claim @is_joined(old self, from, to, is_two_way: true)
+
+  @join(from, to, is_two_way: true)
+}
 
 // Adds an edge that leads one way, and any end of it that's new.
 pub fn Graph.add_one_way(edit self, take from: Id, take to: Id) {
+  claim @is_joined(old self, from, to, is_two_way: false)
+
   @join(from, to, is_two_way: false)
 }
 
 fn Graph.join(edit self, take from: Id, take to: Id, is_two_way: Bool) {
+  claim @is_joined(old self, from, to, is_two_way)
+
   edge = network.Edge { from: @number(from), to: @number(to), is_two_way }
   @edges.push(edge)
 }
 
 // Returns a node's number, and first adds the node if it's new.
 fn Graph.number(edit self, take id: Id) -> Node {
+  claim @edges == old @edges and @ids.position(id) == Int(result)
+  claim every a: Id { a == id or @ids.position(a) == (old @ids).position(a) }
+  claim if (old @ids).position(id) is some(known) {
+    result == known
+  } else {
+    result == old @ids.size
+  }
+
+  claim every a: Id {
+    every b: Id { @leads(a, b) == (old self).leads(a, b) }
+  }
+
   if @ids.position(id) is some(known) { return u32(known) }
   @ids.put(id)
   u32(@ids.size - 1)
@@ -112,21 +147,40 @@ pub fn graphs<Left: Key + Copy + Owned, Right: Key + Copy + Owned>(
     }
   }
 
+  // Any other match's evidence is just the earlier matches that neighbor it in both graphs.
+  claim if succeeds {
+    every at, each in result.matches {
+      trusted.has((each.left, each.right))
+        or has_true_evidence(left, right, result.matches[..at], each)
+    }
+  }
+
   left_side = Side<Left> { ids: left.ids, first: 0 }
   right_side = Side<Right> { ids: right.ids, first: left.ids.size }
   var matched = match_trusted(left.ids, right.ids, trusted)
   both = side_by_side(left, right)
   bar = Bar { min_votes: options.min_votes, margin: options.margin }
+  spec trusted_count = matched.pairs.size
   polls = search.extend(edit matched, both, bar, (one, other) => {
     could_match(left_side.id(min(one, other)), right_side.id(max(one, other)))
   })
 
+  matches = matched.pairs.map(pair => Match<Left, Right> {
+    left: left_side.id(pair.left),
+    right: right_side.id(pair.right),
+    evidence: pair.evidence,
+  })
+
+  prove are_named(left, right, matched.pairs, matches)
+  prove every at in 0..trusted_count { trusted.has((matches[at].left, matches[at].right)) }
+  prove every at in trusted_count..matches.size {
+    has_true_evidence(left, right, matches[..at], matches[at])
+  } by {
+    evidence_by_id(left, right, both.edges, matched.pairs, matches, at)
+  }
+
   Alignment {
-    matches: matched.pairs.map(pair => Match<Left, Right> {
-      left: left_side.id(pair.left),
-      right: right_side.id(pair.right),
-      evidence: pair.evidence,
-    }),
+    matches,
     left: leftovers(left_side, right_side, both, matched, polls, bar),
     right: leftovers(right_side, left_side, both, matched, polls, bar),
   }
@@ -140,9 +194,14 @@ fn side_by_side<Left: Key + Copy + Owned, Right: Key + Copy + Owned>(
   left: Graph<Left>,
   right: Graph<Right>,
 ) -> Network {
+  claim result.node_count == left.ids.size + right.ids.size
+  claim holds_both(left, right, result.edges)
+  claim votes.keeps_sides_apart(result.edges, left.ids.size)
+
   split = u32(left.ids.size)
   moved =
     right.edges.map(edge => network.Edge { ..edge, from: edge.from + split, to: edge.to + split })
+  proof joined_edges_hold_both(left, right, moved)
   Network(left.ids.size + right.ids.size, left.edges + moved)
 }
 
@@ -155,16 +214,19 @@ fn match_trusted<Left: Key, Right: Key>(
     every pair in trusted { is_kept(left_ids, right_ids, result, pair) }
   }
 
+  claim if succeeds {
+    result.left_count == left_ids.size and result.entries.size == left_ids.size + right_ids.size
+  }
+
+  claim if succeeds {
+    every each in result.pairs { is_trusted(left_ids, right_ids, trusted, each) }
+  }
+
   claim if fails { has_bad_pair(left_ids, right_ids, trusted) }
 
-  var matched = Matching(left_ids.size + right_ids.size)
+  var matched = Matching(left_ids.size, right_ids.size)
   for at, (left_id, right_id) in trusted {
-    invariant every each in matched.pairs {
-      each.evidence.is_empty() and each.left < left_ids.size <= each.right and any i in 0..at {
-        left_ids.position(trusted[i].0) == Int(each.left)
-          and right_ids.position(trusted[i].1) == each.right - left_ids.size
-      }
-    }
+    invariant every each in matched.pairs { is_trusted(left_ids, right_ids, trusted[..at], each) }
 
     left = u32(left_ids.position(left_id) else fail :unknown_left(at))
     right = u32(left_ids.size + (right_ids.position(right_id) else fail :unknown_right(at)))
@@ -181,6 +243,18 @@ fn match_trusted<Left: Key, Right: Key>(
 type Side<Id: Key + Copy + Owned> { ids: read Set<Id>, first: Size }
 
 fn Side.id(self, node: Node) -> read Id { @ids.key_at(node - @first) }
+
+spec fn is_trusted<Left: Key, Right: Key>(
+  left_ids: Set<Left>,
+  right_ids: Set<Right>,
+  trusted: [(Left, Right)],
+  each: Pair,
+) -> Bool {
+  each.evidence.is_empty() and any pair in trusted {
+    left_ids.position(pair.0) == Int(each.left)
+      and right_ids.position(pair.1) == each.right - left_ids.size
+  }
+}
 
 spec fn is_kept<Left: Key, Right: Key>(
   left_ids: Set<Left>,

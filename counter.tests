@@ -14,7 +14,7 @@ fn random_case(seed: u64) -> (Network, Matching) {
     }
   }
 
-  var matching = Matching(2 * side_size)
+  var matching = Matching(side_size, side_size)
   for node in 1..=rng.below(side_size) { matching.trust(u32(node), u32(node + side_size)) }
   (Network(2 * side_size, edges), matching)
 }

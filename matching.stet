@@ -1,7 +1,10 @@
 // The pairs that have been accepted so far. Both graphs lie side by side in one network, with the
 // left graph's nodes numbered first, so the same code serves either side.
 
-import ./network { Network, Node }
+part proofs/matching
+
+import ./network { Edge, Link, Network, Node, are_links_of, leads, ways_between }
+import ./votes { are_joined_alike, has_true_evidence, is_taken, keeps_sides_apart, votes }
 
 // The evidence has the positions of the earlier pairs that voted for this one.
 pub data Pair { left: Node, right: Node, evidence: List<Size> }
@@ -10,10 +13,14 @@ pub data Pair { left: Node, right: Node, evidence: List<Size> }
 pub data Entry { partner: Node, position: u32 }
 
 // Pairs are only ever added, and stay in the order that they were accepted.
-pub type Matching { pub readonly pairs: List<Pair>, pub readonly entries: List<Entry?> }
+pub type Matching {
+  pub readonly left_count: Size,
+  pub readonly pairs: List<Pair>,
+  pub readonly entries: List<Entry?>,
+}
   // A node has just one entry, so it can't be in two pairs.
   claim every at, pair in @pairs {
-    pair.left < pair.right < @entries.size
+    pair.left < @left_count <= pair.right < @entries.size
       and @entries[pair.left] is some(left)
       and left.position == at
       and left.partner == pair.right
@@ -33,11 +40,15 @@ pub type Matching { pub readonly pairs: List<Pair>, pub readonly entries: List<E
     every position in pair.evidence { position < at }
   }
 
-pub fn Matching.new(node_count: Size) -> Matching {
-  Matching { pairs: [], entries: List<Entry?>.filled(node_count, none) }
+pub fn Matching.new(left_count: Size, right_count: Size) -> Matching {
+  Matching { left_count, pairs: [], entries: List<Entry?>.filled(left_count + right_count, none) }
 }
 
-pub fn Matching.is_free(self, node: Node) -> Bool { @entries[node] is none }
+pub fn Matching.is_free(self, node: Node) -> Bool {
+  claim result == not is_taken(@pairs, node)
+
+  @entries[node] is none
+}
 
 pub fn Matching.partner(self, node: Node) -> Node? { @entries[node]?.partner }
 
@@ -48,28 +59,54 @@ pub fn Matching.trust(edit self, left: Node, right: Node) {
 
 // Adds a pair, with all the pairs that vote for it as its evidence.
 pub fn Matching.accept(edit self, network: Network, left: Node, right: Node) {
+  proved require keeps_sides_apart(network.edges, @left_count)
   claim @pairs.size == old @pairs.size + 1 and @pairs[..@pairs.size - 1] == old @pairs
   claim @pairs[@pairs.size - 1].left == left and @pairs[@pairs.size - 1].right == right
-  claim every position in @pairs[@pairs.size - 1].evidence {
-    position < old @pairs.size and is_neighbor(network, (old @pairs)[position], left, right)
+  claim has_true_evidence(network.edges, old @pairs, @pairs[@pairs.size - 1])
+
+  @add(Pair { left, right, evidence: @evidence_for(network, left, right) })
+}
+
+fn Matching.evidence_for(self, network: Network, left: Node, right: Node) -> List<Size> {
+  proved require keeps_sides_apart(network.edges, @left_count)
+  claim every position in result { position < @pairs.size }
+  claim if left < @left_count {
+    has_true_evidence(network.edges, @pairs, Pair { left, right, evidence: result })
   }
 
   var evidence = List<Size>()
-  for link in network.links(left) {
-    invariant every position in evidence {
-      position < @pairs.size and is_neighbor(network, @pairs[position], left, right)
+  links = network.links(left)
+  for at, link in links {
+    invariant evidence.size == links[..at].count(
+      each => @is_voter(network.edges, left, each.neighbor, right, @pairs.size)
+    )
+    invariant every position in evidence { position < @pairs.size }
+    invariant if left < @left_count {
+      evidence.all_distinct(position => position) and every position, voter in @pairs {
+        evidence.has(position)
+          == (@is_voter(network.edges, left, voter.left, right, @pairs.size)
+            and at > 0
+            and voter.left <= links[at - 1].neighbor)
+      }
     }
 
+    proof sides_stay_apart(network.edges, @left_count, left, link.neighbor)
+    proof no_neighbor_between(network.edges, links, left, at)
     entry = @entries[link.neighbor] else continue
+    proof ways_meet(network.edges, left, link.neighbor, right, entry.partner)
     if (network.ways(right, entry.partner) & link.ways) != 0 { evidence.push(entry.position) }
   }
 
+  proof links_give_votes(self, network.edges, links, left, right, @pairs.size)
+  spec unsorted = evidence
   evidence.sort()
-  @add(Pair { left, right, evidence })
+  proof permutation_distinct(evidence, unsorted, position => position)
+  prove every position in 0..@pairs.size { evidence.has(position) == unsorted.has(position) }
+  evidence
 }
 
 fn Matching.add(edit self, take pair: Pair) {
-  require pair.left < pair.right, @is_free(pair.left), @is_free(pair.right)
+  require pair.left < @left_count <= pair.right, @is_free(pair.left), @is_free(pair.right)
   proved require every position in pair.evidence { position < @pairs.size }
 
   position = u32(@pairs.size)
@@ -78,25 +115,7 @@ fn Matching.add(edit self, take pair: Pair) {
   @pairs.push(pair)
 }
 
-// Whether each pair from this position on has only earlier, neighboring pairs as its evidence.
+// Whether each pair from this position on has just the earlier, neighboring pairs as its evidence.
 pub spec fn Matching.has_true_evidence(self, network: Network, from: Size) -> Bool {
-  every at in from..@pairs.size {
-    every position in @pairs[at].evidence {
-      position < at and is_neighbor(network, @pairs[position], @pairs[at].left, @pairs[at].right)
-    }
-  }
-}
-
-// Whether the network joins two nodes to the two nodes of a pair, in a direction that they share.
-spec fn is_neighbor(network: Network, pair: Pair, left: Node, right: Node) -> Bool {
-  are_joined_alike(network, left, pair.left, right, pair.right)
-    or are_joined_alike(network, left, pair.right, right, pair.left)
-}
-
-spec fn are_joined_alike(network: Network, a: Node, a_end: Node, b: Node, b_end: Node) -> Bool {
-  any a_link in network.links(a) {
-    a_link.neighbor == a_end and any b_link in network.links(b) {
-      b_link.neighbor == b_end and (a_link.ways & b_link.ways) != 0
-    }
-  }
+  every at in from..@pairs.size { has_true_evidence(network.edges, @pairs[..at], @pairs[at]) }
 }

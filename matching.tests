@@ -8,7 +8,7 @@ test "the evidence is the earlier pairs that are joined to both nodes in the sam
   right_edges = [one_way(5, 6), one_way(7, 5), one_way(8, 5), one_way(5, 9)]
   network = Network(10, left_edges[..] + right_edges)
 
-  var matching = Matching(10)
+  var matching = Matching(5, 5)
   matching.trust(3, 8)
   matching.trust(2, 7)
   matching.trust(1, 6)

@@ -9,6 +9,7 @@ import ./counter { Counter }
 import ./matching { Matching }
 import ./network { Network, Node }
 import ./poll { Bar, Candidate, Poll }
+import ./votes { keeps_sides_apart }
 
 // What's known of an unmatched node's poll.
 type Outcome = out_of_date | no_winner | won_by(Candidate)
@@ -47,6 +48,8 @@ pub fn extend(
   bar: Bar,
   could_match: pure fn(Node, Node) -> Bool,
 ) -> List<Poll> {
+  proved require keeps_sides_apart(network.edges, matching.left_count)
+  claim matching.left_count == old matching.left_count
   claim matching.pairs.starts_with(old matching.pairs)
   claim matching.has_true_evidence(network, from: old matching.pairs.size)
 

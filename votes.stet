@@ -1,0 +1,43 @@
+// The spec's words, for claims about numbered nodes. Nothing here runs.
+
+import ./matching { Pair }
+import ./network { Edge, Node, leads }
+
+pub spec fn is_taken(pairs: [Pair], node: Node) -> Bool {
+  opaque
+  any pair in pairs { pair.left == node or pair.right == node }
+}
+
+// Whether a is joined to a_end, and b to b_end, in a direction that they share.
+pub spec fn are_joined_alike(edges: [Edge], a: Node, a_end: Node, b: Node, b_end: Node) -> Bool {
+  (leads(edges, a, a_end) and leads(edges, b, b_end))
+    or (leads(edges, a_end, a) and leads(edges, b_end, b))
+}
+
+// How many of the pairs vote for matching a with b. Either of those may be the left node.
+pub spec fn votes(edges: [Edge], pairs: [Pair], a: Node, b: Node) -> Int {
+  opaque
+
+  claim result >= 0
+
+  pairs.count(pair => are_joined_alike(edges, a, pair.left, b, pair.right))
+    + pairs.count(pair => are_joined_alike(edges, a, pair.right, b, pair.left))
+}
+
+// Whether the evidence lists each of the earlier pairs that votes for this one, once, and no other.
+pub spec fn has_true_evidence(edges: [Edge], earlier: [Pair], pair: Pair) -> Bool {
+  opaque
+  pair.evidence.size == votes(edges, earlier, pair.left, pair.right)
+    and (every j in 0..pair.evidence.size {
+      every i in 0..j { pair.evidence[i] < pair.evidence[j] }
+    })
+    and every at, voter in earlier {
+      pair.evidence.has(at)
+        == are_joined_alike(edges, pair.left, voter.left, pair.right, voter.right)
+    }
+}
+
+// Whether no edge joins one of the first left_count nodes to one of the rest.
+pub spec fn keeps_sides_apart(edges: [Edge], left_count: Int) -> Bool {
+  every edge in edges { (edge.from < left_count) == (edge.to < left_count) }
+}
