@@ -33,7 +33,7 @@ fn expect_true_poll(edit counter: Counter, network: Network, matching: Matching)
     if votes > 0 and is_allowed(right) and matching.is_free(right) { all_votes[right] = votes }
   }
 
-  poll = counter.poll(network, matching, 0, is_allowed)
+  poll = counter.poll(network, matching, 0, (_, right) => is_allowed(right))
   expect poll.leader?.votes == all_votes.values().max()
   leader = poll.leader else return
   expect all_votes.swap_remove(leader.node) == leader.votes

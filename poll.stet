@@ -1,6 +1,8 @@
 // Decides which of one node's candidates leads, and whether its lead is clear.
 
-import ./network { Node }
+import ./matching { Pair }
+import ./network { Edge, Node }
+import ./votes { support }
 
 // An unmatched node that passes the caller's test and has at least one vote.
 pub data Candidate { node: Node, votes: Size }
@@ -45,4 +47,43 @@ pub fn Poll.offer(edit self, candidate: Candidate, bar: Bar) {
   } else {
     @rival = candidate
   }
+}
+
+// Whether this is the node's true poll: its leader and rival are real, and nobody was overlooked.
+pub spec fn Poll.sums_up(
+  self,
+  edges: [Edge],
+  pairs: [Pair],
+  bar: Bar,
+  node: Node,
+  could_match: pure fn(Node, Node) -> Bool,
+) -> Bool {
+  @is_honest(edges, pairs, bar, node, could_match) and every other: Node {
+    @covers(bar, other, support(edges, pairs, node, other, could_match))
+  }
+}
+
+// Whether the leader and the rival are candidates with just these votes, and are that close.
+pub spec fn Poll.is_honest(
+  self,
+  edges: [Edge],
+  pairs: [Pair],
+  bar: Bar,
+  node: Node,
+  could_match: pure fn(Node, Node) -> Bool,
+) -> Bool {
+  leader = @leader else return @rival is none
+  leader.votes > 0
+    and leader.votes == support(edges, pairs, node, leader.node, could_match)
+    and if @rival is some(rival) {
+      rival.votes > 0
+        and rival.votes == support(edges, pairs, node, rival.node, could_match)
+        and rival.node != leader.node
+        and 0 <= leader.votes - rival.votes < bar.margin
+    }
+}
+
+// Whether offering a candidate with these votes would change nothing.
+pub spec fn Poll.covers(self, bar: Bar, other: Node, votes: Int) -> Bool {
+  @leader?.node == other or votes <= @cutoff(bar)
 }

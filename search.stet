@@ -5,7 +5,7 @@
 // neighbors is matched, which casts new votes, or a candidate that decided the outcome is taken.
 
 import ./agenda { Agenda }
-import ./counter { Counter }
+import ./counter { Counter, stays_ready }
 import ./matching { Matching }
 import ./network { Network, Node }
 import ./poll { Bar, Candidate, Poll }
@@ -54,11 +54,13 @@ pub fn extend(
   claim matching.has_true_evidence(network, from: old matching.pairs.size)
 
   var search = Search(network.node_count, bar)
+  prove search.counter.is_ready(network.edges, matching.pairs)
   for pair in matching.pairs { search.announce(network, matching, pair.left, pair.right) }
 
   while search.agenda.pop() is some((node, priority)) {
     invariant matching.pairs.starts_with(old matching.pairs)
     invariant matching.has_true_evidence(network, from: old matching.pairs.size)
+    invariant search.counter.is_ready(network.edges, matching.pairs)
 
     if not matching.is_free(node) { continue }
     winner = search.winner(network, matching, node, could_match) else continue
@@ -70,16 +72,20 @@ pub fn extend(
     // If the winner's poll comes to agree later, its own turn will accept the pair.
     if search.standings[winner.node].is_put_off() { continue }
     if search.winner(network, matching, winner.node, could_match)?.node == node {
+      spec earlier = matching.pairs
       matching.accept(network, min(node, winner.node), max(node, winner.node))
+      proof stays_ready(search.counter, network.edges, earlier, matching.pairs)
       search.announce(network, matching, node, winner.node)
     }
   }
 
   var polls = List.filled(network.node_count, Poll {})
   for number, edit poll in polls {
+    invariant search.counter.is_ready(network.edges, matching.pairs)
+
     node = u32(number)
     if matching.is_free(node) {
-      poll = search.counter.poll(network, matching, node, other => could_match(node, other))
+      poll = search.counter.poll(network, matching, node, could_match)
     }
   }
 
@@ -108,8 +114,11 @@ fn Search.winner(
   node: Node,
   could_match: pure fn(Node, Node) -> Bool,
 ) -> Candidate? {
+  proved require @counter.is_ready(network.edges, matching.pairs)
+  claim @counter.is_ready(network.edges, matching.pairs)
+
   if @standings[node].outcome is :out_of_date {
-    @record(node, @counter.poll(network, matching, node, other => could_match(node, other)))
+    @record(node, @counter.poll(network, matching, node, could_match))
   }
 
   if @standings[node].outcome is :won_by(winner) { winner } else { none }

@@ -41,3 +41,17 @@ pub spec fn has_true_evidence(edges: [Edge], earlier: [Pair], pair: Pair) -> Boo
 pub spec fn keeps_sides_apart(edges: [Edge], left_count: Int) -> Bool {
   every edge in edges { (edge.from < left_count) == (edge.to < left_count) }
 }
+
+// The votes that another node has as this one's candidate. It has none if it's taken, or if the two
+// fail the caller's test.
+pub spec fn support(
+  edges: [Edge],
+  pairs: [Pair],
+  node: Node,
+  other: Node,
+  could_match: pure fn(Node, Node) -> Bool,
+) -> Int {
+  opaque
+  count = votes(edges, pairs, node, other)
+  if count > 0 and not is_taken(pairs, other) and could_match(node, other) { count } else { 0 }
+}

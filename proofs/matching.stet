@@ -91,7 +91,7 @@ pub proof fn sides_stay_apart(edges: [Edge], left_count: Int, a: Node, b: Node) 
   claim if leads(edges, a, b) or leads(edges, b, a) { (a < left_count) == (b < left_count) }
 }
 
-proof fn no_neighbor_between(edges: [Edge], links: [Link], node: Node, at: Int) {
+pub proof fn no_neighbor_between(edges: [Edge], links: [Link], node: Node, at: Int) {
   require are_links_of(links, edges, node), 0 <= at < links.size
   claim every other: Node {
     if other < links[at].neighbor and (at == 0 or links[at - 1].neighbor < other) {

@@ -1,0 +1,158 @@
+// Why the counter's shortcuts don't change a poll.
+
+part of counter
+
+spec fn Voter.backs(self, edges: [Edge], other: Node) -> Bool {
+  (ways_between(edges, @partner, other) & @ways) != 0
+}
+
+// How many of the first few voters vote for a candidate.
+spec fn backers(edges: [Edge], voters: [Voter], few: Int, other: Node) -> Int {
+  opaque
+
+  claim result >= 0 and (few > 0 or result == 0)
+
+  voters[..few.clamp(0, voters.size)].count(voter => voter.backs(edges, other))
+}
+
+spec fn are_voters(voters: [Voter], edges: [Edge], pairs: [Pair], node: Node) -> Bool {
+  every other: Node {
+    backers(edges, voters, voters.size, other) == votes(edges, pairs, node, other)
+  }
+}
+
+// Whether the counts have the votes of just the first few voters.
+spec fn are_tallied(
+  counts: [u32],
+  counted: [Node],
+  edges: [Edge],
+  voters: [Voter],
+  few: Int,
+) -> Bool {
+  every other: Node {
+    is_counted(counts, counted, other, backers(edges, voters, few, other))
+  }
+}
+
+spec fn is_counted(counts: [u32], counted: [Node], other: Node, count: Int) -> Bool {
+  (counts.get(other) else 0) == count and (count == 0 or counted.has(other))
+}
+
+spec fn are_open(open_links: Map<Node, List<Link>>, edges: [Edge], pairs: [Pair]) -> Bool {
+  every partner, links in open_links { has_free_neighbors(links, edges, pairs, partner) }
+}
+
+spec fn has_free_neighbors(links: [Link], edges: [Edge], pairs: [Pair], node: Node) -> Bool {
+  opaque
+  every other: Node {
+    ways_between(edges, node, other) == 0
+      or is_taken(pairs, other)
+      or any link in links { link.neighbor == other }
+  }
+}
+
+proof fn taken_link_can_go(
+  before: [Link],
+  after: [Link],
+  at: Int,
+  edges: [Edge],
+  pairs: [Pair],
+  node: Node,
+) {
+  require 0 <= at < before.size, after.size == before.size - 1
+  require every i in 0..after.size {
+    after[i] == before[if i == at { after.size } else { i }]
+  }
+
+  require has_free_neighbors(before, edges, pairs, node), is_taken(pairs, before[at].neighbor)
+  claim has_free_neighbors(after, edges, pairs, node)
+
+  prove every i in 0..before.size {
+    i == at or before[i] == after[if i == after.size { at } else { i }]
+  }
+}
+
+// Accepting more pairs leaves a counter ready.
+pub proof fn stays_ready(counter: Counter, edges: [Edge], earlier: [Pair], later: [Pair]) {
+  require counter.is_ready(edges, earlier), earlier.is_prefix_of(later)
+  claim counter.is_ready(edges, later)
+
+  prove every node: Node { not is_taken(earlier, node) or is_taken(later, node) }
+}
+
+proof fn backs_if_alike(edges: [Edge], node: Node, link: Link, voter: Voter) {
+  require link.ways == ways_between(edges, node, link.neighbor), voter.ways == reversed(link.ways)
+  claim every other: Node {
+    voter.backs(edges, other) == are_joined_alike(edges, node, link.neighbor, other, voter.partner)
+  }
+}
+
+proof fn one_more_voter(edges: [Edge], voters: [Voter], at: Int, other: Node) {
+  require 0 <= at < voters.size
+  claim backers(edges, voters, at + 1, other)
+    == backers(edges, voters, at, other) + Int(voters[at].backs(edges, other))
+}
+
+// Each voter that's left can add at most one vote.
+proof fn votes_so_far(
+  edges: [Edge],
+  pairs: [Pair],
+  node: Node,
+  voters: [Voter],
+  at: Int,
+  other: Node,
+) {
+  require are_voters(voters, edges, pairs, node), 0 <= at <= voters.size
+  claim votes(edges, pairs, node, other) <= backers(edges, voters, at, other) + voters.size - at
+
+  prove backers(edges, voters, voters.size, other)
+    <= backers(edges, voters, at, other) + voters.size - at
+}
+
+spec fn are_clear(counts: [u32]) -> Bool {
+  every other: Node { (counts.get(other) else 0) == 0 }
+}
+
+// Whether the poll covers every candidate that one of the first few voters votes for.
+spec fn covers_backed(
+  poll: Poll,
+  edges: [Edge],
+  pairs: [Pair],
+  bar: Bar,
+  node: Node,
+  could_match: pure fn(Node, Node) -> Bool,
+  voters: [Voter],
+  few: Int,
+) -> Bool {
+  every other: Node {
+    backers(edges, voters, few, other) == 0
+      or poll.covers(bar, other, support(edges, pairs, node, other, could_match))
+  }
+}
+
+// Any other candidate has at most one vote for each voter that's left.
+proof fn rest_cant_matter(
+  poll: Poll,
+  edges: [Edge],
+  pairs: [Pair],
+  bar: Bar,
+  node: Node,
+  could_match: pure fn(Node, Node) -> Bool,
+  voters: [Voter],
+  few: Int,
+) {
+  require are_voters(voters, edges, pairs, node), 0 <= few <= voters.size
+  claim if voters.size - few <= poll.cutoff(bar)
+      and covers_backed(poll, edges, pairs, bar, node, could_match, voters, few) {
+    every other: Node {
+      poll.covers(bar, other, support(edges, pairs, node, other, could_match))
+    }
+  }
+
+  prove every other: Node {
+    support(edges, pairs, node, other, could_match)
+      <= backers(edges, voters, few, other) + voters.size - few
+  } by {
+    votes_so_far(edges, pairs, node, voters, few, other)
+  }
+}
