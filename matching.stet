@@ -54,12 +54,14 @@ pub fn Matching.partner(self, node: Node) -> Node? { @entries[node]?.partner }
 
 // Adds a pair that needs no evidence.
 pub fn Matching.trust(edit self, left: Node, right: Node) {
+  proved require @can_add(left, right)
+
   @add(Pair { left, right, evidence: [] })
 }
 
 // Adds a pair, with all the pairs that vote for it as its evidence.
 pub fn Matching.accept(edit self, network: Network, left: Node, right: Node) {
-  proved require keeps_sides_apart(network.edges, @left_count)
+  proved require keeps_sides_apart(network.edges, @left_count), @can_add(left, right)
   claim @pairs.size == old @pairs.size + 1 and @pairs[..@pairs.size - 1] == old @pairs
   claim @pairs[@pairs.size - 1].left == left and @pairs[@pairs.size - 1].right == right
   claim has_true_evidence(network.edges, old @pairs, @pairs[@pairs.size - 1])
@@ -107,6 +109,7 @@ fn Matching.evidence_for(self, network: Network, left: Node, right: Node) -> Lis
 
 fn Matching.add(edit self, take pair: Pair) {
   require pair.left < @left_count <= pair.right, @is_free(pair.left), @is_free(pair.right)
+  proved require @can_add(pair.left, pair.right)
   proved require every position in pair.evidence { position < @pairs.size }
 
   position = u32(@pairs.size)
@@ -115,7 +118,7 @@ fn Matching.add(edit self, take pair: Pair) {
   @pairs.push(pair)
 }
 
-// Whether each pair from this position on has just the earlier, neighboring pairs as its evidence.
-pub spec fn Matching.has_true_evidence(self, network: Network, from: Size) -> Bool {
-  every at in from..@pairs.size { has_true_evidence(network.edges, @pairs[..at], @pairs[at]) }
+// Whether the two nodes are unmatched, and one is from each side.
+pub spec fn Matching.can_add(self, left: Node, right: Node) -> Bool {
+  left < @left_count <= right and not is_taken(@pairs, left) and not is_taken(@pairs, right)
 }

@@ -87,3 +87,34 @@ pub spec fn Poll.is_honest(
 pub spec fn Poll.covers(self, bar: Bar, other: Node, votes: Int) -> Bool {
   @leader?.node == other or votes <= @cutoff(bar)
 }
+
+// Whether a candidate has enough votes, and leads all of the node's others by the margin.
+pub spec fn wins(
+  edges: [Edge],
+  pairs: [Pair],
+  bar: Bar,
+  node: Node,
+  winner: Node,
+  could_match: pure fn(Node, Node) -> Bool,
+) -> Bool {
+  opaque
+  most = support(edges, pairs, node, winner, could_match)
+  most >= bar.min_votes and most >= bar.margin and every other: Node {
+    other == winner or most - support(edges, pairs, node, other, could_match) >= bar.margin
+  }
+}
+
+// A true poll's winner is the candidate that wins, and it has none if none does.
+pub proof fn winner_wins(
+  poll: Poll,
+  edges: [Edge],
+  pairs: [Pair],
+  bar: Bar,
+  node: Node,
+  could_match: pure fn(Node, Node) -> Bool,
+) {
+  require poll.sums_up(edges, pairs, bar, node, could_match)
+  claim every other: Node {
+    wins(edges, pairs, bar, node, other, could_match) == (poll.winner(bar)?.node == other)
+  }
+}

@@ -4,12 +4,14 @@
 // A poll's outcome is kept until something happens that could change it: one of the node's
 // neighbors is matched, which casts new votes, or a candidate that decided the outcome is taken.
 
+part proofs/search
+
 import ./agenda { Agenda }
 import ./counter { Counter, stays_ready }
-import ./matching { Matching }
-import ./network { Network, Node }
-import ./poll { Bar, Candidate, Poll }
-import ./votes { keeps_sides_apart }
+import ./matching { Matching, Pair, no_neighbor_between, sides_stay_apart, votes_of_one_more }
+import ./network { Edge, Network, Node, ways_between }
+import ./poll { Bar, Candidate, Poll, winner_wins, wins }
+import ./votes { are_joined_alike, has_true_evidence, is_taken, keeps_sides_apart, support, votes }
 
 // What's known of an unmatched node's poll.
 type Outcome = out_of_date | no_winner | won_by(Candidate)
@@ -48,40 +50,36 @@ pub fn extend(
   bar: Bar,
   could_match: pure fn(Node, Node) -> Bool,
 ) -> List<Poll> {
-  proved require keeps_sides_apart(network.edges, matching.left_count)
+  spec edges = network.edges
+  spec first = old matching.pairs.size
+  proved require keeps_sides_apart(edges, matching.left_count)
   claim matching.left_count == old matching.left_count
   claim matching.pairs.starts_with(old matching.pairs)
-  claim matching.has_true_evidence(network, from: old matching.pairs.size)
+  claim every at in first..matching.pairs.size {
+    is_earned(edges, matching.pairs[..at], bar, matching.pairs[at], could_match)
+  }
 
-  var search = Search(network.node_count, bar)
-  prove search.counter.is_ready(network.edges, matching.pairs)
-  for pair in matching.pairs { search.announce(network, matching, pair.left, pair.right) }
-
+  var search = Search.start(network, matching, bar)
+  proof starts_current(search, edges, matching.pairs, could_match)
   while search.agenda.pop() is some((node, priority)) {
     invariant matching.pairs.starts_with(old matching.pairs)
-    invariant matching.has_true_evidence(network, from: old matching.pairs.size)
-    invariant search.counter.is_ready(network.edges, matching.pairs)
+    invariant every at in first..matching.pairs.size {
+      is_earned(edges, matching.pairs[..at], bar, matching.pairs[at], could_match)
+    }
+
+    invariant search.bar == bar and search.is_current(edges, matching.pairs, could_match)
 
     if not matching.is_free(node) { continue }
-    winner = search.winner(network, matching, node, could_match) else continue
-    if not is_strong_enough(winner.votes, priority) {
-      search.agenda.put(node, u32(winner.votes))
-      continue
-    }
-
-    // If the winner's poll comes to agree later, its own turn will accept the pair.
-    if search.standings[winner.node].is_put_off() { continue }
-    if search.winner(network, matching, winner.node, could_match)?.node == node {
-      spec earlier = matching.pairs
-      matching.accept(network, min(node, winner.node), max(node, winner.node))
-      proof stays_ready(search.counter, network.edges, earlier, matching.pairs)
-      search.announce(network, matching, node, winner.node)
-    }
+    partner = search.partner(network, matching, node, priority, could_match) else continue
+    spec earlier = matching.pairs
+    search.accept(edit matching, network, node, partner, could_match)
+    prove every at in first..earlier.size { matching.pairs[..at] == earlier[..at] }
+    prove matching.pairs[..earlier.size] == earlier
   }
 
   var polls = List.filled(network.node_count, Poll {})
   for number, edit poll in polls {
-    invariant search.counter.is_ready(network.edges, matching.pairs)
+    invariant search.counter.is_ready(edges, matching.pairs)
 
     node = u32(number)
     if matching.is_free(node) {
@@ -92,17 +90,84 @@ pub fn extend(
   polls
 }
 
+// Whether a pair may be accepted next: each of its nodes wins the other's poll.
+pub spec fn is_earned(
+  edges: [Edge],
+  earlier: [Pair],
+  bar: Bar,
+  pair: Pair,
+  could_match: pure fn(Node, Node) -> Bool,
+) -> Bool {
+  opaque
+  has_true_evidence(edges, earlier, pair)
+    and wins(edges, earlier, bar, pair.left, pair.right, could_match)
+    and wins(edges, earlier, bar, pair.right, pair.left, could_match)
+}
+
 // Whether a pair may go now, when no other can have more votes than the priority. To insist on the
 // very best pair would mean polling most of a dense graph again for each pair that's accepted.
-fn is_strong_enough(votes: Size, priority: u32) -> Bool { 4 * votes >= 3 * Int(priority) }
+fn is_strong_enough(winner: Candidate, priority: u32) -> Bool {
+  4 * winner.votes >= 3 * Int(priority)
+}
 
-fn Search.new(node_count: Size, bar: Bar) -> Search {
-  Search {
+fn Search.start(network: Network, matching: Matching, bar: Bar) -> Search {
+  claim result.bar == bar and result.counter.bar == bar
+  claim result.counter.is_ready(network.edges, matching.pairs)
+  claim every node: Node {
+    is_taken(matching.pairs, node) or outcome_of(result.standings, node) is not :won_by(_)
+  }
+
+  var search = Search {
     bar,
-    standings: List.filled(node_count, Standing {}),
-    watchers: List.filled(node_count, List<Node>()),
-    agenda: Agenda(node_count),
-    counter: Counter(node_count, bar),
+    standings: List.filled(network.node_count, Standing {}),
+    watchers: List.filled(network.node_count, List<Node>()),
+    agenda: Agenda(network.node_count),
+    counter: Counter(network.node_count, bar),
+  }
+
+  for pair in matching.pairs {
+    invariant every node: Node {
+      is_taken(matching.pairs, node) or outcome_of(search.standings, node) is not :won_by(_)
+    }
+
+    search.announce(network, matching, pair.left)
+    search.announce(network, matching, pair.right)
+  }
+
+  search
+}
+
+// Takes an unmatched node's turn, and returns its partner if their pair is to be accepted now.
+fn Search.partner(
+  edit self,
+  network: Network,
+  matching: Matching,
+  node: Node,
+  priority: u32,
+  could_match: pure fn(Node, Node) -> Bool,
+) -> Node? {
+  spec edges = network.edges
+  spec pairs = matching.pairs
+  proved require @is_current(edges, pairs, could_match), not is_taken(pairs, node)
+  claim @is_current(edges, pairs, could_match)
+  claim if result is some(other) {
+    wins(edges, pairs, @bar, node, other, could_match)
+      and wins(edges, pairs, @bar, other, node, could_match)
+  }
+
+  winner = try @winner(network, matching, node, could_match)
+  if not is_strong_enough(winner, priority) {
+    @agenda.put(node, u32(winner.votes))
+    return none
+  }
+
+  // If the winner's poll comes to agree later, its own turn will accept the pair.
+  if @standings[winner.node].is_put_off() { return none }
+  proof winner_has_votes(edges, pairs, @bar, node, winner.node, could_match)
+  if @winner(network, matching, winner.node, could_match)?.node == node {
+    winner.node
+  } else {
+    none
   }
 }
 
@@ -114,17 +179,25 @@ fn Search.winner(
   node: Node,
   could_match: pure fn(Node, Node) -> Bool,
 ) -> Candidate? {
-  proved require @counter.is_ready(network.edges, matching.pairs)
-  claim @counter.is_ready(network.edges, matching.pairs)
+  spec edges = network.edges
+  spec pairs = matching.pairs
+  proved require @is_current(edges, pairs, could_match), not is_taken(pairs, node)
+  claim @is_current(edges, pairs, could_match)
+  claim if result is some(winner) { wins(edges, pairs, @bar, node, winner.node, could_match) }
 
   if @standings[node].outcome is :out_of_date {
-    @record(node, @counter.poll(network, matching, node, could_match))
+    poll = @counter.poll(network, matching, node, could_match)
+    spec before = self
+    @record(node, poll)
+    proof recording_keeps_current(before, self, edges, pairs, node, poll, could_match)
   }
 
   if @standings[node].outcome is :won_by(winner) { winner } else { none }
 }
 
 fn Search.record(edit self, node: Node, poll: Poll) {
+  claim has_recorded(old self, self, node, poll)
+
   @standings[node].changes = 0
   @standings[node].outcome = :no_winner
   if poll.winner(@bar) is some(winner) {
@@ -137,18 +210,86 @@ fn Search.record(edit self, node: Node, poll: Poll) {
   }
 }
 
-// Reopens every poll that a new pair could change.
-fn Search.announce(edit self, network: Network, matching: Matching, one: Node, other: Node) {
-  for taken in [one, other] {
-    for link in network.links(taken) {
-      if not matching.is_free(link.neighbor) { continue }
-      @standings[link.neighbor].voters += 1
-      @reopen(link.neighbor)
+// Matches two nodes that have won each other's polls.
+fn Search.accept(
+  edit self,
+  edit matching: Matching,
+  network: Network,
+  one: Node,
+  other: Node,
+  could_match: pure fn(Node, Node) -> Bool,
+) {
+  spec edges = network.edges
+  spec earlier = old matching.pairs
+  proved require keeps_sides_apart(edges, matching.left_count),
+    @is_current(edges, earlier, could_match)
+  proved require wins(edges, earlier, @bar, one, other, could_match)
+  proved require wins(edges, earlier, @bar, other, one, could_match)
+  claim matching.pairs.size == earlier.size + 1 and matching.pairs.starts_with(earlier)
+  claim is_earned(edges, earlier, @bar, matching.pairs[earlier.size], could_match)
+  claim @is_current(edges, matching.pairs, could_match)
+
+  proof {
+    winner_has_votes(edges, earlier, @bar, one, other, could_match)
+    winner_has_votes(edges, earlier, @bar, other, one, could_match)
+    votes_cross_sides(matching, edges, one, other)
+  }
+
+  matching.accept(network, min(one, other), max(one, other))
+  spec before = self
+  @announce(network, matching, one)
+  spec between = self
+  @announce(network, matching, other)
+  prove matching.pairs == earlier + [matching.pairs[earlier.size]]
+  proof announcing_keeps_current(
+    before,
+    between,
+    self,
+    edges,
+    earlier,
+    matching.pairs[earlier.size],
+    one,
+    other,
+    could_match,
+  )
+}
+
+// Reopens every poll that could change now that a node is taken.
+fn Search.announce(edit self, network: Network, matching: Matching, taken: Node) {
+  spec edges = network.edges
+  spec pairs = matching.pairs
+  claim has_announced(old self, self, edges, pairs, taken)
+
+  links = network.links(taken)
+  for at, link in links {
+    invariant every node: Node {
+      is_taken(pairs, node)
+        or outcome_of(@standings, node)
+          == if at > 0
+              and node <= links[at - 1].neighbor
+              and ways_between(edges, taken, node) != 0 {
+                :out_of_date
+              } else {
+                outcome_of(old @standings, node)
+              }
     }
 
-    for watcher in replace(edit @watchers[taken], []) {
-      if matching.is_free(watcher) { @reopen(watcher) }
+    proof no_neighbor_between(edges, links, taken, at)
+    if not matching.is_free(link.neighbor) { continue }
+    @standings[link.neighbor].voters += 1
+    @reopen(link.neighbor)
+  }
+
+  spec standings = @standings
+  watchers = replace(edit @watchers[taken], [])
+  for at, watcher in watchers {
+    invariant every node: Node {
+      is_taken(pairs, node)
+        or outcome_of(@standings, node)
+          == if watchers[..at].has(node) { :out_of_date } else { outcome_of(standings, node) }
     }
+
+    if matching.is_free(watcher) { @reopen(watcher) }
   }
 }
 
