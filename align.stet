@@ -4,11 +4,11 @@ pub module
 
 part leftovers, rules, proofs/align
 
-import ./matching { Matching, Pair }
+import ./matching { Matching, Pair, votes_of_one_more }
 import ./network { Network, Node }
-import ./poll { Bar, Poll }
+import ./poll { Bar, Poll, wins }
 import ./search
-import ./votes
+import ./votes { are_joined_alike, has_true_evidence, is_taken, keeps_sides_apart, support, votes }
 
 // A graph whose nodes have the caller's own ids. Adding a node or an edge again changes nothing.
 pub type Graph<Id: Key + Copy + Owned> { ids: Set<Id>, edges: List<network.Edge> }
@@ -81,6 +81,8 @@ pub data Options {
   margin: Positive = 1,
 }
 
+fn Options.bar(self) -> Bar { Bar { min_votes: @min_votes, margin: @margin } }
+
 // Two nodes that stand for the same thing. The evidence has the positions, in Alignment.matches, of
 // the earlier matches that voted for this one, in rising order. A trusted pair has none.
 pub data Match<Left, Right> { left: Left, right: Right, evidence: List<Size> }
@@ -147,11 +149,14 @@ pub fn graphs<Left: Key + Copy + Owned, Right: Key + Copy + Owned>(
     }
   }
 
-  // Any other match's evidence is just the earlier matches that neighbor it in both graphs.
+  // When any other match was accepted, it passed the caller's test, had enough votes, and led every
+  // rival by the margin. Its evidence is just the earlier matches that cast those votes.
   claim if succeeds {
     every at, each in result.matches {
+      stage = Stage { left, right, matches: result.matches[..at] }
       trusted.has((each.left, each.right))
-        or has_true_evidence(left, right, result.matches[..at], each)
+        or (stage.allows(each.left, each.right, options, could_match)
+          and stage.is_evidence_of(each))
     }
   }
 
@@ -159,7 +164,7 @@ pub fn graphs<Left: Key + Copy + Owned, Right: Key + Copy + Owned>(
   right_side = Side<Right> { ids: right.ids, first: left.ids.size }
   var matched = match_trusted(left.ids, right.ids, trusted)
   both = side_by_side(left, right)
-  bar = Bar { min_votes: options.min_votes, margin: options.margin }
+  bar = options.bar()
   spec trusted_count = matched.pairs.size
   polls = search.extend(edit matched, both, bar, (one, other) => {
     could_match(left_side.id(min(one, other)), right_side.id(max(one, other)))
@@ -171,13 +176,16 @@ pub fn graphs<Left: Key + Copy + Owned, Right: Key + Copy + Owned>(
     evidence: pair.evidence,
   })
 
-  prove are_named(left, right, matched.pairs, matches)
   prove every at in 0..trusted_count { trusted.has((matches[at].left, matches[at].right)) }
-  prove every at in trusted_count..matches.size {
-    has_true_evidence(left, right, matches[..at], matches[at])
-  } by {
-    evidence_by_id(left, right, both.edges, matched.pairs, matches, at)
+  spec numbered = Numbered {
+    stage: Stage { left, right, matches },
+    edges: both.edges,
+    pairs: matched.pairs,
   }
+
+  proof numbered.earned_pairs_are_allowed(options, could_match, (one, other) => {
+    could_match(left_side.id(min(one, other)), right_side.id(max(one, other)))
+  })
 
   Alignment {
     matches,
@@ -194,9 +202,10 @@ fn side_by_side<Left: Key + Copy + Owned, Right: Key + Copy + Owned>(
   left: Graph<Left>,
   right: Graph<Right>,
 ) -> Network {
+  require left.ids.size + right.ids.size <= 1 << 32
   claim result.node_count == left.ids.size + right.ids.size
   claim holds_both(left, right, result.edges)
-  claim votes.keeps_sides_apart(result.edges, left.ids.size)
+  claim keeps_sides_apart(result.edges, left.ids.size)
 
   split = u32(left.ids.size)
   moved =

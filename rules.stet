@@ -19,30 +19,77 @@ spec fn Graph.is_joined(self, before: Graph<Id>, from: Id, to: Id, is_two_way: B
   }
 }
 
-// Whether a match votes for the pair of a and b, by edges that lead the same way in both graphs.
-spec fn votes_for<Left: Key + Copy + Owned, Right: Key + Copy + Owned>(
+// The two graphs, and the matches that have been accepted so far.
+spec data Stage<Left: Key + Copy + Owned, Right: Key + Copy + Owned> {
   left: Graph<Left>,
   right: Graph<Right>,
-  voter: Match<Left, Right>,
-  a: Left,
-  b: Right,
-) -> Bool {
-  (left.leads(voter.left, a) and right.leads(voter.right, b))
-    or (left.leads(a, voter.left) and right.leads(b, voter.right))
+  matches: [Match<Left, Right>],
 }
 
-// Whether the evidence lists each earlier match that votes for this one, once, and no other.
-spec fn has_true_evidence<Left: Key + Copy + Owned, Right: Key + Copy + Owned>(
-  left: Graph<Left>,
-  right: Graph<Right>,
-  earlier: [Match<Left, Right>],
-  each: Match<Left, Right>,
+// How things stood just before the match at this position was accepted.
+spec fn Stage.before(self, at: Int) -> Stage<Left, Right> {
+  require 0 <= at <= @matches.size
+
+  Stage { ..self, matches: @matches[..at] }
+}
+
+// Whether a match votes for the pair of a and b, by edges that lead the same way in both graphs.
+spec fn Stage.votes_for(self, voter: Match<Left, Right>, a: Left, b: Right) -> Bool {
+  (@left.leads(voter.left, a) and @right.leads(voter.right, b))
+    or (@left.leads(a, voter.left) and @right.leads(b, voter.right))
+}
+
+spec fn Stage.votes(self, a: Left, b: Right) -> Int {
+  opaque
+
+  claim result >= 0
+
+  @matches.count(voter => @votes_for(voter, a, b))
+}
+
+// Whether the evidence lists each match that votes for this one, once, and no other.
+spec fn Stage.is_evidence_of(self, each: Match<Left, Right>) -> Bool {
+  opaque
+  each.evidence.size == @votes(each.left, each.right)
+    and (every j in 0..each.evidence.size {
+      every i in 0..j { each.evidence[i] < each.evidence[j] }
+    })
+    and every at, voter in @matches {
+      each.evidence.has(at) == @votes_for(voter, each.left, each.right)
+    }
+}
+
+// Whether two nodes could still be matched: they exist, are unmatched, and pass the caller's test.
+spec fn Stage.is_open(self, a: Left, b: Right, could_match: pure fn(Left, Right) -> Bool) -> Bool {
+  opaque
+  @left.has(a)
+    and @right.has(b)
+    and (every each in @matches { each.left != a and each.right != b })
+    and could_match(a, b)
+}
+
+// Whether a pair may be accepted next. It has to be open, have enough votes, and lead every open
+// pair that shares one of its nodes by the margin.
+spec fn Stage.allows(
+  self,
+  a: Left,
+  b: Right,
+  options: Options,
+  could_match: pure fn(Left, Right) -> Bool,
 ) -> Bool {
   opaque
-  (every j in 0..each.evidence.size {
-    every i in 0..j { each.evidence[i] < each.evidence[j] }
-  })
-    and every at, voter in earlier {
-      each.evidence.has(at) == votes_for(left, right, voter, each.left, each.right)
+  count = @votes(a, b)
+  @is_open(a, b, could_match)
+    and count >= options.min_votes
+    and count >= options.margin
+    and (every rival: Right {
+      if rival != b and @is_open(a, rival, could_match) {
+        count - @votes(a, rival) >= options.margin
+      }
+    })
+    and every rival: Left {
+      if rival != a and @is_open(rival, b, could_match) {
+        count - @votes(rival, b) >= options.margin
+      }
     }
 }

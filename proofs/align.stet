@@ -48,76 +48,181 @@ proof fn joined_edges_hold_both<Left: Key + Copy + Owned, Right: Key + Copy + Ow
   }
 }
 
-// Whether each match has the ids and the evidence of the pair at its position.
-spec fn are_named<Left: Key + Copy + Owned, Right: Key + Copy + Owned>(
-  left: Graph<Left>,
-  right: Graph<Right>,
+// A stage, and the numbered edges and pairs that stand for it in the search.
+spec data Numbered<Left: Key + Copy + Owned, Right: Key + Copy + Owned> {
+  stage: Stage<Left, Right>,
+  edges: [network.Edge],
   pairs: [Pair],
-  matches: [Match<Left, Right>],
+}
+
+spec fn Numbered.before(self, at: Int) -> Numbered<Left, Right> {
+  require 0 <= at <= @pairs.size, at <= @stage.matches.size
+
+  Numbered { stage: @stage.before(at), edges: @edges, pairs: @pairs[..at] }
+}
+
+// Whether l and r are the numbers of a and b.
+spec fn Numbered.names(self, l: Node, r: Node, a: Left, b: Right) -> Bool {
+  @stage.left.ids.position(a) == Int(l) and @stage.right.ids.position(b) == r - @stage.left.ids.size
+}
+
+spec fn Numbered.is_faithful(self) -> Bool {
+  @stage.left.ids.size + @stage.right.ids.size <= 1 << 32
+    and @pairs.size <= 1 << 56
+    and holds_both(@stage.left, @stage.right, @edges)
+    and @stage.matches.size == @pairs.size
+    and every at, each in @stage.matches {
+      @names(@pairs[at].left, @pairs[at].right, each.left, each.right)
+        and each.evidence == @pairs[at].evidence
+    }
+}
+
+// Whether could_pair asks the caller's test about two numbered nodes, given in either order.
+spec fn Numbered.has_same_test(
+  self,
+  could_match: pure fn(Left, Right) -> Bool,
+  could_pair: pure fn(Node, Node) -> Bool,
 ) -> Bool {
-  matches.size == pairs.size and every at, pair in pairs {
-    are_numbers_of(left, right, pair.left, pair.right, matches[at].left, matches[at].right)
-      and matches[at].evidence == pair.evidence
+  split = @stage.left.ids.size
+  every l: Node {
+    every r: Node {
+      if l < split <= r < split + @stage.right.ids.size {
+        could_pair(l, r)
+            == could_match(@stage.left.ids.key_at(l), @stage.right.ids.key_at(r - split))
+          and could_pair(r, l) == could_pair(l, r)
+      }
+    }
   }
 }
 
-spec fn are_numbers_of<Left: Key + Copy + Owned, Right: Key + Copy + Owned>(
-  left: Graph<Left>,
-  right: Graph<Right>,
-  left_node: Node,
-  right_node: Node,
-  a: Left,
-  b: Right,
-) -> Bool {
-  left.ids.position(a) == Int(left_node) and right.ids.position(b) == right_node - left.ids.size
+proof fn Numbered.same_vote(self, at: Int, l: Node, r: Node, a: Left, b: Right) {
+  require @is_faithful(), @names(l, r, a, b), 0 <= at < @pairs.size
+
+  pair = @pairs[at]
+  claim are_joined_alike(@edges, l, pair.left, r, pair.right)
+    == @stage.votes_for(@stage.matches[at], a, b)
+  claim not are_joined_alike(@edges, l, pair.right, r, pair.left)
 }
 
-proof fn vote_by_id<Left: Key + Copy + Owned, Right: Key + Copy + Owned>(
-  left: Graph<Left>,
-  right: Graph<Right>,
-  edges: [network.Edge],
-  pair: Pair,
-  voter: Match<Left, Right>,
-  left_node: Node,
-  right_node: Node,
-  a: Left,
-  b: Right,
-) {
-  require holds_both(left, right, edges)
-  require are_numbers_of(left, right, pair.left, pair.right, voter.left, voter.right)
-  require are_numbers_of(left, right, left_node, right_node, a, b)
-  claim votes.are_joined_alike(edges, left_node, pair.left, right_node, pair.right)
-    == votes_for(left, right, voter, a, b)
-  claim not votes.are_joined_alike(edges, left_node, pair.right, right_node, pair.left)
+proof fn Numbered.same_votes(self, l: Node, r: Node, a: Left, b: Right) {
+  require @is_faithful(), @names(l, r, a, b)
+  decreases @pairs.size
+  claim votes(@edges, @pairs, l, r) == @stage.votes(a, b)
+  claim votes(@edges, @pairs, r, l) == @stage.votes(a, b)
+
+  if @pairs.size > 0 {
+    last = @pairs.size - 1
+    @before(last).same_votes(l, r, a, b)
+    @same_vote(last, l, r, a, b)
+    votes_of_one_more(@edges, @pairs[..last], @pairs[last], l, r)
+    votes_of_one_more(@edges, @pairs[..last], @pairs[last], r, l)
+    prove @pairs == @pairs[..last] + [@pairs[last]]
+    prove @stage.votes(a, b)
+      == @stage.before(last).votes(a, b) + Int(@stage.votes_for(@stage.matches[last], a, b))
+  }
 }
 
-proof fn evidence_by_id<Left: Key + Copy + Owned, Right: Key + Copy + Owned>(
-  left: Graph<Left>,
-  right: Graph<Right>,
-  edges: [network.Edge],
-  pairs: [Pair],
-  matches: [Match<Left, Right>],
-  at: Int,
-) {
-  require holds_both(left, right, edges), are_named(left, right, pairs, matches)
-  require 0 <= at < pairs.size, votes.has_true_evidence(edges, pairs[..at], pairs[at])
-  claim has_true_evidence(left, right, matches[..at], matches[at])
+proof fn Numbered.same_evidence(self, pair: Pair, each: Match<Left, Right>) {
+  require @is_faithful(), @names(pair.left, pair.right, each.left, each.right)
+  require each.evidence == pair.evidence, has_true_evidence(@edges, @pairs, pair)
+  claim @stage.is_evidence_of(each)
 
-  pair = pairs[at]
-  each = matches[at]
-  prove every i in 0..at {
-    each.evidence.has(i) == votes_for(left, right, matches[i], each.left, each.right)
+  @same_votes(pair.left, pair.right, each.left, each.right)
+  prove every at, voter in @stage.matches {
+    each.evidence.has(at) == @stage.votes_for(voter, each.left, each.right)
   } by {
-    vote_by_id(
-      left,
-      right,
-      edges,
-      pairs[i],
-      matches[i],
-      pair.left,
-      pair.right,
-      each.left,
-      each.right,
+    @same_vote(at, pair.left, pair.right, each.left, each.right)
+  }
+}
+
+proof fn Numbered.same_support(
+  self,
+  l: Node,
+  r: Node,
+  a: Left,
+  b: Right,
+  could_match: pure fn(Left, Right) -> Bool,
+  could_pair: pure fn(Node, Node) -> Bool,
+) {
+  require @is_faithful(), @names(l, r, a, b), @has_same_test(could_match, could_pair)
+
+  is_open = @stage.is_open(a, b, could_match)
+  count = if is_open { @stage.votes(a, b) } else { 0 }
+  claim if is_taken(@pairs, l) {
+    not is_open
+  } else {
+    support(@edges, @pairs, l, r, could_pair) == count
+  }
+
+  claim if is_taken(@pairs, r) {
+    not is_open
+  } else {
+    support(@edges, @pairs, r, l, could_pair) == count
+  }
+
+  @same_votes(l, r, a, b)
+  prove is_taken(@pairs, l) == any each in @stage.matches { each.left == a }
+  prove is_taken(@pairs, r) == any each in @stage.matches { each.right == b }
+  prove could_pair(l, r) == could_match(a, b) and could_pair(r, l) == could_match(a, b)
+}
+
+proof fn Numbered.winners_are_allowed(
+  self,
+  l: Node,
+  r: Node,
+  a: Left,
+  b: Right,
+  options: Options,
+  could_match: pure fn(Left, Right) -> Bool,
+  could_pair: pure fn(Node, Node) -> Bool,
+) {
+  require @is_faithful(), @names(l, r, a, b), @has_same_test(could_match, could_pair)
+  require wins(@edges, @pairs, options.bar(), l, r, could_pair)
+  require wins(@edges, @pairs, options.bar(), r, l, could_pair)
+  claim @stage.allows(a, b, options, could_match)
+
+  count = @stage.votes(a, b)
+  prove not is_taken(@pairs, l) and not is_taken(@pairs, r)
+  @same_support(l, r, a, b, could_match, could_pair)
+  prove @stage.is_open(a, b, could_match) and count >= options.min_votes and count >= options.margin
+  prove every rival: Right {
+    if rival != b and @stage.is_open(a, rival, could_match) {
+      count - @stage.votes(a, rival) >= options.margin
+    }
+  } by {
+    if @stage.right.ids.position(rival) is some(at) {
+      @same_support(l, u32(@stage.left.ids.size + at), a, rival, could_match, could_pair)
+    }
+  }
+
+  prove every rival: Left {
+    if rival != a and @stage.is_open(rival, b, could_match) {
+      count - @stage.votes(rival, b) >= options.margin
+    }
+  } by {
+    if @stage.left.ids.position(rival) is some(at) {
+      @same_support(u32(at), r, rival, b, could_match, could_pair)
+    }
+  }
+}
+
+proof fn Numbered.earned_pairs_are_allowed(
+  self,
+  options: Options,
+  could_match: pure fn(Left, Right) -> Bool,
+  could_pair: pure fn(Node, Node) -> Bool,
+) {
+  require @is_faithful(), @has_same_test(could_match, could_pair)
+  claim every at, each in @stage.matches {
+    if search.is_earned(@edges, @pairs[..at], options.bar(), @pairs[at], could_pair) {
+      @stage.before(at).is_evidence_of(each)
+        and @stage.before(at).allows(each.left, each.right, options, could_match)
+    }
+  } by {
+    pair = @pairs[at]
+    @before(at).same_evidence(pair, each)
+    @before(at).winners_are_allowed(
+      pair.left, pair.right, each.left, each.right, options, could_match, could_pair,
     )
   }
 }
