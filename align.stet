@@ -154,9 +154,15 @@ pub fn graphs<Left: Key + Copy + Owned, Right: Key + Copy + Owned>(
   claim if succeeds {
     every at, each in result.matches {
       stage = Stage { left, right, matches: result.matches[..at] }
-      trusted.has((each.left, each.right))
-        or (stage.allows(each.left, each.right, options, could_match)
-          and stage.is_evidence_of(each))
+      trusted.has((each.left, each.right)) or stage.accepts(each, options, could_match)
+    }
+  }
+
+  // The search doesn't stop while some pair could still be accepted.
+  claim if succeeds {
+    stage = Stage { left, right, matches: result.matches }
+    every a: Left {
+      every b: Right { not stage.allows(a, b, options, could_match) }
     }
   }
 
@@ -183,9 +189,13 @@ pub fn graphs<Left: Key + Copy + Owned, Right: Key + Copy + Owned>(
     pairs: matched.pairs,
   }
 
-  proof numbered.earned_pairs_are_allowed(options, could_match, (one, other) => {
+  proof numbered.follows_the_rules(trusted_count, options, could_match, (one, other) => {
     could_match(left_side.id(min(one, other)), right_side.id(max(one, other)))
   })
+
+  prove every at in trusted_count..matches.size {
+    Stage { left, right, matches: matches[..at] }.accepts(matches[at], options, could_match)
+  }
 
   Alignment {
     matches,

@@ -93,3 +93,14 @@ spec fn Stage.allows(
       }
     }
 }
+
+// Whether a match may be accepted next, and has the right evidence.
+spec fn Stage.accepts(
+  self,
+  each: Match<Left, Right>,
+  options: Options,
+  could_match: pure fn(Left, Right) -> Bool,
+) -> Bool {
+  opaque
+  @allows(each.left, each.right, options, could_match) and @is_evidence_of(each)
+}

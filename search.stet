@@ -59,6 +59,8 @@ pub fn extend(
     is_earned(edges, matching.pairs[..at], bar, matching.pairs[at], could_match)
   }
 
+  claim is_finished(edges, network.node_count, matching.pairs, bar, could_match)
+
   var search = Search.start(network, matching, bar)
   proof starts_current(search, edges, matching.pairs, could_match)
   while search.agenda.pop() is some((node, priority)) {
@@ -68,7 +70,10 @@ pub fn extend(
     }
 
     invariant search.bar == bar and search.is_current(edges, matching.pairs, could_match)
+    invariant search.standings.size == network.node_count
+    invariant search.is_scheduled(edges, matching.pairs, could_match, turn: none)
 
+    prove search.is_scheduled(edges, matching.pairs, could_match, turn: node)
     if not matching.is_free(node) { continue }
     partner = search.partner(network, matching, node, priority, could_match) else continue
     spec earlier = matching.pairs
@@ -90,7 +95,19 @@ pub fn extend(
   polls
 }
 
-// Whether a pair may be accepted next: each of its nodes wins the other's poll.
+// Whether each of two nodes wins the other's poll.
+pub spec fn are_winners(
+  edges: [Edge],
+  pairs: [Pair],
+  bar: Bar,
+  a: Node,
+  b: Node,
+  could_match: pure fn(Node, Node) -> Bool,
+) -> Bool {
+  wins(edges, pairs, bar, a, b, could_match) and wins(edges, pairs, bar, b, a, could_match)
+}
+
+// Whether a pair may be accepted next, with this evidence.
 pub spec fn is_earned(
   edges: [Edge],
   earlier: [Pair],
@@ -100,8 +117,22 @@ pub spec fn is_earned(
 ) -> Bool {
   opaque
   has_true_evidence(edges, earlier, pair)
-    and wins(edges, earlier, bar, pair.left, pair.right, could_match)
-    and wins(edges, earlier, bar, pair.right, pair.left, could_match)
+    and are_winners(edges, earlier, bar, pair.left, pair.right, could_match)
+}
+
+// Whether no other pair may be accepted.
+pub spec fn is_finished(
+  edges: [Edge],
+  node_count: Int,
+  pairs: [Pair],
+  bar: Bar,
+  could_match: pure fn(Node, Node) -> Bool,
+) -> Bool {
+  every a: Node {
+    every b: Node {
+      max(a, b) >= node_count or not are_winners(edges, pairs, bar, a, b, could_match)
+    }
+  }
 }
 
 // Whether a pair may go now, when no other can have more votes than the priority. To insist on the
@@ -113,9 +144,8 @@ fn is_strong_enough(winner: Candidate, priority: u32) -> Bool {
 fn Search.start(network: Network, matching: Matching, bar: Bar) -> Search {
   claim result.bar == bar and result.counter.bar == bar
   claim result.counter.is_ready(network.edges, matching.pairs)
-  claim every node: Node {
-    is_taken(matching.pairs, node) or outcome_of(result.standings, node) is not :won_by(_)
-  }
+  claim result.standings.size == network.node_count
+  claim result.has_started(network.edges, matching.pairs, matching.pairs)
 
   var search = Search {
     bar,
@@ -125,13 +155,15 @@ fn Search.start(network: Network, matching: Matching, bar: Bar) -> Search {
     counter: Counter(network.node_count, bar),
   }
 
-  for pair in matching.pairs {
-    invariant every node: Node {
-      is_taken(matching.pairs, node) or outcome_of(search.standings, node) is not :won_by(_)
-    }
+  for at, pair in matching.pairs {
+    invariant search.standings.size == network.node_count
+    invariant search.has_started(network.edges, matching.pairs, matching.pairs[..at])
 
+    spec before = search
     search.announce(network, matching, pair.left)
+    spec between = search
     search.announce(network, matching, pair.right)
+    proof announcing_starts(before, between, search, network.edges, matching.pairs, at)
   }
 
   search
@@ -149,26 +181,30 @@ fn Search.partner(
   spec edges = network.edges
   spec pairs = matching.pairs
   proved require @is_current(edges, pairs, could_match), not is_taken(pairs, node)
-  claim @is_current(edges, pairs, could_match)
+  proved require @is_scheduled(edges, pairs, could_match, turn: node)
+  claim @is_current(edges, pairs, could_match) and @standings.size == old @standings.size
   claim if result is some(other) {
-    wins(edges, pairs, @bar, node, other, could_match)
-      and wins(edges, pairs, @bar, other, node, could_match)
+    are_winners(edges, pairs, @bar, node, other, could_match)
+      and @is_scheduled(edges, pairs, could_match, turn: node)
+  } else {
+    @is_scheduled(edges, pairs, could_match, turn: none)
   }
 
-  winner = try @winner(network, matching, node, could_match)
+  spec before = self
+  found = @winner(network, matching, node, could_match)
+  proof turn_can_end(before, self, edges, pairs, node, found?.node, could_match)
+  winner = try found
   if not is_strong_enough(winner, priority) {
     @agenda.put(node, u32(winner.votes))
+    proof turn_can_end(before, self, edges, pairs, node, winner.node, could_match)
     return none
   }
 
   // If the winner's poll comes to agree later, its own turn will accept the pair.
   if @standings[winner.node].is_put_off() { return none }
-  proof winner_has_votes(edges, pairs, @bar, node, winner.node, could_match)
-  if @winner(network, matching, winner.node, could_match)?.node == node {
-    winner.node
-  } else {
-    none
-  }
+  agrees = @winner(network, matching, winner.node, could_match)?.node == node
+  proof turn_can_end(before, self, edges, pairs, node, winner.node, could_match)
+  if agrees { winner.node } else { none }
 }
 
 // The winner of an unmatched node's poll, which is only held again if it's out of date.
@@ -183,7 +219,11 @@ fn Search.winner(
   spec pairs = matching.pairs
   proved require @is_current(edges, pairs, could_match), not is_taken(pairs, node)
   claim @is_current(edges, pairs, could_match)
-  claim if result is some(winner) { wins(edges, pairs, @bar, node, winner.node, could_match) }
+  claim every other: Node {
+    wins(edges, pairs, @bar, node, other, could_match) == (result?.node == other)
+  }
+
+  claim has_polled(old self, self, node)
 
   if @standings[node].outcome is :out_of_date {
     poll = @counter.poll(network, matching, node, could_match)
@@ -192,11 +232,12 @@ fn Search.winner(
     proof recording_keeps_current(before, self, edges, pairs, node, poll, could_match)
   }
 
+  proof outcome_is_right(@standings[node].outcome, @watchers, edges, pairs, @bar, node, could_match)
   if @standings[node].outcome is :won_by(winner) { winner } else { none }
 }
 
 fn Search.record(edit self, node: Node, poll: Poll) {
-  claim has_recorded(old self, self, node, poll)
+  claim has_recorded(old self, self, node, poll) and has_polled(old self, self, node)
 
   @standings[node].changes = 0
   @standings[node].outcome = :no_winner
@@ -223,15 +264,15 @@ fn Search.accept(
   spec earlier = old matching.pairs
   proved require keeps_sides_apart(edges, matching.left_count),
     @is_current(edges, earlier, could_match)
-  proved require wins(edges, earlier, @bar, one, other, could_match)
-  proved require wins(edges, earlier, @bar, other, one, could_match)
+  proved require are_winners(edges, earlier, @bar, one, other, could_match)
+  proved require @is_scheduled(edges, earlier, could_match, turn: one)
   claim matching.pairs.size == earlier.size + 1 and matching.pairs.starts_with(earlier)
   claim is_earned(edges, earlier, @bar, matching.pairs[earlier.size], could_match)
-  claim @is_current(edges, matching.pairs, could_match)
+  claim @is_current(edges, matching.pairs, could_match) and @standings.size == old @standings.size
+  claim @is_scheduled(edges, matching.pairs, could_match, turn: none)
 
   proof {
-    winner_has_votes(edges, earlier, @bar, one, other, could_match)
-    winner_has_votes(edges, earlier, @bar, other, one, could_match)
+    winners_have_votes(edges, earlier, @bar, could_match)
     votes_cross_sides(matching, edges, one, other)
   }
 
@@ -240,18 +281,12 @@ fn Search.accept(
   @announce(network, matching, one)
   spec between = self
   @announce(network, matching, other)
-  prove matching.pairs == earlier + [matching.pairs[earlier.size]]
-  proof announcing_keeps_current(
-    before,
-    between,
-    self,
-    edges,
-    earlier,
-    matching.pairs[earlier.size],
-    one,
-    other,
-    could_match,
-  )
+  proof {
+    pair = matching.pairs[earlier.size]
+    prove matching.pairs == earlier + [pair]
+    announcing_keeps_current(before, between, self, edges, earlier, pair, one, other, could_match)
+    announcing_keeps_schedule(before, between, self, edges, earlier, pair, one, other, could_match)
+  }
 }
 
 // Reopens every poll that could change now that a node is taken.
@@ -274,6 +309,14 @@ fn Search.announce(edit self, network: Network, matching: Matching, taken: Node)
               }
     }
 
+    invariant keeps_schedule(old self, self) and every node: Node {
+      is_taken(pairs, node)
+        or voters_of(@standings, node)
+          == voters_of(old @standings, node) + Int(
+            at > 0 and node <= links[at - 1].neighbor and ways_between(edges, taken, node) != 0
+          )
+    }
+
     proof no_neighbor_between(edges, links, taken, at)
     if not matching.is_free(link.neighbor) { continue }
     @standings[link.neighbor].voters += 1
@@ -288,6 +331,9 @@ fn Search.announce(edit self, network: Network, matching: Matching, taken: Node)
         or outcome_of(@standings, node)
           == if watchers[..at].has(node) { :out_of_date } else { outcome_of(standings, node) }
     }
+
+    invariant keeps_schedule(old self, self)
+      and every node: Node { voters_of(@standings, node) == voters_of(standings, node) }
 
     if matching.is_free(watcher) { @reopen(watcher) }
   }

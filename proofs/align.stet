@@ -206,23 +206,101 @@ proof fn Numbered.winners_are_allowed(
   }
 }
 
-proof fn Numbered.earned_pairs_are_allowed(
+// Only a node of the other graph gets votes.
+proof fn Numbered.votes_cross_sides(self, node: Node, other: Node) {
+  split = @stage.left.ids.size
+
+  require @is_faithful()
+
+  claim if votes(@edges, @pairs, node, other) > 0 {
+    (node < split) != (other < split) and other < split + @stage.right.ids.size
+  }
+
+  prove every a: Node {
+    every b: Node {
+      if network.leads(@edges, a, b) {
+        (a < split) == (b < split) and max(a, b) < split + @stage.right.ids.size
+      }
+    }
+  }
+}
+
+proof fn Numbered.allowed_pairs_win(
   self,
+  l: Node,
+  r: Node,
+  a: Left,
+  b: Right,
   options: Options,
   could_match: pure fn(Left, Right) -> Bool,
   could_pair: pure fn(Node, Node) -> Bool,
 ) {
-  require @is_faithful(), @has_same_test(could_match, could_pair)
-  claim every at, each in @stage.matches {
-    if search.is_earned(@edges, @pairs[..at], options.bar(), @pairs[at], could_pair) {
-      @stage.before(at).is_evidence_of(each)
-        and @stage.before(at).allows(each.left, each.right, options, could_match)
+  require @is_faithful(), @names(l, r, a, b), @has_same_test(could_match, could_pair)
+  require @stage.allows(a, b, options, could_match)
+  claim search.are_winners(@edges, @pairs, options.bar(), l, r, could_pair)
+
+  split = @stage.left.ids.size
+  most = @stage.votes(a, b) - options.margin
+  @same_support(l, r, a, b, could_match, could_pair)
+  prove every rival: Node {
+    rival == r or support(@edges, @pairs, l, rival, could_pair) <= most
+  } by {
+    @votes_cross_sides(l, rival)
+    if votes(@edges, @pairs, l, rival) > 0 {
+      @same_support(l, rival, a, @stage.right.ids.key_at(rival - split), could_match, could_pair)
     }
+  }
+
+  prove every rival: Node {
+    rival == l or support(@edges, @pairs, r, rival, could_pair) <= most
+  } by {
+    @votes_cross_sides(r, rival)
+    if votes(@edges, @pairs, r, rival) > 0 {
+      @same_support(rival, r, @stage.left.ids.key_at(rival), b, could_match, could_pair)
+    }
+  }
+}
+
+// What the search claims of numbered nodes gives the rules for the caller's ids.
+proof fn Numbered.follows_the_rules(
+  self,
+  trusted_count: Int,
+  options: Options,
+  could_match: pure fn(Left, Right) -> Bool,
+  could_pair: pure fn(Node, Node) -> Bool,
+) {
+  split = @stage.left.ids.size
+
+  require trusted_count >= 0, @is_faithful(), @has_same_test(could_match, could_pair)
+  require every at in trusted_count..@pairs.size {
+    search.is_earned(@edges, @pairs[..at], options.bar(), @pairs[at], could_pair)
+  }
+
+  require search.is_finished(
+    @edges,
+    split + @stage.right.ids.size,
+    @pairs,
+    options.bar(),
+    could_pair,
+  )
+
+  claim every at in trusted_count..@pairs.size {
+    @stage.before(at).accepts(@stage.matches[at], options, could_match)
   } by {
     pair = @pairs[at]
+    each = @stage.matches[at]
     @before(at).same_evidence(pair, each)
     @before(at).winners_are_allowed(
       pair.left, pair.right, each.left, each.right, options, could_match, could_pair,
     )
+  }
+
+  claim every a: Left {
+    every b: Right { not @stage.allows(a, b, options, could_match) }
+  } by {
+    prove @stage.is_open(a, b, could_match)
+    if @stage.left.ids.position(a) is some(l) and @stage.right.ids.position(b) is some(r) {
+      @allowed_pairs_win(u32(l), u32(split + r), a, b, options, could_match, could_pair)
+    }
   }
 }

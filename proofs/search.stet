@@ -1,9 +1,13 @@
-// Why a poll's outcome can be kept until the poll is reopened.
+// Why a poll's outcome can be kept until the poll is reopened, and why no pair is passed over.
 
 part of search
 
 spec fn outcome_of(standings: [Standing], node: Node) -> Outcome {
   if node < standings.size { standings[node].outcome } else { :no_winner }
+}
+
+spec fn voters_of(standings: [Standing], node: Node) -> Int {
+  if node < standings.size { standings[node].voters } else { 0 }
 }
 
 spec fn watches(watchers: [List<Node>], node: Node, target: Node) -> Bool {
@@ -18,7 +22,8 @@ spec fn Search.is_current(
   could_match: pure fn(Node, Node) -> Bool,
 ) -> Bool {
   @counter.bar == @bar and @counter.is_ready(edges, pairs) and every node: Node {
-    is_taken(pairs, node)
+    node >= @standings.size
+      or is_taken(pairs, node)
       or holds(outcome_of(@standings, node), @watchers, edges, pairs, @bar, node, could_match)
   }
 }
@@ -32,8 +37,216 @@ spec fn holds(
   node: Node,
   could_match: pure fn(Node, Node) -> Bool,
 ) -> Bool {
-  if outcome is :won_by(winner) {
-    watches(watchers, node, winner.node) and wins(edges, pairs, bar, node, winner.node, could_match)
+  match outcome {
+    :out_of_date => true
+    :won_by(winner) => watches(watchers, node, winner.node)
+      and wins(edges, pairs, bar, node, winner.node, could_match)
+    :no_winner => is_blocked(watchers, edges, pairs, bar, node, could_match)
+  }
+}
+
+// Whether each candidate that has enough votes is held back by a rival that the node watches.
+spec fn is_blocked(
+  watchers: [List<Node>],
+  edges: [Edge],
+  pairs: [Pair],
+  bar: Bar,
+  node: Node,
+  could_match: pure fn(Node, Node) -> Bool,
+) -> Bool {
+  opaque
+  every other: Node {
+    count = support(edges, pairs, node, other, could_match)
+    count < bar.fewest_votes() or any rival: Node {
+      rival != other
+        and watches(watchers, node, rival)
+        and count - support(edges, pairs, node, rival, could_match) < bar.margin
+    }
+  }
+}
+
+proof fn outcome_is_right(
+  outcome: Outcome,
+  watchers: [List<Node>],
+  edges: [Edge],
+  pairs: [Pair],
+  bar: Bar,
+  node: Node,
+  could_match: pure fn(Node, Node) -> Bool,
+) {
+  require holds(outcome, watchers, edges, pairs, bar, node, could_match),
+    outcome is not :out_of_date
+  claim every other: Node {
+    wins(edges, pairs, bar, node, other, could_match)
+      == (outcome is :won_by(winner) and winner.node == other)
+  }
+}
+
+// Whether every poll that may have a new winner, and one node of every pair that may be accepted,
+// is on the agenda or is having its turn.
+spec fn Search.is_scheduled(
+  self,
+  edges: [Edge],
+  pairs: [Pair],
+  could_match: pure fn(Node, Node) -> Bool,
+  turn: Node?,
+) -> Bool {
+  @has_polls_due(edges, pairs, turn) and @has_pairs_due(edges, pairs, could_match, turn)
+}
+
+spec fn Search.has_polls_due(self, edges: [Edge], pairs: [Pair], turn: Node?) -> Bool {
+  every node: Node {
+    node >= @standings.size
+      or is_taken(pairs, node)
+      or (has_voters(@standings, edges, pairs, node) and (turn == node or not @is_overlooked(node)))
+  }
+}
+
+spec fn Search.has_pairs_due(
+  self,
+  edges: [Edge],
+  pairs: [Pair],
+  could_match: pure fn(Node, Node) -> Bool,
+  turn: Node?,
+) -> Bool {
+  every a: Node {
+    every b: Node {
+      if max(a, b) < @standings.size and are_winners(edges, pairs, @bar, a, b, could_match) {
+        not is_taken(pairs, a)
+          and not is_taken(pairs, b)
+          and (turn == a or turn == b or @agenda.has(a) or @agenda.has(b))
+      }
+    }
+  }
+}
+
+spec fn has_voters(standings: [Standing], edges: [Edge], pairs: [Pair], node: Node) -> Bool {
+  every other: Node {
+    votes(edges, pairs, node, other) <= voters_of(standings, node)
+  }
+}
+
+spec fn Search.is_overlooked(self, node: Node) -> Bool {
+  outcome_of(@standings, node) is :out_of_date
+    and voters_of(@standings, node) >= @bar.fewest_votes()
+    and not @agenda.has(node)
+}
+
+spec fn keeps_schedule(before: Search, after: Search) -> Bool {
+  after.standings.size == before.standings.size and every node: Node {
+    (after.agenda.has(node) or not before.agenda.has(node))
+      and (before.is_overlooked(node) or not after.is_overlooked(node))
+  }
+}
+
+// Whether the node's poll is now up to date, and nothing else has changed about who's waiting.
+spec fn has_polled(before: Search, after: Search, node: Node) -> Bool {
+  keeps_schedule(before, after)
+    and outcome_of(after.standings, node) is not :out_of_date
+    and every other: Node {
+      voters_of(after.standings, other) == voters_of(before.standings, other)
+    }
+}
+
+// Whether the only polls that aren't out of date are those that the announced pairs don't vote in.
+spec fn Search.has_started(self, edges: [Edge], pairs: [Pair], announced: [Pair]) -> Bool {
+  every node: Node {
+    node >= @standings.size
+      or is_taken(pairs, node)
+      or (has_voters(@standings, edges, announced, node)
+        and not @is_overlooked(node)
+        and match outcome_of(@standings, node) {
+          :out_of_date => true
+          :won_by(_) => false
+          :no_winner => voters_of(@standings, node) == 0
+        })
+  }
+}
+
+// A node's turn can end once it's been polled, unless it and its winner agree and neither is due.
+proof fn turn_can_end(
+  before: Search,
+  after: Search,
+  edges: [Edge],
+  pairs: [Pair],
+  node: Node,
+  winner: Node?,
+  could_match: pure fn(Node, Node) -> Bool,
+) {
+  can_end = after.agenda.has(node)
+    or if winner is some(other) {
+      outcome_of(after.standings, other) is :out_of_date
+        or not wins(edges, pairs, after.bar, other, node, could_match)
+    }
+
+  require before.is_scheduled(edges, pairs, could_match, turn: node)
+  require after.bar == before.bar, has_polled(before, after, node)
+  require every other: Node {
+    wins(edges, pairs, after.bar, node, other, could_match) == (winner == other)
+  }
+
+  claim after.is_scheduled(edges, pairs, could_match, turn: node)
+  claim if winner is some(other) { not is_taken(pairs, other) }
+  claim if can_end { after.is_scheduled(edges, pairs, could_match, turn: none) }
+
+  winners_have_votes(edges, pairs, after.bar, could_match)
+  prove after.has_polls_due(edges, pairs, turn: none)
+  prove after.has_pairs_due(edges, pairs, could_match, turn: node)
+  if can_end {
+    prove every other: Node {
+      if other < after.standings.size
+          and winner == other
+          and wins(edges, pairs, after.bar, other, node, could_match) {
+        after.agenda.has(node) or after.agenda.has(other)
+      }
+    } by {
+      prove voters_of(after.standings, other) >= after.bar.fewest_votes()
+    }
+
+    prove every a: Node {
+      every b: Node {
+        if max(a, b) < after.standings.size
+            and are_winners(edges, pairs, after.bar, a, b, could_match) {
+          after.agenda.has(a) or after.agenda.has(b)
+        }
+      }
+    } by {
+      cases a == node, b == node
+    }
+  }
+}
+
+proof fn announcing_starts(
+  before: Search,
+  between: Search,
+  after: Search,
+  edges: [Edge],
+  pairs: [Pair],
+  at: Int,
+) {
+  require 0 <= at < pairs.size, before.has_started(edges, pairs, pairs[..at])
+  require has_announced(before, between, edges, pairs, pairs[at].left)
+  require has_announced(between, after, edges, pairs, pairs[at].right)
+  claim after.has_started(edges, pairs, pairs[..at + 1])
+
+  prove pairs[..at + 1] == pairs[..at] + [pairs[at]]
+  prove every node: Node {
+    node >= after.standings.size
+      or is_taken(pairs, node)
+      or has_voters(after.standings, edges, pairs[..at + 1], node)
+  } by {
+    one_vote_per_neighbor(edges, pairs[..at], pairs[at], node)
+  }
+}
+
+proof fn one_vote_per_neighbor(edges: [Edge], earlier: [Pair], pair: Pair, node: Node) {
+  claim every other: Node {
+    votes(edges, earlier + [pair], node, other)
+      <= votes(edges, earlier, node, other)
+        + Int(ways_between(edges, pair.left, node) != 0)
+        + Int(ways_between(edges, pair.right, node) != 0)
+  } by {
+    votes_of_one_more(edges, earlier, pair, node, other)
   }
 }
 
@@ -44,15 +257,97 @@ proof fn starts_current(
   could_match: pure fn(Node, Node) -> Bool,
 ) {
   require search.counter.bar == search.bar, search.counter.is_ready(edges, pairs)
-  require every node: Node {
-    is_taken(pairs, node) or outcome_of(search.standings, node) is not :won_by(_)
+  require search.has_started(edges, pairs, pairs)
+  claim search.is_current(edges, pairs, could_match)
+  claim search.is_scheduled(edges, pairs, could_match, turn: none)
+
+  prove every node: Node {
+    if voters_of(search.standings, node) == 0 and has_voters(search.standings, edges, pairs, node) {
+      is_blocked(search.watchers, edges, pairs, search.bar, node, could_match)
+    }
   }
 
-  claim search.is_current(edges, pairs, could_match)
+  winners_have_votes(edges, pairs, search.bar, could_match)
+}
+
+proof fn announcing_keeps_schedule(
+  before: Search,
+  between: Search,
+  after: Search,
+  edges: [Edge],
+  earlier: [Pair],
+  pair: Pair,
+  one: Node,
+  other: Node,
+  could_match: pure fn(Node, Node) -> Bool,
+) {
+  pairs = earlier + [pair]
+
+  require pair.left == min(one, other), pair.right == max(one, other)
+  require before.is_current(edges, earlier, could_match),
+    after.is_current(edges, pairs, could_match)
+  require before.is_scheduled(edges, earlier, could_match, turn: one)
+  require has_announced(before, between, edges, pairs, one),
+    has_announced(between, after, edges, pairs, other)
+
+  claim after.is_scheduled(edges, pairs, could_match, turn: none)
+
+  prove every node: Node {
+    is_taken(pairs, node) == (is_taken(earlier, node) or node == one or node == other)
+  }
+
+  prove every node: Node {
+    node >= after.standings.size
+      or is_taken(pairs, node)
+      or has_voters(after.standings, edges, pairs, node)
+  } by {
+    one_vote_per_neighbor(edges, earlier, pair, node)
+  }
+
+  winners_have_votes(edges, pairs, after.bar, could_match)
+
+  // A poll with a new winner has been reopened.
+  prove every a: Node {
+    every b: Node {
+      if a < after.standings.size
+          and not is_taken(pairs, a)
+          and wins(edges, pairs, after.bar, a, b, could_match) {
+        after.agenda.has(a) or wins(edges, earlier, before.bar, a, b, could_match)
+      }
+    }
+  } by {
+    if outcome_of(after.standings, a) is not :out_of_date {
+      outcome_is_right(
+        outcome_of(after.standings, a),
+        after.watchers,
+        edges,
+        pairs,
+        after.bar,
+        a,
+        could_match,
+      )
+    }
+  }
+}
+
+proof fn winners_have_votes(
+  edges: [Edge],
+  pairs: [Pair],
+  bar: Bar,
+  could_match: pure fn(Node, Node) -> Bool,
+) {
+  claim every node: Node {
+    every winner: Node {
+      if wins(edges, pairs, bar, node, winner, could_match) {
+        not is_taken(pairs, winner) and votes(edges, pairs, node, winner) >= bar.fewest_votes()
+      }
+    }
+  }
 }
 
 spec fn has_recorded(before: Search, after: Search, node: Node, poll: Poll) -> Bool {
   after.bar == before.bar
+    and after.standings.size == before.standings.size
     and identical(after.counter, before.counter)
     and (every other: Node {
       other == node or outcome_of(after.standings, other) == outcome_of(before.standings, other)
@@ -67,6 +362,11 @@ spec fn has_recorded(before: Search, after: Search, node: Node, poll: Poll) -> B
         and watches(after.watchers, node, winner.node)
     } else {
       outcome_of(after.standings, node) is :no_winner
+        and if poll.leader is some(leader) and leader.votes >= before.bar.fewest_votes() {
+          poll.rival is some(rival)
+            and watches(after.watchers, node, leader.node)
+            and watches(after.watchers, node, rival.node)
+        }
     }
 }
 
@@ -84,6 +384,15 @@ proof fn recording_keeps_current(
   claim after.is_current(edges, pairs, could_match)
 
   winner_wins(poll, edges, pairs, before.bar, node, could_match)
+  prove if poll.winner(before.bar) is none {
+    is_blocked(after.watchers, edges, pairs, after.bar, node, could_match)
+  }
+
+  prove every other: Node {
+    if is_blocked(before.watchers, edges, pairs, before.bar, other, could_match) {
+      is_blocked(after.watchers, edges, pairs, after.bar, other, could_match)
+    }
+  }
 }
 
 // Whether just the polls of a taken node's neighbors and watchers were reopened.
@@ -96,6 +405,12 @@ spec fn has_announced(
 ) -> Bool {
   after.bar == before.bar
     and identical(after.counter, before.counter)
+    and keeps_schedule(before, after)
+    and (every node: Node {
+      is_taken(pairs, node)
+        or voters_of(after.standings, node)
+          == voters_of(before.standings, node) + Int(ways_between(edges, taken, node) != 0)
+    })
     and (every a: Node {
       every b: Node {
         b == taken or watches(before.watchers, a, b) == watches(after.watchers, a, b)
@@ -134,7 +449,8 @@ proof fn announcing_keeps_current(
 
   stays_ready(before.counter, edges, earlier, pairs)
   prove every node: Node {
-    is_taken(pairs, node)
+    node >= after.standings.size
+      or is_taken(pairs, node)
       or holds(
         outcome_of(after.standings, node),
         after.watchers,
@@ -196,18 +512,6 @@ proof fn far_pair_keeps_outcome(
     prove is_taken(earlier + [pair], other)
       == (is_taken(earlier, other) or other == pair.left or other == pair.right)
   }
-}
-
-proof fn winner_has_votes(
-  edges: [Edge],
-  pairs: [Pair],
-  bar: Bar,
-  node: Node,
-  winner: Node,
-  could_match: pure fn(Node, Node) -> Bool,
-) {
-  require wins(edges, pairs, bar, node, winner, could_match)
-  claim not is_taken(pairs, winner) and votes(edges, pairs, node, winner) >= bar.fewest_votes()
 }
 
 proof fn votes_cross_sides(matching: Matching, edges: [Edge], a: Node, b: Node) {
