@@ -2,9 +2,9 @@
 
 pub module
 
-part leftovers, rules, proofs/align
+part leftovers, rules, proofs/align, proofs/leftovers
 
-import ./matching { Matching, Pair, votes_of_one_more }
+import ./matching { Matching, Pair, no_neighbor_between, votes_of_one_more }
 import ./network { Network, Node }
 import ./poll { Bar, Poll, wins }
 import ./search
@@ -166,6 +166,16 @@ pub fn graphs<Left: Key + Copy + Owned, Right: Key + Copy + Owned>(
     }
   }
 
+  // Each node is matched or listed as unmatched, and each edge is on both sides or listed.
+  claim if succeeds {
+    result.left.accounts_for(left, right, result.matches.map(each => (each.left, each.right)))
+      and result.right.accounts_for(
+        right,
+        left,
+        result.matches.map(each => (each.right, each.left)),
+      )
+  }
+
   left_side = Side<Left> { ids: left.ids, first: 0 }
   right_side = Side<Right> { ids: right.ids, first: left.ids.size }
   var matched = match_trusted(left.ids, right.ids, trusted)
@@ -197,11 +207,33 @@ pub fn graphs<Left: Key + Copy + Owned, Right: Key + Copy + Owned>(
     Stage { left, right, matches: matches[..at] }.accepts(matches[at], options, could_match)
   }
 
-  Alignment {
-    matches,
-    left: leftovers(left_side, right_side, both, matched, polls, bar),
-    right: leftovers(right_side, left_side, both, matched, polls, bar),
+  left_over = leftovers(left_side, right_side, both, matched, polls, bar)
+  right_over = leftovers(right_side, left_side, both, matched, polls, bar)
+  proof {
+    numbered.has_both_sides(left_side, right_side, matched)
+    leftovers_by_id(
+      left_over,
+      left_side,
+      right_side,
+      left,
+      right,
+      both.edges,
+      matched,
+      matches.map(each => (each.left, each.right)),
+    )
+    leftovers_by_id(
+      right_over,
+      right_side,
+      left_side,
+      right,
+      left,
+      both.edges,
+      matched,
+      matches.map(each => (each.right, each.left)),
+    )
   }
+
+  Alignment { matches, left: left_over, right: right_over }
 }
 
 // The test that is used when the caller gives none.

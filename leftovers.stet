@@ -38,6 +38,10 @@ fn leftovers<Id: Key + Copy + Owned, Other: Key + Copy + Owned>(
   polls: [Poll],
   bar: Bar,
 ) -> Leftovers<Id, Other> {
+  spec end = here.first + here.ids.size
+  proved require search.are_only_for_unmatched(polls, matched)
+  claim result.has_nodes(here, matched, end) and result.has_edges(here, both.edges, matched, end, 0)
+
   var found = Leftovers<Id, Other> {
     doubtful: [],
     unsupported: [],
@@ -46,31 +50,89 @@ fn leftovers<Id: Key + Copy + Owned, Other: Key + Copy + Owned>(
   }
 
   for number in here.first..here.first + here.ids.size {
-    node = u32(number)
-    if doubt(here, there, polls, bar, node) is some(doubted) {
-      found.doubtful.push(doubted)
-    } else if matched.is_free(node) {
-      found.unsupported.push(here.id(node))
-    }
+    invariant found.has_nodes(here, matched, number)
+    invariant found.has_edges(here, both.edges, matched, number, 0)
 
-    for link in both.links(node) {
-      // An edge is listed from its earlier end.
-      if link.neighbor < node { continue }
-      if matched.partner(node) is some(from) and matched.partner(link.neighbor) is some(to) {
-        missing = link.ways & ~both.ways(from, to)
-        if missing != 0 {
-          found.extra_edges.push(here.edge(node, link.neighbor, missing))
-        }
-      } else {
-        found.unmatched_edges.push(here.edge(node, link.neighbor, link.ways))
-      }
-    }
+    node = u32(number)
+    found.add_node(here, there, matched, polls, bar, node)
+    found.add_edges(here, both, matched, node)
   }
 
   found
 }
 
+// Lists a node if it's unmatched.
+fn Leftovers.add_node<Id: Key + Copy + Owned, Other: Key + Copy + Owned>(
+  edit self,
+  here: Side<Id>,
+  there: Side<Other>,
+  matched: Matching,
+  polls: [Poll],
+  bar: Bar,
+  node: Node,
+) {
+  proved require search.are_only_for_unmatched(polls, matched), @has_nodes(here, matched, node)
+  claim @has_nodes(here, matched, node + 1)
+  claim @extra_edges == old @extra_edges and @unmatched_edges == old @unmatched_edges
+
+  if doubt(here, there, polls, bar, node) is some(doubted) {
+    @doubtful.push(doubted)
+  } else if matched.is_free(node) {
+    @unsupported.push(here.id(node))
+  }
+}
+
+// Lists the edges at a node that aren't on both sides. An edge is listed from its earlier end.
+fn Leftovers.add_edges<Id: Key + Copy + Owned, Other: Key + Copy + Owned>(
+  edit self,
+  here: Side<Id>,
+  both: Network,
+  matched: Matching,
+  node: Node,
+) {
+  proved require @has_edges(here, both.edges, matched, node, 0)
+  claim @has_edges(here, both.edges, matched, node + 1, 0)
+  claim @doubtful == old @doubtful and @unsupported == old @unsupported
+
+  links = both.links(node)
+  for at, link in links {
+    invariant @has_edges(
+      here,
+      both.edges,
+      matched,
+      node,
+      if at == 0 { 0 } else { links[at - 1].neighbor + 1 },
+    )
+
+    proof no_neighbor_between(both.edges, links, node, at)
+    prove @has_edges(here, both.edges, matched, node, link.neighbor)
+    if link.neighbor < node { continue }
+    if matched.partner(node) is some(from) and matched.partner(link.neighbor) is some(to) {
+      missing = link.ways & ~both.ways(from, to)
+      proof ways_missing(both.edges, node, link.neighbor, from, to)
+      if missing != 0 {
+        edge = here.edge(node, link.neighbor, missing)
+        proof lists_one_more(@extra_edges, edge)
+        @extra_edges.push(edge)
+      }
+    } else {
+      edge = here.edge(node, link.neighbor, link.ways)
+      proof lists_one_more(@unmatched_edges, edge)
+      @unmatched_edges.push(edge)
+    }
+  }
+}
+
 fn Side.edge(self, node: Node, neighbor: Node, ways: network.Ways) -> Edge<Id> {
+  proved require 1 <= ways <= 3
+  claim every a: Id {
+    every b: Id {
+      result.leads(a, b)
+        == ((ways != network.inward and @number(a) == Int(node) and @number(b) == Int(neighbor))
+          or (ways != network.outward and @number(a) == Int(neighbor) and @number(b) == Int(node)))
+    }
+  }
+
   (from, to) = if ways == network.inward { (neighbor, node) } else { (node, neighbor) }
   Edge { from: @id(from), to: @id(to), is_two_way: ways == network.both_ways }
 }

@@ -104,3 +104,49 @@ spec fn Stage.accepts(
   opaque
   @allows(each.left, each.right, options, could_match) and @is_evidence_of(each)
 }
+
+spec fn Edge.leads<Id: Key + Copy + Owned>(self, a: Id, b: Id) -> Bool {
+  (@from == a and @to == b) or (@is_two_way and @from == b and @to == a)
+}
+
+spec fn lists<Id: Key + Copy + Owned>(edges: [Edge<Id>], a: Id, b: Id) -> Bool {
+  opaque
+  any edge in edges { edge.leads(a, b) }
+}
+
+spec fn Leftovers.times_listed<Id: Key + Copy + Owned, Other: Key + Copy + Owned>(
+  self,
+  id: Id,
+) -> Int {
+  @unsupported.count(each => each == id) + @doubtful.count(each => each.node == id)
+}
+
+// Whether these list each unmatched node of this graph once, each edge that has an unmatched end,
+// each other edge that the other graph lacks, and nothing else. A pair starts with its node here.
+spec fn Leftovers.accounts_for<Id: Key + Copy + Owned, Other: Key + Copy + Owned>(
+  self,
+  here: Graph<Id>,
+  there: Graph<Other>,
+  pairs: [(Id, Other)],
+) -> Bool {
+  opaque
+  every a: Id {
+    @times_listed(a) == Int(here.has(a) and partner_in(pairs, a) is none) and every b: Id {
+      if partner_in(pairs, a) is some(from) and partner_in(pairs, b) is some(to) {
+        lists(@extra_edges, a, b) == (here.leads(a, b) and not there.leads(from, to))
+          and not lists(@unmatched_edges, a, b)
+      } else {
+        lists(@unmatched_edges, a, b) == here.leads(a, b) and not lists(@extra_edges, a, b)
+      }
+    }
+  }
+}
+
+spec fn partner_in<Id: Key + Copy + Owned, Other: Key + Copy + Owned>(
+  pairs: [(Id, Other)],
+  id: Id,
+) -> Other? {
+  opaque
+  at = try pairs.find_where(pair => pair.0 == id)
+  pairs[at].1
+}

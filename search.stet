@@ -60,6 +60,7 @@ pub fn extend(
   }
 
   claim is_finished(edges, network.node_count, matching.pairs, bar, could_match)
+  claim are_only_for_unmatched(result, matching)
 
   var search = Search.start(network, matching, bar)
   proof starts_current(search, edges, matching.pairs, could_match)
@@ -85,6 +86,7 @@ pub fn extend(
   var polls = List.filled(network.node_count, Poll {})
   for number, edit poll in polls {
     invariant search.counter.is_ready(edges, matching.pairs)
+    invariant are_only_for_unmatched(polls, matching)
 
     node = u32(number)
     if matching.is_free(node) {
@@ -132,6 +134,12 @@ pub spec fn is_finished(
     every b: Node {
       max(a, b) >= node_count or not are_winners(edges, pairs, bar, a, b, could_match)
     }
+  }
+}
+
+pub spec fn are_only_for_unmatched(polls: [Poll], matching: Matching) -> Bool {
+  every node, poll in polls {
+    poll.leader is none or matching.entries.get(node) is some(none)
   }
 }
 
