@@ -1,0 +1,113 @@
+// Aligns two editions of a generated graph that has hubs, and checks every step of the answer on a
+// plain model. Its arguments are a number of nodes, the most neighbors for a hub, and a seed.
+
+import align { Alignment, Graph, Options }
+import random
+import ./model { Case, Plain }
+
+fn blank(size: Size) -> Plain {
+  Plain { leads_to: List.filled(size, Set<Int>()), leads_from: List.filled(size, Set<Int>()) }
+}
+
+fn join(edit plain: Plain, from: Int, to: Int, is_two_way: Bool) {
+  plain.leads_to[from].add(to)
+  plain.leads_from[to].add(from)
+  if is_two_way {
+    plain.leads_to[to].add(from)
+    plain.leads_from[from].add(to)
+  }
+}
+
+const hub_count = 8
+
+// The hubs come first, and each odd one is nearly the twin of the one before it. A node with few
+// other neighbors gets most of its votes from their lists, which are too long to be tallied.
+fn random_edges(edit rng: random.Rng, size: Size, hub_size: Size) -> List<(Int, Int)> {
+  var edges =
+    List.filled_by(rng.between(2 * size, 4 * size), _ => (rng.below(size), rng.below(size)))
+
+  // The hubs share their neighbors, so that some nodes have several long lists.
+  for hub in 0..hub_count by 2 {
+    share = 0.3 + 0.7 * rng.float()
+    for node in hub_count..hub_count + hub_size {
+      if not rng.chance(share) { continue }
+      edges.push((hub, node))
+      if rng.chance(0.99) { edges.push((hub + 1, node)) }
+    }
+  }
+
+  edges
+}
+
+// Two damaged copies of one graph. Now and then a trusted pair is wrong.
+fn random_case(edit rng: random.Rng, size: Size, hub_size: Size) -> Case {
+  var left = blank(size), right = blank(size)
+  loss = 0.1 * rng.float()
+  one_way_share = rng.float() * F64(rng.below(2))
+  for (from, to) in random_edges(edit rng, size, hub_size) {
+    is_two_way = not rng.chance(one_way_share)
+    if not rng.chance(loss) { join(edit left, from, to, is_two_way) }
+    if not rng.chance(loss) { join(edit right, from, to, is_two_way or rng.chance(loss)) }
+  }
+
+  var trusted = List<(Int, Int)>()
+  for node in 0..size - 2 {
+    if rng.chance(if node < hub_count { 0.4 } else { 0.2 }) { trusted.push((node, node)) }
+  }
+
+  if rng.chance(0.2) { trusted.push((size - 1, size - 2)) }
+  options = Options { min_votes: 1 + rng.below(3), margin: 1 + rng.below(4) / 3 }
+  Case { left, right, kinds: 1 + rng.below(2) * rng.below(20), trusted, options }
+}
+
+// The nodes are added in a random order, so that partners don't have the same numbers inside.
+fn graph_of(edit rng: random.Rng, plain: Plain) -> Graph<Int> {
+  var graph = Graph<Int>.new(), nodes = List.filled_by(plain.leads_to.size, node => node)
+  rng.shuffle(edit nodes)
+  for from in nodes {
+    graph.add_node(from)
+    for to in plain.leads_to[from] {
+      if plain.leads_to[to].has(from) {
+        graph.add_edge(from, to)
+      } else {
+        graph.add_one_way(from, to)
+      }
+    }
+  }
+
+  graph
+}
+
+fn solve(edit rng: random.Rng, case: Case) -> Alignment<Int, Int> {
+  left = graph_of(edit rng, case.left)
+  right = graph_of(edit rng, case.right)
+  align.graphs(
+    left,
+    right,
+    case.trusted,
+    case.options,
+    (a, b) => model.could_match(a, b, case.kinds),
+  )
+}
+
+data Usage {}
+
+Usage is Shown {
+  fn text(self) -> Text {
+    "give a number of nodes, a smaller number of neighbors for a hub, and a seed"
+  }
+}
+
+fn main() {
+  [size_text, hub_text, seed_text] = Env.args() else fail Usage {}
+  size = size_text.to_int() else fail Usage {}
+  hub_size = hub_text.to_int() else fail Usage {}
+  var rng = random.new(seed_text.to_u64() else fail Usage {})
+  if not 0 <= hub_size <= size - hub_count or size > 100_000_000 { fail Usage {} }
+
+  case = random_case(edit rng, size, hub_size)
+  found = solve(edit rng, case)
+  model.replay(case, found)
+  steps = found.matches.size - case.trusted.size
+  Console.print("replayed {steps} steps and {found.left.doubtful.size} doubts, with {case.options}")
+}

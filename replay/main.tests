@@ -1,0 +1,27 @@
+import ./model { Broken }
+
+test "with long lists and hubs, every step follows the rules" (seed: u64) {
+  set_time_limit(120s)
+  var rng = random.new(seed)
+  case = random_case(edit rng, 200, hub_size: 180)
+  model.replay(case, solve(edit rng, case))
+}
+
+test "the model refuses an answer that's been tampered with" {
+  var rng = random.new(1)
+  var case = random_case(edit rng, 200, hub_size: 180)
+  case.options = Options { min_votes: 2, margin: 1 }
+  found = solve(edit rng, case)
+  model.replay(case, found)
+
+  var short = copy found
+  _ = short.matches[short.matches.size - 1].evidence.pop()
+  expect model.replay(case, short) fails Broken { rule: "its evidence is its voters", .. }
+
+  var unlisted = copy found
+  _ = unlisted.left.extra_edges.pop()
+  expect model.replay(case, unlisted) fails Broken { rule: "just the extra edges are listed", .. }
+
+  case.options = Options { min_votes: 2, margin: 3 }
+  expect model.replay(case, found) fails Broken { .. }
+}

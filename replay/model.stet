@@ -1,0 +1,161 @@
+// Replays an answer on a plain model of the spec, which shares no code with the package. Unlike
+// tests/model.tests, it only counts the votes near each step, so it can take large graphs.
+
+import align { Alignment, Edge, Leftovers, Options }
+
+// Nodes are 0 up to the lists' size. A two-way edge is in both of its ends' sets, in both lists.
+pub data Plain { leads_to: List<Set<Int>>, leads_from: List<Set<Int>> }
+
+// Two nodes pass the caller's test if they're of the same kind.
+pub data Case {
+  left: Plain,
+  right: Plain,
+  kinds: Size,
+  trusted: List<(Int, Int)>,
+  options: Options,
+}
+
+pub fn could_match(a: Int, b: Int, kinds: Size) -> Bool { a % kinds == b % kinds }
+
+pub data Broken { rule: Text, node: Int }
+
+Broken is Shown {
+  fn text(self) -> Text { "at node {@node}, it isn't true that {@rule}" }
+}
+
+fn check(holds: Bool, rule: Str, node: Int) {
+  if not holds { fail Broken { rule, node } }
+}
+
+// One graph, the other, and the partner and position of each matched node of each.
+type View {
+  here: read Plain,
+  there: read Plain,
+  matched: read Map<Int, Entry>,
+  taken: read Map<Int, Entry>,
+}
+
+data Entry { partner: Int, position: Size }
+
+// The positions of the matches that vote for each of a node's candidates.
+fn View.poll(self, node: Int, kinds: Size) -> Map<Int, List<Size>> {
+  var voters = Map<Int, List<Size>>()
+  for neighbor in @here.leads_to[node].union(@here.leads_from[node]) {
+    entry = @matched.get(neighbor) else continue
+    var backed = Set<Int>()
+    if @here.leads_to[neighbor].has(node) { backed.add_all(@there.leads_to[entry.partner]) }
+    if @here.leads_from[neighbor].has(node) { backed.add_all(@there.leads_from[entry.partner]) }
+    for other in backed {
+      if could_match(node, other, kinds) and not @taken.has(other) {
+        voters.get_or_insert(other, []).push(entry.position)
+      }
+    }
+  }
+
+  voters
+}
+
+fn View.mirrored(self) -> View {
+  View { here: @there, there: @here, matched: @taken, taken: @matched }
+}
+
+fn wins(poll: Map<Int, List<Size>>, candidate: Int, options: Options) -> Bool {
+  votes = poll.get(candidate)?.size else 0
+  votes >= options.min_votes
+    and votes >= options.margin
+    and poll.all((other, voters) => { other == candidate or votes - voters.size >= options.margin })
+}
+
+pub fn replay(case: Case, found: Alignment<Int, Int>) fails Broken {
+  var lefts = Map<Int, Entry>(), rights = Map<Int, Entry>()
+  check(
+    found.matches.map(each => (each.left, each.right)).starts_with(case.trusted),
+    "the trusted pairs come first",
+    0,
+  )
+  for position, each in found.matches {
+    check(not lefts.has(each.left) and not rights.has(each.right), "it's matched once", each.left)
+    if position >= case.trusted.size {
+      view = View { here: case.left, there: case.right, matched: lefts, taken: rights }
+      poll = view.poll(each.left, case.kinds)
+      other_poll = view.mirrored().poll(each.right, case.kinds)
+      check(wins(poll, each.right, case.options), "its partner led its other candidates", each.left)
+      check(wins(other_poll, each.left, case.options), "it led its partner's others", each.left)
+      check(each.evidence == poll[each.right].sorted(), "its evidence is its voters", each.left)
+    }
+
+    lefts[each.left] = Entry { partner: each.right, position }
+    rights[each.right] = Entry { partner: each.left, position }
+  }
+
+  view = View { here: case.left, there: case.right, matched: lefts, taken: rights }
+  view.check_nodes(case, found.left)
+  view.check_edges(found.left)
+  view.mirrored().check_nodes(case, found.right)
+  view.mirrored().check_edges(found.right)
+}
+
+fn View.check_nodes(self, case: Case, found: Leftovers<Int, Int>) {
+  listed = @matched.keys() + found.doubtful.map(doubt => doubt.node) + found.unsupported
+  check(
+    listed.sorted() == List.filled_by(@here.leads_to.size, node => node),
+    "each node is listed once",
+    0,
+  )
+  for node in found.unsupported {
+    check(@poll(node, case.kinds).is_empty(), "it has no candidate", node)
+  }
+
+  for doubt in found.doubtful {
+    poll = @poll(doubt.node, case.kinds)
+    is_best = poll.get(doubt.candidate)?.size == doubt.votes
+      and poll.all((_, voters) => voters.size <= doubt.votes)
+    check(is_best, "its doubt names its best candidate", doubt.node)
+
+    // The reason also shows that the search was right to stop.
+    has_enough = doubt.votes >= case.options.min_votes and doubt.votes >= case.options.margin
+    is_right = match doubt.reason {
+      :too_few_votes => not has_enough
+      :other_candidate(other, votes) => has_enough
+        and other != doubt.candidate
+        and poll.get(other)?.size == votes
+        and doubt.votes - votes < case.options.margin
+      :other_suitor(other, votes) => has_enough
+        and other != doubt.node
+        and @mirrored().poll(doubt.candidate, case.kinds).get(other)?.size == votes
+        and doubt.votes - votes < case.options.margin
+    }
+
+    check(is_right, "its doubt gives a true reason", doubt.node)
+  }
+}
+
+fn View.check_edges(self, found: Leftovers<Int, Int>) {
+  var extra = List<(Int, Int)>(), unmatched = List<(Int, Int)>()
+  for from, ends in @here.leads_to {
+    for to in ends {
+      if @matched.get(from) is some(a) and @matched.get(to) is some(b) {
+        if not @there.leads_to[a.partner].has(b.partner) { extra.push((from, to)) }
+      } else {
+        unmatched.push((from, to))
+      }
+    }
+  }
+
+  check(arcs_of(found.extra_edges) == extra.sorted(), "just the extra edges are listed", 0)
+  check(
+    arcs_of(found.unmatched_edges) == unmatched.sorted(),
+    "just the unmatched edges are listed",
+    0,
+  )
+}
+
+fn arcs_of(edges: [Edge<Int>]) -> List<(Int, Int)> {
+  var arcs = List<(Int, Int)>()
+  for edge in edges {
+    arcs.push((edge.from, edge.to))
+    if edge.is_two_way and edge.from != edge.to { arcs.push((edge.to, edge.from)) }
+  }
+
+  arcs.sorted()
+}
