@@ -87,3 +87,14 @@ fn hub_and_weak_pair(matched: Int, unmatched: Int) -> Text {
 test "a node with up to 16 matched neighbors doesn't wait, however many others it has" {
   expect hub_and_weak_pair(each(2, 16), unmatched: each(0, 40)).ends_with("hub=hub x=x")
 }
+
+test "a node whose tie is ended by its 16th matched neighbor goes before a weaker pair" {
+  var sketch = "s-x x-one x-y", trusted = "s=s"
+  for n in 0..15 {
+    sketch.add(" t{n}-one t{n}-two")
+    trusted.add(" t{n}=t{n}")
+  }
+
+  for n in 0..each(0, 40) { sketch.add(" u{n}-one u{n}-two") }
+  expect aligned(sketch, sketch, trusted, one_vote).ends_with("x=x one=one two=two y=y")
+}
