@@ -139,8 +139,9 @@ pub fn graphs<Left: Key + Copy + Owned, Right: Key + Copy + Owned>(
     }
   }
 
-  // The trusted pairs are only refused for a good reason.
-  claim if fails { has_bad_pair(left.ids, right.ids, trusted) }
+  // The trusted pairs are refused just when one is at fault, and the refusal names the first.
+  claim fails == has_bad_pair(left.ids, right.ids, trusted)
+  claim if fails BadPair(refusal) { is_first_fault(left.ids, right.ids, trusted, refusal) }
 
   // Evidence comes from earlier matches.
   claim if succeeds {
@@ -273,11 +274,15 @@ fn match_trusted<Left: Key, Right: Key>(
     every each in result.pairs { is_trusted(left_ids, right_ids, trusted, each) }
   }
 
-  claim if fails { has_bad_pair(left_ids, right_ids, trusted) }
+  claim fails == has_bad_pair(left_ids, right_ids, trusted)
+  claim if fails BadPair(refusal) { is_first_fault(left_ids, right_ids, trusted, refusal) }
 
   var matched = Matching(left_ids.size, right_ids.size)
   for at, (left_id, right_id) in trusted {
     invariant every each in matched.pairs { is_trusted(left_ids, right_ids, trusted[..at], each) }
+
+    invariant every pair in trusted[..at] { is_kept(left_ids, right_ids, matched, pair) }
+    invariant not has_bad_pair(left_ids, right_ids, trusted[..at])
 
     left = u32(left_ids.position(left_id) else fail :unknown_left(at))
     right = u32(left_ids.size + (right_ids.position(right_id) else fail :unknown_right(at)))
@@ -294,41 +299,3 @@ fn match_trusted<Left: Key, Right: Key>(
 type Side<Id: Key + Copy + Owned> { ids: read Set<Id>, first: Size }
 
 fn Side.id(self, node: Node) -> read Id { @ids.key_at(node - @first) }
-
-spec fn is_trusted<Left: Key, Right: Key>(
-  left_ids: Set<Left>,
-  right_ids: Set<Right>,
-  trusted: [(Left, Right)],
-  each: Pair,
-) -> Bool {
-  each.evidence.is_empty() and any pair in trusted {
-    left_ids.position(pair.0) == Int(each.left)
-      and right_ids.position(pair.1) == each.right - left_ids.size
-  }
-}
-
-spec fn is_kept<Left: Key, Right: Key>(
-  left_ids: Set<Left>,
-  right_ids: Set<Right>,
-  matched: Matching,
-  pair: (Left, Right),
-) -> Bool {
-  any each in matched.pairs {
-    each.evidence.is_empty()
-      and left_ids.position(pair.0) == Int(each.left)
-      and right_ids.position(pair.1) == each.right - left_ids.size
-  }
-}
-
-// Whether a pair names an unknown node, or two pairs agree about one node and not the other.
-spec fn has_bad_pair<Left: Key, Right: Key>(
-  left_ids: Set<Left>,
-  right_ids: Set<Right>,
-  trusted: [(Left, Right)],
-) -> Bool {
-  any pair in trusted {
-    not left_ids.has(pair.0)
-      or not right_ids.has(pair.1)
-      or any other in trusted { (other.0 == pair.0) != (other.1 == pair.1) }
-  }
-}

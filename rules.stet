@@ -19,6 +19,39 @@ spec fn Graph.is_joined(self, before: Graph<Id>, from: Id, to: Id, is_two_way: B
   }
 }
 
+// Whether a pair names an unknown node, or two pairs agree about one node and not the other.
+spec fn has_bad_pair<Left: Key, Right: Key>(
+  left_ids: Set<Left>,
+  right_ids: Set<Right>,
+  trusted: [(Left, Right)],
+) -> Bool {
+  any pair in trusted {
+    not left_ids.has(pair.0)
+      or not right_ids.has(pair.1)
+      or any other in trusted { (other.0 == pair.0) != (other.1 == pair.1) }
+  }
+}
+
+// Whether a refusal is true of the pair at its position, and no earlier pair is at fault.
+spec fn is_first_fault<Left: Key, Right: Key>(
+  left_ids: Set<Left>,
+  right_ids: Set<Right>,
+  trusted: [(Left, Right)],
+  refusal: BadPair,
+) -> Bool {
+  at = match refusal {
+    :unknown_left(n) | :unknown_right(n) | :left_in_two_pairs(n) | :right_in_two_pairs(n) => n
+  }
+
+  (a, b) = trusted.get(at) else return false
+  not has_bad_pair(left_ids, right_ids, trusted[..at]) and match refusal {
+    :unknown_left(_) => not left_ids.has(a)
+    :unknown_right(_) => not right_ids.has(b)
+    :left_in_two_pairs(_) => any pair in trusted[..at] { pair.0 == a and pair.1 != b }
+    :right_in_two_pairs(_) => any pair in trusted[..at] { pair.0 != a and pair.1 == b }
+  }
+}
+
 // The two graphs, and the matches that have been accepted so far.
 spec data Stage<Left: Key + Copy + Owned, Right: Key + Copy + Owned> {
   left: Graph<Left>,

@@ -2,6 +2,31 @@
 
 part of align
 
+spec fn is_trusted<Left: Key, Right: Key>(
+  left_ids: Set<Left>,
+  right_ids: Set<Right>,
+  trusted: [(Left, Right)],
+  each: Pair,
+) -> Bool {
+  each.evidence.is_empty() and any pair in trusted {
+    left_ids.position(pair.0) == Int(each.left)
+      and right_ids.position(pair.1) == each.right - left_ids.size
+  }
+}
+
+spec fn is_kept<Left: Key, Right: Key>(
+  left_ids: Set<Left>,
+  right_ids: Set<Right>,
+  matched: Matching,
+  pair: (Left, Right),
+) -> Bool {
+  any each in matched.pairs {
+    each.evidence.is_empty()
+      and left_ids.position(pair.0) == Int(each.left)
+      and right_ids.position(pair.1) == each.right - left_ids.size
+  }
+}
+
 // Whether the edges are those of both graphs, with the right graph's nodes numbered second.
 spec fn holds_both<Left: Key + Copy + Owned, Right: Key + Copy + Owned>(
   left: Graph<Left>,
