@@ -153,18 +153,12 @@ pub fn graphs<Left: Key + Copy + Owned, Right: Key + Copy + Owned>(
   // When any other match was accepted, it passed the caller's test, had enough votes, and led every
   // rival by the margin. Its evidence is just the earlier matches that cast those votes.
   claim if succeeds {
-    every at, each in result.matches {
-      stage = Stage { left, right, matches: result.matches[..at] }
-      trusted.has((each.left, each.right)) or stage.accepts(each, options, could_match)
-    }
+    Stage { left, right, matches: result.matches }.is_earned(trusted, options, could_match)
   }
 
   // The search doesn't stop while some pair could still be accepted.
   claim if succeeds {
-    stage = Stage { left, right, matches: result.matches }
-    every a: Left {
-      every b: Right { not stage.allows(a, b, options, could_match) }
-    }
+    Stage { left, right, matches: result.matches }.is_final(options, could_match)
   }
 
   // Each node is matched or listed as unmatched, and each edge is on both sides or listed.
@@ -200,13 +194,9 @@ pub fn graphs<Left: Key + Copy + Owned, Right: Key + Copy + Owned>(
     pairs: matched.pairs,
   }
 
-  proof numbered.follows_the_rules(trusted_count, options, could_match, (one, other) => {
+  proof numbered.follows_the_rules(trusted, trusted_count, options, could_match, (one, other) => {
     could_match(left_side.id(min(one, other)), right_side.id(max(one, other)))
   })
-
-  prove every at in trusted_count..matches.size {
-    Stage { left, right, matches: matches[..at] }.accepts(matches[at], options, could_match)
-  }
 
   left_over = leftovers(left_side, right_side, both, matched, polls, bar)
   right_over = leftovers(right_side, left_side, both, matched, polls, bar)

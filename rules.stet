@@ -127,15 +127,26 @@ spec fn Stage.allows(
     }
 }
 
-// Whether a match may be accepted next, and has the right evidence.
-spec fn Stage.accepts(
+// Whether each match is trusted, or was allowed at its moment and has the right evidence.
+spec fn Stage.is_earned(
   self,
-  each: Match<Left, Right>,
+  trusted: [(Left, Right)],
   options: Options,
   could_match: pure fn(Left, Right) -> Bool,
 ) -> Bool {
   opaque
-  @allows(each.left, each.right, options, could_match) and @is_evidence_of(each)
+  every at, each in @matches {
+    trusted.has((each.left, each.right))
+      or (@before(at).allows(each.left, each.right, options, could_match)
+        and @before(at).is_evidence_of(each))
+  }
+}
+
+spec fn Stage.is_final(self, options: Options, could_match: pure fn(Left, Right) -> Bool) -> Bool {
+  opaque
+  every a: Left {
+    every b: Right { not @allows(a, b, options, could_match) }
+  }
 }
 
 spec fn Edge.leads<Id: Key + Copy + Owned>(self, a: Id, b: Id) -> Bool {

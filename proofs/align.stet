@@ -289,6 +289,7 @@ proof fn Numbered.allowed_pairs_win(
 // What the search claims of numbered nodes gives the rules for the caller's ids.
 proof fn Numbered.follows_the_rules(
   self,
+  trusted: [(Left, Right)],
   trusted_count: Int,
   options: Options,
   could_match: pure fn(Left, Right) -> Bool,
@@ -296,7 +297,11 @@ proof fn Numbered.follows_the_rules(
 ) {
   split = @stage.left.ids.size
 
-  require trusted_count >= 0, @is_faithful(), @has_same_test(could_match, could_pair)
+  require @is_faithful(), @has_same_test(could_match, could_pair), 0 <= trusted_count <= @pairs.size
+  require every at in 0..trusted_count {
+    trusted.has((@stage.matches[at].left, @stage.matches[at].right))
+  }
+
   require every at in trusted_count..@pairs.size {
     search.is_earned(@edges, @pairs[..at], options.bar(), @pairs[at], could_pair)
   }
@@ -309,8 +314,12 @@ proof fn Numbered.follows_the_rules(
     could_pair,
   )
 
-  claim every at in trusted_count..@pairs.size {
-    @stage.before(at).accepts(@stage.matches[at], options, could_match)
+  claim @stage.is_earned(trusted, options, could_match) and @stage.is_final(options, could_match)
+
+  prove every at in trusted_count..@pairs.size {
+    @stage.before(at)
+        .allows(@stage.matches[at].left, @stage.matches[at].right, options, could_match)
+      and @stage.before(at).is_evidence_of(@stage.matches[at])
   } by {
     pair = @pairs[at]
     each = @stage.matches[at]
@@ -320,7 +329,7 @@ proof fn Numbered.follows_the_rules(
     )
   }
 
-  claim every a: Left {
+  prove every a: Left {
     every b: Right { not @stage.allows(a, b, options, could_match) }
   } by {
     prove @stage.is_open(a, b, could_match)
