@@ -31,11 +31,7 @@ pub fn Agenda.put(edit self, node: Node, priority: u32) {
 
   if @priorities[node] == priority { return }
   @priorities[node] = priority
-  while @buckets.size <= priority {
-    invariant are_in_buckets(old @priorities, @buckets, @top)
-
-    @buckets.push(Deque())
-  }
+  while @buckets.size <= priority { @buckets.push(Deque()) }
 
   @buckets[priority].push_back(node)
   @top = max(@top, Int(priority) + 1)
@@ -52,12 +48,8 @@ pub fn Agenda.pop(edit self) -> (Node, u32)? {
   }
 
   while @top > 0 {
-    invariant @priorities == old @priorities and are_in_buckets(@priorities, @buckets, @top)
-
     priority = u32(@top - 1)
     while @buckets[priority].pop_front() is some(node) {
-      invariant @priorities == old @priorities and are_in_buckets(@priorities, @buckets, @top)
-
       if @priorities[node] == priority {
         @priorities[node] = none
         return (node, priority)

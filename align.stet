@@ -243,7 +243,6 @@ fn side_by_side<Left: Key + Copy + Owned, Right: Key + Copy + Owned>(
   split = u32(left.ids.size)
   moved =
     right.edges.map(edge => network.Edge { ..edge, from: edge.from + split, to: edge.to + split })
-  proof joined_edges_hold_both(left, right, moved)
   Network(left.ids.size + right.ids.size, left.edges + moved)
 }
 

@@ -142,9 +142,7 @@ fn Counter.consider_list(
       @consider(edit poll, network, matching, node, links[next].neighbor, tallied, could_match)
       next += 1
     } else {
-      spec before = links
       _ = links.swap_remove(next)
-      proof taken_link_can_go(before, links, next, edges, pairs, @voters[at].partner)
     }
   }
 
@@ -154,7 +152,6 @@ fn Counter.consider_list(
       or poll.covers(@bar, other, support(edges, pairs, node, other, could_match))
   } by {
     one_more_voter(edges, @voters, at, other)
-    unfold support(edges, pairs, node, other, could_match)
   }
 }
 
@@ -162,13 +159,7 @@ fn Counter.clear_counts(edit self) {
   proved require every other: Node { (@counts.get(other) else 0) == 0 or @counted.has(other) }
   claim are_clear(@counts)
 
-  for at, candidate in @counted {
-    invariant every other: Node {
-      (@counts.get(other) else 0) == 0 or any i in at..@counted.size { @counted[i] == other }
-    }
-
-    @counts[candidate] = 0
-  }
+  for candidate in @counted { @counts[candidate] = 0 }
 
   @counted.clear()
 }

@@ -50,8 +50,9 @@ fn leftovers<Id: Key + Copy + Owned, Other: Key + Copy + Owned>(
   }
 
   for number in here.first..here.first + here.ids.size {
+    // The report is complete for the earlier nodes.
     invariant found.has_nodes(here, matched, number)
-    invariant found.has_edges(here, both.edges, matched, number, 0)
+      and found.has_edges(here, both.edges, matched, number, 0)
 
     node = u32(number)
     found.add_node(here, there, matched, polls, bar, node)
@@ -105,7 +106,6 @@ fn Leftovers.add_edges<Id: Key + Copy + Owned, Other: Key + Copy + Owned>(
     )
 
     proof no_neighbor_between(both.edges, links, node, at)
-    prove @has_edges(here, both.edges, matched, node, link.neighbor)
     if link.neighbor < node { continue }
     if matched.partner(node) is some(from) and matched.partner(link.neighbor) is some(to) {
       missing = link.ways & ~both.ways(from, to)

@@ -80,27 +80,20 @@ pub fn Network.new(node_count: Size, edges: [Edge]) -> Network {
   var all_links = List<Link>()
   all_links.reserve(links.size)
   for node in 0..node_count {
-    invariant starts.size == node_count + 1 and links.size == old_links.size
-    invariant every n in node..=node_count { starts[n] == old_starts[n] }
-    invariant every i in old_starts[node]..links.size { links[i] == old_links[i] }
+    // The earlier nodes' links are final, and the later nodes' stretches are untouched.
     invariant lays_out(edges, node, starts[..node] + [all_links.size], all_links)
+    invariant every i in old_starts[node]..links.size { links[i] == old_links[i] }
 
     edit stretch = links[starts[node]..starts[node + 1]]
-    prove stretch == old_links[old_starts[node]..old_starts[node + 1]]
     prove stretch == ends_at(edges, node)
     stretch.sort_by(link => link.neighbor)
-    spec starts_before = starts[..node] + [all_links.size]
     spec links_before = all_links
     starts[node] = all_links.size
     append_merged(edit all_links, stretch)
     proof merged_ends_are_links(edges, node, stretch, all_links[links_before.size..])
-    proof lays_out_one_more(edges, node, starts_before, links_before, all_links)
-    prove starts[..node + 1] + [all_links.size] == starts_before + [all_links.size]
   }
 
-  spec last_starts = starts[..node_count] + [all_links.size]
   starts[node_count] = all_links.size
-  prove starts == last_starts
   Network { node_count, edges: proof_only(edges), starts, all_links }
 }
 
@@ -173,11 +166,6 @@ fn append_merged(edit all_links: List<Link>, sorted: [Link]) {
 
   for at, link in sorted {
     invariant all_links.starts_with(old all_links) and is_merged(all_links[first..], sorted[..at])
-    invariant if at == 0 {
-      all_links.size == first
-    } else {
-      all_links.size > first and all_links[all_links.size - 1].neighbor == sorted[at - 1].neighbor
-    }
 
     spec merged = all_links[first..]
     if at > 0 and sorted[at - 1].neighbor == link.neighbor {
@@ -185,11 +173,7 @@ fn append_merged(edit all_links: List<Link>, sorted: [Link]) {
       proof merge_into_last(merged, sorted[..at], link, all_links[first..])
     } else {
       all_links.push(link)
-      proof merge_as_new(merged, sorted[..at], link)
-      prove all_links[first..] == merged + [link]
     }
-
-    prove sorted[..at + 1] == sorted[..at] + [link]
   }
 }
 

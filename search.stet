@@ -8,10 +8,10 @@ part proofs/search
 
 import ./agenda { Agenda }
 import ./counter { Counter, stays_ready }
-import ./matching { Matching, Pair, no_neighbor_between, sides_stay_apart, votes_of_one_more }
+import ./matching { Matching, Pair, votes_of_one_more }
 import ./network { Edge, Network, Node, ways_between }
 import ./poll { Bar, Candidate, Poll, winner_wins, wins }
-import ./votes { are_joined_alike, has_true_evidence, is_taken, keeps_sides_apart, support, votes }
+import ./votes { has_true_evidence, is_taken, keeps_sides_apart, support, votes }
 
 // What's known of an unmatched node's poll.
 type Outcome = out_of_date | no_winner | won_by(Candidate)
@@ -164,7 +164,7 @@ fn Search.start(network: Network, matching: Matching, bar: Bar) -> Search {
   }
 
   for at, pair in matching.pairs {
-    invariant search.standings.size == network.node_count
+    // Each poll that an earlier pair votes in has been opened.
     invariant search.has_started(network.edges, matching.pairs, matching.pairs[..at])
 
     spec before = search
@@ -279,11 +279,7 @@ fn Search.accept(
   claim @is_current(edges, matching.pairs, could_match) and @standings.size == old @standings.size
   claim @is_scheduled(edges, matching.pairs, could_match, turn: none)
 
-  proof {
-    winners_have_votes(edges, earlier, @bar, could_match)
-    votes_cross_sides(matching, edges, one, other)
-  }
-
+  proof votes_cross_sides(matching, edges, one, other)
   matching.accept(network, min(one, other), max(one, other))
   spec before = self
   @announce(network, matching, one)
@@ -291,7 +287,6 @@ fn Search.accept(
   @announce(network, matching, other)
   proof {
     pair = matching.pairs[earlier.size]
-    prove matching.pairs == earlier + [pair]
     announcing_keeps_current(before, between, self, edges, earlier, pair, one, other, could_match)
     announcing_keeps_schedule(before, between, self, edges, earlier, pair, one, other, could_match)
   }
@@ -325,7 +320,6 @@ fn Search.announce(edit self, network: Network, matching: Matching, taken: Node)
           )
     }
 
-    proof no_neighbor_between(edges, links, taken, at)
     if not matching.is_free(link.neighbor) { continue }
     @standings[link.neighbor].voters += 1
     @reopen(link.neighbor)
@@ -339,9 +333,6 @@ fn Search.announce(edit self, network: Network, matching: Matching, taken: Node)
         or outcome_of(@standings, node)
           == if watchers[..at].has(node) { :out_of_date } else { outcome_of(standings, node) }
     }
-
-    invariant keeps_schedule(old self, self)
-      and every node: Node { voters_of(@standings, node) == voters_of(standings, node) }
 
     if matching.is_free(watcher) { @reopen(watcher) }
   }

@@ -43,36 +43,6 @@ spec fn holds_both<Left: Key + Copy + Owned, Right: Key + Copy + Owned>(
   }
 }
 
-proof fn joined_edges_hold_both<Left: Key + Copy + Owned, Right: Key + Copy + Owned>(
-  left: Graph<Left>,
-  right: Graph<Right>,
-  moved: [network.Edge],
-) {
-  split = left.ids.size
-
-  require moved.size == right.edges.size
-  require every at, edge in right.edges {
-    moved[at].from == edge.from + split
-      and moved[at].to == edge.to + split
-      and moved[at].is_two_way == edge.is_two_way
-  }
-
-  claim holds_both(left, right, left.edges + moved)
-
-  prove every a: Node {
-    every b: Node {
-      network.leads(moved, a, b) == network.leads(right.edges, a - split, b - split)
-    }
-  }
-
-  prove every a: Node {
-    every b: Node {
-      network.leads(left.edges + moved, a, b)
-        == (network.leads(left.edges, a, b) or network.leads(moved, a, b))
-    }
-  }
-}
-
 // A stage, and the numbered edges and pairs that stand for it in the search.
 spec data Numbered<Left: Key + Copy + Owned, Right: Key + Copy + Owned> {
   stage: Stage<Left, Right>,
@@ -139,9 +109,7 @@ proof fn Numbered.same_votes(self, l: Node, r: Node, a: Left, b: Right) {
     last = @pairs.size - 1
     @before(last).same_votes(l, r, a, b)
     @same_vote(last, l, r, a, b)
-    votes_of_one_more(@edges, @pairs[..last], @pairs[last], l, r)
     votes_of_one_more(@edges, @pairs[..last], @pairs[last], r, l)
-    prove @pairs == @pairs[..last] + [@pairs[last]]
     prove @stage.votes(a, b)
       == @stage.before(last).votes(a, b) + Int(@stage.votes_for(@stage.matches[last], a, b))
   }
@@ -239,14 +207,6 @@ proof fn Numbered.votes_cross_sides(self, node: Node, other: Node) {
 
   claim if votes(@edges, @pairs, node, other) > 0 {
     (node < split) != (other < split) and other < split + @stage.right.ids.size
-  }
-
-  prove every a: Node {
-    every b: Node {
-      if network.leads(@edges, a, b) {
-        (a < split) == (b < split) and max(a, b) < split + @stage.right.ids.size
-      }
-    }
   }
 }
 

@@ -51,33 +51,10 @@ spec fn has_free_neighbors(links: [Link], edges: [Edge], pairs: [Pair], node: No
   }
 }
 
-proof fn taken_link_can_go(
-  before: [Link],
-  after: [Link],
-  at: Int,
-  edges: [Edge],
-  pairs: [Pair],
-  node: Node,
-) {
-  require 0 <= at < before.size, after.size == before.size - 1
-  require every i in 0..after.size {
-    after[i] == before[if i == at { after.size } else { i }]
-  }
-
-  require has_free_neighbors(before, edges, pairs, node), is_taken(pairs, before[at].neighbor)
-  claim has_free_neighbors(after, edges, pairs, node)
-
-  prove every i in 0..before.size {
-    i == at or before[i] == after[if i == after.size { at } else { i }]
-  }
-}
-
 // Accepting more pairs leaves a counter ready.
 pub proof fn stays_ready(counter: Counter, edges: [Edge], earlier: [Pair], later: [Pair]) {
   require counter.is_ready(edges, earlier), earlier.is_prefix_of(later)
   claim counter.is_ready(edges, later)
-
-  prove every node: Node { not is_taken(earlier, node) or is_taken(later, node) }
 }
 
 proof fn backs_if_alike(edges: [Edge], node: Node, link: Link, voter: Voter) {
@@ -104,9 +81,6 @@ proof fn votes_so_far(
 ) {
   require are_voters(voters, edges, pairs, node), 0 <= at <= voters.size
   claim votes(edges, pairs, node, other) <= backers(edges, voters, at, other) + voters.size - at
-
-  prove backers(edges, voters, voters.size, other)
-    <= backers(edges, voters, at, other) + voters.size - at
 }
 
 spec fn are_clear(counts: [u32]) -> Bool {
@@ -152,7 +126,5 @@ proof fn rest_cant_matter(
   prove every other: Node {
     support(edges, pairs, node, other, could_match)
       <= backers(edges, voters, few, other) + voters.size - few
-  } by {
-    votes_so_far(edges, pairs, node, voters, few, other)
   }
 }

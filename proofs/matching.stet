@@ -32,8 +32,6 @@ pub proof fn links_give_votes(
   if pair_count > 0 {
     last = matching.pairs[pair_count - 1]
     links_give_votes(matching, edges, links, node, other, pair_count - 1)
-    votes_of_one_more(edges, matching.pairs[..pair_count - 1], last, node, other)
-    prove matching.pairs[..pair_count] == matching.pairs[..pair_count - 1] + [last]
     by_left = are_joined_alike(edges, node, last.left, other, last.right)
     by_right = are_joined_alike(edges, node, last.right, other, last.left)
     count_one_neighbor(edges, links, node, last.left, by_left)
@@ -73,10 +71,6 @@ proof fn count_one_neighbor(
   require are_links_of(links, edges, node)
   require not is_counted or ways_between(edges, node, neighbor) != 0
   claim links.count(link => is_counted and link.neighbor == neighbor) == Int(is_counted)
-
-  if is_counted and links.find_where(link => link.neighbor == neighbor) is some(at) {
-    count_differs_at(links, at, link => is_counted and link.neighbor == neighbor, _ => false)
-  }
 }
 
 pub proof fn votes_of_one_more(edges: [Edge], pairs: [Pair], last: Pair, a: Node, b: Node) {

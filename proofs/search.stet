@@ -230,13 +230,6 @@ proof fn announcing_starts(
   claim after.has_started(edges, pairs, pairs[..at + 1])
 
   prove pairs[..at + 1] == pairs[..at] + [pairs[at]]
-  prove every node: Node {
-    node >= after.standings.size
-      or is_taken(pairs, node)
-      or has_voters(after.standings, edges, pairs[..at + 1], node)
-  } by {
-    one_vote_per_neighbor(edges, pairs[..at], pairs[at], node)
-  }
 }
 
 proof fn one_vote_per_neighbor(edges: [Edge], earlier: [Pair], pair: Pair, node: Node) {
@@ -245,8 +238,6 @@ proof fn one_vote_per_neighbor(edges: [Edge], earlier: [Pair], pair: Pair, node:
       <= votes(edges, earlier, node, other)
         + Int(ways_between(edges, pair.left, node) != 0)
         + Int(ways_between(edges, pair.right, node) != 0)
-  } by {
-    votes_of_one_more(edges, earlier, pair, node, other)
   }
 }
 
@@ -260,14 +251,6 @@ proof fn starts_current(
   require search.has_started(edges, pairs, pairs)
   claim search.is_current(edges, pairs, could_match)
   claim search.is_scheduled(edges, pairs, could_match, turn: none)
-
-  prove every node: Node {
-    if voters_of(search.standings, node) == 0 and has_voters(search.standings, edges, pairs, node) {
-      is_blocked(search.watchers, edges, pairs, search.bar, node, could_match)
-    }
-  }
-
-  winners_have_votes(edges, pairs, search.bar, could_match)
 }
 
 proof fn announcing_keeps_schedule(
@@ -461,8 +444,6 @@ proof fn announcing_keeps_current(
         could_match,
       )
   } by {
-    prove not is_taken(earlier, node)
-    prove ways_between(edges, one, node) == 0 and ways_between(edges, other, node) == 0
     prove outcome_of(after.standings, node) == outcome_of(before.standings, node)
     far_pair_keeps_outcome(
       outcome_of(before.standings, node),
@@ -507,10 +488,6 @@ proof fn far_pair_keeps_outcome(
       } else {
         support(edges, earlier, node, other, could_match)
       }
-  } by {
-    votes_of_one_more(edges, earlier, pair, node, other)
-    prove is_taken(earlier + [pair], other)
-      == (is_taken(earlier, other) or other == pair.left or other == pair.right)
   }
 }
 
