@@ -38,7 +38,7 @@ pub spec fn Counter.is_ready(self, edges: [Edge], pairs: [Pair]) -> Bool {
   are_clear(@counts) and are_open(@open_links, edges, pairs)
 }
 
-pub fn Counter.poll(
+internal fn Counter.poll(
   edit self,
   network: Network,
   matching: Matching,

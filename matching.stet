@@ -53,14 +53,14 @@ pub fn Matching.is_free(self, node: Node) -> Bool {
 pub fn Matching.partner(self, node: Node) -> Node? { @entries[node]?.partner }
 
 // Adds a pair that needs no evidence.
-pub fn Matching.trust(edit self, left: Node, right: Node) {
+internal fn Matching.trust(edit self, left: Node, right: Node) {
   proved require @can_add(left, right)
 
   @add(Pair { left, right, evidence: [] })
 }
 
 // Adds a pair, with all the pairs that vote for it as its evidence.
-pub fn Matching.accept(edit self, network: Network, left: Node, right: Node) {
+internal fn Matching.accept(edit self, network: Network, left: Node, right: Node) {
   proved require keeps_sides_apart(network.edges, @left_count), @can_add(left, right)
   claim @pairs.size == old @pairs.size + 1 and @pairs[..@pairs.size - 1] == old @pairs
   claim @pairs[@pairs.size - 1].left == left and @pairs[@pairs.size - 1].right == right

@@ -44,7 +44,7 @@ type Search {
 
 // Returns each node's poll as it stands at the end, which is empty for a matched node.
 // could_match is given two nodes from opposite sides, in either order.
-pub fn extend(
+internal fn extend(
   edit matching: Matching,
   network: Network,
   bar: Bar,
