@@ -62,15 +62,24 @@ Memory is in proportion to the graphs, even with hubs. These are from bench/main
 The slow case is a hub whose many neighbors have no other support, with a `could_match` that passes few pairs. It then has to be asked about most pairs of those neighbors, which took 33 s for a hub with 20,000. The two graphs together must have fewer than 2^32 nodes.
 
 ## What's proved
-The proofs are checked for the Int and Text ids, and the `could_match` functions, that the demo and the benchmark use.
+These are claims on `align.graphs` itself, in terms of your own ids, edges and test. rules.stet defines their words, and proofs/ has the lemmas.
 - No node is matched twice.
-- Every trusted pair is in the answer, unchanged. They're refused only if one names an unknown node or two contradict each other.
-- A match's evidence has only earlier matches.
-- Inside the search, where nodes are numbered, each of those neighbors the match on both sides. That the numbered graph has just your edges is only tested.
-- Given a node's candidates and their votes, one wins exactly when it has enough votes and leads all the others by the margin (proved.stet).
+- Every trusted pair is in the answer, unchanged. They're refused exactly when one names an unknown node or two contradict each other, and the refusal names the first pair at fault and what's wrong with it.
+- Any other match passed your test, had enough votes, and led every rival on both sides by the margin, **at the moment it was accepted**.
+- Its evidence lists each earlier match that voted for it, once and in order, and nothing else.
+- When the search stops, no other pair could be accepted.
+- Each unmatched node is listed once, as doubtful or unsupported, and no matched node is. `extra_edges` and `unmatched_edges` have just the edges that the table above says.
+
+Adding a node or an edge to a `Graph` is proved to add just that.
+
+The proofs stop here:
+- They're about calls that return. That a call ends, and doesn't panic, is only tested. Indexes, sums, the limit on nodes and three `panic` calls for impossible states are checked at run time.
+- The code is generic, and is proved for the types and tests that this folder gives it. Those are Int ids with any set of passing pairs (proved.stet), and the ids and tests of the demo, the benchmark and the replay.
 
 ## What's only tested
-- That a pair passes your test and leads every rival **at the moment it's accepted**. The comparison is proved, but finding the candidates, counting their votes and keeping the counts current are not.
-- That the evidence is complete, that the search doesn't stop early, and the lists of unmatched nodes and edges.
+- Whether an unmatched node is doubtful or unsupported, and each doubt's candidate, votes and reason.
+- That no edge is listed twice, and the order of the lists.
+- That trusted pairs come first, and strong pairs before weak ones.
+- Accuracy and time.
 
-tests/model.tests checks all of these by replaying each step of an answer on a plain model, for generated graphs. test/large.sh checks accuracy and time on large ones. Indexes and sums are checked at run time.
+Two plain models replay each step of an answer, and check the proved rules again as they go. tests/model.tests takes generated graphs of up to 36 nodes, and is the one that checks that strong pairs go first. replay/ takes graphs with hubs, where the search uses its shortcuts. test/large.sh runs that on 50,000 nodes, and checks accuracy and time on the benchmark's shapes. Memory was only measured by hand.
