@@ -1,0 +1,122 @@
+// Aligns two editions of a large parts catalog, and prints the time and how many matches are right.
+// Its arguments are the catalog's name and its number of parts, as in "depot 100000".
+//
+// Unlike bench/, both editions list their parts in the same tidy order, as real catalogs do.
+
+import align { Alignment, Graph }
+
+// How a part is joined to a hub.
+type Joint = both_ways | to_hub | from_hub
+
+data Use { hub: Int, joint: Joint = :both_ways }
+
+// Parts that all use the same hubs. Each belongs to its own assembly, and the assemblies form a
+// chain. Matches spread along the chain from an end at which two of them are trusted.
+data Family { uses: List<Use>, trusted_first: Size = 0, trusted_last: Size = 0 }
+
+data Joined { from: Int, to: Int, is_two_way: Bool = true }
+
+// A node has the same id in both editions. The hubs come first, and are trusted.
+data Catalog { node_count: Size, left: List<Joined>, right: List<Joined>, trusted: List<Int> }
+
+fn Use.edge(self, part: Int) -> Joined {
+  match @joint {
+    :both_ways => Joined { from: part, to: @hub }
+    :to_hub => Joined { from: part, to: @hub, is_two_way: false }
+    :from_hub => Joined { from: @hub, to: part, is_two_way: false }
+  }
+}
+
+fn Catalog.add(edit self, family: Family, size: Size) {
+  for at in 0..size {
+    (assembly, part) = (@node_count, @node_count + 1)
+    @node_count += 2
+    var chain: List<Joined> = [Joined { from: assembly, to: part }]
+    for back in 1..=min(at, 2) {
+      chain.push(Joined { from: assembly - 2 * back, to: assembly })
+    }
+
+    @left += chain + family.uses.map(each => each.edge(part))
+    @right += chain + family.uses.map(each => each.edge(part))
+    if at < family.trusted_first or size - at <= family.trusted_last { @trusted.push(assembly) }
+  }
+}
+
+// The parts are shared equally among the families.
+fn catalog_of(families: [Family], part_count: Size) -> Catalog {
+  hubs = families.flat_map(family => family.uses.map(each => each.hub))
+  node_count = 1 + (hubs.max() else 0)
+  trusted = List.filled_by(node_count, hub => hub)
+  var catalog = Catalog { node_count, left: [], right: [], trusted }
+  for family in families { catalog.add(family, part_count / families.size) }
+  catalog
+}
+
+fn using(hubs: [Int]) -> List<Use> { hubs.map(hub => Use { hub }) }
+
+type Name =
+  | spares   // Every part uses the same two hubs, and they're matched from the last to the first.
+  | kits     // Each thousand parts use their own eight hubs, and are matched from first to last.
+  | depot    // Half of the parts lead to a hub, and it leads to the other half.
+  | overlap  // Some parts use one hub, some use another, and the last ones use both.
+
+fn families_of(name: Name, part_count: Size) -> List<Family> {
+  match name {
+    :spares => [Family { uses: using([0, 1]), trusted_first: 1, trusted_last: 2 }]
+    :kits => List.filled_by(part_count.ceil_div(1000), kit => {
+      Family { uses: List.filled_by(8, at => Use { hub: 8 * kit + at }), trusted_first: 2 }
+    })
+    :depot => [
+      Family { uses: [Use { hub: 0, joint: :to_hub }] },
+      Family { uses: [Use { hub: 0, joint: :from_hub }] },
+    ]
+    :overlap => [
+      Family { uses: using([0]) },
+      Family { uses: using([1]) },
+      Family { uses: using([0, 1]) },
+    ]
+  }
+}
+
+fn graph_of(edges: [Joined], node_count: Size) -> Graph<Int> {
+  var graph = Graph<Int>.new()
+  for node in 0..node_count { graph.add_node(node) }
+  for edge in edges {
+    if edge.is_two_way {
+      graph.add_edge(edge.from, edge.to)
+    } else {
+      graph.add_one_way(edge.from, edge.to)
+    }
+  }
+
+  graph
+}
+
+fn Catalog.solve(self) -> Alignment<Int, Int> {
+  trusted = @trusted.map(node => (node, node))
+  align.graphs(graph_of(@left, @node_count), graph_of(@right, @node_count), trusted)
+}
+
+data Usage {}
+
+Usage is Shown {
+  fn text(self) -> Text {
+    "give a catalog's name, and a number of parts from 100 to 100000000"
+  }
+}
+
+fn main() {
+  [name_text, size_text] = Env.args() else fail Usage {}
+  size = size_text.to_int() else fail Usage {}
+  if not 100 <= size <= 100_000_000 { fail Usage {} }
+  name = Name.from_name(name_text.utf8_lossy()) else fail Usage {}
+
+  catalog = catalog_of(families_of(name, size), size)
+  start = Clock.monotonic()
+  found = catalog.solve()
+  time = Clock.monotonic() - start
+  wrong = found.matches.count(each => each.left != each.right)
+  right = found.matches.size - wrong
+  doubtful = found.left.doubtful.size
+  Console.print("{name.name}: {right} right, {wrong} wrong, {doubtful} doubtful, in {time.ms()} ms")
+}
