@@ -1,9 +1,11 @@
 // Aligns two editions of a large parts catalog, and prints the time and how many matches are right.
-// Its arguments are the catalog's name and its number of parts, as in "depot 100000".
+// Its arguments are the catalog's name, or a seed to draw one by, and its number of parts, as in
+// "depot 100000".
 //
 // Unlike bench/, both editions list their parts in the same tidy order, as real catalogs do.
 
 import align { Alignment, Graph }
+import random
 
 // How a part is joined to a hub.
 type Joint = both_ways | to_hub | from_hub
@@ -78,6 +80,29 @@ fn families_of(name: Name, part_count: Size) -> List<Family> {
   }
 }
 
+// A few families that share a few hubs, in any way, and are matched from either end or not at all.
+fn random_families(seed: u64) -> List<Family> {
+  var rng = random.new(seed), families = List<Family>()
+  hub_count = 1 + rng.below(4)
+  for _ in 0..2 + rng.below(3) {
+    uses = random_uses(edit rng, hub_count)
+    families.push(Family { uses, trusted_first: rng.below(3), trusted_last: rng.below(3) })
+  }
+
+  families
+}
+
+fn random_uses(edit rng: random.Rng, hub_count: Size) -> List<Use> {
+  var uses = List<Use>()
+  for hub in 0..hub_count {
+    if rng.chance(0.7) {
+      uses.push(Use { hub, joint: Joint.all[rng.below(Joint.all.size)] })
+    }
+  }
+
+  uses
+}
+
 fn graph_of(edges: [Joined], node_count: Size) -> Graph<Int> {
   var graph = Graph<Int>.new()
   for node in 0..node_count { graph.add_node(node) }
@@ -101,7 +126,7 @@ data Usage {}
 
 Usage is Shown {
   fn text(self) -> Text {
-    "give a catalog's name, and a number of parts from 100 to 100000000"
+    "give a catalog's name or a seed, and a number of parts from 100 to 100000000"
   }
 }
 
@@ -109,14 +134,19 @@ fn main() {
   [name_text, size_text] = Env.args() else fail Usage {}
   size = size_text.to_int() else fail Usage {}
   if not 100 <= size <= 100_000_000 { fail Usage {} }
-  name = Name.from_name(name_text.utf8_lossy()) else fail Usage {}
+  label = name_text.utf8_lossy()
+  families = if Name.from_name(label) is some(name) {
+    families_of(name, size)
+  } else {
+    random_families(label.to_u64() else fail Usage {})
+  }
 
-  catalog = catalog_of(families_of(name, size), size)
+  catalog = catalog_of(families, size)
   start = Clock.monotonic()
   found = catalog.solve()
   time = Clock.monotonic() - start
   wrong = found.matches.count(each => each.left != each.right)
   right = found.matches.size - wrong
   doubtful = found.left.doubtful.size
-  Console.print("{name.name}: {right} right, {wrong} wrong, {doubtful} doubtful, in {time.ms()} ms")
+  Console.print("{label}: {right} right, {wrong} wrong, {doubtful} doubtful, in {time.ms()} ms")
 }

@@ -5,19 +5,6 @@ import align { Alignment, Graph, Options }
 import random
 import ./model { Case, Plain }
 
-fn blank(size: Size) -> Plain {
-  Plain { leads_to: List.filled(size, Set<Int>()), leads_from: List.filled(size, Set<Int>()) }
-}
-
-fn join(edit plain: Plain, from: Int, to: Int, is_two_way: Bool) {
-  plain.leads_to[from].add(to)
-  plain.leads_from[to].add(from)
-  if is_two_way {
-    plain.leads_to[to].add(from)
-    plain.leads_from[from].add(to)
-  }
-}
-
 const hub_count = 8
 
 // The hubs come first, and each odd one is nearly the twin of the one before it. A node with few
@@ -41,13 +28,13 @@ fn random_edges(edit rng: random.Rng, size: Size, hub_size: Size) -> List<(Int, 
 
 // Two damaged copies of one graph. Now and then a trusted pair is wrong.
 fn random_case(edit rng: random.Rng, size: Size, hub_size: Size) -> Case {
-  var left = blank(size), right = blank(size)
+  var left = Plain.new(size), right = Plain.new(size)
   loss = 0.1 * rng.float()
   one_way_share = rng.float() * F64(rng.below(2))
   for (from, to) in random_edges(edit rng, size, hub_size) {
     is_two_way = not rng.chance(one_way_share)
-    if not rng.chance(loss) { join(edit left, from, to, is_two_way) }
-    if not rng.chance(loss) { join(edit right, from, to, is_two_way or rng.chance(loss)) }
+    if not rng.chance(loss) { left.join(from, to, is_two_way) }
+    if not rng.chance(loss) { right.join(from, to, is_two_way or rng.chance(loss)) }
   }
 
   var trusted = List<(Int, Int)>()

@@ -6,6 +6,19 @@ import align { Alignment, Edge, Leftovers, Options }
 // Nodes are 0 up to the lists' size. A two-way edge is in both of its ends' sets, in both lists.
 pub data Plain { leads_to: List<Set<Int>>, leads_from: List<Set<Int>> }
 
+pub fn Plain.new(size: Size) -> Plain {
+  Plain { leads_to: List.filled(size, Set<Int>()), leads_from: List.filled(size, Set<Int>()) }
+}
+
+pub fn Plain.join(edit self, from: Int, to: Int, is_two_way: Bool) {
+  @leads_to[from].add(to)
+  @leads_from[to].add(from)
+  if is_two_way {
+    @leads_to[to].add(from)
+    @leads_from[from].add(to)
+  }
+}
+
 // Two nodes pass the caller's test if they're of the same kind.
 pub data Case {
   left: Plain,
