@@ -17,4 +17,5 @@
 ## Other rules
 - A pair has to lead by the margin even when no rival has a vote, so it needs at least as many votes as the margin.
 - Edges between the same two nodes are merged, so two opposite one-way edges are reported as one two-way edge. So is a loop, however it was added.
-- Strong pairs go first: a pair is accepted only when it has at least three quarters of the votes of any other that could be, except that a node with over 16 matched neighbors may be kept waiting. Beyond that, the order follows the order of the input, and the same input always gives the same answer.
+- Strong pairs go first: a pair is accepted only when it has at least three quarters of the votes of any other that could be, except that a node with over 16 matched neighbors may be kept waiting. Beyond that, no order is promised.
+- When candidates tie, a doubt may name any of them. The same input always gives the same answer.

@@ -6,9 +6,14 @@
 // Each matched neighbor of the node is a voter, whose partner's links name the candidates that it
 // votes for. A candidate that's on none of the lists read so far has at most one vote for each list
 // that's left. So the lists are read from the shortest, and the longest are seldom read at all.
+//
+// Candidates are considered in a shuffled order. A poll keeps the first two of those that tie, and
+// is held again when either is taken. In the caller's order those are often the next to be taken,
+// so every tied node would be polled again at every step.
 
 part proofs/counter
 
+import random
 import ./matching { Matching, Pair, links_give_votes, no_neighbor_between }
 import ./network { Edge, Link, Network, Node, Ways, reversed, ways_between }
 import ./poll { Bar, Candidate, Poll }
@@ -23,6 +28,8 @@ pub type Counter {
   long_factor: Size = 16,
   // The links of the partners whose lists were too long, less some that lead to matched nodes.
   open_links: Map<Node, List<Link>> = Map(),
+  // The seed is fixed, so that the same input gives the same answer.
+  rng: random.Rng = random.new(0),
   // The rest is scratch space. Between polls, every count is 0.
   voters: List<Voter> = [],
   counts: List<u32>,
@@ -67,6 +74,7 @@ internal fn Counter.poll(
   // The one extra list rules out the many candidates that are on just one.
   tallied = (total - poll.cutoff(@bar) + 1).clamp(sampled, short)
   @tally(network, sampled, tallied)
+  @rng.shuffle(edit @counted)
   for at, candidate in @counted {
     invariant poll.is_honest(edges, pairs, @bar, node, could_match)
     invariant every i in 0..at {
@@ -91,7 +99,7 @@ internal fn Counter.poll(
     if total - at <= poll.cutoff(@bar) { break }
 
     partner = @voters[at].partner
-    var links = @open_links.swap_remove(partner) else copy network.links(partner)
+    var links = @open_links.swap_remove(partner) else @shuffled(network.links(partner))
     @consider_list(edit poll, edit links, network, matching, node, at, tallied, could_match)
     @open_links[partner] = links
   }
@@ -100,6 +108,12 @@ internal fn Counter.poll(
   prove poll.sums_up(edges, pairs, @bar, node, could_match)
   @clear_counts()
   poll
+}
+
+fn Counter.shuffled(edit self, links: [Link]) -> List<Link> {
+  var list = copy links
+  @rng.shuffle(edit list)
+  list
 }
 
 // Considers the candidates on one voter's list while they could matter, and drops the taken ones.
