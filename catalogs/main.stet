@@ -14,7 +14,15 @@ data Use { hub: Int, joint: Joint = :both_ways }
 
 // Parts that all use the same hubs. Each belongs to its own assembly, and the assemblies form a
 // chain. Matches spread along the chain from an end at which two of them are trusted.
-data Family { uses: List<Use>, trusted_first: Size = 0, trusted_last: Size = 0 }
+data Family {
+  uses: List<Use>,
+  // What they use in the right edition, if that's different.
+  revised: List<Use>? = none,
+  trusted_first: Size = 0,
+  trusted_last: Size = 0,
+}
+
+fn Family.right_uses(self) -> List<Use> { @revised else @uses }
 
 data Joined { from: Int, to: Int, is_two_way: Bool = true }
 
@@ -39,14 +47,14 @@ fn Catalog.add(edit self, family: Family, size: Size) {
     }
 
     @left += chain + family.uses.map(each => each.edge(part))
-    @right += chain + family.uses.map(each => each.edge(part))
+    @right += chain + family.right_uses().map(each => each.edge(part))
     if at < family.trusted_first or size - at <= family.trusted_last { @trusted.push(assembly) }
   }
 }
 
 // The parts are shared equally among the families.
 fn catalog_of(families: [Family], part_count: Size) -> Catalog {
-  hubs = families.flat_map(family => family.uses.map(each => each.hub))
+  hubs = families.flat_map(family => family.uses + family.right_uses()).map(each => each.hub)
   node_count = 1 + (hubs.max() else 0)
   trusted = List.filled_by(node_count, hub => hub)
   var catalog = Catalog { node_count, left: [], right: [], trusted }
@@ -57,10 +65,12 @@ fn catalog_of(families: [Family], part_count: Size) -> Catalog {
 fn using(hubs: [Int]) -> List<Use> { hubs.map(hub => Use { hub }) }
 
 type Name =
-  | spares   // Every part uses the same two hubs, and they're matched from the last to the first.
-  | kits     // Each thousand parts use their own eight hubs, and are matched from first to last.
-  | depot    // Half of the parts lead to a hub, and it leads to the other half.
-  | overlap  // Some parts use one hub, some use another, and the last ones use both.
+  | spares    // Every part uses the same two hubs, and they're matched from the last to the first.
+  | kits      // Each thousand parts use their own eight hubs, and are matched from first to last.
+  | depot     // Half of the parts lead to a hub, and it leads to the other half.
+  | overlap   // Some parts use one hub, some use another, and the last ones use both.
+  | replaced  // Half of the parts used hubs 0 and 1, and now use 0 and 2. The rest still use 1.
+  | reversed  // Every part led to a hub, and now the hub leads to them.
 
 fn families_of(name: Name, part_count: Size) -> List<Family> {
   match name {
@@ -76,6 +86,16 @@ fn families_of(name: Name, part_count: Size) -> List<Family> {
       Family { uses: using([0]) },
       Family { uses: using([1]) },
       Family { uses: using([0, 1]) },
+    ]
+    :replaced => [
+      Family { uses: using([0, 1]), revised: using([0, 2]) },
+      Family { uses: using([1]) },
+    ]
+    :reversed => [
+      Family {
+        uses: [Use { hub: 0, joint: :to_hub }],
+        revised: [Use { hub: 0, joint: :from_hub }],
+      },
     ]
   }
 }
