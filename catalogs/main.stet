@@ -101,12 +101,17 @@ fn families_of(name: Name, part_count: Size) -> List<Family> {
 }
 
 // A few families that share a few hubs, in any way, and are matched from either end or not at all.
+// With an even seed, the right edition changes what some of them use.
 fn random_families(seed: u64) -> List<Family> {
   var rng = random.new(seed), families = List<Family>()
   hub_count = 1 + rng.below(4)
   for _ in 0..2 + rng.below(3) {
     uses = random_uses(edit rng, hub_count)
     families.push(Family { uses, trusted_first: rng.below(3), trusted_last: rng.below(3) })
+  }
+
+  for edit family in families {
+    if seed % 2 == 0 and rng.chance(0.6) { family.revised = random_uses(edit rng, hub_count) }
   }
 
   families
