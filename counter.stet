@@ -15,8 +15,9 @@ part proofs/counter
 
 import random
 import ./matching { Matching, Pair, links_give_votes, no_neighbor_between }
-import ./network { Edge, Link, Network, Node, Ways, reversed, ways_between }
+import ./network { Edge, Link, Network, Node, Ways, degree_of, reversed, ways_between }
 import ./poll { Bar, Candidate, Poll }
+import ./roster { Roster, are_alike, is_roster }
 import ./votes { are_joined_alike, is_taken, support, votes }
 
 // It votes for the nodes that its partner is joined to in any of these ways.
@@ -26,8 +27,8 @@ pub type Counter {
   pub readonly bar: Bar,
   // With n voters, a list of over long_factor * n * n links is too long to be tallied.
   long_factor: Size = 16,
-  // The links of the partners whose lists were too long, less some that lead to matched nodes.
-  open_links: Map<Node, List<Link>> = Map(),
+  // The neighbors of the partners whose lists were too long, less some that are matched.
+  rosters: Map<Node, Roster> = Map(),
   // The seed is fixed, so that the same input gives the same answer.
   rng: random.Rng = random.new(0),
   // The rest is scratch space. Between polls, every count is 0.
@@ -40,9 +41,9 @@ pub fn Counter.new(node_count: Size, bar: Bar) -> Counter {
   Counter { bar, counts: List<u32>.filled(node_count, 0) }
 }
 
-// Whether the scratch space is clear, and the open links have lost only nodes that are taken.
+// Whether the scratch space is clear, and the rosters have lost only nodes that are taken.
 pub spec fn Counter.is_ready(self, edges: [Edge], pairs: [Pair]) -> Bool {
-  are_clear(@counts) and are_open(@open_links, edges, pairs)
+  are_clear(@counts) and are_open(@rosters, edges, pairs)
 }
 
 internal fn Counter.poll(
@@ -91,7 +92,7 @@ internal fn Counter.poll(
   // Any other candidate is only on lists that weren't tallied.
   prove covers_backed(poll, edges, pairs, @bar, node, could_match, @voters, tallied)
   for at in tallied..total {
-    invariant are_open(@open_links, edges, pairs)
+    invariant are_open(@rosters, edges, pairs)
     invariant poll.is_honest(edges, pairs, @bar, node, could_match)
     invariant covers_backed(poll, edges, pairs, @bar, node, could_match, @voters, at)
 
@@ -99,9 +100,9 @@ internal fn Counter.poll(
     if total - at <= poll.cutoff(@bar) { break }
 
     partner = @voters[at].partner
-    var links = @open_links.swap_remove(partner) else @shuffled(network.links(partner))
-    @consider_list(edit poll, edit links, network, matching, node, at, tallied, could_match)
-    @open_links[partner] = links
+    var groups = @rosters.swap_remove(partner) else roster.of(network, matching, partner, edit @rng)
+    @consider_list(edit poll, edit groups, network, matching, node, at, tallied, could_match)
+    @rosters[partner] = groups
   }
 
   proof rest_cant_matter(poll, edges, pairs, @bar, node, could_match, @voters, total)
@@ -110,17 +111,11 @@ internal fn Counter.poll(
   poll
 }
 
-fn Counter.shuffled(edit self, links: [Link]) -> List<Link> {
-  var list = copy links
-  @rng.shuffle(edit list)
-  list
-}
-
 // Considers the candidates on one voter's list while they could matter, and drops the taken ones.
 fn Counter.consider_list(
   self,
   edit poll: Poll,
-  edit links: List<Link>,
+  edit groups: Roster,
   network: Network,
   matching: Matching,
   node: Node,
@@ -131,33 +126,26 @@ fn Counter.consider_list(
   spec edges = network.edges
   spec pairs = matching.pairs
   proved require 0 <= at < @voters.size, are_voters(@voters, edges, pairs, node)
+  proved require are_shortest_first(@voters, edges)
   proved require are_tallied(@counts, @counted, edges, @voters, tallied)
-  proved require has_free_neighbors(links, edges, pairs, @voters[at].partner)
+  proved require is_roster(groups, edges, pairs, @voters[at].partner)
   proved require poll.is_honest(edges, pairs, @bar, node, could_match)
   proved require covers_backed(poll, edges, pairs, @bar, node, could_match, @voters, at)
-  claim has_free_neighbors(links, edges, pairs, @voters[at].partner)
+  claim is_roster(groups, edges, pairs, @voters[at].partner)
   claim poll.is_honest(edges, pairs, @bar, node, could_match)
   claim covers_backed(poll, edges, pairs, @bar, node, could_match, @voters, at + 1)
 
   var next: Size = 0
-  while next < links.size and @voters.size - at > poll.cutoff(@bar) {
-    invariant next <= links.size and has_free_neighbors(links, edges, pairs, @voters[at].partner)
+  while next < groups.size and @voters.size - at > poll.cutoff(@bar) {
+    invariant next <= groups.size and is_roster(groups, edges, pairs, @voters[at].partner)
     invariant poll.is_honest(edges, pairs, @bar, node, could_match)
     invariant covers_backed(poll, edges, pairs, @bar, node, could_match, @voters, at)
     invariant every i in 0..next {
-      poll.covers(
-        @bar,
-        links[i].neighbor,
-        support(edges, pairs, node, links[i].neighbor, could_match),
-      )
+      covers_all(poll, edges, pairs, @bar, node, could_match, groups[i])
     }
 
-    if matching.is_free(links[next].neighbor) {
-      @consider(edit poll, network, matching, node, links[next].neighbor, tallied, could_match)
-      next += 1
-    } else {
-      _ = links.swap_remove(next)
-    }
+    @consider_group(edit poll, edit groups[next], network, matching, node, at, tallied, could_match)
+    if groups[next].is_empty() { _ = groups.swap_remove(next) } else { next += 1 }
   }
 
   proof rest_cant_matter(poll, edges, pairs, @bar, node, could_match, @voters, at)
@@ -166,6 +154,66 @@ fn Counter.consider_list(
       or poll.covers(@bar, other, support(edges, pairs, node, other, could_match))
   } by {
     one_more_voter(edges, @voters, at, other)
+  }
+}
+
+// Does the same for one group. Its members all have the same votes from this voter on.
+fn Counter.consider_group(
+  self,
+  edit poll: Poll,
+  edit group: List<Node>,
+  network: Network,
+  matching: Matching,
+  node: Node,
+  at: Int,
+  tallied: Int,
+  could_match: pure fn(Node, Node) -> Bool,
+) {
+  spec edges = network.edges
+  spec pairs = matching.pairs
+  proved require 0 <= at < @voters.size, are_voters(@voters, edges, pairs, node)
+  proved require are_shortest_first(@voters, edges), are_alike(group, edges, @voters[at].partner)
+  proved require are_tallied(@counts, @counted, edges, @voters, tallied)
+  proved require poll.is_honest(edges, pairs, @bar, node, could_match)
+  proved require covers_backed(poll, edges, pairs, @bar, node, could_match, @voters, at)
+  claim only_lost_taken(old group, group, pairs)
+  claim poll.is_honest(edges, pairs, @bar, node, could_match) and covers_more(old poll, poll, @bar)
+  claim covers_all(poll, edges, pairs, @bar, node, could_match, group)
+
+  while group.first() is some(member) and not matching.is_free(member) {
+    invariant only_lost_taken(old group, group, pairs)
+
+    _ = group.swap_remove(0)
+  }
+
+  sample = group.first() else return
+  most = @look_up(network, sample, at, poll.cutoff(@bar))
+  var next: Size = 0
+  while next < group.size and most > poll.cutoff(@bar) {
+    invariant next <= group.size and only_lost_taken(old group, group, pairs)
+    invariant poll.is_honest(edges, pairs, @bar, node, could_match)
+    invariant covers_more(old poll, poll, @bar)
+    invariant every i in 0..next {
+      poll.covers(@bar, group[i], support(edges, pairs, node, group[i], could_match))
+    }
+
+    member = group[next]
+    if matching.is_free(member) {
+      // A strict test may fail nearly all of them, and is quicker to ask than the lists.
+      if could_match(node, member) {
+        @consider(edit poll, network, matching, node, member, tallied, could_match)
+      }
+
+      next += 1
+    } else {
+      _ = group.swap_remove(next)
+    }
+  }
+
+  prove every member in group {
+    poll.covers(@bar, member, support(edges, pairs, node, member, could_match))
+  } by {
+    same_later_votes(edges, @voters, at, old group, sample, member)
   }
 }
 
@@ -180,7 +228,7 @@ fn Counter.clear_counts(edit self) {
 
 fn Counter.find_voters(edit self, network: Network, matching: Matching, node: Node) {
   spec edges = network.edges
-  claim are_voters(@voters, edges, matching.pairs, node)
+  claim are_voters(@voters, edges, matching.pairs, node) and are_shortest_first(@voters, edges)
 
   @voters.clear()
   links = network.links(node)
@@ -191,8 +239,10 @@ fn Counter.find_voters(edit self, network: Network, matching: Matching, node: No
       )
     }
 
+    invariant every voter in @voters { voter.link_count == degree_of(edges, voter.partner) }
+
     partner = matching.partner(link.neighbor) else continue
-    link_count = network.links(partner).size
+    link_count = network.degree(partner)
     voter = Voter { partner, ways: reversed(link.ways), link_count }
     proof backs_if_alike(edges, node, link, voter)
     @voters.push(voter)
@@ -266,28 +316,41 @@ fn Counter.consider(
   claim poll.is_honest(edges, pairs, @bar, node, could_match)
   claim poll.covers(@bar, candidate, support(edges, pairs, node, candidate, could_match))
 
-  // Whoever was covered still is.
-  claim poll.cutoff(@bar) >= (old poll).cutoff(@bar)
-  claim if (old poll).leader is some(leader) { poll.covers(@bar, leader.node, leader.votes) }
+  claim covers_more(old poll, poll, @bar)
 
   if poll.leader?.node == candidate { return }
 
-  // Assume that it gets all of those votes, and stop as soon as it has lost too many.
   cutoff = poll.cutoff(@bar)
-  var most = Int(@counts[candidate]) + @voters.size - tallied
-  for at, voter in @voters[tallied..] {
-    invariant most
-      == backers(edges, @voters, tallied + at, candidate) + @voters.size - (tallied + at)
-
-    proof votes_so_far(edges, pairs, node, @voters, tallied + at, candidate)
-    proof one_more_voter(edges, @voters, tallied + at, candidate)
-    if most <= cutoff { return }
-    if (network.ways(voter.partner, candidate) & voter.ways) == 0 { most -= 1 }
-  }
-
-  prove most == votes(edges, pairs, node, candidate)
+  counted = Int(@counts[candidate])
+  most = counted + @look_up(network, candidate, tallied, cutoff - counted)
   proof unfold support(edges, pairs, node, candidate, could_match)
   if most > cutoff and could_match(node, candidate) {
     poll.offer(Candidate { node: candidate, votes: most }, @bar)
   }
+}
+
+// The votes that a candidate gets from voters[from..], if that's over the cutoff. Otherwise it's
+// some number between those votes and the cutoff.
+fn Counter.look_up(self, network: Network, candidate: Node, from: Int, cutoff: Int) -> Int {
+  spec edges = network.edges
+  spec exact =
+    backers(edges, @voters, @voters.size, candidate) - backers(edges, @voters, from, candidate)
+  claim result == exact or exact <= result <= cutoff
+
+  // Assume that it gets all of those votes, and stop as soon as it has lost too many.
+  var most = @voters.size - from
+  for at, voter in @voters[from..] {
+    invariant most
+      == backers(edges, @voters, from + at, candidate)
+        - backers(edges, @voters, from, candidate)
+        + @voters.size
+        - (from + at)
+
+    proof one_vote_each(edges, @voters, from + at, candidate)
+    proof one_more_voter(edges, @voters, from + at, candidate)
+    if most <= cutoff { break }
+    if (network.ways(voter.partner, candidate) & voter.ways) == 0 { most -= 1 }
+  }
+
+  most
 }

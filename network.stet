@@ -43,6 +43,12 @@ pub spec fn ways_between(edges: [Edge], node: Int, other: Int) -> Ways {
   as_ways(leads(edges, node, other), leads(edges, other, node))
 }
 
+// How many neighbors a node has.
+pub spec fn degree_of(edges: [Edge], node: Int) -> Int {
+  opaque
+  neighbors_below(edges, node, 1 << 32)
+}
+
 pub spec fn as_ways(is_outward: Bool, is_inward: Bool) -> Ways {
   if is_outward {
     if is_inward { both_ways } else { outward }
@@ -181,6 +187,14 @@ pub fn Network.links(self, node: Node) -> [Link] {
   claim node < @node_count and are_links_of(result, @edges, node)
 
   @all_links[@starts[node]..@starts[Int(node) + 1]]
+}
+
+pub fn Network.degree(self, node: Node) -> Size {
+  claim result == degree_of(@edges, node)
+
+  links = @links(node)
+  proof one_link_each(links, @edges, node, 1 << 32)
+  links.size
 }
 
 // The directions in which a node is joined to another, or 0 if they aren't neighbors.

@@ -21,6 +21,15 @@ spec fn are_voters(voters: [Voter], edges: [Edge], pairs: [Pair], node: Node) ->
   }
 }
 
+spec fn are_shortest_first(voters: [Voter], edges: [Edge]) -> Bool {
+  opaque
+  every j in 0..voters.size {
+    every i in 0..j {
+      degree_of(edges, voters[i].partner) <= degree_of(edges, voters[j].partner)
+    }
+  }
+}
+
 // Whether the counts have the votes of just the first few voters.
 spec fn are_tallied(
   counts: [u32],
@@ -38,17 +47,8 @@ spec fn is_counted(counts: [u32], counted: [Node], other: Node, count: Int) -> B
   (counts.get(other) else 0) == count and (count == 0 or counted.has(other))
 }
 
-spec fn are_open(open_links: Map<Node, List<Link>>, edges: [Edge], pairs: [Pair]) -> Bool {
-  every partner, links in open_links { has_free_neighbors(links, edges, pairs, partner) }
-}
-
-spec fn has_free_neighbors(links: [Link], edges: [Edge], pairs: [Pair], node: Node) -> Bool {
-  opaque
-  every other: Node {
-    ways_between(edges, node, other) == 0
-      or is_taken(pairs, other)
-      or any link in links { link.neighbor == other }
-  }
+spec fn are_open(rosters: Map<Node, Roster>, edges: [Edge], pairs: [Pair]) -> Bool {
+  every partner, groups in rosters { is_roster(groups, edges, pairs, partner) }
 }
 
 // Accepting more pairs leaves a counter ready.
@@ -68,6 +68,31 @@ proof fn one_more_voter(edges: [Edge], voters: [Voter], at: Int, other: Node) {
   require 0 <= at < voters.size
   claim backers(edges, voters, at + 1, other)
     == backers(edges, voters, at, other) + Int(voters[at].backs(edges, other))
+}
+
+proof fn one_vote_each(edges: [Edge], voters: [Voter], at: Int, other: Node) {
+  require 0 <= at <= voters.size
+  claim backers(edges, voters, voters.size, other)
+    <= backers(edges, voters, at, other) + voters.size - at
+}
+
+// The voters whose lists are at least as long as a hub's treat a group on its roster alike.
+proof fn same_later_votes(
+  edges: [Edge],
+  voters: [Voter],
+  at: Int,
+  group: [Node],
+  a: Node,
+  b: Node,
+) {
+  require 0 <= at < voters.size, are_shortest_first(voters, edges)
+  require are_alike(group, edges, voters[at].partner), group.has(a), group.has(b)
+  claim backers(edges, voters, voters.size, a) - backers(edges, voters, at, a)
+    == backers(edges, voters, voters.size, b) - backers(edges, voters, at, b)
+
+  prove every voter in voters[at..] { voter.backs(edges, a) == voter.backs(edges, b) }
+  prove voters[at..].count(voter => voter.backs(edges, a))
+    == voters[at..].count(voter => voter.backs(edges, b))
 }
 
 // Each voter that's left can add at most one vote.
@@ -102,6 +127,31 @@ spec fn covers_backed(
     backers(edges, voters, few, other) == 0
       or poll.covers(bar, other, support(edges, pairs, node, other, could_match))
   }
+}
+
+spec fn covers_all(
+  poll: Poll,
+  edges: [Edge],
+  pairs: [Pair],
+  bar: Bar,
+  node: Node,
+  could_match: pure fn(Node, Node) -> Bool,
+  group: [Node],
+) -> Bool {
+  every other in group {
+    poll.covers(bar, other, support(edges, pairs, node, other, could_match))
+  }
+}
+
+// Whether whoever was covered still is.
+spec fn covers_more(before: Poll, after: Poll, bar: Bar) -> Bool {
+  after.cutoff(bar) >= before.cutoff(bar)
+    and if before.leader is some(leader) { after.covers(bar, leader.node, leader.votes) }
+}
+
+spec fn only_lost_taken(before: [Node], after: [Node], pairs: [Pair]) -> Bool {
+  (every member in after { before.has(member) })
+    and every member in before { is_taken(pairs, member) or after.has(member) }
 }
 
 // Any other candidate has at most one vote for each voter that's left.

@@ -112,3 +112,34 @@ proof fn merged_ends_are_links(edges: [Edge], node: Int, sorted: [Link], merged:
     ends_have_the_ways(edges, node, other)
   }
 }
+
+spec fn neighbors_below(edges: [Edge], node: Int, end: Int) -> Int {
+  if end <= 0 { return 0 }
+  neighbors_below(edges, node, end - 1) + Int(ways_between(edges, node, end - 1) != 0)
+}
+
+proof fn one_link_each(links: [Link], edges: [Edge], node: Int, end: Int) {
+  require are_in_order(links), 0 <= end <= 1 << 32
+  require every link in links {
+    link.neighbor < end and ways_between(edges, node, link.neighbor) != 0
+  }
+
+  require every other: Node {
+    other >= end
+      or ways_between(edges, node, other) == 0
+      or any link in links { link.neighbor == other }
+  }
+
+  decreases end
+  claim links.size == neighbors_below(edges, node, end)
+
+  if end > 0 {
+    other = u32(end - 1)
+    if links.last() is some(last) and last.neighbor == other {
+      one_link_each(links[..links.size - 1], edges, node, end - 1)
+    } else {
+      prove ways_between(edges, node, other) == 0
+      one_link_each(links, edges, node, end - 1)
+    }
+  }
+}

@@ -1,0 +1,27 @@
+test "a hub's unmatched neighbors are grouped by their links to hubs of its size or more" {
+  // Hub 0 has nodes 10 to 25. Hub 1 is larger, and hub 2 is smaller.
+  var edges = List<Edge>()
+  for node in 10..26 {
+    edges.push(Edge { from: 0, to: u32(node), is_two_way: node != 25 })
+  }
+
+  for node in 20..40 {
+    edges.push(Edge { from: 1, to: u32(node), is_two_way: true })
+  }
+
+  for node in 15..22 {
+    edges.push(Edge { from: 2, to: u32(node), is_two_way: true })
+  }
+
+  // Node 10 is matched, and node 11 has too many links to be grouped.
+  for node in 3..7 {
+    edges.push(Edge { from: 11, to: u32(node), is_two_way: true })
+  }
+
+  var matching = Matching(40, 1), rng = random.new(0)
+  matching.trust(10, 40)
+
+  groups = of(Network(41, edges), matching, 0, edit rng)
+  expected: Roster = [[11], [12, 13, 14, 15, 16, 17, 18, 19], [20, 21, 22, 23, 24], [25]]
+  expect groups.map(group => group.sorted()).sorted() == expected
+}
