@@ -20,13 +20,17 @@ data Family {
   revised: List<Use>? = none,
   trusted_first: Size = 0,
   trusted_last: Size = 0,
+  // If so, only the third assembly has a part, and the other parts follow that one in a row.
+  is_row: Bool = false,
+  // How many more hubs they all use, which aren't trusted and can't be told apart.
+  twins: Size = 0,
 }
 
 fn Family.right_uses(self) -> List<Use> { @revised else @uses }
 
 data Joined { from: Int, to: Int, is_two_way: Bool = true }
 
-// A node has the same id in both editions. The hubs come first, and are trusted.
+// A node has the same id in both editions. The hubs that families use come first, and are trusted.
 data Catalog { node_count: Size, left: List<Joined>, right: List<Joined>, trusted: List<Int> }
 
 fn Use.edge(self, part: Int) -> Joined {
@@ -37,18 +41,31 @@ fn Use.edge(self, part: Int) -> Joined {
   }
 }
 
-fn Catalog.add(edit self, family: Family, size: Size) {
+fn Catalog.add_node(edit self, neighbors: [Int]) -> Int {
+  node = @node_count
+  @node_count += 1
+  edges = neighbors.map(neighbor => Joined { from: neighbor, to: node })
+  @left += edges
+  @right += edges
+  node
+}
+
+fn Catalog.add_family(edit self, family: Family, size: Size) {
+  var twins = List<Int>(), assemblies = List<Int>(), parts = List<Int>()
+  for _ in 0..family.twins { twins.push(@add_node([])) }
   for at in 0..size {
-    (assembly, part) = (@node_count, @node_count + 1)
-    @node_count += 2
-    var chain: List<Joined> = [Joined { from: assembly, to: part }]
-    for back in 1..=min(at, 2) {
-      chain.push(Joined { from: assembly - 2 * back, to: assembly })
+    if at < 3 or not family.is_row {
+      assembly = @add_node(assemblies.last_items(2))
+      assemblies.push(assembly)
+      if at < family.trusted_first or size - at <= family.trusted_last { @trusted.push(assembly) }
     }
 
-    @left += chain + family.uses.map(each => each.edge(part))
-    @right += chain + family.right_uses().map(each => each.edge(part))
-    if at < family.trusted_first or size - at <= family.trusted_last { @trusted.push(assembly) }
+    if at < 2 and family.is_row { continue }
+    holder = if at > 2 and family.is_row { parts.last_items(1) } else { assemblies.last_items(1) }
+    part = @add_node(holder + copy twins)
+    parts.push(part)
+    @left += family.uses.map(each => each.edge(part))
+    @right += family.right_uses().map(each => each.edge(part))
   }
 }
 
@@ -58,11 +75,16 @@ fn catalog_of(families: [Family], part_count: Size) -> Catalog {
   node_count = 1 + (hubs.max() else 0)
   trusted = List.filled_by(node_count, hub => hub)
   var catalog = Catalog { node_count, left: [], right: [], trusted }
-  for family in families { catalog.add(family, part_count / families.size) }
+  for family in families { catalog.add_family(family, part_count / families.size) }
   catalog
 }
 
 fn using(hubs: [Int]) -> List<Use> { hubs.map(hub => Use { hub }) }
+
+fn row_using(hub_count: Size, twins: Size) -> Family {
+  uses = List.filled_by(hub_count, hub => Use { hub })
+  Family { uses, trusted_first: 2, is_row: true, twins }
+}
 
 type Name =
   | spares    // Every part uses the same two hubs, and they're matched from the last to the first.
@@ -71,6 +93,7 @@ type Name =
   | overlap   // Some parts use one hub, some use another, and the last ones use both.
   | replaced  // Half of the parts used hubs 0 and 1, and now use 0 and 2. The rest still use 1.
   | reversed  // Every part led to a hub, and now the hub leads to them.
+  | crowded   // A row of parts that all use 17 trusted hubs, and two that can't be matched.
 
 fn families_of(name: Name, part_count: Size) -> List<Family> {
   match name {
@@ -91,6 +114,7 @@ fn families_of(name: Name, part_count: Size) -> List<Family> {
       Family { uses: using([0, 1]), revised: using([0, 2]) },
       Family { uses: using([1]) },
     ]
+    :crowded => [row_using(17, twins: 2)]
     :reversed => [
       Family {
         uses: [Use { hub: 0, joint: :to_hub }],

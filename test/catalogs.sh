@@ -18,6 +18,7 @@ check depot 150000 "1 right, 0 wrong, 150000 doubtful"
 check overlap 150000 "2 right, 0 wrong, 150000 doubtful"
 check replaced 150000 "3 right, 0 wrong, 150000 doubtful"
 check reversed 150000 "1 right, 0 wrong, 0 doubtful"
+check crowded 100000 "100018 right, 0 wrong, 2 doubtful"
 
 # A few hubs mustn't make any catalog slow, however its parts use them in either edition.
 for seed in $(seq 60); do timeout 20 tmp/catalogs "$seed" 60000; done
