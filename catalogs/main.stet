@@ -125,7 +125,8 @@ fn families_of(name: Name, part_count: Size) -> List<Family> {
 }
 
 // A few families that share a few hubs, in any way, and are matched from either end or not at all.
-// With an even seed, the right edition changes what some of them use.
+// With an even seed, the right edition changes what some of them use. With a multiple of five,
+// there's also a row with enough hubs for its polls to be put off.
 fn random_families(seed: u64) -> List<Family> {
   var rng = random.new(seed), families = List<Family>()
   hub_count = 1 + rng.below(4)
@@ -136,6 +137,10 @@ fn random_families(seed: u64) -> List<Family> {
 
   for edit family in families {
     if seed % 2 == 0 and rng.chance(0.6) { family.revised = random_uses(edit rng, hub_count) }
+  }
+
+  if seed % 5 == 0 {
+    families.push(row_using(16 + rng.below(8), twins: rng.below(12)))
   }
 
   families
