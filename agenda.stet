@@ -1,5 +1,5 @@
 // A queue of nodes, highest priority first, and then first come, first served. Priorities are
-// counts of neighbors, so there's a bucket for each.
+// little more than counts of neighbors, so there's a bucket for each.
 
 import ./network { Node }
 

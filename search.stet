@@ -32,6 +32,16 @@ fn Standing.is_put_off(self) -> Bool {
   @outcome is :out_of_date and @changes * voters_per_change < @voters
 }
 
+// The lowest priorities are for polls that are put off, with one for each doubling of the voters.
+// The smallest go first, or a hub would be polled again after each match that the others lead to.
+const put_off_levels = 32
+
+fn priority_for(votes: Int) -> u32 { u32(put_off_levels + votes) }
+
+fn Standing.priority(self) -> u32 {
+  if @is_put_off() { u32(@voters.leading_zeros()) } else { priority_for(@voters) }
+}
+
 type Search {
   bar: Bar,
   standings: List<Standing>,
@@ -143,10 +153,10 @@ pub spec fn are_only_for_unmatched(polls: [Poll], matching: Matching) -> Bool {
   }
 }
 
-// Whether a pair may go now, when no other can have more votes than the priority. To insist on the
-// very best pair would mean polling most of a dense graph again for each pair that's accepted.
+// Whether a pair may go now, when no other is waiting at a higher priority. To insist on the very
+// best pair would mean polling most of a dense graph again for each pair that's accepted.
 fn is_strong_enough(winner: Candidate, priority: u32) -> Bool {
-  4 * winner.votes >= 3 * Int(priority)
+  4 * winner.votes >= 3 * (Int(priority) - put_off_levels)
 }
 
 fn Search.start(network: Network, matching: Matching, bar: Bar) -> Search {
@@ -203,7 +213,7 @@ fn Search.partner(
   proof turn_can_end(before, self, edges, pairs, node, found?.node, could_match)
   winner = try found
   if not is_strong_enough(winner, priority) {
-    @agenda.put(node, u32(winner.votes))
+    @agenda.put(node, priority_for(winner.votes))
     proof turn_can_end(before, self, edges, pairs, node, winner.node, could_match)
     return none
   }
@@ -342,7 +352,5 @@ fn Search.reopen(edit self, node: Node) {
   edit standing = @standings[node]
   standing.outcome = :out_of_date
   standing.changes += 1
-  if standing.voters >= @bar.fewest_votes() {
-    @agenda.put(node, if standing.is_put_off() { 0 } else { standing.voters })
-  }
+  if standing.voters >= @bar.fewest_votes() { @agenda.put(node, standing.priority()) }
 }
