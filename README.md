@@ -64,7 +64,7 @@ The slow case is a hub whose many neighbors have no other support, with a `could
 ## What's proved
 These are claims on `align.graphs` itself, in terms of your own ids, edges and test. rules.stet defines their words, and proofs/ has the lemmas.
 - No node is matched twice.
-- Every trusted pair is in the answer, unchanged. They're refused exactly when one names an unknown node or two contradict each other, and the refusal names the first pair at fault and what's wrong with it.
+- Every trusted pair is in the answer, unchanged, and before any other match. They're refused exactly when one names an unknown node or two contradict each other, and the refusal names the first pair at fault and what's wrong with it.
 - Any other match passed your test, had enough votes, and led every rival on both sides by the margin, **at the moment it was accepted**.
 - Its evidence lists each earlier match that voted for it, once and in order, and nothing else.
 - When the search stops, no other pair could be accepted.
@@ -79,7 +79,7 @@ The proofs stop here:
 ## What's only tested
 - Whether an unmatched node is doubtful or unsupported, and each doubt's candidate, votes and reason.
 - That no edge is listed twice, and the order of the lists.
-- That trusted pairs come first, and strong pairs before weak ones.
+- That strong pairs go before weak ones.
 - Accuracy and time.
 
 Two plain models replay each step of an answer, and check the proved rules again as they go. tests/model.tests takes generated graphs of up to 36 nodes, and is the one that checks that strong pairs go first. replay/ takes graphs with hubs, where the search uses its shortcuts. test/large.sh runs that on 50,000 nodes, and checks accuracy and time on the benchmark's shapes. Memory was only measured by hand.

@@ -139,6 +139,9 @@ pub fn graphs<Left: Key + Copy + Owned, Right: Key + Copy + Owned>(
     }
   }
 
+  // They come first, so their votes count for and against every other match.
+  claim if succeeds { are_trusted_first(result.matches, trusted) }
+
   // The trusted pairs are refused just when one is at fault, and the refusal names the first.
   claim fails == has_bad_pair(left.ids, right.ids, trusted)
   claim if fails BadPair(refusal) { is_first_fault(left.ids, right.ids, trusted, refusal) }
@@ -188,6 +191,7 @@ pub fn graphs<Left: Key + Copy + Owned, Right: Key + Copy + Owned>(
   })
 
   prove every at in 0..trusted_count { trusted.has((matches[at].left, matches[at].right)) }
+  proof trusted_are_first(matches, trusted, trusted_count)
   spec numbered = Numbered {
     stage: Stage { left, right, matches },
     edges: both.edges,

@@ -52,6 +52,18 @@ spec fn is_first_fault<Left: Key, Right: Key>(
   }
 }
 
+spec fn are_trusted_first<Left: Key + Copy + Owned, Right: Key + Copy + Owned>(
+  matches: [Match<Left, Right>],
+  trusted: [(Left, Right)],
+) -> Bool {
+  opaque
+  every at, each in matches {
+    if trusted.has((each.left, each.right)) {
+      every earlier in matches[..at] { trusted.has((earlier.left, earlier.right)) }
+    }
+  }
+}
+
 // The two graphs, and the matches that have been accepted so far.
 spec data Stage<Left: Key + Copy + Owned, Right: Key + Copy + Owned> {
   left: Graph<Left>,

@@ -27,6 +27,24 @@ spec fn is_kept<Left: Key, Right: Key>(
   }
 }
 
+proof fn trusted_are_first<Left: Key + Copy + Owned, Right: Key + Copy + Owned>(
+  matches: [Match<Left, Right>],
+  trusted: [(Left, Right)],
+  count: Int,
+) {
+  require 0 <= count <= matches.size
+  require every at in 0..count { trusted.has((matches[at].left, matches[at].right)) }
+  require every pair in trusted {
+    any at in 0..count { matches[at].left == pair.0 }
+  }
+
+  require every j in 0..matches.size {
+    every i in 0..j { matches[i].left != matches[j].left }
+  }
+
+  claim are_trusted_first(matches, trusted)
+}
+
 // Whether the edges are those of both graphs, with the right graph's nodes numbered second.
 spec fn holds_both<Left: Key + Copy + Owned, Right: Key + Copy + Owned>(
   left: Graph<Left>,
