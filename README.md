@@ -69,6 +69,7 @@ These are claims on `align.graphs` itself, in terms of your own ids, edges and t
 - Its evidence lists each earlier match that voted for it, once and in order, and nothing else.
 - When the search stops, no other pair could be accepted.
 - Each unmatched node is listed once, as doubtful or unsupported, and no matched node is. `extra_edges` and `unmatched_edges` have just the edges that the table above says.
+- An unsupported node has no candidate with a vote. A doubt names a candidate that no other beats, with its true votes, and a reason that does stop the pair.
 
 Adding a node or an edge to a `Graph` is proved to add just that.
 
@@ -77,7 +78,6 @@ The proofs stop here:
 - The code is generic, and is proved for the types and tests that this folder gives it. Those are Int ids with any set of passing pairs (proved.stet), and the ids and tests of the demo, the benchmark and the replay.
 
 ## What's only tested
-- Whether an unmatched node is doubtful or unsupported, and each doubt's candidate, votes and reason.
 - That no edge is listed twice, and the order of the lists.
 - That strong pairs go before weak ones.
 - Accuracy and time.

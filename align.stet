@@ -2,11 +2,11 @@
 
 pub module
 
-part leftovers, rules, proofs/align, proofs/leftovers
+part leftovers, rules, proofs/align, proofs/doubts, proofs/leftovers
 
 import ./matching { Matching, Pair, no_neighbor_between, votes_of_one_more }
 import ./network { Network, Node }
-import ./poll { Bar, Poll, wins }
+import ./poll { Bar, Candidate, Poll, wins }
 import ./search
 import ./votes { are_joined_alike, has_true_evidence, is_taken, keeps_sides_apart, support, votes }
 
@@ -174,6 +174,13 @@ pub fn graphs<Left: Key + Copy + Owned, Right: Key + Copy + Owned>(
       )
   }
 
+  // An unsupported node has no candidate with a vote, and all that a doubt says is true.
+  claim if succeeds {
+    Stage { left, right, matches: result.matches }.explains(
+      result.left, result.right, options, could_match,
+    )
+  }
+
   left_side = Side<Left> { ids: left.ids, first: 0 }
   right_side = Side<Right> { ids: right.ids, first: left.ids.size }
   var matched = match_trusted(left.ids, right.ids, trusted)
@@ -225,6 +232,17 @@ pub fn graphs<Left: Key + Copy + Owned, Right: Key + Copy + Owned>(
       both.edges,
       matched,
       matches.map(each => (each.right, each.left)),
+    )
+    numbered.explains_leftovers(
+      left_over,
+      right_over,
+      left_side,
+      right_side,
+      matched,
+      polls,
+      options,
+      could_match,
+      (one, other) => could_match(left_side.id(min(one, other)), right_side.id(max(one, other))),
     )
   }
 

@@ -41,6 +41,7 @@ fn leftovers<Id: Key + Copy + Owned, Other: Key + Copy + Owned>(
   spec end = here.first + here.ids.size
   proved require search.are_only_for_unmatched(polls, matched)
   claim result.has_nodes(here, matched, end) and result.has_edges(here, both.edges, matched, end, 0)
+  claim result.reports(here, there, polls, bar)
 
   var found = Leftovers<Id, Other> {
     doubtful: [],
@@ -53,6 +54,7 @@ fn leftovers<Id: Key + Copy + Owned, Other: Key + Copy + Owned>(
     // The report is complete for the earlier nodes.
     invariant found.has_nodes(here, matched, number)
       and found.has_edges(here, both.edges, matched, number, 0)
+    invariant found.reports(here, there, polls, bar)
 
     node = u32(number)
     found.add_node(here, there, matched, polls, bar, node)
@@ -73,7 +75,8 @@ fn Leftovers.add_node<Id: Key + Copy + Owned, Other: Key + Copy + Owned>(
   node: Node,
 ) {
   proved require search.are_only_for_unmatched(polls, matched), @has_nodes(here, matched, node)
-  claim @has_nodes(here, matched, node + 1)
+  proved require @reports(here, there, polls, bar)
+  claim @has_nodes(here, matched, node + 1) and @reports(here, there, polls, bar)
   claim @extra_edges == old @extra_edges and @unmatched_edges == old @unmatched_edges
 
   if doubt(here, there, polls, bar, node) is some(doubted) {
@@ -145,6 +148,11 @@ fn doubt<Id: Key + Copy + Owned, Other: Key + Copy + Owned>(
   bar: Bar,
   node: Node,
 ) -> Doubt<Id, Other>? {
+  claim (result is none) == (polls.get(node)?.leader is none)
+  claim if result is some(found) {
+    here.number(found.node) == Int(node) and found.reports(here, there, polls, bar)
+  }
+
   best = try polls[node].leader
   reason: Reason<Id, Other> = if best.votes < bar.fewest_votes() {
     :too_few_votes

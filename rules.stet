@@ -161,6 +161,62 @@ spec fn Stage.is_final(self, options: Options, could_match: pure fn(Left, Right)
   }
 }
 
+// A pair's votes if it's open, and otherwise 0.
+spec fn Stage.open_votes(
+  self,
+  a: Left,
+  b: Right,
+  could_match: pure fn(Left, Right) -> Bool,
+) -> Int {
+  if @is_open(a, b, could_match) { @votes(a, b) } else { 0 }
+}
+
+// Whether what both reports say of their unmatched nodes is true.
+spec fn Stage.explains(
+  self,
+  left_over: Leftovers<Left, Right>,
+  right_over: Leftovers<Right, Left>,
+  options: Options,
+  could_match: pure fn(Left, Right) -> Bool,
+) -> Bool {
+  opaque
+  left_over.is_true(options, (a, b) => @open_votes(a, b, could_match))
+    and right_over.is_true(options, (b, a) => @open_votes(a, b, could_match))
+}
+
+spec fn Leftovers.is_true<Id: Key + Copy + Owned, Other: Key + Copy + Owned>(
+  self,
+  options: Options,
+  open_votes: pure fn(Id, Other) -> Int,
+) -> Bool {
+  (every node in @unsupported {
+    every other: Other { open_votes(node, other) == 0 }
+  }) and every each in @doubtful { each.is_true(options, open_votes) }
+}
+
+// Whether no candidate beats this one, the votes are right, and the reason does stop the pair.
+spec fn Doubt.is_true<Id: Key + Copy + Owned, Other: Key + Copy + Owned>(
+  self,
+  options: Options,
+  open_votes: pure fn(Id, Other) -> Int,
+) -> Bool {
+  has_enough = @votes >= options.min_votes and @votes >= options.margin
+  @votes > 0
+    and @votes == open_votes(@node, @candidate)
+    and (every other: Other { open_votes(@node, other) <= @votes })
+    and match @reason {
+      :too_few_votes => not has_enough
+      :other_candidate(other, count) => has_enough
+        and other != @candidate
+        and count == open_votes(@node, other)
+        and @votes - count < options.margin
+      :other_suitor(other, count) => has_enough
+        and other != @node
+        and count == open_votes(other, @candidate)
+        and @votes - count < options.margin
+    }
+}
+
 spec fn Edge.leads<Id: Key + Copy + Owned>(self, a: Id, b: Id) -> Bool {
   (@from == a and @to == b) or (@is_two_way and @from == b and @to == a)
 }

@@ -70,7 +70,8 @@ internal fn extend(
   }
 
   claim is_finished(edges, network.node_count, matching.pairs, bar, could_match)
-  claim are_only_for_unmatched(result, matching)
+  claim are_only_for_unmatched(result, matching) and result.size == network.node_count
+  claim are_true_polls(result, edges, matching.pairs, bar, could_match)
 
   var search = Search.start(network, matching, bar)
   proof starts_current(search, edges, matching.pairs, could_match)
@@ -97,6 +98,7 @@ internal fn extend(
   for number, edit poll in polls {
     invariant search.counter.is_ready(edges, matching.pairs)
     invariant are_only_for_unmatched(polls, matching)
+    invariant are_true_polls(polls[..number], edges, matching.pairs, bar, could_match)
 
     node = u32(number)
     if matching.is_free(node) {
@@ -150,6 +152,20 @@ pub spec fn is_finished(
 pub spec fn are_only_for_unmatched(polls: [Poll], matching: Matching) -> Bool {
   every node, poll in polls {
     poll.leader is none or matching.entries.get(node) is some(none)
+  }
+}
+
+pub spec fn are_true_polls(
+  polls: [Poll],
+  edges: [Edge],
+  pairs: [Pair],
+  bar: Bar,
+  could_match: pure fn(Node, Node) -> Bool,
+) -> Bool {
+  every node: Node {
+    node >= polls.size
+      or is_taken(pairs, node)
+      or polls[node].sums_up(edges, pairs, bar, node, could_match)
   }
 }
 

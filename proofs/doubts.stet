@@ -1,0 +1,182 @@
+// Why what the report says of each unmatched node is true.
+
+part of align
+
+// Whether each unmatched node is listed with just what its poll says.
+spec fn Leftovers.reports<Id: Key + Copy + Owned, Other: Key + Copy + Owned>(
+  self,
+  here: Side<Id>,
+  there: Side<Other>,
+  polls: [Poll],
+  bar: Bar,
+) -> Bool {
+  (every node in @unsupported {
+    here.number(node) is some(x) and polls.get(x) is some(poll) and poll.leader is none
+  }) and every each in @doubtful { each.reports(here, there, polls, bar) }
+}
+
+spec fn Doubt.reports<Id: Key + Copy + Owned, Other: Key + Copy + Owned>(
+  self,
+  here: Side<Id>,
+  there: Side<Other>,
+  polls: [Poll],
+  bar: Bar,
+) -> Bool {
+  opaque
+  x = here.number(@node) else return false
+  poll = polls.get(x) else return false
+  best = poll.leader else return false
+  there.is_named(best, @candidate, @votes)
+    and (@reason is :too_few_votes) == (@votes < bar.fewest_votes())
+    and match @reason {
+      :too_few_votes => true
+      :other_candidate(other, count) =>
+        poll.rival is some(rival) and there.is_named(rival, other, count)
+      :other_suitor(other, count) => polls.get(best.node) is some(theirs)
+        and (if theirs.leader is some(leader) and leader.node == x {
+          theirs.rival
+        } else {
+          theirs.leader
+        }) is some(rival)
+        and here.is_named(rival, other, count)
+    }
+}
+
+spec fn Side.is_named(self, candidate: Candidate, id: Id, count: Int) -> Bool {
+  @number(id) == Int(candidate.node) and count == candidate.votes
+}
+
+// Whether open_votes gives each pair of ids the support that either node has in the other's poll.
+spec fn has_same_support<Id: Key + Copy + Owned, Other: Key + Copy + Owned>(
+  here: Side<Id>,
+  there: Side<Other>,
+  edges: [network.Edge],
+  pairs: [Pair],
+  could_pair: pure fn(Node, Node) -> Bool,
+  open_votes: pure fn(Id, Other) -> Int,
+) -> Bool {
+  every a: Id {
+    every b: Other {
+      if here.number(a) is some(x) and there.number(b) is some(y) {
+        x < 1 << 32
+          and y < 1 << 32
+          and if is_taken(pairs, u32(x)) or is_taken(pairs, u32(y)) {
+            open_votes(a, b) == 0
+          } else {
+            open_votes(a, b) == support(edges, pairs, u32(x), u32(y), could_pair)
+              and open_votes(a, b) == support(edges, pairs, u32(y), u32(x), could_pair)
+          }
+      } else {
+        open_votes(a, b) == 0
+      }
+    }
+  }
+}
+
+proof fn report_is_true<Id: Key + Copy + Owned, Other: Key + Copy + Owned>(
+  found: Leftovers<Id, Other>,
+  here: Side<Id>,
+  there: Side<Other>,
+  edges: [network.Edge],
+  matched: Matching,
+  polls: [Poll],
+  options: Options,
+  could_pair: pure fn(Node, Node) -> Bool,
+  open_votes: pure fn(Id, Other) -> Int,
+) {
+  require found.reports(here, there, polls, options.bar())
+  require search.are_only_for_unmatched(polls, matched)
+  require search.are_true_polls(polls, edges, matched.pairs, options.bar(), could_pair)
+  require has_same_support(here, there, edges, matched.pairs, could_pair, open_votes)
+  claim found.is_true(options, open_votes)
+
+  prove every node in found.unsupported {
+    every other: Other { open_votes(node, other) == 0 }
+  }
+
+  prove every each in found.doubtful { each.is_true(options, open_votes) } by {
+    doubt_is_true(each, here, there, edges, matched, polls, options, could_pair, open_votes)
+  }
+}
+
+proof fn doubt_is_true<Id: Key + Copy + Owned, Other: Key + Copy + Owned>(
+  each: Doubt<Id, Other>,
+  here: Side<Id>,
+  there: Side<Other>,
+  edges: [network.Edge],
+  matched: Matching,
+  polls: [Poll],
+  options: Options,
+  could_pair: pure fn(Node, Node) -> Bool,
+  open_votes: pure fn(Id, Other) -> Int,
+) {
+  require each.reports(here, there, polls, options.bar())
+  require search.are_only_for_unmatched(polls, matched)
+  require search.are_true_polls(polls, edges, matched.pairs, options.bar(), could_pair)
+  require has_same_support(here, there, edges, matched.pairs, could_pair, open_votes)
+  claim each.is_true(options, open_votes)
+
+  if here.number(each.node) is some(x) and there.number(each.candidate) is some(y) {
+    prove not is_taken(matched.pairs, u32(x))
+    prove polls[x].sums_up(edges, matched.pairs, options.bar(), u32(x), could_pair)
+    prove not is_taken(matched.pairs, u32(y))
+    prove each.votes == open_votes(each.node, each.candidate)
+    prove every other: Other { open_votes(each.node, other) <= each.votes }
+    if each.reason is :other_suitor(_, _) {
+      prove polls[y].sums_up(edges, matched.pairs, options.bar(), u32(y), could_pair)
+    }
+  }
+}
+
+proof fn Numbered.explains_leftovers(
+  self,
+  left_over: Leftovers<Left, Right>,
+  right_over: Leftovers<Right, Left>,
+  left: Side<Left>,
+  right: Side<Right>,
+  matched: Matching,
+  polls: [Poll],
+  options: Options,
+  could_match: pure fn(Left, Right) -> Bool,
+  could_pair: pure fn(Node, Node) -> Bool,
+) {
+  require @is_faithful(), matched.pairs == @pairs, @has_same_test(could_match, could_pair)
+  require identical(left.ids, @stage.left.ids), left.first == 0
+  require identical(right.ids, @stage.right.ids), right.first == left.ids.size
+  require left_over.reports(left, right, polls, options.bar())
+  require right_over.reports(right, left, polls, options.bar())
+  require search.are_only_for_unmatched(polls, matched)
+  require search.are_true_polls(polls, @edges, @pairs, options.bar(), could_pair)
+  claim @stage.explains(left_over, right_over, options, could_match)
+
+  prove every a: Left {
+    every b: Right {
+      if left.number(a) is some(x) and right.number(b) is some(y) {
+        x < 1 << 32
+          and y < 1 << 32
+          and if is_taken(@pairs, u32(x)) or is_taken(@pairs, u32(y)) {
+            @stage.open_votes(a, b, could_match) == 0
+          } else {
+            @stage.open_votes(a, b, could_match)
+                == support(@edges, @pairs, u32(x), u32(y), could_pair)
+              and @stage.open_votes(a, b, could_match)
+                == support(@edges, @pairs, u32(y), u32(x), could_pair)
+          }
+      } else {
+        @stage.open_votes(a, b, could_match) == 0
+      }
+    }
+  } by {
+    if left.number(a) is some(x) and right.number(b) is some(y) {
+      @same_support(u32(x), u32(y), a, b, could_match, could_pair)
+    }
+  }
+
+  report_is_true(left_over, left, right, @edges, matched, polls, options, could_pair, (a, b) => {
+    @stage.open_votes(a, b, could_match)
+  })
+
+  report_is_true(right_over, right, left, @edges, matched, polls, options, could_pair, (b, a) => {
+    @stage.open_votes(a, b, could_match)
+  })
+}
