@@ -67,14 +67,14 @@ These are claims on `align.graphs` itself, in terms of your own ids, edges and t
 - Every trusted pair is in the answer, unchanged, and before any other match. They're refused exactly when one names an unknown node or two contradict each other, and the refusal names the first pair at fault and what's wrong with it.
 - Any other match passed your test, had enough votes, and led every rival on both sides by the margin, **at the moment it was accepted**.
 - Its evidence lists each earlier match that voted for it, once and in order, and nothing else.
-- When the search stops, no other pair could be accepted.
+- The search always stops, and when it does, no other pair could be accepted.
 - Each unmatched node is listed once, as doubtful or unsupported, and no matched node is. `extra_edges` and `unmatched_edges` have just the edges that the table above says.
 - An unsupported node has no candidate with a vote. A doubt names a candidate that no other beats, with its true votes, and a reason that does stop the pair.
 
 Adding a node or an edge to a `Graph` is proved to add just that.
 
 The proofs stop here:
-- They're about calls that return. That a call ends, and doesn't panic, is only tested. Indexes, sums, the limit on nodes and three `panic` calls for impossible states are checked at run time.
+- They're about calls that return. That a call doesn't panic is only tested. Indexes, sums, the limit on nodes and three `panic` calls for impossible states are checked at run time.
 - The code is generic, and is proved for the types and tests that this folder gives it. Those are Int ids with any set of passing pairs (proved.stet), and the ids and tests of the demo, the benchmark and the replay.
 
 ## What's only tested

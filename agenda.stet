@@ -21,6 +21,15 @@ pub spec fn Agenda.has(self, node: Node) -> Bool {
   @priorities.get(node) is some(some(_))
 }
 
+// How many more turns the nodes could take, if each came back at the next priority down.
+pub spec fn Agenda.turns(self) -> Int {
+  opaque
+
+  claim result >= 0
+
+  @priorities.sum(slot => if slot is some(priority) { Int(priority) + 1 } else { 0 })
+}
+
 pub fn Agenda.new(node_count: Size) -> Agenda {
   Agenda { priorities: List<u32?>.filled(node_count, none) }
 }
@@ -28,6 +37,7 @@ pub fn Agenda.new(node_count: Size) -> Agenda {
 // Adds a node, or changes its priority if it's already waiting.
 pub fn Agenda.put(edit self, node: Node, priority: u32) {
   claim every other: Node { @has(other) == (other == node or (old self).has(other)) }
+  claim @turns() <= (old self).turns() + priority + 1
 
   if @priorities[node] == priority { return }
   @priorities[node] = priority
@@ -43,7 +53,9 @@ pub fn Agenda.pop(edit self) -> (Node, u32)? {
     @has(other) == (result?.0 != other and (old self).has(other))
   }
 
-  claim if result is none {
+  claim if result is some((_, priority)) {
+    @turns() == (old self).turns() - priority - 1
+  } else {
     every other: Node { not @has(other) }
   }
 

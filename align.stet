@@ -121,6 +121,8 @@ pub fn graphs<Left: Key + Copy + Owned, Right: Key + Copy + Owned>(
   options: Options = Options {},
   could_match: pure fn(Left, Right) -> Bool = any_pair,
 ) -> Alignment<Left, Right> fails BadPair {
+  claim terminates
+
   // No node is matched twice.
   claim if succeeds {
     every i, one in result.matches {

@@ -50,6 +50,8 @@ pub fn Matching.is_free(self, node: Node) -> Bool {
   @entries[node] is none
 }
 
+pub spec fn Matching.free_count(self) -> Int { @entries.count(entry => entry is none) }
+
 pub fn Matching.partner(self, node: Node) -> Node? { @entries[node]?.partner }
 
 // Adds a pair that needs no evidence.
@@ -65,6 +67,7 @@ internal fn Matching.accept(edit self, network: Network, left: Node, right: Node
   claim @pairs.size == old @pairs.size + 1 and @pairs[..@pairs.size - 1] == old @pairs
   claim @pairs[@pairs.size - 1].left == left and @pairs[@pairs.size - 1].right == right
   claim has_true_evidence(network.edges, old @pairs, @pairs[@pairs.size - 1])
+  claim @free_count() < (old self).free_count()
 
   @add(Pair { left, right, evidence: @evidence_for(network, left, right) })
 }

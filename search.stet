@@ -76,6 +76,7 @@ internal fn extend(
   var search = Search.start(network, matching, bar)
   proof starts_current(search, edges, matching.pairs, could_match)
   while search.agenda.pop() is some((node, priority)) {
+    decreases (matching.free_count(), search.agenda.turns())
     invariant matching.pairs.starts_with(old matching.pairs)
     invariant every at in first..matching.pairs.size {
       is_earned(edges, matching.pairs[..at], bar, matching.pairs[at], could_match)
@@ -224,6 +225,9 @@ fn Search.partner(
     @is_scheduled(edges, pairs, could_match, turn: none)
   }
 
+  // A node only goes back on the agenda at a lower priority.
+  claim @agenda.turns() <= (old @agenda).turns() + priority
+
   spec before = self
   found = @winner(network, matching, node, could_match)
   proof turn_can_end(before, self, edges, pairs, node, found?.node, could_match)
@@ -301,6 +305,7 @@ fn Search.accept(
   proved require are_winners(edges, earlier, @bar, one, other, could_match)
   proved require @is_scheduled(edges, earlier, could_match, turn: one)
   claim matching.pairs.size == earlier.size + 1 and matching.pairs.starts_with(earlier)
+  claim matching.free_count() < (old matching).free_count()
   claim is_earned(edges, earlier, @bar, matching.pairs[earlier.size], could_match)
   claim @is_current(edges, matching.pairs, could_match) and @standings.size == old @standings.size
   claim @is_scheduled(edges, matching.pairs, could_match, turn: none)
