@@ -323,7 +323,6 @@ fn Counter.consider(
   cutoff = poll.cutoff(@bar)
   counted = Int(@counts[candidate])
   most = counted + @look_up(network, candidate, tallied, cutoff - counted)
-  proof unfold support(edges, pairs, node, candidate, could_match)
   if most > cutoff and could_match(node, candidate) {
     poll.offer(Candidate { node: candidate, votes: most }, @bar)
   }
@@ -346,8 +345,6 @@ fn Counter.look_up(self, network: Network, candidate: Node, from: Int, cutoff: I
         + @voters.size
         - (from + at)
 
-    proof one_vote_each(edges, @voters, from + at, candidate)
-    proof one_more_voter(edges, @voters, from + at, candidate)
     if most <= cutoff { break }
     if (network.ways(voter.partner, candidate) & voter.ways) == 0 { most -= 1 }
   }

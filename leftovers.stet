@@ -54,7 +54,6 @@ fn leftovers<Id: Key + Copy + Owned, Other: Key + Copy + Owned>(
     // The report is complete for the earlier nodes.
     invariant found.has_nodes(here, matched, number)
       and found.has_edges(here, both.edges, matched, number, 0)
-    invariant found.reports(here, there, polls, bar)
 
     node = u32(number)
     found.add_node(here, there, matched, polls, bar, node)

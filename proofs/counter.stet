@@ -70,12 +70,6 @@ proof fn one_more_voter(edges: [Edge], voters: [Voter], at: Int, other: Node) {
     == backers(edges, voters, at, other) + Int(voters[at].backs(edges, other))
 }
 
-proof fn one_vote_each(edges: [Edge], voters: [Voter], at: Int, other: Node) {
-  require 0 <= at <= voters.size
-  claim backers(edges, voters, voters.size, other)
-    <= backers(edges, voters, at, other) + voters.size - at
-}
-
 // The voters whose lists are at least as long as a hub's treat a group on its roster alike.
 proof fn same_later_votes(
   edges: [Edge],
@@ -90,7 +84,6 @@ proof fn same_later_votes(
   claim backers(edges, voters, voters.size, a) - backers(edges, voters, at, a)
     == backers(edges, voters, voters.size, b) - backers(edges, voters, at, b)
 
-  prove every voter in voters[at..] { voter.backs(edges, a) == voter.backs(edges, b) }
   prove voters[at..].count(voter => voter.backs(edges, a))
     == voters[at..].count(voter => voter.backs(edges, b))
 }

@@ -90,10 +90,6 @@ proof fn report_is_true<Id: Key + Copy + Owned, Other: Key + Copy + Owned>(
   require has_same_support(here, there, edges, matched.pairs, could_pair, open_votes)
   claim found.is_true(options, open_votes)
 
-  prove every node in found.unsupported {
-    every other: Other { open_votes(node, other) == 0 }
-  }
-
   prove every each in found.doubtful { each.is_true(options, open_votes) } by {
     doubt_is_true(each, here, there, edges, matched, polls, options, could_pair, open_votes)
   }

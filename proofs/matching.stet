@@ -34,6 +34,8 @@ pub proof fn links_give_votes(
     links_give_votes(matching, edges, links, node, other, pair_count - 1)
     by_left = are_joined_alike(edges, node, last.left, other, last.right)
     by_right = are_joined_alike(edges, node, last.right, other, last.left)
+
+    // Each of the last pair's nodes has at most one link, so it adds at most one vote.
     count_one_neighbor(edges, links, node, last.left, by_left)
     count_one_neighbor(edges, links, node, last.right, by_right)
     counts_add(

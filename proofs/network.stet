@@ -138,7 +138,6 @@ proof fn one_link_each(links: [Link], edges: [Edge], node: Int, end: Int) {
     if links.last() is some(last) and last.neighbor == other {
       one_link_each(links[..links.size - 1], edges, node, end - 1)
     } else {
-      prove ways_between(edges, node, other) == 0
       one_link_each(links, edges, node, end - 1)
     }
   }

@@ -34,24 +34,4 @@ proof fn groups_make_roster(
   }
 
   claim is_roster(groups.values(), edges, pairs, hub)
-
-  prove every key, group in groups { are_alike(group, edges, hub) } by {
-    fitting_are_alike(key, group, edges, hub)
-  }
-
-  prove every group in groups.values() { are_alike(group, edges, hub) }
-  prove every member in members {
-    any group in groups.values() { group.has(member) }
-  }
-}
-
-proof fn fitting_are_alike(key: Likeness, group: [Node], edges: [Edge], hub: Node) {
-  require every member in group { key.fits(edges, member, degree_of(edges, hub)) }
-  claim are_alike(group, edges, hub)
-
-  prove every a: Node {
-    every other: Node {
-      ways_between(edges, other, a) == network.reversed(ways_between(edges, a, other))
-    }
-  }
 }
