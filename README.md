@@ -50,7 +50,7 @@ An accepted pair casts one **vote** for each pair of its neighbors whose edges l
 In a tree or a road map, few nodes ever get two votes. There, use `min_votes: 1` with a strict `could_match`. A match is never taken back, so raise the margin where a wrong one would be costly.
 
 ## Speed
-Memory is in proportion to the graphs, even with hubs. These are from bench/main.stet, on one core, and the memory includes the input.
+Memory is roughly in proportion to the graphs, even with hubs. These are from bench/main.stet, on one core, and the memory includes the input.
 
 | Each graph | Nodes | Trusted | Matched rightly | Wrongly | Time | Memory |
 |-|-:|-:|-:|-:|-:|-:|
@@ -59,7 +59,11 @@ Memory is in proportion to the graphs, even with hubs. These are from bench/main
 | A road grid, 1% lost, one vote needed | 1,000,000 | 2% | 724,384 | 27 | 2 s | 370 MB |
 | A catalog with 8 parts used everywhere | 1,000,000 | 10 | 1,000,000 | 0 | 4 s | 420 MB |
 
-The slow case is a hub whose many neighbors have no other support, with a `could_match` that passes few pairs. It then has to be asked about most pairs of those neighbors, which took 33 s for a hub with 20,000. The two graphs together must have fewer than 2^32 nodes.
+A few hubs don't make it slow, whatever order the input is in, and however the two graphs use them. In two known cases, the time does grow with the square of a hub's size:
+- **A hub, and a `could_match` that passes few pairs.** Each neighbor that has no other support yet has to be tested against all of the other hub's neighbors. With a test that's just `==`, that took 1.5 s for 20,000 neighbors and 47 s for 100,000.
+- **Dozens of hubs, and nodes that have no other neighbors.** For 20,000 nodes that each use about 7 of 20 hubs at random, it took 9 s, and for twice as many, 38 s.
+
+The two graphs together must have fewer than 2^32 nodes.
 
 ## What's proved
 These are claims on `align.graphs` itself, in terms of your own ids, edges and test. rules.stet defines their words, and proofs/ has the lemmas.
@@ -74,12 +78,12 @@ These are claims on `align.graphs` itself, in terms of your own ids, edges and t
 Adding a node or an edge to a `Graph` is proved to add just that.
 
 The proofs stop here:
-- They're about calls that return. That a call doesn't panic is only tested. Indexes, sums, the limit on nodes and three `panic` calls for impossible states are checked at run time.
-- The code is generic, and is proved for the types and tests that this folder gives it. Those are Int ids with any set of passing pairs (proved.stet), and the ids and tests of the demo, the benchmark and the replay.
+- They're about calls that return. That a call doesn't panic is only tested. Indexes, sums, the limit on nodes and a `panic` call for an impossible state are checked at run time.
+- The code is generic, and is proved for the types and tests that this folder gives it. Those are Int ids with any set of passing pairs (proved.stet), and the ids and tests of its programs, such as the demo.
 
 ## What's only tested
 - That no edge is listed twice, and the order of the lists.
 - That strong pairs go before weak ones.
 - Accuracy and time.
 
-Two plain models replay each step of an answer, and check the proved rules again as they go. tests/model.tests takes generated graphs of up to 36 nodes, and is the one that checks that strong pairs go first. replay/ takes graphs with hubs, where the search uses its shortcuts. test/large.sh runs that on 50,000 nodes, and checks accuracy and time on the benchmark's shapes. Memory was only measured by hand.
+Two plain models replay each step of an answer, and check the proved rules again as they go. tests/model.tests takes generated graphs of up to 36 nodes, and is the one that checks that strong pairs go first. replay/ takes graphs with hubs, where the search uses its shortcuts. test/large.sh runs that on 50,000 nodes, and checks accuracy and time on the benchmark's shapes. catalogs/ draws parts catalogs that are listed in a tidy order, or whose editions use their hubs differently. Its tests replay small ones, and test/catalogs.sh times large ones. Memory was only measured by hand.
