@@ -4,6 +4,7 @@ pub module
 
 part leftovers, rules, proofs/align, proofs/doubts, proofs/leftovers
 
+import ./kinds { Kinds }
 import ./matching { Matching, Pair, no_neighbor_between, votes_of_one_more }
 import ./network { Network, Node }
 import ./poll { Bar, Candidate, Poll, wins }
@@ -183,14 +184,100 @@ pub fn graphs<Left: Key + Copy + Owned, Right: Key + Copy + Owned>(
     )
   }
 
+  graphs_with_kinds(left, right, trusted, _ => (), _ => (), options, could_match)
+}
+
+// Does the same for nodes that have kinds. A pair whose kinds differ is treated as one that fails
+// could_match, which isn't asked about it. This is much quicker than having could_match compare
+// them, since a node's candidates are only looked for among those of its kind.
+pub fn graphs_with_kinds<Left: Key + Copy + Owned, Right: Key + Copy + Owned, Kind: Key + Copy + Owned>(
+  left: Graph<Left>,
+  right: Graph<Right>,
+  trusted: [(Left, Right)],
+  left_kind: pure fn(Left) -> Kind,
+  right_kind: pure fn(Right) -> Kind,
+  options: Options = Options {},
+  could_match: pure fn(Left, Right) -> Bool = any_pair,
+) -> Alignment<Left, Right> fails BadPair {
+  claim terminates
+
+  // Two nodes of different kinds are only matched if they're a trusted pair.
+  claim if succeeds {
+    every each in result.matches {
+      left_kind(each.left) == right_kind(each.right) or trusted.has((each.left, each.right))
+    }
+  }
+
+  // The rest are the claims of `graphs`, for a test that compares the kinds first.
+  claim if succeeds {
+    every i, one in result.matches {
+      every j, other in result.matches {
+        i == j or (one.left != other.left and one.right != other.right)
+      }
+    }
+  }
+
+  claim if succeeds {
+    every pair in trusted {
+      any each in result.matches {
+        each.left == pair.0 and each.right == pair.1 and each.evidence.is_empty()
+      }
+    }
+  }
+
+  claim if succeeds { are_trusted_first(result.matches, trusted) }
+
+  claim fails == has_bad_pair(left.ids, right.ids, trusted)
+  claim if fails BadPair(refusal) { is_first_fault(left.ids, right.ids, trusted, refusal) }
+
+  claim if succeeds {
+    every at, each in result.matches {
+      every position in each.evidence { position < at }
+    }
+  }
+
+  claim if succeeds {
+    Stage { left, right, matches: result.matches }.is_earned(
+      trusted,
+      options,
+      (a, b) => left_kind(a) == right_kind(b) and could_match(a, b),
+    )
+  }
+
+  claim if succeeds {
+    Stage { left, right, matches: result.matches }.is_final(
+      options,
+      (a, b) => left_kind(a) == right_kind(b) and could_match(a, b),
+    )
+  }
+
+  claim if succeeds {
+    result.left.accounts_for(left, right, result.matches.map(each => (each.left, each.right)))
+      and result.right.accounts_for(
+        right,
+        left,
+        result.matches.map(each => (each.right, each.left)),
+      )
+  }
+
+  claim if succeeds {
+    Stage { left, right, matches: result.matches }.explains(
+      result.left,
+      result.right,
+      options,
+      (a, b) => left_kind(a) == right_kind(b) and could_match(a, b),
+    )
+  }
+
   left_side = Side<Left> { ids: left.ids, first: 0 }
   right_side = Side<Right> { ids: right.ids, first: left.ids.size }
   var matched = match_trusted(left.ids, right.ids, trusted)
   both = side_by_side(left, right)
+  kinds = Kinds(left.ids.map(left_kind) + right.ids.map(right_kind))
   bar = options.bar()
   spec trusted_count = matched.pairs.size
   polls = search.extend(edit matched, both, bar, (one, other) => {
-    could_match(left_side.id(min(one, other)), right_side.id(max(one, other)))
+    passes(left_side, right_side, kinds, could_match, one, other)
   })
 
   matches = matched.pairs.map(pair => Match<Left, Right> {
@@ -207,9 +294,13 @@ pub fn graphs<Left: Key + Copy + Owned, Right: Key + Copy + Owned>(
     pairs: matched.pairs,
   }
 
-  proof numbered.follows_the_rules(trusted, trusted_count, options, could_match, (one, other) => {
-    could_match(left_side.id(min(one, other)), right_side.id(max(one, other)))
-  })
+  proof numbered.follows_the_rules(
+    trusted,
+    trusted_count,
+    options,
+    (a, b) => left_kind(a) == right_kind(b) and could_match(a, b),
+    (one, other) => passes(left_side, right_side, kinds, could_match, one, other),
+  )
 
   left_over = leftovers(left_side, right_side, both, matched, polls, bar)
   right_over = leftovers(right_side, left_side, both, matched, polls, bar)
@@ -243,8 +334,8 @@ pub fn graphs<Left: Key + Copy + Owned, Right: Key + Copy + Owned>(
       matched,
       polls,
       options,
-      could_match,
-      (one, other) => could_match(left_side.id(min(one, other)), right_side.id(max(one, other))),
+      (a, b) => left_kind(a) == right_kind(b) and could_match(a, b),
+      (one, other) => passes(left_side, right_side, kinds, could_match, one, other),
     )
   }
 
@@ -253,6 +344,18 @@ pub fn graphs<Left: Key + Copy + Owned, Right: Key + Copy + Owned>(
 
 // The test that is used when the caller gives none.
 pub fn any_pair<Left, Right>(_left: Left, _right: Right) -> Bool { true }
+
+// Whether two nodes from opposite sides, in either order, are of one kind and pass the test.
+fn passes<Left: Key + Copy + Owned, Right: Key + Copy + Owned>(
+  left: Side<Left>,
+  right: Side<Right>,
+  kinds: Kinds,
+  could_match: pure fn(Left, Right) -> Bool,
+  one: Node,
+  other: Node,
+) -> Bool {
+  kinds.are_same(one, other) and could_match(left.id(min(one, other)), right.id(max(one, other)))
+}
 
 // One network that holds both graphs, with the right graph's nodes numbered after the left's.
 fn side_by_side<Left: Key + Copy + Owned, Right: Key + Copy + Owned>(
