@@ -13,7 +13,7 @@ fn replay(families: [Family]) {
   case = Case {
     left: plain_of(catalog.left, catalog.node_count),
     right: plain_of(catalog.right, catalog.node_count),
-    kinds: 1,
+    modulus: 1,
     trusted: catalog.trusted.map(node => (node, node)),
     options: Options {},
   }

@@ -1,5 +1,6 @@
 // Aligns two editions of a generated graph that has hubs, and checks every step of the answer on a
-// plain model. Its arguments are a number of nodes, the most neighbors for a hub, and a seed.
+// plain model. Its arguments are a number of nodes, the most neighbors for a hub, a seed, and
+// perhaps a number of kinds.
 
 import align { Alignment, Graph, Options }
 import random
@@ -44,7 +45,14 @@ fn random_case(edit rng: random.Rng, size: Size, hub_size: Size) -> Case {
 
   if rng.chance(0.2) { trusted.push((size - 1, size - 2)) }
   options = Options { min_votes: 1 + rng.below(3), margin: 1 + rng.below(4) / 3 }
-  Case { left, right, kinds: 1 + rng.below(2) * rng.below(20), trusted, options }
+  Case { left, right, modulus: 1 + rng.below(2) * rng.below(20), trusted, options }
+}
+
+// The first kinds are much the largest. Now and then a node's kind differs between the editions.
+fn give_kinds(edit rng: random.Rng, edit case: Case, count: Size) {
+  case.left.kinds = List.filled_by(case.left.leads_to.size, _ => rng.below(1 + rng.below(count)))
+  case.right.kinds =
+    case.left.kinds.map(kind => if rng.chance(0.02) { rng.below(count) } else { kind })
 }
 
 // The nodes are added in a random order, so that partners don't have the same numbers inside.
@@ -68,12 +76,20 @@ fn graph_of(edit rng: random.Rng, plain: Plain) -> Graph<Int> {
 fn solve(edit rng: random.Rng, case: Case) -> Alignment<Int, Int> {
   left = graph_of(edit rng, case.left)
   right = graph_of(edit rng, case.right)
-  align.graphs(
+  if case.left.kinds.is_empty() {
+    return align.graphs(left, right, case.trusted, case.options, (a, b) => {
+      model.could_match(a, b, case.modulus)
+    })
+  }
+
+  align.graphs_with_kinds(
     left,
     right,
     case.trusted,
+    a => case.left.kinds[a],
+    b => case.right.kinds[b],
     case.options,
-    (a, b) => model.could_match(a, b, case.kinds),
+    (a, b) => model.could_match(a, b, case.modulus),
   )
 }
 
@@ -81,18 +97,25 @@ data Usage {}
 
 Usage is Shown {
   fn text(self) -> Text {
-    "give a number of nodes, a smaller number of neighbors for a hub, and a seed"
+    "give a number of nodes, a smaller number of neighbors for a hub, a seed, and perhaps kinds"
   }
 }
 
 fn main() {
-  [size_text, hub_text, seed_text] = Env.args() else fail Usage {}
+  args = Env.args()
+  [size_text, hub_text, seed_text, ..] = args else fail Usage {}
   size = size_text.to_int() else fail Usage {}
   hub_size = hub_text.to_int() else fail Usage {}
   var rng = random.new(seed_text.to_u64() else fail Usage {})
   if not 0 <= hub_size <= size - hub_count or size > 100_000_000 { fail Usage {} }
 
-  case = random_case(edit rng, size, hub_size)
+  var case = random_case(edit rng, size, hub_size)
+  if args.get(3) is some(count_text) {
+    count = count_text.to_int() else fail Usage {}
+    if not 1 <= count <= size or args.size > 4 { fail Usage {} }
+    give_kinds(edit rng, edit case, count)
+  }
+
   found = solve(edit rng, case)
   model.replay(case, found)
   steps = found.matches.size - case.trusted.size

@@ -7,6 +7,24 @@ test "with long lists and hubs, every step follows the rules" (seed: u64) {
   model.replay(case, solve(edit rng, case))
 }
 
+test "with kinds too, every step follows the rules" (seed: u64) {
+  set_time_limit(120s)
+  var rng = random.new(seed)
+  var case = random_case(edit rng, 200, hub_size: 180)
+  count = [2, 3, 10, 200][rng.below(4)]
+  give_kinds(edit rng, edit case, count)
+  model.replay(case, solve(edit rng, case))
+}
+
+test "the model refuses an answer that ignores the kinds" {
+  var rng = random.new(1)
+  var case = random_case(edit rng, 200, hub_size: 180)
+  case.options = Options { min_votes: 2, margin: 1 }
+  found = solve(edit rng, case)
+  give_kinds(edit rng, edit case, 10)
+  expect model.replay(case, found) fails Broken { .. }
+}
+
 test "the model refuses an answer that's been tampered with" {
   var rng = random.new(1)
   var case = random_case(edit rng, 200, hub_size: 180)

@@ -4,7 +4,8 @@
 import align { Alignment, Edge, Leftovers, Options }
 
 // Nodes are 0 up to the lists' size. A two-way edge is in both of its ends' sets, in both lists.
-pub data Plain { leads_to: List<Set<Int>>, leads_from: List<Set<Int>> }
+// The kinds are empty if none are given.
+pub data Plain { leads_to: List<Set<Int>>, leads_from: List<Set<Int>>, kinds: List<Int> = [] }
 
 pub fn Plain.new(size: Size) -> Plain {
   Plain { leads_to: List.filled(size, Set<Int>()), leads_from: List.filled(size, Set<Int>()) }
@@ -19,16 +20,16 @@ pub fn Plain.join(edit self, from: Int, to: Int, is_two_way: Bool) {
   }
 }
 
-// Two nodes pass the caller's test if they're of the same kind.
+// Two nodes pass the caller's test if they leave the same remainder when divided by the modulus.
 pub data Case {
   left: Plain,
   right: Plain,
-  kinds: Size,
+  modulus: Size,
   trusted: List<(Int, Int)>,
   options: Options,
 }
 
-pub fn could_match(a: Int, b: Int, kinds: Size) -> Bool { a % kinds == b % kinds }
+pub fn could_match(a: Int, b: Int, modulus: Size) -> Bool { a % modulus == b % modulus }
 
 pub data Broken { rule: Text, node: Int }
 
@@ -51,7 +52,7 @@ type View {
 data Entry { partner: Int, position: Size }
 
 // The positions of the matches that vote for each of a node's candidates.
-fn View.poll(self, node: Int, kinds: Size) -> Map<Int, List<Size>> {
+fn View.poll(self, node: Int, modulus: Size) -> Map<Int, List<Size>> {
   var voters = Map<Int, List<Size>>()
   for neighbor in @here.leads_to[node].union(@here.leads_from[node]) {
     entry = @matched.get(neighbor) else continue
@@ -59,7 +60,8 @@ fn View.poll(self, node: Int, kinds: Size) -> Map<Int, List<Size>> {
     if @here.leads_to[neighbor].has(node) { backed.add_all(@there.leads_to[entry.partner]) }
     if @here.leads_from[neighbor].has(node) { backed.add_all(@there.leads_from[entry.partner]) }
     for other in backed {
-      if could_match(node, other, kinds) and not @taken.has(other) {
+      is_same_kind = @here.kinds.get(node) == @there.kinds.get(other)
+      if is_same_kind and could_match(node, other, modulus) and not @taken.has(other) {
         voters.get_or_insert(other, []).push(entry.position)
       }
     }
@@ -90,8 +92,8 @@ pub fn replay(case: Case, found: Alignment<Int, Int>) fails Broken {
     check(not lefts.has(each.left) and not rights.has(each.right), "it's matched once", each.left)
     if position >= case.trusted.size {
       view = View { here: case.left, there: case.right, matched: lefts, taken: rights }
-      poll = view.poll(each.left, case.kinds)
-      other_poll = view.mirrored().poll(each.right, case.kinds)
+      poll = view.poll(each.left, case.modulus)
+      other_poll = view.mirrored().poll(each.right, case.modulus)
       check(wins(poll, each.right, case.options), "its partner led its other candidates", each.left)
       check(wins(other_poll, each.left, case.options), "it led its partner's others", each.left)
       check(each.evidence == poll[each.right].sorted(), "its evidence is its voters", each.left)
@@ -116,11 +118,11 @@ fn View.check_nodes(self, case: Case, found: Leftovers<Int, Int>) {
     0,
   )
   for node in found.unsupported {
-    check(@poll(node, case.kinds).is_empty(), "it has no candidate", node)
+    check(@poll(node, case.modulus).is_empty(), "it has no candidate", node)
   }
 
   for doubt in found.doubtful {
-    poll = @poll(doubt.node, case.kinds)
+    poll = @poll(doubt.node, case.modulus)
     is_best = poll.get(doubt.candidate)?.size == doubt.votes
       and poll.all((_, voters) => voters.size <= doubt.votes)
     check(is_best, "its doubt names its best candidate", doubt.node)
@@ -135,7 +137,7 @@ fn View.check_nodes(self, case: Case, found: Leftovers<Int, Int>) {
         and doubt.votes - votes < case.options.margin
       :other_suitor(other, votes) => has_enough
         and other != doubt.node
-        and @mirrored().poll(doubt.candidate, case.kinds).get(other)?.size == votes
+        and @mirrored().poll(doubt.candidate, case.modulus).get(other)?.size == votes
         and doubt.votes - votes < case.options.margin
     }
 

@@ -25,3 +25,4 @@ check common_parts 300000 150000 0
 # Checks every step and every leftover of some large graphs with hubs, on a plain model.
 stet build replay/main.stet -o tmp/replay >/dev/null
 for seed in 1 2 3 4 5 6; do timeout 90 tmp/replay 50000 1500 $seed; done
+for kinds in 2 5 30 20000; do timeout 90 tmp/replay 50000 1500 $kinds $kinds; done

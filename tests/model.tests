@@ -1,10 +1,10 @@
 // Replays each answer on a slow, plain model of the spec, which shares no code with the package.
 
-import align { Edge, Graph, Leftovers, Options }
+import align { Alignment, Edge, Graph, Leftovers, Options }
 import random
 
-// Nodes are 0 up to size. A two-way edge is two arcs.
-data Plain { size: Int, arcs: Set<(Int, Int)> }
+// Nodes are 0 up to size. A two-way edge is two arcs. The kinds are empty if none are given.
+data Plain { size: Int, arcs: Set<(Int, Int)>, kinds: List<Int> = [] }
 
 // A pair passes the caller's test if it isn't banned.
 data Case {
@@ -43,7 +43,8 @@ fn Case.open_pairs(self, accepted: [(Int, Int)]) -> Map<(Int, Int), Int> {
   for left in 0..@left.size {
     for right in 0..@right.size {
       is_taken = accepted.any(((a, b)) => a == left or b == right)
-      if is_taken or @banned.has((left, right)) { continue }
+      kinds_differ = @left.kinds.get(left) != @right.kinds.get(right)
+      if is_taken or kinds_differ or @banned.has((left, right)) { continue }
       open[(left, right)] = @voters(accepted, left, right).size
     }
   }
@@ -70,15 +71,29 @@ fn Case.has_hub(self, accepted: [(Int, Int)], pair: (Int, Int)) -> Bool {
 
 fn Plain.joins(self, a: Int, b: Int) -> Bool { @arcs.has((a, b)) or @arcs.has((b, a)) }
 
-fn check(case: Case) {
-  found = align.graphs(
-    case.left.graph(),
-    case.right.graph(),
-    case.trusted,
-    case.options,
-    (a, b) => { not case.banned.has((a, b)) },
-  )
+fn Case.solve(self) -> Alignment<Int, Int> {
+  left = @left.graph()
+  right = @right.graph()
+  if @left.kinds.is_empty() {
+    return align.graphs(left, right, @trusted, @options, (a, b) => not @banned.has((a, b)))
+  }
 
+  align.graphs_with_kinds(
+    left,
+    right,
+    @trusted,
+    a => @left.kinds[a],
+    b => @right.kinds[b],
+    @options,
+    (a, b) => {
+      if @left.kinds[a] != @right.kinds[b] { panic("the test was asked about two kinds") }
+      not @banned.has((a, b))
+    },
+  )
+}
+
+fn check(case: Case) {
+  found = case.solve()
   pairs = found.matches.map(each => (each.left, each.right))
   expect pairs.starts_with(case.trusted)
   expect Set.of(pairs.map(pair => pair.0)).size == pairs.size
@@ -191,15 +206,32 @@ fn Plain.join(edit self, from: Int, to: Int, is_two_way: Bool) {
   if is_two_way { @arcs.add((to, from)) }
 }
 
+// Now and then a node's kind differs between the editions, even if it's trusted.
+fn with_kinds(edit rng: random.Rng, take case: Case) -> Case {
+  size = max(case.left.size, case.right.size)
+  count = 1 + rng.below(if rng.chance(0.7) { 4 } else { size })
+  case.left.kinds = List.filled_by(size, _ => rng.below(count))
+  case.right.kinds =
+    case.left.kinds.map(kind => if rng.chance(0.1) { rng.below(count + 1) } else { kind })
+  case
+}
+
 test "on random editions of a graph, every step follows the rules" (seed: u64) {
   var rng = random.new(seed)
   for size in 7..14 { check(random_case(edit rng, size)) }
 }
 
+test "on random editions with kinds, every step follows the rules" (seed: u64) {
+  var rng = random.new(seed)
+  for size in 7..14 {
+    case = random_case(edit rng, size)
+    check(with_kinds(edit rng, case))
+  }
+}
+
 // With most nodes trusted from the start, the hubs have enough voters for their polls to be put
 // off.
-test "with hubs that are nearly alike, every step follows the rules" (seed: u64) {
-  var rng = random.new(seed)
+fn case_with_hubs(edit rng: random.Rng) -> Case {
   var case = random_case(edit rng, 36)
   case.trusted = List.filled_by(22, node => (node, node))
   for node in 0..30 {
@@ -210,7 +242,18 @@ test "with hubs that are nearly alike, every step follows the rules" (seed: u64)
     }
   }
 
-  check(case)
+  case
+}
+
+test "with hubs that are nearly alike, every step follows the rules" (seed: u64) {
+  var rng = random.new(seed)
+  check(case_with_hubs(edit rng))
+}
+
+test "with such hubs and kinds, every step follows the rules" (seed: u64) {
+  var rng = random.new(seed)
+  case = case_with_hubs(edit rng)
+  check(with_kinds(edit rng, case))
 }
 
 type Few = u8 where it < 5
