@@ -273,7 +273,7 @@ pub fn graphs_with_kinds<Left: Key + Copy + Owned, Right: Key + Copy + Owned, Ki
   right_side = Side<Right> { ids: right.ids, first: left.ids.size }
   var matched = match_trusted(left.ids, right.ids, trusted)
   both = side_by_side(left, right)
-  kinds = Kinds(left.ids.map(left_kind) + right.ids.map(right_kind))
+  kinds = Kinds(both, left.ids.map(left_kind) + right.ids.map(right_kind))
   bar = options.bar()
   spec trusted_count = matched.pairs.size
   polls = search.extend(edit matched, both, bar, (one, other) => {
@@ -354,7 +354,8 @@ fn passes<Left: Key + Copy + Owned, Right: Key + Copy + Owned>(
   one: Node,
   other: Node,
 ) -> Bool {
-  kinds.are_same(one, other) and could_match(left.id(min(one, other)), right.id(max(one, other)))
+  kinds.of(one) == kinds.of(other)
+    and could_match(left.id(min(one, other)), right.id(max(one, other)))
 }
 
 // One network that holds both graphs, with the right graph's nodes numbered after the left's.

@@ -1,22 +1,35 @@
-// Numbers the kinds of the nodes, so that they're quick to compare.
+// Numbers the nodes' kinds, and finds a node's neighbors of one kind without reading the rest.
 
-import ./network { Node }
+part proofs/kinds
+
+import ./network { Edge, Link, Network, Node, are_links_of, ways_between }
 
 pub type Kind = u32
 
-// If all the nodes are of one kind, as when the caller gives none, nothing is stored.
-pub type Kinds { of_nodes: List<Kind> = [] }
+// Node n's links are all_links[starts[n]..starts[n + 1]], in order of kind and then of neighbor. If
+// all the nodes are of one kind, as when the caller gives none, the lists are empty.
+pub type Kinds {
+  pub readonly edges: ProofOnly<List<Edge>>,
+  of_nodes: List<Kind> = [],
+  starts: List<Size> = [],
+  all_links: List<Link> = [],
+}
+  claim @of_nodes.is_empty() or lays_out(@edges, @of_nodes, @of_nodes.size, @starts, @all_links)
 
-// Takes the caller's kind for each node, in order.
-pub fn Kinds.new<Given: Key + Copy + Owned>(given: [Given]) -> Kinds {
+// Takes the caller's kind for each node of the network, in order.
+pub fn Kinds.new<Given: Key + Copy + Owned>(network: Network, given: [Given]) -> Kinds {
+  require given.size == network.node_count
+  claim result.edges == network.edges
   claim every a: Node {
     every b: Node {
-      max(a, b) >= given.size or result.are_same(a, b) == (given[a] == given[b])
+      max(a, b) >= given.size or (result.kind_of(a) == result.kind_of(b)) == (given[a] == given[b])
     }
   }
 
-  if given.all(each => each == given[0]) { return Kinds {} }
-  Kinds { of_nodes: numbered(given) }
+  if given.all(each => each == given[0]) { return Kinds { edges: proof_only(network.edges) } }
+  of_nodes = numbered(given)
+  (starts, all_links) = links_by_kind(network, of_nodes)
+  Kinds { edges: proof_only(network.edges), of_nodes, starts, all_links }
 }
 
 fn numbered<Given: Key + Copy + Owned>(given: [Given]) -> List<Kind> {
@@ -36,8 +49,53 @@ fn numbered<Given: Key + Copy + Owned>(given: [Given]) -> List<Kind> {
   numbers
 }
 
+fn links_by_kind(network: Network, of_nodes: [Kind]) -> (List<Size>, List<Link>) {
+  claim lays_out(network.edges, of_nodes, of_nodes.size, result.0, result.1)
+
+  var starts: List<Size> = [0], all_links = List<Link>()
+  for node in 0..of_nodes.size {
+    invariant lays_out(network.edges, of_nodes, node, starts, all_links)
+
+    all_links.extend(network.links(u32(node)))
+    all_links[starts[node]..].sort_by(link => of_nodes[link.neighbor])
+    starts.push(all_links.size)
+  }
+
+  (starts, all_links)
+}
+
+pub spec fn Kinds.kind_of(self, node: Node) -> Kind { kind_in(@of_nodes, node) }
+
 pub fn Kinds.of(self, node: Node) -> Kind {
+  claim result == @kind_of(node)
+
   if @of_nodes.is_empty() { 0 } else { @of_nodes[node] }
 }
 
-pub fn Kinds.are_same(self, a: Node, b: Node) -> Bool { @of(a) == @of(b) }
+// A node's links to the neighbors that are of the same kind as another node.
+internal fn Kinds.links(self, network: Network, node: Node, like: Node) -> [Link] {
+  proved require @edges == network.edges
+  claim @are_links_to(result, node, @kind_of(like))
+
+  if @of_nodes.is_empty() { return network.links(node) }
+  kind = @of_nodes[like]
+  links = @all_links[@starts[node]..@starts[Int(node) + 1]]
+  rest = links[links.partition_point(link => @of_nodes[link.neighbor] < kind)..]
+  rest[..rest.partition_point(link => @of_nodes[link.neighbor] == kind)]
+}
+
+// Whether the links name each of a node's neighbors of a kind once, in order, with just the right
+// directions.
+pub spec fn Kinds.are_links_to(self, links: [Link], node: Node, kind: Kind) -> Bool {
+  (every j in 0..links.size {
+    every i in 0..j { links[i].neighbor < links[j].neighbor }
+  })
+    and (every link in links {
+      @kind_of(link.neighbor) == kind and link.ways == ways_between(@edges, node, link.neighbor)
+    })
+    and every other: Node {
+      ways_between(@edges, node, other) == 0
+        or @kind_of(other) != kind
+        or any link in links { link.neighbor == other }
+    }
+}
