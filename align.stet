@@ -276,7 +276,7 @@ pub fn graphs_with_kinds<Left: Key + Copy + Owned, Right: Key + Copy + Owned, Ki
   kinds = Kinds(both, left.ids.map(left_kind) + right.ids.map(right_kind))
   bar = options.bar()
   spec trusted_count = matched.pairs.size
-  polls = search.extend(edit matched, both, bar, (one, other) => {
+  polls = search.extend(edit matched, both, kinds, bar, (one, other) => {
     passes(left_side, right_side, kinds, could_match, one, other)
   })
 

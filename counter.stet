@@ -7,6 +7,8 @@
 // votes for. A candidate that's on none of the lists read so far has at most one vote for each list
 // that's left. So the lists are read from the shortest, and the longest are seldom read at all.
 //
+// A voter's list has only the links to nodes of the polled node's kind.
+//
 // Candidates are considered in a shuffled order. A poll keeps the first two of those that tie, and
 // is held again when either is taken. In the caller's order those are often the next to be taken,
 // so every tied node would be polled again at every step.
@@ -14,8 +16,9 @@
 part proofs/counter
 
 import random
-import ./matching { Matching, Pair, links_give_votes, no_neighbor_between }
-import ./network { Edge, Link, Network, Node, Ways, degree_of, reversed, ways_between }
+import ./kinds { Kind, Kinds }
+import ./matching { Matching, Pair, links_give_votes }
+import ./network { Edge, Link, Network, Node, Ways, reversed, ways_between }
 import ./poll { Bar, Candidate, Poll }
 import ./roster { Roster, are_alike, is_roster }
 import ./votes { are_joined_alike, is_taken, support, votes }
@@ -24,11 +27,12 @@ import ./votes { are_joined_alike, is_taken, support, votes }
 type Voter { partner: Node, ways: Ways, link_count: Size }
 
 pub type Counter {
+  pub readonly kinds: read Kinds,
   pub readonly bar: Bar,
   // With n voters, a list of over long_factor * n * n links is too long to be tallied.
   long_factor: Size = 16,
-  // The neighbors of the partners whose lists were too long, less some that are matched.
-  rosters: Map<Node, Roster> = Map(),
+  // The lists that were too long, by partner and kind, less some nodes that are matched.
+  rosters: Map<(Node, Kind), Roster> = Map(),
   // The seed is fixed, so that the same input gives the same answer.
   rng: random.Rng = random.new(0),
   // The rest is scratch space. Between polls, every count is 0.
@@ -37,13 +41,13 @@ pub type Counter {
   counted: List<Node> = [],
 }
 
-pub fn Counter.new(node_count: Size, bar: Bar) -> Counter {
-  Counter { bar, counts: List<u32>.filled(node_count, 0) }
+pub fn Counter.new(node_count: Size, kinds: Kinds, bar: Bar) -> Counter {
+  Counter { kinds, bar, counts: List<u32>.filled(node_count, 0) }
 }
 
 // Whether the scratch space is clear, and the rosters have lost only nodes that are taken.
 pub spec fn Counter.is_ready(self, edges: [Edge], pairs: [Pair]) -> Bool {
-  are_clear(@counts) and are_open(@rosters, edges, pairs)
+  @kinds.edges == edges and are_clear(@counts) and are_open(@rosters, @kinds, pairs)
 }
 
 internal fn Counter.poll(
@@ -55,8 +59,8 @@ internal fn Counter.poll(
 ) -> Poll {
   spec edges = network.edges
   spec pairs = matching.pairs
-  proved require @is_ready(edges, pairs)
-  claim @is_ready(edges, pairs) and @bar == old @bar
+  proved require @is_ready(edges, pairs), @kinds.are_kept_by(could_match)
+  claim @is_ready(edges, pairs) and @bar == old @bar and identical(@kinds, old @kinds)
   claim result.sums_up(edges, pairs, @bar, node, could_match)
 
   @find_voters(network, matching, node)
@@ -66,15 +70,15 @@ internal fn Counter.poll(
   // A sample of the lists usually shows who will lead, and its votes say how many more to tally.
   var poll = Poll {}
   sampled = min(total / 4 + 2, short)
-  prove are_tallied(@counts, @counted, edges, @voters, 0)
-  @tally(network, 0, sampled)
+  prove are_tallied(@counts, @counted, @kinds, node, @voters, 0)
+  @tally(network, node, 0, sampled)
   if @counted.max_by(each => @counts[each]) is some(likely) and matching.is_free(likely) {
     @consider(edit poll, network, matching, node, likely, sampled, could_match)
   }
 
   // The one extra list rules out the many candidates that are on just one.
   tallied = (total - poll.cutoff(@bar) + 1).clamp(sampled, short)
-  @tally(network, sampled, tallied)
+  @tally(network, node, sampled, tallied)
   @rng.shuffle(edit @counted)
   for at, candidate in @counted {
     invariant poll.is_honest(edges, pairs, @bar, node, could_match)
@@ -92,7 +96,7 @@ internal fn Counter.poll(
   // Any other candidate is only on lists that weren't tallied.
   prove covers_backed(poll, edges, pairs, @bar, node, could_match, @voters, tallied)
   for at in tallied..total {
-    invariant are_open(@rosters, edges, pairs)
+    invariant are_open(@rosters, @kinds, pairs)
     invariant poll.is_honest(edges, pairs, @bar, node, could_match)
     invariant covers_backed(poll, edges, pairs, @bar, node, could_match, @voters, at)
 
@@ -100,9 +104,11 @@ internal fn Counter.poll(
     if total - at <= poll.cutoff(@bar) { break }
 
     partner = @voters[at].partner
-    var groups = @rosters.swap_remove(partner) else roster.of(network, matching, partner, edit @rng)
+    list = (partner, @kinds.of(node))
+    var groups = @rosters.swap_remove(list)
+      else roster.of(network, @kinds, matching, partner, like: node, edit @rng)
     @consider_list(edit poll, edit groups, network, matching, node, at, tallied, could_match)
-    @rosters[partner] = groups
+    @rosters[list] = groups
   }
 
   proof rest_cant_matter(poll, edges, pairs, @bar, node, could_match, @voters, total)
@@ -125,19 +131,21 @@ fn Counter.consider_list(
 ) {
   spec edges = network.edges
   spec pairs = matching.pairs
+  spec kind = @kinds.kind_of(node)
+  proved require @kinds.edges == edges, @kinds.are_kept_by(could_match)
   proved require 0 <= at < @voters.size, are_voters(@voters, edges, pairs, node)
-  proved require are_shortest_first(@voters, edges)
-  proved require are_tallied(@counts, @counted, edges, @voters, tallied)
-  proved require is_roster(groups, edges, pairs, @voters[at].partner)
+  proved require are_shortest_first(@voters, @kinds, node)
+  proved require are_tallied(@counts, @counted, @kinds, node, @voters, tallied)
+  proved require is_roster(groups, @kinds, pairs, @voters[at].partner, kind)
   proved require poll.is_honest(edges, pairs, @bar, node, could_match)
   proved require covers_backed(poll, edges, pairs, @bar, node, could_match, @voters, at)
-  claim is_roster(groups, edges, pairs, @voters[at].partner)
+  claim is_roster(groups, @kinds, pairs, @voters[at].partner, kind)
   claim poll.is_honest(edges, pairs, @bar, node, could_match)
   claim covers_backed(poll, edges, pairs, @bar, node, could_match, @voters, at + 1)
 
   var next: Size = 0
   while next < groups.size and @voters.size - at > poll.cutoff(@bar) {
-    invariant next <= groups.size and is_roster(groups, edges, pairs, @voters[at].partner)
+    invariant next <= groups.size and is_roster(groups, @kinds, pairs, @voters[at].partner, kind)
     invariant poll.is_honest(edges, pairs, @bar, node, could_match)
     invariant covers_backed(poll, edges, pairs, @bar, node, could_match, @voters, at)
     invariant every i in 0..next {
@@ -171,9 +179,11 @@ fn Counter.consider_group(
 ) {
   spec edges = network.edges
   spec pairs = matching.pairs
+  proved require @kinds.edges == edges, @kinds.are_kept_by(could_match)
   proved require 0 <= at < @voters.size, are_voters(@voters, edges, pairs, node)
-  proved require are_shortest_first(@voters, edges), are_alike(group, edges, @voters[at].partner)
-  proved require are_tallied(@counts, @counted, edges, @voters, tallied)
+  proved require are_shortest_first(@voters, @kinds, node),
+    are_alike(group, @kinds, @voters[at].partner, @kinds.kind_of(node))
+  proved require are_tallied(@counts, @counted, @kinds, node, @voters, tallied)
   proved require poll.is_honest(edges, pairs, @bar, node, could_match)
   proved require covers_backed(poll, edges, pairs, @bar, node, could_match, @voters, at)
   claim only_lost_taken(old group, group, pairs)
@@ -213,7 +223,7 @@ fn Counter.consider_group(
   prove every member in group {
     poll.covers(@bar, member, support(edges, pairs, node, member, could_match))
   } by {
-    same_later_votes(edges, @voters, at, old group, sample, member)
+    same_later_votes(@kinds, node, @voters, at, old group, sample, member)
   }
 }
 
@@ -228,7 +238,9 @@ fn Counter.clear_counts(edit self) {
 
 fn Counter.find_voters(edit self, network: Network, matching: Matching, node: Node) {
   spec edges = network.edges
-  claim are_voters(@voters, edges, matching.pairs, node) and are_shortest_first(@voters, edges)
+  proved require @kinds.edges == edges
+  claim are_voters(@voters, edges, matching.pairs, node)
+    and are_shortest_first(@voters, @kinds, node)
 
   @voters.clear()
   links = network.links(node)
@@ -239,10 +251,12 @@ fn Counter.find_voters(edit self, network: Network, matching: Matching, node: No
       )
     }
 
-    invariant every voter in @voters { voter.link_count == degree_of(edges, voter.partner) }
+    invariant every voter in @voters {
+      voter.link_count == @kinds.degree_of(voter.partner, @kinds.kind_of(node))
+    }
 
     partner = matching.partner(link.neighbor) else continue
-    link_count = network.degree(partner)
+    link_count = @kinds.degree(network, partner, like: node)
     voter = Voter { partner, ways: reversed(link.ways), link_count }
     proof backs_if_alike(edges, node, link, voter)
     @voters.push(voter)
@@ -262,34 +276,43 @@ fn Counter.find_voters(edit self, network: Network, matching: Matching, node: No
 }
 
 // Adds the votes of voters[from..to] to the counts.
-fn Counter.tally(edit self, network: Network, from: Int, to: Int) {
+fn Counter.tally(edit self, network: Network, node: Node, from: Int, to: Int) {
   spec edges = network.edges
-  proved require are_tallied(@counts, @counted, edges, @voters, from)
-  claim are_tallied(@counts, @counted, edges, @voters, to)
+  proved require @kinds.edges == edges, are_tallied(@counts, @counted, @kinds, node, @voters, from)
+  claim are_tallied(@counts, @counted, @kinds, node, @voters, to)
 
   for done, voter in @voters[from..to] {
-    invariant are_tallied(@counts, @counted, edges, @voters, from + done)
+    invariant are_tallied(@counts, @counted, @kinds, node, @voters, from + done)
 
-    links = network.links(voter.partner)
+    links = @kinds.links(network, voter.partner, like: node)
     for at, link in links {
       invariant every other: Node {
         is_counted(
           @counts,
           @counted,
+          @kinds,
+          node,
           other,
           backers(edges, @voters, from + done, other)
             + Int(at > 0 and other <= links[at - 1].neighbor and voter.backs(edges, other)),
         )
       }
 
-      proof no_neighbor_between(edges, links, voter.partner, at)
+      proof @kinds.no_neighbor_between(links, voter.partner, @kinds.kind_of(node), at)
       if (link.ways & voter.ways) == 0 { continue }
       if @counts[link.neighbor] == 0 { @counted.push(link.neighbor) }
       @counts[link.neighbor] += 1
     }
 
     prove every other: Node {
-      is_counted(@counts, @counted, other, backers(edges, @voters, from + done + 1, other))
+      is_counted(
+        @counts,
+        @counted,
+        @kinds,
+        node,
+        other,
+        backers(edges, @voters, from + done + 1, other),
+      )
     } by {
       one_more_voter(edges, @voters, from + done, other)
     }
@@ -310,8 +333,9 @@ fn Counter.consider(
 ) {
   spec edges = network.edges
   spec pairs = matching.pairs
+  proved require @kinds.edges == edges, @kinds.are_kept_by(could_match)
   proved require not is_taken(pairs, candidate), are_voters(@voters, edges, pairs, node)
-  proved require are_tallied(@counts, @counted, edges, @voters, tallied)
+  proved require are_tallied(@counts, @counted, @kinds, node, @voters, tallied)
   proved require poll.is_honest(edges, pairs, @bar, node, could_match)
   claim poll.is_honest(edges, pairs, @bar, node, could_match)
   claim poll.covers(@bar, candidate, support(edges, pairs, node, candidate, could_match))

@@ -23,17 +23,22 @@ fn plain_votes(network: Network, matching: Matching, right: Node) -> Int {
   matching.pairs.count(pair => (network.ways(pair.left, 0) & network.ways(pair.right, right)) != 0)
 }
 
-fn is_allowed(right: Node) -> Bool { right % 5 != 0 }
+fn is_allowed(kinds: Kinds, right: Node) -> Bool {
+  right % 5 != 0 and kinds.of(right) == kinds.of(0)
+}
 
 fn expect_true_poll(edit counter: Counter, network: Network, matching: Matching) {
   var all_votes = Map<Node, Int>()
   for number in side_size..2 * side_size {
     right = u32(number)
     votes = plain_votes(network, matching, right)
-    if votes > 0 and is_allowed(right) and matching.is_free(right) { all_votes[right] = votes }
+    if votes > 0 and is_allowed(counter.kinds, right) and matching.is_free(right) {
+      all_votes[right] = votes
+    }
   }
 
-  poll = counter.poll(network, matching, 0, (_, right) => is_allowed(right))
+  kinds = counter.kinds
+  poll = counter.poll(network, matching, 0, (_, right) => is_allowed(kinds, right))
   expect poll.leader?.votes == all_votes.values().max()
   leader = poll.leader else return
   expect all_votes.swap_remove(leader.node) == leader.votes
@@ -45,10 +50,12 @@ fn expect_true_poll(edit counter: Counter, network: Network, matching: Matching)
 
 test "a poll finds the leader and any close rival, whichever lists count as long" (seed: u64) {
   var rng = random.new(seed)
+  kind_count = each(1, 2, 4)
   for long_factor in [0, 1, 16] {
     for margin in 1..=3 {
       (network, trusted) = random_case(rng.next())
-      var counter = Counter(2 * side_size, Bar { min_votes: 1, margin })
+      kinds = Kinds(network, List.filled_by(2 * side_size, _ => rng.below(kind_count)))
+      var counter = Counter(2 * side_size, kinds, Bar { min_votes: 1, margin })
       counter.long_factor = long_factor
 
       // The same counter goes on while the rest of the nodes are matched.

@@ -2,7 +2,7 @@
 
 part proofs/kinds
 
-import ./network { Edge, Link, Network, Node, are_links_of, ways_between }
+import ./network { Edge, Link, Network, Node, are_links_of, degree_of, ways_between }
 
 pub type Kind = u32
 
@@ -82,6 +82,27 @@ internal fn Kinds.links(self, network: Network, node: Node, like: Node) -> [Link
   links = @all_links[@starts[node]..@starts[Int(node) + 1]]
   rest = links[links.partition_point(link => @of_nodes[link.neighbor] < kind)..]
   rest[..rest.partition_point(link => @of_nodes[link.neighbor] == kind)]
+}
+
+internal fn Kinds.degree(self, network: Network, node: Node, like: Node) -> Size {
+  proved require @edges == network.edges
+  claim result == @degree_of(node, @kind_of(like))
+
+  @links(network, node, like).size
+}
+
+// How many neighbors of a kind a node has.
+pub spec fn Kinds.degree_of(self, node: Node, kind: Kind) -> Int {
+  opaque
+  if @of_nodes.is_empty() { return degree_of(@edges, node) }
+  stretch(@starts, @all_links, node).count(link => @kind_of(link.neighbor) == kind)
+}
+
+// Whether a test only passes nodes of one kind.
+pub spec fn Kinds.are_kept_by(self, could_match: pure fn(Node, Node) -> Bool) -> Bool {
+  every a: Node {
+    every b: Node { @kind_of(a) == @kind_of(b) or not could_match(a, b) }
+  }
 }
 
 // Whether the links name each of a node's neighbors of a kind once, in order, with just the right

@@ -2,12 +2,15 @@
 //
 // Long lists of votes are read from the shortest. So when a hub's list is read, the lists that are
 // left treat a whole group alike, and one member shows whether any of them could have enough votes.
+//
+// A hub has a roster for each kind of neighbor, and sizes only count the neighbors of that kind.
 
 part proofs/roster
 
 import random
+import ./kinds { Kind, Kinds }
 import ./matching { Matching, Pair }
-import ./network { Edge, Link, Network, Node, degree_of, ways_between }
+import ./network { Edge, Link, Network, Node, ways_between }
 import ./votes { is_taken }
 
 pub type Roster = List<List<Node>>
@@ -15,12 +18,22 @@ pub type Roster = List<List<Node>>
 // What the members of a group have in common.
 type Likeness = same_hubs(List<Link>) | only(Node)
 
-// The groups and their members are in a shuffled order.
-pub fn of(network: Network, matching: Matching, hub: Node, edit rng: random.Rng) -> Roster {
-  claim is_roster(result, network.edges, matching.pairs, hub)
+// Groups the neighbors that are of the same kind as another node. The groups and their members are
+// in a shuffled order.
+internal fn of(
+  network: Network,
+  kinds: Kinds,
+  matching: Matching,
+  hub: Node,
+  like: Node,
+  edit rng: random.Rng,
+) -> Roster {
+  spec kind = kinds.kind_of(like)
+  proved require kinds.edges == network.edges
+  claim is_roster(result, kinds, matching.pairs, hub, kind)
 
   var members = List<Node>()
-  links = network.links(hub)
+  links = kinds.links(network, hub, like)
   for at, link in links {
     invariant every each in links[..at] {
       is_taken(matching.pairs, each.neighbor) or members.has(each.neighbor)
@@ -30,46 +43,63 @@ pub fn of(network: Network, matching: Matching, hub: Node, edit rng: random.Rng)
   }
 
   rng.shuffle(edit members)
-  hub_size = network.degree(hub)
-  groups = members.group_by(member => likeness(network, member, hub_size))
+  hub_size = kinds.degree(network, hub, like)
+  most_links = network.degree(hub).isqrt()
+  groups = members.group_by(member => likeness(network, kinds, member, like, hub_size, most_links))
   prove every key, group in groups {
-    every member in group { key.fits(network.edges, member, hub_size) }
+    every member in group { key.fits(kinds, member, kind, hub_size) }
   }
 
   prove every member in members {
     any _, group in groups { group.has(member) }
   }
 
-  proof groups_make_roster(groups, members, network.edges, matching.pairs, hub)
+  proof groups_make_roster(groups, members, kinds, matching.pairs, hub, kind)
   groups.values()
 }
 
-fn likeness(network: Network, member: Node, hub_size: Size) -> Likeness {
-  claim result.fits(network.edges, member, hub_size)
+fn likeness(
+  network: Network,
+  kinds: Kinds,
+  member: Node,
+  like: Node,
+  hub_size: Size,
+  most_links: Size,
+) -> Likeness {
+  proved require kinds.edges == network.edges
+  claim result.fits(kinds, member, kinds.kind_of(like), hub_size)
 
   // A member with many links may be on many rosters, and reading them for each would be slow.
   links = network.links(member)
-  if links.size > hub_size.isqrt() { return :only(member) }
-  :same_hubs(links.filter(link => network.degree(link.neighbor) >= hub_size))
+  if links.size > most_links { return :only(member) }
+  :same_hubs(links.filter(link => kinds.degree(network, link.neighbor, like) >= hub_size))
 }
 
-// Whether each group's members are alike, and every unmatched neighbor of the hub is in one.
-pub spec fn is_roster(groups: [List<Node>], edges: [Edge], pairs: [Pair], hub: Node) -> Bool {
+// Whether each group's members are alike, and each of the hub's unmatched neighbors of this kind is
+// in one.
+pub spec fn is_roster(
+  groups: [List<Node>],
+  kinds: Kinds,
+  pairs: [Pair],
+  hub: Node,
+  kind: Kind,
+) -> Bool {
   opaque
-  (every group in groups { are_alike(group, edges, hub) }) and every other: Node {
-    ways_between(edges, hub, other) == 0
+  (every group in groups { are_alike(group, kinds, hub, kind) }) and every other: Node {
+    ways_between(kinds.edges, hub, other) == 0
+      or kinds.kind_of(other) != kind
       or is_taken(pairs, other)
       or any group in groups { group.has(other) }
   }
 }
 
 // Whether each node with at least as many links as the hub is joined to all of these the same way.
-pub spec fn are_alike(group: [Node], edges: [Edge], hub: Node) -> Bool {
+pub spec fn are_alike(group: [Node], kinds: Kinds, hub: Node, kind: Kind) -> Bool {
   every a in group {
     every b in group {
       every other: Node {
-        degree_of(edges, other) < degree_of(edges, hub)
-          or ways_between(edges, other, a) == ways_between(edges, other, b)
+        kinds.degree_of(other, kind) < kinds.degree_of(hub, kind)
+          or ways_between(kinds.edges, other, a) == ways_between(kinds.edges, other, b)
       }
     }
   }

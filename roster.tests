@@ -21,7 +21,31 @@ test "a hub's unmatched neighbors are grouped by their links to hubs of its size
   var matching = Matching(40, 1), rng = random.new(0)
   matching.trust(10, 40)
 
-  groups = of(Network(41, edges), matching, 0, edit rng)
+  network = Network(41, edges)
+  groups = of(network, Kinds(network, [0; 41]), matching, 0, like: 0, edit rng)
   expected: Roster = [[11], [12, 13, 14, 15, 16, 17, 18, 19], [20, 21, 22, 23, 24], [25]]
   expect groups.map(group => group.sorted()).sorted() == expected
+}
+
+test "a roster has just one kind, and goes by how many neighbors of that kind a hub has" {
+  // Hub 0 has nodes 10 to 29. Hub 1 is larger, but has fewer of the even kind.
+  var edges = List<Edge>()
+  for node in 10..30 {
+    edges.push(Edge { from: 0, to: u32(node), is_two_way: true })
+  }
+
+  for node in 20..60 {
+    if node < 24 or node % 2 == 1 {
+      edges.push(Edge { from: 1, to: u32(node), is_two_way: true })
+    }
+  }
+
+  network = Network(60, edges)
+  kinds = Kinds(network, List.filled_by(60, node => node % 2))
+  var rng = random.new(0)
+  even = of(network, kinds, Matching(60, 0), 0, like: 2, edit rng)
+  expect even.map(group => group.sorted()) == [[10, 12, 14, 16, 18, 20, 22, 24, 26, 28]]
+
+  odd = of(network, kinds, Matching(60, 0), 0, like: 3, edit rng)
+  expect odd.map(group => group.sorted()).sorted() == [[11, 13, 15, 17, 19], [21, 23, 25, 27, 29]]
 }

@@ -21,34 +21,44 @@ spec fn are_voters(voters: [Voter], edges: [Edge], pairs: [Pair], node: Node) ->
   }
 }
 
-spec fn are_shortest_first(voters: [Voter], edges: [Edge]) -> Bool {
+spec fn are_shortest_first(voters: [Voter], kinds: Kinds, node: Node) -> Bool {
   opaque
+  kind = kinds.kind_of(node)
   every j in 0..voters.size {
     every i in 0..j {
-      degree_of(edges, voters[i].partner) <= degree_of(edges, voters[j].partner)
+      kinds.degree_of(voters[i].partner, kind) <= kinds.degree_of(voters[j].partner, kind)
     }
   }
 }
 
-// Whether the counts have the votes of just the first few voters.
+// Whether the counts have the votes of just the first few voters, for the nodes of this one's kind.
 spec fn are_tallied(
   counts: [u32],
   counted: [Node],
-  edges: [Edge],
+  kinds: Kinds,
+  node: Node,
   voters: [Voter],
   few: Int,
 ) -> Bool {
   every other: Node {
-    is_counted(counts, counted, other, backers(edges, voters, few, other))
+    is_counted(counts, counted, kinds, node, other, backers(kinds.edges, voters, few, other))
   }
 }
 
-spec fn is_counted(counts: [u32], counted: [Node], other: Node, count: Int) -> Bool {
+spec fn is_counted(
+  counts: [u32],
+  counted: [Node],
+  kinds: Kinds,
+  node: Node,
+  other: Node,
+  votes: Int,
+) -> Bool {
+  count = if kinds.kind_of(other) == kinds.kind_of(node) { votes } else { 0 }
   (counts.get(other) else 0) == count and (count == 0 or counted.has(other))
 }
 
-spec fn are_open(rosters: Map<Node, Roster>, edges: [Edge], pairs: [Pair]) -> Bool {
-  every partner, groups in rosters { is_roster(groups, edges, pairs, partner) }
+spec fn are_open(rosters: Map<(Node, Kind), Roster>, kinds: Kinds, pairs: [Pair]) -> Bool {
+  every list, groups in rosters { is_roster(groups, kinds, pairs, list.0, list.1) }
 }
 
 // Accepting more pairs leaves a counter ready.
@@ -72,15 +82,21 @@ proof fn one_more_voter(edges: [Edge], voters: [Voter], at: Int, other: Node) {
 
 // The voters whose lists are at least as long as a hub's treat a group on its roster alike.
 proof fn same_later_votes(
-  edges: [Edge],
+  kinds: Kinds,
+  node: Node,
   voters: [Voter],
   at: Int,
   group: [Node],
   a: Node,
   b: Node,
 ) {
-  require 0 <= at < voters.size, are_shortest_first(voters, edges)
-  require are_alike(group, edges, voters[at].partner), group.has(a), group.has(b)
+  edges = kinds.edges
+
+  require 0 <= at < voters.size, are_shortest_first(voters, kinds, node)
+  require are_alike(group, kinds, voters[at].partner, kinds.kind_of(node)),
+    group.has(a),
+    group.has(b)
+
   claim backers(edges, voters, voters.size, a) - backers(edges, voters, at, a)
     == backers(edges, voters, voters.size, b) - backers(edges, voters, at, b)
 

@@ -4,6 +4,12 @@ part of kinds
 
 spec fn kind_in(of_nodes: [Kind], node: Node) -> Kind { of_nodes.get(node) else 0 }
 
+spec fn stretch(starts: [Int], all_links: [Link], node: Int) -> [Link] {
+  from = starts.get(node) else return []
+  to = starts.get(node + 1) else return []
+  if 0 <= from <= to <= all_links.size { all_links[from..to] } else { [] }
+}
+
 // Whether the first few nodes have all their links, in order of kind and then of neighbor.
 spec fn lays_out(
   edges: [Edge],
@@ -31,4 +37,13 @@ spec fn are_by_kind(links: [Link], edges: [Edge], of_nodes: [Kind], node: Int) -
     and every other: Node {
       ways_between(edges, node, other) == 0 or any link in links { link.neighbor == other }
     }
+}
+
+pub proof fn Kinds.no_neighbor_between(self, links: [Link], node: Node, kind: Kind, at: Int) {
+  require @are_links_to(links, node, kind), 0 <= at < links.size
+  claim every other: Node {
+    if other < links[at].neighbor and (at == 0 or links[at - 1].neighbor < other) {
+      @kind_of(other) != kind or ways_between(@edges, node, other) == 0
+    }
+  }
 }

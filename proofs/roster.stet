@@ -2,13 +2,13 @@
 
 part of roster
 
-spec fn Likeness.fits(self, edges: [Edge], member: Node, hub_size: Int) -> Bool {
+spec fn Likeness.fits(self, kinds: Kinds, member: Node, kind: Kind, hub_size: Int) -> Bool {
   opaque
   match self {
     :only(node) => member == node
     :same_hubs(links) => every other: Node {
-      degree_of(edges, other) < hub_size
-        or ways_between(edges, member, other)
+      kinds.degree_of(other, kind) < hub_size
+        or ways_between(kinds.edges, member, other)
           == (links.first_where(link => link.neighbor == other)?.ways else 0)
     }
   }
@@ -17,12 +17,13 @@ spec fn Likeness.fits(self, edges: [Edge], member: Node, hub_size: Int) -> Bool 
 proof fn groups_make_roster(
   groups: Map<Likeness, List<Node>>,
   members: [Node],
-  edges: [Edge],
+  kinds: Kinds,
   pairs: [Pair],
   hub: Node,
+  kind: Kind,
 ) {
   require every key, group in groups {
-    every member in group { key.fits(edges, member, degree_of(edges, hub)) }
+    every member in group { key.fits(kinds, member, kind, kinds.degree_of(hub, kind)) }
   }
 
   require every member in members {
@@ -30,8 +31,11 @@ proof fn groups_make_roster(
   }
 
   require every other: Node {
-    ways_between(edges, hub, other) == 0 or is_taken(pairs, other) or members.has(other)
+    ways_between(kinds.edges, hub, other) == 0
+      or kinds.kind_of(other) != kind
+      or is_taken(pairs, other)
+      or members.has(other)
   }
 
-  claim is_roster(groups.values(), edges, pairs, hub)
+  claim is_roster(groups.values(), kinds, pairs, hub, kind)
 }

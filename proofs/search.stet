@@ -21,11 +21,14 @@ spec fn Search.is_current(
   pairs: [Pair],
   could_match: pure fn(Node, Node) -> Bool,
 ) -> Bool {
-  @counter.bar == @bar and @counter.is_ready(edges, pairs) and every node: Node {
-    node >= @standings.size
-      or is_taken(pairs, node)
-      or holds(outcome_of(@standings, node), @watchers, edges, pairs, @bar, node, could_match)
-  }
+  @counter.bar == @bar
+    and @counter.is_ready(edges, pairs)
+    and @counter.kinds.are_kept_by(could_match)
+    and every node: Node {
+      node >= @standings.size
+        or is_taken(pairs, node)
+        or holds(outcome_of(@standings, node), @watchers, edges, pairs, @bar, node, could_match)
+    }
 }
 
 spec fn holds(
@@ -248,7 +251,7 @@ proof fn starts_current(
   could_match: pure fn(Node, Node) -> Bool,
 ) {
   require search.counter.bar == search.bar, search.counter.is_ready(edges, pairs)
-  require search.has_started(edges, pairs, pairs)
+  require search.counter.kinds.are_kept_by(could_match), search.has_started(edges, pairs, pairs)
   claim search.is_current(edges, pairs, could_match)
   claim search.is_scheduled(edges, pairs, could_match, turn: none)
 }
