@@ -1,10 +1,10 @@
 // Aligns two editions of a large generated graph, and prints the time and how many matches are
 // right. Its arguments are a shape and a number of nodes, as in "roads 1000000".
 
-import align { Graph, Options }
+import align { Alignment, Graph, Options }
 import random
 
-// The last four are hard cases, with nodes that neighbor much of the graph.
+// The last six are hard cases, with nodes that neighbor much of the graph.
 type Shape =
   | sparse        // Random, with 12 neighbors a node.
   | dense         // Random, with 200 neighbors a node.
@@ -14,6 +14,8 @@ type Shape =
   | lost_hub      // A chain, a third of which shares one neighbor that the right edition lacks.
   | twin_hubs     // A chain, a third of which shares two neighbors that nothing tells apart.
   | common_parts  // A catalog in which half of the assemblies use nothing but common parts.
+  | categories    // A tree of assemblies that use common fasteners, and a test of 50 categories.
+  | descriptions  // The same tree, with a description for every three parts as the kinds.
 
 // A thing is a number from 0. The right edition calls it by the negative of that.
 data Editions { left: Graph<Int> = Graph.new(), right: Graph<Int> = Graph.new() }
@@ -82,6 +84,24 @@ fn edges_to_hubs(edit rng: random.Rng, size: Size) -> List<(Int, Int)> {
   edges
 }
 
+// The second fastener is used half as often as the first, the third a third as often, and so on.
+fn assembly_edges(edit rng: random.Rng, size: Size) -> List<(Int, Int)> {
+  var edges = List<(Int, Int)>()
+  fastener_count = size.ceil_div(600)
+  parts = size - fastener_count
+  for part in 1..parts {
+    edges.push((fastener_count + part, fastener_count + rng.below(part)))
+  }
+
+  for fastener in 0..fastener_count {
+    for _ in 0..size / 5 / (fastener + 1) {
+      edges.push((fastener, fastener_count + rng.below(parts)))
+    }
+  }
+
+  edges
+}
+
 fn generate(shape: Shape, size: Size) -> Editions {
   var rng = random.new(1)
   var edges = match shape {
@@ -92,6 +112,7 @@ fn generate(shape: Shape, size: Size) -> Editions {
     :catalog => chain_edges(size) + edges_to_hubs(edit rng, size)
     :common_parts => chain_edges(size / 2) + edges_to_hubs(edit rng, size)
     :lost_hub | :twin_hubs => chain_edges(size)
+    :categories | :descriptions => assembly_edges(edit rng, size)
   }
 
   if shape is :twin_hubs {
@@ -100,7 +121,7 @@ fn generate(shape: Shape, size: Size) -> Editions {
 
   loss = match shape {
     :sparse | :dense | :social => 0.05
-    :roads => 0.01
+    :roads | :categories | :descriptions => 0.01
     :catalog | :common_parts | :lost_hub | :twin_hubs => 0.0
   }
 
@@ -114,7 +135,8 @@ fn generate(shape: Shape, size: Size) -> Editions {
 
 fn trusted_things(shape: Shape, size: Size) -> List<Int> {
   match shape {
-    :sparse | :dense | :social | :roads => List.filled_by(size / 50, at => at * 50)
+    :sparse | :dense | :social | :roads | :categories | :descriptions =>
+      List.filled_by(size / 50, at => at * 50)
     :catalog | :common_parts => List.filled_by(hub_count + 2, at => at)
     :lost_hub | :twin_hubs => [hub_count, hub_count + 1]
   }
@@ -123,6 +145,35 @@ fn trusted_things(shape: Shape, size: Size) -> List<Int> {
 // Whether two places are at most one block apart.
 fn is_near(a: Int, b: Int, width: Int) -> Bool {
   (a % width - b % width).abs() <= 1 and (a / width - b / width).abs() <= 1
+}
+
+fn solve(
+  shape: Shape,
+  size: Size,
+  editions: Editions,
+  trusted: [(Int, Int)],
+) -> Alignment<Int, Int> {
+  Editions { left, right } = editions
+  if shape is :categories | :descriptions {
+    var rng = random.new(2)
+    count = if shape is :categories { 50 } else { size / 3 }
+    labels = List.filled_by(size, _ => "part of type {rng.below(count)}")
+    if shape is :categories {
+      return align.graphs(left, right, trusted, Options {}, (a, b) => labels[a] == labels[-b])
+    }
+
+    return align.graphs_with_kinds(left, right, trusted, a => labels[a], b => labels[-b])
+  }
+
+  options = Options { min_votes: if shape is :roads { 1 } else { 2 } }
+  width = size.isqrt()
+  align.graphs(
+    left,
+    right,
+    trusted,
+    options,
+    (a, b) => shape is not :roads or is_near(a, -b, width),
+  )
 }
 
 data Usage {}
@@ -144,13 +195,8 @@ fn main() {
     editions.right.add_node(right)
   }
 
-  options = Options { min_votes: if shape is :roads { 1 } else { 2 } }
-  width = size.isqrt()
   start = Clock.monotonic()
-  found = align.graphs(editions.left, editions.right, trusted, options, (left, right) => {
-    shape is not :roads or is_near(left, -right, width)
-  })
-
+  found = solve(shape, size, editions, trusted)
   time = Clock.monotonic() - start
   wrong = found.matches.count(each => each.left != -each.right)
   right = found.matches.size - wrong

@@ -21,6 +21,7 @@ check catalog 300000 300000 0
 check lost_hub 600000 599992 0
 check twin_hubs 300000 299992 0
 check common_parts 300000 150000 0
+check descriptions 300000 230000 0
 
 # Checks every step and every leftover of some large graphs with hubs, on a plain model.
 stet build replay/main.stet -o tmp/replay >/dev/null
