@@ -13,7 +13,10 @@ pub type Kinds {
   of_nodes: List<Kind> = [],
   starts: List<Size> = [],
   all_links: List<Link> = [],
+  // The kind of each link's neighbor, so that a search needn't jump about in of_nodes.
+  of_links: List<Kind> = [],
 }
+  claim @of_links == @all_links.map(link => kind_in(@of_nodes, link.neighbor))
   claim @of_nodes.is_empty() or lays_out(@edges, @of_nodes, @of_nodes.size, @starts, @all_links)
 
 // Takes the caller's kind for each node of the network, in order.
@@ -29,7 +32,8 @@ pub fn Kinds.new<Given: Key + Copy + Owned>(network: Network, given: [Given]) ->
   if given.all(each => each == given[0]) { return Kinds { edges: proof_only(network.edges) } }
   of_nodes = numbered(given)
   (starts, all_links) = links_by_kind(network, of_nodes)
-  Kinds { edges: proof_only(network.edges), of_nodes, starts, all_links }
+  of_links = all_links.map(link => of_nodes[link.neighbor])
+  Kinds { edges: proof_only(network.edges), of_nodes, starts, all_links, of_links }
 }
 
 fn numbered<Given: Key + Copy + Owned>(given: [Given]) -> List<Kind> {
@@ -79,9 +83,10 @@ internal fn Kinds.links(self, network: Network, node: Node, like: Node) -> [Link
 
   if @of_nodes.is_empty() { return network.links(node) }
   kind = @of_nodes[like]
-  links = @all_links[@starts[node]..@starts[Int(node) + 1]]
-  rest = links[links.partition_point(link => @of_nodes[link.neighbor] < kind)..]
-  rest[..rest.partition_point(link => @of_nodes[link.neighbor] == kind)]
+  (start, end) = (@starts[node], @starts[Int(node) + 1])
+  from = start + @of_links[start..end].partition_point(each => each < kind)
+  to = start + @of_links[start..end].partition_point(each => each <= kind)
+  @all_links[from..to]
 }
 
 internal fn Kinds.degree(self, network: Network, node: Node, like: Node) -> Size {
