@@ -7,7 +7,8 @@
 // votes for. A candidate that's on none of the lists read so far has at most one vote for each list
 // that's left. So the lists are read from the shortest, and the longest are seldom read at all.
 //
-// A voter's list has only the links to nodes of the polled node's kind.
+// A voter's list has only the links to nodes of the polled node's kind. Its length is judged by
+// Kinds.weight.
 //
 // Candidates are considered in a shuffled order. A poll keeps the first two of those that tie, and
 // is held again when either is taken. In the caller's order those are often the next to be taken,
@@ -24,12 +25,12 @@ import ./roster { Roster, are_alike, is_roster }
 import ./votes { are_joined_alike, is_taken, support, votes }
 
 // It votes for the nodes that its partner is joined to in any of these ways.
-type Voter { partner: Node, ways: Ways, link_count: Size }
+type Voter { partner: Node, ways: Ways, weight: Size }
 
 pub type Counter {
   pub readonly kinds: read Kinds,
   pub readonly bar: Bar,
-  // With n voters, a list of over long_factor * n * n links is too long to be tallied.
+  // With n voters, a list whose weight is over long_factor * n * n is too long to be tallied.
   long_factor: Size = 16,
   // The lists that were too long, by partner and kind, less some nodes that are matched.
   rosters: Map<(Node, Kind), Roster> = Map(),
@@ -65,7 +66,7 @@ internal fn Counter.poll(
 
   @find_voters(network, matching, node)
   total = @voters.size
-  short = @voters.partition_point(voter => voter.link_count / total <= @long_factor * total)
+  short = @voters.partition_point(voter => voter.weight / total <= @long_factor * total)
 
   // A sample of the lists usually shows who will lead, and its votes say how many more to tally.
   var poll = Poll {}
@@ -252,18 +253,18 @@ fn Counter.find_voters(edit self, network: Network, matching: Matching, node: No
     }
 
     invariant every voter in @voters {
-      voter.link_count == @kinds.degree_of(voter.partner, @kinds.kind_of(node))
+      voter.weight == @kinds.weight_of(voter.partner, @kinds.kind_of(node))
     }
 
     partner = matching.partner(link.neighbor) else continue
-    link_count = @kinds.degree(network, partner, like: node)
-    voter = Voter { partner, ways: reversed(link.ways), link_count }
+    weight = @kinds.weight(network, partner, like: node)
+    voter = Voter { partner, ways: reversed(link.ways), weight }
     proof backs_if_alike(edges, node, link, voter)
     @voters.push(voter)
   }
 
   spec unsorted = @voters
-  @voters.sort_by(voter => voter.link_count)
+  @voters.sort_by(voter => voter.weight)
   prove every other: Node {
     backers(edges, @voters, @voters.size, other) == votes(edges, matching.pairs, node, other)
   } by {

@@ -89,18 +89,24 @@ internal fn Kinds.links(self, network: Network, node: Node, like: Node) -> [Link
   @all_links[from..to]
 }
 
-internal fn Kinds.degree(self, network: Network, node: Node, like: Node) -> Size {
-  proved require @edges == network.edges
-  claim result == @degree_of(node, @kind_of(like))
+// A list of this many links takes about as long to read as a hub's roster takes to search.
+const few_links = 128
 
-  @links(network, node, like).size
+// How long that list counts as. Unless it has only a few links, that's as long as the node's whole
+// list. Otherwise kinds would cut a hub's list into pieces that are just short enough to be read in
+// full at every poll, and giving them would make it slower.
+internal fn Kinds.weight(self, network: Network, node: Node, like: Node) -> Size {
+  proved require @edges == network.edges
+  claim result == @weight_of(node, @kind_of(like))
+
+  size = @links(network, node, like).size
+  if size <= few_links { size } else { network.degree(node) }
 }
 
-// How many neighbors of a kind a node has.
-pub spec fn Kinds.degree_of(self, node: Node, kind: Kind) -> Int {
+pub spec fn Kinds.weight_of(self, node: Node, kind: Kind) -> Int {
   opaque
-  if @of_nodes.is_empty() { return degree_of(@edges, node) }
-  stretch(@starts, @all_links, node).count(link => @kind_of(link.neighbor) == kind)
+  size = stretch(@starts, @all_links, node).count(link => @kind_of(link.neighbor) == kind)
+  if @of_nodes.is_empty() or size > few_links { degree_of(@edges, node) } else { size }
 }
 
 // Whether a test only passes nodes of one kind.

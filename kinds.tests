@@ -22,3 +22,13 @@ test "if there's only one kind, nothing is stored" {
   expect kinds.of_nodes.is_empty() and kinds.all_links.is_empty()
   expect kinds.links(network, 0, like: 0) == network.links(0)
 }
+
+test "a list with more than a few links weighs as much as the node's whole list" {
+  // Node 0 has 128 red neighbors, 129 green ones and no blue one.
+  network =
+    Network(258, List.filled_by(257, at => Edge { from: 0, to: u32(at + 1), is_two_way: true }))
+  kinds = Kinds(network, [Color.blue] + List.filled(128, Color.red) + List.filled(129, Color.green))
+  expect kinds.weight(network, 0, like: 0) == 0
+  expect kinds.weight(network, 0, like: 1) == 128
+  expect kinds.weight(network, 0, like: 257) == 257
+}

@@ -3,7 +3,7 @@
 // Long lists of votes are read from the shortest. So when a hub's list is read, the lists that are
 // left treat a whole group alike, and one member shows whether any of them could have enough votes.
 //
-// A hub has a roster for each kind of neighbor, and sizes only count the neighbors of that kind.
+// A hub has a roster for each kind of neighbor, and its size is its weight for that kind.
 
 part proofs/roster
 
@@ -43,11 +43,12 @@ internal fn of(
   }
 
   rng.shuffle(edit members)
-  hub_size = kinds.degree(network, hub, like)
+  hub_weight = kinds.weight(network, hub, like)
   most_links = network.degree(hub).isqrt()
-  groups = members.group_by(member => likeness(network, kinds, member, like, hub_size, most_links))
+  groups =
+    members.group_by(member => likeness(network, kinds, member, like, hub_weight, most_links))
   prove every key, group in groups {
-    every member in group { key.fits(kinds, member, kind, hub_size) }
+    every member in group { key.fits(kinds, member, kind, hub_weight) }
   }
 
   prove every member in members {
@@ -63,16 +64,16 @@ fn likeness(
   kinds: Kinds,
   member: Node,
   like: Node,
-  hub_size: Size,
+  hub_weight: Size,
   most_links: Size,
 ) -> Likeness {
   proved require kinds.edges == network.edges
-  claim result.fits(kinds, member, kinds.kind_of(like), hub_size)
+  claim result.fits(kinds, member, kinds.kind_of(like), hub_weight)
 
   // A member with many links may be on many rosters, and reading them for each would be slow.
   links = network.links(member)
   if links.size > most_links { return :only(member) }
-  :same_hubs(links.filter(link => kinds.degree(network, link.neighbor, like) >= hub_size))
+  :same_hubs(links.filter(link => kinds.weight(network, link.neighbor, like) >= hub_weight))
 }
 
 // Whether each group's members are alike, and each of the hub's unmatched neighbors of this kind is
@@ -93,12 +94,12 @@ pub spec fn is_roster(
   }
 }
 
-// Whether each node with at least as many links as the hub is joined to all of these the same way.
+// Whether each node with at least the hub's weight is joined to all of these the same way.
 pub spec fn are_alike(group: [Node], kinds: Kinds, hub: Node, kind: Kind) -> Bool {
   every a in group {
     every b in group {
       every other: Node {
-        kinds.degree_of(other, kind) < kinds.degree_of(hub, kind)
+        kinds.weight_of(other, kind) < kinds.weight_of(hub, kind)
           or ways_between(kinds.edges, other, a) == ways_between(kinds.edges, other, b)
       }
     }

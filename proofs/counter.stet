@@ -26,7 +26,7 @@ spec fn are_shortest_first(voters: [Voter], kinds: Kinds, node: Node) -> Bool {
   kind = kinds.kind_of(node)
   every j in 0..voters.size {
     every i in 0..j {
-      kinds.degree_of(voters[i].partner, kind) <= kinds.degree_of(voters[j].partner, kind)
+      kinds.weight_of(voters[i].partner, kind) <= kinds.weight_of(voters[j].partner, kind)
     }
   }
 }

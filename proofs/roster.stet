@@ -2,12 +2,12 @@
 
 part of roster
 
-spec fn Likeness.fits(self, kinds: Kinds, member: Node, kind: Kind, hub_size: Int) -> Bool {
+spec fn Likeness.fits(self, kinds: Kinds, member: Node, kind: Kind, hub_weight: Int) -> Bool {
   opaque
   match self {
     :only(node) => member == node
     :same_hubs(links) => every other: Node {
-      kinds.degree_of(other, kind) < hub_size
+      kinds.weight_of(other, kind) < hub_weight
         or ways_between(kinds.edges, member, other)
           == (links.first_where(link => link.neighbor == other)?.ways else 0)
     }
@@ -23,7 +23,7 @@ proof fn groups_make_roster(
   kind: Kind,
 ) {
   require every key, group in groups {
-    every member in group { key.fits(kinds, member, kind, kinds.degree_of(hub, kind)) }
+    every member in group { key.fits(kinds, member, kind, kinds.weight_of(hub, kind)) }
   }
 
   require every member in members {

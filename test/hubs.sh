@@ -23,3 +23,6 @@ for hubs in 1 3; do
   check apart $hubs 2 "0 matched, 0 doubtful, 200000 unsupported"
   check apart $hubs 50000 "0 matched, 0 doubtful, 200000 unsupported"
 done
+
+# Each kind's share of these hubs' lists would be short enough to tally, if that were all they had.
+check tidy 17 4500 "0 matched, 200000 doubtful, 0 unsupported"
