@@ -1,6 +1,6 @@
 // Aligns two editions of a large parts catalog, and prints the time and how many matches are right.
 // Its arguments are the catalog's name, or a seed to draw one by, and its number of parts, as in
-// "depot 100000".
+// "depot 100000". A number of kinds may follow.
 //
 // Unlike bench/, both editions list their parts in the same tidy order, as real catalogs do.
 
@@ -31,7 +31,13 @@ fn Family.right_uses(self) -> List<Use> { @revised else @uses }
 data Joined { from: Int, to: Int, is_two_way: Bool = true }
 
 // A node has the same id in both editions. The hubs that families use come first, and are trusted.
-data Catalog { node_count: Size, left: List<Joined>, right: List<Joined>, trusted: List<Int> }
+data Catalog {
+  node_count: Size,
+  left: List<Joined>,
+  right: List<Joined>,
+  trusted: List<Int>,
+  kinds: List<Int> = [],
+}
 
 fn Use.edge(self, part: Int) -> Joined {
   match @joint {
@@ -77,6 +83,12 @@ fn catalog_of(families: [Family], part_count: Size) -> Catalog {
   var catalog = Catalog { node_count, left: [], right: [], trusted }
   for family in families { catalog.add_family(family, part_count / families.size) }
   catalog
+}
+
+// The kinds are dealt out in turn, to two nodes at a time, which are often an assembly and its
+// part.
+fn Catalog.give_kinds(edit self, count: Size) {
+  @kinds = List.filled_by(@node_count, node => node / 2 % count)
 }
 
 fn using(hubs: [Int]) -> List<Use> { hubs.map(hub => Use { hub }) }
@@ -173,19 +185,23 @@ fn graph_of(edges: [Joined], node_count: Size) -> Graph<Int> {
 
 fn Catalog.solve(self) -> Alignment<Int, Int> {
   trusted = @trusted.map(node => (node, node))
-  align.graphs(graph_of(@left, @node_count), graph_of(@right, @node_count), trusted)
+  left = graph_of(@left, @node_count)
+  right = graph_of(@right, @node_count)
+  if @kinds.is_empty() { return align.graphs(left, right, trusted) }
+  align.graphs_with_kinds(left, right, trusted, node => @kinds[node], node => @kinds[node])
 }
 
 data Usage {}
 
 Usage is Shown {
   fn text(self) -> Text {
-    "give a catalog's name or a seed, and a number of parts from 100 to 100000000"
+    "give a catalog's name or a seed, a number of parts from 100 to 100000000, and perhaps kinds"
   }
 }
 
 fn main() {
-  [name_text, size_text] = Env.args() else fail Usage {}
+  args = Env.args()
+  [name_text, size_text, ..] = args else fail Usage {}
   size = size_text.to_int() else fail Usage {}
   if not 100 <= size <= 100_000_000 { fail Usage {} }
   label = name_text.utf8_lossy()
@@ -195,7 +211,13 @@ fn main() {
     random_families(label.to_u64() else fail Usage {})
   }
 
-  catalog = catalog_of(families, size)
+  var catalog = catalog_of(families, size)
+  if args.get(2) is some(count_text) {
+    count = count_text.to_int() else fail Usage {}
+    if not 1 <= count <= size or args.size > 3 { fail Usage {} }
+    catalog.give_kinds(count)
+  }
+
   start = Clock.monotonic()
   found = catalog.solve()
   time = Clock.monotonic() - start

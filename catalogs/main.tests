@@ -1,18 +1,19 @@
 import align { Options }
 import /replay/model { Case, Plain }
 
-fn plain_of(edges: [Joined], node_count: Size) -> Plain {
-  var plain = Plain.new(node_count)
+fn plain_of(edges: [Joined], catalog: Catalog) -> Plain {
+  var plain = Plain { ..Plain.new(catalog.node_count), kinds: catalog.kinds }
   for edge in edges { plain.join(edge.from, edge.to, edge.is_two_way) }
   plain
 }
 
 // With this many parts, most hubs' lists are too long to be tallied.
-fn replay(families: [Family]) {
-  catalog = catalog_of(families, 200)
+fn replay(families: [Family], kind_count: Size? = none) {
+  var catalog = catalog_of(families, 200)
+  if kind_count is some(count) { catalog.give_kinds(count) }
   case = Case {
-    left: plain_of(catalog.left, catalog.node_count),
-    right: plain_of(catalog.right, catalog.node_count),
+    left: plain_of(catalog.left, catalog),
+    right: plain_of(catalog.right, catalog),
     modulus: 1,
     trusted: catalog.trusted.map(node => (node, node)),
     options: Options {},
@@ -29,4 +30,9 @@ test "in each named catalog, every step follows the rules" {
 test "in any drawn catalog, every step follows the rules" (seed: u64) {
   set_time_limit(120s)
   replay(random_families(seed))
+}
+
+test "in any drawn catalog with kinds, every step follows the rules" (seed: u64) {
+  set_time_limit(120s)
+  replay(random_families(seed), kind_count: [2, 3, 40][Int(seed % 3)])
 }

@@ -22,3 +22,10 @@ check crowded 100000 "100018 right, 0 wrong, 2 doubtful"
 
 # A few hubs mustn't make any catalog slow, however its parts use them in either edition.
 for seed in $(seq 60); do timeout 20 tmp/catalogs "$seed" 60000; done
+
+# Nor must kinds, whether they're few and large or many and small.
+for kinds in 2 50 20000; do
+  for name in kits spares depot overlap replaced reversed crowded $(seq 10); do
+    timeout 20 tmp/catalogs "$name" 60000 $kinds
+  done
+done
