@@ -90,7 +90,7 @@ internal fn Kinds.links(self, network: Network, node: Node, like: Node) -> [Link
 }
 
 // A list of this many links takes about as long to read as a hub's roster takes to search.
-const few_links = 128
+const few_links = 32
 
 // How long that list counts as. Unless it has only a few links, that's as long as the node's whole
 // list. Otherwise kinds would cut a hub's list into pieces that are just short enough to be read in

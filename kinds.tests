@@ -24,11 +24,11 @@ test "if there's only one kind, nothing is stored" {
 }
 
 test "a list with more than a few links weighs as much as the node's whole list" {
-  // Node 0 has 128 red neighbors, 129 green ones and no blue one.
+  // Node 0 has 32 red neighbors, 33 green ones and no blue one.
   network =
-    Network(258, List.filled_by(257, at => Edge { from: 0, to: u32(at + 1), is_two_way: true }))
-  kinds = Kinds(network, [Color.blue] + List.filled(128, Color.red) + List.filled(129, Color.green))
+    Network(66, List.filled_by(65, at => Edge { from: 0, to: u32(at + 1), is_two_way: true }))
+  kinds = Kinds(network, [Color.blue] + List.filled(32, Color.red) + List.filled(33, Color.green))
   expect kinds.weight(network, 0, like: 0) == 0
-  expect kinds.weight(network, 0, like: 1) == 128
-  expect kinds.weight(network, 0, like: 257) == 257
+  expect kinds.weight(network, 0, like: 1) == 32
+  expect kinds.weight(network, 0, like: 65) == 65
 }
