@@ -354,8 +354,7 @@ fn passes<Left: Key + Copy + Owned, Right: Key + Copy + Owned>(
   one: Node,
   other: Node,
 ) -> Bool {
-  kinds.of(one) == kinds.of(other)
-    and could_match(left.id(min(one, other)), right.id(max(one, other)))
+  kinds.are_same(one, other) and could_match(left.id(min(one, other)), right.id(max(one, other)))
 }
 
 // One network that holds both graphs, with the right graph's nodes numbered after the left's.

@@ -264,7 +264,7 @@ fn Counter.find_voters(edit self, network: Network, matching: Matching, node: No
   }
 
   spec unsorted = @voters
-  @voters.sort_by(voter => voter.weight)
+  if @voters.size > 1 { @voters.sort_by(voter => voter.weight) }
   prove every other: Node {
     backers(edges, @voters, @voters.size, other) == votes(edges, matching.pairs, node, other)
   } by {
@@ -277,7 +277,7 @@ fn Counter.find_voters(edit self, network: Network, matching: Matching, node: No
 }
 
 // Adds the votes of voters[from..to] to the counts.
-fn Counter.tally(edit self, network: Network, node: Node, from: Int, to: Int) {
+inline fn Counter.tally(edit self, network: Network, node: Node, from: Int, to: Int) {
   spec edges = network.edges
   proved require @kinds.edges == edges, are_tallied(@counts, @counted, @kinds, node, @voters, from)
   claim are_tallied(@counts, @counted, @kinds, node, @voters, to)
@@ -361,6 +361,8 @@ fn Counter.look_up(self, network: Network, candidate: Node, from: Int, cutoff: I
     backers(edges, @voters, @voters.size, candidate) - backers(edges, @voters, from, candidate)
   claim result == exact or exact <= result <= cutoff
 
+  degree = network.degree(candidate)
+
   // Assume that it gets all of those votes, and stop as soon as it has lost too many.
   var most = @voters.size - from
   for at, voter in @voters[from..] {
@@ -371,7 +373,15 @@ fn Counter.look_up(self, network: Network, candidate: Node, from: Int, cutoff: I
         - (from + at)
 
     if most <= cutoff { break }
-    if (network.ways(voter.partner, candidate) & voter.ways) == 0 { most -= 1 }
+
+    // Either end knows of the link, and the shorter list is quicker to search.
+    ways = if degree < network.degree(voter.partner) {
+      reversed(network.ways(candidate, voter.partner))
+    } else {
+      network.ways(voter.partner, candidate)
+    }
+
+    if (ways & voter.ways) == 0 { most -= 1 }
   }
 
   most

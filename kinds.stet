@@ -70,6 +70,12 @@ fn links_by_kind(network: Network, of_nodes: [Kind]) -> (List<Size>, List<Link>)
 
 pub spec fn Kinds.kind_of(self, node: Node) -> Kind { kind_in(@of_nodes, node) }
 
+pub fn Kinds.are_same(self, a: Node, b: Node) -> Bool {
+  claim result == (@kind_of(a) == @kind_of(b))
+
+  @of_nodes.is_empty() or @of_nodes[a] == @of_nodes[b]
+}
+
 pub fn Kinds.of(self, node: Node) -> Kind {
   claim result == @kind_of(node)
 
@@ -77,12 +83,19 @@ pub fn Kinds.of(self, node: Node) -> Kind {
 }
 
 // A node's links to the neighbors that are of the same kind as another node.
-internal fn Kinds.links(self, network: Network, node: Node, like: Node) -> [Link] {
+internal inline fn Kinds.links(self, network: Network, node: Node, like: Node) -> [Link] {
   proved require @edges == network.edges
   claim @are_links_to(result, node, @kind_of(like))
 
-  if @of_nodes.is_empty() { return network.links(node) }
-  kind = @of_nodes[like]
+  if @of_nodes.is_empty() { network.links(node) } else { @search(node, @of_nodes[like]) }
+}
+
+fn Kinds.search(self, node: Node, kind: Kind) -> [Link] {
+  proved require not @of_nodes.is_empty()
+  claim @are_links_to(result, node, kind)
+  claim result.size
+    == stretch(@starts, @all_links, node).count(link => @kind_of(link.neighbor) == kind)
+
   (start, end) = (@starts[node], @starts[Int(node) + 1])
   from = start + @of_links[start..end].partition_point(each => each < kind)
   to = start + @of_links[start..end].partition_point(each => each <= kind)
@@ -95,11 +108,12 @@ const few_links = 32
 // How long that list counts as. Unless it has only a few links, that's as long as the node's whole
 // list. Otherwise kinds would cut a hub's list into pieces that are just short enough to be read in
 // full at every poll, and giving them would make it slower.
-internal fn Kinds.weight(self, network: Network, node: Node, like: Node) -> Size {
+internal inline fn Kinds.weight(self, network: Network, node: Node, like: Node) -> Size {
   proved require @edges == network.edges
   claim result == @weight_of(node, @kind_of(like))
 
-  size = @links(network, node, like).size
+  if @of_nodes.is_empty() { return network.degree(node) }
+  size = @search(node, @of_nodes[like]).size
   if size <= few_links { size } else { network.degree(node) }
 }
 
