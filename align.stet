@@ -302,6 +302,12 @@ pub fn graphs_with_kinds<Left: Key + Copy + Owned, Right: Key + Copy + Owned, Ki
     (one, other) => passes(left_side, right_side, kinds, could_match, one, other),
   )
 
+  proof numbered.stage.only_trusted_fail(
+    trusted,
+    options,
+    (a, b) => left_kind(a) == right_kind(b) and could_match(a, b),
+  )
+
   left_over = leftovers(left_side, right_side, both, matched, polls, bar)
   right_over = leftovers(right_side, left_side, both, matched, polls, bar)
   proof {

@@ -198,9 +198,10 @@ fn Counter.consider_group(
   }
 
   sample = group.first() else return
-  most = @look_up(network, sample, at, poll.cutoff(@bar))
-  var next: Size = 0
-  while next < group.size and most > poll.cutoff(@bar) {
+  var cutoff = poll.cutoff(@bar), next: Size = 0
+  most = @look_up(network, sample, at, cutoff)
+  while next < group.size and most > cutoff {
+    invariant cutoff == poll.cutoff(@bar)
     invariant next <= group.size and only_lost_taken(old group, group, pairs)
     invariant poll.is_honest(edges, pairs, @bar, node, could_match)
     invariant covers_more(old poll, poll, @bar)
@@ -213,6 +214,7 @@ fn Counter.consider_group(
       // A strict test may fail nearly all of them, and is quicker to ask than the lists.
       if could_match(node, member) {
         @consider(edit poll, network, matching, node, member, tallied, could_match)
+        cutoff = poll.cutoff(@bar)
       }
 
       next += 1

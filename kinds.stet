@@ -25,7 +25,7 @@ pub fn Kinds.new<Given: Key + Copy + Owned>(network: Network, given: [Given]) ->
   claim result.edges == network.edges
   claim every a: Node {
     every b: Node {
-      max(a, b) >= given.size or (result.kind_of(a) == result.kind_of(b)) == (given[a] == given[b])
+      max(a, b) >= given.size or result.are_same(a, b) == (given[a] == given[b])
     }
   }
 
@@ -71,9 +71,7 @@ fn links_by_kind(network: Network, of_nodes: [Kind]) -> (List<Size>, List<Link>)
 pub spec fn Kinds.kind_of(self, node: Node) -> Kind { kind_in(@of_nodes, node) }
 
 pub fn Kinds.are_same(self, a: Node, b: Node) -> Bool {
-  claim result == (@kind_of(a) == @kind_of(b))
-
-  @of_nodes.is_empty() or @of_nodes[a] == @of_nodes[b]
+  @of_nodes.is_empty() or @of_nodes.get(a) == @of_nodes.get(b)
 }
 
 pub fn Kinds.of(self, node: Node) -> Kind {
@@ -99,6 +97,12 @@ fn Kinds.search(self, node: Node, kind: Kind) -> [Link] {
   (start, end) = (@starts[node], @starts[Int(node) + 1])
   from = start + @of_links[start..end].partition_point(each => each < kind)
   to = start + @of_links[start..end].partition_point(each => each <= kind)
+  proof count_one_run(
+    @all_links[start..end],
+    from - start,
+    to - start,
+    link => @kind_of(link.neighbor) == kind,
+  )
   @all_links[from..to]
 }
 
@@ -109,8 +113,7 @@ const few_links = 32
 // list. Otherwise kinds would cut a hub's list into pieces that are just short enough to be read in
 // full at every poll, and giving them would make it slower.
 internal inline fn Kinds.weight(self, network: Network, node: Node, like: Node) -> Size {
-  proved require @edges == network.edges
-  claim result == @weight_of(node, @kind_of(like))
+  claim if @edges == network.edges { result == @weight_of(node, @kind_of(like)) }
 
   if @of_nodes.is_empty() { return network.degree(node) }
   size = @search(node, @of_nodes[like]).size

@@ -13,3 +13,24 @@ pub fn with_any_test(
 ) -> Alignment<Int, Int> fails BadPair {
   align.graphs(left, right, trusted, options, (a, b) => passing.has((a, b)))
 }
+
+// In the same way, a map can stand for any kinds.
+pub fn with_any_kinds(
+  left: Graph<Int>,
+  right: Graph<Int>,
+  trusted: [(Int, Int)],
+  left_kinds: Map<Int, Int>,
+  right_kinds: Map<Int, Int>,
+  options: Options,
+  passing: Set<(Int, Int)>,
+) -> Alignment<Int, Int> fails BadPair {
+  align.graphs_with_kinds(
+    left,
+    right,
+    trusted,
+    a => left_kinds.get(a) else 0,
+    b => right_kinds.get(b) else 0,
+    options,
+    (a, b) => passing.has((a, b)),
+  )
+}

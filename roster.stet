@@ -67,8 +67,9 @@ fn likeness(
   hub_weight: Size,
   most_links: Size,
 ) -> Likeness {
-  proved require kinds.edges == network.edges
-  claim result.fits(kinds, member, kinds.kind_of(like), hub_weight)
+  claim if kinds.edges == network.edges {
+    result.fits(kinds, member, kinds.kind_of(like), hub_weight)
+  }
 
   // A member with many links may be on many rosters, and reading them for each would be slow.
   links = network.links(member)

@@ -45,6 +45,22 @@ proof fn trusted_are_first<Left: Key + Copy + Owned, Right: Key + Copy + Owned>(
   claim are_trusted_first(matches, trusted)
 }
 
+proof fn Stage.only_trusted_fail(
+  self,
+  trusted: [(Left, Right)],
+  options: Options,
+  could_match: pure fn(Left, Right) -> Bool,
+) {
+  require @matches.size <= 1 << 56, @is_earned(trusted, options, could_match)
+  claim every each in @matches {
+    could_match(each.left, each.right) or trusted.has((each.left, each.right))
+  }
+
+  prove every at, each in @matches {
+    trusted.has((each.left, each.right)) or @before(at).is_open(each.left, each.right, could_match)
+  }
+}
+
 // Whether the edges are those of both graphs, with the right graph's nodes numbered second.
 spec fn holds_both<Left: Key + Copy + Owned, Right: Key + Copy + Owned>(
   left: Graph<Left>,
@@ -174,6 +190,7 @@ proof fn Numbered.same_support(
   @same_votes(l, r, a, b)
   prove is_taken(@pairs, l) == any each in @stage.matches { each.left == a }
   prove is_taken(@pairs, r) == any each in @stage.matches { each.right == b }
+  prove @stage.left.ids.key_at(l) == a and @stage.right.ids.key_at(r - @stage.left.ids.size) == b
   prove could_pair(l, r) == could_match(a, b) and could_pair(r, l) == could_match(a, b)
 }
 
@@ -302,6 +319,8 @@ proof fn Numbered.follows_the_rules(
     pair = @pairs[at]
     each = @stage.matches[at]
     @before(at).same_evidence(pair, each)
+    prove @before(at).has_same_test(could_match, could_pair)
+    prove search.are_winners(@edges, @pairs[..at], options.bar(), pair.left, pair.right, could_pair)
     @before(at).winners_are_allowed(
       pair.left, pair.right, each.left, each.right, options, could_match, could_pair,
     )

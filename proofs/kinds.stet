@@ -47,3 +47,14 @@ pub proof fn Kinds.no_neighbor_between(self, links: [Link], node: Node, kind: Ki
     }
   }
 }
+
+proof fn count_one_run(links: [Link], from: Int, to: Int, is_counted: fn(Link) -> Bool) {
+  require 0 <= from <= to <= links.size
+  require every at, link in links { is_counted(link) == (from <= at < to) }
+  claim links.count(is_counted) == to - from
+
+  prove links[..from].count(is_counted) == 0
+  prove links[from..to].count(is_counted) == to - from
+  prove links[to..].count(is_counted) == 0
+  prove links == links[..from] + links[from..to] + links[to..]
+}
