@@ -184,7 +184,9 @@ pub fn graphs<Left: Key + Copy + Owned, Right: Key + Copy + Owned>(
     )
   }
 
-  graphs_with_kinds(left, right, trusted, _ => (), _ => (), options, could_match)
+  found = graphs_with_kinds(left, right, trusted, _ => (), _ => (), options, could_match)
+  proof Stage { left, right, matches: found.matches }.one_kind_changes_nothing(options, could_match)
+  found
 }
 
 // Does the same for nodes that have kinds. A pair whose kinds differ is treated as one that fails

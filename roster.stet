@@ -52,6 +52,11 @@ internal fn of(
   }
 
   prove every member in members {
+    groups.get(likeness(network, kinds, member, like, hub_weight, most_links)) is some(group)
+      and group.has(member)
+  }
+
+  prove every member in members {
     any _, group in groups { group.has(member) }
   }
 

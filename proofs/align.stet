@@ -61,6 +61,30 @@ proof fn Stage.only_trusted_fail(
   }
 }
 
+proof fn Stage.one_kind_changes_nothing(
+  self,
+  options: Options,
+  could_match: pure fn(Left, Right) -> Bool,
+) {
+  claim if @is_final(options, (a, b) => () == () and could_match(a, b)) {
+    @is_final(options, could_match)
+  }
+
+  prove every x: Left {
+    every y: Right {
+      @is_open(x, y, could_match) == @is_open(x, y, (a, b) => () == () and could_match(a, b))
+    }
+  }
+
+  prove every x: Left {
+    every y: Right {
+      if @allows(x, y, options, could_match) {
+        @allows(x, y, options, (a, b) => () == () and could_match(a, b))
+      }
+    }
+  }
+}
+
 // Whether the edges are those of both graphs, with the right graph's nodes numbered second.
 spec fn holds_both<Left: Key + Copy + Owned, Right: Key + Copy + Owned>(
   left: Graph<Left>,
