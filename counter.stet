@@ -113,7 +113,6 @@ internal fn Counter.poll(
   }
 
   proof rest_cant_matter(poll, edges, pairs, @bar, node, could_match, @voters, total)
-  prove poll.sums_up(edges, pairs, @bar, node, could_match)
   @clear_counts()
   poll
 }
@@ -273,8 +272,6 @@ fn Counter.find_voters(edit self, network: Network, matching: Matching, node: No
     links_give_votes(matching, edges, links, node, other, matching.pairs.size)
     prove @voters.count(voter => voter.backs(edges, other))
       == unsorted.count(voter => voter.backs(edges, other))
-    prove @voters[..@voters.size] == @voters
-    prove matching.pairs[..matching.pairs.size] == matching.pairs
   }
 }
 
@@ -301,7 +298,6 @@ inline fn Counter.tally(edit self, network: Network, node: Node, from: Int, to: 
         )
       }
 
-      proof @kinds.no_neighbor_between(links, voter.partner, @kinds.kind_of(node), at)
       if (link.ways & voter.ways) == 0 { continue }
       if @counts[link.neighbor] == 0 { @counted.push(link.neighbor) }
       @counts[link.neighbor] += 1

@@ -55,10 +55,6 @@ proof fn Stage.only_trusted_fail(
   claim every each in @matches {
     could_match(each.left, each.right) or trusted.has((each.left, each.right))
   }
-
-  prove every at, each in @matches {
-    trusted.has((each.left, each.right)) or @before(at).is_open(each.left, each.right, could_match)
-  }
 }
 
 proof fn Stage.one_kind_changes_nothing(
@@ -68,20 +64,6 @@ proof fn Stage.one_kind_changes_nothing(
 ) {
   claim if @is_final(options, (a, b) => () == () and could_match(a, b)) {
     @is_final(options, could_match)
-  }
-
-  prove every x: Left {
-    every y: Right {
-      @is_open(x, y, could_match) == @is_open(x, y, (a, b) => () == () and could_match(a, b))
-    }
-  }
-
-  prove every x: Left {
-    every y: Right {
-      if @allows(x, y, options, could_match) {
-        @allows(x, y, options, (a, b) => () == () and could_match(a, b))
-      }
-    }
   }
 }
 
@@ -234,9 +216,7 @@ proof fn Numbered.winners_are_allowed(
   claim @stage.allows(a, b, options, could_match)
 
   count = @stage.votes(a, b)
-  prove not is_taken(@pairs, l) and not is_taken(@pairs, r)
   @same_support(l, r, a, b, could_match, could_pair)
-  prove @stage.is_open(a, b, could_match) and count >= options.min_votes and count >= options.margin
   prove every rival: Right {
     if rival != b and @stage.is_open(a, rival, could_match) {
       count - @stage.votes(a, rival) >= options.margin
@@ -353,7 +333,6 @@ proof fn Numbered.follows_the_rules(
   prove every a: Left {
     every b: Right { not @stage.allows(a, b, options, could_match) }
   } by {
-    prove @stage.is_open(a, b, could_match)
     if @stage.left.ids.position(a) is some(l) and @stage.right.ids.position(b) is some(r) {
       @allowed_pairs_win(u32(l), u32(split + r), a, b, options, could_match, could_pair)
     }

@@ -39,22 +39,8 @@ spec fn are_by_kind(links: [Link], edges: [Edge], of_nodes: [Kind], node: Int) -
     }
 }
 
-pub proof fn Kinds.no_neighbor_between(self, links: [Link], node: Node, kind: Kind, at: Int) {
-  require @are_links_to(links, node, kind), 0 <= at < links.size
-  claim every other: Node {
-    if other < links[at].neighbor and (at == 0 or links[at - 1].neighbor < other) {
-      @kind_of(other) != kind or ways_between(@edges, node, other) == 0
-    }
-  }
-}
-
 proof fn count_one_run(links: [Link], from: Int, to: Int, is_counted: fn(Link) -> Bool) {
   require 0 <= from <= to <= links.size
   require every at, link in links { is_counted(link) == (from <= at < to) }
   claim links.count(is_counted) == to - from
-
-  prove links[..from].count(is_counted) == 0
-  prove links[from..to].count(is_counted) == to - from
-  prove links[to..].count(is_counted) == 0
-  prove links == links[..from] + links[from..to] + links[to..]
 }

@@ -37,7 +37,7 @@ pub proof fn links_give_votes(
 
     // Each of the last pair's nodes has at most one link, so it adds at most one vote.
     count_one_neighbor(edges, links, node, last.left, by_left)
-    count_one_neighbor(edges, links, node, last.right, by_right)
+    count_one_neighbor(edges, links, node, last.right, by_right)  // The same on the right.
     counts_add(
       links,
       link => matching.is_voter(edges, node, link.neighbor, other, pair_count),
