@@ -36,7 +36,7 @@ An accepted pair casts one **vote** for each pair of its neighbors whose edges l
 | `left`, `right` | The graphs. Their ids can be of any two key types. |
 | `trusted` | The known pairs. It fails with `BadPair` if one names an unknown node or contradicts an earlier one. |
 | `options` | `min_votes` (2 by default) and `margin` (1). Both are at least 1, so a tie is never accepted. |
-| `could_match` | Optional. Says whether a left id and a right id could match, as in `(a, b) => kind_of[a] == new_kind_of[b]`. |
+| `could_match` | Optional. Says whether a left id and a right id could match, as in `(a, b) => (mass[a] - new_mass[b]).abs() < 5`. To compare for equality, give [kinds](#kinds) instead. |
 
 | It returns | |
 |-|-|
@@ -47,27 +47,66 @@ An accepted pair casts one **vote** for each pair of its neighbors whose edges l
 | `left.unmatched_edges` | Edges with an unmatched end, which can't be compared. |
 | `right.…` | The same four for the right graph. |
 
-In a tree or a road map, few nodes ever get two votes. There, use `min_votes: 1` with a strict `could_match`. A match is never taken back, so raise the margin where a wrong one would be costly.
+In a tree or a road map, few nodes ever get two votes. There, use `min_votes: 1` with kinds or a strict `could_match`. A match is never taken back, so raise the margin where a wrong one would be costly.
+
+## Kinds
+If a node's partner must have the same category, description or name, give that as its **kind**. `align.graphs_with_kinds` takes a function for each side, after the trusted pairs, and is otherwise the same. Both return one type, which can be any that an id can be.
+
+```stet
+import local/align { Graph, Options }
+
+fn main() {
+  var before = Graph<Text>.new(), after = Graph<Int>.new()
+  for part in ["a", "b"] { before.add_edge("H", part) }
+  for part in [1, 2] { after.add_edge(10, part) }
+
+  old_kinds = Map<Text, Text>.of_pairs([("H", "kit"), ("a", "bolt"), ("b", "nut")])
+  new_kinds = Map<Int, Text>.of_pairs([(10, "kit"), (1, "nut"), (2, "bolt")])
+  found = align.graphs_with_kinds(
+    before,
+    after,
+    [("H", 10)],
+    name => old_kinds[name],
+    number => new_kinds[number],
+    Options { min_votes: 1 },
+  )
+
+  for each in found.matches { Console.print("{each.left} is {each.right}") }
+}
+```
+```text
+H is 10
+a is 2
+b is 1
+```
+A pair whose kinds differ is treated just as one that fails your test. A trusted pair is kept even so, and votes like any other. A node's kind is never compared with its neighbor's.
+
+**Prefer kinds to a test whenever the test would be `==`.** A test has to be asked about each candidate, so at a hub, the stricter it is, the longer you wait. With kinds, a node's candidates are only looked for among those of its kind. Keep `could_match` for what isn't an equality, such as being near. If you give both, a pair has to pass both, and the test is only asked about nodes of one kind.
 
 ## Speed
 Memory is roughly in proportion to the graphs, even with hubs. These are from bench/main.stet, on one core, and the memory includes the input.
 
 | Each graph | Nodes | Trusted | Matched rightly | Wrongly | Time | Memory |
 |-|-:|-:|-:|-:|-:|-:|
-| Random, 6 million edges, 5% lost | 1,000,000 | 2% | 999,761 | 0 | 9 s | 590 MB |
-| Random, 5 million edges, 5% lost | 50,000 | 2% | 50,000 | 0 | 10 s | 350 MB |
+| Random, 6 million edges, 5% lost | 1,000,000 | 2% | 999,761 | 0 | 7 s | 600 MB |
+| Random, 5 million edges, 5% lost | 50,000 | 2% | 50,000 | 0 | 5 s | 350 MB |
 | A road grid, 1% lost, one vote needed | 1,000,000 | 2% | 724,384 | 27 | 2 s | 370 MB |
-| A catalog with 8 parts used everywhere | 1,000,000 | 10 | 1,000,000 | 0 | 4 s | 420 MB |
+| A catalog with 8 parts used everywhere | 1,000,000 | 10 | 1,000,000 | 0 | 2 s | 420 MB |
+| A catalog with common fasteners, 1% lost, and a test of 50 categories | 600,000 | 2% | 479,269 | 5 | 5 s | 300 MB |
+| The same, with 200,000 descriptions as kinds | 600,000 | 2% | 487,752 | 0 | 3 s | 360 MB |
 
-A few hubs don't make it slow, whatever order the input is in, and however the two graphs use them. In two known cases, the time does grow with the square of a hub's size:
-- **A hub, and a `could_match` that passes few pairs.** Each neighbor that has no other support yet has to be tested against all of the other hub's neighbors. With a test that's just `==`, that took 1.5 s for 20,000 neighbors and 47 s for 100,000.
-- **Dozens of hubs, and nodes that have no other neighbors.** For 20,000 nodes that each use about 7 of 20 hubs at random, it took 9 s, and for twice as many, 38 s.
+A few hubs don't make it slow, whatever order the input is in, and however the two graphs use them. Nor do kinds, whether they're few and large or many and small. 200,000 neighbors of three hubs, known only by their kinds, take up to a second or two. Millions of tiny kinds in a random order outgrow the processor's cache: 6 million such neighbors, in kinds of two, took 86 s, and 11 s in a tidy order.
+
+In two known cases, the time does grow with the square of a hub's size:
+- **A strict test among very many nodes of one kind.** Without kinds, that's all of them. Each of a hub's neighbors that has no other support yet has to be tested against all of the other hub's neighbors of its kind. With a test that's just `==`, that took 0.6 s for 20,000 neighbors and 20 s for 100,000.
+- **Nodes known only by their mix of dozens of hubs.** For 20,000 nodes that each use about 7 of 20 hubs at random, it took 5 s, and for twice as many, 20 s.
 
 The two graphs together must have fewer than 2^32 nodes.
 
 ## What's proved
-These are claims on `align.graphs` itself, in terms of your own ids, edges and test. rules.stet defines their words, and proofs/ has the lemmas.
+These are claims on `align.graphs` and `align.graphs_with_kinds` themselves, in terms of your own ids, edges, kinds and test. With kinds, a pair only passes your test, or counts as a rival or a candidate, if its nodes are of the same kind. rules.stet defines their words, and proofs/ has the lemmas.
 - No node is matched twice.
+- Two nodes of different kinds are never matched, unless you trusted that pair.
 - Every trusted pair is in the answer, unchanged, and before any other match. They're refused exactly when one names an unknown node or two contradict each other, and the refusal names the first pair at fault and what's wrong with it.
 - Any other match passed your test, had enough votes, and led every rival on both sides by the margin, **at the moment it was accepted**.
 - Its evidence lists each earlier match that voted for it, once and in order, and nothing else.
@@ -79,11 +118,12 @@ Adding a node or an edge to a `Graph` is proved to add just that.
 
 The proofs stop here:
 - They're about calls that return. That a call doesn't panic is only tested. Indexes, sums, the limit on nodes and a `panic` call for an impossible state are checked at run time.
-- The code is generic, and is proved for the types and tests that this folder gives it. Those are Int ids with any set of passing pairs (proved.stet), and the ids and tests of its programs, such as the demo.
+- The code is generic, and is proved for the types, kinds and tests that this folder gives it. Those are Int ids with any Int kinds and any set of passing pairs (proved.stet), and the ids, kinds and tests of its programs, such as the demo.
 
 ## What's only tested
 - That no edge is listed twice, and the order of the lists.
 - That strong pairs go before weak ones.
+- That your test is never asked about two nodes of different kinds.
 - Accuracy and time.
 
-Two plain models replay each step of an answer, and check the proved rules again as they go. tests/model.tests takes generated graphs of up to 36 nodes, and is the one that checks that strong pairs go first. replay/ takes graphs with hubs, where the search uses its shortcuts. test/large.sh runs that on 50,000 nodes, and checks accuracy and time on the benchmark's shapes. catalogs/ draws parts catalogs that are listed in a tidy order, or whose editions use their hubs differently. Its tests replay small ones, and test/catalogs.sh times large ones. Memory was only measured by hand.
+Two plain models replay each step of an answer, with kinds and without, and check the proved rules again as they go. tests/model.tests takes generated graphs of up to 36 nodes, and is the one that checks that strong pairs go first. replay/ takes graphs with hubs, where the search uses its shortcuts. test/large.sh runs that on 50,000 nodes, and checks accuracy and time on the benchmark's shapes. catalogs/ draws parts catalogs that are listed in a tidy order, or whose editions use their hubs differently. Its tests replay small ones, and test/catalogs.sh times large ones. test/hubs.sh times a hub's neighbors that are known only by their kinds. Memory was only measured by hand.
