@@ -6,13 +6,19 @@ None.
 ## Rules that must always hold
 1. No node is matched twice.
 2. Every pair that I trust is in the answer, unchanged. If my pairs contradict each other or name a node that isn't there, I'm told which one.
-3. A pair is accepted only if it's of one kind, passes my test, has enough votes, and leads every rival by my margin at that moment.
-4. A match's evidence is just the neighboring pairs that were accepted before it.
+3. A pair is accepted only if it's of one kind, passes my test, has enough votes, and leads every rival by my margin at that moment. Second votes count.
+4. A match's evidence is just the neighboring pairs that were accepted before it, each once. The match says just which of them cast a second vote.
 5. The search doesn't stop while some pair could still be accepted.
 6. Nothing goes missing: each node is matched or listed as unmatched, and each edge is on both sides or listed.
 7. Two nodes of different kinds are never matched, unless I trusted that pair.
+8. Every change of labels on an edge that both graphs have between matched nodes is listed, and nothing else is listed as one.
 
 ## Other rules
+- A label belongs to a direction, and a two-way edge has it in both. An edge keeps every label that it was ever given, and their order and repeats don't matter.
+- A pair that votes casts a second vote if the two edges share a label in the same direction, and never more than two. Two edges without labels share none.
+- Second votes count wherever votes do, but no label lets a pair past my kinds or my test.
+- Each direction's labels are compared by themselves, and gaining or losing one is a change. Two directions with the same labels before, and the same after, make one two-way entry. So does a loop. No direction is listed twice.
+- The list of changed labels depends only on the graphs and the matches, trusted ones too. The other lists of edges ignore labels.
 - A pair whose kinds differ is treated just as one that fails my test. It's never accepted, it's nobody's rival, and no doubt names it.
 - My test is never asked about two nodes of different kinds.
 - Kinds are compared only between a node and its candidate, never between a node and its neighbor.
@@ -20,7 +26,7 @@ None.
 - A rival shares a node with the pair, its other node is unmatched too, and it's of one kind and passes my test. So a tie ends when one of the tied nodes is matched elsewhere.
 - The doubtful nodes are the unmatched ones that still have a candidate with at least one vote. The other unmatched nodes are in a list of their own.
 - An edge at an unmatched node is listed apart from those that are surely on one side only, since the node may be new or just unrecognized. Both lists depend only on the graphs and the matches.
-- With kinds, time and memory stay roughly in proportion to the graphs, at a hub too, whatever the sizes of the kinds and the order of the input. README.md has the two exceptions.
+- Time and memory stay roughly in proportion to the graphs and their labels, at a hub too, whatever the sizes of the kinds, however common the labels, and in any order of input. README.md has the two exceptions.
 - A pair has to lead by the margin even when no rival has a vote, so it needs at least as many votes as the margin.
 - A trusted pair that's given twice counts once.
 - Edges between the same two nodes are merged, so two opposite one-way edges are reported as one two-way edge. So is a loop, however it was added.
