@@ -16,7 +16,10 @@ pub fn reversed(ways: Ways) -> Ways {
   if ways == outward { inward } else if ways == inward { outward } else { ways }
 }
 
-pub data Edge { from: Node, to: Node, is_two_way: Bool }
+// A label's number. One value is left over, so that an optional label takes no more room.
+pub type Label = u32 where it < u32.max_value()
+
+pub data Edge { from: Node, to: Node, is_two_way: Bool, label: Label? = none }
 
 // One end's view of all the edges between two nodes.
 pub data Link { neighbor: Node, ways: Ways }

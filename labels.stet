@@ -1,0 +1,136 @@
+// Finds the labels on the edges between two nodes.
+
+part proofs/labels
+
+import ./network { Edge, Label, Node, Ways, as_ways, both_ways, inward, outward }
+
+// One end's view of one label on the edges between two nodes, and of the directions that have it.
+pub data Mark { neighbor: Node, label: Label, ways: Ways }
+
+// A node's marks are in order of neighbor and then of label. If no edge has a label, as when the
+// caller gives none, there are no lists.
+pub type Labels { pub readonly edges: ProofOnly<List<Edge>>, of_nodes: List<List<Mark>> = [] }
+  claim every node: Node { are_marks_of(marks_in(@of_nodes, node), @edges, node) }
+
+// Whether one of the edges leads from one node to another with this label.
+pub spec fn carries(edges: [Edge], from: Int, to: Int, label: Label) -> Bool {
+  opaque
+  any edge in edges {
+    edge.label == label
+      and ((edge.from == from and edge.to == to)
+        or (edge.is_two_way and edge.from == to and edge.to == from))
+  }
+}
+
+pub spec fn ways_with(edges: [Edge], node: Int, other: Int, label: Label) -> Ways {
+  as_ways(carries(edges, node, other, label), carries(edges, other, node, label))
+}
+
+// Whether the marks name each of a node's labels once for each neighbor, in order, with just the
+// right directions.
+pub spec fn are_marks_of(marks: [Mark], edges: [Edge], node: Int) -> Bool {
+  opaque
+  are_in_order(marks)
+    and (every mark in marks {
+      mark.ways != 0 and mark.ways == ways_with(edges, node, mark.neighbor, mark.label)
+    })
+    and every other: Node {
+      every label: Label {
+        ways_with(edges, node, other, label) == 0
+          or any mark in marks { mark.neighbor == other and mark.label == label }
+      }
+    }
+}
+
+// The same, for the marks to one neighbor.
+pub spec fn are_marks_between(marks: [Mark], edges: [Edge], node: Node, neighbor: Node) -> Bool {
+  (every j in 0..marks.size {
+    every i in 0..j { marks[i].label < marks[j].label }
+  })
+    and (every mark in marks {
+      mark.ways != 0 and mark.ways == ways_with(edges, node, neighbor, mark.label)
+    })
+    and every label: Label {
+      ways_with(edges, node, neighbor, label) == 0 or any mark in marks { mark.label == label }
+    }
+}
+
+// Both ends of each edge must be less than node_count. An edge may be repeated.
+pub fn Labels.new(node_count: Size, edges: [Edge]) -> Labels {
+  claim result.edges == edges
+
+  if edges.all(edge => edge.label is none) { return Labels { edges: proof_only(edges) } }
+  var of_nodes = group_by_node(node_count, edges)
+  for node, edit marks in of_nodes {
+    invariant every n in 0..node { are_marks_of(of_nodes[n], edges, n) }
+    invariant every n in node..node_count { has_labels_of(of_nodes[n], edges, n) }
+
+    spec unsorted = marks
+    marks.sort_by(mark => (mark.neighbor, mark.label))
+    spec sorted = marks
+    marks = merged(marks)
+    proof merged_marks_are_right(edges, node, unsorted, sorted, marks)
+  }
+
+  Labels { edges: proof_only(edges), of_nodes }
+}
+
+// Makes a mark for each end of each edge that has a label.
+fn group_by_node(node_count: Size, edges: [Edge]) -> List<List<Mark>> {
+  claim result.size == node_count
+  claim every node: Size { has_labels_of(marks_in(result, node), edges, node) }
+
+  var of_nodes = List.filled(node_count, List<Mark>())
+  for at, edge in edges {
+    invariant of_nodes.size == node_count
+    invariant every node: Size { has_labels_of(marks_in(of_nodes, node), edges[..at], node) }
+
+    label = edge.label else continue
+    (forth, back) = if edge.is_two_way { (both_ways, both_ways) } else { (outward, inward) }
+    of_nodes[edge.from].push(Mark { neighbor: edge.to, label, ways: forth })
+    of_nodes[edge.to].push(Mark { neighbor: edge.from, label, ways: back })
+  }
+
+  of_nodes
+}
+
+// One mark for each neighbor and label, with the directions of all the sorted marks that name them.
+fn merged(sorted: [Mark]) -> List<Mark> {
+  proved require every mark in sorted { 1 <= mark.ways <= 3 }
+  proved require every j in 0..sorted.size {
+    every i in 0..j { not is_before(sorted[j], sorted[i]) }
+  }
+
+  claim is_merged(result, sorted)
+
+  var marks = List<Mark>()
+  marks.reserve_exact(sorted.size)
+  for at, mark in sorted {
+    invariant is_merged(marks, sorted[..at])
+
+    if marks.last() is some(last) and last.neighbor == mark.neighbor and last.label == mark.label {
+      marks[marks.size - 1].ways |= mark.ways
+    } else {
+      marks.push(mark)
+    }
+  }
+
+  marks
+}
+
+pub fn Labels.is_empty(self) -> Bool { @of_nodes.is_empty() }
+
+pub fn Labels.of(self, node: Node) -> [Mark] {
+  claim are_marks_of(result, @edges, node)
+
+  if @is_empty() { [] } else { @of_nodes[node][..] }
+}
+
+pub fn Labels.between(self, node: Node, neighbor: Node) -> [Mark] {
+  claim are_marks_between(result, @edges, node, neighbor)
+
+  marks = @of(node)
+  from = marks.partition_point(mark => mark.neighbor < neighbor)
+  to = marks.partition_point(mark => mark.neighbor <= neighbor)
+  marks[from..to]
+}
