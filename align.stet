@@ -4,23 +4,30 @@ pub module
 
 part leftovers, rules, proofs/align, proofs/doubts, proofs/leftovers
 
+import ./changes { Change }
 import ./kinds { Kinds }
+import ./labels { Labels }
 import ./matching { Matching, Pair, no_neighbor_between, votes_of_one_more }
 import ./network { Network, Node }
 import ./poll { Bar, Candidate, Poll, wins }
 import ./search
 import ./votes { are_joined_alike, has_true_evidence, is_taken, keeps_sides_apart, support, votes }
 
-// A graph whose nodes have the caller's own ids. Adding a node or an edge again changes nothing.
-pub type Graph<Id: Key + Copy + Owned> { ids: Set<Id>, edges: List<network.Edge> }
+// A graph whose nodes have the caller's own ids, and whose edges may have the caller's own labels.
+// Adding a node or an edge again changes nothing, except that an edge keeps every label it's given.
+pub type Graph<Id: Key + Copy + Owned, Label: Key + Copy + Owned = ()> {
+  ids: Set<Id>,
+  labels: Set<Label>,
+  edges: List<network.Edge>,
+}
   claim every edge in @edges { edge.from < @ids.size and edge.to < @ids.size }
 
-pub fn Graph.new() -> Graph<Id> {
+pub fn Graph.new() -> Graph<Id, Label> {
   claim every a: Id {
     not result.has(a) and every b: Id { not result.leads(a, b) }
   }
 
-  Graph { ids: Set(), edges: [] }
+  Graph { ids: Set(), labels: Set(), edges: [] }
 }
 
 // Adds a node, which is only needed for one that has no edges.
@@ -33,25 +40,33 @@ pub fn Graph.add_node(edit self, take id: Id) {
   _ = @number(id)
 }
 
-// Adds an edge that leads both ways, and any end of it that's new.
-pub fn Graph.add_edge(edit self, take from: Id, take to: Id) {
+// Adds an edge that leads both ways, and any end of it that's new. Both directions get the label.
+pub fn Graph.add_edge(edit self, take from: Id, take to: Id, take label: Label? = none) {
   claim @is_joined(old self, from, to, is_two_way: true)
 
-  @join(from, to, is_two_way: true)
+  @join(from, to, is_two_way: true, label)
 }
 
 // Adds an edge that leads one way, and any end of it that's new.
-pub fn Graph.add_one_way(edit self, take from: Id, take to: Id) {
+pub fn Graph.add_one_way(edit self, take from: Id, take to: Id, take label: Label? = none) {
   claim @is_joined(old self, from, to, is_two_way: false)
 
-  @join(from, to, is_two_way: false)
+  @join(from, to, is_two_way: false, label)
 }
 
-fn Graph.join(edit self, take from: Id, take to: Id, is_two_way: Bool) {
+fn Graph.join(edit self, take from: Id, take to: Id, is_two_way: Bool, take label: Label?) {
   claim @is_joined(old self, from, to, is_two_way)
 
-  edge = network.Edge { from: @number(from), to: @number(to), is_two_way }
+  var edge = network.Edge { from: @number(from), to: @number(to), is_two_way }
+  if take label is some(given) { edge.label = @label_number(given) }
   @edges.push(edge)
+}
+
+// Returns a label's number, and first adds the label if it's new.
+fn Graph.label_number(edit self, take label: Label) -> network.Label {
+  if @labels.position(label) is some(known) { return network.Label(known) }
+  @labels.put(label)
+  network.Label(@labels.size - 1)
 }
 
 // Returns a node's number, and first adds the node if it's new.
@@ -93,6 +108,23 @@ pub data Alignment<Left, Right> {
   matches: List<Match<Left, Right>>,
   left: Leftovers<Left, Right>,
   right: Leftovers<Right, Left>,
+}
+
+// The same, for graphs whose edges have labels.
+pub data LabeledAlignment<Left, Right, Label> {
+  matches: List<Match<Left, Right>>,
+  left: Leftovers<Left, Right>,
+  right: Leftovers<Right, Left>,
+  changed_labels: List<LabelChange<Left, Right, Label>>,
+}
+
+// An edge between matched nodes that both graphs have, and all of its labels in each, which differ.
+// It's two-way if both directions changed alike, or it's a loop.
+pub data LabelChange<Left, Right, Label> {
+  left: Edge<Left>,
+  right: Edge<Right>,
+  left_labels: List<Label>,
+  right_labels: List<Label>,
 }
 
 // Why the trusted pairs were refused. Each case has the position of the first pair at fault.
@@ -271,10 +303,94 @@ pub fn graphs_with_kinds<Left: Key + Copy + Owned, Right: Key + Copy + Owned, Ki
     )
   }
 
+  found = graphs_with_labels(left, right, trusted, options, could_match, left_kind, right_kind)
+  Alignment { matches: found.matches, left: found.left, right: found.right }
+}
+
+// Does the same for edges that have labels, and lists the labels that changed. Kinds are optional.
+pub fn graphs_with_labels<Left: Key + Copy + Owned, Right: Key + Copy + Owned, Label: Key + Copy + Owned, Kind: Key + Copy + Owned>(
+  left: Graph<Left, Label>,
+  right: Graph<Right, Label>,
+  trusted: [(Left, Right)],
+  options: Options = Options {},
+  could_match: pure fn(Left, Right) -> Bool = any_pair,
+  left_kind: pure fn(Left) -> Kind = one_kind,
+  right_kind: pure fn(Right) -> Kind = one_kind,
+) -> LabeledAlignment<Left, Right, Label> fails BadPair {
+  claim terminates
+
+  // These are the claims of `graphs_with_kinds`.
+  claim if succeeds {
+    every each in result.matches {
+      left_kind(each.left) == right_kind(each.right) or trusted.has((each.left, each.right))
+    }
+  }
+
+  claim if succeeds {
+    every i, one in result.matches {
+      every j, other in result.matches {
+        i == j or (one.left != other.left and one.right != other.right)
+      }
+    }
+  }
+
+  claim if succeeds {
+    every pair in trusted {
+      any each in result.matches {
+        each.left == pair.0 and each.right == pair.1 and each.evidence.is_empty()
+      }
+    }
+  }
+
+  claim if succeeds { are_trusted_first(result.matches, trusted) }
+
+  claim fails == has_bad_pair(left.ids, right.ids, trusted)
+  claim if fails BadPair(refusal) { is_first_fault(left.ids, right.ids, trusted, refusal) }
+
+  claim if succeeds {
+    every at, each in result.matches {
+      every position in each.evidence { position < at }
+    }
+  }
+
+  claim if succeeds {
+    Stage { left, right, matches: result.matches }.is_earned(
+      trusted,
+      options,
+      (a, b) => left_kind(a) == right_kind(b) and could_match(a, b),
+    )
+  }
+
+  claim if succeeds {
+    Stage { left, right, matches: result.matches }.is_final(
+      options,
+      (a, b) => left_kind(a) == right_kind(b) and could_match(a, b),
+    )
+  }
+
+  claim if succeeds {
+    result.left.accounts_for(left, right, result.matches.map(each => (each.left, each.right)))
+      and result.right.accounts_for(
+        right,
+        left,
+        result.matches.map(each => (each.right, each.left)),
+      )
+  }
+
+  claim if succeeds {
+    Stage { left, right, matches: result.matches }.explains(
+      result.left,
+      result.right,
+      options,
+      (a, b) => left_kind(a) == right_kind(b) and could_match(a, b),
+    )
+  }
+
   left_side = Side<Left> { ids: left.ids, first: 0 }
   right_side = Side<Right> { ids: right.ids, first: left.ids.size }
   var matched = match_trusted(left.ids, right.ids, trusted)
-  both = side_by_side(left, right)
+  names = left.labels.union(right.labels)
+  (both, labels) = side_by_side(left, right, names)
   kinds = Kinds(both, left.ids.map(left_kind) + right.ids.map(right_kind))
   bar = options.bar()
   spec trusted_count = matched.pairs.size
@@ -347,11 +463,17 @@ pub fn graphs_with_kinds<Left: Key + Copy + Owned, Right: Key + Copy + Owned, Ki
     )
   }
 
-  Alignment { matches, left: left_over, right: right_over }
+  changed_labels = changes.find(both, labels, matched)
+    .map(change => { named_change(left_side, right_side, names, matched, change) })
+
+  LabeledAlignment { matches, left: left_over, right: right_over, changed_labels }
 }
 
 // The test that is used when the caller gives none.
 pub fn any_pair<Left, Right>(_left: Left, _right: Right) -> Bool { true }
+
+// The kinds that are used when the caller gives none.
+pub fn one_kind<Id>(_id: Id) {}
 
 // Whether two nodes from opposite sides, in either order, are of one kind and pass the test.
 fn passes<Left: Key + Copy + Owned, Right: Key + Copy + Owned>(
@@ -365,20 +487,50 @@ fn passes<Left: Key + Copy + Owned, Right: Key + Copy + Owned>(
   kinds.are_same(one, other) and could_match(left.id(min(one, other)), right.id(max(one, other)))
 }
 
-// One network that holds both graphs, with the right graph's nodes numbered after the left's.
-fn side_by_side<Left: Key + Copy + Owned, Right: Key + Copy + Owned>(
-  left: Graph<Left>,
-  right: Graph<Right>,
-) -> Network {
+// One network that holds both graphs, with the right graph's nodes numbered after the left's. A
+// label's number is its position among the names, which start with the left graph's.
+fn side_by_side<Left: Key + Copy + Owned, Right: Key + Copy + Owned, Label: Key + Copy + Owned>(
+  left: Graph<Left, Label>,
+  right: Graph<Right, Label>,
+  names: Set<Label>,
+) -> (Network, Labels) {
   require left.ids.size + right.ids.size <= 1 << 32
-  claim result.node_count == left.ids.size + right.ids.size
-  claim holds_both(left, right, result.edges)
-  claim keeps_sides_apart(result.edges, left.ids.size)
+  claim result.0.node_count == left.ids.size + right.ids.size
+  claim holds_both(left, right, result.0.edges)
+  claim keeps_sides_apart(result.0.edges, left.ids.size)
 
   split = u32(left.ids.size)
-  moved =
-    right.edges.map(edge => network.Edge { ..edge, from: edge.from + split, to: edge.to + split })
-  Network(left.ids.size + right.ids.size, left.edges + moved)
+  numbers = right.labels.map(label => {
+    network.Label(names.position(label) else panic("every label is among the names"))
+  })
+
+  edges = left.edges + right.edges.map(edge => network.Edge {
+    from: edge.from + split,
+    to: edge.to + split,
+    is_two_way: edge.is_two_way,
+    label: edge.label.map(number => numbers[number]),
+  })
+
+  node_count = left.ids.size + right.ids.size
+  (Network(node_count, edges), Labels(node_count, edges))
+}
+
+fn named_change<Left: Key + Copy + Owned, Right: Key + Copy + Owned, Label: Key + Copy + Owned>(
+  left: Side<Left>,
+  right: Side<Right>,
+  names: Set<Label>,
+  matched: Matching,
+  change: Change,
+) -> LabelChange<Left, Right, Label> {
+  Change { from, to, is_two_way, labels } = change
+  right_from = matched.partner(from) else panic("a change's ends are matched")
+  right_to = matched.partner(to) else panic("a change's ends are matched")
+  LabelChange {
+    left: Edge { from: left.id(from), to: left.id(to), is_two_way },
+    right: Edge { from: right.id(right_from), to: right.id(right_to), is_two_way },
+    left_labels: labels.left.map(number => names.key_at(number)),
+    right_labels: labels.right.map(number => names.key_at(number)),
+  }
 }
 
 fn match_trusted<Left: Key, Right: Key>(

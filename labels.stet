@@ -134,3 +134,8 @@ pub fn Labels.between(self, node: Node, neighbor: Node) -> [Mark] {
   to = marks.partition_point(mark => mark.neighbor <= neighbor)
   marks[from..to]
 }
+
+// The labels that lead from one node to another, in rising order.
+pub fn Labels.on(self, from: Node, to: Node) -> List<Label> {
+  @between(from, to).filter(mark => mark.ways != inward).map(mark => mark.label)
+}

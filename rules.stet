@@ -10,7 +10,13 @@ pub spec fn Graph.leads(self, from: Id, to: Id) -> Bool {
 }
 
 // Whether this graph is an earlier one with just this edge, and its ends, added.
-spec fn Graph.is_joined(self, before: Graph<Id>, from: Id, to: Id, is_two_way: Bool) -> Bool {
+spec fn Graph.is_joined(
+  self,
+  before: Graph<Id, Label>,
+  from: Id,
+  to: Id,
+  is_two_way: Bool,
+) -> Bool {
   every a: Id {
     @has(a) == (before.has(a) or a == from or a == to) and every b: Id {
       @leads(a, b)
@@ -65,14 +71,14 @@ spec fn are_trusted_first<Left: Key + Copy + Owned, Right: Key + Copy + Owned>(
 }
 
 // The two graphs, and the matches that have been accepted so far.
-spec data Stage<Left: Key + Copy + Owned, Right: Key + Copy + Owned> {
-  left: Graph<Left>,
-  right: Graph<Right>,
+spec data Stage<Left: Key + Copy + Owned, Right: Key + Copy + Owned, Label: Key + Copy + Owned> {
+  left: Graph<Left, Label>,
+  right: Graph<Right, Label>,
   matches: [Match<Left, Right>],
 }
 
 // How things stood just before the match at this position was accepted.
-spec fn Stage.before(self, at: Int) -> Stage<Left, Right> {
+spec fn Stage.before(self, at: Int) -> Stage<Left, Right, Label> {
   require 0 <= at <= @matches.size
 
   Stage { ..self, matches: @matches[..at] }
@@ -235,10 +241,10 @@ spec fn Leftovers.times_listed<Id: Key + Copy + Owned, Other: Key + Copy + Owned
 
 // Whether these list each unmatched node of this graph once, each edge that has an unmatched end,
 // each other edge that the other graph lacks, and nothing else. A pair starts with its node here.
-spec fn Leftovers.accounts_for<Id: Key + Copy + Owned, Other: Key + Copy + Owned>(
+spec fn Leftovers.accounts_for<Id: Key + Copy + Owned, Other: Key + Copy + Owned, Label: Key + Copy + Owned>(
   self,
-  here: Graph<Id>,
-  there: Graph<Other>,
+  here: Graph<Id, Label>,
+  there: Graph<Other, Label>,
   pairs: [(Id, Other)],
 ) -> Bool {
   opaque

@@ -68,9 +68,9 @@ proof fn Stage.one_kind_changes_nothing(
 }
 
 // Whether the edges are those of both graphs, with the right graph's nodes numbered second.
-spec fn holds_both<Left: Key + Copy + Owned, Right: Key + Copy + Owned>(
-  left: Graph<Left>,
-  right: Graph<Right>,
+spec fn holds_both<Left: Key + Copy + Owned, Right: Key + Copy + Owned, Label: Key + Copy + Owned>(
+  left: Graph<Left, Label>,
+  right: Graph<Right, Label>,
   edges: [network.Edge],
 ) -> Bool {
   opaque
@@ -84,13 +84,13 @@ spec fn holds_both<Left: Key + Copy + Owned, Right: Key + Copy + Owned>(
 }
 
 // A stage, and the numbered edges and pairs that stand for it in the search.
-spec data Numbered<Left: Key + Copy + Owned, Right: Key + Copy + Owned> {
-  stage: Stage<Left, Right>,
+spec data Numbered<Left: Key + Copy + Owned, Right: Key + Copy + Owned, Label: Key + Copy + Owned> {
+  stage: Stage<Left, Right, Label>,
   edges: [network.Edge],
   pairs: [Pair],
 }
 
-spec fn Numbered.before(self, at: Int) -> Numbered<Left, Right> {
+spec fn Numbered.before(self, at: Int) -> Numbered<Left, Right, Label> {
   require 0 <= at <= @pairs.size, at <= @stage.matches.size
 
   Numbered { stage: @stage.before(at), edges: @edges, pairs: @pairs[..at] }

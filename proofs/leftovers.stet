@@ -68,7 +68,11 @@ proof fn ways_missing(edges: [network.Edge], a: Node, b: Node, from: Node, to: N
 }
 
 // Whether the numbered edges between a side's nodes are just its graph's.
-spec fn Side.has_edges_of(self, graph: Graph<Id>, edges: [network.Edge]) -> Bool {
+spec fn Side.has_edges_of<Id: Key + Copy + Owned, Label: Key + Copy + Owned>(
+  self,
+  graph: Graph<Id, Label>,
+  edges: [network.Edge],
+) -> Bool {
   identical(@ids, graph.ids) and every a: Id {
     every b: Id {
       if @number(a) is some(x) and @number(b) is some(y) {
@@ -96,12 +100,12 @@ spec fn has_partners<Id: Key + Copy + Owned, Other: Key + Copy + Owned>(
   }
 }
 
-proof fn leftovers_by_id<Id: Key + Copy + Owned, Other: Key + Copy + Owned>(
+proof fn leftovers_by_id<Id: Key + Copy + Owned, Other: Key + Copy + Owned, Label: Key + Copy + Owned>(
   found: Leftovers<Id, Other>,
   here: Side<Id>,
   there: Side<Other>,
-  graph: Graph<Id>,
-  other_graph: Graph<Other>,
+  graph: Graph<Id, Label>,
+  other_graph: Graph<Other, Label>,
   edges: [network.Edge],
   matched: Matching,
   pairs: [(Id, Other)],
