@@ -9,7 +9,10 @@ pub data Mark { neighbor: Node, label: Label, ways: Ways }
 
 // A node's marks are in order of neighbor and then of label. If no edge has a label, as when the
 // caller gives none, there are no lists.
-pub type Labels { pub readonly edges: ProofOnly<List<Edge>>, of_nodes: List<List<Mark>> = [] }
+pub type Labels {
+  pub readonly edges: ProofOnly<List<Edge>>,
+  pub readonly of_nodes: List<List<Mark>> = [],
+}
   claim every node: Node { are_marks_of(marks_in(@of_nodes, node), @edges, node) }
 
 // Whether one of the edges leads from one node to another with this label.

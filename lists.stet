@@ -1,0 +1,50 @@
+// Finds the nodes that a match votes for. Its first votes go to a hub's neighbors of one kind, and
+// its second votes to those that the hub has by a label.
+
+import ./kinds { Kind, Kinds }
+import ./labels { Labels, Mark }
+import ./network { Label, Network, Node }
+
+// Which list is meant: all of a hub's neighbors, or those that it has by one label.
+pub data Source { hub: Node, label: Label? = none }
+
+// by_label has each node's marks again, in order of label and then of the neighbor's kind.
+pub type Lists {
+  pub readonly kinds: Kinds,
+  pub readonly labels: Labels,
+  by_label: List<List<Mark>>,
+}
+
+pub fn Lists.new(take kinds: Kinds, take labels: Labels) -> Lists {
+  by_label = labels.of_nodes.map(marks => marks.sorted_by(mark => place(kinds, mark)))
+  Lists { kinds, labels, by_label }
+}
+
+fn place(kinds: Kinds, mark: Mark) -> (Label, Kind) { (mark.label, kinds.of(mark.neighbor)) }
+
+// A hub's marks with one label, to the neighbors that are of the same kind as another node.
+pub fn Lists.marks(self, hub: Node, label: Label, like: Node) -> [Mark] {
+  marks = @by_label[hub]
+  wanted = (label, @kinds.of(like))
+  from = marks.partition_point(mark => place(@kinds, mark) < wanted)
+  to = marks.partition_point(mark => place(@kinds, mark) <= wanted)
+  marks[from..to]
+}
+
+// The nodes on a list that are of the same kind as another node.
+internal fn Lists.members(self, network: Network, source: Source, like: Node) -> List<Node> {
+  if source.label is some(label) {
+    @marks(source.hub, label, like).map(mark => mark.neighbor)
+  } else {
+    @kinds.links(network, source.hub, like).map(link => link.neighbor)
+  }
+}
+
+// How long that list counts as.
+internal inline fn Lists.weight(self, network: Network, source: Source, like: Node) -> Size {
+  if source.label is some(label) {
+    @marks(source.hub, label, like).size
+  } else {
+    @kinds.weight(network, source.hub, like)
+  }
+}
