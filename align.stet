@@ -7,6 +7,7 @@ part leftovers, rules, proofs/align, proofs/doubts, proofs/leftovers
 import ./changes { Change }
 import ./kinds { Kinds }
 import ./labels { Labels }
+import ./lists { Lists }
 import ./matching { Matching, Pair, no_neighbor_between, votes_of_one_more }
 import ./network { Network, Node }
 import ./poll { Bar, Candidate, Poll, wins }
@@ -391,10 +392,11 @@ pub fn graphs_with_labels<Left: Key + Copy + Owned, Right: Key + Copy + Owned, L
   var matched = match_trusted(left.ids, right.ids, trusted)
   names = left.labels.union(right.labels)
   (both, labels) = side_by_side(left, right, names)
-  kinds = Kinds(both, left.ids.map(left_kind) + right.ids.map(right_kind))
+  lists = Lists(Kinds(both, left.ids.map(left_kind) + right.ids.map(right_kind)), labels)
+  kinds = lists.kinds
   bar = options.bar()
   spec trusted_count = matched.pairs.size
-  polls = search.extend(edit matched, both, kinds, bar, (one, other) => {
+  polls = search.extend(edit matched, both, lists, bar, (one, other) => {
     passes(left_side, right_side, kinds, could_match, one, other)
   })
 
@@ -463,7 +465,7 @@ pub fn graphs_with_labels<Left: Key + Copy + Owned, Right: Key + Copy + Owned, L
     )
   }
 
-  changed_labels = changes.find(both, labels, matched)
+  changed_labels = changes.find(both, lists.labels, matched)
     .map(change => { named_change(left_side, right_side, names, matched, change) })
 
   LabeledAlignment { matches, left: left_over, right: right_over, changed_labels }

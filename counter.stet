@@ -18,6 +18,7 @@ part proofs/counter
 
 import random
 import ./kinds { Kind, Kinds }
+import ./lists { Lists, Source }
 import ./matching { Matching, Pair, links_give_votes }
 import ./network { Edge, Link, Network, Node, Ways, reversed, ways_between }
 import ./poll { Bar, Candidate, Poll }
@@ -28,12 +29,12 @@ import ./votes { are_joined_alike, is_taken, support, votes }
 type Voter { partner: Node, ways: Ways, weight: Size }
 
 pub type Counter {
-  pub readonly kinds: read Kinds,
+  pub readonly lists: read Lists,
   pub readonly bar: Bar,
   // With n voters, a list whose weight is over long_factor * n * n is too long to be tallied.
   long_factor: Size = 16,
-  // The lists that were too long, by partner and kind, less some nodes that are matched.
-  rosters: Map<(Node, Kind), Roster> = Map(),
+  // The lists that were too long, by source and kind, less some nodes that are matched.
+  rosters: Map<(Source, Kind), Roster> = Map(),
   // The seed is fixed, so that the same input gives the same answer.
   rng: random.Rng = random.new(0),
   // The rest is scratch space. Between polls, every count is 0.
@@ -42,13 +43,13 @@ pub type Counter {
   counted: List<Node> = [],
 }
 
-pub fn Counter.new(node_count: Size, kinds: Kinds, bar: Bar) -> Counter {
-  Counter { kinds, bar, counts: List<u32>.filled(node_count, 0) }
+pub fn Counter.new(node_count: Size, lists: Lists, bar: Bar) -> Counter {
+  Counter { lists, bar, counts: List<u32>.filled(node_count, 0) }
 }
 
 // Whether the scratch space is clear, and the rosters have lost only nodes that are taken.
 pub spec fn Counter.is_ready(self, edges: [Edge], pairs: [Pair]) -> Bool {
-  @kinds.edges == edges and are_clear(@counts) and are_open(@rosters, @kinds, pairs)
+  @lists.kinds.edges == edges and are_clear(@counts) and are_open(@rosters, @lists, pairs)
 }
 
 internal fn Counter.poll(
@@ -60,8 +61,8 @@ internal fn Counter.poll(
 ) -> Poll {
   spec edges = network.edges
   spec pairs = matching.pairs
-  proved require @is_ready(edges, pairs), @kinds.are_kept_by(could_match)
-  claim @is_ready(edges, pairs) and @bar == old @bar and identical(@kinds, old @kinds)
+  proved require @is_ready(edges, pairs), @lists.kinds.are_kept_by(could_match)
+  claim @is_ready(edges, pairs) and @bar == old @bar and identical(@lists, old @lists)
   claim result.sums_up(edges, pairs, @bar, node, could_match)
 
   @find_voters(network, matching, node)
@@ -71,7 +72,7 @@ internal fn Counter.poll(
   // A sample of the lists usually shows who will lead, and its votes say how many more to tally.
   var poll = Poll {}
   sampled = min(total / 4 + 2, short)
-  prove are_tallied(@counts, @counted, @kinds, node, @voters, 0)
+  prove are_tallied(@counts, @counted, @lists.kinds, node, @voters, 0)
   @tally(network, node, 0, sampled)
   if @counted.max_by(each => @counts[each]) is some(likely) and matching.is_free(likely) {
     @consider(edit poll, network, matching, node, likely, sampled, could_match)
@@ -97,17 +98,17 @@ internal fn Counter.poll(
   // Any other candidate is only on lists that weren't tallied.
   prove covers_backed(poll, edges, pairs, @bar, node, could_match, @voters, tallied)
   for at in tallied..total {
-    invariant are_open(@rosters, @kinds, pairs)
+    invariant are_open(@rosters, @lists, pairs)
     invariant poll.is_honest(edges, pairs, @bar, node, could_match)
     invariant covers_backed(poll, edges, pairs, @bar, node, could_match, @voters, at)
 
     proof rest_cant_matter(poll, edges, pairs, @bar, node, could_match, @voters, at)
     if total - at <= poll.cutoff(@bar) { break }
 
-    partner = @voters[at].partner
-    list = (partner, @kinds.of(node))
+    source = Source { hub: @voters[at].partner }
+    list = (source, @lists.kinds.of(node))
     var groups = @rosters.swap_remove(list)
-      else roster.of(network, @kinds, matching, partner, like: node, edit @rng)
+      else roster.of(network, @lists, matching, source, like: node, edit @rng)
     @consider_list(edit poll, edit groups, network, matching, node, at, tallied, could_match)
     @rosters[list] = groups
   }
@@ -131,21 +132,22 @@ fn Counter.consider_list(
 ) {
   spec edges = network.edges
   spec pairs = matching.pairs
-  spec kind = @kinds.kind_of(node)
-  proved require @kinds.edges == edges, @kinds.are_kept_by(could_match)
+  spec kind = @lists.kinds.kind_of(node)
+  proved require @lists.kinds.edges == edges, @lists.kinds.are_kept_by(could_match)
   proved require 0 <= at < @voters.size, are_voters(@voters, edges, pairs, node)
-  proved require are_shortest_first(@voters, @kinds, node)
-  proved require are_tallied(@counts, @counted, @kinds, node, @voters, tallied)
-  proved require is_roster(groups, @kinds, pairs, @voters[at].partner, kind)
+  proved require are_shortest_first(@voters, @lists.kinds, node)
+  proved require are_tallied(@counts, @counted, @lists.kinds, node, @voters, tallied)
+  proved require is_roster(groups, @lists, pairs, Source { hub: @voters[at].partner }, kind)
   proved require poll.is_honest(edges, pairs, @bar, node, could_match)
   proved require covers_backed(poll, edges, pairs, @bar, node, could_match, @voters, at)
-  claim is_roster(groups, @kinds, pairs, @voters[at].partner, kind)
+  claim is_roster(groups, @lists, pairs, Source { hub: @voters[at].partner }, kind)
   claim poll.is_honest(edges, pairs, @bar, node, could_match)
   claim covers_backed(poll, edges, pairs, @bar, node, could_match, @voters, at + 1)
 
   var next: Size = 0
   while next < groups.size and @voters.size - at > poll.cutoff(@bar) {
-    invariant next <= groups.size and is_roster(groups, @kinds, pairs, @voters[at].partner, kind)
+    invariant next <= groups.size
+      and is_roster(groups, @lists, pairs, Source { hub: @voters[at].partner }, kind)
     invariant poll.is_honest(edges, pairs, @bar, node, could_match)
     invariant covers_backed(poll, edges, pairs, @bar, node, could_match, @voters, at)
     invariant every i in 0..next {
@@ -179,11 +181,11 @@ fn Counter.consider_group(
 ) {
   spec edges = network.edges
   spec pairs = matching.pairs
-  proved require @kinds.edges == edges, @kinds.are_kept_by(could_match)
+  proved require @lists.kinds.edges == edges, @lists.kinds.are_kept_by(could_match)
   proved require 0 <= at < @voters.size, are_voters(@voters, edges, pairs, node)
-  proved require are_shortest_first(@voters, @kinds, node),
-    are_alike(group, @kinds, @voters[at].partner, @kinds.kind_of(node))
-  proved require are_tallied(@counts, @counted, @kinds, node, @voters, tallied)
+  proved require are_shortest_first(@voters, @lists.kinds, node),
+    are_alike(group, @lists, Source { hub: @voters[at].partner }, @lists.kinds.kind_of(node))
+  proved require are_tallied(@counts, @counted, @lists.kinds, node, @voters, tallied)
   proved require poll.is_honest(edges, pairs, @bar, node, could_match)
   proved require covers_backed(poll, edges, pairs, @bar, node, could_match, @voters, at)
   claim only_lost_taken(old group, group, pairs)
@@ -225,7 +227,7 @@ fn Counter.consider_group(
   prove every member in group {
     poll.covers(@bar, member, support(edges, pairs, node, member, could_match))
   } by {
-    same_later_votes(@kinds, node, @voters, at, old group, sample, member)
+    same_later_votes(@lists, node, @voters, at, old group, sample, member)
   }
 }
 
@@ -240,9 +242,9 @@ fn Counter.clear_counts(edit self) {
 
 fn Counter.find_voters(edit self, network: Network, matching: Matching, node: Node) {
   spec edges = network.edges
-  proved require @kinds.edges == edges
+  proved require @lists.kinds.edges == edges
   claim are_voters(@voters, edges, matching.pairs, node)
-    and are_shortest_first(@voters, @kinds, node)
+    and are_shortest_first(@voters, @lists.kinds, node)
 
   @voters.clear()
   links = network.links(node)
@@ -254,11 +256,11 @@ fn Counter.find_voters(edit self, network: Network, matching: Matching, node: No
     }
 
     invariant every voter in @voters {
-      voter.weight == @kinds.weight_of(voter.partner, @kinds.kind_of(node))
+      voter.weight == @lists.kinds.weight_of(voter.partner, @lists.kinds.kind_of(node))
     }
 
     partner = matching.partner(link.neighbor) else continue
-    weight = @kinds.weight(network, partner, like: node)
+    weight = @lists.kinds.weight(network, partner, like: node)
     voter = Voter { partner, ways: reversed(link.ways), weight }
     proof backs_if_alike(edges, node, link, voter)
     @voters.push(voter)
@@ -278,19 +280,20 @@ fn Counter.find_voters(edit self, network: Network, matching: Matching, node: No
 // Adds the votes of voters[from..to] to the counts.
 inline fn Counter.tally(edit self, network: Network, node: Node, from: Int, to: Int) {
   spec edges = network.edges
-  proved require @kinds.edges == edges, are_tallied(@counts, @counted, @kinds, node, @voters, from)
-  claim are_tallied(@counts, @counted, @kinds, node, @voters, to)
+  proved require @lists.kinds.edges == edges,
+    are_tallied(@counts, @counted, @lists.kinds, node, @voters, from)
+  claim are_tallied(@counts, @counted, @lists.kinds, node, @voters, to)
 
   for done, voter in @voters[from..to] {
-    invariant are_tallied(@counts, @counted, @kinds, node, @voters, from + done)
+    invariant are_tallied(@counts, @counted, @lists.kinds, node, @voters, from + done)
 
-    links = @kinds.links(network, voter.partner, like: node)
+    links = @lists.kinds.links(network, voter.partner, like: node)
     for at, link in links {
       invariant every other: Node {
         is_counted(
           @counts,
           @counted,
-          @kinds,
+          @lists.kinds,
           node,
           other,
           backers(edges, @voters, from + done, other)
@@ -307,7 +310,7 @@ inline fn Counter.tally(edit self, network: Network, node: Node, from: Int, to: 
       is_counted(
         @counts,
         @counted,
-        @kinds,
+        @lists.kinds,
         node,
         other,
         backers(edges, @voters, from + done + 1, other),
@@ -332,9 +335,9 @@ fn Counter.consider(
 ) {
   spec edges = network.edges
   spec pairs = matching.pairs
-  proved require @kinds.edges == edges, @kinds.are_kept_by(could_match)
+  proved require @lists.kinds.edges == edges, @lists.kinds.are_kept_by(could_match)
   proved require not is_taken(pairs, candidate), are_voters(@voters, edges, pairs, node)
-  proved require are_tallied(@counts, @counted, @kinds, node, @voters, tallied)
+  proved require are_tallied(@counts, @counted, @lists.kinds, node, @voters, tallied)
   proved require poll.is_honest(edges, pairs, @bar, node, could_match)
   claim poll.is_honest(edges, pairs, @bar, node, could_match)
   claim poll.covers(@bar, candidate, support(edges, pairs, node, candidate, could_match))

@@ -1,10 +1,11 @@
 import random
+import ./labels { Labels }
 import ./network { Edge }
 
 const side_size = 12
 
 // Node 0 is polled. Left node n is matched to right node n + side_size, for n from 1 to matched.
-fn random_case(seed: u64) -> (Network, Matching) {
+fn random_case(seed: u64) -> (Network, Labels, Matching) {
   var rng = random.new(seed), edges = List<Edge>()
   for base in [0, side_size] {
     for _ in 0..rng.below(150) {
@@ -16,7 +17,7 @@ fn random_case(seed: u64) -> (Network, Matching) {
 
   var matching = Matching(side_size, side_size)
   for node in 1..=rng.below(side_size) { matching.trust(u32(node), u32(node + side_size)) }
-  (Network(2 * side_size, edges), matching)
+  (Network(2 * side_size, edges), Labels(2 * side_size, edges), matching)
 }
 
 fn plain_votes(network: Network, matching: Matching, right: Node) -> Int {
@@ -32,12 +33,12 @@ fn expect_true_poll(edit counter: Counter, network: Network, matching: Matching)
   for number in side_size..2 * side_size {
     right = u32(number)
     votes = plain_votes(network, matching, right)
-    if votes > 0 and is_allowed(counter.kinds, right) and matching.is_free(right) {
+    if votes > 0 and is_allowed(counter.lists.kinds, right) and matching.is_free(right) {
       all_votes[right] = votes
     }
   }
 
-  kinds = counter.kinds
+  kinds = counter.lists.kinds
   poll = counter.poll(network, matching, 0, (_, right) => is_allowed(kinds, right))
   expect poll.leader?.votes == all_votes.values().max()
   leader = poll.leader else return
@@ -53,9 +54,10 @@ test "a poll finds the leader and any close rival, whichever lists count as long
   kind_count = each(1, 2, 4)
   for long_factor in [0, 1, 16] {
     for margin in 1..=3 {
-      (network, trusted) = random_case(rng.next())
+      (network, labels, trusted) = random_case(rng.next())
       kinds = Kinds(network, List.filled_by(2 * side_size, _ => rng.below(kind_count)))
-      var counter = Counter(2 * side_size, kinds, Bar { min_votes: 1, margin })
+      lists = Lists(kinds, labels)
+      var counter = Counter(2 * side_size, lists, Bar { min_votes: 1, margin })
       counter.long_factor = long_factor
 
       // The same counter goes on while the rest of the nodes are matched.

@@ -2,11 +2,17 @@
 // its second votes to those that the hub has by a label.
 
 import ./kinds { Kind, Kinds }
-import ./labels { Labels, Mark }
-import ./network { Label, Network, Node }
+import ./labels { Labels, Mark, ways_with }
+import ./network { Label, Network, Edge, Node, Ways, ways_between }
 
 // Which list is meant: all of a hub's neighbors, or those that it has by one label.
 pub data Source { hub: Node, label: Label? = none }
+
+// The directions in which a node is on the list, as the hub sees them, or 0 if it isn't.
+pub spec fn Source.ways_to(self, edges: [Edge], other: Node) -> Ways {
+  label = @label else return ways_between(edges, @hub, other)
+  ways_with(edges, @hub, other, label)
+}
 
 // by_label has each node's marks again, in order of label and then of the neighbor's kind.
 pub type Lists {
@@ -47,4 +53,15 @@ internal inline fn Lists.weight(self, network: Network, source: Source, like: No
   } else {
     @kinds.weight(network, source.hub, like)
   }
+}
+
+pub spec fn Lists.weight_of(self, source: Source, kind: Kind) -> Int {
+  label = source.label else return @kinds.weight_of(source.hub, kind)
+  @size_of(source.hub, label, kind)
+}
+
+pub spec fn Lists.size_of(self, hub: Node, label: Label, kind: Kind) -> Int {
+  opaque
+  marks = @by_label.get(hub) else return 0
+  marks.count(mark => mark.label == label and @kinds.kind_of(mark.neighbor) == kind)
 }

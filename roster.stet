@@ -1,58 +1,50 @@
-// Sorts a hub's neighbors into groups that no hub of its size or larger can tell apart.
+// Sorts the nodes on a long list into groups that no list of its size or larger can tell apart.
 //
 // Long lists of votes are read from the shortest. So when a hub's list is read, the lists that are
 // left treat a whole group alike, and one member shows whether any of them could have enough votes.
 //
-// A hub has a roster for each kind of neighbor, and its size is its weight for that kind.
+// A list has a roster for each kind of neighbor, and its size is its weight for that kind.
 
 part proofs/roster
 
 import random
-import ./kinds { Kind, Kinds }
+import ./kinds { Kind }
+import ./labels { Mark, ways_with }
+import ./lists { Lists, Source }
 import ./matching { Matching, Pair }
-import ./network { Edge, Link, Network, Node, ways_between }
+import ./network { Label, Link, Network, Node, ways_between }
 import ./votes { is_taken }
 
 pub type Roster = List<List<Node>>
 
 // What the members of a group have in common.
-type Likeness = same_hubs(List<Link>) | only(Node)
+type Likeness = same_lists(List<Link>, List<Mark>) | only(Node)
 
-// Groups the neighbors that are of the same kind as another node. The groups and their members are
-// in a shuffled order.
+// Groups the nodes that are of the same kind as another node. The groups and their members are in a
+// shuffled order.
 internal fn of(
   network: Network,
-  kinds: Kinds,
+  lists: Lists,
   matching: Matching,
-  hub: Node,
+  source: Source,
   like: Node,
   edit rng: random.Rng,
 ) -> Roster {
-  spec kind = kinds.kind_of(like)
-  proved require kinds.edges == network.edges
-  claim is_roster(result, kinds, matching.pairs, hub, kind)
+  spec kind = lists.kinds.kind_of(like)
+  proved require lists.kinds.edges == network.edges
+  claim is_roster(result, lists, matching.pairs, source, kind)
 
-  var members = List<Node>()
-  links = kinds.links(network, hub, like)
-  for at, link in links {
-    invariant every each in links[..at] {
-      is_taken(matching.pairs, each.neighbor) or members.has(each.neighbor)
-    }
-
-    if matching.is_free(link.neighbor) { members.push(link.neighbor) }
-  }
-
+  var members = lists.members(network, source, like).filter(member => matching.is_free(member))
   rng.shuffle(edit members)
-  hub_weight = kinds.weight(network, hub, like)
-  most_links = network.degree(hub).isqrt()
-  groups =
-    members.group_by(member => likeness(network, kinds, member, like, hub_weight, most_links))
+  weight = lists.weight(network, source, like)
+  most_links = network.degree(source.hub).isqrt()
+  groups = members.group_by(member => likeness(network, lists, member, like, weight, most_links))
   prove every key, group in groups {
-    every member in group { key.fits(kinds, member, kind, hub_weight) }
+    every member in group { key.fits(lists, member, kind, weight) }
   }
 
   prove every member in members {
-    groups.get(likeness(network, kinds, member, like, hub_weight, most_links)) is some(group)
+    groups.get(likeness(network, lists, member, like, weight, most_links)) is some(group)
       and group.has(member)
   }
 
@@ -60,53 +52,57 @@ internal fn of(
     any _, group in groups { group.has(member) }
   }
 
-  proof groups_make_roster(groups, members, kinds, matching.pairs, hub, kind)
+  proof groups_make_roster(groups, members, lists, matching.pairs, source, kind)
   groups.values()
 }
 
 fn likeness(
   network: Network,
-  kinds: Kinds,
+  lists: Lists,
   member: Node,
   like: Node,
-  hub_weight: Size,
+  weight: Size,
   most_links: Size,
 ) -> Likeness {
-  claim if kinds.edges == network.edges {
-    result.fits(kinds, member, kinds.kind_of(like), hub_weight)
+  claim if lists.kinds.edges == network.edges {
+    result.fits(lists, member, lists.kinds.kind_of(like), weight)
   }
 
-  // A member with many links may be on many rosters, and reading them for each would be slow.
-  links = network.links(member)
-  if links.size > most_links { return :only(member) }
-  :same_hubs(links.filter(link => kinds.weight(network, link.neighbor, like) >= hub_weight))
+  // A member with many links or labels may be on many rosters, and reading them for each would be
+  // slow.
+  (links, marks) = (network.links(member), lists.labels.of(member))
+  if links.size > most_links or marks.size > weight { return :only(member) }
+  :same_lists(
+    links.filter(link => lists.kinds.weight(network, link.neighbor, like) >= weight),
+    marks.filter(mark => lists.marks(mark.neighbor, mark.label, like).size >= weight),
+  )
 }
 
-// Whether each group's members are alike, and each of the hub's unmatched neighbors of this kind is
-// in one.
+// Whether each group's members are alike, and each unmatched node of this kind on the list is in
+// one.
 pub spec fn is_roster(
   groups: [List<Node>],
-  kinds: Kinds,
+  lists: Lists,
   pairs: [Pair],
-  hub: Node,
+  source: Source,
   kind: Kind,
 ) -> Bool {
   opaque
-  (every group in groups { are_alike(group, kinds, hub, kind) }) and every other: Node {
-    ways_between(kinds.edges, hub, other) == 0
-      or kinds.kind_of(other) != kind
+  (every group in groups { are_alike(group, lists, source, kind) }) and every other: Node {
+    source.ways_to(lists.kinds.edges, other) == 0
+      or lists.kinds.kind_of(other) != kind
       or is_taken(pairs, other)
       or any group in groups { group.has(other) }
   }
 }
 
-// Whether each node with at least the hub's weight is joined to all of these the same way.
-pub spec fn are_alike(group: [Node], kinds: Kinds, hub: Node, kind: Kind) -> Bool {
+// Whether each list with at least this one's weight has all of these in the same way, or none.
+pub spec fn are_alike(group: [Node], lists: Lists, source: Source, kind: Kind) -> Bool {
   every a in group {
     every b in group {
-      every other: Node {
-        kinds.weight_of(other, kind) < kinds.weight_of(hub, kind)
-          or ways_between(kinds.edges, other, a) == ways_between(kinds.edges, other, b)
+      every other: Source {
+        lists.weight_of(other, kind) < lists.weight_of(source, kind)
+          or other.ways_to(lists.kinds.edges, a) == other.ways_to(lists.kinds.edges, b)
       }
     }
   }

@@ -8,7 +8,7 @@ part proofs/search
 
 import ./agenda { Agenda }
 import ./counter { Counter, stays_ready }
-import ./kinds { Kinds }
+import ./lists { Lists }
 import ./matching { Matching, Pair, votes_of_one_more }
 import ./network { Edge, Network, Node, ways_between }
 import ./poll { Bar, Candidate, Poll, winner_wins, wins }
@@ -58,14 +58,14 @@ type Search {
 internal fn extend(
   edit matching: Matching,
   network: Network,
-  kinds: Kinds,
+  lists: Lists,
   bar: Bar,
   could_match: pure fn(Node, Node) -> Bool,
 ) -> List<Poll> {
   spec edges = network.edges
   spec first = old matching.pairs.size
   proved require keeps_sides_apart(edges, matching.left_count)
-  proved require kinds.edges == edges, kinds.are_kept_by(could_match)
+  proved require lists.kinds.edges == edges, lists.kinds.are_kept_by(could_match)
   claim matching.left_count == old matching.left_count
   claim matching.pairs.starts_with(old matching.pairs)
   claim every at in first..matching.pairs.size {
@@ -76,7 +76,7 @@ internal fn extend(
   claim are_only_for_unmatched(result, matching) and result.size == network.node_count
   claim are_true_polls(result, edges, matching.pairs, bar, could_match)
 
-  var search = Search.start(network, kinds, matching, bar)
+  var search = Search.start(network, lists, matching, bar)
   proof starts_current(search, edges, matching.pairs, could_match)
   while search.agenda.pop() is some((node, priority)) {
     decreases (matching.free_count(), search.agenda.turns())
@@ -101,7 +101,7 @@ internal fn extend(
   var polls = List.filled(network.node_count, Poll {})
   for number, edit poll in polls {
     invariant search.counter.is_ready(edges, matching.pairs)
-    invariant search.counter.kinds.are_kept_by(could_match)
+    invariant search.counter.lists.kinds.are_kept_by(could_match)
     invariant are_only_for_unmatched(polls, matching)
     invariant are_true_polls(polls[..number], edges, matching.pairs, bar, could_match)
 
@@ -180,10 +180,10 @@ fn is_strong_enough(winner: Candidate, priority: u32) -> Bool {
   4 * winner.votes >= 3 * (Int(priority) - put_off_levels)
 }
 
-fn Search.start(network: Network, kinds: Kinds, matching: Matching, bar: Bar) -> Search {
-  from kinds
-  proved require kinds.edges == network.edges
-  claim result.bar == bar and result.counter.bar == bar and identical(result.counter.kinds, kinds)
+fn Search.start(network: Network, lists: Lists, matching: Matching, bar: Bar) -> Search {
+  from lists
+  proved require lists.kinds.edges == network.edges
+  claim result.bar == bar and result.counter.bar == bar and identical(result.counter.lists, lists)
   claim result.counter.is_ready(network.edges, matching.pairs)
   claim result.standings.size == network.node_count
   claim result.has_started(network.edges, matching.pairs, matching.pairs)
@@ -193,7 +193,7 @@ fn Search.start(network: Network, kinds: Kinds, matching: Matching, bar: Bar) ->
     standings: List.filled(network.node_count, Standing {}),
     watchers: List.filled(network.node_count, List<Node>()),
     agenda: Agenda(network.node_count),
-    counter: Counter(network.node_count, kinds, bar),
+    counter: Counter(network.node_count, lists, bar),
   }
 
   for at, pair in matching.pairs {

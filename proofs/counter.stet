@@ -57,8 +57,8 @@ spec fn is_counted(
   (counts.get(other) else 0) == count and (count == 0 or counted.has(other))
 }
 
-spec fn are_open(rosters: Map<(Node, Kind), Roster>, kinds: Kinds, pairs: [Pair]) -> Bool {
-  every list, groups in rosters { is_roster(groups, kinds, pairs, list.0, list.1) }
+spec fn are_open(rosters: Map<(Source, Kind), Roster>, lists: Lists, pairs: [Pair]) -> Bool {
+  every list, groups in rosters { is_roster(groups, lists, pairs, list.0, list.1) }
 }
 
 // Accepting more pairs leaves a counter ready.
@@ -82,7 +82,7 @@ proof fn one_more_voter(edges: [Edge], voters: [Voter], at: Int, other: Node) {
 
 // The voters whose lists are at least as long as a hub's treat a group on its roster alike.
 proof fn same_later_votes(
-  kinds: Kinds,
+  lists: Lists,
   node: Node,
   voters: [Voter],
   at: Int,
@@ -90,10 +90,11 @@ proof fn same_later_votes(
   a: Node,
   b: Node,
 ) {
+  kinds = lists.kinds
   edges = kinds.edges
 
   require 0 <= at < voters.size, are_shortest_first(voters, kinds, node)
-  require are_alike(group, kinds, voters[at].partner, kinds.kind_of(node)),
+  require are_alike(group, lists, Source { hub: voters[at].partner }, kinds.kind_of(node)),
     group.has(a),
     group.has(b)
 

@@ -2,14 +2,32 @@
 
 part of roster
 
-spec fn Likeness.fits(self, kinds: Kinds, member: Node, kind: Kind, hub_weight: Int) -> Bool {
+spec fn Likeness.fits(self, lists: Lists, member: Node, kind: Kind, weight: Int) -> Bool {
   opaque
   match self {
     :only(node) => member == node
-    :same_hubs(links) => every other: Node {
-      kinds.weight_of(other, kind) < hub_weight
-        or ways_between(kinds.edges, member, other)
-          == (links.first_where(link => link.neighbor == other)?.ways else 0)
+    :same_lists(links, marks) => fit_links(links, lists, member, kind, weight)
+      and fit_marks(marks, lists, member, kind, weight)
+  }
+}
+
+spec fn fit_links(links: [Link], lists: Lists, member: Node, kind: Kind, weight: Int) -> Bool {
+  opaque
+  every other: Node {
+    lists.kinds.weight_of(other, kind) < weight
+      or ways_between(lists.kinds.edges, member, other)
+        == (links.first_where(link => link.neighbor == other)?.ways else 0)
+  }
+}
+
+spec fn fit_marks(marks: [Mark], lists: Lists, member: Node, kind: Kind, weight: Int) -> Bool {
+  opaque
+  every other: Node {
+    every label: Label {
+      lists.size_of(other, label, kind) < weight
+        or ways_with(lists.kinds.edges, member, other, label)
+          == (marks.first_where(mark => mark.neighbor == other and mark.label == label)?.ways
+            else 0)
     }
   }
 }
@@ -17,13 +35,13 @@ spec fn Likeness.fits(self, kinds: Kinds, member: Node, kind: Kind, hub_weight: 
 proof fn groups_make_roster(
   groups: Map<Likeness, List<Node>>,
   members: [Node],
-  kinds: Kinds,
+  lists: Lists,
   pairs: [Pair],
-  hub: Node,
+  source: Source,
   kind: Kind,
 ) {
   require every key, group in groups {
-    every member in group { key.fits(kinds, member, kind, kinds.weight_of(hub, kind)) }
+    every member in group { key.fits(lists, member, kind, lists.weight_of(source, kind)) }
   }
 
   require every member in members {
@@ -31,11 +49,11 @@ proof fn groups_make_roster(
   }
 
   require every other: Node {
-    ways_between(kinds.edges, hub, other) == 0
-      or kinds.kind_of(other) != kind
+    source.ways_to(lists.kinds.edges, other) == 0
+      or lists.kinds.kind_of(other) != kind
       or is_taken(pairs, other)
       or members.has(other)
   }
 
-  claim is_roster(groups.values(), kinds, pairs, hub, kind)
+  claim is_roster(groups.values(), lists, pairs, source, kind)
 }

@@ -23,7 +23,7 @@ spec fn Search.is_current(
 ) -> Bool {
   @counter.bar == @bar
     and @counter.is_ready(edges, pairs)
-    and @counter.kinds.are_kept_by(could_match)
+    and @counter.lists.kinds.are_kept_by(could_match)
     and every node: Node {
       node >= @standings.size
         or is_taken(pairs, node)
@@ -251,7 +251,8 @@ proof fn starts_current(
   could_match: pure fn(Node, Node) -> Bool,
 ) {
   require search.counter.bar == search.bar, search.counter.is_ready(edges, pairs)
-  require search.counter.kinds.are_kept_by(could_match), search.has_started(edges, pairs, pairs)
+  require search.counter.lists.kinds.are_kept_by(could_match),
+    search.has_started(edges, pairs, pairs)
   claim search.is_current(edges, pairs, could_match)
   claim search.is_scheduled(edges, pairs, could_match, turn: none)
 }
