@@ -7,8 +7,11 @@
 // votes for. A candidate that's on none of the lists read so far has at most one vote for each list
 // that's left. So the lists are read from the shortest, and the longest are seldom read at all.
 //
+// If the edge to that neighbor has labels, the second vote is a voter of its own. It has a list for
+// each label, and is done with when the longest of those has been read.
+//
 // A voter's list has only the links to nodes of the polled node's kind. Its length is judged by
-// Kinds.weight.
+// Lists.weight.
 //
 // Candidates are considered in a shuffled order. A poll keeps the first two of those that tie, and
 // is held again when either is taken. In the caller's order those are often the next to be taken,
@@ -18,6 +21,7 @@ part proofs/counter
 
 import random
 import ./kinds { Kind, Kinds }
+import ./labels { are_labeled_alike, ways_with }
 import ./lists { Lists, Source }
 import ./matching { Matching, Pair, links_give_votes }
 import ./network { Edge, Link, Network, Node, Ways, reversed, ways_between }
@@ -25,13 +29,23 @@ import ./poll { Bar, Candidate, Poll }
 import ./roster { Roster, are_alike, is_roster }
 import ./votes { are_joined_alike, is_taken, support, votes }
 
-// It votes for the nodes that its partner is joined to in any of these ways.
-type Voter { partner: Node, ways: Ways, weight: Size }
+// Its weight is that of its longest list.
+type Voter { partner: Node, vote: Vote, weight: Size }
+
+type Vote =
+  // It goes to the nodes that the partner is joined to in any of these ways.
+  | first(Ways)
+  // It goes to those whose edges share a label with the one between this node and its neighbor.
+  | second(node: Node, neighbor: Node)
+
+// One of the lists of the second voter at this position.
+type LabelList { source: Source, weight: Size, voter: Size }
 
 pub type Counter {
   pub readonly lists: read Lists,
   pub readonly bar: Bar,
-  // With n voters, a list whose weight is over long_factor * n * n is too long to be tallied.
+  // With n matched neighbors, a list whose weight is over long_factor * n * n is too long to be
+  // tallied.
   long_factor: Size = 16,
   // The lists that were too long, by source and kind, less some nodes that are matched.
   rosters: Map<(Source, Kind), Roster> = Map(),
@@ -67,11 +81,12 @@ internal fn Counter.poll(
 
   @find_voters(network, matching, node)
   total = @voters.size
-  short = @voters.partition_point(voter => voter.weight / total <= @long_factor * total)
+  short = @short_count()
 
   // A sample of the lists usually shows who will lead, and its votes say how many more to tally.
   var poll = Poll {}
-  sampled = min(total / 4 + 2, short)
+  unshared = @voters.count(voter => voter.vote is :second(_, _) and voter.weight == 0)
+  sampled = min(unshared + (total - unshared) / 4 + 2, short)
   prove are_tallied(@counts, @counted, @lists.kinds, node, @voters, 0)
   @tally(network, node, 0, sampled)
   if @counted.max_by(each => @counts[each]) is some(likely) and matching.is_free(likely) {
@@ -97,28 +112,94 @@ internal fn Counter.poll(
 
   // Any other candidate is only on lists that weren't tallied.
   prove covers_backed(poll, edges, pairs, @bar, node, could_match, @voters, tallied)
-  for at in tallied..total {
-    invariant are_open(@rosters, @lists, pairs)
-    invariant poll.is_honest(edges, pairs, @bar, node, could_match)
-    invariant covers_backed(poll, edges, pairs, @bar, node, could_match, @voters, at)
-
-    proof rest_cant_matter(poll, edges, pairs, @bar, node, could_match, @voters, at)
-    if total - at <= poll.cutoff(@bar) { break }
-
-    source = Source { hub: @voters[at].partner }
-    list = (source, @lists.kinds.of(node))
-    var groups = @rosters.swap_remove(list)
-      else roster.of(network, @lists, matching, source, like: node, edit @rng)
-    @consider_list(edit poll, edit groups, network, matching, node, at, tallied, could_match)
-    @rosters[list] = groups
+  if total - tallied > poll.cutoff(@bar) {
+    @consider_long_lists(edit poll, network, matching, node, tallied, could_match)
   }
 
-  proof rest_cant_matter(poll, edges, pairs, @bar, node, could_match, @voters, total)
+  proof rest_cant_matter(poll, edges, pairs, @bar, node, could_match, @voters, tallied)
   @clear_counts()
   poll
 }
 
-// Considers the candidates on one voter's list while they could matter, and drops the taken ones.
+// How many of the first voters may be tallied. A label's list counts as short only if it's tiny, or
+// no longer than a short list of first votes. Otherwise labels would cut a hub's list into pieces
+// that are just short enough to be read in full at every poll.
+fn Counter.short_count(self) -> Size {
+  neighbors = @voters.count(voter => voter.vote is :first(_))
+  last = @voters.find_last_where(voter => match voter.vote {
+    :first(_) => voter.weight / neighbors <= @long_factor * neighbors
+    :second(_, _) => voter.weight <= 2 * @long_factor
+  })
+
+  if last is some(at) { at + 1 } else { 0 }
+}
+
+// Reads the lists that weren't tallied, from the shortest, until the rest can't matter.
+fn Counter.consider_long_lists(
+  edit self,
+  edit poll: Poll,
+  network: Network,
+  matching: Matching,
+  node: Node,
+  tallied: Int,
+  could_match: pure fn(Node, Node) -> Bool,
+) {
+  label_lists = @label_lists(node, from: tallied)
+  var next: Size = 0
+  for at in tallied..@voters.size {
+    if @voters.size - at <= poll.cutoff(@bar) { break }
+
+    // A later voter's shorter lists may come first, since this one's groups know nothing of them.
+    voter = @voters[at]
+    while label_lists.get(next) is some(list) and (list.weight, list.voter) <= (voter.weight, at) {
+      @read_list(edit poll, network, matching, node, list.source, at, tallied, could_match)
+      next += 1
+    }
+
+    if voter.vote is :first(_) {
+      source = Source { hub: voter.partner }
+      @read_list(edit poll, network, matching, node, source, at, tallied, could_match)
+    }
+  }
+}
+
+// The lists of the second voters from this position on, by weight and then by voter.
+fn Counter.label_lists(self, node: Node, from: Int) -> List<LabelList> {
+  var found = List<LabelList>()
+  for at in from..@voters.size {
+    :second(_, neighbor) = @voters[at].vote else continue
+    hub = @voters[at].partner
+    for mark in @lists.labels.between(node, neighbor) {
+      weight = @lists.marks(hub, mark.label, like: node).size
+      found.push(LabelList { source: Source { hub, label: mark.label }, weight, voter: at })
+    }
+  }
+
+  found.sort_by(list => (list.weight, list.voter))
+  found
+}
+
+// Considers the candidates on one list by its roster, which is made when it's first needed.
+fn Counter.read_list(
+  edit self,
+  edit poll: Poll,
+  network: Network,
+  matching: Matching,
+  node: Node,
+  source: Source,
+  at: Int,
+  tallied: Int,
+  could_match: pure fn(Node, Node) -> Bool,
+) {
+  if @voters.size - at <= poll.cutoff(@bar) { return }
+  key = (source, @lists.kinds.of(node))
+  var groups = @rosters.swap_remove(key)
+    else roster.of(network, @lists, matching, source, like: node, edit @rng)
+  @consider_list(edit poll, edit groups, network, matching, node, at, tallied, could_match)
+  @rosters[key] = groups
+}
+
+// Considers the candidates on one list while they could matter, and drops the taken ones.
 fn Counter.consider_list(
   self,
   edit poll: Poll,
@@ -167,7 +248,8 @@ fn Counter.consider_list(
   }
 }
 
-// Does the same for one group. Its members all have the same votes from this voter on.
+// Does the same for one group. Its members all have the same votes from this voter on, except that
+// one on a shorter list of a later voter may have more. That one has been considered already.
 fn Counter.consider_group(
   self,
   edit poll: Poll,
@@ -200,7 +282,7 @@ fn Counter.consider_group(
 
   sample = group.first() else return
   var cutoff = poll.cutoff(@bar), next: Size = 0
-  most = @look_up(network, sample, at, cutoff)
+  var most = @look_up(network, sample, at, cutoff)
   while next < group.size and most > cutoff {
     invariant cutoff == poll.cutoff(@bar)
     invariant next <= group.size and only_lost_taken(old group, group, pairs)
@@ -216,6 +298,11 @@ fn Counter.consider_group(
       if could_match(node, member) {
         @consider(edit poll, network, matching, node, member, tallied, could_match)
         cutoff = poll.cutoff(@bar)
+
+        // The sample may have had more than the rest.
+        if most > cutoff and not @lists.labels.is_empty() {
+          most = min(most, @look_up(network, member, at, cutoff))
+        }
       }
 
       next += 1
@@ -261,9 +348,10 @@ fn Counter.find_voters(edit self, network: Network, matching: Matching, node: No
 
     partner = matching.partner(link.neighbor) else continue
     weight = @lists.kinds.weight(network, partner, like: node)
-    voter = Voter { partner, ways: reversed(link.ways), weight }
+    voter = Voter { partner, vote: :first(reversed(link.ways)), weight }
     proof backs_if_alike(edges, node, link, voter)
     @voters.push(voter)
+    if @second_voter(node, link.neighbor, partner) is some(second) { @voters.push(second) }
   }
 
   spec unsorted = @voters
@@ -277,6 +365,16 @@ fn Counter.find_voters(edit self, network: Network, matching: Matching, node: No
   }
 }
 
+// There's one if the edge between the node and its matched neighbor has a label.
+fn Counter.second_voter(self, node: Node, neighbor: Node, partner: Node) -> Voter? {
+  var weight: Size? = none
+  for mark in @lists.labels.between(node, neighbor) {
+    weight = max(weight else 0, @lists.marks(partner, mark.label, like: node).size)
+  }
+
+  Voter { partner, vote: :second(node, neighbor), weight: try weight }
+}
+
 // Adds the votes of voters[from..to] to the counts.
 inline fn Counter.tally(edit self, network: Network, node: Node, from: Int, to: Int) {
   spec edges = network.edges
@@ -286,6 +384,14 @@ inline fn Counter.tally(edit self, network: Network, node: Node, from: Int, to: 
 
   for done, voter in @voters[from..to] {
     invariant are_tallied(@counts, @counted, @lists.kinds, node, @voters, from + done)
+
+    ways = match voter.vote {
+      :first(ways) => ways
+      :second(_, neighbor) => {
+        add_votes(edit @counts, edit @counted, @lists.seconded(node, neighbor, voter.partner))
+        continue
+      }
+    }
 
     links = @lists.kinds.links(network, voter.partner, like: node)
     for at, link in links {
@@ -301,7 +407,7 @@ inline fn Counter.tally(edit self, network: Network, node: Node, from: Int, to: 
         )
       }
 
-      if (link.ways & voter.ways) == 0 { continue }
+      if (link.ways & ways) == 0 { continue }
       if @counts[link.neighbor] == 0 { @counted.push(link.neighbor) }
       @counts[link.neighbor] += 1
     }
@@ -318,6 +424,13 @@ inline fn Counter.tally(edit self, network: Network, node: Node, from: Int, to: 
     } by {
       one_more_voter(edges, @voters, from + done, other)
     }
+  }
+}
+
+fn add_votes(edit counts: List<u32>, edit counted: List<Node>, candidates: [Node]) {
+  for candidate in candidates {
+    if counts[candidate] == 0 { counted.push(candidate) }
+    counts[candidate] += 1
   }
 }
 
@@ -375,14 +488,19 @@ fn Counter.look_up(self, network: Network, candidate: Node, from: Int, cutoff: I
 
     if most <= cutoff { break }
 
-    // Either end knows of the link, and the shorter list is quicker to search.
-    ways = if degree < network.degree(voter.partner) {
-      reversed(network.ways(candidate, voter.partner))
-    } else {
-      network.ways(voter.partner, candidate)
+    is_backed = match voter.vote {
+      // Either end knows of the link, and the shorter list is quicker to search.
+      :first(ways) => (ways
+          & if degree < network.degree(voter.partner) {
+            reversed(network.ways(candidate, voter.partner))
+          } else {
+            network.ways(voter.partner, candidate)
+          })
+        != 0
+      :second(node, neighbor) => @lists.labels.are_alike(node, neighbor, candidate, voter.partner)
     }
 
-    if (ways & voter.ways) == 0 { most -= 1 }
+    if not is_backed { most -= 1 }
   }
 
   most

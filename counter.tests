@@ -1,17 +1,23 @@
 import random
 import ./labels { Labels }
-import ./network { Edge }
+import ./network { Edge, Label }
 
 const side_size = 12
 
 // Node 0 is polled. Left node n is matched to right node n + side_size, for n from 1 to matched.
-fn random_case(seed: u64) -> (Network, Labels, Matching) {
+fn random_case(seed: u64, label_count: Size) -> (Network, Labels, Matching) {
   var rng = random.new(seed), edges = List<Edge>()
   for base in [0, side_size] {
     for _ in 0..rng.below(150) {
       from = u32(base + rng.below(side_size))
       to = u32(base + rng.below(side_size))
-      edges.push(Edge { from, to, is_two_way: rng.chance(0.5) })
+      edge = Edge { from, to, is_two_way: rng.chance(0.5) }
+      edges.push(edge)
+
+      // The first labels are the most common.
+      for _ in 0..rng.below(min(label_count, 3) + 1) {
+        edges.push(Edge { ..edge, label: Label(rng.below(1 + rng.below(label_count))) })
+      }
     }
   }
 
@@ -20,8 +26,12 @@ fn random_case(seed: u64) -> (Network, Labels, Matching) {
   (Network(2 * side_size, edges), Labels(2 * side_size, edges), matching)
 }
 
-fn plain_votes(network: Network, matching: Matching, right: Node) -> Int {
+fn plain_votes(network: Network, labels: Labels, matching: Matching, right: Node) -> Int {
   matching.pairs.count(pair => (network.ways(pair.left, 0) & network.ways(pair.right, right)) != 0)
+    + matching.pairs.count(pair => {
+      labels.on(pair.left, 0).any(label => labels.on(pair.right, right).has(label))
+        or labels.on(0, pair.left).any(label => labels.on(right, pair.right).has(label))
+    })
 }
 
 fn is_allowed(kinds: Kinds, right: Node) -> Bool {
@@ -32,7 +42,7 @@ fn expect_true_poll(edit counter: Counter, network: Network, matching: Matching)
   var all_votes = Map<Node, Int>()
   for number in side_size..2 * side_size {
     right = u32(number)
-    votes = plain_votes(network, matching, right)
+    votes = plain_votes(network, counter.lists.labels, matching, right)
     if votes > 0 and is_allowed(counter.lists.kinds, right) and matching.is_free(right) {
       all_votes[right] = votes
     }
@@ -51,10 +61,11 @@ fn expect_true_poll(edit counter: Counter, network: Network, matching: Matching)
 
 test "a poll finds the leader and any close rival, whichever lists count as long" (seed: u64) {
   var rng = random.new(seed)
-  kind_count = each(1, 2, 4)
+  set_time_limit(120s)
+  (kind_count, label_count) = (each(1, 2, 4), each(0, 2, 12))
   for long_factor in [0, 1, 16] {
     for margin in 1..=3 {
-      (network, labels, trusted) = random_case(rng.next())
+      (network, labels, trusted) = random_case(rng.next(), label_count)
       kinds = Kinds(network, List.filled_by(2 * side_size, _ => rng.below(kind_count)))
       lists = Lists(kinds, labels)
       var counter = Counter(2 * side_size, lists, Bar { min_votes: 1, margin })

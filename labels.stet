@@ -25,6 +25,15 @@ pub spec fn carries(edges: [Edge], from: Int, to: Int, label: Label) -> Bool {
   }
 }
 
+// Whether a is joined to a_end, and b to b_end, by the same label in the same direction.
+pub spec fn are_labeled_alike(edges: [Edge], a: Node, a_end: Node, b: Node, b_end: Node) -> Bool {
+  opaque
+  any label: Label {
+    (carries(edges, a, a_end, label) and carries(edges, b, b_end, label))
+      or (carries(edges, a_end, a, label) and carries(edges, b_end, b, label))
+  }
+}
+
 pub spec fn ways_with(edges: [Edge], node: Int, other: Int, label: Label) -> Ways {
   as_ways(carries(edges, node, other, label), carries(edges, other, node, label))
 }
@@ -138,7 +147,27 @@ pub fn Labels.between(self, node: Node, neighbor: Node) -> [Mark] {
   marks[from..to]
 }
 
+pub fn Labels.has_any(self, node: Node, neighbor: Node) -> Bool {
+  not @between(node, neighbor).is_empty()
+}
+
 // The labels that lead from one node to another, in rising order.
 pub fn Labels.on(self, from: Node, to: Node) -> List<Label> {
   @between(from, to).filter(mark => mark.ways != inward).map(mark => mark.label)
+}
+
+// Whether the edge from a to a_end, and that from b to b_end, share a label in the same direction.
+pub fn Labels.are_alike(self, a: Node, a_end: Node, b: Node, b_end: Node) -> Bool {
+  claim result == are_labeled_alike(@edges, a, a_end, b, b_end)
+
+  // One edge may have very many labels, so the other's are looked up among those.
+  (one, other) = (@between(a, a_end), @between(b, b_end))
+  if one.size <= other.size { overlap(one, other) } else { overlap(other, one) }
+}
+
+fn overlap(few: [Mark], many: [Mark]) -> Bool {
+  few.any(mark => {
+    at = many.partition_point(each => each.label < mark.label)
+    at < many.size and many[at].label == mark.label and (many[at].ways & mark.ways) != 0
+  })
 }

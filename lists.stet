@@ -3,7 +3,7 @@
 
 import ./kinds { Kind, Kinds }
 import ./labels { Labels, Mark, ways_with }
-import ./network { Label, Network, Edge, Node, Ways, ways_between }
+import ./network { Label, Network, Edge, Node, Ways, reversed, ways_between }
 
 // Which list is meant: all of a hub's neighbors, or those that it has by one label.
 pub data Source { hub: Node, label: Label? = none }
@@ -35,6 +35,21 @@ pub fn Lists.marks(self, hub: Node, label: Label, like: Node) -> [Mark] {
   from = marks.partition_point(mark => place(@kinds, mark) < wanted)
   to = marks.partition_point(mark => place(@kinds, mark) <= wanted)
   marks[from..to]
+}
+
+// The nodes of a node's kind that get a second vote from its neighbor and the neighbor's partner.
+// Each is there once, however many labels it shares.
+pub fn Lists.seconded(self, node: Node, neighbor: Node, partner: Node) -> List<Node> {
+  var found = List<Node>()
+  for own in @labels.between(node, neighbor) {
+    for mark in @marks(partner, own.label, like: node) {
+      if (mark.ways & reversed(own.ways)) != 0 { found.push(mark.neighbor) }
+    }
+  }
+
+  found.sort()
+  found.dedup()
+  found
 }
 
 // The nodes on a list that are of the same kind as another node.

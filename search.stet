@@ -19,11 +19,16 @@ type Outcome = out_of_date | no_winner | won_by(Candidate)
 
 type Standing {
   outcome: Outcome = :no_winner,
-  // How many of the node's neighbors are matched, which no candidate's votes can exceed.
+  // How many of the node's neighbors are matched.
   voters: u32 = 0,
+  // How many of those it's joined to by a label, so that they could cast a second vote.
+  seconders: u32 = 0,
   // How many times its poll has been reopened since it was last held.
   changes: Size = 0,
 }
+
+// No candidate has more votes than this.
+fn Standing.most_votes(self) -> Int { Int(@voters) + @seconders }
 
 // A poll takes time for each voter. So a hub that can't be matched isn't polled again at each
 // change, but only when there's been a change for every few voters, or there's nothing else to do.
@@ -40,7 +45,7 @@ const put_off_levels = 32
 fn priority_for(votes: Int) -> u32 { u32(put_off_levels + votes) }
 
 fn Standing.priority(self) -> u32 {
-  if @is_put_off() { u32(@voters.leading_zeros()) } else { priority_for(@voters) }
+  if @is_put_off() { u32(@voters.leading_zeros()) } else { priority_for(@most_votes()) }
 }
 
 type Search {
@@ -359,6 +364,10 @@ fn Search.announce(edit self, network: Network, matching: Matching, taken: Node)
 
     if not matching.is_free(link.neighbor) { continue }
     @standings[link.neighbor].voters += 1
+    if @counter.lists.labels.has_any(taken, link.neighbor) {
+      @standings[link.neighbor].seconders += 1
+    }
+
     @reopen(link.neighbor)
   }
 
@@ -379,5 +388,5 @@ fn Search.reopen(edit self, node: Node) {
   edit standing = @standings[node]
   standing.outcome = :out_of_date
   standing.changes += 1
-  if standing.voters >= @bar.fewest_votes() { @agenda.put(node, standing.priority()) }
+  if standing.most_votes() >= @bar.fewest_votes() { @agenda.put(node, standing.priority()) }
 }

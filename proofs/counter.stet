@@ -3,7 +3,10 @@
 part of counter
 
 spec fn Voter.backs(self, edges: [Edge], other: Node) -> Bool {
-  (ways_between(edges, @partner, other) & @ways) != 0
+  match @vote {
+    :first(ways) => (ways_between(edges, @partner, other) & ways) != 0
+    :second(node, neighbor) => are_labeled_alike(edges, node, neighbor, other, @partner)
+  }
 }
 
 // How many of the first few voters vote for a candidate.
@@ -68,7 +71,8 @@ pub proof fn stays_ready(counter: Counter, edges: [Edge], earlier: [Pair], later
 }
 
 proof fn backs_if_alike(edges: [Edge], node: Node, link: Link, voter: Voter) {
-  require link.ways == ways_between(edges, node, link.neighbor), voter.ways == reversed(link.ways)
+  require link.ways == ways_between(edges, node, link.neighbor),
+    voter.vote == :first(reversed(link.ways))
   claim every other: Node {
     voter.backs(edges, other) == are_joined_alike(edges, node, link.neighbor, other, voter.partner)
   }
