@@ -111,9 +111,18 @@ pub data Alignment<Left, Right> {
   right: Leftovers<Right, Left>,
 }
 
-// The same, for graphs whose edges have labels.
+// A match between graphs whose edges have labels. Its second_votes are the items of its evidence
+// whose matches voted twice, and so are positions in the list of matches too.
+pub data LabeledMatch<Left, Right> {
+  left: Left,
+  right: Right,
+  evidence: List<Size>,
+  second_votes: List<Size>,
+}
+
+// An Alignment between such graphs.
 pub data LabeledAlignment<Left, Right, Label> {
-  matches: List<Match<Left, Right>>,
+  matches: List<LabeledMatch<Left, Right>>,
   left: Leftovers<Left, Right>,
   right: Leftovers<Right, Left>,
   changed_labels: List<LabelChange<Left, Right, Label>>,
@@ -305,10 +314,23 @@ pub fn graphs_with_kinds<Left: Key + Copy + Owned, Right: Key + Copy + Owned, Ki
   }
 
   found = graphs_with_labels(left, right, trusted, options, could_match, left_kind, right_kind)
-  Alignment { matches: found.matches, left: found.left, right: found.right }
+  Alignment { matches: without_second_votes(found.matches), left: found.left, right: found.right }
 }
 
-// Does the same for edges that have labels, and lists the labels that changed. Kinds are optional.
+fn without_second_votes<Left, Right>(
+  take matches: List<LabeledMatch<Left, Right>>,
+) -> List<Match<Left, Right>> {
+  var plain = List<Match<Left, Right>>()
+  plain.reserve_exact(matches.size)
+  for each in take matches {
+    plain.push(Match { left: each.left, right: each.right, evidence: each.evidence })
+  }
+
+  plain
+}
+
+// Does the same for edges that have labels. A match casts a second vote for a pair whose edges to
+// it share a label, and the answer lists the labels that changed. Kinds are optional.
 pub fn graphs_with_labels<Left: Key + Copy + Owned, Right: Key + Copy + Owned, Label: Key + Copy + Owned, Kind: Key + Copy + Owned>(
   left: Graph<Left, Label>,
   right: Graph<Right, Label>,
@@ -343,7 +365,7 @@ pub fn graphs_with_labels<Left: Key + Copy + Owned, Right: Key + Copy + Owned, L
     }
   }
 
-  claim if succeeds { are_trusted_first(result.matches, trusted) }
+  claim if succeeds { are_trusted_first(result.plain_matches(), trusted) }
 
   claim fails == has_bad_pair(left.ids, right.ids, trusted)
   claim if fails BadPair(refusal) { is_first_fault(left.ids, right.ids, trusted, refusal) }
@@ -355,7 +377,7 @@ pub fn graphs_with_labels<Left: Key + Copy + Owned, Right: Key + Copy + Owned, L
   }
 
   claim if succeeds {
-    Stage { left, right, matches: result.matches }.is_earned(
+    Stage { left, right, matches: result.plain_matches() }.is_earned(
       trusted,
       options,
       (a, b) => left_kind(a) == right_kind(b) and could_match(a, b),
@@ -363,23 +385,27 @@ pub fn graphs_with_labels<Left: Key + Copy + Owned, Right: Key + Copy + Owned, L
   }
 
   claim if succeeds {
-    Stage { left, right, matches: result.matches }.is_final(
+    Stage { left, right, matches: result.plain_matches() }.is_final(
       options,
       (a, b) => left_kind(a) == right_kind(b) and could_match(a, b),
     )
   }
 
   claim if succeeds {
-    result.left.accounts_for(left, right, result.matches.map(each => (each.left, each.right)))
+    result.left.accounts_for(
+      left,
+      right,
+      result.plain_matches().map(each => (each.left, each.right)),
+    )
       and result.right.accounts_for(
         right,
         left,
-        result.matches.map(each => (each.right, each.left)),
+        result.plain_matches().map(each => (each.right, each.left)),
       )
   }
 
   claim if succeeds {
-    Stage { left, right, matches: result.matches }.explains(
+    Stage { left, right, matches: result.plain_matches() }.explains(
       result.left,
       result.right,
       options,
@@ -400,11 +426,14 @@ pub fn graphs_with_labels<Left: Key + Copy + Owned, Right: Key + Copy + Owned, L
     passes(left_side, right_side, kinds, could_match, one, other)
   })
 
-  matches = matched.pairs.map(pair => Match<Left, Right> {
+  labeled = matched.pairs.map(pair => LabeledMatch<Left, Right> {
     left: left_side.id(pair.left),
     right: right_side.id(pair.right),
     evidence: pair.evidence,
+    second_votes: matched.second_votes(lists.labels, pair),
   })
+
+  spec matches = labeled.map(each => each.plain())
 
   prove every at in 0..trusted_count { trusted.has((matches[at].left, matches[at].right)) }
   proof trusted_are_first(matches, trusted, trusted_count)
@@ -468,7 +497,7 @@ pub fn graphs_with_labels<Left: Key + Copy + Owned, Right: Key + Copy + Owned, L
   changed_labels = changes.find(both, lists.labels, matched)
     .map(change => { named_change(left_side, right_side, names, matched, change) })
 
-  LabeledAlignment { matches, left: left_over, right: right_over, changed_labels }
+  LabeledAlignment { matches: labeled, left: left_over, right: right_over, changed_labels }
 }
 
 // The test that is used when the caller gives none.

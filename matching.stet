@@ -3,6 +3,7 @@
 
 part proofs/matching
 
+import ./labels { Labels }
 import ./network { Edge, Link, Network, Node, are_links_of, leads, ways_between }
 import ./votes { are_joined_alike, has_true_evidence, is_taken, keeps_sides_apart, votes }
 
@@ -108,6 +109,14 @@ fn Matching.evidence_for(self, network: Network, left: Node, right: Node) -> Lis
   proof permutation_distinct(evidence, unsorted, position => position)
   prove every position in 0..@pairs.size { evidence.has(position) == unsorted.has(position) }
   evidence
+}
+
+// The part of a pair's evidence that cast a second vote.
+pub fn Matching.second_votes(self, labels: Labels, pair: Pair) -> List<Size> {
+  if labels.is_empty() { return [] }
+  pair.evidence.filter(
+    at => labels.are_alike(pair.left, @pairs[at].left, pair.right, @pairs[at].right)
+  )
 }
 
 fn Matching.add(edit self, take pair: Pair) {

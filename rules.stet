@@ -70,6 +70,18 @@ spec fn are_trusted_first<Left: Key + Copy + Owned, Right: Key + Copy + Owned>(
   }
 }
 
+spec fn LabeledMatch.plain<Left: Key + Copy + Owned, Right: Key + Copy + Owned>(
+  self,
+) -> Match<Left, Right> {
+  Match { left: @left, right: @right, evidence: @evidence }
+}
+
+spec fn LabeledAlignment.plain_matches<Left: Key + Copy + Owned, Right: Key + Copy + Owned, Label: Key + Copy + Owned>(
+  self,
+) -> [Match<Left, Right>] {
+  @matches.map(each => each.plain())
+}
+
 // The two graphs, and the matches that have been accepted so far.
 spec data Stage<Left: Key + Copy + Owned, Right: Key + Copy + Owned, Label: Key + Copy + Owned> {
   left: Graph<Left, Label>,
