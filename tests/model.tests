@@ -1,10 +1,18 @@
 // Replays each answer on a slow, plain model of the spec, which shares no code with the package.
 
-import align { Alignment, Edge, Graph, Leftovers, Options }
+import align {
+  Alignment, Edge, Graph, LabelChange, LabeledAlignment, LabeledMatch, Leftovers, Options,
+}
 import random
 
-// Nodes are 0 up to size. A two-way edge is two arcs. The kinds are empty if none are given.
-data Plain { size: Int, arcs: Set<(Int, Int)>, kinds: List<Int> = [] }
+// Nodes are 0 up to size. A two-way edge is two arcs. The kinds and the arcs' labels are empty if
+// none are given.
+data Plain {
+  size: Int,
+  arcs: Set<(Int, Int)>,
+  kinds: List<Int> = [],
+  labels: Map<(Int, Int), Set<Int>> = Map(),
+}
 
 // A pair passes the caller's test if it isn't banned.
 data Case {
@@ -15,8 +23,8 @@ data Case {
   options: Options,
 }
 
-fn Plain.graph(self) -> Graph<Int> {
-  var graph = Graph<Int>.new()
+fn Plain.graph<Label: Key + Copy + Owned>(self) -> Graph<Int, Label> {
+  var graph = Graph<Int, Label>.new()
   for (from, to) in @arcs {
     if @arcs.has((to, from)) { graph.add_edge(from, to) } else { graph.add_one_way(from, to) }
   }
@@ -24,6 +32,23 @@ fn Plain.graph(self) -> Graph<Int> {
   for node in 0..@size { graph.add_node(node) }
   graph
 }
+
+fn Plain.labeled_graph(self) -> Graph<Int, Int> {
+  var graph = @graph<Int>()
+  for (from, to), labels in @labels {
+    for label in labels {
+      if @labels_on(to, from).has(label) {
+        graph.add_edge(from, to, label)
+      } else {
+        graph.add_one_way(from, to, label)
+      }
+    }
+  }
+
+  graph
+}
+
+fn Plain.labels_on(self, from: Int, to: Int) -> Set<Int> { @labels.get((from, to)) else Set() }
 
 // The positions of the accepted pairs that are neighbors of a pair.
 fn Case.voters(self, accepted: [(Int, Int)], left: Int, right: Int) -> List<Int> {
@@ -37,6 +62,15 @@ fn Case.voters(self, accepted: [(Int, Int)], left: Int, right: Int) -> List<Int>
   positions
 }
 
+// The positions of those that cast a second vote.
+fn Case.seconders(self, accepted: [(Int, Int)], left: Int, right: Int) -> List<Int> {
+  @voters(accepted, left, right).filter(at => {
+    (a, b) = accepted[at]
+    @left.labels_on(a, left).has_any(@right.labels_on(b, right))
+      or @left.labels_on(left, a).has_any(@right.labels_on(right, b))
+  })
+}
+
 // The votes of every pair that could still be matched.
 fn Case.open_pairs(self, accepted: [(Int, Int)]) -> Map<(Int, Int), Int> {
   var open = Map<(Int, Int), Int>()
@@ -46,6 +80,9 @@ fn Case.open_pairs(self, accepted: [(Int, Int)]) -> Map<(Int, Int), Int> {
       kinds_differ = @left.kinds.get(left) != @right.kinds.get(right)
       if is_taken or kinds_differ or @banned.has((left, right)) { continue }
       open[(left, right)] = @voters(accepted, left, right).size
+      if @has_labels() {
+        open[(left, right)] += @seconders(accepted, left, right).size
+      }
     }
   }
 
@@ -71,9 +108,35 @@ fn Case.has_hub(self, accepted: [(Int, Int)], pair: (Int, Int)) -> Bool {
 
 fn Plain.joins(self, a: Int, b: Int) -> Bool { @arcs.has((a, b)) or @arcs.has((b, a)) }
 
-fn Case.solve(self) -> Alignment<Int, Int> {
-  left = @left.graph()
-  right = @right.graph()
+fn Case.has_labels(self) -> Bool { not @left.labels.is_empty() or not @right.labels.is_empty() }
+
+fn Case.solve(self) -> LabeledAlignment<Int, Int, Int> {
+  if @has_labels() {
+    return align.graphs_with_labels(
+      @left.labeled_graph(),
+      @right.labeled_graph(),
+      @trusted,
+      @options,
+      (a, b) => {
+        if @left.kinds.get(a) != @right.kinds.get(b) { panic("the test was asked about two kinds") }
+        not @banned.has((a, b))
+      },
+      a => @left.kinds.get(a),
+      b => @right.kinds.get(b),
+    )
+  }
+
+  Alignment { matches, left, right } = @solve_without_labels()
+  labeled = matches.map(each => {
+    LabeledMatch { left: each.left, right: each.right, evidence: each.evidence, second_votes: [] }
+  })
+
+  LabeledAlignment { matches: labeled, left, right, changed_labels: [] }
+}
+
+fn Case.solve_without_labels(self) -> Alignment<Int, Int> {
+  left = @left.graph<()>()
+  right = @right.graph<()>()
   if @left.kinds.is_empty() {
     return align.graphs(left, right, @trusted, @options, (a, b) => not @banned.has((a, b)))
   }
@@ -100,7 +163,7 @@ fn check(case: Case) {
   expect Set.of(pairs.map(pair => pair.1)).size == pairs.size
   for at, each in found.matches {
     if at < case.trusted.size {
-      expect each.evidence.is_empty()
+      expect each.evidence.is_empty() and each.second_votes.is_empty()
       continue
     }
 
@@ -112,6 +175,8 @@ fn check(case: Case) {
 
     expect each.evidence.map(position => Int(position))
       == case.voters(pairs[..at], each.left, each.right)
+    expect each.second_votes.map(position => Int(position))
+      == case.seconders(pairs[..at], each.left, each.right)
   }
 
   expect case.acceptable(pairs).is_empty()
@@ -119,6 +184,7 @@ fn check(case: Case) {
   case.mirrored().check_unmatched(mirror(pairs), found.right)
   case.check_edges(pairs, found.left)
   case.mirrored().check_edges(mirror(pairs), found.right)
+  case.check_changes(pairs, found.changed_labels)
 }
 
 fn mirror(pairs: [(Int, Int)]) -> List<(Int, Int)> { pairs.map(((a, b)) => (b, a)) }
@@ -164,6 +230,27 @@ fn Case.check_edges(self, pairs: [(Int, Int)], found: Leftovers<Int, Int>) {
 
   expect arcs_of(found.extra_edges) == extra.sorted()
   expect arcs_of(found.unmatched_edges) == unmatched.sorted()
+}
+
+fn Case.check_changes(self, pairs: [(Int, Int)], found: [LabelChange<Int, Int, Int>]) {
+  partners = Map.of(pairs, pair => pair)
+  var changed = Map<(Int, Int), (List<Int>, List<Int>)>()
+  for (from, to) in @left.arcs {
+    if not partners.has(from) or not partners.has(to) { continue }
+    before = @left.labels_on(from, to)
+    after = @right.labels_on(partners[from], partners[to])
+    if @right.arcs.has((partners[from], partners[to])) and before != after {
+      changed[(from, to)] = (before.keys().sorted(), after.keys().sorted())
+    }
+  }
+
+  expect arcs_of(found.map(change => change.left)) == changed.keys().sorted()
+  for change in found {
+    Edge { from, to, is_two_way } = change.left
+    expect change.right == Edge { from: partners[from], to: partners[to], is_two_way }
+    expect changed[(from, to)] == (change.left_labels.sorted(), change.right_labels.sorted())
+    expect is_two_way == (changed.get((to, from)) == changed[(from, to)])
+  }
 }
 
 fn arcs_of(edges: [Edge<Int>]) -> List<(Int, Int)> {
@@ -216,6 +303,28 @@ fn with_kinds(edit rng: random.Rng, take case: Case) -> Case {
   case
 }
 
+// An edge has up to three labels, mostly the same in both directions and in both editions.
+fn with_labels(edit rng: random.Rng, take case: Case) -> Case {
+  count = 1 + rng.below(if rng.chance(0.7) { 4 } else { 40 })
+  (most, drift) = (1 + rng.below(3), 0.5 * rng.float())
+  for (a, b) in case.left.arcs.union(case.right.arcs) {
+    if a > b and rng.chance(0.8) { continue }
+    for _ in 0..rng.below(most + 1) {
+      label = rng.below(1 + rng.below(count))
+      for arc in [(a, b), (b, a)] {
+        case.left.label(arc, if rng.chance(drift / 4.0) { rng.below(count) } else { label })
+        case.right.label(arc, if rng.chance(drift) { rng.below(count + 1) } else { label })
+      }
+    }
+  }
+
+  case
+}
+
+fn Plain.label(edit self, arc: (Int, Int), label: Int) {
+  if @arcs.has(arc) { @labels.get_or_insert(arc, Set()).add(label) }
+}
+
 test "on random editions of a graph, every step follows the rules" (seed: u64) {
   var rng = random.new(seed)
   for size in 7..14 { check(random_case(edit rng, size)) }
@@ -226,6 +335,16 @@ test "on random editions with kinds, every step follows the rules" (seed: u64) {
   for size in 7..14 {
     case = random_case(edit rng, size)
     check(with_kinds(edit rng, case))
+  }
+}
+
+test "on random editions with labels, every step follows the rules" (seed: u64) {
+  var rng = random.new(seed)
+  for size in 7..14 {
+    var case = random_case(edit rng, size)
+    case.options = Options { min_votes: 1 + rng.below(4), margin: 1 + rng.below(5) / 3 }
+    if rng.chance(0.4) { case = with_kinds(edit rng, case) }
+    check(with_labels(edit rng, case))
   }
 }
 
@@ -256,6 +375,14 @@ test "with such hubs and kinds, every step follows the rules" (seed: u64) {
   check(with_kinds(edit rng, case))
 }
 
+test "with such hubs and labels, every step follows the rules" (seed: u64) {
+  set_time_limit(120s)
+  var rng = random.new(seed)
+  var case = case_with_hubs(edit rng)
+  if rng.chance(0.4) { case = with_kinds(edit rng, case) }
+  check(with_labels(edit rng, case))
+}
+
 type Few = u8 where it < 5
 type Small = Int where 1 <= it <= 3
 
@@ -268,6 +395,29 @@ test "on any two tiny graphs, every step follows the rules" (
   var left = Plain { size: 5, arcs: Set() }, right = Plain { size: 5, arcs: Set() }
   for (from, to, is_two_way) in left_edges { left.join(from, to, is_two_way) }
   for (from, to, is_two_way) in right_edges { right.join(from, to, is_two_way) }
+  options = Options { min_votes, margin }
+  check(Case { left, right, trusted: [(0, 0), (1, 1)], banned: Set(), options })
+}
+
+fn tiny_labeled(edges: [(Few, Few, Bool, Small?)]) -> Plain {
+  var plain = Plain { size: 5, arcs: Set() }
+  for (from, to, is_two_way, given) in edges {
+    plain.join(from, to, is_two_way)
+    label = given else continue
+    plain.label((from, to), label)
+    if is_two_way { plain.label((to, from), label) }
+  }
+
+  plain
+}
+
+test "on any two tiny graphs with labels, every step follows the rules" (
+  left_edges: List<(Few, Few, Bool, Small?)>,
+  right_edges: List<(Few, Few, Bool, Small?)>,
+  min_votes: Small,
+  margin: Small,
+) {
+  (left, right) = (tiny_labeled(left_edges), tiny_labeled(right_edges))
   options = Options { min_votes, margin }
   check(Case { left, right, trusted: [(0, 0), (1, 1)], banned: Set(), options })
 }
