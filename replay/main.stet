@@ -1,8 +1,8 @@
 // Aligns two editions of a generated graph that has hubs, and checks every step of the answer on a
 // plain model. Its arguments are a number of nodes, the most neighbors for a hub, a seed, and
-// perhaps a number of kinds.
+// perhaps a number of kinds, and after that a number of labels.
 
-import align { Alignment, Graph, Options }
+import align { Alignment, Graph, LabeledAlignment, Options }
 import random
 import ./model { Case, Plain }
 
@@ -55,9 +55,28 @@ fn give_kinds(edit rng: random.Rng, edit case: Case, count: Size) {
     case.left.kinds.map(kind => if rng.chance(0.02) { rng.below(count) } else { kind })
 }
 
+// An edge has up to three labels, of which the first are much the most common. Now and then one
+// differs between the directions or the editions.
+fn give_labels(edit rng: random.Rng, edit case: Case, count: Size) {
+  (most, drift) = (1 + rng.below(3), 0.3 * rng.float())
+  for a in 0..case.left.leads_to.size {
+    for b in case.left.leads_to[a].union(case.left.leads_from[a]).keys() {
+      if a > b or rng.chance(0.1) { continue }
+      for _ in 0..1 + rng.below(most) {
+        label = if rng.chance(0.6) { rng.below(min(count, 3)) } else { rng.below(count) }
+        revised = if rng.chance(drift) { rng.below(count + 1) } else { label }
+        for (from, to) in [(a, b), (b, a)] {
+          case.left.label(from, to, label)
+          case.right.label(from, to, if rng.chance(0.02) { rng.below(count) } else { revised })
+        }
+      }
+    }
+  }
+}
+
 // The nodes are added in a random order, so that partners don't have the same numbers inside.
-fn graph_of(edit rng: random.Rng, plain: Plain) -> Graph<Int> {
-  var graph = Graph<Int>.new(), nodes = List.filled_by(plain.leads_to.size, node => node)
+fn graph_of<Label: Key + Copy + Owned>(edit rng: random.Rng, plain: Plain) -> Graph<Int, Label> {
+  var graph = Graph<Int, Label>.new(), nodes = List.filled_by(plain.leads_to.size, node => node)
   rng.shuffle(edit nodes)
   for from in nodes {
     graph.add_node(from)
@@ -74,8 +93,8 @@ fn graph_of(edit rng: random.Rng, plain: Plain) -> Graph<Int> {
 }
 
 fn solve(edit rng: random.Rng, case: Case) -> Alignment<Int, Int> {
-  left = graph_of(edit rng, case.left)
-  right = graph_of(edit rng, case.right)
+  left = graph_of<()>(edit rng, case.left)
+  right = graph_of<()>(edit rng, case.right)
   if case.left.kinds.is_empty() {
     return align.graphs(left, right, case.trusted, case.options, (a, b) => {
       model.could_match(a, b, case.modulus)
@@ -93,11 +112,32 @@ fn solve(edit rng: random.Rng, case: Case) -> Alignment<Int, Int> {
   )
 }
 
+fn labeled_graph_of(edit rng: random.Rng, plain: Plain) -> Graph<Int, Int> {
+  var graph = graph_of<Int>(edit rng, plain)
+  for (from, to), labels in plain.labels {
+    for label in labels { graph.add_one_way(from, to, label) }
+  }
+
+  graph
+}
+
+fn solve_labeled(edit rng: random.Rng, case: Case) -> LabeledAlignment<Int, Int, Int> {
+  align.graphs_with_labels(
+    labeled_graph_of(edit rng, case.left),
+    labeled_graph_of(edit rng, case.right),
+    case.trusted,
+    case.options,
+    (a, b) => model.could_match(a, b, case.modulus),
+    a => case.left.kinds.get(a),
+    b => case.right.kinds.get(b),
+  )
+}
+
 data Usage {}
 
 Usage is Shown {
   fn text(self) -> Text {
-    "give a number of nodes, a smaller number of neighbors for a hub, a seed, and perhaps kinds"
+    "give a number of nodes, a smaller number of neighbors for a hub, a seed, perhaps kinds, and labels"
   }
 }
 
@@ -112,12 +152,23 @@ fn main() {
   var case = random_case(edit rng, size, hub_size)
   if args.get(3) is some(count_text) {
     count = count_text.to_int() else fail Usage {}
-    if not 1 <= count <= size or args.size > 4 { fail Usage {} }
+    if not 1 <= count <= size or args.size > 5 { fail Usage {} }
     give_kinds(edit rng, edit case, count)
   }
 
-  found = solve(edit rng, case)
-  model.replay(case, found)
-  steps = found.matches.size - case.trusted.size
-  Console.print("replayed {steps} steps and {found.left.doubtful.size} doubts, with {case.options}")
+  (match_count, doubts) = if args.get(4) is some(count_text) {
+    count = count_text.to_int() else fail Usage {}
+    if not 1 <= count <= size { fail Usage {} }
+    give_labels(edit rng, edit case, count)
+    found = solve_labeled(edit rng, case)
+    model.replay_labeled(case, found)
+    (found.matches.size, found.left.doubtful.size)
+  } else {
+    found = solve(edit rng, case)
+    model.replay(case, found)
+    (found.matches.size, found.left.doubtful.size)
+  }
+
+  steps = match_count - case.trusted.size
+  Console.print("replayed {steps} steps and {doubts} doubts, with {case.options}")
 }

@@ -16,6 +16,33 @@ test "with kinds too, every step follows the rules" (seed: u64) {
   model.replay(case, solve(edit rng, case))
 }
 
+test "with labels too, every step follows the rules" (seed: u64) {
+  set_time_limit(120s)
+  var rng = random.new(seed)
+  var case = random_case(edit rng, 200, hub_size: 180)
+  case.options.min_votes += rng.below(3)
+  if rng.chance(0.3) { give_kinds(edit rng, edit case, 2) }
+  count = [1, 2, 4, 200][rng.below(4)]
+  give_labels(edit rng, edit case, count)
+  model.replay_labeled(case, solve_labeled(edit rng, case))
+}
+
+test "the model refuses an answer that ignores the labels, or leaves out a change" {
+  var rng = random.new(1)
+  var case = random_case(edit rng, 200, hub_size: 180)
+  case.options = Options { min_votes: 2, margin: 1 }
+  unlabeled = solve(edit rng, case)
+  give_labels(edit rng, edit case, 4)
+  expect model.replay(case, unlabeled) fails Broken { .. }
+
+  var found = solve_labeled(edit rng, case)
+  _ = found.changed_labels.pop()
+  expect model.replay_labeled(case, found) fails Broken {
+    rule: "just the changed labels are listed",
+    ..,
+  }
+}
+
 test "the model refuses an answer that ignores the kinds" {
   var rng = random.new(1)
   var case = random_case(edit rng, 200, hub_size: 180)

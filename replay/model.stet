@@ -1,11 +1,16 @@
 // Replays an answer on a plain model of the spec, which shares no code with the package. Unlike
 // tests/model.tests, it only counts the votes near each step, so it can take large graphs.
 
-import align { Alignment, Edge, Leftovers, Options }
+import align { Alignment, Edge, LabelChange, LabeledAlignment, LabeledMatch, Leftovers, Options }
 
 // Nodes are 0 up to the lists' size. A two-way edge is in both of its ends' sets, in both lists.
-// The kinds are empty if none are given.
-pub data Plain { leads_to: List<Set<Int>>, leads_from: List<Set<Int>>, kinds: List<Int> = [] }
+// The kinds, and the labels of each direction, are empty if none are given.
+pub data Plain {
+  leads_to: List<Set<Int>>,
+  leads_from: List<Set<Int>>,
+  kinds: List<Int> = [],
+  labels: Map<(Int, Int), Set<Int>> = Map(),
+}
 
 pub fn Plain.new(size: Size) -> Plain {
   Plain { leads_to: List.filled(size, Set<Int>()), leads_from: List.filled(size, Set<Int>()) }
@@ -18,6 +23,15 @@ pub fn Plain.join(edit self, from: Int, to: Int, is_two_way: Bool) {
     @leads_to[to].add(from)
     @leads_from[from].add(to)
   }
+}
+
+// Labels one direction, if there's an edge that way.
+pub fn Plain.label(edit self, from: Int, to: Int, label: Int) {
+  if @leads_to[from].has(to) { @labels.get_or_insert((from, to), Set()).add(label) }
+}
+
+fn Plain.labels_on(self, from: Int, to: Int) -> List<Int> {
+  if @labels.get((from, to)) is some(labels) { labels.keys().sorted() } else { [] }
 }
 
 // Two nodes pass the caller's test if they leave the same remainder when divided by the modulus.
@@ -51,9 +65,20 @@ type View {
 
 data Entry { partner: Int, position: Size }
 
-// The positions of the matches that vote for each of a node's candidates.
-fn View.poll(self, node: Int, modulus: Size) -> Map<Int, List<Size>> {
-  var voters = Map<Int, List<Size>>()
+// The positions of the matches that vote for a candidate, and of those that do so twice.
+data Votes { first: List<Size> = [], second: List<Size> = [] }
+
+fn Votes.count(self) -> Int { @first.size + @second.size }
+
+fn View.share_label(self, arc: (Int, Int), other_arc: (Int, Int)) -> Bool {
+  @here.labels.get(arc) is some(ours)
+    and @there.labels.get(other_arc) is some(theirs)
+    and ours.has_any(theirs)
+}
+
+// The votes for each of a node's candidates.
+fn View.poll(self, node: Int, modulus: Size) -> Map<Int, Votes> {
+  var poll = Map<Int, Votes>()
   for neighbor in @here.leads_to[node].union(@here.leads_from[node]) {
     entry = @matched.get(neighbor) else continue
     var backed = Set<Int>()
@@ -62,26 +87,44 @@ fn View.poll(self, node: Int, modulus: Size) -> Map<Int, List<Size>> {
     for other in backed {
       is_same_kind = @here.kinds.get(node) == @there.kinds.get(other)
       if is_same_kind and could_match(node, other, modulus) and not @taken.has(other) {
-        voters.get_or_insert(other, []).push(entry.position)
+        edit votes = poll.get_or_insert(other, Votes {})
+        votes.first.push(entry.position)
+        if @share_label((neighbor, node), (entry.partner, other))
+            or @share_label((node, neighbor), (other, entry.partner)) {
+          votes.second.push(entry.position)
+        }
       }
     }
   }
 
-  voters
+  poll
 }
 
 fn View.mirrored(self) -> View {
   View { here: @there, there: @here, matched: @taken, taken: @matched }
 }
 
-fn wins(poll: Map<Int, List<Size>>, candidate: Int, options: Options) -> Bool {
-  votes = poll.get(candidate)?.size else 0
+fn wins(poll: Map<Int, Votes>, candidate: Int, options: Options) -> Bool {
+  votes = poll.get(candidate)?.count() else 0
   votes >= options.min_votes
     and votes >= options.margin
-    and poll.all((other, voters) => { other == candidate or votes - voters.size >= options.margin })
+    and poll.all((other, theirs) => other == candidate or votes - theirs.count() >= options.margin)
 }
 
 pub fn replay(case: Case, found: Alignment<Int, Int>) fails Broken {
+  matches = found.matches.map(each => {
+    LabeledMatch { left: each.left, right: each.right, evidence: each.evidence, second_votes: [] }
+  })
+
+  replay_labeled(case, LabeledAlignment {
+    matches,
+    left: found.left,
+    right: found.right,
+    changed_labels: [],
+  })
+}
+
+pub fn replay_labeled(case: Case, found: LabeledAlignment<Int, Int, Int>) fails Broken {
   var lefts = Map<Int, Entry>(), rights = Map<Int, Entry>()
   check(
     found.matches.map(each => (each.left, each.right)).starts_with(case.trusted),
@@ -96,7 +139,9 @@ pub fn replay(case: Case, found: Alignment<Int, Int>) fails Broken {
       other_poll = view.mirrored().poll(each.right, case.modulus)
       check(wins(poll, each.right, case.options), "its partner led its other candidates", each.left)
       check(wins(other_poll, each.left, case.options), "it led its partner's others", each.left)
-      check(each.evidence == poll[each.right].sorted(), "its evidence is its voters", each.left)
+      Votes { first, second } = poll[each.right]
+      check(each.evidence == first.sorted(), "its evidence is its voters", each.left)
+      check(each.second_votes == second.sorted(), "its second votes are listed", each.left)
     }
 
     lefts[each.left] = Entry { partner: each.right, position }
@@ -108,6 +153,7 @@ pub fn replay(case: Case, found: Alignment<Int, Int>) fails Broken {
   view.check_edges(found.left)
   view.mirrored().check_nodes(case, found.right)
   view.mirrored().check_edges(found.right)
+  view.check_changes(found.changed_labels)
 }
 
 fn View.check_nodes(self, case: Case, found: Leftovers<Int, Int>) {
@@ -123,8 +169,8 @@ fn View.check_nodes(self, case: Case, found: Leftovers<Int, Int>) {
 
   for doubt in found.doubtful {
     poll = @poll(doubt.node, case.modulus)
-    is_best = poll.get(doubt.candidate)?.size == doubt.votes
-      and poll.all((_, voters) => voters.size <= doubt.votes)
+    is_best = poll.get(doubt.candidate)?.count() == doubt.votes
+      and poll.all((_, votes) => votes.count() <= doubt.votes)
     check(is_best, "its doubt names its best candidate", doubt.node)
 
     // The reason also shows that the search was right to stop.
@@ -133,11 +179,11 @@ fn View.check_nodes(self, case: Case, found: Leftovers<Int, Int>) {
       :too_few_votes => not has_enough
       :other_candidate(other, votes) => has_enough
         and other != doubt.candidate
-        and poll.get(other)?.size == votes
+        and poll.get(other)?.count() == votes
         and doubt.votes - votes < case.options.margin
       :other_suitor(other, votes) => has_enough
         and other != doubt.node
-        and @mirrored().poll(doubt.candidate, case.modulus).get(other)?.size == votes
+        and @mirrored().poll(doubt.candidate, case.modulus).get(other)?.count() == votes
         and doubt.votes - votes < case.options.margin
     }
 
@@ -163,6 +209,30 @@ fn View.check_edges(self, found: Leftovers<Int, Int>) {
     "just the unmatched edges are listed",
     0,
   )
+}
+
+fn View.check_changes(self, found: [LabelChange<Int, Int, Int>]) {
+  var changed = Map<(Int, Int), (List<Int>, List<Int>)>()
+  for from, ends in @here.leads_to {
+    for to in ends {
+      (a, b) = (@matched.get(from) else continue, @matched.get(to) else continue)
+      (before, after) = (@here.labels_on(from, to), @there.labels_on(a.partner, b.partner))
+      if @there.leads_to[a.partner].has(b.partner) and before != after {
+        changed[(from, to)] = (before, after)
+      }
+    }
+  }
+
+  listed = arcs_of(found.map(change => change.left))
+  check(listed == changed.keys().sorted(), "just the changed labels are listed", 0)
+  for change in found {
+    Edge { from, to, is_two_way } = change.left
+    is_right = change.right
+        == Edge { from: @matched[from].partner, to: @matched[to].partner, is_two_way }
+      and changed[(from, to)] == (change.left_labels.sorted(), change.right_labels.sorted())
+      and is_two_way == (changed.get((to, from)) == changed[(from, to)])
+    check(is_right, "its change has the right ends and labels", from)
+  }
 }
 
 fn arcs_of(edges: [Edge<Int>]) -> List<(Int, Int)> {

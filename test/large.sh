@@ -27,3 +27,5 @@ check descriptions 300000 230000 0
 stet build replay/main.stet -o tmp/replay >/dev/null
 for seed in 1 2 3 4 5 6; do timeout 90 tmp/replay 50000 1500 $seed; done
 for kinds in 2 5 30 20000; do timeout 90 tmp/replay 50000 1500 $kinds $kinds; done
+for labels in 1 3 40 20000; do timeout 90 tmp/replay 50000 1500 $labels 1 $labels; done
+for kinds in 2 30; do timeout 90 tmp/replay 50000 1500 $kinds $kinds 5; done
