@@ -164,7 +164,7 @@ fn Counter.consider_long_lists(
 }
 
 // The lists of the second voters from this position on, by weight and then by voter.
-fn Counter.label_lists(self, node: Node, from: Int) -> List<LabelList> {
+fn Counter.label_lists(edit self, node: Node, from: Int) -> List<LabelList> {
   var found = List<LabelList>()
   for at in from..@voters.size {
     :second(_, neighbor) = @voters[at].vote else continue
@@ -175,6 +175,7 @@ fn Counter.label_lists(self, node: Node, from: Int) -> List<LabelList> {
     }
   }
 
+  @rng.shuffle(edit found)
   found.sort_by(list => (list.weight, list.voter))
   found
 }
