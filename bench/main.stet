@@ -1,10 +1,11 @@
 // Aligns two editions of a large generated graph, and prints the time and how many matches are
-// right. Its arguments are a shape and a number of nodes, as in "roads 1000000".
+// right. Its arguments are a shape and a number of nodes, as in "roads 1000000". To label
+// the edges, add a number of labels and the percentage that change, as in "roads 1000000 5000 2".
 
 import align { Alignment, Graph, Options }
 import random
 
-// The last six are hard cases, with nodes that neighbor much of the graph.
+// The last seven are hard cases, with nodes that neighbor much of the graph.
 type Shape =
   | sparse        // Random, with 12 neighbors a node.
   | dense         // Random, with 200 neighbors a node.
@@ -14,25 +15,44 @@ type Shape =
   | lost_hub      // A chain, a third of which shares one neighbor that the right edition lacks.
   | twin_hubs     // A chain, a third of which shares two neighbors that nothing tells apart.
   | common_parts  // A catalog in which half of the assemblies use nothing but common parts.
-  | categories    // A tree of assemblies that use common fasteners, and a test of 50 categories.
+  | assemblies    // A tree of assemblies that use common fasteners.
+  | categories    // The same tree, and a test of 50 categories.
   | descriptions  // The same tree, with a description for every three parts as the kinds.
 
 // A thing is a number from 0. The right edition calls it by the negative of that.
-data Editions { left: Graph<Int> = Graph.new(), right: Graph<Int> = Graph.new() }
+data Editions<Label: Key + Copy + Owned> {
+  left: Graph<Int, Label> = Graph.new(),
+  right: Graph<Int, Label> = Graph.new(),
+}
 
 // Each edition lacks this share of the edges, and the right one lists them in another order.
-fn editions_of(edit rng: random.Rng, take edges: List<(Int, Int)>, loss: F64) -> Editions {
-  var editions = Editions {}
+fn editions_of<Label: Key + Copy + Owned>(
+  edit rng: random.Rng,
+  take edges: List<(Int, Int)>,
+  loss: F64,
+  labels_of: fn(Int, Int) -> (Label?, Label?),
+) -> Editions<Label> {
+  var editions = Editions<Label> {}
   for (a, b) in edges {
-    if not rng.chance(loss) { editions.left.add_edge(a, b) }
+    if not rng.chance(loss) { editions.left.add_edge(a, b, labels_of(a, b).0) }
   }
 
   rng.shuffle(edit edges)
   for (a, b) in edges {
-    if not rng.chance(loss) { editions.right.add_edge(-a, -b) }
+    if not rng.chance(loss) { editions.right.add_edge(-a, -b, labels_of(a, b).1) }
   }
 
   editions
+}
+
+// The first labels are the most common, as small quantities are.
+data Labeling { count: Size, percent_changed: Size }
+
+// An edge's label in each edition.
+fn Labeling.labels_of(self, a: Int, b: Int) -> (Int?, Int?) {
+  var rng = random.new((u64(a) << 32) + u64(b))
+  label = rng.below(1 + rng.below(@count))
+  (label, if rng.below(100) < @percent_changed { label + 1 + rng.below(@count) } else { label })
 }
 
 fn random_edges(edit rng: random.Rng, size: Size, degree: Size) -> List<(Int, Int)> {
@@ -102,7 +122,11 @@ fn assembly_edges(edit rng: random.Rng, size: Size) -> List<(Int, Int)> {
   edges
 }
 
-fn generate(shape: Shape, size: Size) -> Editions {
+fn generate<Label: Key + Copy + Owned>(
+  shape: Shape,
+  size: Size,
+  labels_of: fn(Int, Int) -> (Label?, Label?),
+) -> Editions<Label> {
   var rng = random.new(1)
   var edges = match shape {
     :sparse => random_edges(edit rng, size, 12)
@@ -112,7 +136,7 @@ fn generate(shape: Shape, size: Size) -> Editions {
     :catalog => chain_edges(size) + edges_to_hubs(edit rng, size)
     :common_parts => chain_edges(size / 2) + edges_to_hubs(edit rng, size)
     :lost_hub | :twin_hubs => chain_edges(size)
-    :categories | :descriptions => assembly_edges(edit rng, size)
+    :assemblies | :categories | :descriptions => assembly_edges(edit rng, size)
   }
 
   if shape is :twin_hubs {
@@ -121,13 +145,18 @@ fn generate(shape: Shape, size: Size) -> Editions {
 
   loss = match shape {
     :sparse | :dense | :social => 0.05
-    :roads | :categories | :descriptions => 0.01
+    :roads | :assemblies | :categories | :descriptions => 0.01
     :catalog | :common_parts | :lost_hub | :twin_hubs => 0.0
   }
 
-  var editions = editions_of(edit rng, edges, loss)
+  var editions = editions_of(edit rng, edges, loss, labels_of)
   if shape is :lost_hub {
     for node in hub_count..size by 3 { editions.left.add_edge(node, 0) }
+  }
+
+  for thing in trusted_things(shape, size) {
+    editions.left.add_node(thing)
+    editions.right.add_node(-thing)
   }
 
   editions
@@ -135,7 +164,7 @@ fn generate(shape: Shape, size: Size) -> Editions {
 
 fn trusted_things(shape: Shape, size: Size) -> List<Int> {
   match shape {
-    :sparse | :dense | :social | :roads | :categories | :descriptions =>
+    :sparse | :dense | :social | :roads | :assemblies | :categories | :descriptions =>
       List.filled_by(size / 50, at => at * 50)
     :catalog | :common_parts => List.filled_by(hub_count + 2, at => at)
     :lost_hub | :twin_hubs => [hub_count, hub_count + 1]
@@ -150,7 +179,7 @@ fn is_near(a: Int, b: Int, width: Int) -> Bool {
 fn solve(
   shape: Shape,
   size: Size,
-  editions: Editions,
+  editions: Editions<()>,
   trusted: [(Int, Int)],
 ) -> Alignment<Int, Int> {
   Editions { left, right } = editions
@@ -176,31 +205,53 @@ fn solve(
   )
 }
 
-data Usage {}
+data Outcome { right: Size, wrong: Size, doubtful: Size, time: Duration }
 
-Usage is Shown {
-  fn text(self) -> Text { "give a shape, and a number of nodes from 100 to 100000000" }
-}
-
-fn main() {
-  [shape_name, size_text] = Env.args() else fail Usage {}
-  shape = Shape.from_name(shape_name.utf8_lossy()) else fail Usage {}
-  size = size_text.to_int() else fail Usage {}
-  if not 100 <= size <= 100_000_000 { fail Usage {} }
-
-  var editions = generate(shape, size)
-  trusted = trusted_things(shape, size).map(thing => (thing, -thing))
-  for (left, right) in trusted {
-    editions.left.add_node(left)
-    editions.right.add_node(right)
-  }
-
+fn run(shape: Shape, size: Size, trusted: [(Int, Int)]) -> Outcome {
+  editions = generate<()>(shape, size, (_, _) => (none, none))
   start = Clock.monotonic()
   found = solve(shape, size, editions, trusted)
   time = Clock.monotonic() - start
   wrong = found.matches.count(each => each.left != -each.right)
-  right = found.matches.size - wrong
-  doubtful = found.left.doubtful.size
+  Outcome { right: found.matches.size - wrong, wrong, doubtful: found.left.doubtful.size, time }
+}
+
+// The labels are all that it has to go on, with no kinds and no test.
+fn run_labeled(shape: Shape, size: Size, trusted: [(Int, Int)], labeling: Labeling) -> Outcome {
+  editions = generate<Int>(shape, size, (a, b) => labeling.labels_of(a, b))
+  start = Clock.monotonic()
+  found = align.graphs_with_labels(editions.left, editions.right, trusted)
+  time = Clock.monotonic() - start
+  wrong = found.matches.count(each => each.left != -each.right)
+  Outcome { right: found.matches.size - wrong, wrong, doubtful: found.left.doubtful.size, time }
+}
+
+data Usage {}
+
+Usage is Shown {
+  fn text(self) -> Text {
+    "give a shape, 100 to 100000000 nodes, and perhaps a number of labels and a percentage"
+  }
+}
+
+fn main() {
+  args = Env.args()
+  [shape_name, size_text, ..] = args else fail Usage {}
+  shape = Shape.from_name(shape_name.utf8_lossy()) else fail Usage {}
+  size = size_text.to_int() else fail Usage {}
+  if not 100 <= size <= 100_000_000 { fail Usage {} }
+
+  trusted = trusted_things(shape, size).map(thing => (thing, -thing))
+  Outcome { right, wrong, doubtful, time } = if args.size == 2 {
+    run(shape, size, trusted)
+  } else {
+    [_, _, count_text, percent_text] = args else fail Usage {}
+    count = count_text.to_int() else fail Usage {}
+    percent_changed = percent_text.to_int() else fail Usage {}
+    if not 1 <= count <= 100_000_000 or not 0 <= percent_changed <= 100 { fail Usage {} }
+    run_labeled(shape, size, trusted, Labeling { count, percent_changed })
+  }
+
   Console.print(
     "{shape.name}: {right} right, {wrong} wrong, {doubtful} doubtful, in {time.ms()} ms"
   )
