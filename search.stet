@@ -21,14 +21,11 @@ type Standing {
   outcome: Outcome = :no_winner,
   // How many of the node's neighbors are matched.
   voters: u32 = 0,
-  // How many of those it's joined to by a label, so that they could cast a second vote.
-  seconders: u32 = 0,
+  // A candidate's votes can exceed that by at most this many, thanks to second votes.
+  extra_votes: u32 = 0,
   // How many times its poll has been reopened since it was last held.
   changes: Size = 0,
 }
-
-// No candidate has more votes than this.
-fn Standing.most_votes(self) -> Int { Int(@voters) + @seconders }
 
 // A poll takes time for each voter. So a hub that can't be matched isn't polled again at each
 // change, but only when there's been a change for every few voters, or there's nothing else to do.
@@ -45,7 +42,11 @@ const put_off_levels = 32
 fn priority_for(votes: Int) -> u32 { u32(put_off_levels + votes) }
 
 fn Standing.priority(self) -> u32 {
-  if @is_put_off() { u32(@voters.leading_zeros()) } else { priority_for(@most_votes()) }
+  if @is_put_off() {
+    u32(@voters.leading_zeros())
+  } else {
+    priority_for(Int(@voters) + @extra_votes)
+  }
 }
 
 type Search {
@@ -288,6 +289,10 @@ fn Search.winner(
 fn Search.record(edit self, node: Node, poll: Poll) {
   claim has_recorded(old self, self, node, poll) and has_polled(old self, self, node)
 
+  // If many labels have changed, a node that waited at two votes for each voter would be polled far
+  // too early, again and again.
+  most = poll.leader?.votes else 0
+  @standings[node].extra_votes = u32(max(most - @standings[node].voters, 0))
   @standings[node].changes = 0
   @standings[node].outcome = :no_winner
   if poll.winner(@bar) is some(winner) {
@@ -365,7 +370,7 @@ fn Search.announce(edit self, network: Network, matching: Matching, taken: Node)
     if not matching.is_free(link.neighbor) { continue }
     @standings[link.neighbor].voters += 1
     if @counter.lists.labels.has_any(taken, link.neighbor) {
-      @standings[link.neighbor].seconders += 1
+      @standings[link.neighbor].extra_votes += 1
     }
 
     @reopen(link.neighbor)
@@ -385,8 +390,13 @@ fn Search.announce(edit self, network: Network, matching: Matching, taken: Node)
 }
 
 fn Search.reopen(edit self, node: Node) {
-  edit standing = @standings[node]
-  standing.outcome = :out_of_date
-  standing.changes += 1
-  if standing.most_votes() >= @bar.fewest_votes() { @agenda.put(node, standing.priority()) }
+  @standings[node].outcome = :out_of_date
+  @standings[node].changes += 1
+  standing = @standings[node]
+  if @are_enough(standing.voters) { @agenda.put(node, standing.priority()) }
+}
+
+// Whether this many matched neighbors could cast enough votes for a pair to win.
+fn Search.are_enough(self, voters: Int) -> Bool {
+  (if @counter.lists.labels.is_empty() { voters } else { 2 * voters }) >= @bar.fewest_votes()
 }
