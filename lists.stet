@@ -37,6 +37,11 @@ pub fn Lists.marks(self, hub: Node, label: Label, like: Node) -> [Mark] {
   marks[from..to]
 }
 
+// Whether there are this many of those. Most nodes have too few marks to be worth searching.
+pub fn Lists.has_at_least(self, count: Size, hub: Node, label: Label, like: Node) -> Bool {
+  @by_label[hub].size >= count and @marks(hub, label, like).size >= count
+}
+
 // The nodes of a node's kind that get a second vote from its neighbor and the neighbor's partner.
 // Each is there once, however many labels it shares.
 pub fn Lists.seconded(self, node: Node, neighbor: Node, partner: Node) -> List<Node> {

@@ -74,7 +74,7 @@ fn likeness(
   if links.size > most_links or marks.size > weight { return :only(member) }
   :same_lists(
     links.filter(link => lists.kinds.weight(network, link.neighbor, like) >= weight),
-    marks.filter(mark => lists.marks(mark.neighbor, mark.label, like).size >= weight),
+    marks.filter(mark => lists.has_at_least(weight, mark.neighbor, mark.label, like)),
   )
 }
 
