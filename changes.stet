@@ -37,7 +37,8 @@ fn difference(
   to: Node,
 ) -> Difference? {
   (right_from, right_to) = (try matching.partner(from), try matching.partner(to))
-  if (network.ways(from, to) & network.ways(right_from, right_to) & outward) == 0 { return none }
   (left, right) = (labels.on(from, to), labels.on(right_from, right_to))
-  if left == right { none } else { Difference { left, right } }
+  if left == right { return none }
+  is_on_both_sides = (network.ways(from, to) & network.ways(right_from, right_to) & outward) != 0
+  if is_on_both_sides { Difference { left, right } } else { none }
 }
