@@ -6,7 +6,7 @@ part leftovers, rules, proofs/align, proofs/doubts, proofs/leftovers
 
 import ./changes { Change }
 import ./kinds { Kinds }
-import ./labels { Labels }
+import ./labels { LabeledEdge, Labels }
 import ./lists { Lists }
 import ./matching { Matching, Pair, no_neighbor_between, votes_of_one_more }
 import ./network { Network, Node }
@@ -18,8 +18,10 @@ import ./votes { are_joined_alike, has_true_evidence, is_taken, keeps_sides_apar
 // Adding a node or an edge again changes nothing, except that an edge keeps every label it's given.
 pub type Graph<Id: Key + Copy + Owned, Label: Key + Copy + Owned = ()> {
   ids: Set<Id>,
-  labels: Set<Label>,
   edges: List<network.Edge>,
+  labels: Set<Label>,
+  // The edges that were given a label are here too.
+  labeled: List<LabeledEdge>,
 }
   claim every edge in @edges { edge.from < @ids.size and edge.to < @ids.size }
 
@@ -28,7 +30,7 @@ pub fn Graph.new() -> Graph<Id, Label> {
     not result.has(a) and every b: Id { not result.leads(a, b) }
   }
 
-  Graph { ids: Set(), labels: Set(), edges: [] }
+  Graph { ids: Set(), edges: [], labels: Set(), labeled: [] }
 }
 
 // Adds a node, which is only needed for one that has no edges.
@@ -58,16 +60,19 @@ pub fn Graph.add_one_way(edit self, take from: Id, take to: Id, take label: Labe
 fn Graph.join(edit self, take from: Id, take to: Id, is_two_way: Bool, take label: Label?) {
   claim @is_joined(old self, from, to, is_two_way)
 
-  var edge = network.Edge { from: @number(from), to: @number(to), is_two_way }
-  if take label is some(given) { edge.label = @label_number(given) }
+  edge = network.Edge { from: @number(from), to: @number(to), is_two_way }
   @edges.push(edge)
+  if take label is some(given) {
+    number = @label_number(given)
+    @labeled.push(LabeledEdge { from: edge.from, to: edge.to, is_two_way, label: number })
+  }
 }
 
 // Returns a label's number, and first adds the label if it's new.
-fn Graph.label_number(edit self, take label: Label) -> network.Label {
-  if @labels.position(label) is some(known) { return network.Label(known) }
+fn Graph.label_number(edit self, take label: Label) -> u32 {
+  if @labels.position(label) is some(known) { return u32(known) }
   @labels.put(label)
-  network.Label(@labels.size - 1)
+  u32(@labels.size - 1)
 }
 
 // Returns a node's number, and first adds the node if it's new.
@@ -417,8 +422,9 @@ pub fn graphs_with_labels<Left: Key + Copy + Owned, Right: Key + Copy + Owned, L
   right_side = Side<Right> { ids: right.ids, first: left.ids.size }
   var matched = match_trusted(left.ids, right.ids, trusted)
   names = left.labels.union(right.labels)
-  (both, labels) = side_by_side(left, right, names)
-  lists = Lists(Kinds(both, left.ids.map(left_kind) + right.ids.map(right_kind)), labels)
+  both = side_by_side(left, right)
+  both_labels = labels_side_by_side(left, right, names)
+  lists = Lists(Kinds(both, left.ids.map(left_kind) + right.ids.map(right_kind)), both_labels)
   kinds = lists.kinds
   bar = options.bar()
   spec trusted_count = matched.pairs.size
@@ -426,14 +432,11 @@ pub fn graphs_with_labels<Left: Key + Copy + Owned, Right: Key + Copy + Owned, L
     passes(left_side, right_side, kinds, could_match, one, other)
   })
 
-  labeled = matched.pairs.map(pair => LabeledMatch<Left, Right> {
+  spec matches = matched.pairs.map(pair => Match<Left, Right> {
     left: left_side.id(pair.left),
     right: right_side.id(pair.right),
     evidence: pair.evidence,
-    second_votes: matched.second_votes(lists.labels, pair),
   })
-
-  spec matches = labeled.map(each => each.plain())
 
   prove every at in 0..trusted_count { trusted.has((matches[at].left, matches[at].right)) }
   proof trusted_are_first(matches, trusted, trusted_count)
@@ -495,8 +498,9 @@ pub fn graphs_with_labels<Left: Key + Copy + Owned, Right: Key + Copy + Owned, L
   }
 
   changed_labels = changes.find(both, lists.labels, matched)
-    .map(change => { named_change(left_side, right_side, names, matched, change) })
+    .map(change => named_change(left_side, right_side, names, matched, change))
 
+  labeled = named_matches(left_side, right_side, lists.labels, matched.into_pairs())
   LabeledAlignment { matches: labeled, left: left_over, right: right_over, changed_labels }
 }
 
@@ -518,32 +522,63 @@ fn passes<Left: Key + Copy + Owned, Right: Key + Copy + Owned>(
   kinds.are_same(one, other) and could_match(left.id(min(one, other)), right.id(max(one, other)))
 }
 
-// One network that holds both graphs, with the right graph's nodes numbered after the left's. A
-// label's number is its position among the names, which start with the left graph's.
+// One network that holds both graphs, with the right graph's nodes numbered after the left's.
 fn side_by_side<Left: Key + Copy + Owned, Right: Key + Copy + Owned, Label: Key + Copy + Owned>(
   left: Graph<Left, Label>,
   right: Graph<Right, Label>,
-  names: Set<Label>,
-) -> (Network, Labels) {
+) -> Network {
   require left.ids.size + right.ids.size <= 1 << 32
-  claim result.0.node_count == left.ids.size + right.ids.size
-  claim holds_both(left, right, result.0.edges)
-  claim keeps_sides_apart(result.0.edges, left.ids.size)
+  claim result.node_count == left.ids.size + right.ids.size
+  claim holds_both(left, right, result.edges)
+  claim keeps_sides_apart(result.edges, left.ids.size)
 
   split = u32(left.ids.size)
-  numbers = right.labels.map(label => {
-    network.Label(names.position(label) else panic("every label is among the names"))
-  })
+  moved =
+    right.edges.map(edge => network.Edge { ..edge, from: edge.from + split, to: edge.to + split })
+  Network(left.ids.size + right.ids.size, left.edges + moved)
+}
 
-  edges = left.edges + right.edges.map(edge => network.Edge {
-    from: edge.from + split,
-    to: edge.to + split,
+// The labels of that network. A label's number is now its position among the names.
+fn labels_side_by_side<Left: Key + Copy + Owned, Right: Key + Copy + Owned, Label: Key + Copy + Owned>(
+  left: Graph<Left, Label>,
+  right: Graph<Right, Label>,
+  names: Set<Label>,
+) -> Labels {
+  edges = left.renumbered(0, names) + right.renumbered(u32(left.ids.size), names)
+  Labels(left.ids.size + right.ids.size, edges)
+}
+
+fn Graph.renumbered(self, first: Node, names: Set<Label>) -> List<LabeledEdge> {
+  numbers =
+    @labels.map(label => u32(names.position(label) else panic("the names have every label")))
+  @labeled.map(edge => LabeledEdge {
+    from: first + edge.from,
+    to: first + edge.to,
     is_two_way: edge.is_two_way,
-    label: edge.label.map(number => numbers[number]),
+    label: numbers[edge.label],
   })
+}
 
-  node_count = left.ids.size + right.ids.size
-  (Network(node_count, edges), Labels(node_count, edges))
+// Each pair's evidence is moved, since copying it would take a noticeable share of the time.
+fn named_matches<Left: Key + Copy + Owned, Right: Key + Copy + Owned>(
+  left: Side<Left>,
+  right: Side<Right>,
+  labels: Labels,
+  take pairs: List<Pair>,
+) -> List<LabeledMatch<Left, Right>> {
+  var matches = List<LabeledMatch<Left, Right>>()
+  matches.reserve_exact(pairs.size)
+  for at in 0..pairs.size {
+    (a, b) = (pairs[at].left, pairs[at].right)
+    evidence = replace(edit pairs[at].evidence, [])
+    second_votes = evidence.filter(voter => {
+      not labels.is_empty() and labels.are_alike(a, pairs[voter].left, b, pairs[voter].right)
+    })
+
+    matches.push(LabeledMatch { left: left.id(a), right: right.id(b), evidence, second_votes })
+  }
+
+  matches
 }
 
 fn named_change<Left: Key + Copy + Owned, Right: Key + Copy + Owned, Label: Key + Copy + Owned>(

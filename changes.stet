@@ -1,8 +1,8 @@
 // Finds the edges between matched nodes that both graphs have, but with different labels.
 
-import ./labels { Labels }
+import ./labels { Label, Labels }
 import ./matching { Matching }
-import ./network { Label, Network, Node, outward }
+import ./network { Network, Node, outward }
 
 // One direction's labels in each graph, in rising order.
 pub data Difference { left: List<Label>, right: List<Label> }

@@ -81,11 +81,12 @@ internal fn Counter.poll(
 
   @find_voters(network, matching, node)
   total = @voters.size
-  short = @short_count()
+  if total == 0 { return Poll {} }
+  (seconds, unshared) = @count_seconds()
+  short = @short_count(neighbors: total - seconds)
 
   // A sample of the lists usually shows who will lead, and its votes say how many more to tally.
   var poll = Poll {}
-  unshared = @voters.count(voter => voter.vote is :second(_, _) and voter.weight == 0)
   sampled = min(unshared + (total - unshared) / 4 + 2, short)
   prove are_tallied(@counts, @counted, @lists.kinds, node, @voters, 0)
   @tally(network, node, 0, sampled)
@@ -121,11 +122,17 @@ internal fn Counter.poll(
   poll
 }
 
-// How many of the first voters may be tallied. A label's list counts as short only if it's tiny, or
-// no longer than a short list of first votes. Otherwise labels would cut a hub's list into pieces
-// that are just short enough to be read in full at every poll.
-fn Counter.short_count(self) -> Size {
-  neighbors = @voters.count(voter => voter.vote is :first(_))
+// How many voters are second votes, and how many of those have nobody on their lists.
+inline fn Counter.count_seconds(self) -> (Size, Size) {
+  if @lists.labels.is_empty() { return (0, 0) }
+  seconds = @voters.count(voter => voter.vote is :second(_, _))
+  (seconds, @voters.count(voter => voter.vote is :second(_, _) and voter.weight == 0))
+}
+
+// How many of the shortest voters may be tallied. A label's list counts as short only if it's tiny,
+// or no longer than a short list of first votes. Otherwise labels would cut a hub's list into
+// pieces that are just short enough to be read in full at every poll.
+inline fn Counter.short_count(self, neighbors: Int) -> Size {
   last = @voters.find_last_where(voter => match voter.vote {
     :first(_) => voter.weight / neighbors <= @long_factor * neighbors
     :second(_, _) => voter.weight <= 2 * @long_factor
@@ -144,7 +151,7 @@ fn Counter.consider_long_lists(
   tallied: Int,
   could_match: pure fn(Node, Node) -> Bool,
 ) {
-  label_lists = @label_lists(node, from: tallied)
+  label_lists = if @lists.labels.is_empty() { List() } else { @label_lists(node, from: tallied) }
   var next: Size = 0
   for at in tallied..@voters.size {
     if @voters.size - at <= poll.cutoff(@bar) { break }
@@ -181,7 +188,7 @@ fn Counter.label_lists(edit self, node: Node, from: Int) -> List<LabelList> {
 }
 
 // Considers the candidates on one list by its roster, which is made when it's first needed.
-fn Counter.read_list(
+inline fn Counter.read_list(
   edit self,
   edit poll: Poll,
   network: Network,
@@ -194,8 +201,12 @@ fn Counter.read_list(
 ) {
   if @voters.size - at <= poll.cutoff(@bar) { return }
   key = (source, @lists.kinds.of(node))
-  var groups = @rosters.swap_remove(key)
-    else roster.of(network, @lists, matching, source, like: node, edit @rng)
+  var groups = if edit @rosters.get(key) is some(kept) {
+    replace(edit kept, [])
+  } else {
+    roster.of(network, @lists, matching, source, like: node, edit @rng)
+  }
+
   @consider_list(edit poll, edit groups, network, matching, node, at, tallied, could_match)
   @rosters[key] = groups
 }
@@ -352,6 +363,7 @@ fn Counter.find_voters(edit self, network: Network, matching: Matching, node: No
     voter = Voter { partner, vote: :first(reversed(link.ways)), weight }
     proof backs_if_alike(edges, node, link, voter)
     @voters.push(voter)
+    if @lists.labels.is_empty() { continue }
     if @second_voter(node, link.neighbor, partner) is some(second) { @voters.push(second) }
   }
 
@@ -476,7 +488,7 @@ fn Counter.look_up(self, network: Network, candidate: Node, from: Int, cutoff: I
     backers(edges, @voters, @voters.size, candidate) - backers(edges, @voters, from, candidate)
   claim result == exact or exact <= result <= cutoff
 
-  degree = network.degree(candidate)
+  links = network.links(candidate)
 
   // Assume that it gets all of those votes, and stop as soon as it has lost too many.
   var most = @voters.size - from
@@ -490,14 +502,7 @@ fn Counter.look_up(self, network: Network, candidate: Node, from: Int, cutoff: I
     if most <= cutoff { break }
 
     is_backed = match voter.vote {
-      // Either end knows of the link, and the shorter list is quicker to search.
-      :first(ways) => (ways
-          & if degree < network.degree(voter.partner) {
-            reversed(network.ways(candidate, voter.partner))
-          } else {
-            network.ways(voter.partner, candidate)
-          })
-        != 0
+      :first(ways) => (reversed(network.ways_among(links, candidate, voter.partner)) & ways) != 0
       :second(node, neighbor) => @lists.labels.are_alike(node, neighbor, candidate, voter.partner)
     }
 

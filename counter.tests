@@ -1,29 +1,30 @@
 import random
-import ./labels { Labels }
-import ./network { Edge, Label }
+import ./labels { LabeledEdge, Labels }
+import ./network { Edge }
 
 const side_size = 12
 
 // Node 0 is polled. Left node n is matched to right node n + side_size, for n from 1 to matched.
 fn random_case(seed: u64, label_count: Size) -> (Network, Labels, Matching) {
-  var rng = random.new(seed), edges = List<Edge>()
+  var rng = random.new(seed), edges = List<Edge>(), labeled = List<LabeledEdge>()
   for base in [0, side_size] {
     for _ in 0..rng.below(150) {
       from = u32(base + rng.below(side_size))
       to = u32(base + rng.below(side_size))
-      edge = Edge { from, to, is_two_way: rng.chance(0.5) }
-      edges.push(edge)
+      is_two_way = rng.chance(0.5)
+      edges.push(Edge { from, to, is_two_way })
 
       // The first labels are the most common.
       for _ in 0..rng.below(min(label_count, 3) + 1) {
-        edges.push(Edge { ..edge, label: Label(rng.below(1 + rng.below(label_count))) })
+        label = u32(rng.below(1 + rng.below(label_count)))
+        labeled.push(LabeledEdge { from, to, is_two_way, label })
       }
     }
   }
 
   var matching = Matching(side_size, side_size)
   for node in 1..=rng.below(side_size) { matching.trust(u32(node), u32(node + side_size)) }
-  (Network(2 * side_size, edges), Labels(2 * side_size, edges), matching)
+  (Network(2 * side_size, edges), Labels(2 * side_size, labeled), matching)
 }
 
 fn plain_votes(network: Network, labels: Labels, matching: Matching, right: Node) -> Int {

@@ -2,7 +2,12 @@
 
 part proofs/labels
 
-import ./network { Edge, Label, Node, Ways, as_ways, both_ways, inward, outward }
+import ./network { Node, Ways, as_ways, both_ways, inward, outward }
+
+pub type Label = u32
+
+// Labels are kept apart from the network's edges, so that they cost nothing if there are none.
+pub data LabeledEdge { from: Node, to: Node, is_two_way: Bool, label: Label }
 
 // One end's view of one label on the edges between two nodes, and of the directions that have it.
 pub data Mark { neighbor: Node, label: Label, ways: Ways }
@@ -10,13 +15,13 @@ pub data Mark { neighbor: Node, label: Label, ways: Ways }
 // A node's marks are in order of neighbor and then of label. If no edge has a label, as when the
 // caller gives none, there are no lists.
 pub type Labels {
-  pub readonly edges: ProofOnly<List<Edge>>,
+  pub readonly edges: ProofOnly<List<LabeledEdge>>,
   pub readonly of_nodes: List<List<Mark>> = [],
 }
   claim every node: Node { are_marks_of(marks_in(@of_nodes, node), @edges, node) }
 
 // Whether one of the edges leads from one node to another with this label.
-pub spec fn carries(edges: [Edge], from: Int, to: Int, label: Label) -> Bool {
+pub spec fn carries(edges: [LabeledEdge], from: Int, to: Int, label: Label) -> Bool {
   opaque
   any edge in edges {
     edge.label == label
@@ -26,7 +31,13 @@ pub spec fn carries(edges: [Edge], from: Int, to: Int, label: Label) -> Bool {
 }
 
 // Whether a is joined to a_end, and b to b_end, by the same label in the same direction.
-pub spec fn are_labeled_alike(edges: [Edge], a: Node, a_end: Node, b: Node, b_end: Node) -> Bool {
+pub spec fn are_labeled_alike(
+  edges: [LabeledEdge],
+  a: Node,
+  a_end: Node,
+  b: Node,
+  b_end: Node,
+) -> Bool {
   opaque
   any label: Label {
     (carries(edges, a, a_end, label) and carries(edges, b, b_end, label))
@@ -34,13 +45,13 @@ pub spec fn are_labeled_alike(edges: [Edge], a: Node, a_end: Node, b: Node, b_en
   }
 }
 
-pub spec fn ways_with(edges: [Edge], node: Int, other: Int, label: Label) -> Ways {
+pub spec fn ways_with(edges: [LabeledEdge], node: Int, other: Int, label: Label) -> Ways {
   as_ways(carries(edges, node, other, label), carries(edges, other, node, label))
 }
 
 // Whether the marks name each of a node's labels once for each neighbor, in order, with just the
 // right directions.
-pub spec fn are_marks_of(marks: [Mark], edges: [Edge], node: Int) -> Bool {
+pub spec fn are_marks_of(marks: [Mark], edges: [LabeledEdge], node: Int) -> Bool {
   opaque
   are_in_order(marks)
     and (every mark in marks {
@@ -55,7 +66,12 @@ pub spec fn are_marks_of(marks: [Mark], edges: [Edge], node: Int) -> Bool {
 }
 
 // The same, for the marks to one neighbor.
-pub spec fn are_marks_between(marks: [Mark], edges: [Edge], node: Node, neighbor: Node) -> Bool {
+pub spec fn are_marks_between(
+  marks: [Mark],
+  edges: [LabeledEdge],
+  node: Node,
+  neighbor: Node,
+) -> Bool {
   (every j in 0..marks.size {
     every i in 0..j { marks[i].label < marks[j].label }
   })
@@ -68,10 +84,10 @@ pub spec fn are_marks_between(marks: [Mark], edges: [Edge], node: Node, neighbor
 }
 
 // Both ends of each edge must be less than node_count. An edge may be repeated.
-pub fn Labels.new(node_count: Size, edges: [Edge]) -> Labels {
+pub fn Labels.new(node_count: Size, edges: [LabeledEdge]) -> Labels {
   claim result.edges == edges
 
-  if edges.all(edge => edge.label is none) { return Labels { edges: proof_only(edges) } }
+  if edges.is_empty() { return Labels { edges: proof_only(edges) } }
   var of_nodes = group_by_node(node_count, edges)
   for node, edit marks in of_nodes {
     invariant every n in 0..node { are_marks_of(of_nodes[n], edges, n) }
@@ -87,8 +103,8 @@ pub fn Labels.new(node_count: Size, edges: [Edge]) -> Labels {
   Labels { edges: proof_only(edges), of_nodes }
 }
 
-// Makes a mark for each end of each edge that has a label.
-fn group_by_node(node_count: Size, edges: [Edge]) -> List<List<Mark>> {
+// Makes a mark for each end of each edge.
+fn group_by_node(node_count: Size, edges: [LabeledEdge]) -> List<List<Mark>> {
   claim result.size == node_count
   claim every node: Size { has_labels_of(marks_in(result, node), edges, node) }
 
@@ -97,10 +113,9 @@ fn group_by_node(node_count: Size, edges: [Edge]) -> List<List<Mark>> {
     invariant of_nodes.size == node_count
     invariant every node: Size { has_labels_of(marks_in(of_nodes, node), edges[..at], node) }
 
-    label = edge.label else continue
     (forth, back) = if edge.is_two_way { (both_ways, both_ways) } else { (outward, inward) }
-    of_nodes[edge.from].push(Mark { neighbor: edge.to, label, ways: forth })
-    of_nodes[edge.to].push(Mark { neighbor: edge.from, label, ways: back })
+    of_nodes[edge.from].push(Mark { neighbor: edge.to, label: edge.label, ways: forth })
+    of_nodes[edge.to].push(Mark { neighbor: edge.from, label: edge.label, ways: back })
   }
 
   of_nodes
@@ -148,7 +163,7 @@ pub fn Labels.between(self, node: Node, neighbor: Node) -> [Mark] {
 }
 
 pub fn Labels.has_any(self, node: Node, neighbor: Node) -> Bool {
-  not @between(node, neighbor).is_empty()
+  not @is_empty() and not @between(node, neighbor).is_empty()
 }
 
 // The labels that lead from one node to another, in rising order.

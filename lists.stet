@@ -2,16 +2,17 @@
 // its second votes to those that the hub has by a label.
 
 import ./kinds { Kind, Kinds }
-import ./labels { Labels, Mark, ways_with }
-import ./network { Label, Network, Edge, Node, Ways, reversed, ways_between }
+import ./labels { Label, Labels, Mark, ways_with }
+import ./network { Network, Node, Ways, reversed, ways_between }
+import ./votes { Edges }
 
 // Which list is meant: all of a hub's neighbors, or those that it has by one label.
 pub data Source { hub: Node, label: Label? = none }
 
 // The directions in which a node is on the list, as the hub sees them, or 0 if it isn't.
-pub spec fn Source.ways_to(self, edges: [Edge], other: Node) -> Ways {
-  label = @label else return ways_between(edges, @hub, other)
-  ways_with(edges, @hub, other, label)
+pub spec fn Source.ways_to(self, edges: Edges, other: Node) -> Ways {
+  label = @label else return ways_between(edges.all, @hub, other)
+  ways_with(edges.labeled, @hub, other, label)
 }
 
 // by_label has each node's marks again, in order of label and then of the neighbor's kind.
@@ -20,6 +21,8 @@ pub type Lists {
   pub readonly labels: Labels,
   by_label: List<List<Mark>>,
 }
+
+pub spec fn Lists.edges(self) -> Edges { Edges { all: @kinds.edges, labeled: @labels.edges } }
 
 pub fn Lists.new(take kinds: Kinds, take labels: Labels) -> Lists {
   by_label = labels.of_nodes.map(marks => marks.sorted_by(mark => place(kinds, mark)))

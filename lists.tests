@@ -1,17 +1,22 @@
+import ./labels { LabeledEdge }
 import ./network { Edge }
 
 type Corner = u8 where it < 5
 type Color = u8 where it < 3
 
 test "a label's list has just the neighbors of one kind that have that label" (
-  given: List<(Corner, Corner, Bool, Color?)>,
+  given: List<(Corner, Corner, Bool, Color)>,
   shades: [Bool; 5],
 ) {
-  edges = given.map(((from, to, is_two_way, color)) => {
-    Edge { from, to, is_two_way, label: color.map(each => Label(each)) }
-  }) + [Edge { from: 0, to: 1, is_two_way: true, label: 0 }]
+  edges = given.map(((from, to, is_two_way, label)) => LabeledEdge { from, to, is_two_way, label })
+    + [LabeledEdge { from: 0, to: 1, is_two_way: true, label: 0 }]
 
-  network = Network(5, edges)
+  network = Network(5, edges.map(edge => Edge {
+    from: edge.from,
+    to: edge.to,
+    is_two_way: edge.is_two_way,
+  }))
+
   lists = Lists(Kinds(network, shades), Labels(5, edges))
   hub = u32(each(0..5))
   for like in 0..5 {
@@ -20,8 +25,8 @@ test "a label's list has just the neighbors of one kind that have that label" (
         mark.label == label and shades[mark.neighbor] == shades[like]
       })
 
-      source = Source { hub, label: Label(label) }
-      expect lists.marks(hub, Label(label), u32(like)) == expected
+      source = Source { hub, label: u32(label) }
+      expect lists.marks(hub, u32(label), u32(like)) == expected
       expect lists.members(network, source, u32(like)) == expected.map(mark => mark.neighbor)
       expect lists.weight(network, source, u32(like)) == expected.size
     }

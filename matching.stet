@@ -3,7 +3,6 @@
 
 part proofs/matching
 
-import ./labels { Labels }
 import ./network { Edge, Link, Network, Node, are_links_of, leads, ways_between }
 import ./votes { are_joined_alike, has_true_evidence, is_taken, keeps_sides_apart, votes }
 
@@ -54,6 +53,8 @@ pub fn Matching.is_free(self, node: Node) -> Bool {
 pub spec fn Matching.free_count(self) -> Int { @entries.count(entry => entry is none) }
 
 pub fn Matching.partner(self, node: Node) -> Node? { @entries[node]?.partner }
+
+pub fn Matching.into_pairs(take self) -> List<Pair> { @pairs }
 
 // Adds a pair that needs no evidence.
 internal fn Matching.trust(edit self, left: Node, right: Node) {
@@ -109,14 +110,6 @@ fn Matching.evidence_for(self, network: Network, left: Node, right: Node) -> Lis
   proof permutation_distinct(evidence, unsorted, position => position)
   prove every position in 0..@pairs.size { evidence.has(position) == unsorted.has(position) }
   evidence
-}
-
-// The part of a pair's evidence that cast a second vote.
-pub fn Matching.second_votes(self, labels: Labels, pair: Pair) -> List<Size> {
-  if labels.is_empty() { return [] }
-  pair.evidence.filter(
-    at => labels.are_alike(pair.left, @pairs[at].left, pair.right, @pairs[at].right)
-  )
 }
 
 fn Matching.add(edit self, take pair: Pair) {

@@ -16,10 +16,7 @@ pub fn reversed(ways: Ways) -> Ways {
   if ways == outward { inward } else if ways == inward { outward } else { ways }
 }
 
-// A label's number. One value is left over, so that an optional label takes no more room.
-pub type Label = u32 where it < u32.max_value()
-
-pub data Edge { from: Node, to: Node, is_two_way: Bool, label: Label? = none }
+pub data Edge { from: Node, to: Node, is_two_way: Bool }
 
 // One end's view of all the edges between two nodes.
 pub data Link { neighbor: Node, ways: Ways }
@@ -95,7 +92,7 @@ pub fn Network.new(node_count: Size, edges: [Edge]) -> Network {
 
     edit stretch = links[starts[node]..starts[node + 1]]
     prove stretch == ends_at(edges, node)
-    stretch.sort_by(link => link.neighbor)
+    stretch.sort_by_int(link => link.neighbor)
     spec links_before = all_links
     starts[node] = all_links.size
     append_merged(edit all_links, stretch)
@@ -204,7 +201,35 @@ pub fn Network.degree(self, node: Node) -> Size {
 pub fn Network.ways(self, node: Node, neighbor: Node) -> Ways {
   claim result == ways_between(@edges, node, neighbor)
 
-  links = @links(node)
+  @ways_among(@links(node), node, neighbor)
+}
+
+// The same, for a caller that already has the node's links.
+internal inline fn Network.ways_among(self, links: [Link], node: Node, neighbor: Node) -> Ways {
+  proved require are_links_of(links, @edges, node)
+  claim result == ways_between(@edges, node, neighbor)
+
+  if links.size <= few_links { return scan(links, neighbor) }
+
+  // Either end knows of the link, and the shorter list is quicker to search.
+  theirs = @links(neighbor)
+  if theirs.size < links.size { reversed(search(theirs, node)) } else { search(links, neighbor) }
+}
+
+// A list of this many links is quicker to read in full than to search.
+const few_links = 8
+
+inline fn scan(links: [Link], neighbor: Node) -> Ways {
+  var ways: Ways = 0
+  for link in links {
+    ways = if link.neighbor == neighbor { link.ways } else { ways }
+  }
+
+  ways
+}
+
+inline fn search(links: [Link], neighbor: Node) -> Ways {
+  if links.size <= few_links { return scan(links, neighbor) }
   at = links.partition_point(link => link.neighbor < neighbor)
   if at < links.size and links[at].neighbor == neighbor { links[at].ways } else { 0 }
 }

@@ -9,10 +9,10 @@ part proofs/roster
 
 import random
 import ./kinds { Kind }
-import ./labels { Mark, ways_with }
+import ./labels { Label, Mark, ways_with }
 import ./lists { Lists, Source }
 import ./matching { Matching, Pair }
-import ./network { Label, Link, Network, Node, ways_between }
+import ./network { Link, Network, Node, ways_between }
 import ./votes { is_taken }
 
 pub type Roster = List<List<Node>>
@@ -34,7 +34,8 @@ internal fn of(
   proved require lists.kinds.edges == network.edges
   claim is_roster(result, lists, matching.pairs, source, kind)
 
-  var members = lists.members(network, source, like).filter(member => matching.is_free(member))
+  var members = lists.members(network, source, like)
+  members.retain(member => matching.is_free(member))
   rng.shuffle(edit members)
   weight = lists.weight(network, source, like)
   most_links = network.degree(source.hub).isqrt()
@@ -89,7 +90,7 @@ pub spec fn is_roster(
 ) -> Bool {
   opaque
   (every group in groups { are_alike(group, lists, source, kind) }) and every other: Node {
-    source.ways_to(lists.kinds.edges, other) == 0
+    source.ways_to(lists.edges(), other) == 0
       or lists.kinds.kind_of(other) != kind
       or is_taken(pairs, other)
       or any group in groups { group.has(other) }
@@ -102,7 +103,7 @@ pub spec fn are_alike(group: [Node], lists: Lists, source: Source, kind: Kind) -
     every b in group {
       every other: Source {
         lists.weight_of(other, kind) < lists.weight_of(source, kind)
-          or other.ways_to(lists.kinds.edges, a) == other.ways_to(lists.kinds.edges, b)
+          or other.ways_to(lists.edges(), a) == other.ways_to(lists.edges(), b)
       }
     }
   }

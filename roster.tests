@@ -1,5 +1,5 @@
 import ./kinds { Kinds }
-import ./labels { Labels }
+import ./labels { LabeledEdge, Labels }
 import ./network { Edge }
 
 test "a hub's unmatched neighbors are grouped by their links to hubs of its size or more" {
@@ -26,7 +26,7 @@ test "a hub's unmatched neighbors are grouped by their links to hubs of its size
   matching.trust(10, 40)
 
   network = Network(41, edges)
-  lists = Lists(Kinds(network, [0; 41]), Labels(41, edges))
+  lists = Lists(Kinds(network, [0; 41]), Labels(41, []))
   groups = of(network, lists, matching, Source { hub: 0 }, like: 0, edit rng)
   expected: Roster = [[11], [12, 13, 14, 15, 16, 17, 18, 19], [20, 21, 22, 23, 24], [25]]
   expect groups.map(group => group.sorted()).sorted() == expected
@@ -46,7 +46,7 @@ test "a roster has just one kind, and goes by how many neighbors of that kind a 
   }
 
   network = Network(60, edges)
-  lists = Lists(Kinds(network, List.filled_by(60, node => node % 2)), Labels(60, edges))
+  lists = Lists(Kinds(network, List.filled_by(60, node => node % 2)), Labels(60, []))
   var rng = random.new(0)
   even = of(network, lists, Matching(60, 0), Source { hub: 0 }, like: 2, edit rng)
   expect even.map(group => group.sorted()) == [[10, 12, 14, 16, 18, 20, 22, 24, 26, 28]]
@@ -57,16 +57,17 @@ test "a roster has just one kind, and goes by how many neighbors of that kind a 
 
 test "a label's roster is split by the labels that are as common, and not by the rarer ones" {
   // At hub 0, nodes 10 to 17 have label 0, and 14 to 39 label 1. Each also has a label of its own.
-  var edges = List<Edge>()
+  var edges = List<Edge>(), labeled = List<LabeledEdge>()
   for node in 10..40 {
-    edge = Edge { from: 0, to: u32(node), is_two_way: true, label: Label(node) }
-    edges.push(edge)
-    if node < 18 { edges.push(Edge { ..edge, label: 0 }) }
-    if node >= 14 { edges.push(Edge { ..edge, label: 1 }) }
+    edges.push(Edge { from: 0, to: u32(node), is_two_way: true })
+    own = LabeledEdge { from: 0, to: u32(node), is_two_way: true, label: u32(node) }
+    labeled.push(own)
+    if node < 18 { labeled.push(LabeledEdge { ..own, label: 0 }) }
+    if node >= 14 { labeled.push(LabeledEdge { ..own, label: 1 }) }
   }
 
   network = Network(40, edges)
-  lists = Lists(Kinds(network, [0; 40]), Labels(40, edges))
+  lists = Lists(Kinds(network, [0; 40]), Labels(40, labeled))
   var rng = random.new(0)
   rare = of(network, lists, Matching(40, 0), Source { hub: 0, label: 0 }, like: 0, edit rng)
   expect rare.map(group => group.sorted()).sorted() == [[10, 11, 12, 13], [14, 15, 16, 17]]

@@ -51,6 +51,8 @@ fn Standing.priority(self) -> u32 {
 
 type Search {
   bar: Bar,
+  // A node with fewer matched neighbors than this has no candidate with enough votes.
+  fewest_voters: Int,
   standings: List<Standing>,
   // For each node, those that have to be polled again if it's taken.
   watchers: List<List<Node>>,
@@ -196,6 +198,7 @@ fn Search.start(network: Network, lists: Lists, matching: Matching, bar: Bar) ->
 
   var search = Search {
     bar,
+    fewest_voters: bar.fewest_votes().ceil_div(if lists.labels.is_empty() { 1 } else { 2 }),
     standings: List.filled(network.node_count, Standing {}),
     watchers: List.filled(network.node_count, List<Node>()),
     agenda: Agenda(network.node_count),
@@ -390,13 +393,8 @@ fn Search.announce(edit self, network: Network, matching: Matching, taken: Node)
 }
 
 fn Search.reopen(edit self, node: Node) {
-  @standings[node].outcome = :out_of_date
-  @standings[node].changes += 1
-  standing = @standings[node]
-  if @are_enough(standing.voters) { @agenda.put(node, standing.priority()) }
-}
-
-// Whether this many matched neighbors could cast enough votes for a pair to win.
-fn Search.are_enough(self, voters: Int) -> Bool {
-  (if @counter.lists.labels.is_empty() { voters } else { 2 * voters }) >= @bar.fewest_votes()
+  edit standing = @standings[node]
+  standing.outcome = :out_of_date
+  standing.changes += 1
+  if standing.voters >= @fewest_voters { @agenda.put(node, standing.priority()) }
 }

@@ -1,7 +1,11 @@
 // The spec's words, for claims about numbered nodes. Nothing here runs.
 
+import ./labels { LabeledEdge }
 import ./matching { Pair }
 import ./network { Edge, Node, leads }
+
+// Both graphs' edges, and again those that have labels.
+pub spec data Edges { all: [Edge], labeled: [LabeledEdge] }
 
 pub spec fn is_taken(pairs: [Pair], node: Node) -> Bool {
   opaque

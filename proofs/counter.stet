@@ -5,7 +5,7 @@ part of counter
 spec fn Voter.backs(self, edges: [Edge], other: Node) -> Bool {
   match @vote {
     :first(ways) => (ways_between(edges, @partner, other) & ways) != 0
-    :second(node, neighbor) => are_labeled_alike(edges, node, neighbor, other, @partner)
+    :second(node, neighbor) => are_labeled_alike([], node, neighbor, other, @partner)
   }
 }
 

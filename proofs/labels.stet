@@ -26,7 +26,7 @@ spec fn has_way(marks: [Mark], neighbor: Node, label: Label, way: Ways) -> Bool 
 }
 
 // Whether the marks have just a node's labels, in any order and perhaps with repeats.
-spec fn has_labels_of(marks: [Mark], edges: [Edge], node: Int) -> Bool {
+spec fn has_labels_of(marks: [Mark], edges: [LabeledEdge], node: Int) -> Bool {
   (every mark in marks { 1 <= mark.ways <= 3 }) and every other: Node {
     every label: Label {
       has_way(marks, other, label, outward) == carries(edges, node, other, label)
@@ -45,7 +45,7 @@ spec fn is_merged(merged: [Mark], marks: [Mark]) -> Bool {
 }
 
 proof fn merged_marks_are_right(
-  edges: [Edge],
+  edges: [LabeledEdge],
   node: Int,
   unsorted: [Mark],
   sorted: [Mark],

@@ -25,7 +25,7 @@ spec fn fit_marks(marks: [Mark], lists: Lists, member: Node, kind: Kind, weight:
   every other: Node {
     every label: Label {
       lists.size_of(other, label, kind) < weight
-        or ways_with(lists.kinds.edges, member, other, label)
+        or ways_with(lists.labels.edges, member, other, label)
           == (marks.first_where(mark => mark.neighbor == other and mark.label == label)?.ways
             else 0)
     }
@@ -49,7 +49,7 @@ proof fn groups_make_roster(
   }
 
   require every other: Node {
-    source.ways_to(lists.kinds.edges, other) == 0
+    source.ways_to(lists.edges(), other) == 0
       or lists.kinds.kind_of(other) != kind
       or is_taken(pairs, other)
       or members.has(other)
