@@ -1,13 +1,14 @@
 #!/bin/sh
-# Aligns a large graph of each shape. Each takes about two seconds, and would take many minutes if
+# Aligns a large graph of each shape. Each takes seconds, and would take many minutes if
 # the time grew with the square of a hub's size.
 set -e
 mkdir -p tmp
 stet build bench/main.stet -o tmp/large >/dev/null
 
-# The arguments are a shape, its size, the fewest right matches and the most wrong ones.
+# The arguments are a shape, its size, the fewest right matches and the most wrong ones. A number
+# of labels, and the percentage that change, may follow.
 check() {
-  line=$(timeout 90 tmp/large "$1" "$2")
+  line=$(timeout 90 tmp/large "$1" "$2" $5 $6)
   echo "$line"
   test "$(echo "$line" | cut -d' ' -f2)" -ge "$3"
   test "$(echo "$line" | cut -d' ' -f4)" -le "$4"
@@ -22,6 +23,9 @@ check lost_hub 600000 599992 0
 check twin_hubs 300000 299992 0
 check common_parts 300000 150000 0
 check descriptions 300000 230000 0
+check assemblies 600000 580000 60 12 2
+check roads 200000 198000 5 5000 2
+check dense 5000 5000 0 1000 100
 
 # Checks every step and every leftover of some large graphs with hubs, on a plain model.
 stet build replay/main.stet -o tmp/replay >/dev/null
