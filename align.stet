@@ -2,17 +2,24 @@
 
 pub module
 
-part leftovers, rules, proofs/align, proofs/doubts, proofs/leftovers
+part leftovers, rules, proofs/align, proofs/doubts, proofs/leftovers, proofs/labeled
 
-import ./changes { Change }
+import ./changes { Change, are_all_changes, has_entry, is_changed, is_mirrored }
 import ./kinds { Kinds }
-import ./labels { LabeledEdge, Labels }
+import ./labels {
+  LabeledEdge, Labels, are_among, are_labeled_alike, are_labels_on, carries, labels_are_on_edges,
+}
 import ./lists { Lists }
-import ./matching { Matching, Pair, no_neighbor_between, votes_of_one_more }
+import ./matching {
+  Matching, Pair, no_neighbor_between, second_votes_of_one_more, votes_of_one_more,
+}
 import ./network { Network, Node }
 import ./poll { Bar, Candidate, Poll, wins }
 import ./search
-import ./votes { are_joined_alike, has_true_evidence, is_taken, keeps_sides_apart, support, votes }
+import ./votes {
+  Edges, are_joined_alike, earn_second_vote, first_votes, has_true_evidence, is_taken,
+  keeps_sides_apart, second_votes, support, votes,
+}
 
 // A graph whose nodes have the caller's own ids, and whose edges may have the caller's own labels.
 // Adding a node or an edge again changes nothing, except that an edge keeps every label it's given.
@@ -24,10 +31,16 @@ pub type Graph<Id: Key + Copy + Owned, Label: Key + Copy + Owned = ()> {
   labeled: List<LabeledEdge>,
 }
   claim every edge in @edges { edge.from < @ids.size and edge.to < @ids.size }
+  claim every edge in @labeled {
+    max(edge.from, edge.to) < @ids.size and edge.label < @labels.size
+  }
+  claim are_among(@labeled, @edges)
 
 pub fn Graph.new() -> Graph<Id, Label> {
   claim every a: Id {
-    not result.has(a) and every b: Id { not result.leads(a, b) }
+    not result.has(a) and every b: Id {
+      not result.leads(a, b) and every label: Label { not result.carries(a, b, label) }
+    }
   }
 
   Graph { ids: Set(), edges: [], labels: Set(), labeled: [] }
@@ -40,25 +53,27 @@ pub fn Graph.add_node(edit self, take id: Id) {
     every b: Id { @leads(a, b) == (old self).leads(a, b) }
   }
 
+  claim @has_labels_of(old self)
+
   _ = @number(id)
 }
 
 // Adds an edge that leads both ways, and any end of it that's new. Both directions get the label.
 pub fn Graph.add_edge(edit self, take from: Id, take to: Id, take label: Label? = none) {
-  claim @is_joined(old self, from, to, is_two_way: true)
+  claim @is_joined(old self, from, to, is_two_way: true, label)
 
   @join(from, to, is_two_way: true, label)
 }
 
 // Adds an edge that leads one way, and any end of it that's new.
 pub fn Graph.add_one_way(edit self, take from: Id, take to: Id, take label: Label? = none) {
-  claim @is_joined(old self, from, to, is_two_way: false)
+  claim @is_joined(old self, from, to, is_two_way: false, label)
 
   @join(from, to, is_two_way: false, label)
 }
 
 fn Graph.join(edit self, take from: Id, take to: Id, is_two_way: Bool, take label: Label?) {
-  claim @is_joined(old self, from, to, is_two_way)
+  claim @is_joined(old self, from, to, is_two_way, label)
 
   edge = network.Edge { from: @number(from), to: @number(to), is_two_way }
   @edges.push(edge)
@@ -70,6 +85,13 @@ fn Graph.join(edit self, take from: Id, take to: Id, is_two_way: Bool, take labe
 
 // Returns a label's number, and first adds the label if it's new.
 fn Graph.label_number(edit self, take label: Label) -> u32 {
+  claim @labels.position(label) == Int(result) and @labels.size >= old @labels.size
+  claim every other: Label {
+    other == label or @labels.position(other) == (old @labels).position(other)
+  }
+
+  claim result == ((old @labels).position(label) else old @labels.size)
+
   if @labels.position(label) is some(known) { return u32(known) }
   @labels.put(label)
   u32(@labels.size - 1)
@@ -88,6 +110,8 @@ fn Graph.number(edit self, take id: Id) -> Node {
   claim every a: Id {
     every b: Id { @leads(a, b) == (old self).leads(a, b) }
   }
+
+  claim @has_labels_of(old self)
 
   if @ids.position(id) is some(known) { return u32(known) }
   @ids.put(id)
@@ -322,12 +346,16 @@ pub fn graphs_with_kinds<Left: Key + Copy + Owned, Right: Key + Copy + Owned, Ki
   Alignment { matches: without_second_votes(found.matches), left: found.left, right: found.right }
 }
 
-fn without_second_votes<Left, Right>(
+fn without_second_votes<Left: Key + Copy + Owned, Right: Key + Copy + Owned>(
   take matches: List<LabeledMatch<Left, Right>>,
 ) -> List<Match<Left, Right>> {
+  claim result == (old matches).map(each => each.plain())
+
   var plain = List<Match<Left, Right>>()
   plain.reserve_exact(matches.size)
-  for each in take matches {
+  for at, each in take matches {
+    invariant plain == (old matches)[..at].map(done => done.plain())
+
     plain.push(Match { left: each.left, right: each.right, evidence: each.evidence })
   }
 
@@ -347,7 +375,17 @@ pub fn graphs_with_labels<Left: Key + Copy + Owned, Right: Key + Copy + Owned, L
 ) -> LabeledAlignment<Left, Right, Label> fails BadPair {
   claim terminates
 
-  // These are the claims of `graphs_with_kinds`.
+  // Each change of labels between matched nodes is listed once, and nothing else is listed as one.
+  claim if succeeds {
+    Stage { left, right, matches: result.plain_matches() }.has_changes(result.changed_labels)
+  }
+
+  // A match says just which of its evidence cast a second vote.
+  claim if succeeds {
+    Stage { left, right, matches: result.plain_matches() }.has_second_votes(result.matches)
+  }
+
+  // The rest are the claims of `graphs_with_kinds`. A pair's votes include its second ones.
   claim if succeeds {
     every each in result.matches {
       left_kind(each.left) == right_kind(each.right) or trusted.has((each.left, each.right))
@@ -424,6 +462,7 @@ pub fn graphs_with_labels<Left: Key + Copy + Owned, Right: Key + Copy + Owned, L
   names = left.labels.union(right.labels)
   both = side_by_side(left, right)
   both_labels = labels_side_by_side(left, right, names)
+  proof both_are_among(left, right, names, both.edges, both_labels.edges)
   lists = Lists(Kinds(both, left.ids.map(left_kind) + right.ids.map(right_kind)), both_labels)
   kinds = lists.kinds
   bar = options.bar()
@@ -432,18 +471,31 @@ pub fn graphs_with_labels<Left: Key + Copy + Owned, Right: Key + Copy + Owned, L
     passes(left_side, right_side, kinds, could_match, one, other)
   })
 
-  spec matches = matched.pairs.map(pair => Match<Left, Right> {
-    left: left_side.id(pair.left),
-    right: right_side.id(pair.right),
-    evidence: pair.evidence,
-  })
+  spec settled = matched
+  relabeled = changes.find(both, lists.labels, matched)
+  found = LabeledAlignment {
+    left: leftovers(left_side, right_side, both, matched, polls, bar),
+    right: leftovers(right_side, left_side, both, matched, polls, bar),
+    changed_labels: relabeled.map(
+      each => named_change(left_side, right_side, names, matched, each)
+    ),
+    matches: named_matches(left_side, right_side, lists.labels, matched.into_pairs()),
+  }
+
+  spec matches = found.plain_matches()
+  prove every at, each in matches {
+    left_side.number(each.left) == Int(settled.pairs[at].left)
+      and right_side.number(each.right) == Int(settled.pairs[at].right)
+      and each.evidence == settled.pairs[at].evidence
+  }
 
   prove every at in 0..trusted_count { trusted.has((matches[at].left, matches[at].right)) }
   proof trusted_are_first(matches, trusted, trusted_count)
   spec numbered = Numbered {
     stage: Stage { left, right, matches },
-    edges: both.edges,
-    pairs: matched.pairs,
+    edges: lists.edges(),
+    pairs: settled.pairs,
+    labels: names,
   }
 
   proof numbered.follows_the_rules(
@@ -460,48 +512,44 @@ pub fn graphs_with_labels<Left: Key + Copy + Owned, Right: Key + Copy + Owned, L
     (a, b) => left_kind(a) == right_kind(b) and could_match(a, b),
   )
 
-  left_over = leftovers(left_side, right_side, both, matched, polls, bar)
-  right_over = leftovers(right_side, left_side, both, matched, polls, bar)
   proof {
-    numbered.has_both_sides(left_side, right_side, matched)
+    numbered.has_both_sides(left_side, right_side, settled)
     leftovers_by_id(
-      left_over,
+      found.left,
       left_side,
       right_side,
       left,
       right,
       both.edges,
-      matched,
+      settled,
       matches.map(each => (each.left, each.right)),
     )
     leftovers_by_id(
-      right_over,
+      found.right,
       right_side,
       left_side,
       right,
       left,
       both.edges,
-      matched,
+      settled,
       matches.map(each => (each.right, each.left)),
     )
     numbered.explains_leftovers(
-      left_over,
-      right_over,
+      found.left,
+      found.right,
       left_side,
       right_side,
-      matched,
+      settled,
       polls,
       options,
       (a, b) => left_kind(a) == right_kind(b) and could_match(a, b),
       (one, other) => passes(left_side, right_side, kinds, could_match, one, other),
     )
+    numbered.same_changes(left_side, right_side, settled, relabeled, found.changed_labels)
+    numbered.same_second_votes(found.matches)
   }
 
-  changed_labels = changes.find(both, lists.labels, matched)
-    .map(change => named_change(left_side, right_side, names, matched, change))
-
-  labeled = named_matches(left_side, right_side, lists.labels, matched.into_pairs())
-  LabeledAlignment { matches: labeled, left: left_over, right: right_over, changed_labels }
+  found
 }
 
 // The test that is used when the caller gives none.
@@ -544,11 +592,24 @@ fn labels_side_by_side<Left: Key + Copy + Owned, Right: Key + Copy + Owned, Labe
   right: Graph<Right, Label>,
   names: Set<Label>,
 ) -> Labels {
-  edges = left.renumbered(0, names) + right.renumbered(u32(left.ids.size), names)
-  Labels(left.ids.size + right.ids.size, edges)
+  claim holds_both_labels(left, right, names, result.edges)
+
+  ours = left.renumbered(0, names)
+  theirs = right.renumbered(u32(left.ids.size), names)
+  proof carried_by_either(ours, theirs)
+  Labels(left.ids.size + right.ids.size, ours + theirs)
 }
 
 fn Graph.renumbered(self, first: Node, names: Set<Label>) -> List<LabeledEdge> {
+  claim every edge in result { edge.label < names.size }
+  claim every a: Node {
+    every b: Node {
+      every label: Label {
+        @carries_at(a - first, b - first, label) == carries_named(result, names, a, b, label)
+      }
+    }
+  }
+
   numbers =
     @labels.map(label => u32(names.position(label) else panic("the names have every label")))
   @labeled.map(edge => LabeledEdge {
@@ -566,19 +627,41 @@ fn named_matches<Left: Key + Copy + Owned, Right: Key + Copy + Owned>(
   labels: Labels,
   take pairs: List<Pair>,
 ) -> List<LabeledMatch<Left, Right>> {
+  claim result.size == old pairs.size
+  claim every at, each in result { each.is_named_from(left, right, labels.edges, old pairs, at) }
+
   var matches = List<LabeledMatch<Left, Right>>()
   matches.reserve_exact(pairs.size)
   for at in 0..pairs.size {
-    (a, b) = (pairs[at].left, pairs[at].right)
-    evidence = replace(edit pairs[at].evidence, [])
-    second_votes = evidence.filter(voter => {
-      not labels.is_empty() and labels.are_alike(a, pairs[voter].left, b, pairs[voter].right)
-    })
+    invariant matches.size == at and pairs.size == old pairs.size
+    invariant every i, each in matches {
+      each.is_named_from(left, right, labels.edges, old pairs, i)
+    }
 
-    matches.push(LabeledMatch { left: left.id(a), right: right.id(b), evidence, second_votes })
+    invariant every i, pair in pairs {
+      pair.left == (old pairs)[i].left
+        and pair.right == (old pairs)[i].right
+        and (i < at or pair.evidence == (old pairs)[i].evidence)
+    }
+
+    matches.push(LabeledMatch {
+      left: left.id(pairs[at].left),
+      right: right.id(pairs[at].right),
+      second_votes: find_seconders(labels, pairs, pairs[at]),
+      evidence: replace(edit pairs[at].evidence, []),
+    })
   }
 
   matches
+}
+
+inline fn find_seconders(labels: Labels, pairs: [Pair], pair: Pair) -> List<Size> {
+  claim result == seconders(labels.edges, pairs, pair)
+
+  if labels.is_empty() { return [] }
+  pair.evidence.filter(
+    at => labels.are_alike(pair.left, pairs[at].left, pair.right, pairs[at].right)
+  )
 }
 
 fn named_change<Left: Key + Copy + Owned, Right: Key + Copy + Owned, Label: Key + Copy + Owned>(
@@ -588,6 +671,8 @@ fn named_change<Left: Key + Copy + Owned, Right: Key + Copy + Owned, Label: Key 
   matched: Matching,
   change: Change,
 ) -> LabelChange<Left, Right, Label> {
+  claim result.is_named_from(left, right, names, matched, change)
+
   Change { from, to, is_two_way, labels } = change
   right_from = matched.partner(from) else panic("a change's ends are matched")
   right_to = matched.partner(to) else panic("a change's ends are matched")

@@ -20,14 +20,14 @@
 part proofs/counter
 
 import random
-import ./kinds { Kind, Kinds }
-import ./labels { are_labeled_alike, ways_with }
+import ./kinds { Kind }
+import ./labels { Label, alike_by_ways, are_labeled_alike, labels_are_on_edges, ways_with }
 import ./lists { Lists, Source }
-import ./matching { Matching, Pair, links_give_votes }
-import ./network { Edge, Link, Network, Node, Ways, reversed, ways_between }
+import ./matching { Matching, Pair, links_give_second_votes, links_give_votes }
+import ./network { Link, Network, Node, Ways, reversed, ways_between }
 import ./poll { Bar, Candidate, Poll }
 import ./roster { Roster, are_alike, is_roster }
-import ./votes { are_joined_alike, is_taken, support, votes }
+import ./votes { Edges, are_joined_alike, earn_second_vote, is_taken, support, votes }
 
 // Its weight is that of its longest list.
 type Voter { partner: Node, vote: Vote, weight: Size }
@@ -62,8 +62,8 @@ pub fn Counter.new(node_count: Size, lists: Lists, bar: Bar) -> Counter {
 }
 
 // Whether the scratch space is clear, and the rosters have lost only nodes that are taken.
-pub spec fn Counter.is_ready(self, edges: [Edge], pairs: [Pair]) -> Bool {
-  @lists.kinds.edges == edges and are_clear(@counts) and are_open(@rosters, @lists, pairs)
+pub spec fn Counter.is_ready(self, edges: Edges, pairs: [Pair]) -> Bool {
+  identical(@lists.edges(), edges) and are_clear(@counts) and are_open(@rosters, @lists, pairs)
 }
 
 internal fn Counter.poll(
@@ -73,9 +73,11 @@ internal fn Counter.poll(
   node: Node,
   could_match: pure fn(Node, Node) -> Bool,
 ) -> Poll {
-  spec edges = network.edges
+  spec edges = (old @lists).edges()
   spec pairs = matching.pairs
-  proved require @is_ready(edges, pairs), @lists.kinds.are_kept_by(could_match)
+  proved require edges.all == network.edges,
+    @is_ready(edges, pairs),
+    @lists.kinds.are_kept_by(could_match)
   claim @is_ready(edges, pairs) and @bar == old @bar and identical(@lists, old @lists)
   claim result.sums_up(edges, pairs, @bar, node, could_match)
 
@@ -88,7 +90,7 @@ internal fn Counter.poll(
   // A sample of the lists usually shows who will lead, and its votes say how many more to tally.
   var poll = Poll {}
   sampled = min(unshared + (total - unshared) / 4 + 2, short)
-  prove are_tallied(@counts, @counted, @lists.kinds, node, @voters, 0)
+  prove are_tallied(@counts, @counted, @lists, node, @voters, 0)
   @tally(network, node, 0, sampled)
   if @counted.max_by(each => @counts[each]) is some(likely) and matching.is_free(likely) {
     @consider(edit poll, network, matching, node, likely, sampled, could_match)
@@ -113,11 +115,11 @@ internal fn Counter.poll(
 
   // Any other candidate is only on lists that weren't tallied.
   prove covers_backed(poll, edges, pairs, @bar, node, could_match, @voters, tallied)
+  proof rest_cant_matter(poll, edges, pairs, @bar, node, could_match, @voters, tallied)
   if total - tallied > poll.cutoff(@bar) {
     @consider_long_lists(edit poll, network, matching, node, tallied, could_match)
   }
 
-  proof rest_cant_matter(poll, edges, pairs, @bar, node, could_match, @voters, tallied)
   @clear_counts()
   poll
 }
@@ -151,32 +153,79 @@ fn Counter.consider_long_lists(
   tallied: Int,
   could_match: pure fn(Node, Node) -> Bool,
 ) {
+  spec edges = (old @lists).edges()
+  spec pairs = matching.pairs
+  proved require @is_polling(network, pairs, node, tallied, could_match),
+    0 <= tallied <= @voters.size
+  proved require are_open(@rosters, @lists, pairs)
+  proved require poll.is_honest(edges, pairs, @bar, node, could_match)
+  proved require covers_backed(poll, edges, pairs, @bar, node, could_match, @voters, tallied)
+  claim are_open(@rosters, @lists, pairs) and poll.sums_up(edges, pairs, @bar, node, could_match)
+
   label_lists = if @lists.labels.is_empty() { List() } else { @label_lists(node, from: tallied) }
+  prove are_label_lists(label_lists, @voters, @lists, node, tallied)
   var next: Size = 0
   for at in tallied..@voters.size {
-    if @voters.size - at <= poll.cutoff(@bar) { break }
+    invariant are_open(@rosters, @lists, pairs)
+    invariant poll.is_honest(edges, pairs, @bar, node, could_match)
+    invariant covers_backed(poll, edges, pairs, @bar, node, could_match, @voters, at)
+    invariant covers_lists(poll, edges, pairs, @bar, node, could_match, label_lists, next)
+
+    proof rest_cant_matter(poll, edges, pairs, @bar, node, could_match, @voters, at)
+    if @voters.size - at <= poll.cutoff(@bar) { return }
 
     // A later voter's shorter lists may come first, since this one's groups know nothing of them.
     voter = @voters[at]
     while label_lists.get(next) is some(list) and (list.weight, list.voter) <= (voter.weight, at) {
+      decreases label_lists.size - next
+      invariant are_open(@rosters, @lists, pairs)
+      invariant poll.is_honest(edges, pairs, @bar, node, could_match)
+      invariant covers_backed(poll, edges, pairs, @bar, node, could_match, @voters, at)
+      invariant covers_lists(poll, edges, pairs, @bar, node, could_match, label_lists, next)
+
+      proof lighter_are_read(
+        poll, @lists, pairs, @bar, node, could_match, @voters, label_lists, next, at, list.source,
+      )
       @read_list(edit poll, network, matching, node, list.source, at, tallied, could_match)
       next += 1
     }
 
     if voter.vote is :first(_) {
       source = Source { hub: voter.partner }
+      proof lighter_are_read(
+        poll, @lists, pairs, @bar, node, could_match, @voters, label_lists, next, at, source,
+      )
       @read_list(edit poll, network, matching, node, source, at, tallied, could_match)
     }
+
+    proof voter_is_done(
+      poll, @lists, pairs, @bar, node, could_match, @voters, label_lists, next, at,
+    )
   }
+
+  proof rest_cant_matter(poll, edges, pairs, @bar, node, could_match, @voters, @voters.size)
 }
 
 // The lists of the second voters from this position on, by weight and then by voter.
 fn Counter.label_lists(edit self, node: Node, from: Int) -> List<LabelList> {
+  proved require 0 <= from <= @voters.size, are_shortest_first(@voters, @lists, node)
+  claim are_label_lists(result, @voters, @lists, node, from)
+
   var found = List<LabelList>()
   for at in from..@voters.size {
+    invariant has_label_lists(found, @voters, @lists, node, from, at)
+
     :second(_, neighbor) = @voters[at].vote else continue
     hub = @voters[at].partner
-    for mark in @lists.labels.between(node, neighbor) {
+    marks = @lists.labels.between(node, neighbor)
+    for done, mark in marks {
+      invariant has_label_lists(found, @voters, @lists, node, from, at)
+      invariant every each in marks[..done] {
+        any list in found {
+          list.voter == at and list.source == Source { hub, label: each.label }
+        }
+      }
+
       weight = @lists.marks(hub, mark.label, like: node).size
       found.push(LabelList { source: Source { hub, label: mark.label }, weight, voter: at })
     }
@@ -199,6 +248,17 @@ inline fn Counter.read_list(
   tallied: Int,
   could_match: pure fn(Node, Node) -> Bool,
 ) {
+  spec edges = (old @lists).edges()
+  spec pairs = matching.pairs
+  proved require @is_polling(network, pairs, node, tallied, could_match), 0 <= at < @voters.size
+  proved require poll.is_honest(edges, pairs, @bar, node, could_match)
+  proved require covers_lighter(poll, @lists, pairs, @bar, node, could_match, @voters, at, source)
+  proved require are_open(@rosters, @lists, pairs)
+  claim are_open(@rosters, @lists, pairs)
+  claim poll.is_honest(edges, pairs, @bar, node, could_match) and covers_more(old poll, poll, @bar)
+  claim covers_list(poll, edges, pairs, @bar, node, could_match, source)
+
+  proof heavier_cant_matter(poll, @lists, pairs, @bar, node, could_match, @voters, at, source)
   if @voters.size - at <= poll.cutoff(@bar) { return }
   key = (source, @lists.kinds.of(node))
   var groups = if edit @rosters.get(key) is some(kept) {
@@ -207,7 +267,17 @@ inline fn Counter.read_list(
     roster.of(network, @lists, matching, source, like: node, edit @rng)
   }
 
-  @consider_list(edit poll, edit groups, network, matching, node, at, tallied, could_match)
+  @consider_list(
+    edit poll,
+    edit groups,
+    network,
+    matching,
+    node,
+    proof_only(source),
+    at,
+    tallied,
+    could_match,
+  )
   @rosters[key] = groups
 }
 
@@ -219,45 +289,47 @@ fn Counter.consider_list(
   network: Network,
   matching: Matching,
   node: Node,
+  source: ProofOnly<Source>,
   at: Int,
   tallied: Int,
   could_match: pure fn(Node, Node) -> Bool,
 ) {
-  spec edges = network.edges
+  spec edges = @lists.edges()
   spec pairs = matching.pairs
   spec kind = @lists.kinds.kind_of(node)
-  proved require @lists.kinds.edges == edges, @lists.kinds.are_kept_by(could_match)
-  proved require 0 <= at < @voters.size, are_voters(@voters, edges, pairs, node)
-  proved require are_shortest_first(@voters, @lists.kinds, node)
-  proved require are_tallied(@counts, @counted, @lists.kinds, node, @voters, tallied)
-  proved require is_roster(groups, @lists, pairs, Source { hub: @voters[at].partner }, kind)
+  proved require @is_polling(network, pairs, node, tallied, could_match), 0 <= at < @voters.size
   proved require poll.is_honest(edges, pairs, @bar, node, could_match)
-  proved require covers_backed(poll, edges, pairs, @bar, node, could_match, @voters, at)
-  claim is_roster(groups, @lists, pairs, Source { hub: @voters[at].partner }, kind)
-  claim poll.is_honest(edges, pairs, @bar, node, could_match)
-  claim covers_backed(poll, edges, pairs, @bar, node, could_match, @voters, at + 1)
+  proved require covers_lighter(poll, @lists, pairs, @bar, node, could_match, @voters, at, source)
+  proved require is_roster(groups, @lists, pairs, source, kind)
+  claim is_roster(groups, @lists, pairs, source, kind)
+  claim poll.is_honest(edges, pairs, @bar, node, could_match) and covers_more(old poll, poll, @bar)
+  claim covers_list(poll, edges, pairs, @bar, node, could_match, source)
 
   var next: Size = 0
   while next < groups.size and @voters.size - at > poll.cutoff(@bar) {
-    invariant next <= groups.size
-      and is_roster(groups, @lists, pairs, Source { hub: @voters[at].partner }, kind)
+    invariant next <= groups.size and is_roster(groups, @lists, pairs, source, kind)
     invariant poll.is_honest(edges, pairs, @bar, node, could_match)
-    invariant covers_backed(poll, edges, pairs, @bar, node, could_match, @voters, at)
+    invariant covers_more(old poll, poll, @bar)
+    invariant covers_lighter(poll, @lists, pairs, @bar, node, could_match, @voters, at, source)
     invariant every i in 0..next {
       covers_all(poll, edges, pairs, @bar, node, could_match, groups[i])
     }
 
-    @consider_group(edit poll, edit groups[next], network, matching, node, at, tallied, could_match)
+    @consider_group(
+      edit poll,
+      edit groups[next],
+      network,
+      matching,
+      node,
+      source,
+      at,
+      tallied,
+      could_match,
+    )
     if groups[next].is_empty() { _ = groups.swap_remove(next) } else { next += 1 }
   }
 
-  proof rest_cant_matter(poll, edges, pairs, @bar, node, could_match, @voters, at)
-  prove every other: Node {
-    backers(edges, @voters, at + 1, other) == 0
-      or poll.covers(@bar, other, support(edges, pairs, node, other, could_match))
-  } by {
-    one_more_voter(edges, @voters, at, other)
-  }
+  proof heavier_cant_matter(poll, @lists, pairs, @bar, node, could_match, @voters, at, source)
 }
 
 // Does the same for one group. Its members all have the same votes from this voter on, except that
@@ -269,19 +341,18 @@ fn Counter.consider_group(
   network: Network,
   matching: Matching,
   node: Node,
+  source: ProofOnly<Source>,
   at: Int,
   tallied: Int,
   could_match: pure fn(Node, Node) -> Bool,
 ) {
-  spec edges = network.edges
+  spec edges = @lists.edges()
   spec pairs = matching.pairs
-  proved require @lists.kinds.edges == edges, @lists.kinds.are_kept_by(could_match)
-  proved require 0 <= at < @voters.size, are_voters(@voters, edges, pairs, node)
-  proved require are_shortest_first(@voters, @lists.kinds, node),
-    are_alike(group, @lists, Source { hub: @voters[at].partner }, @lists.kinds.kind_of(node))
-  proved require are_tallied(@counts, @counted, @lists.kinds, node, @voters, tallied)
+  spec kind = @lists.kinds.kind_of(node)
+  proved require @is_polling(network, pairs, node, tallied, could_match), 0 <= at < @voters.size
   proved require poll.is_honest(edges, pairs, @bar, node, could_match)
-  proved require covers_backed(poll, edges, pairs, @bar, node, could_match, @voters, at)
+  proved require covers_lighter(poll, @lists, pairs, @bar, node, could_match, @voters, at, source)
+  proved require are_alike(group, @lists, source, kind)
   claim only_lost_taken(old group, group, pairs)
   claim poll.is_honest(edges, pairs, @bar, node, could_match) and covers_more(old poll, poll, @bar)
   claim covers_all(poll, edges, pairs, @bar, node, could_match, group)
@@ -295,7 +366,13 @@ fn Counter.consider_group(
   sample = group.first() else return
   var cutoff = poll.cutoff(@bar), next: Size = 0
   var most = @look_up(network, sample, at, cutoff)
+  proof same_later_votes(@lists, pairs, node, @voters, at, source, old group, sample)
   while next < group.size and most > cutoff {
+    invariant every other in old group {
+      not is_only_on_heavier(@lists, node, @voters, at, source, other)
+        or votes(edges, pairs, node, other) <= most
+    }
+
     invariant cutoff == poll.cutoff(@bar)
     invariant next <= group.size and only_lost_taken(old group, group, pairs)
     invariant poll.is_honest(edges, pairs, @bar, node, could_match)
@@ -313,6 +390,7 @@ fn Counter.consider_group(
 
         // The sample may have had more than the rest.
         if most > cutoff and not @lists.labels.is_empty() {
+          proof same_later_votes(@lists, pairs, node, @voters, at, source, old group, member)
           most = min(most, @look_up(network, member, at, cutoff))
         }
       }
@@ -321,12 +399,6 @@ fn Counter.consider_group(
     } else {
       _ = group.swap_remove(next)
     }
-  }
-
-  prove every member in group {
-    poll.covers(@bar, member, support(edges, pairs, node, member, could_match))
-  } by {
-    same_later_votes(@lists, node, @voters, at, old group, sample, member)
   }
 }
 
@@ -340,30 +412,31 @@ fn Counter.clear_counts(edit self) {
 }
 
 fn Counter.find_voters(edit self, network: Network, matching: Matching, node: Node) {
-  spec edges = network.edges
-  proved require @lists.kinds.edges == edges
+  spec edges = (old @lists).edges()
+  proved require edges.all == network.edges
   claim are_voters(@voters, edges, matching.pairs, node)
-    and are_shortest_first(@voters, @lists.kinds, node)
+    and are_shortest_first(@voters, @lists, node)
 
   @voters.clear()
   links = network.links(node)
   for at, link in links {
     invariant every other: Node {
-      @voters.count(voter => voter.backs(edges, other)) == links[..at].count(
-        each => matching.is_voter(edges, node, each.neighbor, other, matching.pairs.size)
-      )
+      @voters.count(voter => voter.backs(edges, other))
+        == links[..at].count(
+          each => matching.is_voter(edges.all, node, each.neighbor, other, matching.pairs.size)
+        )
+          + links[..at].count(
+            each => matching.is_seconder(edges, node, each.neighbor, other, matching.pairs.size)
+          )
     }
 
-    invariant every voter in @voters {
-      voter.weight == @lists.kinds.weight_of(voter.partner, @lists.kinds.kind_of(node))
-    }
+    invariant every voter in @voters { voter.is_for(@lists, node) }
 
     partner = matching.partner(link.neighbor) else continue
     weight = @lists.kinds.weight(network, partner, like: node)
     voter = Voter { partner, vote: :first(reversed(link.ways)), weight }
     proof backs_if_alike(edges, node, link, voter)
     @voters.push(voter)
-    if @lists.labels.is_empty() { continue }
     if @second_voter(node, link.neighbor, partner) is some(second) { @voters.push(second) }
   }
 
@@ -372,36 +445,66 @@ fn Counter.find_voters(edit self, network: Network, matching: Matching, node: No
   prove every other: Node {
     backers(edges, @voters, @voters.size, other) == votes(edges, matching.pairs, node, other)
   } by {
-    links_give_votes(matching, edges, links, node, other, matching.pairs.size)
+    links_give_votes(matching, edges.all, links, node, other, matching.pairs.size)
+    links_give_second_votes(matching, edges, links, node, other, matching.pairs.size)
     prove @voters.count(voter => voter.backs(edges, other))
       == unsorted.count(voter => voter.backs(edges, other))
   }
 }
 
 // There's one if the edge between the node and its matched neighbor has a label.
-fn Counter.second_voter(self, node: Node, neighbor: Node, partner: Node) -> Voter? {
-  var weight: Size? = none
-  for mark in @lists.labels.between(node, neighbor) {
-    weight = max(weight else 0, @lists.marks(partner, mark.label, like: node).size)
+inline fn Counter.second_voter(self, node: Node, neighbor: Node, partner: Node) -> Voter? {
+  spec edges = @lists.edges()
+  claim if result is some(voter) { voter.is_for(@lists, node) }
+  claim every other: Node {
+    (result is some(voter) and voter.backs(edges, other))
+      == earn_second_vote(edges, node, neighbor, other, partner)
   }
 
-  Voter { partner, vote: :second(node, neighbor), weight: try weight }
+  proof labels_imply_edges(@lists, node, neighbor, partner)
+  if @lists.labels.is_empty() { return none }
+  marks = @lists.labels.between(node, neighbor)
+  if marks.is_empty() { return none }
+  var weight: Size = 0
+  for at, mark in marks {
+    invariant every each in marks[..at] {
+      @lists.size_of(partner, each.label, @lists.kinds.kind_of(node)) <= weight
+    }
+
+    weight = max(weight, @lists.marks(partner, mark.label, like: node).size)
+  }
+
+  Voter { partner, vote: :second(node, neighbor), weight }
 }
 
 // Adds the votes of voters[from..to] to the counts.
 inline fn Counter.tally(edit self, network: Network, node: Node, from: Int, to: Int) {
-  spec edges = network.edges
-  proved require @lists.kinds.edges == edges,
-    are_tallied(@counts, @counted, @lists.kinds, node, @voters, from)
-  claim are_tallied(@counts, @counted, @lists.kinds, node, @voters, to)
+  spec edges = (old @lists).edges()
+  proved require edges.all == network.edges,
+    are_tallied(@counts, @counted, @lists, node, @voters, from)
+  proved require are_shortest_first(@voters, @lists, node)
+  claim are_tallied(@counts, @counted, @lists, node, @voters, to)
 
   for done, voter in @voters[from..to] {
-    invariant are_tallied(@counts, @counted, @lists.kinds, node, @voters, from + done)
+    invariant are_tallied(@counts, @counted, @lists, node, @voters, from + done)
 
     ways = match voter.vote {
       :first(ways) => ways
       :second(_, neighbor) => {
         add_votes(edit @counts, edit @counted, @lists.seconded(node, neighbor, voter.partner))
+        prove every other: Node {
+          is_counted(
+            @counts,
+            @counted,
+            @lists,
+            node,
+            other,
+            backers(edges, @voters, from + done + 1, other),
+          )
+        } by {
+          one_more_voter(edges, @voters, from + done, other)
+        }
+
         continue
       }
     }
@@ -412,7 +515,7 @@ inline fn Counter.tally(edit self, network: Network, node: Node, from: Int, to: 
         is_counted(
           @counts,
           @counted,
-          @lists.kinds,
+          @lists,
           node,
           other,
           backers(edges, @voters, from + done, other)
@@ -429,7 +532,7 @@ inline fn Counter.tally(edit self, network: Network, node: Node, from: Int, to: 
       is_counted(
         @counts,
         @counted,
-        @lists.kinds,
+        @lists,
         node,
         other,
         backers(edges, @voters, from + done + 1, other),
@@ -441,7 +544,23 @@ inline fn Counter.tally(edit self, network: Network, node: Node, from: Int, to: 
 }
 
 fn add_votes(edit counts: List<u32>, edit counted: List<Node>, candidates: [Node]) {
-  for candidate in candidates {
+  proved require every j in 0..candidates.size {
+    every i in 0..j { candidates[i] < candidates[j] }
+  }
+
+  proved require every other: Node { (counts.get(other) else 0) == 0 or counted.has(other) }
+  claim every other: Node {
+    (counts.get(other) else 0) == ((old counts).get(other) else 0) + Int(candidates.has(other))
+      and ((counts.get(other) else 0) == 0 or counted.has(other))
+  }
+
+  for at, candidate in candidates {
+    invariant every other: Node {
+      (counts.get(other) else 0)
+          == ((old counts).get(other) else 0) + Int(candidates[..at].has(other))
+        and ((counts.get(other) else 0) == 0 or counted.has(other))
+    }
+
     if counts[candidate] == 0 { counted.push(candidate) }
     counts[candidate] += 1
   }
@@ -459,11 +578,11 @@ fn Counter.consider(
   tallied: Int,
   could_match: pure fn(Node, Node) -> Bool,
 ) {
-  spec edges = network.edges
+  spec edges = @lists.edges()
   spec pairs = matching.pairs
-  proved require @lists.kinds.edges == edges, @lists.kinds.are_kept_by(could_match)
+  proved require edges.all == network.edges, @lists.kinds.are_kept_by(could_match)
   proved require not is_taken(pairs, candidate), are_voters(@voters, edges, pairs, node)
-  proved require are_tallied(@counts, @counted, @lists.kinds, node, @voters, tallied)
+  proved require are_tallied(@counts, @counted, @lists, node, @voters, tallied)
   proved require poll.is_honest(edges, pairs, @bar, node, could_match)
   claim poll.is_honest(edges, pairs, @bar, node, could_match)
   claim poll.covers(@bar, candidate, support(edges, pairs, node, candidate, could_match))
@@ -483,9 +602,10 @@ fn Counter.consider(
 // The votes that a candidate gets from voters[from..], if that's over the cutoff. Otherwise it's
 // some number between those votes and the cutoff.
 fn Counter.look_up(self, network: Network, candidate: Node, from: Int, cutoff: Int) -> Int {
-  spec edges = network.edges
+  spec edges = @lists.edges()
   spec exact =
     backers(edges, @voters, @voters.size, candidate) - backers(edges, @voters, from, candidate)
+  proved require edges.all == network.edges
   claim result == exact or exact <= result <= cutoff
 
   links = network.links(candidate)

@@ -1,4 +1,5 @@
 import random
+import ./kinds { Kinds }
 import ./labels { LabeledEdge, Labels }
 import ./network { Edge }
 

@@ -2,7 +2,7 @@
 
 part proofs/labels
 
-import ./network { Node, Ways, as_ways, both_ways, inward, outward }
+import ./network { Edge, Node, Ways, as_ways, both_ways, inward, leads, outward }
 
 pub type Label = u32
 
@@ -18,15 +18,24 @@ pub type Labels {
   pub readonly edges: ProofOnly<List<LabeledEdge>>,
   pub readonly of_nodes: List<List<Mark>> = [],
 }
+  claim @of_nodes.is_empty() == @edges.is_empty()
   claim every node: Node { are_marks_of(marks_in(@of_nodes, node), @edges, node) }
 
 // Whether one of the edges leads from one node to another with this label.
-pub spec fn carries(edges: [LabeledEdge], from: Int, to: Int, label: Label) -> Bool {
+pub spec fn carries(edges: [LabeledEdge], from: Int, to: Int, label: Int) -> Bool {
   opaque
   any edge in edges {
     edge.label == label
       and ((edge.from == from and edge.to == to)
         or (edge.is_two_way and edge.from == to and edge.to == from))
+  }
+}
+
+// Whether each direction that has a label is one of the plain edges' too.
+pub spec fn are_among(labeled: [LabeledEdge], edges: [Edge]) -> Bool {
+  opaque
+  every edge in labeled {
+    leads(edges, edge.from, edge.to) and (not edge.is_two_way or leads(edges, edge.to, edge.from))
   }
 }
 
@@ -83,6 +92,13 @@ pub spec fn are_marks_between(
     }
 }
 
+// Whether these are the labels that lead from one node to another, in rising order.
+pub spec fn are_labels_on(labels: [Label], edges: [LabeledEdge], from: Node, to: Node) -> Bool {
+  (every j in 0..labels.size {
+    every i in 0..j { labels[i] < labels[j] }
+  }) and every label: Label { labels.has(label) == carries(edges, from, to, label) }
+}
+
 // Both ends of each edge must be less than node_count. An edge may be repeated.
 pub fn Labels.new(node_count: Size, edges: [LabeledEdge]) -> Labels {
   claim result.edges == edges
@@ -105,7 +121,7 @@ pub fn Labels.new(node_count: Size, edges: [LabeledEdge]) -> Labels {
 
 // Makes a mark for each end of each edge.
 fn group_by_node(node_count: Size, edges: [LabeledEdge]) -> List<List<Mark>> {
-  claim result.size == node_count
+  claim result.size == node_count and (edges.is_empty() or node_count > 0)
   claim every node: Size { has_labels_of(marks_in(result, node), edges, node) }
 
   var of_nodes = List.filled(node_count, List<Mark>())
@@ -133,7 +149,10 @@ fn merged(sorted: [Mark]) -> List<Mark> {
   var marks = List<Mark>()
   marks.reserve_exact(sorted.size)
   for at, mark in sorted {
-    invariant is_merged(marks, sorted[..at])
+    invariant is_merged(marks, sorted[..at]) and marks.is_empty() == (at == 0)
+    invariant if marks.last() is some(last) {
+      last.neighbor == sorted[at - 1].neighbor and last.label == sorted[at - 1].label
+    }
 
     if marks.last() is some(last) and last.neighbor == mark.neighbor and last.label == mark.label {
       marks[marks.size - 1].ways |= mark.ways
@@ -168,6 +187,8 @@ pub fn Labels.has_any(self, node: Node, neighbor: Node) -> Bool {
 
 // The labels that lead from one node to another, in rising order.
 pub fn Labels.on(self, from: Node, to: Node) -> List<Label> {
+  claim are_labels_on(result, @edges, from, to)
+
   @between(from, to).filter(mark => mark.ways != inward).map(mark => mark.label)
 }
 
@@ -177,10 +198,19 @@ pub fn Labels.are_alike(self, a: Node, a_end: Node, b: Node, b_end: Node) -> Boo
 
   // One edge may have very many labels, so the other's are looked up among those.
   (one, other) = (@between(a, a_end), @between(b, b_end))
+  proof alike_by_ways(@edges, a, a_end, b, b_end)
   if one.size <= other.size { overlap(one, other) } else { overlap(other, one) }
 }
 
 fn overlap(few: [Mark], many: [Mark]) -> Bool {
+  proved require every j in 0..many.size {
+    every i in 0..j { many[i].label < many[j].label }
+  }
+
+  claim result == any one in few {
+    any other in many { other.label == one.label and (other.ways & one.ways) != 0 }
+  }
+
   few.any(mark => {
     at = many.partition_point(each => each.label < mark.label)
     at < many.size and many[at].label == mark.label and (many[at].ways & mark.ways) != 0

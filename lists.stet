@@ -1,8 +1,12 @@
 // Finds the nodes that a match votes for. Its first votes go to a hub's neighbors of one kind, and
 // its second votes to those that the hub has by a label.
 
-import ./kinds { Kind, Kinds }
-import ./labels { Label, Labels, Mark, ways_with }
+part proofs/lists
+
+import ./kinds { Kind, Kinds, count_one_run }
+import ./labels {
+  Label, LabeledEdge, Labels, Mark, alike_by_ways, are_among, are_labeled_alike, ways_with,
+}
 import ./network { Network, Node, Ways, reversed, ways_between }
 import ./votes { Edges }
 
@@ -21,38 +25,101 @@ pub type Lists {
   pub readonly labels: Labels,
   by_label: List<List<Mark>>,
 }
+  claim are_among(@labels.edges, @kinds.edges)
+  claim every node, marks in @by_label { are_by_label(marks, @kinds, @labels.edges, node) }
 
 pub spec fn Lists.edges(self) -> Edges { Edges { all: @kinds.edges, labeled: @labels.edges } }
 
-pub fn Lists.new(take kinds: Kinds, take labels: Labels) -> Lists {
-  by_label = labels.of_nodes.map(marks => marks.sorted_by(mark => place(kinds, mark)))
+internal fn Lists.new(take kinds: Kinds, take labels: Labels) -> Lists {
+  proved require are_among(labels.edges, kinds.edges)
+  claim identical(result.kinds, old kinds) and identical(result.labels, old labels)
+
+  var by_label = List<List<Mark>>()
+  for node in 0..labels.of_nodes.size {
+    invariant by_label.size == node
+    invariant every n, marks in by_label { are_by_label(marks, kinds, labels.edges, n) }
+
+    by_label.push(sorted_by_label(kinds, labels, u32(node)))
+  }
+
   Lists { kinds, labels, by_label }
+}
+
+fn sorted_by_label(kinds: Kinds, labels: Labels, node: Node) -> List<Mark> {
+  claim are_by_label(result, kinds, labels.edges, node)
+
+  var marks = copy labels.of(node)
+  marks.sort_by(mark => place(kinds, mark))
+  marks
 }
 
 fn place(kinds: Kinds, mark: Mark) -> (Label, Kind) { (mark.label, kinds.of(mark.neighbor)) }
 
 // A hub's marks with one label, to the neighbors that are of the same kind as another node.
 pub fn Lists.marks(self, hub: Node, label: Label, like: Node) -> [Mark] {
+  spec kind = @kinds.kind_of(like)
+  claim result.size == @size_of(hub, label, kind)
+  claim every mark in result {
+    @kinds.kind_of(mark.neighbor) == kind
+      and mark.ways == ways_with(@labels.edges, hub, mark.neighbor, label)
+  }
+
+  claim every other: Node {
+    ways_with(@labels.edges, hub, other, label) == 0
+      or @kinds.kind_of(other) != kind
+      or any mark in result { mark.neighbor == other }
+  }
+
   marks = @by_label[hub]
   wanted = (label, @kinds.of(like))
   from = marks.partition_point(mark => place(@kinds, mark) < wanted)
   to = marks.partition_point(mark => place(@kinds, mark) <= wanted)
+  proof count_one_run(
+    marks,
+    from,
+    to,
+    mark => mark.label == label and @kinds.kind_of(mark.neighbor) == kind,
+  )
   marks[from..to]
 }
 
 // Whether there are this many of those. Most nodes have too few marks to be worth searching.
 pub fn Lists.has_at_least(self, count: Size, hub: Node, label: Label, like: Node) -> Bool {
+  claim result == (@size_of(hub, label, @kinds.kind_of(like)) >= count)
+
   @by_label[hub].size >= count and @marks(hub, label, like).size >= count
 }
 
 // The nodes of a node's kind that get a second vote from its neighbor and the neighbor's partner.
 // Each is there once, however many labels it shares.
 pub fn Lists.seconded(self, node: Node, neighbor: Node, partner: Node) -> List<Node> {
+  spec edges = @labels.edges
+  claim every j in 0..result.size {
+    every i in 0..j { result[i] < result[j] }
+  }
+
+  claim every other: Node {
+    result.has(other)
+      == (@kinds.kind_of(other) == @kinds.kind_of(node)
+        and are_labeled_alike(edges, node, neighbor, other, partner))
+  }
+
   var found = List<Node>()
-  for own in @labels.between(node, neighbor) {
-    for mark in @marks(partner, own.label, like: node) {
-      if (mark.ways & reversed(own.ways)) != 0 { found.push(mark.neighbor) }
+  own = @labels.between(node, neighbor)
+  for at, mark in own {
+    invariant every other: Node {
+      found.has(other) == any each in own[..at] { @shares(each, partner, node, other) }
     }
+
+    @add_sharing(edit found, mark, partner, like: node)
+  }
+
+  prove every other: Node {
+    found.has(other)
+      == (@kinds.kind_of(other) == @kinds.kind_of(node)
+        and are_labeled_alike(edges, node, neighbor, other, partner))
+  } by {
+    alike_by_ways(edges, node, neighbor, other, partner)
   }
 
   found.sort()
@@ -60,8 +127,34 @@ pub fn Lists.seconded(self, node: Node, neighbor: Node, partner: Node) -> List<N
   found
 }
 
+// Adds the nodes that are joined to the partner as the mark's node is to its neighbor.
+inline fn Lists.add_sharing(self, edit found: List<Node>, own: Mark, partner: Node, like: Node) {
+  claim every other: Node {
+    found.has(other) == ((old found).has(other) or @shares(own, partner, like, other))
+  }
+
+  marks = @marks(partner, own.label, like)
+  for at, mark in marks {
+    invariant every other: Node {
+      found.has(other)
+        == ((old found).has(other)
+          or (@shares(own, partner, like, other)
+            and any each in marks[..at] { each.neighbor == other }))
+    }
+
+    if (reversed(mark.ways) & own.ways) != 0 { found.push(mark.neighbor) }
+  }
+}
+
 // The nodes on a list that are of the same kind as another node.
 internal fn Lists.members(self, network: Network, source: Source, like: Node) -> List<Node> {
+  proved require @kinds.edges == network.edges
+  claim every other: Node {
+    source.ways_to(@edges(), other) == 0
+      or @kinds.kind_of(other) != @kinds.kind_of(like)
+      or result.has(other)
+  }
+
   if source.label is some(label) {
     @marks(source.hub, label, like).map(mark => mark.neighbor)
   } else {
@@ -71,6 +164,8 @@ internal fn Lists.members(self, network: Network, source: Source, like: Node) ->
 
 // How long that list counts as.
 internal inline fn Lists.weight(self, network: Network, source: Source, like: Node) -> Size {
+  claim if @kinds.edges == network.edges { result == @weight_of(source, @kinds.kind_of(like)) }
+
   if source.label is some(label) {
     @marks(source.hub, label, like).size
   } else {

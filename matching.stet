@@ -4,7 +4,10 @@
 part proofs/matching
 
 import ./network { Edge, Link, Network, Node, are_links_of, leads, ways_between }
-import ./votes { are_joined_alike, has_true_evidence, is_taken, keeps_sides_apart, votes }
+import ./votes {
+  Edges, are_joined_alike, earn_second_vote, first_votes, has_true_evidence, is_taken,
+  keeps_sides_apart, second_votes,
+}
 
 // The evidence has the positions of the earlier pairs that voted for this one.
 pub data Pair { left: Node, right: Node, evidence: List<Size> }
@@ -53,6 +56,11 @@ pub fn Matching.is_free(self, node: Node) -> Bool {
 pub spec fn Matching.free_count(self) -> Int { @entries.count(entry => entry is none) }
 
 pub fn Matching.partner(self, node: Node) -> Node? { @entries[node]?.partner }
+
+pub spec fn Matching.partner_of(self, node: Int) -> Node? {
+  entry = try try @entries.get(node)
+  entry.partner
+}
 
 pub fn Matching.into_pairs(take self) -> List<Pair> { @pairs }
 

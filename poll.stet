@@ -1,8 +1,8 @@
 // Decides which of one node's candidates leads, and whether its lead is clear.
 
 import ./matching { Pair }
-import ./network { Edge, Node }
-import ./votes { support }
+import ./network { Node }
+import ./votes { Edges, support }
 
 // An unmatched node that passes the caller's test and has at least one vote.
 pub data Candidate { node: Node, votes: Size }
@@ -52,7 +52,7 @@ pub fn Poll.offer(edit self, candidate: Candidate, bar: Bar) {
 // Whether this is the node's true poll: its leader and rival are real, and nobody was overlooked.
 pub spec fn Poll.sums_up(
   self,
-  edges: [Edge],
+  edges: Edges,
   pairs: [Pair],
   bar: Bar,
   node: Node,
@@ -66,7 +66,7 @@ pub spec fn Poll.sums_up(
 // Whether the leader and the rival are candidates with just these votes, and are that close.
 pub spec fn Poll.is_honest(
   self,
-  edges: [Edge],
+  edges: Edges,
   pairs: [Pair],
   bar: Bar,
   node: Node,
@@ -90,7 +90,7 @@ pub spec fn Poll.covers(self, bar: Bar, other: Node, votes: Int) -> Bool {
 
 // Whether a candidate has enough votes, and leads all of the node's others by the margin.
 pub spec fn wins(
-  edges: [Edge],
+  edges: Edges,
   pairs: [Pair],
   bar: Bar,
   node: Node,
@@ -107,7 +107,7 @@ pub spec fn wins(
 // A true poll's winner is the candidate that wins, and it has none if none does.
 pub proof fn winner_wins(
   poll: Poll,
-  edges: [Edge],
+  edges: Edges,
   pairs: [Pair],
   bar: Bar,
   node: Node,

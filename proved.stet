@@ -1,6 +1,6 @@
 // This file is only here for its proofs, and the package's users can't import it.
 
-import ./align { Alignment, BadPair, Graph, Options }
+import ./align { Alignment, BadPair, Graph, LabeledAlignment, Options }
 
 // A generic function's claims are proved for each test that it's given. A set of pairs can stand
 // for any test of two Int ids, so this call has them proved for all of those.
@@ -32,5 +32,26 @@ pub fn with_any_kinds(
     b => right_kinds.get(b) else 0,
     options,
     (a, b) => passing.has((a, b)),
+  )
+}
+
+// Ints stand for any labels.
+pub fn with_any_labels(
+  left: Graph<Int, Int>,
+  right: Graph<Int, Int>,
+  trusted: [(Int, Int)],
+  left_kinds: Map<Int, Int>,
+  right_kinds: Map<Int, Int>,
+  options: Options,
+  passing: Set<(Int, Int)>,
+) -> LabeledAlignment<Int, Int, Int> fails BadPair {
+  align.graphs_with_labels(
+    left,
+    right,
+    trusted,
+    options,
+    (a, b) => passing.has((a, b)),
+    a => left_kinds.get(a) else 0,
+    b => right_kinds.get(b) else 0,
   )
 }

@@ -9,18 +9,38 @@ pub spec fn Graph.leads(self, from: Id, to: Id) -> Bool {
   @ids.position(from) is some(a) and @ids.position(to) is some(b) and network.leads(@edges, a, b)
 }
 
-// Whether this graph is an earlier one with just this edge, and its ends, added.
+// Whether an edge with this label leads from one node to the other.
+pub spec fn Graph.carries(self, from: Id, to: Id, label: Label) -> Bool {
+  @ids.position(from) is some(a) and @ids.position(to) is some(b) and @carries_at(a, b, label)
+}
+
+spec fn Graph.carries_at(self, from: Int, to: Int, label: Label) -> Bool {
+  @labels.position(label) is some(number) and carries(@labeled, from, to, number)
+}
+
+spec fn Graph.has_labels_of(self, before: Graph<Id, Label>) -> Bool {
+  every a: Id {
+    every b: Id {
+      every label: Label { @carries(a, b, label) == before.carries(a, b, label) }
+    }
+  }
+}
+
+// Whether this graph is an earlier one with just this edge, its ends and any label added.
 spec fn Graph.is_joined(
   self,
   before: Graph<Id, Label>,
   from: Id,
   to: Id,
   is_two_way: Bool,
+  given: Label?,
 ) -> Bool {
   every a: Id {
     @has(a) == (before.has(a) or a == from or a == to) and every b: Id {
-      @leads(a, b)
-        == (before.leads(a, b) or (a == from and b == to) or (is_two_way and a == to and b == from))
+      is_added = (a == from and b == to) or (is_two_way and a == to and b == from)
+      @leads(a, b) == (before.leads(a, b) or is_added) and every label: Label {
+        @carries(a, b, label) == (before.carries(a, b, label) or (is_added and given == label))
+      }
     }
   }
 }
@@ -102,7 +122,16 @@ spec fn Stage.votes_for(self, voter: Match<Left, Right>, a: Left, b: Right) -> B
     or (@left.leads(a, voter.left) and @right.leads(b, voter.right))
 }
 
-spec fn Stage.votes(self, a: Left, b: Right) -> Int {
+// Whether it casts a second vote too, since those edges share a label in the same direction.
+spec fn Stage.seconds(self, voter: Match<Left, Right>, a: Left, b: Right) -> Bool {
+  opaque
+  any label: Label {
+    (@left.carries(voter.left, a, label) and @right.carries(voter.right, b, label))
+      or (@left.carries(a, voter.left, label) and @right.carries(b, voter.right, label))
+  }
+}
+
+spec fn Stage.voter_count(self, a: Left, b: Right) -> Int {
   opaque
 
   claim result >= 0
@@ -110,16 +139,42 @@ spec fn Stage.votes(self, a: Left, b: Right) -> Int {
   @matches.count(voter => @votes_for(voter, a, b))
 }
 
+spec fn Stage.second_count(self, a: Left, b: Right) -> Int {
+  opaque
+
+  claim result >= 0
+
+  @matches.count(voter => @seconds(voter, a, b))
+}
+
+spec fn Stage.votes(self, a: Left, b: Right) -> Int {
+  opaque
+
+  claim result >= 0
+
+  @voter_count(a, b) + @second_count(a, b)
+}
+
 // Whether the evidence lists each match that votes for this one, once, and no other.
 spec fn Stage.is_evidence_of(self, each: Match<Left, Right>) -> Bool {
   opaque
-  each.evidence.size == @votes(each.left, each.right)
+  each.evidence.size == @voter_count(each.left, each.right)
     and (every j in 0..each.evidence.size {
       every i in 0..j { each.evidence[i] < each.evidence[j] }
     })
     and every at, voter in @matches {
       each.evidence.has(at) == @votes_for(voter, each.left, each.right)
     }
+}
+
+// Whether each match's second votes are just the items of its evidence that cast one.
+spec fn Stage.has_second_votes(self, labeled: [LabeledMatch<Left, Right>]) -> Bool {
+  opaque
+  every each in labeled {
+    each.second_votes == each.evidence.filter(at => {
+      @matches.get(at) is some(voter) and @seconds(voter, each.left, each.right)
+    })
+  }
 }
 
 // Whether two nodes could still be matched: they exist, are unmatched, and pass the caller's test.
@@ -279,4 +334,71 @@ spec fn partner_in<Id: Key + Copy + Owned, Other: Key + Copy + Owned>(
   opaque
   at = try pairs.find_where(pair => pair.0 == id)
   pairs[at].1
+}
+
+spec fn Stage.partner(self, a: Left) -> Right? {
+  partner_in(@matches.map(each => (each.left, each.right)), a)
+}
+
+// Whether both graphs have this direction of an edge between matched nodes, with different labels.
+spec fn Stage.is_relabeled(self, a: Left, b: Left) -> Bool {
+  opaque
+  @partner(a) is some(from)
+    and @partner(b) is some(to)
+    and @left.leads(a, b)
+    and @right.leads(from, to)
+    and any label: Label {
+      @left.carries(a, b, label) != @right.carries(from, to, label)
+    }
+}
+
+// Whether that direction has just the labels that a change gives for each side.
+spec fn Stage.is_described(
+  self,
+  a: Left,
+  b: Left,
+  change: LabelChange<Left, Right, Label>,
+) -> Bool {
+  opaque
+  @is_relabeled(a, b)
+    and @partner(a) is some(from)
+    and @partner(b) is some(to)
+    and every label: Label {
+      change.left_labels.has(label) == @left.carries(a, b, label)
+        and change.right_labels.has(label) == @right.carries(from, to, label)
+    }
+}
+
+spec fn has_no_repeats<Label: Key + Copy + Owned>(labels: [Label]) -> Bool {
+  every j in 0..labels.size {
+    every i in 0..j { labels[i] != labels[j] }
+  }
+}
+
+// Whether a change has the right ends and labels, each label once, and is two-way just if it's also
+// true of the other direction.
+spec fn Stage.is_true_change(self, change: LabelChange<Left, Right, Label>) -> Bool {
+  opaque
+  @is_described(change.left.from, change.left.to, change)
+    and @partner(change.left.from) == change.right.from
+    and @partner(change.left.to) == change.right.to
+    and change.left.is_two_way == @is_described(change.left.to, change.left.from, change)
+    and change.right.is_two_way == change.left.is_two_way
+    and has_no_repeats(change.left_labels)
+    and has_no_repeats(change.right_labels)
+}
+
+// Whether every change is true, and each direction whose labels changed is in just one of them.
+spec fn Stage.has_changes(self, found: [LabelChange<Left, Right, Label>]) -> Bool {
+  opaque
+  (every change in found { @is_true_change(change) }) and every a: Left {
+    every b: Left {
+      @is_relabeled(a, b) == (any change in found { change.left.leads(a, b) })
+        and every j in 0..found.size {
+          every i in 0..j {
+            not (found[i].left.leads(a, b) and found[j].left.leads(a, b))
+          }
+        }
+    }
+  }
 }

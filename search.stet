@@ -9,10 +9,12 @@ part proofs/search
 import ./agenda { Agenda }
 import ./counter { Counter, stays_ready }
 import ./lists { Lists }
-import ./matching { Matching, Pair, votes_of_one_more }
-import ./network { Edge, Network, Node, ways_between }
+import ./matching { Matching, Pair, second_votes_of_one_more, votes_of_one_more }
+import ./network { Network, Node, ways_between }
 import ./poll { Bar, Candidate, Poll, winner_wins, wins }
-import ./votes { has_true_evidence, is_taken, keeps_sides_apart, support, votes }
+import ./votes {
+  Edges, first_votes, has_true_evidence, is_taken, keeps_sides_apart, support, votes,
+}
 
 // What's known of an unmatched node's poll.
 type Outcome = out_of_date | no_winner | won_by(Candidate)
@@ -70,10 +72,10 @@ internal fn extend(
   bar: Bar,
   could_match: pure fn(Node, Node) -> Bool,
 ) -> List<Poll> {
-  spec edges = network.edges
+  spec edges = lists.edges()
   spec first = old matching.pairs.size
-  proved require keeps_sides_apart(edges, matching.left_count)
-  proved require lists.kinds.edges == edges, lists.kinds.are_kept_by(could_match)
+  proved require keeps_sides_apart(edges.all, matching.left_count)
+  proved require edges.all == network.edges, lists.kinds.are_kept_by(could_match)
   claim matching.left_count == old matching.left_count
   claim matching.pairs.starts_with(old matching.pairs)
   claim every at in first..matching.pairs.size {
@@ -98,10 +100,11 @@ internal fn extend(
     invariant search.is_scheduled(edges, matching.pairs, could_match, turn: none)
 
     prove search.is_scheduled(edges, matching.pairs, could_match, turn: node)
+    proof taken_node_needs_no_turn(search, edges, matching.pairs, node, could_match)
     if not matching.is_free(node) { continue }
-    partner = search.partner(network, matching, node, priority, could_match) else continue
+    partner = search.partner(network, lists, matching, node, priority, could_match) else continue
     spec earlier = matching.pairs
-    search.accept(edit matching, network, node, partner, could_match)
+    search.accept(edit matching, network, lists, node, partner, could_match)
     prove every at in first..earlier.size { matching.pairs[..at] == earlier[..at] }
     prove matching.pairs[..earlier.size] == earlier
   }
@@ -124,7 +127,7 @@ internal fn extend(
 
 // Whether each of two nodes wins the other's poll.
 pub spec fn are_winners(
-  edges: [Edge],
+  edges: Edges,
   pairs: [Pair],
   bar: Bar,
   a: Node,
@@ -136,20 +139,20 @@ pub spec fn are_winners(
 
 // Whether a pair may be accepted next, with this evidence.
 pub spec fn is_earned(
-  edges: [Edge],
+  edges: Edges,
   earlier: [Pair],
   bar: Bar,
   pair: Pair,
   could_match: pure fn(Node, Node) -> Bool,
 ) -> Bool {
   opaque
-  has_true_evidence(edges, earlier, pair)
+  has_true_evidence(edges.all, earlier, pair)
     and are_winners(edges, earlier, bar, pair.left, pair.right, could_match)
 }
 
 // Whether no other pair may be accepted.
 pub spec fn is_finished(
-  edges: [Edge],
+  edges: Edges,
   node_count: Int,
   pairs: [Pair],
   bar: Bar,
@@ -170,7 +173,7 @@ pub spec fn are_only_for_unmatched(polls: [Poll], matching: Matching) -> Bool {
 
 pub spec fn are_true_polls(
   polls: [Poll],
-  edges: [Edge],
+  edges: Edges,
   pairs: [Pair],
   bar: Bar,
   could_match: pure fn(Node, Node) -> Bool,
@@ -192,9 +195,9 @@ fn Search.start(network: Network, lists: Lists, matching: Matching, bar: Bar) ->
   from lists
   proved require lists.kinds.edges == network.edges
   claim result.bar == bar and result.counter.bar == bar and identical(result.counter.lists, lists)
-  claim result.counter.is_ready(network.edges, matching.pairs)
-  claim result.standings.size == network.node_count
-  claim result.has_started(network.edges, matching.pairs, matching.pairs)
+  claim result.counter.is_ready(lists.edges(), matching.pairs)
+  claim result.standings.size == network.node_count and result.asks_few_enough(lists.edges())
+  claim result.has_started(lists.edges(), matching.pairs, matching.pairs)
 
   var search = Search {
     bar,
@@ -207,13 +210,14 @@ fn Search.start(network: Network, lists: Lists, matching: Matching, bar: Bar) ->
 
   for at, pair in matching.pairs {
     // Each poll that an earlier pair votes in has been opened.
-    invariant search.has_started(network.edges, matching.pairs, matching.pairs[..at])
+    invariant identical(search.counter.lists, lists) and search.asks_few_enough(lists.edges())
+    invariant search.has_started(lists.edges(), matching.pairs, matching.pairs[..at])
 
     spec before = search
-    search.announce(network, matching, pair.left)
+    search.announce(network, lists, matching, pair.left)
     spec between = search
-    search.announce(network, matching, pair.right)
-    proof announcing_starts(before, between, search, network.edges, matching.pairs, at)
+    search.announce(network, lists, matching, pair.right)
+    proof announcing_starts(before, between, search, lists.edges(), matching.pairs, at)
   }
 
   search
@@ -223,14 +227,17 @@ fn Search.start(network: Network, lists: Lists, matching: Matching, bar: Bar) ->
 fn Search.partner(
   edit self,
   network: Network,
+  lists: Lists,
   matching: Matching,
   node: Node,
   priority: u32,
   could_match: pure fn(Node, Node) -> Bool,
 ) -> Node? {
-  spec edges = network.edges
+  spec edges = lists.edges()
   spec pairs = matching.pairs
-  proved require @is_current(edges, pairs, could_match), not is_taken(pairs, node)
+  proved require edges.all == network.edges,
+    @is_current(edges, pairs, could_match),
+    not is_taken(pairs, node)
   proved require @is_scheduled(edges, pairs, could_match, turn: node)
   claim @is_current(edges, pairs, could_match) and @standings.size == old @standings.size
   claim if result is some(other) {
@@ -244,7 +251,7 @@ fn Search.partner(
   claim @agenda.turns() <= (old @agenda).turns() + priority
 
   spec before = self
-  found = @winner(network, matching, node, could_match)
+  found = @winner(network, lists, matching, node, could_match)
   proof turn_can_end(before, self, edges, pairs, node, found?.node, could_match)
   winner = try found
   if not is_strong_enough(winner, priority) {
@@ -255,7 +262,7 @@ fn Search.partner(
 
   // If the winner's poll comes to agree later, its own turn will accept the pair.
   if @standings[winner.node].is_put_off() { return none }
-  agrees = @winner(network, matching, winner.node, could_match)?.node == node
+  agrees = @winner(network, lists, matching, winner.node, could_match)?.node == node
   proof turn_can_end(before, self, edges, pairs, node, winner.node, could_match)
   if agrees { winner.node } else { none }
 }
@@ -264,13 +271,16 @@ fn Search.partner(
 fn Search.winner(
   edit self,
   network: Network,
+  lists: Lists,
   matching: Matching,
   node: Node,
   could_match: pure fn(Node, Node) -> Bool,
 ) -> Candidate? {
-  spec edges = network.edges
+  spec edges = lists.edges()
   spec pairs = matching.pairs
-  proved require @is_current(edges, pairs, could_match), not is_taken(pairs, node)
+  proved require edges.all == network.edges,
+    @is_current(edges, pairs, could_match),
+    not is_taken(pairs, node)
   claim @is_current(edges, pairs, could_match)
   claim every other: Node {
     wins(edges, pairs, @bar, node, other, could_match) == (result?.node == other)
@@ -313,15 +323,17 @@ fn Search.accept(
   edit self,
   edit matching: Matching,
   network: Network,
+  lists: Lists,
   one: Node,
   other: Node,
   could_match: pure fn(Node, Node) -> Bool,
 ) {
-  spec edges = network.edges
+  spec edges = lists.edges()
   spec earlier = old matching.pairs
-  proved require keeps_sides_apart(edges, matching.left_count),
+  proved require keeps_sides_apart(edges.all, matching.left_count),
     @is_current(edges, earlier, could_match)
-  proved require are_winners(edges, earlier, @bar, one, other, could_match)
+  proved require edges.all == network.edges,
+    are_winners(edges, earlier, @bar, one, other, could_match)
   proved require @is_scheduled(edges, earlier, could_match, turn: one)
   claim matching.pairs.size == earlier.size + 1 and matching.pairs.starts_with(earlier)
   claim matching.free_count() < (old matching).free_count()
@@ -332,9 +344,9 @@ fn Search.accept(
   proof votes_cross_sides(matching, edges, one, other)
   matching.accept(network, min(one, other), max(one, other))
   spec before = self
-  @announce(network, matching, one)
+  @announce(network, lists, matching, one)
   spec between = self
-  @announce(network, matching, other)
+  @announce(network, lists, matching, other)
   proof {
     pair = matching.pairs[earlier.size]
     announcing_keeps_current(before, between, self, edges, earlier, pair, one, other, could_match)
@@ -343,9 +355,10 @@ fn Search.accept(
 }
 
 // Reopens every poll that could change now that a node is taken.
-fn Search.announce(edit self, network: Network, matching: Matching, taken: Node) {
-  spec edges = network.edges
+fn Search.announce(edit self, network: Network, lists: Lists, matching: Matching, taken: Node) {
+  spec edges = lists.edges()
   spec pairs = matching.pairs
+  proved require edges.all == network.edges
   claim has_announced(old self, self, edges, pairs, taken)
 
   links = network.links(taken)
@@ -355,7 +368,7 @@ fn Search.announce(edit self, network: Network, matching: Matching, taken: Node)
         or outcome_of(@standings, node)
           == if at > 0
               and node <= links[at - 1].neighbor
-              and ways_between(edges, taken, node) != 0 {
+              and ways_between(edges.all, taken, node) != 0 {
                 :out_of_date
               } else {
                 outcome_of(old @standings, node)
@@ -366,15 +379,13 @@ fn Search.announce(edit self, network: Network, matching: Matching, taken: Node)
       is_taken(pairs, node)
         or voters_of(@standings, node)
           == voters_of(old @standings, node) + Int(
-            at > 0 and node <= links[at - 1].neighbor and ways_between(edges, taken, node) != 0
+            at > 0 and node <= links[at - 1].neighbor and ways_between(edges.all, taken, node) != 0
           )
     }
 
     if not matching.is_free(link.neighbor) { continue }
     @standings[link.neighbor].voters += 1
-    if @counter.lists.labels.has_any(taken, link.neighbor) {
-      @standings[link.neighbor].extra_votes += 1
-    }
+    if lists.labels.has_any(taken, link.neighbor) { @standings[link.neighbor].extra_votes += 1 }
 
     @reopen(link.neighbor)
   }

@@ -1,6 +1,6 @@
 // The spec's words, for claims about numbered nodes. Nothing here runs.
 
-import ./labels { LabeledEdge }
+import ./labels { LabeledEdge, are_labeled_alike }
 import ./matching { Pair }
 import ./network { Edge, Node, leads }
 
@@ -19,7 +19,7 @@ pub spec fn are_joined_alike(edges: [Edge], a: Node, a_end: Node, b: Node, b_end
 }
 
 // How many of the pairs vote for matching a with b. Either of those may be the left node.
-pub spec fn votes(edges: [Edge], pairs: [Pair], a: Node, b: Node) -> Int {
+pub spec fn first_votes(edges: [Edge], pairs: [Pair], a: Node, b: Node) -> Int {
   opaque
 
   claim result >= 0
@@ -28,10 +28,31 @@ pub spec fn votes(edges: [Edge], pairs: [Pair], a: Node, b: Node) -> Int {
     + pairs.count(pair => are_joined_alike(edges, a, pair.right, b, pair.left))
 }
 
+// Whether they're also joined by the same label, in a direction that they share.
+pub spec fn earn_second_vote(edges: Edges, a: Node, a_end: Node, b: Node, b_end: Node) -> Bool {
+  are_joined_alike(edges.all, a, a_end, b, b_end)
+    and are_labeled_alike(edges.labeled, a, a_end, b, b_end)
+}
+
+// How many of those pairs cast a second vote.
+pub spec fn second_votes(edges: Edges, pairs: [Pair], a: Node, b: Node) -> Int {
+  opaque
+
+  claim 0 <= result <= first_votes(edges.all, pairs, a, b)
+  claim result == 0 or not edges.labeled.is_empty()
+
+  pairs.count(pair => earn_second_vote(edges, a, pair.left, b, pair.right))
+    + pairs.count(pair => earn_second_vote(edges, a, pair.right, b, pair.left))
+}
+
+pub spec fn votes(edges: Edges, pairs: [Pair], a: Node, b: Node) -> Int {
+  first_votes(edges.all, pairs, a, b) + second_votes(edges, pairs, a, b)
+}
+
 // Whether the evidence lists each of the earlier pairs that votes for this one, once, and no other.
 pub spec fn has_true_evidence(edges: [Edge], earlier: [Pair], pair: Pair) -> Bool {
   opaque
-  pair.evidence.size == votes(edges, earlier, pair.left, pair.right)
+  pair.evidence.size == first_votes(edges, earlier, pair.left, pair.right)
     and (every j in 0..pair.evidence.size {
       every i in 0..j { pair.evidence[i] < pair.evidence[j] }
     })
@@ -49,7 +70,7 @@ pub spec fn keeps_sides_apart(edges: [Edge], left_count: Int) -> Bool {
 // The votes that another node has as this one's candidate. It has none if it's taken, or if the two
 // fail the caller's test.
 pub spec fn support(
-  edges: [Edge],
+  edges: Edges,
   pairs: [Pair],
   node: Node,
   other: Node,

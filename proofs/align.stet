@@ -86,14 +86,15 @@ spec fn holds_both<Left: Key + Copy + Owned, Right: Key + Copy + Owned, Label: K
 // A stage, and the numbered edges and pairs that stand for it in the search.
 spec data Numbered<Left: Key + Copy + Owned, Right: Key + Copy + Owned, Label: Key + Copy + Owned> {
   stage: Stage<Left, Right, Label>,
-  edges: [network.Edge],
+  edges: Edges,
   pairs: [Pair],
+  labels: Set<Label>,
 }
 
 spec fn Numbered.before(self, at: Int) -> Numbered<Left, Right, Label> {
   require 0 <= at <= @pairs.size, at <= @stage.matches.size
 
-  Numbered { stage: @stage.before(at), edges: @edges, pairs: @pairs[..at] }
+  Numbered { stage: @stage.before(at), edges: @edges, pairs: @pairs[..at], labels: @labels }
 }
 
 // Whether l and r are the numbers of a and b.
@@ -104,7 +105,9 @@ spec fn Numbered.names(self, l: Node, r: Node, a: Left, b: Right) -> Bool {
 spec fn Numbered.is_faithful(self) -> Bool {
   @stage.left.ids.size + @stage.right.ids.size <= 1 << 32
     and @pairs.size <= 1 << 56
-    and holds_both(@stage.left, @stage.right, @edges)
+    and holds_both(@stage.left, @stage.right, @edges.all)
+    and holds_both_labels(@stage.left, @stage.right, @labels, @edges.labeled)
+    and are_among(@edges.labeled, @edges.all)
     and @stage.matches.size == @pairs.size
     and every at, each in @stage.matches {
       @names(@pairs[at].left, @pairs[at].right, each.left, each.right)
@@ -134,33 +137,42 @@ proof fn Numbered.same_vote(self, at: Int, l: Node, r: Node, a: Left, b: Right) 
   require @is_faithful(), @names(l, r, a, b), 0 <= at < @pairs.size
 
   pair = @pairs[at]
-  claim are_joined_alike(@edges, l, pair.left, r, pair.right)
+  claim are_joined_alike(@edges.all, l, pair.left, r, pair.right)
     == @stage.votes_for(@stage.matches[at], a, b)
-  claim not are_joined_alike(@edges, l, pair.right, r, pair.left)
+  claim not are_joined_alike(@edges.all, l, pair.right, r, pair.left)
+}
+
+proof fn Numbered.same_voter_count(self, l: Node, r: Node, a: Left, b: Right) {
+  require @is_faithful(), @names(l, r, a, b)
+  decreases @pairs.size
+  claim first_votes(@edges.all, @pairs, l, r) == @stage.voter_count(a, b)
+  claim first_votes(@edges.all, @pairs, r, l) == @stage.voter_count(a, b)
+
+  if @pairs.size > 0 {
+    last = @pairs.size - 1
+    @before(last).same_voter_count(l, r, a, b)
+    @same_vote(last, l, r, a, b)
+    votes_of_one_more(@edges.all, @pairs[..last], @pairs[last], r, l)
+    prove @stage.voter_count(a, b)
+      == @stage.before(last).voter_count(a, b) + Int(@stage.votes_for(@stage.matches[last], a, b))
+  }
 }
 
 proof fn Numbered.same_votes(self, l: Node, r: Node, a: Left, b: Right) {
   require @is_faithful(), @names(l, r, a, b)
-  decreases @pairs.size
   claim votes(@edges, @pairs, l, r) == @stage.votes(a, b)
   claim votes(@edges, @pairs, r, l) == @stage.votes(a, b)
 
-  if @pairs.size > 0 {
-    last = @pairs.size - 1
-    @before(last).same_votes(l, r, a, b)
-    @same_vote(last, l, r, a, b)
-    votes_of_one_more(@edges, @pairs[..last], @pairs[last], r, l)
-    prove @stage.votes(a, b)
-      == @stage.before(last).votes(a, b) + Int(@stage.votes_for(@stage.matches[last], a, b))
-  }
+  @same_voter_count(l, r, a, b)
+  @same_second_count(l, r, a, b)
 }
 
 proof fn Numbered.same_evidence(self, pair: Pair, each: Match<Left, Right>) {
   require @is_faithful(), @names(pair.left, pair.right, each.left, each.right)
-  require each.evidence == pair.evidence, has_true_evidence(@edges, @pairs, pair)
+  require each.evidence == pair.evidence, has_true_evidence(@edges.all, @pairs, pair)
   claim @stage.is_evidence_of(each)
 
-  @same_votes(pair.left, pair.right, each.left, each.right)
+  @same_voter_count(pair.left, pair.right, each.left, each.right)
   prove every at, voter in @stage.matches {
     each.evidence.has(at) == @stage.votes_for(voter, each.left, each.right)
   } by {

@@ -50,7 +50,7 @@ spec fn Side.is_named(self, candidate: Candidate, id: Id, count: Int) -> Bool {
 spec fn has_same_support<Id: Key + Copy + Owned, Other: Key + Copy + Owned>(
   here: Side<Id>,
   there: Side<Other>,
-  edges: [network.Edge],
+  edges: Edges,
   pairs: [Pair],
   could_pair: pure fn(Node, Node) -> Bool,
   open_votes: pure fn(Id, Other) -> Int,
@@ -77,7 +77,7 @@ proof fn report_is_true<Id: Key + Copy + Owned, Other: Key + Copy + Owned>(
   found: Leftovers<Id, Other>,
   here: Side<Id>,
   there: Side<Other>,
-  edges: [network.Edge],
+  edges: Edges,
   matched: Matching,
   polls: [Poll],
   options: Options,
@@ -99,7 +99,7 @@ proof fn doubt_is_true<Id: Key + Copy + Owned, Other: Key + Copy + Owned>(
   each: Doubt<Id, Other>,
   here: Side<Id>,
   there: Side<Other>,
-  edges: [network.Edge],
+  edges: Edges,
   matched: Matching,
   polls: [Poll],
   options: Options,

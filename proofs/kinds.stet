@@ -39,8 +39,8 @@ spec fn are_by_kind(links: [Link], edges: [Edge], of_nodes: [Kind], node: Int) -
     }
 }
 
-proof fn count_one_run(links: [Link], from: Int, to: Int, is_counted: fn(Link) -> Bool) {
-  require 0 <= from <= to <= links.size
-  require every at, link in links { is_counted(link) == (from <= at < to) }
-  claim links.count(is_counted) == to - from
+pub proof fn count_one_run<T: Exact>(items: [T], from: Int, to: Int, is_counted: fn(T) -> Bool) {
+  require 0 <= from <= to <= items.size
+  require every at, item in items { is_counted(item) == (from <= at < to) }
+  claim items.count(is_counted) == to - from
 }

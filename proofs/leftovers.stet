@@ -12,14 +12,8 @@ spec fn Leftovers.has_nodes<Id: Key + Copy + Owned, Other: Key + Copy + Owned>(
   end: Int,
 ) -> Bool {
   every a: Id {
-    @times_listed(a)
-      == Int(here.number(a) is some(x) and x < end and partner_of(matched, x) is none)
+    @times_listed(a) == Int(here.number(a) is some(x) and x < end and matched.partner_of(x) is none)
   }
-}
-
-spec fn partner_of(matched: Matching, node: Int) -> Node? {
-  entry = try try matched.entries.get(node)
-  entry.partner
 }
 
 // Whether the right edges are listed, of those at the earlier nodes and at this one's first
@@ -38,7 +32,7 @@ spec fn Leftovers.has_edges<Id: Key + Copy + Owned, Other: Key + Copy + Owned>(
           and here.number(b) is some(y)
           and network.leads(edges, x, y)
           and (min(x, y) < node or (min(x, y) == node and max(x, y) < neighbor)) {
-        if partner_of(matched, x) is some(from) and partner_of(matched, y) is some(to) {
+        if matched.partner_of(x) is some(from) and matched.partner_of(y) is some(to) {
           lists(@extra_edges, a, b) == (not network.leads(edges, from, to))
             and not lists(@unmatched_edges, a, b)
         } else {
@@ -92,10 +86,10 @@ spec fn has_partners<Id: Key + Copy + Owned, Other: Key + Copy + Owned>(
   every a: Id {
     if partner_in(pairs, a) is some(other) {
       here.number(a) is some(x)
-        and partner_of(matched, x) is some(y)
+        and matched.partner_of(x) is some(y)
         and there.number(other) == Int(y)
     } else {
-      if here.number(a) is some(x) { partner_of(matched, x) is none }
+      if here.number(a) is some(x) { matched.partner_of(x) is none }
     }
   }
 }
@@ -124,7 +118,7 @@ proof fn Numbered.has_both_sides(self, left: Side<Left>, right: Side<Right>, mat
   require @is_faithful(), matched.pairs == @pairs
   require identical(left.ids, @stage.left.ids), left.first == 0
   require identical(right.ids, @stage.right.ids), right.first == left.ids.size
-  claim left.has_edges_of(@stage.left, @edges) and right.has_edges_of(@stage.right, @edges)
+  claim left.has_edges_of(@stage.left, @edges.all) and right.has_edges_of(@stage.right, @edges.all)
   claim has_partners(left, right, matched, @stage.matches.map(each => (each.left, each.right)))
   claim has_partners(right, left, matched, @stage.matches.map(each => (each.right, each.left)))
 }

@@ -27,7 +27,7 @@ pub proof fn links_give_votes(
   require are_links_of(links, edges, node), 0 <= pair_count <= matching.pairs.size
   decreases pair_count
   claim links.count(link => matching.is_voter(edges, node, link.neighbor, other, pair_count))
-    == votes(edges, matching.pairs[..pair_count], node, other)
+    == first_votes(edges, matching.pairs[..pair_count], node, other)
 
   if pair_count > 0 {
     last = matching.pairs[pair_count - 1]
@@ -42,6 +42,52 @@ pub proof fn links_give_votes(
       links,
       link => matching.is_voter(edges, node, link.neighbor, other, pair_count),
       link => matching.is_voter(edges, node, link.neighbor, other, pair_count - 1),
+      link => by_left and link.neighbor == last.left,
+      link => by_right and link.neighbor == last.right,
+    )
+  }
+}
+
+// The same two, for second votes.
+pub spec fn Matching.is_seconder(
+  self,
+  edges: Edges,
+  node: Node,
+  neighbor: Node,
+  other: Node,
+  pair_count: Int,
+) -> Bool {
+  @entries.get(neighbor) is some(some(entry))
+    and entry.position < pair_count
+    and earn_second_vote(edges, node, neighbor, other, entry.partner)
+}
+
+pub proof fn links_give_second_votes(
+  matching: Matching,
+  edges: Edges,
+  links: [Link],
+  node: Node,
+  other: Node,
+  pair_count: Int,
+) {
+  require are_links_of(links, edges.all, node), 0 <= pair_count <= matching.pairs.size
+  decreases pair_count
+  claim links.count(link => matching.is_seconder(edges, node, link.neighbor, other, pair_count))
+    == second_votes(edges, matching.pairs[..pair_count], node, other)
+
+  if pair_count > 0 {
+    last = matching.pairs[pair_count - 1]
+    links_give_second_votes(matching, edges, links, node, other, pair_count - 1)
+    by_left = earn_second_vote(edges, node, last.left, other, last.right)
+    by_right = earn_second_vote(edges, node, last.right, other, last.left)
+
+    // Each of the last pair's nodes has at most one link, so it adds at most one vote.
+    count_one_neighbor(edges.all, links, node, last.left, by_left)
+    count_one_neighbor(edges.all, links, node, last.right, by_right)  // The same on the right.
+    counts_add(
+      links,
+      link => matching.is_seconder(edges, node, link.neighbor, other, pair_count),
+      link => matching.is_seconder(edges, node, link.neighbor, other, pair_count - 1),
       link => by_left and link.neighbor == last.left,
       link => by_right and link.neighbor == last.right,
     )
@@ -76,10 +122,17 @@ proof fn count_one_neighbor(
 }
 
 pub proof fn votes_of_one_more(edges: [Edge], pairs: [Pair], last: Pair, a: Node, b: Node) {
-  claim votes(edges, pairs + [last], a, b)
-    == votes(edges, pairs, a, b)
+  claim first_votes(edges, pairs + [last], a, b)
+    == first_votes(edges, pairs, a, b)
       + Int(are_joined_alike(edges, a, last.left, b, last.right))
       + Int(are_joined_alike(edges, a, last.right, b, last.left))
+}
+
+pub proof fn second_votes_of_one_more(edges: Edges, pairs: [Pair], last: Pair, a: Node, b: Node) {
+  claim second_votes(edges, pairs + [last], a, b)
+    == second_votes(edges, pairs, a, b)
+      + Int(earn_second_vote(edges, a, last.left, b, last.right))
+      + Int(earn_second_vote(edges, a, last.right, b, last.left))
 }
 
 pub proof fn sides_stay_apart(edges: [Edge], left_count: Int, a: Node, b: Node) {

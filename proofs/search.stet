@@ -17,7 +17,7 @@ spec fn watches(watchers: [List<Node>], node: Node, target: Node) -> Bool {
 // Whether every outcome that's kept is still true, and will be reopened if that could change.
 spec fn Search.is_current(
   self,
-  edges: [Edge],
+  edges: Edges,
   pairs: [Pair],
   could_match: pure fn(Node, Node) -> Bool,
 ) -> Bool {
@@ -34,7 +34,7 @@ spec fn Search.is_current(
 spec fn holds(
   outcome: Outcome,
   watchers: [List<Node>],
-  edges: [Edge],
+  edges: Edges,
   pairs: [Pair],
   bar: Bar,
   node: Node,
@@ -51,7 +51,7 @@ spec fn holds(
 // Whether each candidate that has enough votes is held back by a rival that the node watches.
 spec fn is_blocked(
   watchers: [List<Node>],
-  edges: [Edge],
+  edges: Edges,
   pairs: [Pair],
   bar: Bar,
   node: Node,
@@ -71,7 +71,7 @@ spec fn is_blocked(
 proof fn outcome_is_right(
   outcome: Outcome,
   watchers: [List<Node>],
-  edges: [Edge],
+  edges: Edges,
   pairs: [Pair],
   bar: Bar,
   node: Node,
@@ -89,15 +89,23 @@ proof fn outcome_is_right(
 // is on the agenda or is having its turn.
 spec fn Search.is_scheduled(
   self,
-  edges: [Edge],
+  edges: Edges,
   pairs: [Pair],
   could_match: pure fn(Node, Node) -> Bool,
   turn: Node?,
 ) -> Bool {
-  @has_polls_due(edges, pairs, turn) and @has_pairs_due(edges, pairs, could_match, turn)
+  @asks_few_enough(edges)
+    and @has_polls_due(edges, pairs, turn)
+    and @has_pairs_due(edges, pairs, could_match, turn)
 }
 
-spec fn Search.has_polls_due(self, edges: [Edge], pairs: [Pair], turn: Node?) -> Bool {
+// Whether a node with fewer than the fewest voters can't have enough votes.
+spec fn Search.asks_few_enough(self, edges: Edges) -> Bool {
+  too_few = @fewest_voters - 1
+  (if edges.labeled.is_empty() { too_few } else { 2 * too_few }) < @bar.fewest_votes()
+}
+
+spec fn Search.has_polls_due(self, edges: Edges, pairs: [Pair], turn: Node?) -> Bool {
   every node: Node {
     node >= @standings.size
       or is_taken(pairs, node)
@@ -107,7 +115,7 @@ spec fn Search.has_polls_due(self, edges: [Edge], pairs: [Pair], turn: Node?) ->
 
 spec fn Search.has_pairs_due(
   self,
-  edges: [Edge],
+  edges: Edges,
   pairs: [Pair],
   could_match: pure fn(Node, Node) -> Bool,
   turn: Node?,
@@ -123,23 +131,25 @@ spec fn Search.has_pairs_due(
   }
 }
 
-spec fn has_voters(standings: [Standing], edges: [Edge], pairs: [Pair], node: Node) -> Bool {
+spec fn has_voters(standings: [Standing], edges: Edges, pairs: [Pair], node: Node) -> Bool {
   every other: Node {
-    votes(edges, pairs, node, other) <= voters_of(standings, node)
+    first_votes(edges.all, pairs, node, other) <= voters_of(standings, node)
   }
 }
 
 spec fn Search.is_overlooked(self, node: Node) -> Bool {
   outcome_of(@standings, node) is :out_of_date
-    and voters_of(@standings, node) >= @bar.fewest_votes()
+    and voters_of(@standings, node) >= @fewest_voters
     and not @agenda.has(node)
 }
 
 spec fn keeps_schedule(before: Search, after: Search) -> Bool {
-  after.standings.size == before.standings.size and every node: Node {
-    (after.agenda.has(node) or not before.agenda.has(node))
-      and (before.is_overlooked(node) or not after.is_overlooked(node))
-  }
+  after.standings.size == before.standings.size
+    and after.fewest_voters == before.fewest_voters
+    and every node: Node {
+      (after.agenda.has(node) or not before.agenda.has(node))
+        and (before.is_overlooked(node) or not after.is_overlooked(node))
+    }
 }
 
 // Whether the node's poll is now up to date, and nothing else has changed about who's waiting.
@@ -152,7 +162,7 @@ spec fn has_polled(before: Search, after: Search, node: Node) -> Bool {
 }
 
 // Whether the only polls that aren't out of date are those that the announced pairs don't vote in.
-spec fn Search.has_started(self, edges: [Edge], pairs: [Pair], announced: [Pair]) -> Bool {
+spec fn Search.has_started(self, edges: Edges, pairs: [Pair], announced: [Pair]) -> Bool {
   every node: Node {
     node >= @standings.size
       or is_taken(pairs, node)
@@ -166,11 +176,22 @@ spec fn Search.has_started(self, edges: [Edge], pairs: [Pair], announced: [Pair]
   }
 }
 
+proof fn taken_node_needs_no_turn(
+  search: Search,
+  edges: Edges,
+  pairs: [Pair],
+  node: Node,
+  could_match: pure fn(Node, Node) -> Bool,
+) {
+  require search.is_scheduled(edges, pairs, could_match, turn: node)
+  claim if is_taken(pairs, node) { search.is_scheduled(edges, pairs, could_match, turn: none) }
+}
+
 // A node's turn can end once it's been polled, unless it and its winner agree and neither is due.
 proof fn turn_can_end(
   before: Search,
   after: Search,
-  edges: [Edge],
+  edges: Edges,
   pairs: [Pair],
   node: Node,
   winner: Node?,
@@ -203,7 +224,7 @@ proof fn turn_can_end(
         after.agenda.has(node) or after.agenda.has(other)
       }
     } by {
-      prove voters_of(after.standings, other) >= after.bar.fewest_votes()
+      prove voters_of(after.standings, other) >= after.fewest_voters
     }
 
     prove every a: Node {
@@ -223,7 +244,7 @@ proof fn announcing_starts(
   before: Search,
   between: Search,
   after: Search,
-  edges: [Edge],
+  edges: Edges,
   pairs: [Pair],
   at: Int,
 ) {
@@ -235,24 +256,25 @@ proof fn announcing_starts(
   prove pairs[..at + 1] == pairs[..at] + [pairs[at]]
 }
 
-proof fn one_vote_per_neighbor(edges: [Edge], earlier: [Pair], pair: Pair, node: Node) {
+proof fn one_vote_per_neighbor(edges: Edges, earlier: [Pair], pair: Pair, node: Node) {
   claim every other: Node {
-    votes(edges, earlier + [pair], node, other)
-      <= votes(edges, earlier, node, other)
-        + Int(ways_between(edges, pair.left, node) != 0)
-        + Int(ways_between(edges, pair.right, node) != 0)
+    first_votes(edges.all, earlier + [pair], node, other)
+      <= first_votes(edges.all, earlier, node, other)
+        + Int(ways_between(edges.all, pair.left, node) != 0)
+        + Int(ways_between(edges.all, pair.right, node) != 0)
   }
 }
 
 proof fn starts_current(
   search: Search,
-  edges: [Edge],
+  edges: Edges,
   pairs: [Pair],
   could_match: pure fn(Node, Node) -> Bool,
 ) {
   require search.counter.bar == search.bar, search.counter.is_ready(edges, pairs)
   require search.counter.lists.kinds.are_kept_by(could_match),
     search.has_started(edges, pairs, pairs)
+  require search.asks_few_enough(edges)
   claim search.is_current(edges, pairs, could_match)
   claim search.is_scheduled(edges, pairs, could_match, turn: none)
 }
@@ -261,7 +283,7 @@ proof fn announcing_keeps_schedule(
   before: Search,
   between: Search,
   after: Search,
-  edges: [Edge],
+  edges: Edges,
   earlier: [Pair],
   pair: Pair,
   one: Node,
@@ -318,7 +340,7 @@ proof fn announcing_keeps_schedule(
 }
 
 proof fn winners_have_votes(
-  edges: [Edge],
+  edges: Edges,
   pairs: [Pair],
   bar: Bar,
   could_match: pure fn(Node, Node) -> Bool,
@@ -360,7 +382,7 @@ spec fn has_recorded(before: Search, after: Search, node: Node, poll: Poll) -> B
 proof fn recording_keeps_current(
   before: Search,
   after: Search,
-  edges: [Edge],
+  edges: Edges,
   pairs: [Pair],
   node: Node,
   poll: Poll,
@@ -386,7 +408,7 @@ proof fn recording_keeps_current(
 spec fn has_announced(
   before: Search,
   after: Search,
-  edges: [Edge],
+  edges: Edges,
   pairs: [Pair],
   taken: Node,
 ) -> Bool {
@@ -396,7 +418,7 @@ spec fn has_announced(
     and (every node: Node {
       is_taken(pairs, node)
         or voters_of(after.standings, node)
-          == voters_of(before.standings, node) + Int(ways_between(edges, taken, node) != 0)
+          == voters_of(before.standings, node) + Int(ways_between(edges.all, taken, node) != 0)
     })
     and (every a: Node {
       every b: Node {
@@ -406,7 +428,7 @@ spec fn has_announced(
     and every node: Node {
       is_taken(pairs, node)
         or outcome_of(after.standings, node)
-          == if ways_between(edges, taken, node) != 0 or watches(before.watchers, node, taken) {
+          == if ways_between(edges.all, taken, node) != 0 or watches(before.watchers, node, taken) {
             :out_of_date
           } else {
             outcome_of(before.standings, node)
@@ -418,7 +440,7 @@ proof fn announcing_keeps_current(
   before: Search,
   between: Search,
   after: Search,
-  edges: [Edge],
+  edges: Edges,
   earlier: [Pair],
   pair: Pair,
   one: Node,
@@ -468,7 +490,7 @@ proof fn far_pair_keeps_outcome(
   outcome: Outcome,
   before: [List<Node>],
   after: [List<Node>],
-  edges: [Edge],
+  edges: Edges,
   earlier: [Pair],
   pair: Pair,
   bar: Bar,
@@ -476,7 +498,8 @@ proof fn far_pair_keeps_outcome(
   could_match: pure fn(Node, Node) -> Bool,
 ) {
   require holds(outcome, before, edges, earlier, bar, node, could_match)
-  require ways_between(edges, pair.left, node) == 0, ways_between(edges, pair.right, node) == 0
+  require ways_between(edges.all, pair.left, node) == 0,
+    ways_between(edges.all, pair.right, node) == 0
   require every other: Node {
     if watches(before, node, other) {
       other != pair.left and other != pair.right and watches(after, node, other)
@@ -492,10 +515,13 @@ proof fn far_pair_keeps_outcome(
       } else {
         support(edges, earlier, node, other, could_match)
       }
+  } by {
+    votes_of_one_more(edges.all, earlier, pair, node, other)
+    second_votes_of_one_more(edges, earlier, pair, node, other)
   }
 }
 
-proof fn votes_cross_sides(matching: Matching, edges: [Edge], a: Node, b: Node) {
-  require keeps_sides_apart(edges, matching.left_count), votes(edges, matching.pairs, a, b) > 0
+proof fn votes_cross_sides(matching: Matching, edges: Edges, a: Node, b: Node) {
+  require keeps_sides_apart(edges.all, matching.left_count), votes(edges, matching.pairs, a, b) > 0
   claim (a < matching.left_count) != (b < matching.left_count)
 }
