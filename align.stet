@@ -21,9 +21,44 @@ import ./votes {
   keeps_sides_apart, second_votes, support, votes,
 }
 
-// A graph whose nodes have the caller's own ids, and whose edges may have the caller's own labels.
-// Adding a node or an edge again changes nothing, except that an edge keeps every label it's given.
-pub type Graph<Id: Key + Copy + Owned, Label: Key + Copy + Owned = ()> {
+// A graph whose nodes have the caller's own ids. Adding a node or an edge again changes nothing.
+pub type Graph<Id: Key + Copy + Owned> { inner: LabeledGraph<Id, ()> }
+  claim @inner.labeled.is_empty()
+
+pub fn Graph.new() -> Graph<Id> {
+  claim every a: Id {
+    not result.has(a) and every b: Id { not result.leads(a, b) }
+  }
+
+  Graph { inner: LabeledGraph.new() }
+}
+
+// Adds a node, which is only needed for one that has no edges.
+pub fn Graph.add_node(edit self, take id: Id) {
+  claim every a: Id { @has(a) == ((old self).has(a) or a == id) }
+  claim every a: Id {
+    every b: Id { @leads(a, b) == (old self).leads(a, b) }
+  }
+
+  @inner.add_node(id)
+}
+
+// Adds an edge that leads both ways, and any end of it that's new.
+pub fn Graph.add_edge(edit self, take from: Id, take to: Id) {
+  claim @inner.is_joined(old @inner, from, to, is_two_way: true, none)
+
+  @inner.add_edge(from, to)
+}
+
+// Adds an edge that leads one way, and any end of it that's new.
+pub fn Graph.add_one_way(edit self, take from: Id, take to: Id) {
+  claim @inner.is_joined(old @inner, from, to, is_two_way: false, none)
+
+  @inner.add_one_way(from, to)
+}
+
+// The same, but any edge may have the caller's own labels, and keeps every one that it's given.
+pub type LabeledGraph<Id: Key + Copy + Owned, Label: Key + Copy + Owned> {
   ids: Set<Id>,
   edges: List<network.Edge>,
   labels: Set<Label>,
@@ -36,18 +71,18 @@ pub type Graph<Id: Key + Copy + Owned, Label: Key + Copy + Owned = ()> {
   }
   claim are_among(@labeled, @edges)
 
-pub fn Graph.new() -> Graph<Id, Label> {
+pub fn LabeledGraph.new() -> LabeledGraph<Id, Label> {
   claim every a: Id {
     not result.has(a) and every b: Id {
       not result.leads(a, b) and every label: Label { not result.carries(a, b, label) }
     }
   }
 
-  Graph { ids: Set(), edges: [], labels: Set(), labeled: [] }
+  LabeledGraph { ids: Set(), edges: [], labels: Set(), labeled: [] }
 }
 
 // Adds a node, which is only needed for one that has no edges.
-pub fn Graph.add_node(edit self, take id: Id) {
+pub fn LabeledGraph.add_node(edit self, take id: Id) {
   claim every a: Id { @has(a) == ((old self).has(a) or a == id) }
   claim every a: Id {
     every b: Id { @leads(a, b) == (old self).leads(a, b) }
@@ -59,20 +94,20 @@ pub fn Graph.add_node(edit self, take id: Id) {
 }
 
 // Adds an edge that leads both ways, and any end of it that's new. Both directions get the label.
-pub fn Graph.add_edge(edit self, take from: Id, take to: Id, take label: Label? = none) {
+pub fn LabeledGraph.add_edge(edit self, take from: Id, take to: Id, take label: Label? = none) {
   claim @is_joined(old self, from, to, is_two_way: true, label)
 
   @join(from, to, is_two_way: true, label)
 }
 
 // Adds an edge that leads one way, and any end of it that's new.
-pub fn Graph.add_one_way(edit self, take from: Id, take to: Id, take label: Label? = none) {
+pub fn LabeledGraph.add_one_way(edit self, take from: Id, take to: Id, take label: Label? = none) {
   claim @is_joined(old self, from, to, is_two_way: false, label)
 
   @join(from, to, is_two_way: false, label)
 }
 
-fn Graph.join(edit self, take from: Id, take to: Id, is_two_way: Bool, take label: Label?) {
+fn LabeledGraph.join(edit self, take from: Id, take to: Id, is_two_way: Bool, take label: Label?) {
   claim @is_joined(old self, from, to, is_two_way, label)
 
   edge = network.Edge { from: @number(from), to: @number(to), is_two_way }
@@ -84,7 +119,7 @@ fn Graph.join(edit self, take from: Id, take to: Id, is_two_way: Bool, take labe
 }
 
 // Returns a label's number, and first adds the label if it's new.
-fn Graph.label_number(edit self, take label: Label) -> u32 {
+fn LabeledGraph.label_number(edit self, take label: Label) -> u32 {
   claim @labels.position(label) == Int(result) and @labels.size >= old @labels.size
   claim every other: Label {
     other == label or @labels.position(other) == (old @labels).position(other)
@@ -98,7 +133,7 @@ fn Graph.label_number(edit self, take label: Label) -> u32 {
 }
 
 // Returns a node's number, and first adds the node if it's new.
-fn Graph.number(edit self, take id: Id) -> Node {
+fn LabeledGraph.number(edit self, take id: Id) -> Node {
   claim @edges == old @edges and @ids.position(id) == Int(result)
   claim every a: Id { a == id or @ids.position(a) == (old @ids).position(a) }
   claim if (old @ids).position(id) is some(known) {
@@ -217,8 +252,10 @@ pub fn graphs<Left: Key + Copy + Owned, Right: Key + Copy + Owned>(
   claim if succeeds { are_trusted_first(result.matches, trusted) }
 
   // The trusted pairs are refused just when one is at fault, and the refusal names the first.
-  claim fails == has_bad_pair(left.ids, right.ids, trusted)
-  claim if fails BadPair(refusal) { is_first_fault(left.ids, right.ids, trusted, refusal) }
+  claim fails == has_bad_pair(left.inner.ids, right.inner.ids, trusted)
+  claim if fails BadPair(refusal) {
+    is_first_fault(left.inner.ids, right.inner.ids, trusted, refusal)
+  }
 
   // Evidence comes from earlier matches.
   claim if succeeds {
@@ -230,33 +267,46 @@ pub fn graphs<Left: Key + Copy + Owned, Right: Key + Copy + Owned>(
   // When any other match was accepted, it passed the caller's test, had enough votes, and led every
   // rival by the margin. Its evidence is just the earlier matches that cast those votes.
   claim if succeeds {
-    Stage { left, right, matches: result.matches }.is_earned(trusted, options, could_match)
+    Stage { left: left.inner, right: right.inner, matches: result.matches }.is_earned(
+      trusted, options, could_match,
+    )
   }
 
   // The search doesn't stop while some pair could still be accepted.
   claim if succeeds {
-    Stage { left, right, matches: result.matches }.is_final(options, could_match)
+    Stage { left: left.inner, right: right.inner, matches: result.matches }.is_final(
+      options, could_match,
+    )
   }
 
   // Each node is matched or listed as unmatched, and each edge is on both sides or listed.
   claim if succeeds {
-    result.left.accounts_for(left, right, result.matches.map(each => (each.left, each.right)))
+    result.left.accounts_for(
+      left.inner,
+      right.inner,
+      result.matches.map(each => (each.left, each.right)),
+    )
       and result.right.accounts_for(
-        right,
-        left,
+        right.inner,
+        left.inner,
         result.matches.map(each => (each.right, each.left)),
       )
   }
 
   // An unsupported node has no candidate with a vote, and all that a doubt says is true.
   claim if succeeds {
-    Stage { left, right, matches: result.matches }.explains(
+    Stage { left: left.inner, right: right.inner, matches: result.matches }.explains(
       result.left, result.right, options, could_match,
     )
   }
 
   found = graphs_with_kinds(left, right, trusted, _ => (), _ => (), options, could_match)
-  proof Stage { left, right, matches: found.matches }.one_kind_changes_nothing(options, could_match)
+  proof Stage {
+    left: left.inner,
+    right: right.inner,
+    matches: found.matches,
+  }.one_kind_changes_nothing(options, could_match)
+
   found
 }
 
@@ -300,8 +350,10 @@ pub fn graphs_with_kinds<Left: Key + Copy + Owned, Right: Key + Copy + Owned, Ki
 
   claim if succeeds { are_trusted_first(result.matches, trusted) }
 
-  claim fails == has_bad_pair(left.ids, right.ids, trusted)
-  claim if fails BadPair(refusal) { is_first_fault(left.ids, right.ids, trusted, refusal) }
+  claim fails == has_bad_pair(left.inner.ids, right.inner.ids, trusted)
+  claim if fails BadPair(refusal) {
+    is_first_fault(left.inner.ids, right.inner.ids, trusted, refusal)
+  }
 
   claim if succeeds {
     every at, each in result.matches {
@@ -310,7 +362,7 @@ pub fn graphs_with_kinds<Left: Key + Copy + Owned, Right: Key + Copy + Owned, Ki
   }
 
   claim if succeeds {
-    Stage { left, right, matches: result.matches }.is_earned(
+    Stage { left: left.inner, right: right.inner, matches: result.matches }.is_earned(
       trusted,
       options,
       (a, b) => left_kind(a) == right_kind(b) and could_match(a, b),
@@ -318,23 +370,27 @@ pub fn graphs_with_kinds<Left: Key + Copy + Owned, Right: Key + Copy + Owned, Ki
   }
 
   claim if succeeds {
-    Stage { left, right, matches: result.matches }.is_final(
+    Stage { left: left.inner, right: right.inner, matches: result.matches }.is_final(
       options,
       (a, b) => left_kind(a) == right_kind(b) and could_match(a, b),
     )
   }
 
   claim if succeeds {
-    result.left.accounts_for(left, right, result.matches.map(each => (each.left, each.right)))
+    result.left.accounts_for(
+      left.inner,
+      right.inner,
+      result.matches.map(each => (each.left, each.right)),
+    )
       and result.right.accounts_for(
-        right,
-        left,
+        right.inner,
+        left.inner,
         result.matches.map(each => (each.right, each.left)),
       )
   }
 
   claim if succeeds {
-    Stage { left, right, matches: result.matches }.explains(
+    Stage { left: left.inner, right: right.inner, matches: result.matches }.explains(
       result.left,
       result.right,
       options,
@@ -342,7 +398,9 @@ pub fn graphs_with_kinds<Left: Key + Copy + Owned, Right: Key + Copy + Owned, Ki
     )
   }
 
-  found = graphs_with_labels(left, right, trusted, options, could_match, left_kind, right_kind)
+  found = graphs_with_labels(
+    left.inner, right.inner, trusted, options, could_match, left_kind, right_kind,
+  )
   Alignment { matches: without_second_votes(found.matches), left: found.left, right: found.right }
 }
 
@@ -365,8 +423,8 @@ fn without_second_votes<Left: Key + Copy + Owned, Right: Key + Copy + Owned>(
 // Does the same for edges that have labels. A match casts a second vote for a pair whose edges to
 // it share a label, and the answer lists the labels that changed. Kinds are optional.
 pub fn graphs_with_labels<Left: Key + Copy + Owned, Right: Key + Copy + Owned, Label: Key + Copy + Owned, Kind: Key + Copy + Owned>(
-  left: Graph<Left, Label>,
-  right: Graph<Right, Label>,
+  left: LabeledGraph<Left, Label>,
+  right: LabeledGraph<Right, Label>,
   trusted: [(Left, Right)],
   options: Options = Options {},
   could_match: pure fn(Left, Right) -> Bool = any_pair,
@@ -572,8 +630,8 @@ fn passes<Left: Key + Copy + Owned, Right: Key + Copy + Owned>(
 
 // One network that holds both graphs, with the right graph's nodes numbered after the left's.
 fn side_by_side<Left: Key + Copy + Owned, Right: Key + Copy + Owned, Label: Key + Copy + Owned>(
-  left: Graph<Left, Label>,
-  right: Graph<Right, Label>,
+  left: LabeledGraph<Left, Label>,
+  right: LabeledGraph<Right, Label>,
 ) -> Network {
   require left.ids.size + right.ids.size <= 1 << 32
   claim result.node_count == left.ids.size + right.ids.size
@@ -588,8 +646,8 @@ fn side_by_side<Left: Key + Copy + Owned, Right: Key + Copy + Owned, Label: Key 
 
 // The labels of that network. A label's number is now its position among the names.
 fn labels_side_by_side<Left: Key + Copy + Owned, Right: Key + Copy + Owned, Label: Key + Copy + Owned>(
-  left: Graph<Left, Label>,
-  right: Graph<Right, Label>,
+  left: LabeledGraph<Left, Label>,
+  right: LabeledGraph<Right, Label>,
   names: Set<Label>,
 ) -> Labels {
   claim holds_both_labels(left, right, names, result.edges)
@@ -600,7 +658,7 @@ fn labels_side_by_side<Left: Key + Copy + Owned, Right: Key + Copy + Owned, Labe
   Labels(left.ids.size + right.ids.size, ours + theirs)
 }
 
-fn Graph.renumbered(self, first: Node, names: Set<Label>) -> List<LabeledEdge> {
+fn LabeledGraph.renumbered(self, first: Node, names: Set<Label>) -> List<LabeledEdge> {
   claim every edge in result { edge.label < names.size }
   claim every a: Node {
     every b: Node {

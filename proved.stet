@@ -1,6 +1,6 @@
 // This file is only here for its proofs, and the package's users can't import it.
 
-import ./align { Alignment, BadPair, Graph, LabeledAlignment, Options }
+import ./align { Alignment, BadPair, Graph, LabeledAlignment, LabeledGraph, Options }
 
 // A generic function's claims are proved for each test that it's given. A set of pairs can stand
 // for any test of two Int ids, so this call has them proved for all of those.
@@ -37,8 +37,8 @@ pub fn with_any_kinds(
 
 // Ints stand for any labels.
 pub fn with_any_labels(
-  left: Graph<Int, Int>,
-  right: Graph<Int, Int>,
+  left: LabeledGraph<Int, Int>,
+  right: LabeledGraph<Int, Int>,
   trusted: [(Int, Int)],
   left_kinds: Map<Int, Int>,
   right_kinds: Map<Int, Int>,

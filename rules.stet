@@ -2,23 +2,27 @@
 
 part of align
 
-pub spec fn Graph.has(self, id: Id) -> Bool { @ids.has(id) }
+pub spec fn Graph.has(self, id: Id) -> Bool { @inner.has(id) }
+
+pub spec fn Graph.leads(self, from: Id, to: Id) -> Bool { @inner.leads(from, to) }
+
+pub spec fn LabeledGraph.has(self, id: Id) -> Bool { @ids.has(id) }
 
 // Whether an edge leads from one node to the other.
-pub spec fn Graph.leads(self, from: Id, to: Id) -> Bool {
+pub spec fn LabeledGraph.leads(self, from: Id, to: Id) -> Bool {
   @ids.position(from) is some(a) and @ids.position(to) is some(b) and network.leads(@edges, a, b)
 }
 
 // Whether an edge with this label leads from one node to the other.
-pub spec fn Graph.carries(self, from: Id, to: Id, label: Label) -> Bool {
+pub spec fn LabeledGraph.carries(self, from: Id, to: Id, label: Label) -> Bool {
   @ids.position(from) is some(a) and @ids.position(to) is some(b) and @carries_at(a, b, label)
 }
 
-spec fn Graph.carries_at(self, from: Int, to: Int, label: Label) -> Bool {
+spec fn LabeledGraph.carries_at(self, from: Int, to: Int, label: Label) -> Bool {
   @labels.position(label) is some(number) and carries(@labeled, from, to, number)
 }
 
-spec fn Graph.has_labels_of(self, before: Graph<Id, Label>) -> Bool {
+spec fn LabeledGraph.has_labels_of(self, before: LabeledGraph<Id, Label>) -> Bool {
   every a: Id {
     every b: Id {
       every label: Label { @carries(a, b, label) == before.carries(a, b, label) }
@@ -27,9 +31,9 @@ spec fn Graph.has_labels_of(self, before: Graph<Id, Label>) -> Bool {
 }
 
 // Whether this graph is an earlier one with just this edge, its ends and any label added.
-spec fn Graph.is_joined(
+spec fn LabeledGraph.is_joined(
   self,
-  before: Graph<Id, Label>,
+  before: LabeledGraph<Id, Label>,
   from: Id,
   to: Id,
   is_two_way: Bool,
@@ -104,8 +108,8 @@ spec fn LabeledAlignment.plain_matches<Left: Key + Copy + Owned, Right: Key + Co
 
 // The two graphs, and the matches that have been accepted so far.
 spec data Stage<Left: Key + Copy + Owned, Right: Key + Copy + Owned, Label: Key + Copy + Owned> {
-  left: Graph<Left, Label>,
-  right: Graph<Right, Label>,
+  left: LabeledGraph<Left, Label>,
+  right: LabeledGraph<Right, Label>,
   matches: [Match<Left, Right>],
 }
 
@@ -124,10 +128,21 @@ spec fn Stage.votes_for(self, voter: Match<Left, Right>, a: Left, b: Right) -> B
 
 // Whether it casts a second vote too, since those edges share a label in the same direction.
 spec fn Stage.seconds(self, voter: Match<Left, Right>, a: Left, b: Right) -> Bool {
+  share_label(@left, @right, voter.left, voter.right, a, b)
+}
+
+spec fn share_label<Left: Key + Copy + Owned, Right: Key + Copy + Owned, Label: Key + Copy + Owned>(
+  left: LabeledGraph<Left, Label>,
+  right: LabeledGraph<Right, Label>,
+  a_end: Left,
+  b_end: Right,
+  a: Left,
+  b: Right,
+) -> Bool {
   opaque
   any label: Label {
-    (@left.carries(voter.left, a, label) and @right.carries(voter.right, b, label))
-      or (@left.carries(a, voter.left, label) and @right.carries(b, voter.right, label))
+    (left.carries(a_end, a, label) and right.carries(b_end, b, label))
+      or (left.carries(a, a_end, label) and right.carries(b, b_end, label))
   }
 }
 
@@ -310,8 +325,8 @@ spec fn Leftovers.times_listed<Id: Key + Copy + Owned, Other: Key + Copy + Owned
 // each other edge that the other graph lacks, and nothing else. A pair starts with its node here.
 spec fn Leftovers.accounts_for<Id: Key + Copy + Owned, Other: Key + Copy + Owned, Label: Key + Copy + Owned>(
   self,
-  here: Graph<Id, Label>,
-  there: Graph<Other, Label>,
+  here: LabeledGraph<Id, Label>,
+  there: LabeledGraph<Other, Label>,
   pairs: [(Id, Other)],
 ) -> Bool {
   opaque

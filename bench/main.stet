@@ -2,7 +2,7 @@
 // right. Its arguments are a shape and a number of nodes, as in "roads 1000000". To label
 // the edges, add a number of labels and the percentage that change, as in "roads 1000000 5000 2".
 
-import align { Alignment, Graph, Options }
+import align { Alignment, Graph, LabeledGraph, Options }
 import random
 
 // The last seven are hard cases, with nodes that neighbor much of the graph.
@@ -20,39 +20,43 @@ type Shape =
   | descriptions  // The same tree, with a description for every three parts as the kinds.
 
 // A thing is a number from 0. The right edition calls it by the negative of that.
-data Editions<Label: Key + Copy + Owned> {
-  left: Graph<Int, Label> = Graph.new(),
-  right: Graph<Int, Label> = Graph.new(),
-}
+data Editions { left: List<(Int, Int)>, right: List<(Int, Int)> }
 
 // Each edition lacks this share of the edges, and the right one lists them in another order.
-fn editions_of<Label: Key + Copy + Owned>(
-  edit rng: random.Rng,
-  take edges: List<(Int, Int)>,
-  loss: F64,
-  labels_of: fn(Int, Int) -> (Label?, Label?),
-) -> Editions<Label> {
-  var editions = Editions<Label> {}
-  for (a, b) in edges {
-    if not rng.chance(loss) { editions.left.add_edge(a, b, labels_of(a, b).0) }
-  }
-
+fn editions_of(edit rng: random.Rng, take edges: List<(Int, Int)>, loss: F64) -> Editions {
+  left = edges.filter(_ => not rng.chance(loss))
   rng.shuffle(edit edges)
-  for (a, b) in edges {
-    if not rng.chance(loss) { editions.right.add_edge(-a, -b, labels_of(a, b).1) }
-  }
+  edges.retain(_ => not rng.chance(loss))
+  Editions { left, right: edges }
+}
 
-  editions
+fn graph_of(take edges: List<(Int, Int)>, trusted: [Int], sign: Int) -> Graph<Int> {
+  var graph = Graph<Int>.new()
+  for (a, b) in edges { graph.add_edge(sign * a, sign * b) }
+  for thing in trusted { graph.add_node(sign * thing) }
+  graph
 }
 
 // The first labels are the most common, as small quantities are.
 data Labeling { count: Size, percent_changed: Size }
 
-// An edge's label in each edition.
-fn Labeling.labels_of(self, a: Int, b: Int) -> (Int?, Int?) {
-  var rng = random.new((u64(a) << 32) + u64(b))
-  label = rng.below(1 + rng.below(@count))
-  (label, if rng.below(100) < @percent_changed { label + 1 + rng.below(@count) } else { label })
+// The sign is -1 for the right edition, in which some labels have changed.
+fn Labeling.graph_of(
+  self,
+  take edges: List<(Int, Int)>,
+  trusted: [Int],
+  sign: Int,
+) -> LabeledGraph<Int, Int> {
+  var graph = LabeledGraph<Int, Int>.new()
+  for (a, b) in edges {
+    var rng = random.new((u64(a) << 32) + u64(b))
+    var label = rng.below(1 + rng.below(@count))
+    if sign < 0 and rng.below(100) < @percent_changed { label += 1 + rng.below(@count) }
+    graph.add_edge(sign * a, sign * b, label)
+  }
+
+  for thing in trusted { graph.add_node(sign * thing) }
+  graph
 }
 
 fn random_edges(edit rng: random.Rng, size: Size, degree: Size) -> List<(Int, Int)> {
@@ -122,11 +126,7 @@ fn assembly_edges(edit rng: random.Rng, size: Size) -> List<(Int, Int)> {
   edges
 }
 
-fn generate<Label: Key + Copy + Owned>(
-  shape: Shape,
-  size: Size,
-  labels_of: fn(Int, Int) -> (Label?, Label?),
-) -> Editions<Label> {
+fn generate(shape: Shape, size: Size) -> Editions {
   var rng = random.new(1)
   var edges = match shape {
     :sparse => random_edges(edit rng, size, 12)
@@ -149,14 +149,9 @@ fn generate<Label: Key + Copy + Owned>(
     :catalog | :common_parts | :lost_hub | :twin_hubs => 0.0
   }
 
-  var editions = editions_of(edit rng, edges, loss, labels_of)
+  var editions = editions_of(edit rng, edges, loss)
   if shape is :lost_hub {
-    for node in hub_count..size by 3 { editions.left.add_edge(node, 0) }
-  }
-
-  for thing in trusted_things(shape, size) {
-    editions.left.add_node(thing)
-    editions.right.add_node(-thing)
+    for node in hub_count..size by 3 { editions.left.push((node, 0)) }
   }
 
   editions
@@ -179,10 +174,10 @@ fn is_near(a: Int, b: Int, width: Int) -> Bool {
 fn solve(
   shape: Shape,
   size: Size,
-  editions: Editions<()>,
+  left: Graph<Int>,
+  right: Graph<Int>,
   trusted: [(Int, Int)],
 ) -> Alignment<Int, Int> {
-  Editions { left, right } = editions
   if shape is :categories | :descriptions {
     var rng = random.new(2)
     count = if shape is :categories { 50 } else { size / 3 }
@@ -207,20 +202,24 @@ fn solve(
 
 data Outcome { right: Size, wrong: Size, doubtful: Size, time: Duration }
 
-fn run(shape: Shape, size: Size, trusted: [(Int, Int)]) -> Outcome {
-  editions = generate<()>(shape, size, (_, _) => (none, none))
+fn run(shape: Shape, size: Size, things: [Int]) -> Outcome {
+  editions = generate(shape, size)
+  left = graph_of(take editions.left, things, sign: 1)
+  right = graph_of(take editions.right, things, sign: -1)
   start = Clock.monotonic()
-  found = solve(shape, size, editions, trusted)
+  found = solve(shape, size, left, right, things.map(thing => (thing, -thing)))
   time = Clock.monotonic() - start
   wrong = found.matches.count(each => each.left != -each.right)
   Outcome { right: found.matches.size - wrong, wrong, doubtful: found.left.doubtful.size, time }
 }
 
 // The labels are all that it has to go on, with no kinds and no test.
-fn run_labeled(shape: Shape, size: Size, trusted: [(Int, Int)], labeling: Labeling) -> Outcome {
-  editions = generate<Int>(shape, size, (a, b) => labeling.labels_of(a, b))
+fn run_labeled(shape: Shape, size: Size, things: [Int], labeling: Labeling) -> Outcome {
+  editions = generate(shape, size)
+  left = labeling.graph_of(take editions.left, things, sign: 1)
+  right = labeling.graph_of(take editions.right, things, sign: -1)
   start = Clock.monotonic()
-  found = align.graphs_with_labels(editions.left, editions.right, trusted)
+  found = align.graphs_with_labels(left, right, things.map(thing => (thing, -thing)))
   time = Clock.monotonic() - start
   wrong = found.matches.count(each => each.left != -each.right)
   Outcome { right: found.matches.size - wrong, wrong, doubtful: found.left.doubtful.size, time }
@@ -241,7 +240,7 @@ fn main() {
   size = size_text.to_int() else fail Usage {}
   if not 100 <= size <= 100_000_000 { fail Usage {} }
 
-  trusted = trusted_things(shape, size).map(thing => (thing, -thing))
+  trusted = trusted_things(shape, size)
   Outcome { right, wrong, doubtful, time } = if args.size == 2 {
     run(shape, size, trusted)
   } else {

@@ -69,8 +69,8 @@ proof fn Stage.one_kind_changes_nothing(
 
 // Whether the edges are those of both graphs, with the right graph's nodes numbered second.
 spec fn holds_both<Left: Key + Copy + Owned, Right: Key + Copy + Owned, Label: Key + Copy + Owned>(
-  left: Graph<Left, Label>,
-  right: Graph<Right, Label>,
+  left: LabeledGraph<Left, Label>,
+  right: LabeledGraph<Right, Label>,
   edges: [network.Edge],
 ) -> Bool {
   opaque

@@ -14,8 +14,8 @@ spec fn carries_named<Label: Key + Copy + Owned>(
 
 // Whether the labeled edges are those of both graphs, with each label numbered as in the names.
 spec fn holds_both_labels<Left: Key + Copy + Owned, Right: Key + Copy + Owned, Label: Key + Copy + Owned>(
-  left: Graph<Left, Label>,
-  right: Graph<Right, Label>,
+  left: LabeledGraph<Left, Label>,
+  right: LabeledGraph<Right, Label>,
   names: Set<Label>,
   edges: [LabeledEdge],
 ) -> Bool {
@@ -43,8 +43,8 @@ proof fn carried_by_either(ours: [LabeledEdge], theirs: [LabeledEdge]) {
 }
 
 proof fn both_are_among<Left: Key + Copy + Owned, Right: Key + Copy + Owned, Label: Key + Copy + Owned>(
-  left: Graph<Left, Label>,
-  right: Graph<Right, Label>,
+  left: LabeledGraph<Left, Label>,
+  right: LabeledGraph<Right, Label>,
   names: Set<Label>,
   edges: [network.Edge],
   labeled: [LabeledEdge],
@@ -67,7 +67,7 @@ proof fn both_are_among<Left: Key + Copy + Owned, Right: Key + Copy + Owned, Lab
   }
 }
 
-proof fn Graph.label_is_on_edge(self, from: Int, to: Int, label: Label) {
+proof fn LabeledGraph.label_is_on_edge(self, from: Int, to: Int, label: Label) {
   claim if @carries_at(from, to, label) { network.leads(@edges, from, to) }
 }
 
@@ -76,7 +76,7 @@ spec fn Numbered.stands_for<Left: Key + Copy + Owned, Right: Key + Copy + Owned,
   self,
   x: Node,
   y: Node,
-  graph: Graph<Id, Label>,
+  graph: LabeledGraph<Id, Label>,
   a: Id,
   b: Id,
 ) -> Bool {
@@ -295,7 +295,7 @@ proof fn Numbered.same_names<Left: Key + Copy + Owned, Right: Key + Copy + Owned
   numbers: [u32],
   x: Node,
   y: Node,
-  graph: Graph<Id, Label>,
+  graph: LabeledGraph<Id, Label>,
   a: Id,
   b: Id,
 ) {

@@ -64,7 +64,7 @@ proof fn ways_missing(edges: [network.Edge], a: Node, b: Node, from: Node, to: N
 // Whether the numbered edges between a side's nodes are just its graph's.
 spec fn Side.has_edges_of<Id: Key + Copy + Owned, Label: Key + Copy + Owned>(
   self,
-  graph: Graph<Id, Label>,
+  graph: LabeledGraph<Id, Label>,
   edges: [network.Edge],
 ) -> Bool {
   identical(@ids, graph.ids) and every a: Id {
@@ -98,8 +98,8 @@ proof fn leftovers_by_id<Id: Key + Copy + Owned, Other: Key + Copy + Owned, Labe
   found: Leftovers<Id, Other>,
   here: Side<Id>,
   there: Side<Other>,
-  graph: Graph<Id, Label>,
-  other_graph: Graph<Other, Label>,
+  graph: LabeledGraph<Id, Label>,
+  other_graph: LabeledGraph<Other, Label>,
   edges: [network.Edge],
   matched: Matching,
   pairs: [(Id, Other)],

@@ -2,7 +2,7 @@
 // plain model. Its arguments are a number of nodes, the most neighbors for a hub, a seed, and
 // perhaps a number of kinds, and after that a number of labels.
 
-import align { Alignment, Graph, LabeledAlignment, Options }
+import align { Alignment, Graph, LabeledAlignment, LabeledGraph, Options }
 import random
 import ./model { Case, Plain }
 
@@ -75,8 +75,8 @@ fn give_labels(edit rng: random.Rng, edit case: Case, count: Size) {
 }
 
 // The nodes are added in a random order, so that partners don't have the same numbers inside.
-fn graph_of<Label: Key + Copy + Owned>(edit rng: random.Rng, plain: Plain) -> Graph<Int, Label> {
-  var graph = Graph<Int, Label>.new(), nodes = List.filled_by(plain.leads_to.size, node => node)
+fn graph_of(edit rng: random.Rng, plain: Plain) -> Graph<Int> {
+  var graph = Graph<Int>.new(), nodes = List.filled_by(plain.leads_to.size, node => node)
   rng.shuffle(edit nodes)
   for from in nodes {
     graph.add_node(from)
@@ -93,8 +93,8 @@ fn graph_of<Label: Key + Copy + Owned>(edit rng: random.Rng, plain: Plain) -> Gr
 }
 
 fn solve(edit rng: random.Rng, case: Case) -> Alignment<Int, Int> {
-  left = graph_of<()>(edit rng, case.left)
-  right = graph_of<()>(edit rng, case.right)
+  left = graph_of(edit rng, case.left)
+  right = graph_of(edit rng, case.right)
   if case.left.kinds.is_empty() {
     return align.graphs(left, right, case.trusted, case.options, (a, b) => {
       model.could_match(a, b, case.modulus)
@@ -112,8 +112,15 @@ fn solve(edit rng: random.Rng, case: Case) -> Alignment<Int, Int> {
   )
 }
 
-fn labeled_graph_of(edit rng: random.Rng, plain: Plain) -> Graph<Int, Int> {
-  var graph = graph_of<Int>(edit rng, plain)
+fn labeled_graph_of(edit rng: random.Rng, plain: Plain) -> LabeledGraph<Int, Int> {
+  var graph = LabeledGraph<Int, Int>.new()
+  var nodes = List.filled_by(plain.leads_to.size, node => node)
+  rng.shuffle(edit nodes)
+  for from in nodes {
+    graph.add_node(from)
+    for to in plain.leads_to[from] { graph.add_one_way(from, to) }
+  }
+
   for (from, to), labels in plain.labels {
     for label in labels { graph.add_one_way(from, to, label) }
   }

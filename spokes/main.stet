@@ -2,7 +2,7 @@
 // and what became of them. Its arguments are a layout, and the numbers of hubs, of neighbors, and
 // of those that share each label, as in "shuffled 3 200000 2".
 
-import align { Doubt, Graph }
+import align { Doubt, LabeledGraph }
 import random
 
 // All but the first are shuffled.
@@ -32,10 +32,10 @@ fn Star.labels(self, hub: Int, node: Int, is_right: Bool) -> List<Int> {
   }
 }
 
-fn Star.graph(self, edit rng: random.Rng, is_right: Bool) -> Graph<Int, Int> {
+fn Star.graph(self, edit rng: random.Rng, is_right: Bool) -> LabeledGraph<Int, Int> {
   var edges = List.filled_by(@neighbors * @hubs, at => (-1 - at % @hubs, at / @hubs))
   if @layout is not :tidy { rng.shuffle(edit edges) }
-  var graph = Graph<Int, Int>.new()
+  var graph = LabeledGraph<Int, Int>.new()
   for (hub, node) in edges {
     end = if @layout is :bundled and not is_right { 0 } else { node }
     for label in @labels(hub, node, is_right) { graph.add_edge(hub, end, label) }

@@ -1,4 +1,4 @@
-import align { Alignment, Edge, Graph, LabelChange, Match }
+import align { Alignment, Edge, Graph, LabelChange, LabeledGraph, Match }
 import ./sketch { changes, edge_text, graph, labeled, pairs }
 
 // The changes between two graphs, when a with 1 and b with 2 are trusted.
@@ -47,7 +47,7 @@ data Line { quantity: Int, positions: List<Text> }
 
 test "the sides may have different types of id, and a label may be a record" {
   (two, four) = (Line { quantity: 2, positions: [] }, Line { quantity: 4, positions: ["rear"] })
-  var left = Graph<Text, Line>.new(), right = Graph<Int, Line>.new()
+  var left = LabeledGraph<Text, Line>.new(), right = LabeledGraph<Int, Line>.new()
   left.add_one_way("kit", "bolt", two)
   right.add_one_way(1, 2, four)
   found = align.graphs_with_labels(left, right, [("kit", 1), ("bolt", 2)])
@@ -63,7 +63,8 @@ test "the sides may have different types of id, and a label may be a record" {
 
 // A new type parameter or a new field would break this caller.
 test "a program that gives no labels may write out its types and take its answer apart" {
-  left: Graph<Text> = graph("a")
+  var left: Graph<Text> = Graph.new<Text>()
+  left.add_node("a")
   found: Alignment<Text, Text> = align.graphs<Text, Text>(left, graph("1"), pairs("a=1"))
   expect found
     == align.graphs_with_kinds<Text, Text, Int>(left, graph("1"), pairs("a=1"), _ => 0, _ => 0)

@@ -1,7 +1,8 @@
 // Replays each answer on a slow, plain model of the spec, which shares no code with the package.
 
 import align {
-  Alignment, Edge, Graph, LabelChange, LabeledAlignment, LabeledMatch, Leftovers, Options,
+  Alignment, Edge, Graph, LabelChange, LabeledAlignment, LabeledGraph, LabeledMatch, Leftovers,
+  Options,
 }
 import random
 
@@ -23,8 +24,8 @@ data Case {
   options: Options,
 }
 
-fn Plain.graph<Label: Key + Copy + Owned>(self) -> Graph<Int, Label> {
-  var graph = Graph<Int, Label>.new()
+fn Plain.graph(self) -> Graph<Int> {
+  var graph = Graph<Int>.new()
   for (from, to) in @arcs {
     if @arcs.has((to, from)) { graph.add_edge(from, to) } else { graph.add_one_way(from, to) }
   }
@@ -33,8 +34,10 @@ fn Plain.graph<Label: Key + Copy + Owned>(self) -> Graph<Int, Label> {
   graph
 }
 
-fn Plain.labeled_graph(self) -> Graph<Int, Int> {
-  var graph = @graph<Int>()
+fn Plain.labeled_graph(self) -> LabeledGraph<Int, Int> {
+  var graph = LabeledGraph<Int, Int>.new()
+  for (from, to) in @arcs { graph.add_one_way(from, to) }
+  for node in 0..@size { graph.add_node(node) }
   for (from, to), labels in @labels {
     for label in labels {
       if @labels_on(to, from).has(label) {
@@ -135,8 +138,8 @@ fn Case.solve(self) -> LabeledAlignment<Int, Int, Int> {
 }
 
 fn Case.solve_without_labels(self) -> Alignment<Int, Int> {
-  left = @left.graph<()>()
-  right = @right.graph<()>()
+  left = @left.graph()
+  right = @right.graph()
   if @left.kinds.is_empty() {
     return align.graphs(left, right, @trusted, @options, (a, b) => not @banned.has((a, b)))
   }

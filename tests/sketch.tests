@@ -1,6 +1,6 @@
 // Lets a test write a small graph as text.
 
-import align { Alignment, Edge, Graph, LabeledAlignment }
+import align { Alignment, Edge, Graph, LabeledAlignment, LabeledGraph }
 
 // In "a-b b>c d", a and b are joined both ways, b leads to c, and d has no edges.
 pub fn graph(sketch: Str) -> Graph<Text> {
@@ -19,8 +19,8 @@ pub fn graph(sketch: Str) -> Graph<Text> {
 }
 
 // The same, but in "a-b:red b>c", the edge between a and b has a label.
-pub fn labeled(sketch: Str) -> Graph<Text, Text> {
-  var built = Graph<Text, Text>.new()
+pub fn labeled(sketch: Str) -> LabeledGraph<Text, Text> {
+  var built = LabeledGraph<Text, Text>.new()
   for word in sketch.words() {
     (edge, label) = word.cut(':')
     if edge.cut('-') is (from, some(to)) {
