@@ -443,6 +443,13 @@ pub fn graphs_with_labels<Left: Key + Copy + Owned, Right: Key + Copy + Owned, L
     Stage { left, right, matches: result.plain_matches() }.has_second_votes(result.matches)
   }
 
+  // However many labels agree, a match never rests on fewer neighbors than half the votes needed.
+  claim if succeeds {
+    every each in result.plain_matches() {
+      2 * each.evidence.size >= options.min_votes or trusted.has((each.left, each.right))
+    }
+  }
+
   // The rest are the claims of `graphs_with_kinds`. A pair's votes include its second ones.
   claim if succeeds {
     every each in result.matches {
@@ -605,6 +612,11 @@ pub fn graphs_with_labels<Left: Key + Copy + Owned, Right: Key + Copy + Owned, L
     )
     numbered.same_changes(left_side, right_side, settled, relabeled, found.changed_labels)
     numbered.same_second_votes(found.matches)
+    numbered.stage.rests_on_neighbors(
+      trusted,
+      options,
+      (a, b) => left_kind(a) == right_kind(b) and could_match(a, b),
+    )
   }
 
   found

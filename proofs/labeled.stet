@@ -71,6 +71,31 @@ proof fn LabeledGraph.label_is_on_edge(self, from: Int, to: Int, label: Label) {
   claim if @carries_at(from, to, label) { network.leads(@edges, from, to) }
 }
 
+proof fn Stage.at_most_two_each(self, a: Left, b: Right) {
+  claim @votes(a, b) <= 2 * @voter_count(a, b)
+
+  prove every voter in @matches { not @seconds(voter, a, b) or @votes_for(voter, a, b) }
+  prove @second_count(a, b) <= @voter_count(a, b)
+}
+
+proof fn Stage.rests_on_neighbors(
+  self,
+  trusted: [(Left, Right)],
+  options: Options,
+  could_match: pure fn(Left, Right) -> Bool,
+) {
+  require @matches.size <= 1 << 56, @is_earned(trusted, options, could_match)
+  claim every each in @matches {
+    2 * each.evidence.size >= options.min_votes or trusted.has((each.left, each.right))
+  }
+
+  prove every at, each in @matches {
+    2 * each.evidence.size >= options.min_votes or trusted.has((each.left, each.right))
+  } by {
+    @before(at).at_most_two_each(each.left, each.right)
+  }
+}
+
 // Whether the numbered edge from x to y has just the labels of a graph's edge from a to b.
 spec fn Numbered.stands_for<Left: Key + Copy + Owned, Right: Key + Copy + Owned, Label: Key + Copy + Owned, Id: Key + Copy + Owned>(
   self,
