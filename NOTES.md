@@ -18,6 +18,7 @@ None.
 - A pair that votes casts a second vote if the two edges share a label in the same direction, and never more than two. Two edges without labels share none.
 - Second votes count wherever votes do, but no label lets a pair past my kinds or my test.
 - Each direction's labels are compared by themselves, and gaining or losing one is a change. Two directions with the same labels before, and the same after, make one two-way entry. So does a loop. No direction is listed twice.
+- The labels in a change are in no promised order.
 - The list of changed labels depends only on the graphs and the matches, trusted ones too. The other lists of edges ignore labels.
 - A pair whose kinds differ is treated just as one that fails my test. It's never accepted, it's nobody's rival, and no doubt names it.
 - My test is never asked about two nodes of different kinds.
@@ -27,6 +28,7 @@ None.
 - The doubtful nodes are the unmatched ones that still have a candidate with at least one vote. The other unmatched nodes are in a list of their own.
 - An edge at an unmatched node is listed apart from those that are surely on one side only, since the node may be new or just unrecognized. Both lists depend only on the graphs and the matches.
 - Time and memory stay roughly in proportion to the graphs and their labels, at a hub too, whatever the sizes of the kinds, however common the labels, and in any order of input. README.md has the two exceptions.
+- A program that gives no labels needs no edit for them: `Graph`, `graphs`, `graphs_with_kinds` and their answers have no type parameter or field for labels.
 - A pair has to lead by the margin even when no rival has a vote, so it needs at least as many votes as the margin.
 - A trusted pair that's given twice counts once.
 - Edges between the same two nodes are merged, so two opposite one-way edges are reported as one two-way edge. So is a loop, however it was added.

@@ -29,7 +29,7 @@ farm may be 4
 demo/main.stet is a longer example, with a test of which nodes could match, evidence and changed roads.
 
 ## How it decides
-An accepted pair casts one **vote** for each pair of its neighbors whose edges lead the same way. `add_edge` leads both ways and `add_one_way` one, and a graph may have both. A pair's **rivals** are the other pairs of unmatched nodes that share a node with it and pass your test. A pair is accepted when it has enough votes and leads every rival by the margin. Then it votes too, until no more can be accepted.
+An accepted pair casts one **vote** for each pair of its neighbors whose edges lead the same way. `add_edge` leads both ways and `add_one_way` one, and a graph may have both. Edges that share a [label](#labels) earn a second vote. A pair's **rivals** are the other pairs of unmatched nodes that share a node with it and pass your test. A pair is accepted when it has enough votes and leads every rival by the margin. Then it votes too, until no more can be accepted.
 
 | `align.graphs` takes | |
 |-|-|
@@ -47,7 +47,7 @@ An accepted pair casts one **vote** for each pair of its neighbors whose edges l
 | `left.unmatched_edges` | Edges with an unmatched end, which can't be compared. |
 | `right.…` | The same four for the right graph. |
 
-In a tree or a road map, few nodes ever get two votes. There, use `min_votes: 1` with kinds or a strict `could_match`. A match is never taken back, so raise the margin where a wrong one would be costly.
+In a tree or a road map, few nodes ever get two votes. There, give labels, or use `min_votes: 1` with kinds or a strict `could_match`. A match is never taken back, so raise the margin where a wrong one would be costly.
 
 ## Kinds
 If a node's partner must have the same category, description or name, give that as its **kind**. `align.graphs_with_kinds` takes a function for each side, after the trusted pairs, and is otherwise the same. Both return one type, which can be any that an id can be.
@@ -83,8 +83,54 @@ A pair whose kinds differ is treated just as one that fails your test. A trusted
 
 **Prefer kinds to a test whenever the test would be `==`.** A test has to be asked about each candidate, so at a hub, the stricter it is, the longer you wait. With kinds, a node's candidates are only looked for among those of its kind. Keep `could_match` for what isn't an equality, such as being near. If you give both, a pair has to pass both, and the test is only asked about nodes of one kind.
 
+## Labels
+If your edges have names or quantities, build a `LabeledGraph` and call `align.graphs_with_labels`. Both graphs have one type of label, which can be any that an id can be. Here one road was renamed.
+
+```stet
+import local/align { LabeledGraph }
+
+fn main() {
+  var before = LabeledGraph<Text, Text>.new(), after = LabeledGraph<Int, Text>.new()
+  before.add_edge("inn", "mill", "Mill Lane")
+  before.add_edge("inn", "quay", "Quay Road")
+  before.add_edge("mill", "quay")
+  after.add_edge(1, 2, "Mill Lane")
+  after.add_edge(1, 3, "Harbor Road")
+  after.add_edge(2, 3)
+
+  found = align.graphs_with_labels(before, after, [("inn", 1)])
+  for each in found.matches[1..] {
+    Console.print("{each.left} is {each.right}, by {each.evidence} and again by {each.second_votes}")
+  }
+
+  for change in found.changed_labels {
+    road = "{change.left.from} to {change.left.to}"
+    Console.print("{road}: {change.left_labels.join(", ")} is now {change.right_labels.join(", ")}")
+  }
+}
+```
+```text
+mill is 2, by [0] and again by [0]
+quay is 3, by [0, 1] and again by []
+inn to quay: Quay Road is now Harbor Road
+```
+A match votes for the same pairs whatever the labels. It casts a **second vote** if the two edges share a label in the same direction, and never more than two. Second votes count wherever votes do.
+
+**One neighbor can now supply both of the default two votes,** as the inn does for the mill. So one wrong match, or a common label that agrees by chance, can be enough for another. To insist on two neighbors, use `min_votes: 3`.
+
+A label belongs to a direction, and `add_edge` puts it on both. An edge that's added again keeps every label that it was given, and one that's added without a label loses none.
+
+After the trusted pairs, `graphs_with_labels` takes `options`, `could_match`, `left_kind` and `right_kind`, which are all optional. No label takes a pair past your kinds or your test. Its answer has all that `graphs` returns, and two things more:
+
+| It also returns | |
+|-|-|
+| A match's `second_votes` | The items of its `evidence` that voted twice. |
+| `changed_labels` | Edges between matched nodes that both graphs have, but with different labels. Gaining or losing one is a change. Each has the edge in both graphs, as `left` and `right`, and all its labels, as `left_labels` and `right_labels`. |
+
+Each direction is compared by itself. Two that changed alike make one two-way entry, and so does a loop. The other lists of edges ignore labels.
+
 ## Speed
-Memory is roughly in proportion to the graphs, even with hubs. These are from bench/main.stet, on one core, and the memory includes the input.
+Memory is roughly in proportion to the graphs and their labels, even with hubs. These are from bench/main.stet, on one core, and the memory includes the input.
 
 | Each graph | Nodes | Trusted | Matched rightly | Wrongly | Time | Memory |
 |-|-:|-:|-:|-:|-:|-:|
@@ -94,36 +140,42 @@ Memory is roughly in proportion to the graphs, even with hubs. These are from be
 | A catalog with 8 parts used everywhere | 1,000,000 | 10 | 1,000,000 | 0 | 2 s | 420 MB |
 | A catalog with common fasteners, 1% lost, and a test of 50 categories | 600,000 | 2% | 479,269 | 5 | 5 s | 300 MB |
 | The same, with 200,000 descriptions as kinds | 600,000 | 2% | 487,752 | 0 | 3 s | 360 MB |
+| The same, with no kinds or test | 600,000 | 2% | 445,553 | 11 | 6 s | 280 MB |
+| The same, with 12 quantities as labels, 2% changed | 600,000 | 2% | 587,159 | 40 | 14 s | 590 MB |
+| A road grid, 1% lost, with 5,000 names as labels, 2% changed | 1,000,000 | 2% | 996,459 | 0 | 6 s | 700 MB |
 
 A few hubs don't make it slow, whatever order the input is in, and however the two graphs use them. Nor do kinds, whether they're few and large or many and small. 200,000 neighbors of three hubs, known only by their kinds, take up to a second or two. Millions of tiny kinds in a random order outgrow the processor's cache: 6 million such neighbors, in kinds of two, took 86 s, and 11 s in a tidy order.
 
+Nor do labels, whether a hub has a few common ones or very many rare ones. 200,000 neighbors known only by their labels take about half a second at one hub, and a second or two at three, or up to 7 s if they're tied in many small groups. Labels that have all changed cost the most: a dense graph took six times as long as without them.
+
 In two known cases, the time does grow with the square of a hub's size:
 - **A strict test among very many nodes of one kind.** Without kinds, that's all of them. Each of a hub's neighbors that has no other support yet has to be tested against all of the other hub's neighbors of its kind. With a test that's just `==`, that took 0.6 s for 20,000 neighbors and 20 s for 100,000.
-- **Nodes known only by their mix of dozens of hubs.** For 20,000 nodes that each use about 7 of 20 hubs at random, it took 5 s, and for twice as many, 20 s.
+- **Nodes known only by their mix of dozens of hubs.** For 20,000 nodes that each use about 7 of 20 hubs at random, it took 5 s, and for twice as many, 20 s. Each label at a hub counts as a hub here.
 
-The two graphs together must have fewer than 2^32 nodes.
+The two graphs together must have fewer than 2^32 nodes, and fewer than 2^32 different labels.
 
 ## What's proved
-These are claims on `align.graphs` and `align.graphs_with_kinds` themselves, in terms of your own ids, edges, kinds and test. With kinds, a pair only passes your test, or counts as a rival or a candidate, if its nodes are of the same kind. rules.stet defines their words, and proofs/ has the lemmas.
+These are claims on `align.graphs`, `align.graphs_with_kinds` and `align.graphs_with_labels` themselves, in terms of your own ids, edges, labels, kinds and test. With labels, votes include second votes. With kinds, a pair only passes your test, or counts as a rival or a candidate, if its nodes are of the same kind. rules.stet defines their words, and proofs/ has the lemmas.
 - No node is matched twice.
 - Two nodes of different kinds are never matched, unless you trusted that pair.
 - Every trusted pair is in the answer, unchanged, and before any other match. They're refused exactly when one names an unknown node or two contradict each other, and the refusal names the first pair at fault and what's wrong with it.
 - Any other match passed your test, had enough votes, and led every rival on both sides by the margin, **at the moment it was accepted**.
-- Its evidence lists each earlier match that voted for it, once and in order, and nothing else.
+- Its evidence lists each earlier match that voted for it, once and in order, and nothing else. `second_votes` has just those of them that cast a second vote. So it rests on at least half as many neighbors as the votes that you ask for.
 - The search always stops, and when it does, no other pair could be accepted.
 - Each unmatched node is listed once, as doubtful or unsupported, and no matched node is. `extra_edges` and `unmatched_edges` have just the edges that the table above says.
 - An unsupported node has no candidate with a vote. A doubt names a candidate that no other beats, with its true votes, and a reason that does stop the pair.
+- `changed_labels` has each direction whose labels changed, once, and nothing else. An entry has the right ends in both graphs and all the labels on each side, each once. It's two-way just when it's true of both directions.
 
-Adding a node or an edge to a `Graph` is proved to add just that.
+Adding a node, an edge or a label to a graph is proved to add just that.
 
 The proofs stop here:
-- They're about calls that return. That a call doesn't panic is only tested. Indexes, sums, the limit on nodes and a `panic` call for an impossible state are checked at run time.
-- The code is generic, and is proved for the types, kinds and tests that this folder gives it. Those are Int ids with any Int kinds and any set of passing pairs (proved.stet), and the ids, kinds and tests of its programs, such as the demo.
+- They're about calls that return. That a call doesn't panic is only tested. Indexes, sums, the limits on nodes and labels, and `panic` calls for impossible states are checked at run time.
+- The code is generic, and is proved for the types, kinds and tests that this folder gives it. Those are Int ids with any Int labels, any Int kinds and any set of passing pairs (proved.stet), and the ids, kinds and tests of its programs, such as the demo.
 
 ## What's only tested
-- That no edge is listed twice, and the order of the lists.
+- That no edge is listed twice in `extra_edges` or `unmatched_edges`, and the order of the lists.
 - That strong pairs go before weak ones.
 - That your test is never asked about two nodes of different kinds.
 - Accuracy and time.
 
-Two plain models replay each step of an answer, with kinds and without, and check the proved rules again as they go. tests/model.tests takes generated graphs of up to 36 nodes, and is the one that checks that strong pairs go first. replay/ takes graphs with hubs, where the search uses its shortcuts. test/large.sh runs that on 50,000 nodes, and checks accuracy and time on the benchmark's shapes. catalogs/ draws parts catalogs that are listed in a tidy order, or whose editions use their hubs differently. Its tests replay small ones, and test/catalogs.sh times large ones. test/hubs.sh times a hub's neighbors that are known only by their kinds. Memory was only measured by hand.
+Two plain models replay each step of an answer, with kinds and labels and without, and check the proved rules again as they go. tests/model.tests takes generated graphs of up to 36 nodes, and is the one that checks that strong pairs go first. replay/ takes graphs with hubs, where the search uses its shortcuts. test/large.sh runs that on 50,000 nodes, and checks accuracy and time on the benchmark's shapes. catalogs/ draws parts catalogs that are listed in a tidy order, or whose editions use their hubs differently. Its tests replay small ones, and test/catalogs.sh times large ones. test/hubs.sh times a hub's neighbors that are known only by their kinds, and test/spokes.sh those known only by their labels. Memory was only measured by hand.
