@@ -6,9 +6,7 @@ part leftovers, rules, proofs/align, proofs/doubts, proofs/leftovers, proofs/lab
 
 import ./changes { Change, are_all_changes, has_entry, is_changed, is_mirrored }
 import ./kinds { Kinds }
-import ./labels {
-  LabeledEdge, Labels, are_among, are_labeled_alike, are_labels_on, carries, labels_are_on_edges,
-}
+import ./labels { LabeledEdge, Labels, are_among, are_labeled_alike, are_labels_on, carries }
 import ./lists { Lists }
 import ./matching {
   Matching, Pair, no_neighbor_between, second_votes_of_one_more, votes_of_one_more,
@@ -411,9 +409,7 @@ fn without_second_votes<Left: Key + Copy + Owned, Right: Key + Copy + Owned>(
 
   var plain = List<Match<Left, Right>>()
   plain.reserve_exact(matches.size)
-  for at, each in take matches {
-    invariant plain == (old matches)[..at].map(done => done.plain())
-
+  for each in take matches {
     plain.push(Match { left: each.left, right: each.right, evidence: each.evidence })
   }
 

@@ -3,7 +3,7 @@
 part proofs/changes
 
 import ./labels { Label, LabeledEdge, Labels, are_labels_on, carries }
-import ./matching { Matching, no_neighbor_between }
+import ./matching { Matching }
 import ./network { Network, Node, leads, outward }
 import ./votes { Edges }
 
@@ -24,7 +24,6 @@ internal fn find(network: Network, labels: Labels, matching: Matching) -> List<C
 
     from = u32(number)
     links = network.links(from)
-    proof entries_are_edges(edges, matching, from)
     for at, link in links {
       invariant lists_up_to(
         found,
@@ -34,7 +33,6 @@ internal fn find(network: Network, labels: Labels, matching: Matching) -> List<C
         if at == 0 { 0 } else { links[at - 1].neighbor + 1 },
       )
 
-      proof no_neighbor_between(network.edges, links, from, at)
       to = link.neighbor
       forth = difference(network, labels, matching, from, to) else continue
       back = difference(network, labels, matching, to, from)

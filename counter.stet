@@ -21,7 +21,7 @@ part proofs/counter
 
 import random
 import ./kinds { Kind }
-import ./labels { Label, alike_by_ways, are_labeled_alike, labels_are_on_edges, ways_with }
+import ./labels { Label, are_labeled_alike, ways_with }
 import ./lists { Lists, Source }
 import ./matching { Matching, Pair, links_give_second_votes, links_give_votes }
 import ./network { Link, Network, Node, Ways, reversed, ways_between }
@@ -90,7 +90,6 @@ internal fn Counter.poll(
   // A sample of the lists usually shows who will lead, and its votes say how many more to tally.
   var poll = Poll {}
   sampled = min(unshared + (total - unshared) / 4 + 2, short)
-  prove are_tallied(@counts, @counted, @lists, node, @voters, 0)
   @tally(network, node, 0, sampled)
   if @counted.max_by(each => @counts[each]) is some(likely) and matching.is_free(likely) {
     @consider(edit poll, network, matching, node, likely, sampled, could_match)
@@ -213,8 +212,6 @@ fn Counter.label_lists(edit self, node: Node, from: Int) -> List<LabelList> {
 
   var found = List<LabelList>()
   for at in from..@voters.size {
-    invariant has_label_lists(found, @voters, @lists, node, from, at)
-
     :second(_, neighbor) = @voters[at].vote else continue
     hub = @voters[at].partner
     marks = @lists.labels.between(node, neighbor)
@@ -309,8 +306,6 @@ fn Counter.consider_list(
   while next < groups.size and @voters.size - at > poll.cutoff(@bar) {
     invariant next <= groups.size and is_roster(groups, @lists, pairs, source, kind)
     invariant poll.is_honest(edges, pairs, @bar, node, could_match)
-    invariant covers_more(old poll, poll, @bar)
-    invariant covers_lighter(poll, @lists, pairs, @bar, node, could_match, @voters, at, source)
     invariant every i in 0..next {
       covers_all(poll, edges, pairs, @bar, node, could_match, groups[i])
     }
@@ -461,16 +456,11 @@ inline fn Counter.second_voter(self, node: Node, neighbor: Node, partner: Node) 
       == earn_second_vote(edges, node, neighbor, other, partner)
   }
 
-  proof labels_imply_edges(@lists, node, neighbor, partner)
   if @lists.labels.is_empty() { return none }
   marks = @lists.labels.between(node, neighbor)
   if marks.is_empty() { return none }
   var weight: Size = 0
-  for at, mark in marks {
-    invariant every each in marks[..at] {
-      @lists.size_of(partner, each.label, @lists.kinds.kind_of(node)) <= weight
-    }
-
+  for mark in marks {
     weight = max(weight, @lists.marks(partner, mark.label, like: node).size)
   }
 
@@ -527,19 +517,6 @@ inline fn Counter.tally(edit self, network: Network, node: Node, from: Int, to: 
       if @counts[link.neighbor] == 0 { @counted.push(link.neighbor) }
       @counts[link.neighbor] += 1
     }
-
-    prove every other: Node {
-      is_counted(
-        @counts,
-        @counted,
-        @lists,
-        node,
-        other,
-        backers(edges, @voters, from + done + 1, other),
-      )
-    } by {
-      one_more_voter(edges, @voters, from + done, other)
-    }
   }
 }
 
@@ -554,13 +531,7 @@ fn add_votes(edit counts: List<u32>, edit counted: List<Node>, candidates: [Node
       and ((counts.get(other) else 0) == 0 or counted.has(other))
   }
 
-  for at, candidate in candidates {
-    invariant every other: Node {
-      (counts.get(other) else 0)
-          == ((old counts).get(other) else 0) + Int(candidates[..at].has(other))
-        and ((counts.get(other) else 0) == 0 or counted.has(other))
-    }
-
+  for candidate in candidates {
     if counts[candidate] == 0 { counted.push(candidate) }
     counts[candidate] += 1
   }

@@ -107,7 +107,6 @@ pub fn Labels.new(node_count: Size, edges: [LabeledEdge]) -> Labels {
   var of_nodes = group_by_node(node_count, edges)
   for node, edit marks in of_nodes {
     invariant every n in 0..node { are_marks_of(of_nodes[n], edges, n) }
-    invariant every n in node..node_count { has_labels_of(of_nodes[n], edges, n) }
 
     spec unsorted = marks
     marks.sort_by(mark => (mark.neighbor, mark.label))

@@ -35,12 +35,7 @@ internal fn Lists.new(take kinds: Kinds, take labels: Labels) -> Lists {
   claim identical(result.kinds, old kinds) and identical(result.labels, old labels)
 
   var by_label = List<List<Mark>>()
-  for node in 0..labels.of_nodes.size {
-    invariant by_label.size == node
-    invariant every n, marks in by_label { are_by_label(marks, kinds, labels.edges, n) }
-
-    by_label.push(sorted_by_label(kinds, labels, u32(node)))
-  }
+  for node in 0..labels.of_nodes.size { by_label.push(sorted_by_label(kinds, labels, u32(node))) }
 
   Lists { kinds, labels, by_label }
 }

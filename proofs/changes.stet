@@ -60,12 +60,6 @@ spec fn lists_up_to(
     }
 }
 
-proof fn entries_are_edges(edges: Edges, matching: Matching, a: Node) {
-  claim every b: Node {
-    not has_entry(edges, matching, a, b) or leads(edges.all, a, b)
-  }
-}
-
 // Two entries with the same ends are for opposite directions.
 pub proof fn never_overlap(one: Change, other: Change, edges: Edges, matching: Matching) {
   require one.is_true(edges, matching), other.is_true(edges, matching)

@@ -157,25 +157,6 @@ proof fn one_more_voter(edges: Edges, voters: [Voter], at: Int, other: Node) {
     == backers(edges, voters, at, other) + Int(voters[at].backs(edges, other))
 }
 
-proof fn labels_imply_edges(lists: Lists, node: Node, neighbor: Node, partner: Node) {
-  edges = lists.edges()
-
-  claim every other: Node {
-    earn_second_vote(edges, node, neighbor, other, partner)
-      == are_labeled_alike(edges.labeled, node, neighbor, other, partner)
-  }
-
-  prove every other: Node {
-    earn_second_vote(edges, node, neighbor, other, partner)
-      == are_labeled_alike(edges.labeled, node, neighbor, other, partner)
-  } by {
-    labels_are_on_edges(edges.labeled, edges.all, node, neighbor)
-    labels_are_on_edges(edges.labeled, edges.all, neighbor, node)
-    labels_are_on_edges(edges.labeled, edges.all, other, partner)
-    labels_are_on_edges(edges.labeled, edges.all, partner, other)
-  }
-}
-
 // A voter backs a candidate by one of its lists, and so backs any that's on it in the same way.
 proof fn backs_by_a_list(edges: Edges, voter: Voter, a: Node, b: Node) {
   require voter.backs(edges, a)
@@ -188,8 +169,6 @@ proof fn backs_by_a_list(edges: Edges, voter: Voter, a: Node, b: Node) {
   match voter.vote {
     :first(_) => { prove voter.reads(edges, Source { hub: voter.partner }) }
     :second(node, neighbor) => {
-      alike_by_ways(edges.labeled, node, neighbor, a, voter.partner)
-      alike_by_ways(edges.labeled, node, neighbor, b, voter.partner)
       prove every label: Label {
         ways_with(edges.labeled, node, neighbor, label) == 0
           or voter.reads(edges, Source { hub: voter.partner, label })
@@ -264,11 +243,7 @@ proof fn fewer_backers(edges: Edges, voters: [Voter], from: Int, to: Int, a: Nod
   claim backers(edges, voters, to, a) - backers(edges, voters, from, a)
     <= backers(edges, voters, to, b) - backers(edges, voters, from, b)
 
-  if to > from {
-    fewer_backers(edges, voters, from, to - 1, a, b)
-    one_more_voter(edges, voters, to - 1, a)
-    one_more_voter(edges, voters, to - 1, b)
-  }
+  if to > from { fewer_backers(edges, voters, from, to - 1, a, b) }
 }
 
 // Each voter that's left can add at most one vote.
@@ -424,7 +399,6 @@ proof fn heavier_cant_matter(
     covers_list(poll, edges, pairs, bar, node, could_match, source)
   }
 
-  prove covers_backed(poll, edges, pairs, bar, node, could_match, voters, at)
   rest_cant_matter(poll, edges, pairs, bar, node, could_match, voters, at)
 }
 
@@ -500,7 +474,6 @@ proof fn voter_is_done(
     backers(edges, voters, at + 1, other) == 0
       or poll.covers(bar, other, support(edges, pairs, node, other, could_match))
   } by {
-    one_more_voter(edges, voters, at, other)
     if voters[at].backs(edges, other) { backs_by_a_list(edges, voters[at], other, other) }
   }
 }

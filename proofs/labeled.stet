@@ -52,7 +52,6 @@ proof fn both_are_among<Left: Key + Copy + Owned, Right: Key + Copy + Owned, Lab
   require holds_both(left, right, edges), holds_both_labels(left, right, names, labeled)
   claim are_among(labeled, edges)
 
-  split = left.ids.size
   prove every edge in labeled {
     network.leads(edges, edge.from, edge.to)
       and (not edge.is_two_way or network.leads(edges, edge.to, edge.from))
@@ -60,22 +59,13 @@ proof fn both_are_among<Left: Key + Copy + Owned, Right: Key + Copy + Owned, Lab
     label = names.key_at(edge.label)
     prove carries_named(labeled, names, edge.from, edge.to, label)
     prove not edge.is_two_way or carries_named(labeled, names, edge.to, edge.from, label)
-    left.label_is_on_edge(edge.from, edge.to, label)
-    left.label_is_on_edge(edge.to, edge.from, label)
-    right.label_is_on_edge(edge.from - split, edge.to - split, label)
-    right.label_is_on_edge(edge.to - split, edge.from - split, label)
   }
-}
-
-proof fn LabeledGraph.label_is_on_edge(self, from: Int, to: Int, label: Label) {
-  claim if @carries_at(from, to, label) { network.leads(@edges, from, to) }
 }
 
 proof fn Stage.at_most_two_each(self, a: Left, b: Right) {
   claim @votes(a, b) <= 2 * @voter_count(a, b)
 
   prove every voter in @matches { not @seconds(voter, a, b) or @votes_for(voter, a, b) }
-  prove @second_count(a, b) <= @voter_count(a, b)
 }
 
 proof fn Stage.rests_on_neighbors(
@@ -128,12 +118,6 @@ proof fn Numbered.same_labels(
   require @is_faithful(), @names(l, r, a, b), @names(l_end, r_end, a_end, b_end)
   claim @stands_for(l, l_end, @stage.left, a, a_end)
     and @stands_for(r, r_end, @stage.right, b, b_end)
-
-  prove every label: Label {
-    @stage.left.carries(a, a_end, label) == carries_named(@edges.labeled, @labels, l, l_end, label)
-      and @stage.right.carries(b, b_end, label)
-        == carries_named(@edges.labeled, @labels, r, r_end, label)
-  }
 }
 
 proof fn Numbered.same_second_vote(self, at: Int, l: Node, r: Node, a: Left, b: Right) {
@@ -148,11 +132,6 @@ proof fn Numbered.same_second_vote(self, at: Int, l: Node, r: Node, a: Left, b: 
 
   @same_labels(l, r, a, b, pair.left, pair.right, voter.left, voter.right)
   @same_labels(pair.left, pair.right, voter.left, voter.right, l, r, a, b)
-  prove are_labeled_alike(@edges.labeled, l, pair.left, r, pair.right) == is_cast
-  labels_are_on_edges(@edges.labeled, @edges.all, l, pair.left)
-  labels_are_on_edges(@edges.labeled, @edges.all, pair.left, l)
-  labels_are_on_edges(@edges.labeled, @edges.all, r, pair.right)
-  labels_are_on_edges(@edges.labeled, @edges.all, pair.right, r)
 }
 
 proof fn Numbered.same_second_count(self, l: Node, r: Node, a: Left, b: Right) {
@@ -215,7 +194,6 @@ proof fn Numbered.same_second_votes(self, labeled: [LabeledMatch<Left, Right>]) 
     })
   } by {
     pair = @pairs[position]
-    prove @stage.matches[position] == each.plain()
     prove every at in 0..@pairs.size {
       are_labeled_alike(@edges.labeled, pair.left, @pairs[at].left, pair.right, @pairs[at].right)
         == @stage.seconds(@stage.matches[at], each.left, each.right)
@@ -281,8 +259,6 @@ proof fn Numbered.same_partner(
   } else {
     if left.number(a) is some(x) { matched.partner_of(x) is none }
   }
-
-  @has_both_sides(left, right, matched)
 }
 
 proof fn Numbered.same_relabeling(
@@ -299,14 +275,11 @@ proof fn Numbered.same_relabeling(
   claim @stage.is_relabeled(a, b) == is_changed(@edges, matched, x, y)
 
   @same_partner(left, right, matched, a)
-  @same_partner(left, right, matched, b)
   if @stage.partner(a) is some(c)
       and @stage.partner(b) is some(d)
       and matched.partner_of(x) is some(from)
       and matched.partner_of(y) is some(to) {
     @same_labels(x, from, a, c, y, to, b, d)
-    prove network.leads(@edges.all, x, y) == @stage.left.leads(a, b)
-    prove network.leads(@edges.all, from, to) == @stage.right.leads(c, d)
     prove changes.have_same_labels(@edges.labeled, x, y, from, to) == every label: Label {
       @stage.left.carries(a, b, label) == @stage.right.carries(c, d, label)
     }
@@ -330,12 +303,6 @@ proof fn Numbered.same_names<Left: Key + Copy + Owned, Right: Key + Copy + Owned
   claim every label: Label { labels.has(label) == graph.carries(a, b, label) }
   claim changes.have_same_labels(@edges.labeled, x, y, y, x)
     == every label: Label { labels.has(label) == graph.carries(b, a, label) }
-
-  prove every label: Label { labels.has(label) == graph.carries(a, b, label) } by {
-    if @labels.position(label) is some(number) and number < 1 << 32 {
-      prove labels.has(label) == numbers.has(u32(number))
-    }
-  }
 }
 
 proof fn Numbered.same_change(
@@ -356,14 +323,11 @@ proof fn Numbered.same_change(
   @same_partner(left, right, matched, b)
   @same_relabeling(left, right, matched, x, y, a, b)
   @same_relabeling(left, right, matched, y, x, b, a)
-  prove @stage.partner(a) == c and @stage.partner(b) == d
   if matched.partner_of(x) is some(from) and matched.partner_of(y) is some(to) {
     @same_labels(x, from, a, c, y, to, b, d)
     @same_labels(y, to, b, d, x, from, a, c)
     @same_names(named.left_labels, change.labels.left, x, y, @stage.left, a, b)
     @same_names(named.right_labels, change.labels.right, from, to, @stage.right, c, d)
-    prove @stage.is_described(a, b, named)
-    prove @stage.is_described(b, a, named) == is_mirrored(@edges, matched, x, y)
   }
 }
 
@@ -391,25 +355,11 @@ proof fn Numbered.same_changes(
       }
     }
   } by {
-    @same_partner(left, right, matched, a)
-    @same_partner(left, right, matched, b)
     if left.number(a) is some(x) and left.number(b) is some(y) {
       @same_relabeling(left, right, matched, u32(x), u32(y), a, b)
       prove has_entry(@edges, matched, u32(x), u32(y))
         or (has_entry(@edges, matched, u32(y), u32(x))
           and is_mirrored(@edges, matched, u32(y), u32(x)))
-      if found.find_where(
-        change => (change.from == x and change.to == y)
-          or (change.is_two_way and change.from == y and change.to == x)
-      ) is some(at) {
-        prove named[at].left.leads(a, b)
-      }
-    }
-  }
-
-  prove every a: Left {
-    every b: Left {
-      every change in named { not change.left.leads(a, b) or @stage.is_relabeled(a, b) }
     }
   }
 

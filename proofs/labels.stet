@@ -56,16 +56,10 @@ proof fn merged_marks_are_right(
   claim are_marks_of(merged, edges, node)
 
   prove has_labels_of(sorted, edges, node)
-  prove has_labels_of(merged, edges, node)
 }
 
 pub proof fn alike_by_ways(edges: [LabeledEdge], a: Node, a_end: Node, b: Node, b_end: Node) {
   claim are_labeled_alike(edges, a, a_end, b, b_end) == any label: Label {
     (ways_with(edges, a, a_end, label) & ways_with(edges, b, b_end, label)) != 0
   }
-}
-
-pub proof fn labels_are_on_edges(labeled: [LabeledEdge], edges: [Edge], a: Int, b: Int) {
-  require are_among(labeled, edges)
-  claim every label: Label { not carries(labeled, a, b, label) or leads(edges, a, b) }
 }
