@@ -178,4 +178,4 @@ The proofs stop here:
 - That your test is never asked about two nodes of different kinds.
 - Accuracy and time.
 
-Two plain models replay each step of an answer, with kinds and labels and without, and check the proved rules again as they go. tests/model.tests takes generated graphs of up to 36 nodes, and is the one that checks that strong pairs go first. replay/ takes graphs with hubs, where the search uses its shortcuts. test/large.sh runs that on 50,000 nodes, and checks accuracy and time on the benchmark's shapes. catalogs/ draws parts catalogs that are listed in a tidy order, or whose editions use their hubs differently. Its tests replay small ones, and test/catalogs.sh times large ones. test/hubs.sh times a hub's neighbors that are known only by their kinds, and test/spokes.sh those known only by their labels. Memory was only measured by hand.
+Two plain models replay each step of an answer, with kinds and labels and without, and check the proved rules again as they go. tests/model.tests takes generated graphs of up to 36 nodes, and is the one that checks that strong pairs go first. replay/ takes graphs with hubs, where the search uses its shortcuts. test/large.sh runs that on 50,000 nodes, and checks accuracy and time on the benchmark's shapes. test/labels.sh does both with labels. catalogs/ draws parts catalogs that are listed in a tidy order, or whose editions use their hubs differently. Its tests replay small ones, and test/catalogs.sh times large ones. test/hubs.sh times a hub's neighbors that are known only by their kinds, and test/spokes.sh those known only by their labels. Memory was only measured by hand.
