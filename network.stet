@@ -197,14 +197,15 @@ pub fn Network.degree(self, node: Node) -> Size {
   links.size
 }
 
-// The directions in which a node is joined to another, or 0 if they aren't neighbors.
+// The directions in which a node is joined to another, or 0 if they aren't neighbors. It only reads
+// the first node's links, which stay in the cache while a caller asks about one node many times.
 pub fn Network.ways(self, node: Node, neighbor: Node) -> Ways {
   claim result == ways_between(@edges, node, neighbor)
 
-  @ways_among(@links(node), node, neighbor)
+  search(@links(node), neighbor)
 }
 
-// The same, for a caller that already has the node's links.
+// The same, for a caller that has the node's links, and asks about the same neighbors many times.
 internal inline fn Network.ways_among(self, links: [Link], node: Node, neighbor: Node) -> Ways {
   proved require are_links_of(links, @edges, node)
   claim result == ways_between(@edges, node, neighbor)

@@ -362,7 +362,9 @@ fn Search.announce(edit self, network: Network, lists: Lists, matching: Matching
   proved require edges.all == network.edges
   claim has_announced(old self, self, edges, pairs, taken)
 
+  // The neighbors' standings are scattered, and it's quicker to wait for all of them at once.
   links = network.links(taken)
+  for link in links { @standings.prefetch(link.neighbor) }
   for at, link in links {
     invariant every node: Node {
       is_taken(pairs, node)
