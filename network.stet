@@ -49,6 +49,18 @@ pub spec fn degree_of(edges: [Edge], node: Int) -> Int {
   neighbors_below(edges, node, 1 << 32)
 }
 
+// Whether a node has just one neighbor, not counting itself.
+pub spec fn has_one_neighbor(edges: [Edge], node: Node) -> Bool {
+  opaque
+  any neighbor: Node { is_only_neighbor(edges, node, neighbor) }
+}
+
+pub spec fn is_only_neighbor(edges: [Edge], node: Node, neighbor: Node) -> Bool {
+  neighbor != node and ways_between(edges, node, neighbor) != 0 and every other: Node {
+    other == node or other == neighbor or ways_between(edges, node, other) == 0
+  }
+}
+
 pub spec fn as_ways(is_outward: Bool, is_inward: Bool) -> Ways {
   if is_outward {
     if is_inward { both_ways } else { outward }
@@ -195,6 +207,16 @@ pub fn Network.degree(self, node: Node) -> Size {
   links = @links(node)
   proof one_link_each(links, @edges, node, 1 << 32)
   links.size
+}
+
+pub fn Network.is_dead_end(self, node: Node) -> Bool {
+  claim result == has_one_neighbor(@edges, node)
+
+  match @links(node) {
+    [only] => only.neighbor != node
+    [one, other] => one.neighbor == node or other.neighbor == node
+    else => false
+  }
 }
 
 // The directions in which a node is joined to another, or 0 if they aren't neighbors. It only reads

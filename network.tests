@@ -14,6 +14,7 @@ test "a network has just the edges that it was given" (given: List<(Corner, Corn
     }
 
     expect network.links(u32(node)) == expected
+    expect network.is_dead_end(u32(node)) == (expected.count(link => link.neighbor != node) == 1)
   }
 }
 
