@@ -11,7 +11,7 @@ import ./lists { Lists }
 import ./matching {
   Matching, Pair, no_neighbor_between, second_votes_of_one_more, votes_of_one_more,
 }
-import ./network { Network, Node }
+import ./network { Network, Node, has_one_neighbor }
 import ./poll { Bar, Candidate, Poll, wins }
 import ./search
 import ./votes {
@@ -153,6 +153,7 @@ fn LabeledGraph.number(edit self, take id: Id) -> Node {
 
 pub type Positive = Int where it >= 1
 
+// A new field here would break any caller's pattern that lists these.
 pub data Options {
   // The fewest votes that a pair needs.
   min_votes: Positive = 2,
@@ -160,7 +161,9 @@ pub data Options {
   margin: Positive = 1,
 }
 
-fn Options.bar(self) -> Bar { Bar { min_votes: @min_votes, margin: @margin } }
+fn Options.bar(self, match_dead_ends: Bool = false) -> Bar {
+  Bar { min_votes: @min_votes, margin: @margin, match_dead_ends }
+}
 
 // Two nodes that stand for the same thing. The evidence has the positions, in Alignment.matches, of
 // the earlier matches that voted for this one, in rising order. A trusted pair has none.
@@ -219,12 +222,16 @@ BadPair is Shown {
 
 // Aligns two graphs, starting from the trusted pairs. Any other pair has to pass could_match, which
 // may be asked about a pair any number of times. A pair that fails it is nobody's rival.
+//
+// A dead end is a node with just one neighbor, not counting itself. With match_dead_ends, a pair of
+// two of them needs one vote in place of min_votes. It still has to lead by the margin.
 pub fn graphs<Left: Key + Copy + Owned, Right: Key + Copy + Owned>(
   left: Graph<Left>,
   right: Graph<Right>,
   trusted: [(Left, Right)],
   options: Options = Options {},
   could_match: pure fn(Left, Right) -> Bool = any_pair,
+  match_dead_ends: Bool = false,
 ) -> Alignment<Left, Right> fails BadPair {
   claim terminates
 
@@ -298,7 +305,8 @@ pub fn graphs<Left: Key + Copy + Owned, Right: Key + Copy + Owned>(
     )
   }
 
-  found = graphs_with_kinds(left, right, trusted, _ => (), _ => (), options, could_match)
+  found =
+    graphs_with_kinds(left, right, trusted, _ => (), _ => (), options, could_match, match_dead_ends)
   proof Stage {
     left: left.inner,
     right: right.inner,
@@ -319,6 +327,7 @@ pub fn graphs_with_kinds<Left: Key + Copy + Owned, Right: Key + Copy + Owned, Ki
   right_kind: pure fn(Right) -> Kind,
   options: Options = Options {},
   could_match: pure fn(Left, Right) -> Bool = any_pair,
+  match_dead_ends: Bool = false,
 ) -> Alignment<Left, Right> fails BadPair {
   claim terminates
 
@@ -397,7 +406,7 @@ pub fn graphs_with_kinds<Left: Key + Copy + Owned, Right: Key + Copy + Owned, Ki
   }
 
   found = graphs_with_labels(
-    left.inner, right.inner, trusted, options, could_match, left_kind, right_kind,
+    left.inner, right.inner, trusted, options, could_match, left_kind, right_kind, match_dead_ends,
   )
   Alignment { matches: without_second_votes(found.matches), left: found.left, right: found.right }
 }
@@ -426,6 +435,7 @@ pub fn graphs_with_labels<Left: Key + Copy + Owned, Right: Key + Copy + Owned, L
   could_match: pure fn(Left, Right) -> Bool = any_pair,
   left_kind: pure fn(Left) -> Kind = one_kind,
   right_kind: pure fn(Right) -> Kind = one_kind,
+  match_dead_ends: Bool = false,
 ) -> LabeledAlignment<Left, Right, Label> fails BadPair {
   claim terminates
 
@@ -526,7 +536,7 @@ pub fn graphs_with_labels<Left: Key + Copy + Owned, Right: Key + Copy + Owned, L
   proof both_are_among(left, right, names, both.edges, both_labels.edges)
   lists = Lists(Kinds(both, left.ids.map(left_kind) + right.ids.map(right_kind)), both_labels)
   kinds = lists.kinds
-  bar = options.bar()
+  bar = options.bar(match_dead_ends)
   spec trusted_count = matched.pairs.size
   polls = search.extend(edit matched, both, lists, bar, (one, other) => {
     passes(left_side, right_side, kinds, could_match, one, other)

@@ -22,7 +22,7 @@ pub data Edge<Id> { from: Id, to: Id, is_two_way: Bool }
 pub data Doubt<Id, Other> { node: Id, candidate: Other, votes: Size, reason: Reason<Id, Other> }
 
 pub type Reason<Id, Other> =
-  // The pair has fewer votes than min_votes, or than the margin.
+  // The pair has fewer votes than the margin, or than min_votes if it needs that many.
   | too_few_votes
   // The node has another candidate, with this many votes, which the pair doesn't lead by the
   // margin.
@@ -41,7 +41,7 @@ fn leftovers<Id: Key + Copy + Owned, Other: Key + Copy + Owned>(
   spec end = here.first + here.ids.size
   proved require search.are_only_for_unmatched(polls, matched)
   claim result.has_nodes(here, matched, end) and result.has_edges(here, both.edges, matched, end, 0)
-  claim result.reports(here, there, polls, bar)
+  claim result.reports(here, there, both.edges, polls, bar)
 
   var found = Leftovers<Id, Other> {
     doubtful: [],
@@ -56,7 +56,7 @@ fn leftovers<Id: Key + Copy + Owned, Other: Key + Copy + Owned>(
       and found.has_edges(here, both.edges, matched, number, 0)
 
     node = u32(number)
-    found.add_node(here, there, matched, polls, bar, node)
+    found.add_node(here, there, both, matched, polls, bar, node)
     found.add_edges(here, both, matched, node)
   }
 
@@ -68,17 +68,18 @@ fn Leftovers.add_node<Id: Key + Copy + Owned, Other: Key + Copy + Owned>(
   edit self,
   here: Side<Id>,
   there: Side<Other>,
+  both: Network,
   matched: Matching,
   polls: [Poll],
   bar: Bar,
   node: Node,
 ) {
   proved require search.are_only_for_unmatched(polls, matched), @has_nodes(here, matched, node)
-  proved require @reports(here, there, polls, bar)
-  claim @has_nodes(here, matched, node + 1) and @reports(here, there, polls, bar)
+  proved require @reports(here, there, both.edges, polls, bar)
+  claim @has_nodes(here, matched, node + 1) and @reports(here, there, both.edges, polls, bar)
   claim @extra_edges == old @extra_edges and @unmatched_edges == old @unmatched_edges
 
-  if doubt(here, there, polls, bar, node) is some(doubted) {
+  if doubt(here, there, both, polls, bar, node) is some(doubted) {
     @doubtful.push(doubted)
   } else if matched.is_free(node) {
     @unsupported.push(here.id(node))
@@ -143,19 +144,21 @@ fn Side.edge(self, node: Node, neighbor: Node, ways: network.Ways) -> Edge<Id> {
 fn doubt<Id: Key + Copy + Owned, Other: Key + Copy + Owned>(
   here: Side<Id>,
   there: Side<Other>,
+  both: Network,
   polls: [Poll],
   bar: Bar,
   node: Node,
 ) -> Doubt<Id, Other>? {
   claim (result is none) == (polls.get(node)?.leader is none)
   claim if result is some(found) {
-    here.number(found.node) == Int(node) and found.reports(here, there, polls, bar)
+    here.number(found.node) == Int(node) and found.reports(here, there, both.edges, polls, bar)
   }
 
   best = try polls[node].leader
-  reason: Reason<Id, Other> = if best.votes < bar.fewest_votes() {
+  fewest_votes = bar.fewest_votes(bar.is_lowered(both, node) and bar.is_lowered(both, best.node))
+  reason: Reason<Id, Other> = if best.votes < fewest_votes {
     :too_few_votes
-  } else if polls[node].winner(bar) is none {
+  } else if polls[node].winner(fewest_votes) is none {
     rival = polls[node].best_except(best.node) else panic("only a rival stops a win")
     :other_candidate(there.id(rival.node), rival.votes)
   } else {

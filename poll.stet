@@ -1,25 +1,42 @@
 // Decides which of one node's candidates leads, and whether its lead is clear.
 
 import ./matching { Pair }
-import ./network { Node }
+import ./network { Network, Node, has_one_neighbor }
 import ./votes { Edges, support }
 
 // An unmatched node that passes the caller's test and has at least one vote.
 pub data Candidate { node: Node, votes: Size }
 
-// What it takes to win a poll.
-pub data Bar { min_votes: Int, margin: Int } where min_votes >= 1 and margin >= 1
+// What it takes to win a poll. With match_dead_ends, one vote is enough in a dead end's. A pair has
+// to win the polls of both its nodes, so that only helps a pair of two dead ends.
+pub data Bar { min_votes: Int, margin: Int, match_dead_ends: Bool = false }
+  where min_votes >= 1 and margin >= 1
 
-// The fewest votes that can win. The margin counts too, since a rival may have no votes.
-pub fn Bar.fewest_votes(self) -> Int { max(@min_votes, @margin) }
+// Whether one vote is enough in a node's poll.
+pub fn Bar.is_lowered(self, network: Network, node: Node) -> Bool {
+  @match_dead_ends and network.is_dead_end(node)
+}
+
+// The fewest votes that can win a poll. The margin counts too, since a rival may have no votes.
+pub fn Bar.fewest_votes(self, is_lowered: Bool) -> Int {
+  if is_lowered { @margin } else { max(@min_votes, @margin) }
+}
+
+pub spec fn Bar.is_lowered_at(self, edges: Edges, node: Node) -> Bool {
+  @match_dead_ends and has_one_neighbor(edges.all, node)
+}
+
+pub spec fn Bar.fewest_votes_at(self, edges: Edges, node: Node) -> Int {
+  @fewest_votes(@is_lowered_at(edges, node))
+}
 
 // No candidate has more votes than the leader. The rival is one that it doesn't lead by the margin.
 pub data Poll { leader: Candidate? = none, rival: Candidate? = none }
 
 // The candidate that has enough votes and a clear lead, if there is one.
-pub fn Poll.winner(self, bar: Bar) -> Candidate? {
+pub fn Poll.winner(self, fewest_votes: Int) -> Candidate? {
   leader = try @leader
-  if leader.votes >= bar.fewest_votes() and @rival is none { leader } else { none }
+  if leader.votes >= fewest_votes and @rival is none { leader } else { none }
 }
 
 pub fn Poll.best_except(self, node: Node) -> Candidate? {
@@ -99,7 +116,7 @@ pub spec fn wins(
 ) -> Bool {
   opaque
   most = support(edges, pairs, node, winner, could_match)
-  most >= bar.min_votes and most >= bar.margin and every other: Node {
+  most >= bar.fewest_votes_at(edges, node) and every other: Node {
     other == winner or most - support(edges, pairs, node, other, could_match) >= bar.margin
   }
 }
@@ -115,6 +132,7 @@ pub proof fn winner_wins(
 ) {
   require poll.sums_up(edges, pairs, bar, node, could_match)
   claim every other: Node {
-    wins(edges, pairs, bar, node, other, could_match) == (poll.winner(bar)?.node == other)
+    wins(edges, pairs, bar, node, other, could_match)
+      == (poll.winner(bar.fewest_votes_at(edges, node))?.node == other)
   }
 }

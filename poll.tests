@@ -2,7 +2,7 @@ fn winner_of(all_votes: [Size], min_votes: Int, margin: Int) -> Node? {
   bar = Bar { min_votes, margin }
   var poll = Poll {}
   for node, votes in all_votes { poll.offer(Candidate { node: u32(node), votes }, bar) }
-  poll.winner(bar)?.node
+  poll.winner(bar.fewest_votes(is_lowered: false))?.node
 }
 
 test winner_of {
@@ -21,5 +21,5 @@ test "a candidate that's offered twice isn't its own rival" {
   bar = Bar { min_votes: 1, margin: 1 }
   var poll = Poll {}
   for _ in 0..2 { poll.offer(Candidate { node: 7, votes: 2 }, bar) }
-  expect poll.winner(bar)?.node == 7
+  expect poll.winner(bar.fewest_votes(is_lowered: false))?.node == 7
 }

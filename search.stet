@@ -53,7 +53,8 @@ fn Standing.priority(self) -> u32 {
 
 type Search {
   bar: Bar,
-  // A node with fewer matched neighbors than this has no candidate with enough votes.
+  // A node with fewer matched neighbors than this has no candidate with enough votes, unless the
+  // bar is lowered for it.
   fewest_voters: Int,
   standings: List<Standing>,
   // For each node, those that have to be polled again if it's taken.
@@ -199,9 +200,10 @@ fn Search.start(network: Network, lists: Lists, matching: Matching, bar: Bar) ->
   claim result.standings.size == network.node_count and result.asks_few_enough(lists.edges())
   claim result.has_started(lists.edges(), matching.pairs, matching.pairs)
 
+  usual_votes = bar.fewest_votes(is_lowered: false)
   var search = Search {
     bar,
-    fewest_voters: bar.fewest_votes().ceil_div(if lists.labels.is_empty() { 1 } else { 2 }),
+    fewest_voters: usual_votes.ceil_div(if lists.labels.is_empty() { 1 } else { 2 }),
     standings: List.filled(network.node_count, Standing {}),
     watchers: List.filled(network.node_count, List<Node>()),
     agenda: Agenda(network.node_count),
@@ -292,7 +294,7 @@ fn Search.winner(
   if @standings[node].outcome is :out_of_date {
     poll = @counter.poll(network, matching, node, could_match)
     spec before = self
-    @record(node, poll)
+    @record(node, poll, @bar.fewest_votes(@bar.is_lowered(network, node)))
     proof recording_keeps_current(before, self, edges, pairs, node, poll, could_match)
   }
 
@@ -300,8 +302,8 @@ fn Search.winner(
   if @standings[node].outcome is :won_by(winner) { winner } else { none }
 }
 
-fn Search.record(edit self, node: Node, poll: Poll) {
-  claim has_recorded(old self, self, node, poll) and has_polled(old self, self, node)
+fn Search.record(edit self, node: Node, poll: Poll, fewest_votes: Int) {
+  claim has_recorded(old self, self, node, poll, fewest_votes) and has_polled(old self, self, node)
 
   // If many labels have changed, a node that waited at two votes for each voter would be polled far
   // too early, again and again.
@@ -309,10 +311,10 @@ fn Search.record(edit self, node: Node, poll: Poll) {
   @standings[node].extra_votes = u32(max(most - @standings[node].voters, 0))
   @standings[node].changes = 0
   @standings[node].outcome = :no_winner
-  if poll.winner(@bar) is some(winner) {
+  if poll.winner(fewest_votes) is some(winner) {
     @standings[node].outcome = :won_by(winner)
     @watchers[winner.node].push(node)
-  } else if poll.leader is some(leader) and leader.votes >= @bar.fewest_votes() {
+  } else if poll.leader is some(leader) and leader.votes >= fewest_votes {
     rival = poll.rival else panic("a candidate with enough votes and no rival wins")
     @watchers[leader.node].push(node)
     @watchers[rival.node].push(node)
@@ -390,7 +392,7 @@ fn Search.announce(edit self, network: Network, lists: Lists, matching: Matching
     @standings[link.neighbor].voters += 1
     if lists.labels.has_any(taken, link.neighbor) { @standings[link.neighbor].extra_votes += 1 }
 
-    @reopen(link.neighbor)
+    @reopen(network, link.neighbor)
   }
 
   spec standings = @standings
@@ -402,13 +404,15 @@ fn Search.announce(edit self, network: Network, lists: Lists, matching: Matching
           == if watchers[..at].has(node) { :out_of_date } else { outcome_of(standings, node) }
     }
 
-    if matching.is_free(watcher) { @reopen(watcher) }
+    if matching.is_free(watcher) { @reopen(network, watcher) }
   }
 }
 
-fn Search.reopen(edit self, node: Node) {
+fn Search.reopen(edit self, network: Network, node: Node) {
   edit standing = @standings[node]
   standing.outcome = :out_of_date
   standing.changes += 1
-  if standing.voters >= @fewest_voters { @agenda.put(node, standing.priority()) }
+  if standing.voters >= @fewest_voters or @bar.is_lowered(network, node) {
+    @agenda.put(node, standing.priority())
+  }
 }

@@ -7,27 +7,32 @@ spec fn Leftovers.reports<Id: Key + Copy + Owned, Other: Key + Copy + Owned>(
   self,
   here: Side<Id>,
   there: Side<Other>,
+  edges: [network.Edge],
   polls: [Poll],
   bar: Bar,
 ) -> Bool {
   (every node in @unsupported {
     here.number(node) is some(x) and polls.get(x) is some(poll) and poll.leader is none
-  }) and every each in @doubtful { each.reports(here, there, polls, bar) }
+  }) and every each in @doubtful { each.reports(here, there, edges, polls, bar) }
 }
 
 spec fn Doubt.reports<Id: Key + Copy + Owned, Other: Key + Copy + Owned>(
   self,
   here: Side<Id>,
   there: Side<Other>,
+  edges: [network.Edge],
   polls: [Poll],
   bar: Bar,
 ) -> Bool {
   opaque
   x = here.number(@node) else return false
+  if x >= 1 << 32 { return false }
   poll = polls.get(x) else return false
   best = poll.leader else return false
+  are_dead_ends = has_one_neighbor(edges, u32(x)) and has_one_neighbor(edges, best.node)
   there.is_named(best, @candidate, @votes)
-    and (@reason is :too_few_votes) == (@votes < bar.fewest_votes())
+    and (@reason is :too_few_votes)
+      == (@votes < bar.fewest_votes(bar.match_dead_ends and are_dead_ends))
     and match @reason {
       :too_few_votes => true
       :other_candidate(other, count) =>
@@ -84,7 +89,7 @@ proof fn report_is_true<Id: Key + Copy + Owned, Other: Key + Copy + Owned>(
   could_pair: pure fn(Node, Node) -> Bool,
   open_votes: pure fn(Id, Other) -> Int,
 ) {
-  require found.reports(here, there, polls, options.bar())
+  require found.reports(here, there, edges.all, polls, options.bar())
   require search.are_only_for_unmatched(polls, matched)
   require search.are_true_polls(polls, edges, matched.pairs, options.bar(), could_pair)
   require has_same_support(here, there, edges, matched.pairs, could_pair, open_votes)
@@ -106,7 +111,7 @@ proof fn doubt_is_true<Id: Key + Copy + Owned, Other: Key + Copy + Owned>(
   could_pair: pure fn(Node, Node) -> Bool,
   open_votes: pure fn(Id, Other) -> Int,
 ) {
-  require each.reports(here, there, polls, options.bar())
+  require each.reports(here, there, edges.all, polls, options.bar())
   require search.are_only_for_unmatched(polls, matched)
   require search.are_true_polls(polls, edges, matched.pairs, options.bar(), could_pair)
   require has_same_support(here, there, edges, matched.pairs, could_pair, open_votes)
@@ -139,8 +144,8 @@ proof fn Numbered.explains_leftovers(
   require @is_faithful(), matched.pairs == @pairs, @has_same_test(could_match, could_pair)
   require identical(left.ids, @stage.left.ids), left.first == 0
   require identical(right.ids, @stage.right.ids), right.first == left.ids.size
-  require left_over.reports(left, right, polls, options.bar())
-  require right_over.reports(right, left, polls, options.bar())
+  require left_over.reports(left, right, @edges.all, polls, options.bar())
+  require right_over.reports(right, left, @edges.all, polls, options.bar())
   require search.are_only_for_unmatched(polls, matched)
   require search.are_true_polls(polls, @edges, @pairs, options.bar(), could_pair)
   claim @stage.explains(left_over, right_over, options, could_match)

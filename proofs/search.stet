@@ -60,7 +60,7 @@ spec fn is_blocked(
   opaque
   every other: Node {
     count = support(edges, pairs, node, other, could_match)
-    count < bar.fewest_votes() or any rival: Node {
+    count < bar.fewest_votes_at(edges, node) or any rival: Node {
       rival != other
         and watches(watchers, node, rival)
         and count - support(edges, pairs, node, rival, could_match) < bar.margin
@@ -102,7 +102,8 @@ spec fn Search.is_scheduled(
 // Whether a node with fewer than the fewest voters can't have enough votes.
 spec fn Search.asks_few_enough(self, edges: Edges) -> Bool {
   too_few = @fewest_voters - 1
-  (if edges.labeled.is_empty() { too_few } else { 2 * too_few }) < @bar.fewest_votes()
+  (if edges.labeled.is_empty() { too_few } else { 2 * too_few })
+    < @bar.fewest_votes(is_lowered: false)
 }
 
 spec fn Search.has_polls_due(self, edges: Edges, pairs: [Pair], turn: Node?) -> Bool {
@@ -348,13 +349,20 @@ proof fn winners_have_votes(
   claim every node: Node {
     every winner: Node {
       if wins(edges, pairs, bar, node, winner, could_match) {
-        not is_taken(pairs, winner) and votes(edges, pairs, node, winner) >= bar.fewest_votes()
+        not is_taken(pairs, winner)
+          and votes(edges, pairs, node, winner) >= bar.fewest_votes_at(edges, node)
       }
     }
   }
 }
 
-spec fn has_recorded(before: Search, after: Search, node: Node, poll: Poll) -> Bool {
+spec fn has_recorded(
+  before: Search,
+  after: Search,
+  node: Node,
+  poll: Poll,
+  fewest_votes: Int,
+) -> Bool {
   after.bar == before.bar
     and after.standings.size == before.standings.size
     and identical(after.counter, before.counter)
@@ -366,12 +374,12 @@ spec fn has_recorded(before: Search, after: Search, node: Node, poll: Poll) -> B
         not watches(before.watchers, a, b) or watches(after.watchers, a, b)
       }
     })
-    and if poll.winner(before.bar) is some(winner) {
+    and if poll.winner(fewest_votes) is some(winner) {
       outcome_of(after.standings, node) == :won_by(winner)
         and watches(after.watchers, node, winner.node)
     } else {
       outcome_of(after.standings, node) is :no_winner
-        and if poll.leader is some(leader) and leader.votes >= before.bar.fewest_votes() {
+        and if poll.leader is some(leader) and leader.votes >= fewest_votes {
           poll.rival is some(rival)
             and watches(after.watchers, node, leader.node)
             and watches(after.watchers, node, rival.node)
@@ -388,12 +396,16 @@ proof fn recording_keeps_current(
   poll: Poll,
   could_match: pure fn(Node, Node) -> Bool,
 ) {
-  require before.is_current(edges, pairs, could_match), has_recorded(before, after, node, poll)
+  fewest_votes = before.bar.fewest_votes_at(edges, node)
+
+  require before.is_current(edges, pairs, could_match)
+  require has_recorded(before, after, node, poll, fewest_votes)
   require poll.sums_up(edges, pairs, before.bar, node, could_match)
+
   claim after.is_current(edges, pairs, could_match)
 
   winner_wins(poll, edges, pairs, before.bar, node, could_match)
-  prove if poll.winner(before.bar) is none {
+  prove if poll.winner(fewest_votes) is none {
     is_blocked(after.watchers, edges, pairs, after.bar, node, could_match)
   }
 
