@@ -22,6 +22,7 @@ data Case {
   trusted: List<(Int, Int)>,
   banned: Set<(Int, Int)>,
   options: Options,
+  match_dead_ends: Bool = false,
 }
 
 fn Plain.graph(self) -> Graph<Int> {
@@ -92,11 +93,21 @@ fn Case.open_pairs(self, accepted: [(Int, Int)]) -> Map<(Int, Int), Int> {
   open
 }
 
+fn Plain.is_dead_end(self, node: Int) -> Bool {
+  List.filled_by(@size, other => other).count(other => other != node and @joins(node, other)) == 1
+}
+
+fn Case.has_enough(self, pair: (Int, Int), votes: Int) -> Bool {
+  if votes < @options.margin { return false }
+  votes >= @options.min_votes
+    or (@match_dead_ends and @left.is_dead_end(pair.0) and @right.is_dead_end(pair.1))
+}
+
 // The votes of every pair that may be accepted next.
 fn Case.acceptable(self, accepted: [(Int, Int)]) -> Map<(Int, Int), Int> {
   open = @open_pairs(accepted)
   open.filter((pair, votes) => {
-    votes >= @options.min_votes and votes >= @options.margin and open.all((other, other_votes) => {
+    @has_enough(pair, votes) and open.all((other, other_votes) => {
       is_rival = other != pair and (other.0 == pair.0 or other.1 == pair.1)
       not is_rival or votes - other_votes >= @options.margin
     })
@@ -126,6 +137,7 @@ fn Case.solve(self) -> LabeledAlignment<Int, Int, Int> {
       },
       a => @left.kinds.get(a),
       b => @right.kinds.get(b),
+      @match_dead_ends,
     )
   }
 
@@ -141,7 +153,14 @@ fn Case.solve_without_labels(self) -> Alignment<Int, Int> {
   left = @left.graph()
   right = @right.graph()
   if @left.kinds.is_empty() {
-    return align.graphs(left, right, @trusted, @options, (a, b) => not @banned.has((a, b)))
+    return align.graphs(
+      left,
+      right,
+      @trusted,
+      @options,
+      (a, b) => not @banned.has((a, b)),
+      @match_dead_ends,
+    )
   }
 
   align.graphs_with_kinds(
@@ -155,6 +174,7 @@ fn Case.solve_without_labels(self) -> Alignment<Int, Int> {
       if @left.kinds[a] != @right.kinds[b] { panic("the test was asked about two kinds") }
       not @banned.has((a, b))
     },
+    @match_dead_ends,
   )
 }
 
@@ -194,7 +214,7 @@ fn mirror(pairs: [(Int, Int)]) -> List<(Int, Int)> { pairs.map(((a, b)) => (b, a
 
 fn Case.mirrored(self) -> Case {
   banned = Set.of(mirror(@banned.keys()))
-  Case { left: @right, right: @left, trusted: mirror(@trusted), banned, options: @options }
+  Case { ..self, left: @right, right: @left, trusted: mirror(@trusted), banned }
 }
 
 fn Case.check_unmatched(self, pairs: [(Int, Int)], found: Leftovers<Int, Int>) {
@@ -207,7 +227,7 @@ fn Case.check_unmatched(self, pairs: [(Int, Int)], found: Leftovers<Int, Int>) {
     expect doubt.votes > 0 and open.get((doubt.node, doubt.candidate)) == doubt.votes
     expect open.all((pair, votes) => pair.0 != doubt.node or votes <= doubt.votes)
 
-    has_enough = doubt.votes >= @options.min_votes and doubt.votes >= @options.margin
+    has_enough = @has_enough((doubt.node, doubt.candidate), doubt.votes)
     expect has_enough == (doubt.reason is not :too_few_votes)
     (rival, rival_votes) = match doubt.reason {
       :too_few_votes => continue
@@ -351,6 +371,47 @@ test "on random editions with labels, every step follows the rules" (seed: u64) 
   }
 }
 
+// Hangs some new nodes on the first few. Now and then one has a loop or a second neighbor, or is on
+// another node, in just one edition.
+fn with_dead_ends(edit rng: random.Rng, take case: Case) -> Case {
+  first = max(case.left.size, case.right.size)
+  size = first + 1 + rng.below(6)
+  (case.left.size, case.right.size) = (size, size)
+  for node in first..size {
+    holder = if rng.chance(0.7) { rng.below(4) } else { rng.below(node) }
+    (from, to) = if rng.chance(0.5) { (holder, node) } else { (node, holder) }
+    is_two_way = rng.chance(0.6)
+    case.left.hang(edit rng, node, (from, to), is_two_way)
+    case.right.hang(edit rng, node, (from, to), is_two_way)
+  }
+
+  case.options = Options { min_votes: 1 + rng.below(4), margin: 1 + rng.below(5) / 4 }
+  case.match_dead_ends = true
+  case
+}
+
+fn Plain.hang(edit self, edit rng: random.Rng, node: Int, arc: (Int, Int), is_two_way: Bool) {
+  if rng.chance(0.9) { @join(arc.0, arc.1, is_two_way) }
+  if rng.chance(0.2) { @join(node, node, is_two_way) }
+  if rng.chance(0.15) { @join(rng.below(node), node, is_two_way) }
+}
+
+fn check_with_dead_ends(edit rng: random.Rng, plain: Case) {
+  var case = with_dead_ends(edit rng, plain)
+  if rng.chance(0.4) { case = with_kinds(edit rng, case) }
+  if rng.chance(0.5) { case = with_labels(edit rng, case) }
+  check(case)
+}
+
+test "on random editions with dead ends, every step follows the rules" (seed: u64) {
+  set_time_limit(120s)
+  var rng = random.new(seed)
+  for size in 7..14 {
+    case = random_case(edit rng, size)
+    check_with_dead_ends(edit rng, case)
+  }
+}
+
 // With most nodes trusted from the start, the hubs have enough voters for their polls to be put
 // off.
 fn case_with_hubs(edit rng: random.Rng) -> Case {
@@ -386,6 +447,13 @@ test "with such hubs and labels, every step follows the rules" (seed: u64) {
   check(with_labels(edit rng, case))
 }
 
+test "with such hubs and dead ends, every step follows the rules" (seed: u64) {
+  set_time_limit(120s)
+  var rng = random.new(seed)
+  case = case_with_hubs(edit rng)
+  check_with_dead_ends(edit rng, case)
+}
+
 type Few = u8 where it < 5
 type Small = Int where 1 <= it <= 3
 
@@ -399,7 +467,9 @@ test "on any two tiny graphs, every step follows the rules" (
   for (from, to, is_two_way) in left_edges { left.join(from, to, is_two_way) }
   for (from, to, is_two_way) in right_edges { right.join(from, to, is_two_way) }
   options = Options { min_votes, margin }
-  check(Case { left, right, trusted: [(0, 0), (1, 1)], banned: Set(), options })
+  for match_dead_ends in [false, true] {
+    check(Case { left, right, trusted: [(0, 0), (1, 1)], banned: Set(), options, match_dead_ends })
+  }
 }
 
 fn tiny_labeled(edges: [(Few, Few, Bool, Small?)]) -> Plain {
@@ -422,5 +492,7 @@ test "on any two tiny graphs with labels, every step follows the rules" (
 ) {
   (left, right) = (tiny_labeled(left_edges), tiny_labeled(right_edges))
   options = Options { min_votes, margin }
-  check(Case { left, right, trusted: [(0, 0), (1, 1)], banned: Set(), options })
+  for match_dead_ends in [false, true] {
+    check(Case { left, right, trusted: [(0, 0), (1, 1)], banned: Set(), options, match_dead_ends })
+  }
 }
