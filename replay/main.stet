@@ -1,6 +1,7 @@
 // Aligns two editions of a generated graph that has hubs, and checks every step of the answer on a
 // plain model. Its arguments are a number of nodes, the most neighbors for a hub, a seed, and
-// perhaps a number of kinds, and after that a number of labels.
+// perhaps a number of kinds, and after that a number of labels. A last word of "dead_ends" adds
+// many of those, and turns on the option for them.
 
 import align { Alignment, Graph, LabeledAlignment, LabeledGraph, Options }
 import random
@@ -46,6 +47,29 @@ fn random_case(edit rng: random.Rng, size: Size, hub_size: Size) -> Case {
   if rng.chance(0.2) { trusted.push((size - 1, size - 2)) }
   options = Options { min_votes: 1 + rng.below(3), margin: 1 + rng.below(4) / 3 }
   Case { left, right, modulus: 1 + rng.below(2) * rng.below(20), trusted, options }
+}
+
+// Adds nodes that hang on a hub or on any other node. Now and then one has a loop or a second
+// neighbor in just one edition.
+fn give_dead_ends(edit rng: random.Rng, edit case: Case, count: Size) {
+  case.match_dead_ends = true
+  for _ in 0..count {
+    node = case.left.leads_to.size
+    holder = rng.below(if rng.chance(0.1) { hub_count } else { node })
+    (from, to) = if rng.chance(0.5) { (holder, node) } else { (node, holder) }
+    is_two_way = rng.chance(0.6)
+    add_dead_end(edit rng, edit case.left, from, to, is_two_way)
+    add_dead_end(edit rng, edit case.right, from, to, is_two_way)
+  }
+}
+
+fn add_dead_end(edit rng: random.Rng, edit plain: Plain, from: Int, to: Int, is_two_way: Bool) {
+  node = plain.leads_to.size
+  plain.leads_to.push(Set())
+  plain.leads_from.push(Set())
+  plain.join(from, to, is_two_way)
+  if rng.chance(0.1) { plain.join(node, node, is_two_way) }
+  if rng.chance(0.1) { plain.join(rng.below(node), node, is_two_way) }
 }
 
 // The first kinds are much the largest. Now and then a node's kind differs between the editions.
@@ -96,9 +120,14 @@ fn solve(edit rng: random.Rng, case: Case) -> Alignment<Int, Int> {
   left = graph_of(edit rng, case.left)
   right = graph_of(edit rng, case.right)
   if case.left.kinds.is_empty() {
-    return align.graphs(left, right, case.trusted, case.options, (a, b) => {
-      model.could_match(a, b, case.modulus)
-    })
+    return align.graphs(
+      left,
+      right,
+      case.trusted,
+      case.options,
+      (a, b) => model.could_match(a, b, case.modulus),
+      case.match_dead_ends,
+    )
   }
 
   align.graphs_with_kinds(
@@ -109,6 +138,7 @@ fn solve(edit rng: random.Rng, case: Case) -> Alignment<Int, Int> {
     b => case.right.kinds[b],
     case.options,
     (a, b) => model.could_match(a, b, case.modulus),
+    case.match_dead_ends,
   )
 }
 
@@ -137,6 +167,7 @@ fn solve_labeled(edit rng: random.Rng, case: Case) -> LabeledAlignment<Int, Int,
     (a, b) => model.could_match(a, b, case.modulus),
     a => case.left.kinds.get(a),
     b => case.right.kinds.get(b),
+    case.match_dead_ends,
   )
 }
 
@@ -149,7 +180,9 @@ Usage is Shown {
 }
 
 fn main() {
-  args = Env.args()
+  var args = Env.args()
+  has_dead_ends = args.last() is some(word) and word.utf8_lossy() == "dead_ends"
+  if has_dead_ends { _ = args.pop() }
   [size_text, hub_text, seed_text, ..] = args else fail Usage {}
   size = size_text.to_int() else fail Usage {}
   hub_size = hub_text.to_int() else fail Usage {}
@@ -157,6 +190,7 @@ fn main() {
   if not 0 <= hub_size <= size - hub_count or size > 100_000_000 { fail Usage {} }
 
   var case = random_case(edit rng, size, hub_size)
+  if has_dead_ends { give_dead_ends(edit rng, edit case, size / 3) }
   if args.get(3) is some(count_text) {
     count = count_text.to_int() else fail Usage {}
     if not 1 <= count <= size or args.size > 5 { fail Usage {} }

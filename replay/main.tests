@@ -27,6 +27,35 @@ test "with labels too, every step follows the rules" (seed: u64) {
   model.replay_labeled(case, solve_labeled(edit rng, case))
 }
 
+test "with dead ends too, every step follows the rules" (seed: u64) {
+  set_time_limit(120s)
+  var rng = random.new(seed)
+  var case = random_case(edit rng, 200, hub_size: 180)
+  case.options.min_votes += rng.below(3)
+  give_dead_ends(edit rng, edit case, 70)
+  count = [2, 4, 200][rng.below(3)]
+  if rng.chance(0.5) { give_kinds(edit rng, edit case, count) }
+  if rng.chance(0.5) {
+    give_labels(edit rng, edit case, count)
+    model.replay_labeled(case, solve_labeled(edit rng, case))
+  } else {
+    model.replay(case, solve(edit rng, case))
+  }
+}
+
+test "the model refuses an answer that has the option for dead ends the other way" {
+  var rng = random.new(1)
+  var on = random_case(edit rng, 200, hub_size: 180)
+  on.options = Options { min_votes: 2, margin: 1 }
+  give_dead_ends(edit rng, edit on, 70)
+  off = Case { ..on, match_dead_ends: false }
+  expect model.replay(off, solve(edit rng, on)) fails Broken { rule: "it had enough votes", .. }
+  expect model.replay(on, solve(edit rng, off)) fails Broken {
+    rule: "its doubt gives a true reason",
+    ..,
+  }
+}
+
 test "the model refuses an answer that ignores the labels, or leaves out a change" {
   var rng = random.new(1)
   var case = random_case(edit rng, 200, hub_size: 180)

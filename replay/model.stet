@@ -41,6 +41,7 @@ pub data Case {
   modulus: Size,
   trusted: List<(Int, Int)>,
   options: Options,
+  match_dead_ends: Bool = false,
 }
 
 pub fn could_match(a: Int, b: Int, modulus: Size) -> Bool { a % modulus == b % modulus }
@@ -104,11 +105,19 @@ fn View.mirrored(self) -> View {
   View { here: @there, there: @here, matched: @taken, taken: @matched }
 }
 
-fn wins(poll: Map<Int, Votes>, candidate: Int, options: Options) -> Bool {
-  votes = poll.get(candidate)?.count() else 0
-  votes >= options.min_votes
-    and votes >= options.margin
-    and poll.all((other, theirs) => other == candidate or votes - theirs.count() >= options.margin)
+fn Plain.is_dead_end(self, node: Int) -> Bool {
+  @leads_to[node].union(@leads_from[node]).count(other => other != node) == 1
+}
+
+fn View.has_enough(self, case: Case, node: Int, candidate: Int, votes: Int) -> Bool {
+  if votes < case.options.margin { return false }
+  votes >= case.options.min_votes
+    or (case.match_dead_ends and @here.is_dead_end(node) and @there.is_dead_end(candidate))
+}
+
+fn leads(poll: Map<Int, Votes>, candidate: Int, margin: Int) -> Bool {
+  votes = poll.get(candidate)?.count() else return false
+  poll.all((other, theirs) => other == candidate or votes - theirs.count() >= margin)
 }
 
 pub fn replay(case: Case, found: Alignment<Int, Int>) fails Broken {
@@ -137,8 +146,11 @@ pub fn replay_labeled(case: Case, found: LabeledAlignment<Int, Int, Int>) fails 
       view = View { here: case.left, there: case.right, matched: lefts, taken: rights }
       poll = view.poll(each.left, case.modulus)
       other_poll = view.mirrored().poll(each.right, case.modulus)
-      check(wins(poll, each.right, case.options), "its partner led its other candidates", each.left)
-      check(wins(other_poll, each.left, case.options), "it led its partner's others", each.left)
+      margin = case.options.margin
+      check(leads(poll, each.right, margin), "its partner led its other candidates", each.left)
+      check(leads(other_poll, each.left, margin), "it led its partner's others", each.left)
+      has_enough = view.has_enough(case, each.left, each.right, poll[each.right].count())
+      check(has_enough, "it had enough votes", each.left)
       Votes { first, second } = poll[each.right]
       check(each.evidence == first.sorted(), "its evidence is its voters", each.left)
       check(each.second_votes == second.sorted(), "its second votes are listed", each.left)
@@ -174,7 +186,7 @@ fn View.check_nodes(self, case: Case, found: Leftovers<Int, Int>) {
     check(is_best, "its doubt names its best candidate", doubt.node)
 
     // The reason also shows that the search was right to stop.
-    has_enough = doubt.votes >= case.options.min_votes and doubt.votes >= case.options.margin
+    has_enough = @has_enough(case, doubt.node, doubt.candidate, doubt.votes)
     is_right = match doubt.reason {
       :too_few_votes => not has_enough
       :other_candidate(other, votes) => has_enough
