@@ -1,6 +1,7 @@
 // Aligns two editions of a large generated graph, and prints the time and how many matches are
 // right. Its arguments are a shape and a number of nodes, as in "roads 1000000". To label
 // the edges, add a number of labels and the percentage that change, as in "roads 1000000 5000 2".
+// A last word of "dead_ends" turns on the option for those.
 
 import align { Alignment, Graph, LabeledGraph, Options }
 import random
@@ -177,16 +178,31 @@ fn solve(
   left: Graph<Int>,
   right: Graph<Int>,
   trusted: [(Int, Int)],
+  match_dead_ends: Bool,
 ) -> Alignment<Int, Int> {
   if shape is :categories | :descriptions {
     var rng = random.new(2)
     count = if shape is :categories { 50 } else { size / 3 }
     labels = List.filled_by(size, _ => "part of type {rng.below(count)}")
     if shape is :categories {
-      return align.graphs(left, right, trusted, Options {}, (a, b) => labels[a] == labels[-b])
+      return align.graphs(
+        left,
+        right,
+        trusted,
+        Options {},
+        (a, b) => labels[a] == labels[-b],
+        match_dead_ends,
+      )
     }
 
-    return align.graphs_with_kinds(left, right, trusted, a => labels[a], b => labels[-b])
+    return align.graphs_with_kinds(
+      left,
+      right,
+      trusted,
+      a => labels[a],
+      b => labels[-b],
+      match_dead_ends: match_dead_ends,
+    )
   }
 
   options = Options { min_votes: if shape is :roads { 1 } else { 2 } }
@@ -197,29 +213,37 @@ fn solve(
     trusted,
     options,
     (a, b) => shape is not :roads or is_near(a, -b, width),
+    match_dead_ends,
   )
 }
 
 data Outcome { right: Size, wrong: Size, doubtful: Size, time: Duration }
 
-fn run(shape: Shape, size: Size, things: [Int]) -> Outcome {
+fn run(shape: Shape, size: Size, things: [Int], match_dead_ends: Bool) -> Outcome {
   editions = generate(shape, size)
   left = graph_of(take editions.left, things, sign: 1)
   right = graph_of(take editions.right, things, sign: -1)
   start = Clock.monotonic()
-  found = solve(shape, size, left, right, things.map(thing => (thing, -thing)))
+  found = solve(shape, size, left, right, things.map(thing => (thing, -thing)), match_dead_ends)
   time = Clock.monotonic() - start
   wrong = found.matches.count(each => each.left != -each.right)
   Outcome { right: found.matches.size - wrong, wrong, doubtful: found.left.doubtful.size, time }
 }
 
 // The labels are all that it has to go on, with no kinds and no test.
-fn run_labeled(shape: Shape, size: Size, things: [Int], labeling: Labeling) -> Outcome {
+fn run_labeled(
+  shape: Shape,
+  size: Size,
+  things: [Int],
+  labeling: Labeling,
+  match_dead_ends: Bool,
+) -> Outcome {
   editions = generate(shape, size)
   left = labeling.graph_of(take editions.left, things, sign: 1)
   right = labeling.graph_of(take editions.right, things, sign: -1)
   start = Clock.monotonic()
-  found = align.graphs_with_labels(left, right, things.map(thing => (thing, -thing)))
+  trusted = things.map(thing => (thing, -thing))
+  found = align.graphs_with_labels(left, right, trusted, match_dead_ends: match_dead_ends)
   time = Clock.monotonic() - start
   wrong = found.matches.count(each => each.left != -each.right)
   Outcome { right: found.matches.size - wrong, wrong, doubtful: found.left.doubtful.size, time }
@@ -234,7 +258,9 @@ Usage is Shown {
 }
 
 fn main() {
-  args = Env.args()
+  var args = Env.args()
+  match_dead_ends = args.last() is some(word) and word.utf8_lossy() == "dead_ends"
+  if match_dead_ends { _ = args.pop() }
   [shape_name, size_text, ..] = args else fail Usage {}
   shape = Shape.from_name(shape_name.utf8_lossy()) else fail Usage {}
   size = size_text.to_int() else fail Usage {}
@@ -242,13 +268,13 @@ fn main() {
 
   trusted = trusted_things(shape, size)
   Outcome { right, wrong, doubtful, time } = if args.size == 2 {
-    run(shape, size, trusted)
+    run(shape, size, trusted, match_dead_ends)
   } else {
     [_, _, count_text, percent_text] = args else fail Usage {}
     count = count_text.to_int() else fail Usage {}
     percent_changed = percent_text.to_int() else fail Usage {}
     if not 1 <= count <= 100_000_000 or not 0 <= percent_changed <= 100 { fail Usage {} }
-    run_labeled(shape, size, trusted, Labeling { count, percent_changed })
+    run_labeled(shape, size, trusted, Labeling { count, percent_changed }, match_dead_ends)
   }
 
   Console.print(
