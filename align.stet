@@ -2,7 +2,13 @@
 
 pub module
 
-part leftovers, rules, proofs/align, proofs/doubts, proofs/leftovers, proofs/labeled
+part leftovers
+part rules
+part proofs/align
+part proofs/doubts
+part proofs/leftovers
+part proofs/labeled
+part proofs/dead_ends
 
 import ./changes { Change, are_all_changes, has_entry, is_changed, is_mirrored }
 import ./kinds { Kinds }
@@ -11,7 +17,7 @@ import ./lists { Lists }
 import ./matching {
   Matching, Pair, no_neighbor_between, second_votes_of_one_more, votes_of_one_more,
 }
-import ./network { Network, Node, has_one_neighbor }
+import ./network { Network, Node, has_one_neighbor, is_only_neighbor }
 import ./poll { Bar, Candidate, Poll, wins }
 import ./search
 import ./votes {
@@ -161,7 +167,7 @@ pub data Options {
   margin: Positive = 1,
 }
 
-fn Options.bar(self, match_dead_ends: Bool = false) -> Bar {
+fn Options.bar(self, match_dead_ends: Bool) -> Bar {
   Bar { min_votes: @min_votes, margin: @margin, match_dead_ends }
 }
 
@@ -273,14 +279,14 @@ pub fn graphs<Left: Key + Copy + Owned, Right: Key + Copy + Owned>(
   // rival by the margin. Its evidence is just the earlier matches that cast those votes.
   claim if succeeds {
     Stage { left: left.inner, right: right.inner, matches: result.matches }.is_earned(
-      trusted, options, could_match,
+      trusted, options, match_dead_ends, could_match,
     )
   }
 
   // The search doesn't stop while some pair could still be accepted.
   claim if succeeds {
     Stage { left: left.inner, right: right.inner, matches: result.matches }.is_final(
-      options, could_match,
+      options, match_dead_ends, could_match,
     )
   }
 
@@ -301,7 +307,7 @@ pub fn graphs<Left: Key + Copy + Owned, Right: Key + Copy + Owned>(
   // An unsupported node has no candidate with a vote, and all that a doubt says is true.
   claim if succeeds {
     Stage { left: left.inner, right: right.inner, matches: result.matches }.explains(
-      result.left, result.right, options, could_match,
+      result.left, result.right, options, match_dead_ends, could_match,
     )
   }
 
@@ -311,7 +317,7 @@ pub fn graphs<Left: Key + Copy + Owned, Right: Key + Copy + Owned>(
     left: left.inner,
     right: right.inner,
     matches: found.matches,
-  }.one_kind_changes_nothing(options, could_match)
+  }.one_kind_changes_nothing(options, match_dead_ends, could_match)
 
   found
 }
@@ -372,6 +378,7 @@ pub fn graphs_with_kinds<Left: Key + Copy + Owned, Right: Key + Copy + Owned, Ki
     Stage { left: left.inner, right: right.inner, matches: result.matches }.is_earned(
       trusted,
       options,
+      match_dead_ends,
       (a, b) => left_kind(a) == right_kind(b) and could_match(a, b),
     )
   }
@@ -379,6 +386,7 @@ pub fn graphs_with_kinds<Left: Key + Copy + Owned, Right: Key + Copy + Owned, Ki
   claim if succeeds {
     Stage { left: left.inner, right: right.inner, matches: result.matches }.is_final(
       options,
+      match_dead_ends,
       (a, b) => left_kind(a) == right_kind(b) and could_match(a, b),
     )
   }
@@ -401,6 +409,7 @@ pub fn graphs_with_kinds<Left: Key + Copy + Owned, Right: Key + Copy + Owned, Ki
       result.left,
       result.right,
       options,
+      match_dead_ends,
       (a, b) => left_kind(a) == right_kind(b) and could_match(a, b),
     )
   }
@@ -408,7 +417,23 @@ pub fn graphs_with_kinds<Left: Key + Copy + Owned, Right: Key + Copy + Owned, Ki
   found = graphs_with_labels(
     left.inner, right.inner, trusted, options, could_match, left_kind, right_kind, match_dead_ends,
   )
-  Alignment { matches: without_second_votes(found.matches), left: found.left, right: found.right }
+  spec labeled = found
+  matches = without_second_votes(found.matches)
+  proof Stage {
+    left: left.inner,
+    right: right.inner,
+    matches: labeled.plain_matches(),
+  }.same_verdicts(
+    matches,
+    labeled.left,
+    labeled.right,
+    trusted,
+    options,
+    match_dead_ends,
+    (a, b) => left_kind(a) == right_kind(b) and could_match(a, b),
+  )
+
+  Alignment { matches, left: found.left, right: found.right }
 }
 
 fn without_second_votes<Left: Key + Copy + Owned, Right: Key + Copy + Owned>(
@@ -449,10 +474,16 @@ pub fn graphs_with_labels<Left: Key + Copy + Owned, Right: Key + Copy + Owned, L
     Stage { left, right, matches: result.plain_matches() }.has_second_votes(result.matches)
   }
 
-  // However many labels agree, a match never rests on fewer neighbors than half the votes needed.
+  // However many labels agree, a match never rests on fewer neighbors than half of min_votes.
+  // Only two dead ends may, with the option on, and even they rest on one.
   claim if succeeds {
     every each in result.plain_matches() {
-      2 * each.evidence.size >= options.min_votes or trusted.has((each.left, each.right))
+      2 * each.evidence.size >= options.min_votes
+        or trusted.has((each.left, each.right))
+        or (match_dead_ends
+          and left.is_dead_end(each.left)
+          and right.is_dead_end(each.right)
+          and not each.evidence.is_empty())
     }
   }
 
@@ -494,6 +525,7 @@ pub fn graphs_with_labels<Left: Key + Copy + Owned, Right: Key + Copy + Owned, L
     Stage { left, right, matches: result.plain_matches() }.is_earned(
       trusted,
       options,
+      match_dead_ends,
       (a, b) => left_kind(a) == right_kind(b) and could_match(a, b),
     )
   }
@@ -501,6 +533,7 @@ pub fn graphs_with_labels<Left: Key + Copy + Owned, Right: Key + Copy + Owned, L
   claim if succeeds {
     Stage { left, right, matches: result.plain_matches() }.is_final(
       options,
+      match_dead_ends,
       (a, b) => left_kind(a) == right_kind(b) and could_match(a, b),
     )
   }
@@ -523,6 +556,7 @@ pub fn graphs_with_labels<Left: Key + Copy + Owned, Right: Key + Copy + Owned, L
       result.left,
       result.right,
       options,
+      match_dead_ends,
       (a, b) => left_kind(a) == right_kind(b) and could_match(a, b),
     )
   }
@@ -573,6 +607,7 @@ pub fn graphs_with_labels<Left: Key + Copy + Owned, Right: Key + Copy + Owned, L
     trusted,
     trusted_count,
     options,
+    match_dead_ends,
     (a, b) => left_kind(a) == right_kind(b) and could_match(a, b),
     (one, other) => passes(left_side, right_side, kinds, could_match, one, other),
   )
@@ -580,6 +615,7 @@ pub fn graphs_with_labels<Left: Key + Copy + Owned, Right: Key + Copy + Owned, L
   proof numbered.stage.only_trusted_fail(
     trusted,
     options,
+    match_dead_ends,
     (a, b) => left_kind(a) == right_kind(b) and could_match(a, b),
   )
 
@@ -613,6 +649,7 @@ pub fn graphs_with_labels<Left: Key + Copy + Owned, Right: Key + Copy + Owned, L
       settled,
       polls,
       options,
+      match_dead_ends,
       (a, b) => left_kind(a) == right_kind(b) and could_match(a, b),
       (one, other) => passes(left_side, right_side, kinds, could_match, one, other),
     )
@@ -621,6 +658,7 @@ pub fn graphs_with_labels<Left: Key + Copy + Owned, Right: Key + Copy + Owned, L
     numbered.stage.rests_on_neighbors(
       trusted,
       options,
+      match_dead_ends,
       (a, b) => left_kind(a) == right_kind(b) and could_match(a, b),
     )
   }

@@ -10,8 +10,9 @@ pub fn with_any_test(
   trusted: [(Int, Int)],
   options: Options,
   passing: Set<(Int, Int)>,
+  match_dead_ends: Bool,
 ) -> Alignment<Int, Int> fails BadPair {
-  align.graphs(left, right, trusted, options, (a, b) => passing.has((a, b)))
+  align.graphs(left, right, trusted, options, (a, b) => passing.has((a, b)), match_dead_ends)
 }
 
 // In the same way, a map can stand for any kinds.
@@ -23,6 +24,7 @@ pub fn with_any_kinds(
   right_kinds: Map<Int, Int>,
   options: Options,
   passing: Set<(Int, Int)>,
+  match_dead_ends: Bool,
 ) -> Alignment<Int, Int> fails BadPair {
   align.graphs_with_kinds(
     left,
@@ -32,6 +34,7 @@ pub fn with_any_kinds(
     b => right_kinds.get(b) else 0,
     options,
     (a, b) => passing.has((a, b)),
+    match_dead_ends,
   )
 }
 
@@ -44,6 +47,7 @@ pub fn with_any_labels(
   right_kinds: Map<Int, Int>,
   options: Options,
   passing: Set<(Int, Int)>,
+  match_dead_ends: Bool,
 ) -> LabeledAlignment<Int, Int, Int> fails BadPair {
   align.graphs_with_labels(
     left,
@@ -53,5 +57,6 @@ pub fn with_any_labels(
     (a, b) => passing.has((a, b)),
     a => left_kinds.get(a) else 0,
     b => right_kinds.get(b) else 0,
+    match_dead_ends,
   )
 }

@@ -13,6 +13,20 @@ pub spec fn LabeledGraph.leads(self, from: Id, to: Id) -> Bool {
   @ids.position(from) is some(a) and @ids.position(to) is some(b) and network.leads(@edges, a, b)
 }
 
+// Whether a node has exactly one neighbor, not counting itself.
+spec fn LabeledGraph.is_dead_end(self, id: Id) -> Bool {
+  opaque
+  any neighbor: Id { @is_only_neighbor(id, neighbor) }
+}
+
+spec fn LabeledGraph.is_only_neighbor(self, id: Id, neighbor: Id) -> Bool {
+  neighbor != id
+    and @joins(id, neighbor)
+    and every other: Id { other == id or other == neighbor or not @joins(id, other) }
+}
+
+spec fn LabeledGraph.joins(self, a: Id, b: Id) -> Bool { @leads(a, b) or @leads(b, a) }
+
 // Whether an edge with this label leads from one node to the other.
 pub spec fn LabeledGraph.carries(self, from: Id, to: Id, label: Label) -> Bool {
   @ids.position(from) is some(a) and @ids.position(to) is some(b) and @carries_at(a, b, label)
@@ -201,6 +215,27 @@ spec fn Stage.is_open(self, a: Left, b: Right, could_match: pure fn(Left, Right)
     and could_match(a, b)
 }
 
+spec fn are_dead_ends<Left: Key + Copy + Owned, Right: Key + Copy + Owned, Label: Key + Copy + Owned>(
+  left: LabeledGraph<Left, Label>,
+  right: LabeledGraph<Right, Label>,
+  a: Left,
+  b: Right,
+) -> Bool {
+  opaque
+  left.is_dead_end(a) and right.is_dead_end(b)
+}
+
+// The fewest votes that a pair needs, leaving the margin aside.
+spec fn Stage.votes_needed(
+  self,
+  a: Left,
+  b: Right,
+  options: Options,
+  match_dead_ends: Bool,
+) -> Int {
+  if match_dead_ends and are_dead_ends(@left, @right, a, b) { 1 } else { options.min_votes }
+}
+
 // Whether a pair may be accepted next. It has to be open, have enough votes, and lead every open
 // pair that shares one of its nodes by the margin.
 spec fn Stage.allows(
@@ -208,12 +243,13 @@ spec fn Stage.allows(
   a: Left,
   b: Right,
   options: Options,
+  match_dead_ends: Bool,
   could_match: pure fn(Left, Right) -> Bool,
 ) -> Bool {
   opaque
   count = @votes(a, b)
   @is_open(a, b, could_match)
-    and count >= options.min_votes
+    and count >= @votes_needed(a, b, options, match_dead_ends)
     and count >= options.margin
     and (every rival: Right {
       if rival != b and @is_open(a, rival, could_match) {
@@ -232,20 +268,26 @@ spec fn Stage.is_earned(
   self,
   trusted: [(Left, Right)],
   options: Options,
+  match_dead_ends: Bool,
   could_match: pure fn(Left, Right) -> Bool,
 ) -> Bool {
   opaque
   every at, each in @matches {
     trusted.has((each.left, each.right))
-      or (@before(at).allows(each.left, each.right, options, could_match)
+      or (@before(at).allows(each.left, each.right, options, match_dead_ends, could_match)
         and @before(at).is_evidence_of(each))
   }
 }
 
-spec fn Stage.is_final(self, options: Options, could_match: pure fn(Left, Right) -> Bool) -> Bool {
+spec fn Stage.is_final(
+  self,
+  options: Options,
+  match_dead_ends: Bool,
+  could_match: pure fn(Left, Right) -> Bool,
+) -> Bool {
   opaque
   every a: Left {
-    every b: Right { not @allows(a, b, options, could_match) }
+    every b: Right { not @allows(a, b, options, match_dead_ends, could_match) }
   }
 }
 
@@ -265,30 +307,41 @@ spec fn Stage.explains(
   left_over: Leftovers<Left, Right>,
   right_over: Leftovers<Right, Left>,
   options: Options,
+  match_dead_ends: Bool,
   could_match: pure fn(Left, Right) -> Bool,
 ) -> Bool {
   opaque
-  left_over.is_true(options, (a, b) => @open_votes(a, b, could_match))
-    and right_over.is_true(options, (b, a) => @open_votes(a, b, could_match))
+  left_over.is_true(
+    options.margin,
+    (a, b) => @votes_needed(a, b, options, match_dead_ends),
+    (a, b) => @open_votes(a, b, could_match),
+  )
+    and right_over.is_true(
+      options.margin,
+      (b, a) => @votes_needed(a, b, options, match_dead_ends),
+      (b, a) => @open_votes(a, b, could_match),
+    )
 }
 
 spec fn Leftovers.is_true<Id: Key + Copy + Owned, Other: Key + Copy + Owned>(
   self,
-  options: Options,
+  margin: Int,
+  votes_needed: pure fn(Id, Other) -> Int,
   open_votes: pure fn(Id, Other) -> Int,
 ) -> Bool {
   (every node in @unsupported {
     every other: Other { open_votes(node, other) == 0 }
-  }) and every each in @doubtful { each.is_true(options, open_votes) }
+  }) and every each in @doubtful { each.is_true(margin, votes_needed, open_votes) }
 }
 
 // Whether no candidate beats this one, the votes are right, and the reason does stop the pair.
 spec fn Doubt.is_true<Id: Key + Copy + Owned, Other: Key + Copy + Owned>(
   self,
-  options: Options,
+  margin: Int,
+  votes_needed: pure fn(Id, Other) -> Int,
   open_votes: pure fn(Id, Other) -> Int,
 ) -> Bool {
-  has_enough = @votes >= options.min_votes and @votes >= options.margin
+  has_enough = @votes >= votes_needed(@node, @candidate) and @votes >= margin
   @votes > 0
     and @votes == open_votes(@node, @candidate)
     and (every other: Other { open_votes(@node, other) <= @votes })
@@ -297,11 +350,11 @@ spec fn Doubt.is_true<Id: Key + Copy + Owned, Other: Key + Copy + Owned>(
       :other_candidate(other, count) => has_enough
         and other != @candidate
         and count == open_votes(@node, other)
-        and @votes - count < options.margin
+        and @votes - count < margin
       :other_suitor(other, count) => has_enough
         and other != @node
         and count == open_votes(other, @candidate)
-        and @votes - count < options.margin
+        and @votes - count < margin
     }
 }
 

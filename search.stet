@@ -289,7 +289,7 @@ fn Search.winner(
     wins(edges, pairs, @bar, node, other, could_match) == (result?.node == other)
   }
 
-  claim has_polled(old self, self, node)
+  claim has_polled(old self, self, edges, node)
 
   if @standings[node].outcome is :out_of_date {
     poll = @counter.poll(network, matching, node, could_match)
@@ -303,7 +303,8 @@ fn Search.winner(
 }
 
 fn Search.record(edit self, node: Node, poll: Poll, fewest_votes: Int) {
-  claim has_recorded(old self, self, node, poll, fewest_votes) and has_polled(old self, self, node)
+  claim has_recorded(old self, self, node, poll, fewest_votes)
+  claim has_polled(old self, self, (old @counter).lists.edges(), node)
 
   // If many labels have changed, a node that waited at two votes for each voter would be polled far
   // too early, again and again.
@@ -380,7 +381,7 @@ fn Search.announce(edit self, network: Network, lists: Lists, matching: Matching
               }
     }
 
-    invariant keeps_schedule(old self, self) and every node: Node {
+    invariant keeps_schedule(old self, self, edges) and every node: Node {
       is_taken(pairs, node)
         or voters_of(@standings, node)
           == voters_of(old @standings, node) + Int(

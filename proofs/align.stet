@@ -49,21 +49,52 @@ proof fn Stage.only_trusted_fail(
   self,
   trusted: [(Left, Right)],
   options: Options,
+  match_dead_ends: Bool,
   could_match: pure fn(Left, Right) -> Bool,
 ) {
-  require @matches.size <= 1 << 56, @is_earned(trusted, options, could_match)
+  require @matches.size <= 1 << 56, @is_earned(trusted, options, match_dead_ends, could_match)
   claim every each in @matches {
     could_match(each.left, each.right) or trusted.has((each.left, each.right))
+  }
+}
+
+// The rules say the same of a copy of the matches.
+proof fn Stage.same_verdicts(
+  self,
+  matches: [Match<Left, Right>],
+  left_over: Leftovers<Left, Right>,
+  right_over: Leftovers<Right, Left>,
+  trusted: [(Left, Right)],
+  options: Options,
+  match_dead_ends: Bool,
+  could_match: pure fn(Left, Right) -> Bool,
+) {
+  other = Stage { left: @left, right: @right, matches }
+
+  require matches.size <= 1 << 56, identical(matches, @matches)
+  require @is_earned(trusted, options, match_dead_ends, could_match)
+  require @is_final(options, match_dead_ends, could_match)
+  require @explains(left_over, right_over, options, match_dead_ends, could_match)
+
+  claim other.is_earned(trusted, options, match_dead_ends, could_match)
+  claim other.is_final(options, match_dead_ends, could_match)
+  claim other.explains(left_over, right_over, options, match_dead_ends, could_match)
+
+  prove every a: Left {
+    every b: Right {
+      other.open_votes(a, b, could_match) == @open_votes(a, b, could_match)
+    }
   }
 }
 
 proof fn Stage.one_kind_changes_nothing(
   self,
   options: Options,
+  match_dead_ends: Bool,
   could_match: pure fn(Left, Right) -> Bool,
 ) {
-  claim if @is_final(options, (a, b) => () == () and could_match(a, b)) {
-    @is_final(options, could_match)
+  claim if @is_final(options, match_dead_ends, (a, b) => () == () and could_match(a, b)) {
+    @is_final(options, match_dead_ends, could_match)
   }
 }
 
@@ -219,15 +250,17 @@ proof fn Numbered.winners_are_allowed(
   a: Left,
   b: Right,
   options: Options,
+  match_dead_ends: Bool,
   could_match: pure fn(Left, Right) -> Bool,
   could_pair: pure fn(Node, Node) -> Bool,
 ) {
   require @is_faithful(), @names(l, r, a, b), @has_same_test(could_match, could_pair)
-  require wins(@edges, @pairs, options.bar(), l, r, could_pair)
-  require wins(@edges, @pairs, options.bar(), r, l, could_pair)
-  claim @stage.allows(a, b, options, could_match)
+  require wins(@edges, @pairs, options.bar(match_dead_ends), l, r, could_pair)
+  require wins(@edges, @pairs, options.bar(match_dead_ends), r, l, could_pair)
+  claim @stage.allows(a, b, options, match_dead_ends, could_match)
 
   count = @stage.votes(a, b)
+  @same_dead_ends(l, r, a, b)
   @same_support(l, r, a, b, could_match, could_pair)
   prove every rival: Right {
     if rival != b and @stage.is_open(a, rival, could_match) {
@@ -268,15 +301,17 @@ proof fn Numbered.allowed_pairs_win(
   a: Left,
   b: Right,
   options: Options,
+  match_dead_ends: Bool,
   could_match: pure fn(Left, Right) -> Bool,
   could_pair: pure fn(Node, Node) -> Bool,
 ) {
   require @is_faithful(), @names(l, r, a, b), @has_same_test(could_match, could_pair)
-  require @stage.allows(a, b, options, could_match)
-  claim search.are_winners(@edges, @pairs, options.bar(), l, r, could_pair)
+  require @stage.allows(a, b, options, match_dead_ends, could_match)
+  claim search.are_winners(@edges, @pairs, options.bar(match_dead_ends), l, r, could_pair)
 
   split = @stage.left.ids.size
   most = @stage.votes(a, b) - options.margin
+  @same_dead_ends(l, r, a, b)
   @same_support(l, r, a, b, could_match, could_pair)
   prove every rival: Node {
     rival == r or support(@edges, @pairs, l, rival, could_pair) <= most
@@ -303,6 +338,7 @@ proof fn Numbered.follows_the_rules(
   trusted: [(Left, Right)],
   trusted_count: Int,
   options: Options,
+  match_dead_ends: Bool,
   could_match: pure fn(Left, Right) -> Bool,
   could_pair: pure fn(Node, Node) -> Bool,
 ) {
@@ -314,39 +350,63 @@ proof fn Numbered.follows_the_rules(
   }
 
   require every at in trusted_count..@pairs.size {
-    search.is_earned(@edges, @pairs[..at], options.bar(), @pairs[at], could_pair)
+    search.is_earned(@edges, @pairs[..at], options.bar(match_dead_ends), @pairs[at], could_pair)
   }
 
   require search.is_finished(
     @edges,
     split + @stage.right.ids.size,
     @pairs,
-    options.bar(),
+    options.bar(match_dead_ends),
     could_pair,
   )
 
-  claim @stage.is_earned(trusted, options, could_match) and @stage.is_final(options, could_match)
+  claim @stage.is_earned(trusted, options, match_dead_ends, could_match)
+    and @stage.is_final(options, match_dead_ends, could_match)
 
   prove every at in trusted_count..@pairs.size {
-    @stage.before(at)
-        .allows(@stage.matches[at].left, @stage.matches[at].right, options, could_match)
-      and @stage.before(at).is_evidence_of(@stage.matches[at])
+    @stage.before(at).allows(
+      @stage.matches[at].left,
+      @stage.matches[at].right,
+      options,
+      match_dead_ends,
+      could_match,
+    ) and @stage.before(at).is_evidence_of(@stage.matches[at])
   } by {
     pair = @pairs[at]
     each = @stage.matches[at]
     @before(at).same_evidence(pair, each)
     prove @before(at).has_same_test(could_match, could_pair)
-    prove search.are_winners(@edges, @pairs[..at], options.bar(), pair.left, pair.right, could_pair)
+    prove search.are_winners(
+      @edges,
+      @pairs[..at],
+      options.bar(match_dead_ends),
+      pair.left,
+      pair.right,
+      could_pair,
+    )
     @before(at).winners_are_allowed(
-      pair.left, pair.right, each.left, each.right, options, could_match, could_pair,
+      pair.left, pair.right, each.left, each.right, options, match_dead_ends, could_match,
+      could_pair,
     )
   }
 
   prove every a: Left {
-    every b: Right { not @stage.allows(a, b, options, could_match) }
+    every b: Right {
+      not @stage.allows(a, b, options, match_dead_ends, could_match)
+    }
   } by {
     if @stage.left.ids.position(a) is some(l) and @stage.right.ids.position(b) is some(r) {
-      @allowed_pairs_win(u32(l), u32(split + r), a, b, options, could_match, could_pair)
+      @allowed_pairs_win(
+        u32(l),
+        u32(split + r),
+        a,
+        b,
+        options,
+        match_dead_ends,
+        could_match,
+        could_pair,
+      )
     }
   }
 }

@@ -78,6 +78,24 @@ spec fn has_same_support<Id: Key + Copy + Owned, Other: Key + Copy + Owned>(
   }
 }
 
+// Whether votes_needed gives each pair of ids what the bar asks of their nodes.
+spec fn has_same_needs<Id: Key + Copy + Owned, Other: Key + Copy + Owned>(
+  here: Side<Id>,
+  there: Side<Other>,
+  edges: Edges,
+  bar: Bar,
+  votes_needed: pure fn(Id, Other) -> Int,
+) -> Bool {
+  every a: Id {
+    every b: Other {
+      if here.number(a) is some(x) and there.number(b) is some(y) and max(x, y) < 1 << 32 {
+        is_lowered = bar.is_lowered_at(edges, u32(x)) and bar.is_lowered_at(edges, u32(y))
+        votes_needed(a, b) == if is_lowered { 1 } else { bar.min_votes }
+      }
+    }
+  }
+}
+
 proof fn report_is_true<Id: Key + Copy + Owned, Other: Key + Copy + Owned>(
   found: Leftovers<Id, Other>,
   here: Side<Id>,
@@ -85,18 +103,22 @@ proof fn report_is_true<Id: Key + Copy + Owned, Other: Key + Copy + Owned>(
   edges: Edges,
   matched: Matching,
   polls: [Poll],
-  options: Options,
+  bar: Bar,
   could_pair: pure fn(Node, Node) -> Bool,
+  votes_needed: pure fn(Id, Other) -> Int,
   open_votes: pure fn(Id, Other) -> Int,
 ) {
-  require found.reports(here, there, edges.all, polls, options.bar())
+  require found.reports(here, there, edges.all, polls, bar)
   require search.are_only_for_unmatched(polls, matched)
-  require search.are_true_polls(polls, edges, matched.pairs, options.bar(), could_pair)
+  require search.are_true_polls(polls, edges, matched.pairs, bar, could_pair)
   require has_same_support(here, there, edges, matched.pairs, could_pair, open_votes)
-  claim found.is_true(options, open_votes)
+  require has_same_needs(here, there, edges, bar, votes_needed)
+  claim found.is_true(bar.margin, votes_needed, open_votes)
 
-  prove every each in found.doubtful { each.is_true(options, open_votes) } by {
-    doubt_is_true(each, here, there, edges, matched, polls, options, could_pair, open_votes)
+  prove every each in found.doubtful { each.is_true(bar.margin, votes_needed, open_votes) } by {
+    doubt_is_true(
+      each, here, there, edges, matched, polls, bar, could_pair, votes_needed, open_votes,
+    )
   }
 }
 
@@ -107,24 +129,26 @@ proof fn doubt_is_true<Id: Key + Copy + Owned, Other: Key + Copy + Owned>(
   edges: Edges,
   matched: Matching,
   polls: [Poll],
-  options: Options,
+  bar: Bar,
   could_pair: pure fn(Node, Node) -> Bool,
+  votes_needed: pure fn(Id, Other) -> Int,
   open_votes: pure fn(Id, Other) -> Int,
 ) {
-  require each.reports(here, there, edges.all, polls, options.bar())
+  require each.reports(here, there, edges.all, polls, bar)
   require search.are_only_for_unmatched(polls, matched)
-  require search.are_true_polls(polls, edges, matched.pairs, options.bar(), could_pair)
+  require search.are_true_polls(polls, edges, matched.pairs, bar, could_pair)
   require has_same_support(here, there, edges, matched.pairs, could_pair, open_votes)
-  claim each.is_true(options, open_votes)
+  require has_same_needs(here, there, edges, bar, votes_needed)
+  claim each.is_true(bar.margin, votes_needed, open_votes)
 
   if here.number(each.node) is some(x) and there.number(each.candidate) is some(y) {
     prove not is_taken(matched.pairs, u32(x))
-    prove polls[x].sums_up(edges, matched.pairs, options.bar(), u32(x), could_pair)
+    prove polls[x].sums_up(edges, matched.pairs, bar, u32(x), could_pair)
     prove not is_taken(matched.pairs, u32(y))
     prove each.votes == open_votes(each.node, each.candidate)
     prove every other: Other { open_votes(each.node, other) <= each.votes }
     if each.reason is :other_suitor(_, _) {
-      prove polls[y].sums_up(edges, matched.pairs, options.bar(), u32(y), could_pair)
+      prove polls[y].sums_up(edges, matched.pairs, bar, u32(y), could_pair)
     }
   }
 }
@@ -138,17 +162,18 @@ proof fn Numbered.explains_leftovers(
   matched: Matching,
   polls: [Poll],
   options: Options,
+  match_dead_ends: Bool,
   could_match: pure fn(Left, Right) -> Bool,
   could_pair: pure fn(Node, Node) -> Bool,
 ) {
   require @is_faithful(), matched.pairs == @pairs, @has_same_test(could_match, could_pair)
   require identical(left.ids, @stage.left.ids), left.first == 0
   require identical(right.ids, @stage.right.ids), right.first == left.ids.size
-  require left_over.reports(left, right, @edges.all, polls, options.bar())
-  require right_over.reports(right, left, @edges.all, polls, options.bar())
+  require left_over.reports(left, right, @edges.all, polls, options.bar(match_dead_ends))
+  require right_over.reports(right, left, @edges.all, polls, options.bar(match_dead_ends))
   require search.are_only_for_unmatched(polls, matched)
-  require search.are_true_polls(polls, @edges, @pairs, options.bar(), could_pair)
-  claim @stage.explains(left_over, right_over, options, could_match)
+  require search.are_true_polls(polls, @edges, @pairs, options.bar(match_dead_ends), could_pair)
+  claim @stage.explains(left_over, right_over, options, match_dead_ends, could_match)
 
   prove every a: Left {
     every b: Right {
@@ -173,11 +198,42 @@ proof fn Numbered.explains_leftovers(
     }
   }
 
-  report_is_true(left_over, left, right, @edges, matched, polls, options, could_pair, (a, b) => {
-    @stage.open_votes(a, b, could_match)
-  })
+  prove every a: Left {
+    every b: Right {
+      if left.number(a) is some(x) and right.number(b) is some(y) {
+        @stage.left.is_dead_end(a) == has_one_neighbor(@edges.all, u32(x))
+          and @stage.right.is_dead_end(b) == has_one_neighbor(@edges.all, u32(y))
+      }
+    }
+  } by {
+    if left.number(a) is some(x) and right.number(b) is some(y) {
+      @same_dead_ends(u32(x), u32(y), a, b)
+    }
+  }
 
-  report_is_true(right_over, right, left, @edges, matched, polls, options, could_pair, (b, a) => {
-    @stage.open_votes(a, b, could_match)
-  })
+  report_is_true(
+    left_over,
+    left,
+    right,
+    @edges,
+    matched,
+    polls,
+    options.bar(match_dead_ends),
+    could_pair,
+    (a, b) => @stage.votes_needed(a, b, options, match_dead_ends),
+    (a, b) => @stage.open_votes(a, b, could_match),
+  )
+
+  report_is_true(
+    right_over,
+    right,
+    left,
+    @edges,
+    matched,
+    polls,
+    options.bar(match_dead_ends),
+    could_pair,
+    (b, a) => @stage.votes_needed(a, b, options, match_dead_ends),
+    (b, a) => @stage.open_votes(a, b, could_match),
+  )
 }

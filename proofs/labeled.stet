@@ -72,15 +72,18 @@ proof fn Stage.rests_on_neighbors(
   self,
   trusted: [(Left, Right)],
   options: Options,
+  match_dead_ends: Bool,
   could_match: pure fn(Left, Right) -> Bool,
 ) {
-  require @matches.size <= 1 << 56, @is_earned(trusted, options, could_match)
+  require @matches.size <= 1 << 56, @is_earned(trusted, options, match_dead_ends, could_match)
   claim every each in @matches {
-    2 * each.evidence.size >= options.min_votes or trusted.has((each.left, each.right))
+    2 * each.evidence.size >= @votes_needed(each.left, each.right, options, match_dead_ends)
+      or trusted.has((each.left, each.right))
   }
 
   prove every at, each in @matches {
-    2 * each.evidence.size >= options.min_votes or trusted.has((each.left, each.right))
+    2 * each.evidence.size >= @votes_needed(each.left, each.right, options, match_dead_ends)
+      or trusted.has((each.left, each.right))
   } by {
     @before(at).at_most_two_each(each.left, each.right)
   }

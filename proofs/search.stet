@@ -99,7 +99,7 @@ spec fn Search.is_scheduled(
     and @has_pairs_due(edges, pairs, could_match, turn)
 }
 
-// Whether a node with fewer than the fewest voters can't have enough votes.
+// Whether a node with fewer than the fewest voters can't have the usual votes.
 spec fn Search.asks_few_enough(self, edges: Edges) -> Bool {
   too_few = @fewest_voters - 1
   (if edges.labeled.is_empty() { too_few } else { 2 * too_few })
@@ -110,7 +110,8 @@ spec fn Search.has_polls_due(self, edges: Edges, pairs: [Pair], turn: Node?) -> 
   every node: Node {
     node >= @standings.size
       or is_taken(pairs, node)
-      or (has_voters(@standings, edges, pairs, node) and (turn == node or not @is_overlooked(node)))
+      or (has_voters(@standings, edges, pairs, node)
+        and (turn == node or not @is_overlooked(edges, node)))
   }
 }
 
@@ -138,24 +139,28 @@ spec fn has_voters(standings: [Standing], edges: Edges, pairs: [Pair], node: Nod
   }
 }
 
-spec fn Search.is_overlooked(self, node: Node) -> Bool {
+spec fn Search.has_enough_voters(self, edges: Edges, node: Node) -> Bool {
+  voters_of(@standings, node) >= @fewest_voters or @bar.is_lowered_at(edges, node)
+}
+
+spec fn Search.is_overlooked(self, edges: Edges, node: Node) -> Bool {
   outcome_of(@standings, node) is :out_of_date
-    and voters_of(@standings, node) >= @fewest_voters
+    and @has_enough_voters(edges, node)
     and not @agenda.has(node)
 }
 
-spec fn keeps_schedule(before: Search, after: Search) -> Bool {
+spec fn keeps_schedule(before: Search, after: Search, edges: Edges) -> Bool {
   after.standings.size == before.standings.size
     and after.fewest_voters == before.fewest_voters
     and every node: Node {
       (after.agenda.has(node) or not before.agenda.has(node))
-        and (before.is_overlooked(node) or not after.is_overlooked(node))
+        and (before.is_overlooked(edges, node) or not after.is_overlooked(edges, node))
     }
 }
 
 // Whether the node's poll is now up to date, and nothing else has changed about who's waiting.
-spec fn has_polled(before: Search, after: Search, node: Node) -> Bool {
-  keeps_schedule(before, after)
+spec fn has_polled(before: Search, after: Search, edges: Edges, node: Node) -> Bool {
+  keeps_schedule(before, after, edges)
     and outcome_of(after.standings, node) is not :out_of_date
     and every other: Node {
       voters_of(after.standings, other) == voters_of(before.standings, other)
@@ -168,7 +173,7 @@ spec fn Search.has_started(self, edges: Edges, pairs: [Pair], announced: [Pair])
     node >= @standings.size
       or is_taken(pairs, node)
       or (has_voters(@standings, edges, announced, node)
-        and not @is_overlooked(node)
+        and not @is_overlooked(edges, node)
         and match outcome_of(@standings, node) {
           :out_of_date => true
           :won_by(_) => false
@@ -205,7 +210,7 @@ proof fn turn_can_end(
     }
 
   require before.is_scheduled(edges, pairs, could_match, turn: node)
-  require after.bar == before.bar, has_polled(before, after, node)
+  require after.bar == before.bar, has_polled(before, after, edges, node)
   require every other: Node {
     wins(edges, pairs, after.bar, node, other, could_match) == (winner == other)
   }
@@ -225,7 +230,7 @@ proof fn turn_can_end(
         after.agenda.has(node) or after.agenda.has(other)
       }
     } by {
-      prove voters_of(after.standings, other) >= after.fewest_voters
+      prove after.has_enough_voters(edges, other)
     }
 
     prove every a: Node {
@@ -426,7 +431,7 @@ spec fn has_announced(
 ) -> Bool {
   after.bar == before.bar
     and identical(after.counter, before.counter)
-    and keeps_schedule(before, after)
+    and keeps_schedule(before, after, edges)
     and (every node: Node {
       is_taken(pairs, node)
         or voters_of(after.standings, node)
