@@ -304,7 +304,6 @@ fn Counter.consider_list(
 
   var next: Size = 0
   while next < groups.size and @voters.size - at > poll.cutoff(@bar) {
-    invariant next <= groups.size and is_roster(groups, @lists, pairs, source, kind)
     invariant poll.is_honest(edges, pairs, @bar, node, could_match)
     invariant every i in 0..next {
       covers_all(poll, edges, pairs, @bar, node, could_match, groups[i])

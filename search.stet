@@ -211,8 +211,6 @@ fn Search.start(network: Network, lists: Lists, matching: Matching, bar: Bar) ->
   }
 
   for at, pair in matching.pairs {
-    invariant identical(search.counter.lists, lists) and search.asks_few_enough(lists.edges())
-
     // Each poll that an earlier pair votes in has been opened.
     invariant search.has_started(lists.edges(), matching.pairs, matching.pairs[..at])
 

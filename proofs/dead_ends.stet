@@ -22,24 +22,6 @@ spec fn LabeledGraph.has_edges_at(
 proof fn LabeledGraph.same_dead_end(self, id: Id, edges: [network.Edge], node: Node, first: Int) {
   require @has_edges_at(id, edges, node, first)
   claim @is_dead_end(id) == has_one_neighbor(edges, node)
-
-  prove every neighbor: Node {
-    if is_only_neighbor(edges, node, neighbor) {
-      @is_only_neighbor(id, @ids.key_at(neighbor - first))
-    }
-  } by {
-    prove every other: Id {
-      if @ids.position(other) is some(at) and @joins(id, other) {
-        network.ways_between(edges, node, u32(first + at)) != 0
-      }
-    }
-  }
-
-  prove every neighbor: Id {
-    if @is_only_neighbor(id, neighbor) {
-      @ids.position(neighbor) is some(at) and is_only_neighbor(edges, node, u32(first + at))
-    }
-  }
 }
 
 proof fn Numbered.same_dead_ends(self, l: Node, r: Node, a: Left, b: Right) {

@@ -283,9 +283,6 @@ proof fn Numbered.same_relabeling(
       and matched.partner_of(x) is some(from)
       and matched.partner_of(y) is some(to) {
     @same_labels(x, from, a, c, y, to, b, d)
-    prove changes.have_same_labels(@edges.labeled, x, y, from, to) == every label: Label {
-      @stage.left.carries(a, b, label) == @stage.right.carries(c, d, label)
-    }
   }
 }
 

@@ -258,8 +258,6 @@ proof fn announcing_starts(
   require has_announced(before, between, edges, pairs, pairs[at].left)
   require has_announced(between, after, edges, pairs, pairs[at].right)
   claim after.has_started(edges, pairs, pairs[..at + 1])
-
-  prove pairs[..at + 1] == pairs[..at] + [pairs[at]]
 }
 
 proof fn one_vote_per_neighbor(edges: Edges, earlier: [Pair], pair: Pair, node: Node) {
