@@ -37,6 +37,7 @@ An accepted pair casts one **vote** for each pair of its neighbors whose edges l
 | `trusted` | The known pairs. It fails with `BadPair` if one names an unknown node or contradicts an earlier one. |
 | `options` | `min_votes` (2 by default) and `margin` (1). Both are at least 1, so a tie is never accepted. |
 | `could_match` | Optional. Says whether a left id and a right id could match, as in `(a, b) => (mass[a] - new_mass[b]).abs() < 5`. To compare for equality, give [kinds](#kinds) instead. |
+| `match_dead_ends` | Optional, and off by default. Lets one vote be enough for two [dead ends](#dead-ends). |
 
 | It returns | |
 |-|-|
@@ -116,11 +117,11 @@ inn to quay: Quay Road is now Harbor Road
 ```
 A match votes for the same pairs whatever the labels. It casts a **second vote** if the two edges share a label in the same direction, and never more than two. Second votes count wherever votes do.
 
-**One neighbor can now supply both of the default two votes,** as the inn does for the mill. So one wrong match, or a common label that agrees by chance, can be enough for another. To insist on two neighbors, use `min_votes: 3`.
+**One neighbor can now supply both of the default two votes,** as the inn does for the mill. So one wrong match, or a common label that agrees by chance, can be enough for another. To insist on two neighbors, use `min_votes: 3`, and leave `match_dead_ends` off.
 
 A label belongs to a direction, and `add_edge` puts it on both. An edge that's added again keeps every label that it was given, and one that's added without a label loses none.
 
-After the trusted pairs, `graphs_with_labels` takes `options`, `could_match`, `left_kind` and `right_kind`, which are all optional. No label takes a pair past your kinds or your test. Its answer has all that `graphs` returns, and two things more:
+After the trusted pairs, `graphs_with_labels` takes `options`, `could_match`, `left_kind`, `right_kind` and `match_dead_ends`, which are all optional. No label takes a pair past your kinds or your test. Its answer has all that `graphs` returns, and two things more:
 
 | It also returns | |
 |-|-|
@@ -128,6 +129,21 @@ After the trusted pairs, `graphs_with_labels` takes `options`, `could_match`, `l
 | `changed_labels` | Edges between matched nodes that both graphs have, but with different labels. Gaining or losing one is a change. Each has the edge in both graphs, as `left` and `right`, and all its labels, as `left_labels` and `right_labels`. |
 
 Each direction is compared by itself. Two that changed alike make one two-way entry, and so does a loop. The other lists of edges ignore labels.
+
+## Dead ends
+A **dead end** has exactly one neighbor in its own graph, not counting itself, as a cul-de-sac does, or a part that's used in just one assembly. Edges in either direction make a neighbor, and several to one node make just one. With `match_dead_ends: true`, one vote is enough for a pair of two dead ends, whatever `min_votes` is. All three functions take it. In the first example, this call would add `farm is 4`:
+
+```stet
+found = align.graphs(before, after, trusted, match_dead_ends: true)
+```
+**Use it when many of your doubts are dead ends with too few votes,** and `min_votes: 1` would let in too many wrong matches among the other nodes. On the benchmark's catalog of 600,000 parts with kinds, it raised the right matches from 487,752 to 542,746, with no wrong ones, in about the same time.
+
+Leave it off if dead ends are often replaced and your kinds or your test can't tell. Such a match rests on one neighbor, so a part that was dropped from an assembly can be taken for one that was added to it.
+
+Nothing else is eased:
+- A pair in which only one node is a dead end needs the usual votes.
+- Two dead ends still have to be of one kind, pass your test, and lead every rival by the margin, even a rival that has too few votes itself. Several at one node tie, unless kinds, your test, labels or directions tell them apart.
+- Any pair needs as many votes as the margin. So with a margin of 2, dead ends need a shared label, and with a larger one they're never matched.
 
 ## Speed
 Memory is roughly in proportion to the graphs and their labels, even with hubs. These are from bench/main.stet, on one core, and the memory includes the input.
@@ -148,6 +164,8 @@ A few hubs don't make it slow, whatever order the input is in, and however the t
 
 Nor do labels, whether a hub has a few common ones or very many rare ones. 200,000 neighbors known only by their labels take about half a second at one hub, and a second or two at three, or up to 7 s if they're tied in many small groups. Labels that have all changed cost the most: a dense graph took six times as long as without them.
 
+Nor do dead ends. 200,000 at one hub, known only by their kinds or their labels, take under a second.
+
 In two known cases, the time does grow with the square of a hub's size:
 - **A strict test among very many nodes of one kind.** Without kinds, that's all of them. Each of a hub's neighbors that has no other support yet has to be tested against all of the other hub's neighbors of its kind. With a test that's just `==`, that took 0.6 s for 20,000 neighbors and 20 s for 100,000.
 - **Nodes known only by their mix of dozens of hubs.** For 20,000 nodes that each use about 7 of 20 hubs at random, it took 5 s, and for twice as many, 20 s. Each label at a hub counts as a hub here.
@@ -155,12 +173,12 @@ In two known cases, the time does grow with the square of a hub's size:
 The two graphs together must have fewer than 2^32 nodes, and fewer than 2^32 different labels.
 
 ## What's proved
-These are claims on `align.graphs`, `align.graphs_with_kinds` and `align.graphs_with_labels` themselves, in terms of your own ids, edges, labels, kinds and test. With labels, votes include second votes. With kinds, a pair only passes your test, or counts as a rival or a candidate, if its nodes are of the same kind. rules.stet defines their words, and proofs/ has the lemmas.
+These are claims on `align.graphs`, `align.graphs_with_kinds` and `align.graphs_with_labels` themselves, in terms of your own ids, edges, labels, kinds and test. They hold with `match_dead_ends` on or off. With labels, votes include second votes. With kinds, a pair only passes your test, or counts as a rival or a candidate, if its nodes are of the same kind. rules.stet defines their words, and proofs/ has the lemmas.
 - No node is matched twice.
 - Two nodes of different kinds are never matched, unless you trusted that pair.
 - Every trusted pair is in the answer, unchanged, and before any other match. They're refused exactly when one names an unknown node or two contradict each other, and the refusal names the first pair at fault and what's wrong with it.
-- Any other match passed your test, had enough votes, and led every rival on both sides by the margin, **at the moment it was accepted**.
-- Its evidence lists each earlier match that voted for it, once and in order, and nothing else. `second_votes` has just those of them that cast a second vote. So it rests on at least half as many neighbors as the votes that you ask for.
+- Any other match passed your test, had enough votes, and led every rival on both sides by the margin, **at the moment it was accepted**. Enough is `min_votes`, or one if the option is on and both nodes are dead ends.
+- Its evidence lists each earlier match that voted for it, once and in order, and nothing else. `second_votes` has just those of them that cast a second vote. So it rests on at least half as many neighbors as the votes that you ask for, except that with the option on, two dead ends may rest on just one.
 - The search always stops, and when it does, no other pair could be accepted.
 - Each unmatched node is listed once, as doubtful or unsupported, and no matched node is. `extra_edges` and `unmatched_edges` have just the edges that the table above says.
 - An unsupported node has no candidate with a vote. A doubt names a candidate that no other beats, with its true votes, and a reason that does stop the pair.
@@ -178,4 +196,6 @@ The proofs stop here:
 - That your test is never asked about two nodes of different kinds.
 - Accuracy and time.
 
-Two plain models replay each step of an answer, with kinds and labels and without, and check the proved rules again as they go. tests/model.tests takes generated graphs of up to 36 nodes, and is the one that checks that strong pairs go first. replay/ takes graphs with hubs, where the search uses its shortcuts. test/large.sh runs that on 50,000 nodes, and checks accuracy and time on the benchmark's shapes. test/labels.sh does both with labels. catalogs/ draws parts catalogs that are listed in a tidy order, or whose editions use their hubs differently. Its tests replay small ones, and test/catalogs.sh times large ones. test/hubs.sh times a hub's neighbors that are known only by their kinds, and test/spokes.sh those known only by their labels. Memory was only measured by hand.
+That the answers without `match_dead_ends` are just those from before it was added was only checked by hand.
+
+Two plain models replay each step of an answer, with kinds, labels and the option for dead ends and without, and check the proved rules again as they go. tests/model.tests takes generated graphs of up to 36 nodes, and is the one that checks that strong pairs go first. replay/ takes graphs with hubs, where the search uses its shortcuts. test/large.sh runs that on 50,000 nodes, and checks accuracy and time on the benchmark's shapes. test/labels.sh does both with labels. catalogs/ draws parts catalogs that are listed in a tidy order, or whose editions use their hubs differently. Its tests replay small ones, and test/catalogs.sh times large ones. test/hubs.sh times a hub's neighbors that are known only by their kinds, and test/spokes.sh those known only by their labels. test/dead_ends.sh times a hub's dead ends, and checks accuracy and replays large graphs with the option on. Memory was only measured by hand.
