@@ -219,13 +219,22 @@ pub fn Network.is_dead_end(self, node: Node) -> Bool {
   }
 }
 
-// The directions in which a node is joined to another, or 0 if they aren't neighbors. It only reads
-// the first node's links, which stay in the cache while a caller asks about one node many times.
+// The directions in which a node is joined to another, or 0 if they aren't neighbors. It keeps to
+// the first node's links, which stay in the cache while a caller asks about one node many times,
+// unless the other has far fewer.
 pub fn Network.ways(self, node: Node, neighbor: Node) -> Ways {
   claim result == ways_between(@edges, node, neighbor)
 
-  search(@links(node), neighbor)
+  links = @links(node)
+  if links.size > far_more * few_links and links.size > far_more * @degree(neighbor) {
+    reversed(search(@links(neighbor), node))
+  } else {
+    search(links, neighbor)
+  }
 }
+
+// Searching a list this many times as long costs more than fetching the shorter one.
+const far_more = 16
 
 // The same, for a caller that has the node's links, and asks about the same neighbors many times.
 internal inline fn Network.ways_among(self, links: [Link], node: Node, neighbor: Node) -> Ways {
