@@ -173,28 +173,32 @@ In two known cases, the time does grow with the square of a hub's size:
 The two graphs together must have fewer than 2^32 nodes, and fewer than 2^32 different labels.
 
 ## What's proved
-These are claims on `align.graphs`, `align.graphs_with_kinds` and `align.graphs_with_labels` themselves, in terms of your own ids, edges, labels, kinds and test. They hold with `match_dead_ends` on or off. With labels, votes include second votes. With kinds, a pair only passes your test, or counts as a rival or a candidate, if its nodes are of the same kind. rules.stet defines their words, and proofs/ has the lemmas.
+These rules are proved of `align.graphs`, `align.graphs_with_kinds` and `align.graphs_with_labels`, with `match_dead_ends` on or off. Here votes include second votes, and two nodes of different kinds count as failing your test.
 - No node is matched twice.
 - Two nodes of different kinds are never matched, unless you trusted that pair.
-- Every trusted pair is in the answer, unchanged, and before any other match. They're refused exactly when one names an unknown node or two contradict each other, and the refusal names the first pair at fault and what's wrong with it.
-- Any other match passed your test, had enough votes, and led every rival on both sides by the margin, **at the moment it was accepted**. Enough is `min_votes`, or one if the option is on and both nodes are dead ends.
-- Its evidence lists each earlier match that voted for it, once and in order, and nothing else. `second_votes` has just those of them that cast a second vote. So it rests on at least half as many neighbors as the votes that you ask for, except that with the option on, two dead ends may rest on just one.
+- Every trusted pair is in the answer, unchanged, and before any other match.
+- The call fails exactly when a trusted pair names an unknown node or contradicts another. The failure names the first pair at fault, and what's wrong with it.
+- A match that you didn't trust passed your test, had enough votes, and led every rival on both sides by the margin, **at the moment it was accepted**. Enough is `min_votes`, or one for two dead ends with `match_dead_ends` on.
+- That match's evidence lists each earlier match that voted for it, once and in order, and nothing else. `second_votes` has just those that voted twice. So its evidence has at least half as many neighbors as the votes that it needed.
 - The search always stops, and when it does, no other pair could be accepted.
-- Each unmatched node is listed once, as doubtful or unsupported, and no matched node is. `extra_edges` and `unmatched_edges` have just the edges that the table above says.
+- Each unmatched node is listed once, as doubtful or unsupported, and no matched node is.
 - An unsupported node has no candidate with a vote. A doubt names a candidate that no other beats, with its true votes, and a reason that does stop the pair.
-- `changed_labels` has each direction whose labels changed, once, and nothing else. An entry has the right ends in both graphs and all the labels on each side, each once. It's two-way just when it's true of both directions.
-
-Adding a node, an edge or a label to a graph is proved to add just that.
+- `extra_edges` has just the edges between matched nodes that the other graph lacks, direction by direction. `unmatched_edges` has just the edges with an unmatched end.
+- `changed_labels` covers the edges between matched nodes that both graphs have. It lists each direction whose labels changed, once, and nothing else. An entry has the right ends in both graphs, and all the labels on each side, each once. It's two-way just when it's true of both directions.
+- Adding a node, an edge or a label to a graph adds just that.
 
 The proofs stop here:
-- They're about calls that return. That a call doesn't panic is only tested. Indexes, sums, the limits on nodes and labels, and `panic` calls for impossible states are checked at run time.
-- The code is generic, and is proved for the types, kinds and tests that this folder gives it. Those are Int ids with any Int labels, any Int kinds and any set of passing pairs (proved.stet), and the ids, kinds and tests of its programs, such as the demo.
+- They show that a match followed these rules, and not that its two nodes are really the same thing.
+- They don't say how long a call takes, or that it doesn't panic. Indexes, sums and the limits on nodes and labels are checked at run time.
+- They cover Int ids, labels and kinds, with any test (proved.stet), and the calls in this folder's own programs, such as the demo. Your other types, such as Text, run the same code, but aren't proved here.
+
+rules.stet defines the words of these rules, and proofs/ has the lemmas.
 
 ## What's only tested
 - That no edge is listed twice in `extra_edges` or `unmatched_edges`, and the order of the lists.
-- That strong pairs go before weak ones.
+- That strong pairs go before weak ones, except that a node with over 16 matched neighbors may be kept waiting.
 - That your test is never asked about two nodes of different kinds.
-- Accuracy and time.
+- Accuracy, time, and that a call doesn't panic.
 
 That the answers without `match_dead_ends` are just those from before it was added was only checked by hand.
 
