@@ -10,6 +10,8 @@ pub data Editions {
   left: List<Joined> = [],
   right: List<Joined> = [],
   trusted: List<Int> = [],
+  // Both editions have these nodes, even if they have no edges.
+  shared_nodes: List<Int> = [],
   // The nodes from this one on are of a second kind.
   second_kind: Int = Int.max_value(),
   options: Options = Options {},
@@ -48,7 +50,7 @@ pub fn Editions.kind(self, node: Int) -> Int { Int(node >= @second_kind) }
 fn Editions.graph(self, edges: [Joined]) -> LabeledGraph<Int, Int> {
   var graph = LabeledGraph<Int, Int>.new()
   for edge in edges { graph.add_edge(edge.from, edge.to, edge.label) }
-  for node in @trusted { graph.add_node(node) }
+  for node in @trusted + @shared_nodes { graph.add_node(node) }
   graph
 }
 

@@ -1,7 +1,12 @@
 // Aligns graphs of shapes that are easy to be slow on, and prints the answer in brief and the time.
 // Its arguments are an input's name and the order of its edges, as in "shop as_built".
+//
+// Given a family and a seed, as in "shops 3", it draws an input and an order, and prints how many
+// times as long that takes as the same graphs with no trusted pairs, which are only read and
+// listed.
 
 import align { LabeledAlignment, Leftovers }
+import random
 import ./editions { Editions, Order }
 import ./shop { Shop }
 
@@ -11,6 +16,26 @@ fn named(name: Name) -> Editions {
   match name {
     :shop => Shop { orders: 100_000, moved: 50_000, others: 100 }.editions()
   }
+}
+
+type Family = shops
+
+// It has about this many edges or labels on each side.
+fn drawn(family: Family, seed: u64, size: Size) -> Editions {
+  var rng = random.new(seed)
+  var editions = match family {
+    :shops => Shop.draw(edit rng, size / 4).editions()
+  }
+
+  editions.reorder(Order.all[rng.below(Order.all.size)], seed)
+  editions
+}
+
+fn times_as_long(take editions: Editions) -> Int {
+  (_, time) = editions.solve()
+  editions.trusted.clear()
+  (_, reading) = editions.solve()
+  time.micros() / reading.micros()
 }
 
 fn summary(editions: Editions, found: LabeledAlignment<Int, Int, Int>) -> Text {
@@ -52,13 +77,19 @@ fn left_over(side: Leftovers<Int, Int>) -> Text {
 data Usage {}
 
 Usage is Shown {
-  fn text(self) -> Text { "give an input's name and an order" }
+  fn text(self) -> Text { "give an input's name and an order, or a family and a seed" }
 }
 
 fn main() {
-  [name, order] = Env.args().map(arg => arg.utf8_lossy()) else fail Usage {}
+  [name, how] = Env.args().map(arg => arg.utf8_lossy()) else fail Usage {}
+  if Family.from_name(name) is some(family) {
+    editions = drawn(family, how.to_u64() else fail Usage {}, size: 400_000)
+    Console.print("{times_as_long(editions)} times as long")
+    return
+  }
+
   var editions = named(Name.from_name(name) else fail Usage {})
-  editions.reorder(Order.from_name(order) else fail Usage {}, seed: 1)
+  editions.reorder(Order.from_name(how) else fail Usage {}, seed: 1)
   (found, time) = editions.solve()
   Console.print("{summary(editions, found)}; in {time.ms()} ms")
 }
