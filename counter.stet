@@ -41,6 +41,9 @@ type Vote =
 // One of the lists of the second voter at this position.
 type LabelList { source: Source, weight: Size, voter: Size }
 
+// For some candidates, the most votes that they can get from one voter and those after it.
+type Ceilings = Map<Node, Int>
+
 pub type Counter {
   pub readonly lists: read Lists,
   pub readonly bar: Bar,
@@ -175,9 +178,10 @@ fn Counter.consider_long_lists(
 
     // A later voter's shorter lists may come first, since this one's groups know nothing of them.
     voter = @voters[at]
+    var ceilings = Ceilings()
     while label_lists.get(next) is some(list) and (list.weight, list.voter) <= (voter.weight, at) {
       decreases label_lists.size - next
-      invariant are_open(@rosters, @lists, pairs)
+      invariant are_open(@rosters, @lists, pairs) and are_ceilings(ceilings, edges, @voters, at)
       invariant poll.is_honest(edges, pairs, @bar, node, could_match)
       invariant covers_backed(poll, edges, pairs, @bar, node, could_match, @voters, at)
       invariant covers_lists(poll, edges, pairs, @bar, node, could_match, label_lists, next)
@@ -185,7 +189,17 @@ fn Counter.consider_long_lists(
       proof lighter_are_read(
         poll, @lists, pairs, @bar, node, could_match, @voters, label_lists, next, at, list.source,
       )
-      @read_list(edit poll, network, matching, node, list.source, at, tallied, could_match)
+      @read_list(
+        edit poll,
+        edit ceilings,
+        network,
+        matching,
+        node,
+        list.source,
+        at,
+        tallied,
+        could_match,
+      )
       next += 1
     }
 
@@ -194,7 +208,17 @@ fn Counter.consider_long_lists(
       proof lighter_are_read(
         poll, @lists, pairs, @bar, node, could_match, @voters, label_lists, next, at, source,
       )
-      @read_list(edit poll, network, matching, node, source, at, tallied, could_match)
+      @read_list(
+        edit poll,
+        edit ceilings,
+        network,
+        matching,
+        node,
+        source,
+        at,
+        tallied,
+        could_match,
+      )
     }
 
     proof voter_is_done(
@@ -237,6 +261,7 @@ fn Counter.label_lists(edit self, node: Node, from: Int) -> List<LabelList> {
 inline fn Counter.read_list(
   edit self,
   edit poll: Poll,
+  edit ceilings: Ceilings,
   network: Network,
   matching: Matching,
   node: Node,
@@ -250,8 +275,8 @@ inline fn Counter.read_list(
   proved require @is_polling(network, pairs, node, tallied, could_match), 0 <= at < @voters.size
   proved require poll.is_honest(edges, pairs, @bar, node, could_match)
   proved require covers_lighter(poll, @lists, pairs, @bar, node, could_match, @voters, at, source)
-  proved require are_open(@rosters, @lists, pairs)
-  claim are_open(@rosters, @lists, pairs)
+  proved require are_open(@rosters, @lists, pairs), are_ceilings(ceilings, edges, @voters, at)
+  claim are_open(@rosters, @lists, pairs) and are_ceilings(ceilings, edges, @voters, at)
   claim poll.is_honest(edges, pairs, @bar, node, could_match) and covers_more(old poll, poll, @bar)
   claim covers_list(poll, edges, pairs, @bar, node, could_match, source)
 
@@ -266,6 +291,7 @@ inline fn Counter.read_list(
 
   @consider_list(
     edit poll,
+    edit ceilings,
     edit groups,
     network,
     matching,
@@ -282,6 +308,7 @@ inline fn Counter.read_list(
 fn Counter.consider_list(
   self,
   edit poll: Poll,
+  edit ceilings: Ceilings,
   edit groups: Roster,
   network: Network,
   matching: Matching,
@@ -297,20 +324,24 @@ fn Counter.consider_list(
   proved require @is_polling(network, pairs, node, tallied, could_match), 0 <= at < @voters.size
   proved require poll.is_honest(edges, pairs, @bar, node, could_match)
   proved require covers_lighter(poll, @lists, pairs, @bar, node, could_match, @voters, at, source)
-  proved require is_roster(groups, @lists, pairs, source, kind)
+  proved require is_roster(groups, @lists, pairs, source, kind),
+    are_ceilings(ceilings, edges, @voters, at)
   claim is_roster(groups, @lists, pairs, source, kind)
+    and are_ceilings(ceilings, edges, @voters, at)
   claim poll.is_honest(edges, pairs, @bar, node, could_match) and covers_more(old poll, poll, @bar)
   claim covers_list(poll, edges, pairs, @bar, node, could_match, source)
 
   var next: Size = 0
   while next < groups.size and @voters.size - at > poll.cutoff(@bar) {
     invariant poll.is_honest(edges, pairs, @bar, node, could_match)
+    invariant are_ceilings(ceilings, edges, @voters, at)
     invariant every i in 0..next {
       covers_all(poll, edges, pairs, @bar, node, could_match, groups[i])
     }
 
     @consider_group(
       edit poll,
+      edit ceilings,
       edit groups[next],
       network,
       matching,
@@ -331,6 +362,7 @@ fn Counter.consider_list(
 fn Counter.consider_group(
   self,
   edit poll: Poll,
+  edit ceilings: Ceilings,
   edit group: List<Node>,
   network: Network,
   matching: Matching,
@@ -346,8 +378,8 @@ fn Counter.consider_group(
   proved require @is_polling(network, pairs, node, tallied, could_match), 0 <= at < @voters.size
   proved require poll.is_honest(edges, pairs, @bar, node, could_match)
   proved require covers_lighter(poll, @lists, pairs, @bar, node, could_match, @voters, at, source)
-  proved require are_alike(group, @lists, source, kind)
-  claim only_lost_taken(old group, group, pairs)
+  proved require are_alike(group, @lists, source, kind), are_ceilings(ceilings, edges, @voters, at)
+  claim only_lost_taken(old group, group, pairs) and are_ceilings(ceilings, edges, @voters, at)
   claim poll.is_honest(edges, pairs, @bar, node, could_match) and covers_more(old poll, poll, @bar)
   claim covers_all(poll, edges, pairs, @bar, node, could_match, group)
 
@@ -359,7 +391,7 @@ fn Counter.consider_group(
 
   sample = group.first() else return
   var cutoff = poll.cutoff(@bar), next: Size = 0
-  var most = @look_up(network, sample, at, cutoff)
+  var most = @ceiling(edit ceilings, network, sample, at, cutoff)
   proof same_later_votes(@lists, pairs, node, @voters, at, source, old group, sample)
   while next < group.size and most > cutoff {
     invariant every other in old group {
@@ -367,7 +399,7 @@ fn Counter.consider_group(
         or votes(edges, pairs, node, other) <= most
     }
 
-    invariant cutoff == poll.cutoff(@bar)
+    invariant cutoff == poll.cutoff(@bar) and are_ceilings(ceilings, edges, @voters, at)
     invariant next <= group.size and only_lost_taken(old group, group, pairs)
     invariant poll.is_honest(edges, pairs, @bar, node, could_match)
     invariant covers_more(old poll, poll, @bar)
@@ -385,7 +417,7 @@ fn Counter.consider_group(
         // The sample may have had more than the rest.
         if most > cutoff and not @lists.labels.is_empty() {
           proof same_later_votes(@lists, pairs, node, @voters, at, source, old group, member)
-          most = min(most, @look_up(network, member, at, cutoff))
+          most = min(most, @ceiling(edit ceilings, network, member, at, cutoff))
         }
       }
 
@@ -567,6 +599,28 @@ fn Counter.consider(
   if most > cutoff and could_match(node, candidate) {
     poll.offer(Candidate { node: candidate, votes: most }, @bar)
   }
+}
+
+// The most votes that a candidate can get from voters[from..], which is exact if it's over the
+// cutoff. One with many labels is slow to look up, and may be on as many lists, so it's remembered.
+inline fn Counter.ceiling(
+  self,
+  edit ceilings: Ceilings,
+  network: Network,
+  candidate: Node,
+  from: Int,
+  cutoff: Int,
+) -> Int {
+  spec edges = @lists.edges()
+  proved require edges.all == network.edges, are_ceilings(ceilings, edges, @voters, from)
+  claim are_ceilings(ceilings, edges, @voters, from)
+  claim result
+    >= backers(edges, @voters, @voters.size, candidate) - backers(edges, @voters, from, candidate)
+
+  if ceilings.get(candidate) is some(known) { return known }
+  most = @look_up(network, candidate, from, cutoff)
+  if @lists.labels.of(candidate).size > 2 * @long_factor { ceilings[candidate] = most }
+  most
 }
 
 // The votes that a candidate gets from voters[from..], if that's over the cutoff. Otherwise it's

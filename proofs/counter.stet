@@ -259,6 +259,13 @@ proof fn votes_so_far(
   claim votes(edges, pairs, node, other) <= backers(edges, voters, at, other) + voters.size - at
 }
 
+spec fn are_ceilings(ceilings: Ceilings, edges: Edges, voters: [Voter], at: Int) -> Bool {
+  opaque
+  every other, most in ceilings {
+    backers(edges, voters, voters.size, other) - backers(edges, voters, at, other) <= most
+  }
+}
+
 spec fn are_clear(counts: [u32]) -> Bool {
   every other: Node { (counts.get(other) else 0) == 0 }
 }
