@@ -9,12 +9,22 @@ import align { LabeledAlignment, Leftovers }
 import random
 import ./editions { Editions, Order }
 import ./shop { Shop }
+import ./timetable { Timetable }
 
-type Name = shop
+type Name = shop | timetable | junction
 
 fn named(name: Name) -> Editions {
   match name {
     :shop => Shop { orders: 100_000, moved: 50_000, others: 100 }.editions()
+    :timetable => Timetable { hubs: 1, stops: 5000, unlabeled: 1, days: 365 }.editions()
+    :junction => Timetable {
+      hubs: 2,
+      stops: 4000,
+      unlabeled: 1,
+      days: 365,
+      has_rows: true,
+      junctions: 1,
+    }.editions()
   }
 }
 

@@ -5,11 +5,11 @@ set -e
 mkdir -p tmp
 stet build stalls/main.stet -o tmp/stalls >/dev/null
 
-# The arguments are an input, the order of its edges, and the answer in brief.
+# The arguments are an input, the order of its edges, and a pattern for the answer in brief.
 check() {
   line=$(timeout 40 tmp/stalls "$1" "$2")
   echo "$1 $2: $line"
-  test "${line%; in *}" = "$3"
+  case "${line%; in *}" in $3) ;; *) exit 1 ;; esac
 }
 
 nothing="nothing left; nothing left"
@@ -18,3 +18,9 @@ for order in as_built backward; do
   check shop $order \
     "102 right, 0 wrong; first 1 by 1 and 1 again; $nothing; two-way change of 100001 to 100001"
 done
+
+doubts="1 short at 1, 5000 tied at 2, 5001 edges"
+check timetable as_built "1 right, 0 wrong; $doubts; $doubts"
+
+doubts="2 edges, 2 short at 1"
+check junction as_built "8003 right, 0 wrong; first * by 2 and 2 again; $doubts; $doubts"
