@@ -28,13 +28,14 @@ fn named(name: Name) -> Editions {
   }
 }
 
-type Family = shops
+type Family = shops | timetables
 
 // It has about this many edges or labels on each side.
 fn drawn(family: Family, seed: u64, size: Size) -> Editions {
   var rng = random.new(seed)
   var editions = match family {
     :shops => Shop.draw(edit rng, size / 4).editions()
+    :timetables => Timetable.draw(edit rng, 2 * size).editions()
   }
 
   editions.reorder(Order.all[rng.below(Order.all.size)], seed)

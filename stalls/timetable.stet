@@ -60,3 +60,19 @@ fn Timetable.add_branch(self, edit editions: Editions, stop: Int) {
     if @branch is :on_other_days { editions.right.push(Joined { ..edge, label: @days + day }) }
   }
 }
+
+// It has at most about this many labels.
+pub fn Timetable.draw(edit rng: random.Rng, size: Size) -> Timetable {
+  hubs = 1 + rng.below(3)
+  days = rng.between(size.isqrt() / 6, size.isqrt() / 3)
+  Timetable {
+    hubs,
+    stops: size / days / hubs,
+    unlabeled: rng.below(3),
+    days,
+    share: if rng.chance(0.7) { 1.0 } else { 0.3 + 0.7 * rng.float() },
+    has_rows: rng.chance(0.5),
+    junctions: rng.below(3),
+    branch: if hubs > 1 { Branch.all[rng.below(Branch.all.size)] } else { :none_ever },
+  }
+}
