@@ -26,7 +26,7 @@ import ./lists { Lists, Source }
 import ./matching { Matching, Pair, links_give_second_votes, links_give_votes }
 import ./network { Link, Network, Node, Ways, reversed, ways_between }
 import ./poll { Bar, Candidate, Poll }
-import ./roster { Roster, are_alike, is_roster }
+import ./roster { Roster, Twins, are_alike, is_roster }
 import ./votes { Edges, are_joined_alike, earn_second_vote, is_taken, support, votes }
 
 // Its weight is that of its longest list.
@@ -52,6 +52,7 @@ pub type Counter {
   long_factor: Size = 16,
   // The lists that were too long, by source and kind, less some nodes that are matched.
   rosters: Map<(Source, Kind), Roster> = Map(),
+  twins: Twins = Twins(),
   // The seed is fixed, so that the same input gives the same answer.
   rng: random.Rng = random.new(0),
   // The rest is scratch space. Between polls, every count is 0.
@@ -66,7 +67,9 @@ pub fn Counter.new(node_count: Size, lists: Lists, bar: Bar) -> Counter {
 
 // Whether the scratch space is clear, and the rosters have lost only nodes that are taken.
 pub spec fn Counter.is_ready(self, edges: Edges, pairs: [Pair]) -> Bool {
-  identical(@lists.edges(), edges) and are_clear(@counts) and are_open(@rosters, @lists, pairs)
+  identical(@lists.edges(), edges)
+    and are_clear(@counts)
+    and are_open(@rosters, @twins, @lists, pairs)
 }
 
 internal fn Counter.poll(
@@ -159,16 +162,17 @@ fn Counter.consider_long_lists(
   spec pairs = matching.pairs
   proved require @is_polling(network, pairs, node, tallied, could_match),
     0 <= tallied <= @voters.size
-  proved require are_open(@rosters, @lists, pairs)
+  proved require are_open(@rosters, @twins, @lists, pairs)
   proved require poll.is_honest(edges, pairs, @bar, node, could_match)
   proved require covers_backed(poll, edges, pairs, @bar, node, could_match, @voters, tallied)
-  claim are_open(@rosters, @lists, pairs) and poll.sums_up(edges, pairs, @bar, node, could_match)
+  claim are_open(@rosters, @twins, @lists, pairs)
+    and poll.sums_up(edges, pairs, @bar, node, could_match)
 
   label_lists = if @lists.labels.is_empty() { List() } else { @label_lists(node, from: tallied) }
   prove are_label_lists(label_lists, @voters, @lists, node, tallied)
   var next: Size = 0
   for at in tallied..@voters.size {
-    invariant are_open(@rosters, @lists, pairs)
+    invariant are_open(@rosters, @twins, @lists, pairs)
     invariant poll.is_honest(edges, pairs, @bar, node, could_match)
     invariant covers_backed(poll, edges, pairs, @bar, node, could_match, @voters, at)
     invariant covers_lists(poll, edges, pairs, @bar, node, could_match, label_lists, next)
@@ -181,7 +185,8 @@ fn Counter.consider_long_lists(
     var ceilings = Ceilings()
     while label_lists.get(next) is some(list) and (list.weight, list.voter) <= (voter.weight, at) {
       decreases label_lists.size - next
-      invariant are_open(@rosters, @lists, pairs) and are_ceilings(ceilings, edges, @voters, at)
+      invariant are_open(@rosters, @twins, @lists, pairs)
+        and are_ceilings(ceilings, edges, @voters, at)
       invariant poll.is_honest(edges, pairs, @bar, node, could_match)
       invariant covers_backed(poll, edges, pairs, @bar, node, could_match, @voters, at)
       invariant covers_lists(poll, edges, pairs, @bar, node, could_match, label_lists, next)
@@ -275,8 +280,9 @@ inline fn Counter.read_list(
   proved require @is_polling(network, pairs, node, tallied, could_match), 0 <= at < @voters.size
   proved require poll.is_honest(edges, pairs, @bar, node, could_match)
   proved require covers_lighter(poll, @lists, pairs, @bar, node, could_match, @voters, at, source)
-  proved require are_open(@rosters, @lists, pairs), are_ceilings(ceilings, edges, @voters, at)
-  claim are_open(@rosters, @lists, pairs) and are_ceilings(ceilings, edges, @voters, at)
+  proved require are_open(@rosters, @twins, @lists, pairs),
+    are_ceilings(ceilings, edges, @voters, at)
+  claim are_open(@rosters, @twins, @lists, pairs) and are_ceilings(ceilings, edges, @voters, at)
   claim poll.is_honest(edges, pairs, @bar, node, could_match) and covers_more(old poll, poll, @bar)
   claim covers_list(poll, edges, pairs, @bar, node, could_match, source)
 
@@ -286,7 +292,7 @@ inline fn Counter.read_list(
   var groups = if edit @rosters.get(key) is some(kept) {
     replace(edit kept, [])
   } else {
-    roster.of(network, @lists, matching, source, like: node, edit @rng)
+    roster.of(network, @lists, matching, source, like: node, edit @twins)
   }
 
   @consider_list(

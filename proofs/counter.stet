@@ -132,8 +132,14 @@ spec fn is_counted(
   (counts.get(other) else 0) == count and (count == 0 or counted.has(other))
 }
 
-spec fn are_open(rosters: Map<(Source, Kind), Roster>, lists: Lists, pairs: [Pair]) -> Bool {
-  every list, groups in rosters { is_roster(groups, lists, pairs, list.0, list.1) }
+spec fn are_open(
+  rosters: Map<(Source, Kind), Roster>,
+  twins: Twins,
+  lists: Lists,
+  pairs: [Pair],
+) -> Bool {
+  twins.are_true(lists)
+    and every list, groups in rosters { is_roster(groups, lists, pairs, list.0, list.1) }
 }
 
 // Accepting more pairs leaves a counter ready.

@@ -65,14 +65,19 @@ fn Timetable.add_branch(self, edit editions: Editions, stop: Int) {
 pub fn Timetable.draw(edit rng: random.Rng, size: Size) -> Timetable {
   hubs = 1 + rng.below(3)
   days = rng.between(size.isqrt() / 6, size.isqrt() / 3)
+  unlabeled = rng.below(3)
+  share = if rng.chance(0.7) { 1.0 } else { 0.3 + 0.7 * rng.float() }
+
+  // Stops that lost a hub, and each have their own mix of days, are one of the README's slow cases.
+  may_branch = hubs > 1 and (share == 1.0 or size < 10_000)
   Timetable {
     hubs,
     stops: size / days / hubs,
-    unlabeled: rng.below(3),
+    unlabeled,
     days,
-    share: if rng.chance(0.7) { 1.0 } else { 0.3 + 0.7 * rng.float() },
+    share,
     has_rows: rng.chance(0.5),
     junctions: rng.below(3),
-    branch: if hubs > 1 { Branch.all[rng.below(Branch.all.size)] } else { :none_ever },
+    branch: if may_branch { Branch.all[rng.below(Branch.all.size)] } else { :none_ever },
   }
 }

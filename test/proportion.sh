@@ -15,4 +15,4 @@ check() {
 }
 
 check shops 10 30
-check timetables 10 30
+check timetables 8 20
