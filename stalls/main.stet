@@ -8,10 +8,11 @@
 import align { LabeledAlignment, Leftovers }
 import random
 import ./editions { Editions, Order }
+import ./kit { Kit }
 import ./shop { Shop }
 import ./timetable { Timetable }
 
-type Name = shop | timetable | junction
+type Name = shop | timetable | junction | kit | small_kit | old_kit
 
 fn named(name: Name) -> Editions {
   match name {
@@ -24,6 +25,15 @@ fn named(name: Name) -> Editions {
       days: 365,
       has_rows: true,
       junctions: 1,
+    }.editions()
+    :kit => Kit { parts: 40_000, hubs: 50 }.editions()
+    :small_kit => Kit { parts: 14_000, hubs: 30 }.editions()
+    :old_kit => Kit {
+      parts: 600_000,
+      hubs: 1,
+      dropped: 10_000,
+      dropped_uses: 200,
+      trusted_parts: 600_000,
     }.editions()
   }
 }

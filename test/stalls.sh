@@ -7,7 +7,7 @@ stet build stalls/main.stet -o tmp/stalls >/dev/null
 
 # The arguments are an input, the order of its edges, and a pattern for the answer in brief.
 check() {
-  line=$(timeout 40 tmp/stalls "$1" "$2")
+  line=$(timeout 30 tmp/stalls "$1" "$2")
   echo "$1 $2: $line"
   case "${line%; in *}" in $3) ;; *) exit 1 ;; esac
 }
@@ -24,3 +24,7 @@ check timetable as_built "1 right, 0 wrong; $doubts; $doubts"
 
 doubts="2 edges, 2 short at 1"
 check junction as_built "8003 right, 0 wrong; first * by 2 and 2 again; $doubts; $doubts"
+
+check kit as_built "40050 right, 0 wrong; first 2 by 52 and 0 again; $nothing"
+check small_kit as_built "14030 right, 0 wrong; first 2 by 32 and 0 again; $nothing"
+check old_kit as_built "600001 right, 0 wrong; 10000 unsupported, * edges; nothing left"
