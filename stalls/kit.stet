@@ -38,3 +38,18 @@ pub fn Kit.editions(self) -> Editions {
 
   editions
 }
+
+// It has about this many edges.
+pub fn Kit.draw(edit rng: random.Rng, size: Size) -> Kit {
+  hubs = 1 + rng.below(1 + rng.below(size.isqrt() / 4))
+  parts = size / (hubs + 2)
+  dropped_uses = 1 + rng.below(size.isqrt() / 2)
+  Kit {
+    parts,
+    hubs,
+    replaced: if rng.chance(0.5) { rng.below(min(hubs, 4)) } else { 0 },
+    dropped: if rng.chance(0.5) { size / 2 / (hubs + dropped_uses) } else { 0 },
+    dropped_uses,
+    trusted_parts: if rng.chance(0.7) { 2 } else { parts },
+  }
+}
