@@ -7,6 +7,10 @@
 // votes for. A candidate that's on none of the lists read so far has at most one vote for each list
 // that's left. So the lists are read from the shortest, and the longest are seldom read at all.
 //
+// Short lists are tallied, a few at a time, since the likeliest candidate often settles the poll.
+// A long list is read by its roster, unless its groups turn out to be so many that tallying it is
+// quicker after all.
+//
 // If the edge to that neighbor has labels, the second vote is a voter of its own. It has a list for
 // each label, and is done with when the longest of those has been read.
 //
@@ -44,12 +48,14 @@ type LabelList { source: Source, weight: Size, voter: Size }
 // For some candidates, the most votes that they can get from one voter and those after it.
 type Ceilings = Map<Node, Int>
 
+// About how many links can be tallied in the time that it takes to look one up.
+const links_per_lookup = 16
+
 pub type Counter {
   pub readonly lists: read Lists,
   pub readonly bar: Bar,
-  // With n matched neighbors, a list whose weight is over long_factor * n * n is too long to be
-  // tallied.
-  long_factor: Size = 16,
+  // It scales the lists that count as short, so that a test can make any list long.
+  long_factor: Size = links_per_lookup,
   // The lists that were too long, by source and kind, less some nodes that are matched.
   rosters: Map<(Source, Kind), Roster> = Map(),
   twins: Twins = Twins(),
@@ -90,66 +96,118 @@ internal fn Counter.poll(
   @find_voters(network, matching, node)
   total = @voters.size
   if total == 0 { return Poll {} }
-  (seconds, unshared) = @count_seconds()
-  short = @short_count(neighbors: total - seconds)
-
-  // A sample of the lists usually shows who will lead, and its votes say how many more to tally.
-  var poll = Poll {}
-  sampled = min(unshared + (total - unshared) / 4 + 2, short)
-  @tally(network, node, 0, sampled)
-  if @counted.max_by(each => @counts[each]) is some(likely) and matching.is_free(likely) {
-    @consider(edit poll, network, matching, node, likely, sampled, could_match)
-  }
-
-  // The one extra list rules out the many candidates that are on just one.
-  tallied = (total - poll.cutoff(@bar) + 1).clamp(sampled, short)
-  @tally(network, node, sampled, tallied)
-  @rng.shuffle(edit @counted)
-  for at, candidate in @counted {
+  var poll = Poll {}, short = @short_count(), tallied: Size = 0
+  loop {
+    decreases total - short
+    invariant tallied <= short <= total and @is_polling(network, pairs, node, tallied, could_match)
+    invariant are_open(@rosters, @twins, @lists, pairs)
     invariant poll.is_honest(edges, pairs, @bar, node, could_match)
-    invariant every i in 0..at {
-      poll.covers(@bar, @counted[i], support(edges, pairs, node, @counted[i], could_match))
-    }
 
-    proof votes_so_far(edges, pairs, node, @voters, tallied, candidate)
-    could_matter = Int(@counts[candidate]) + total - tallied > poll.cutoff(@bar)
-    if could_matter and matching.is_free(candidate) {
-      @consider(edit poll, network, matching, node, candidate, tallied, could_match)
-    }
-  }
+    tallied = @tally_enough(edit poll, network, matching, node, tallied, short, could_match)
+    @consider_counted(edit poll, network, matching, node, tallied, could_match)
 
-  // Any other candidate is only on lists that weren't tallied.
-  prove covers_backed(poll, edges, pairs, @bar, node, could_match, @voters, tallied)
-  proof rest_cant_matter(poll, edges, pairs, @bar, node, could_match, @voters, tallied)
-  if total - tallied > poll.cutoff(@bar) {
-    @consider_long_lists(edit poll, network, matching, node, tallied, could_match)
+    // Any other candidate is only on lists that weren't tallied.
+    proof rest_cant_matter(poll, edges, pairs, @bar, node, could_match, @voters, tallied)
+    if total - tallied <= poll.cutoff(@bar) { break }
+    slow = @consider_long_lists(edit poll, network, matching, node, tallied, could_match) else break
+
+    // That voter's list counts as short from now on, and so do those that aren't much longer.
+    short = slow + 1 + @voters[slow + 1..].count(voter => voter.weight / 4 <= @voters[slow].weight)
   }
 
   @clear_counts()
   poll
 }
 
-// How many voters are second votes, and how many of those have nobody on their lists.
-inline fn Counter.count_seconds(self) -> (Size, Size) {
-  if @lists.labels.is_empty() { return (0, 0) }
-  seconds = @voters.count(voter => voter.vote is :second(_, _))
-  (seconds, @voters.count(voter => voter.vote is :second(_, _) and voter.weight == 0))
-}
+// A list is never short if it takes as long as this many lookups. So whatever the number of voters,
+// a poll only spends so much on each before it tries the rosters.
+const most_lookups = 40
 
-// How many of the shortest voters may be tallied. A label's list counts as short only if it's tiny,
-// or no longer than a short list of first votes. Otherwise labels would cut a hub's list into
-// pieces that are just short enough to be read in full at every poll.
-inline fn Counter.short_count(self, neighbors: Int) -> Size {
+// How many of the shortest voters may be tallied before any roster is tried. With n matched
+// neighbors, n groups on a roster can take n * n lookups. A label's list counts as short only
+// if it's tiny, or no longer than a short list of first votes. Otherwise labels would cut a hub's
+// list into pieces that are just short enough to be read in full at every poll.
+inline fn Counter.short_count(self) -> Size {
+  claim result <= @voters.size
+
+  neighbors = @voters.count(voter => voter.vote is :first(_))
   last = @voters.find_last_where(voter => match voter.vote {
-    :first(_) => voter.weight / neighbors <= @long_factor * neighbors
+    :first(_) => voter.weight <= @long_factor * min(neighbors * neighbors, most_lookups)
     :second(_, _) => voter.weight <= 2 * @long_factor
   })
 
   if last is some(at) { at + 1 } else { 0 }
 }
 
-// Reads the lists that weren't tallied, from the shortest, until the rest can't matter.
-fn Counter.consider_long_lists(
+// Tallies more of the short lists, in ever larger batches, and returns how many have been tallied.
+// The likeliest candidate's votes say how many are needed, and one more rules out the many
+// candidates that are on just one. After that, it goes on only while that's quicker than lookups.
+fn Counter.tally_enough(
+  edit self,
+  edit poll: Poll,
+  network: Network,
+  matching: Matching,
+  node: Node,
+  from: Size,
+  short: Size,
+  could_match: pure fn(Node, Node) -> Bool,
+) -> Size {
+  spec edges = (old @lists).edges()
+  spec pairs = matching.pairs
+  proved require @is_polling(network, pairs, node, from, could_match), from <= short <= @voters.size
+  proved require poll.is_honest(edges, pairs, @bar, node, could_match)
+  claim @is_polling(network, pairs, node, result, could_match) and result <= short
+  claim poll.is_honest(edges, pairs, @bar, node, could_match)
+  claim result == short or @voters.size - result <= poll.cutoff(@bar)
+
+  var tallied = from, batch = @long_factor * @voters.size
+  while tallied < short {
+    decreases short - tallied
+    invariant tallied <= short and @is_polling(network, pairs, node, tallied, could_match)
+    invariant poll.is_honest(edges, pairs, @bar, node, could_match)
+
+    missing = @voters.size - tallied - poll.cutoff(@bar)
+    if missing <= 0 {
+      batch = 2 * @counted.sum(each => max(missing + @counts[each], 0))
+      if batch < @voters[tallied].weight + 2 * @long_factor { break }
+    }
+
+    limit = if missing > 0 { min(tallied + missing + 1, short) } else { short }
+    end = tallied + batch_size(@voters[tallied..limit], batch)
+    @tally(network, matching, node, tallied, end)
+    (tallied, batch) = (end, 4 * batch)
+    if @likeliest(besides: poll.leader?.node) is some(likely) and matching.is_free(likely) {
+      @consider(edit poll, network, matching, node, likely, tallied, could_match)
+    }
+  }
+
+  tallied
+}
+
+// The candidate with the highest count, or a random one of those that tie. Of just a few, it's the
+// first, so that a small graph's doubts follow the caller's order.
+fn Counter.likeliest(edit self, besides: Node?) -> Node? {
+  salt = if @counted.size <= 4 { 0 } else { u32.wrap(@rng.next()) | 1 }
+  @counted.max_by(each => {
+    if besides == each { 0 } else { (u64(@counts[each]) << 32) | u64(each *% salt) }
+  })
+}
+
+// How many of the first voters it takes to have more than this weight, or else all of them.
+fn batch_size(voters: [Voter], weight: Int) -> Size {
+  claim min(voters.size, 1) <= result <= voters.size
+
+  var sum = 0
+  for at, voter in voters {
+    sum += voter.weight
+    if sum > weight { return at + 1 }
+  }
+
+  voters.size
+}
+
+// Considers each candidate on the tallied lists that could matter.
+fn Counter.consider_counted(
   edit self,
   edit poll: Poll,
   network: Network,
@@ -162,11 +220,60 @@ fn Counter.consider_long_lists(
   spec pairs = matching.pairs
   proved require @is_polling(network, pairs, node, tallied, could_match),
     0 <= tallied <= @voters.size
+  proved require poll.is_honest(edges, pairs, @bar, node, could_match)
+  claim poll.is_honest(edges, pairs, @bar, node, could_match) and covers_more(old poll, poll, @bar)
+  claim covers_backed(poll, edges, pairs, @bar, node, could_match, @voters, tallied)
+
+  untallied = @voters.size - tallied
+  var contenders = @counted.filter(each => untallied + @counts[each] > poll.cutoff(@bar))
+  @rng.shuffle(edit contenders)
+  prove every other: Node {
+    contenders.has(other)
+      or backers(edges, @voters, tallied, other) == 0
+      or support(edges, pairs, node, other, could_match) <= poll.cutoff(@bar)
+  } by {
+    votes_so_far(edges, pairs, node, @voters, tallied, other)
+  }
+
+  for at, candidate in contenders {
+    invariant poll.is_honest(edges, pairs, @bar, node, could_match)
+    invariant covers_more(old poll, poll, @bar)
+    invariant every i in 0..at {
+      poll.covers(@bar, contenders[i], support(edges, pairs, node, contenders[i], could_match))
+    }
+
+    proof votes_so_far(edges, pairs, node, @voters, tallied, candidate)
+    if untallied + @counts[candidate] > poll.cutoff(@bar) and matching.is_free(candidate) {
+      @consider(edit poll, network, matching, node, candidate, tallied, could_match)
+    }
+  }
+}
+
+// Reads the lists that weren't tallied, from the shortest, until the rest can't matter. If one's
+// roster is too slow, it gives up, and returns that voter's position.
+fn Counter.consider_long_lists(
+  edit self,
+  edit poll: Poll,
+  network: Network,
+  matching: Matching,
+  node: Node,
+  tallied: Int,
+  could_match: pure fn(Node, Node) -> Bool,
+) -> Size? {
+  spec edges = (old @lists).edges()
+  spec pairs = matching.pairs
+  proved require @is_polling(network, pairs, node, tallied, could_match),
+    0 <= tallied <= @voters.size
   proved require are_open(@rosters, @twins, @lists, pairs)
   proved require poll.is_honest(edges, pairs, @bar, node, could_match)
   proved require covers_backed(poll, edges, pairs, @bar, node, could_match, @voters, tallied)
   claim are_open(@rosters, @twins, @lists, pairs)
-    and poll.sums_up(edges, pairs, @bar, node, could_match)
+    and poll.is_honest(edges, pairs, @bar, node, could_match)
+  claim if result is some(slow) {
+    tallied <= slow < @voters.size
+  } else {
+    poll.sums_up(edges, pairs, @bar, node, could_match)
+  }
 
   label_lists = if @lists.labels.is_empty() { List() } else { @label_lists(node, from: tallied) }
   prove are_label_lists(label_lists, @voters, @lists, node, tallied)
@@ -178,7 +285,7 @@ fn Counter.consider_long_lists(
     invariant covers_lists(poll, edges, pairs, @bar, node, could_match, label_lists, next)
 
     proof rest_cant_matter(poll, edges, pairs, @bar, node, could_match, @voters, at)
-    if @voters.size - at <= poll.cutoff(@bar) { return }
+    if @voters.size - at <= poll.cutoff(@bar) { return none }
 
     // A later voter's shorter lists may come first, since this one's groups know nothing of them.
     voter = @voters[at]
@@ -194,7 +301,7 @@ fn Counter.consider_long_lists(
       proof lighter_are_read(
         poll, @lists, pairs, @bar, node, could_match, @voters, label_lists, next, at, list.source,
       )
-      @read_list(
+      is_read = @read_list(
         edit poll,
         edit ceilings,
         network,
@@ -205,6 +312,7 @@ fn Counter.consider_long_lists(
         tallied,
         could_match,
       )
+      if not is_read { return at }
       next += 1
     }
 
@@ -213,7 +321,7 @@ fn Counter.consider_long_lists(
       proof lighter_are_read(
         poll, @lists, pairs, @bar, node, could_match, @voters, label_lists, next, at, source,
       )
-      @read_list(
+      is_read = @read_list(
         edit poll,
         edit ceilings,
         network,
@@ -224,6 +332,7 @@ fn Counter.consider_long_lists(
         tallied,
         could_match,
       )
+      if not is_read { return at }
     }
 
     proof voter_is_done(
@@ -232,6 +341,7 @@ fn Counter.consider_long_lists(
   }
 
   proof rest_cant_matter(poll, edges, pairs, @bar, node, could_match, @voters, @voters.size)
+  none
 }
 
 // The lists of the second voters from this position on, by weight and then by voter.
@@ -263,6 +373,7 @@ fn Counter.label_lists(edit self, node: Node, from: Int) -> List<LabelList> {
 }
 
 // Considers the candidates on one list by its roster, which is made when it's first needed.
+// Returns false if that was too slow.
 inline fn Counter.read_list(
   edit self,
   edit poll: Poll,
@@ -274,7 +385,7 @@ inline fn Counter.read_list(
   at: Int,
   tallied: Int,
   could_match: pure fn(Node, Node) -> Bool,
-) {
+) -> Bool {
   spec edges = (old @lists).edges()
   spec pairs = matching.pairs
   proved require @is_polling(network, pairs, node, tallied, could_match), 0 <= at < @voters.size
@@ -284,10 +395,12 @@ inline fn Counter.read_list(
     are_ceilings(ceilings, edges, @voters, at)
   claim are_open(@rosters, @twins, @lists, pairs) and are_ceilings(ceilings, edges, @voters, at)
   claim poll.is_honest(edges, pairs, @bar, node, could_match) and covers_more(old poll, poll, @bar)
-  claim covers_list(poll, edges, pairs, @bar, node, could_match, source)
+  claim if result {
+    covers_list(poll, edges, pairs, @bar, node, could_match, source)
+  }
 
   proof heavier_cant_matter(poll, @lists, pairs, @bar, node, could_match, @voters, at, source)
-  if @voters.size - at <= poll.cutoff(@bar) { return }
+  if @voters.size - at <= poll.cutoff(@bar) { return true }
   key = (source, @lists.kinds.of(node))
   var groups = if edit @rosters.get(key) is some(kept) {
     replace(edit kept, [])
@@ -295,7 +408,7 @@ inline fn Counter.read_list(
     roster.of(network, @lists, matching, source, like: node, edit @twins)
   }
 
-  @consider_list(
+  is_read = @consider_list(
     edit poll,
     edit ceilings,
     edit groups,
@@ -308,9 +421,11 @@ inline fn Counter.read_list(
     could_match,
   )
   @rosters[key] = groups
+  is_read
 }
 
-// Considers the candidates on one list while they could matter, and drops the taken ones.
+// Considers the candidates on one list while they could matter, and drops the taken ones. It
+// returns false when it has taken about as long as tallying the list would.
 fn Counter.consider_list(
   self,
   edit poll: Poll,
@@ -323,7 +438,7 @@ fn Counter.consider_list(
   at: Int,
   tallied: Int,
   could_match: pure fn(Node, Node) -> Bool,
-) {
+) -> Bool {
   spec edges = @lists.edges()
   spec pairs = matching.pairs
   spec kind = @lists.kinds.kind_of(node)
@@ -335,9 +450,11 @@ fn Counter.consider_list(
   claim is_roster(groups, @lists, pairs, source, kind)
     and are_ceilings(ceilings, edges, @voters, at)
   claim poll.is_honest(edges, pairs, @bar, node, could_match) and covers_more(old poll, poll, @bar)
-  claim covers_list(poll, edges, pairs, @bar, node, could_match, source)
+  claim if result {
+    covers_list(poll, edges, pairs, @bar, node, could_match, source)
+  }
 
-  var next: Size = 0
+  var allowance = @voters[at].weight / links_per_lookup, next: Size = 0
   while next < groups.size and @voters.size - at > poll.cutoff(@bar) {
     invariant poll.is_honest(edges, pairs, @bar, node, could_match)
     invariant are_ceilings(ceilings, edges, @voters, at)
@@ -345,6 +462,7 @@ fn Counter.consider_list(
       covers_all(poll, edges, pairs, @bar, node, could_match, groups[i])
     }
 
+    if allowance < 0 { return false }
     @consider_group(
       edit poll,
       edit ceilings,
@@ -357,10 +475,17 @@ fn Counter.consider_list(
       tallied,
       could_match,
     )
-    if groups[next].is_empty() { _ = groups.swap_remove(next) } else { next += 1 }
+    if groups[next].is_empty() {
+      _ = groups.swap_remove(next)
+    } else {
+      // A group isn't ruled out until it has lost this many votes.
+      allowance -= @voters.size - at - poll.cutoff(@bar)
+      next += 1
+    }
   }
 
   proof heavier_cant_matter(poll, @lists, pairs, @bar, node, could_match, @voters, at, source)
+  true
 }
 
 // Does the same for one group. Its members all have the same votes from this voter on, except that
@@ -504,26 +629,40 @@ inline fn Counter.second_voter(self, node: Node, neighbor: Node, partner: Node) 
   Voter { partner, vote: :second(node, neighbor), weight }
 }
 
-// Adds the votes of voters[from..to] to the counts.
-inline fn Counter.tally(edit self, network: Network, node: Node, from: Int, to: Int) {
+// Adds the votes of voters[from..to] to the counts of the unmatched candidates.
+inline fn Counter.tally(
+  edit self,
+  network: Network,
+  matching: Matching,
+  node: Node,
+  from: Int,
+  to: Int,
+) {
   spec edges = (old @lists).edges()
+  spec pairs = matching.pairs
   proved require edges.all == network.edges,
-    are_tallied(@counts, @counted, @lists, node, @voters, from)
+    are_tallied(@counts, @counted, @lists, pairs, node, @voters, from)
   proved require are_shortest_first(@voters, @lists, node)
-  claim are_tallied(@counts, @counted, @lists, node, @voters, to)
+  claim are_tallied(@counts, @counted, @lists, pairs, node, @voters, to)
 
   for done, voter in @voters[from..to] {
-    invariant are_tallied(@counts, @counted, @lists, node, @voters, from + done)
+    invariant are_tallied(@counts, @counted, @lists, pairs, node, @voters, from + done)
 
     ways = match voter.vote {
       :first(ways) => ways
       :second(_, neighbor) => {
-        add_votes(edit @counts, edit @counted, @lists.seconded(node, neighbor, voter.partner))
+        add_votes(
+          edit @counts,
+          edit @counted,
+          matching,
+          @lists.seconded(node, neighbor, voter.partner),
+        )
         prove every other: Node {
           is_counted(
             @counts,
             @counted,
             @lists,
+            pairs,
             node,
             other,
             backers(edges, @voters, from + done + 1, other),
@@ -543,6 +682,7 @@ inline fn Counter.tally(edit self, network: Network, node: Node, from: Int, to: 
           @counts,
           @counted,
           @lists,
+          pairs,
           node,
           other,
           backers(edges, @voters, from + done, other)
@@ -551,24 +691,36 @@ inline fn Counter.tally(edit self, network: Network, node: Node, from: Int, to: 
       }
 
       if (link.ways & ways) == 0 { continue }
-      if @counts[link.neighbor] == 0 { @counted.push(link.neighbor) }
+      if @counts[link.neighbor] == 0 {
+        if not matching.is_free(link.neighbor) { continue }
+        @counted.push(link.neighbor)
+      }
+
       @counts[link.neighbor] += 1
     }
   }
 }
 
-fn add_votes(edit counts: List<u32>, edit counted: List<Node>, candidates: [Node]) {
+fn add_votes(
+  edit counts: List<u32>,
+  edit counted: List<Node>,
+  matching: Matching,
+  candidates: [Node],
+) {
   proved require every j in 0..candidates.size {
     every i in 0..j { candidates[i] < candidates[j] }
   }
 
   proved require every other: Node { (counts.get(other) else 0) == 0 or counted.has(other) }
   claim every other: Node {
-    (counts.get(other) else 0) == ((old counts).get(other) else 0) + Int(candidates.has(other))
+    (is_taken(matching.pairs, other)
+        or (counts.get(other) else 0)
+          == ((old counts).get(other) else 0) + Int(candidates.has(other)))
       and ((counts.get(other) else 0) == 0 or counted.has(other))
   }
 
   for candidate in candidates {
+    if not matching.is_free(candidate) { continue }
     if counts[candidate] == 0 { counted.push(candidate) }
     counts[candidate] += 1
   }
@@ -590,7 +742,7 @@ fn Counter.consider(
   spec pairs = matching.pairs
   proved require edges.all == network.edges, @lists.kinds.are_kept_by(could_match)
   proved require not is_taken(pairs, candidate), are_voters(@voters, edges, pairs, node)
-  proved require are_tallied(@counts, @counted, @lists, node, @voters, tallied)
+  proved require are_tallied(@counts, @counted, @lists, pairs, node, @voters, tallied)
   proved require poll.is_honest(edges, pairs, @bar, node, could_match)
   claim poll.is_honest(edges, pairs, @bar, node, could_match)
   claim poll.covers(@bar, candidate, support(edges, pairs, node, candidate, could_match))

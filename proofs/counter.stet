@@ -67,7 +67,7 @@ spec fn Counter.is_polling(
     and @lists.kinds.are_kept_by(could_match)
     and are_voters(@voters, @lists.edges(), pairs, node)
     and are_shortest_first(@voters, @lists, node)
-    and are_tallied(@counts, @counted, @lists, node, @voters, tallied)
+    and are_tallied(@counts, @counted, @lists, pairs, node, @voters, tallied)
 }
 
 // Whether all the lists of the second voters in a range are here, and each has its true weight.
@@ -106,17 +106,27 @@ spec fn are_label_lists(
   }
 }
 
-// Whether the counts have the votes of just the first few voters, for the nodes of this one's kind.
+// Whether the counts have the votes of just the first few voters, for the unmatched nodes of this
+// one's kind.
 spec fn are_tallied(
   counts: [u32],
   counted: [Node],
   lists: Lists,
+  pairs: [Pair],
   node: Node,
   voters: [Voter],
   few: Int,
 ) -> Bool {
   every other: Node {
-    is_counted(counts, counted, lists, node, other, backers(lists.edges(), voters, few, other))
+    is_counted(
+      counts,
+      counted,
+      lists,
+      pairs,
+      node,
+      other,
+      backers(lists.edges(), voters, few, other),
+    )
   }
 }
 
@@ -124,12 +134,14 @@ spec fn is_counted(
   counts: [u32],
   counted: [Node],
   lists: Lists,
+  pairs: [Pair],
   node: Node,
   other: Node,
   votes: Int,
 ) -> Bool {
   count = if lists.kinds.kind_of(other) == lists.kinds.kind_of(node) { votes } else { 0 }
-  (counts.get(other) else 0) == count and (count == 0 or counted.has(other))
+  found = counts.get(other) else 0
+  (is_taken(pairs, other) or found == count) and (found == 0 or counted.has(other))
 }
 
 spec fn are_open(

@@ -16,4 +16,4 @@ check() {
 
 check shops 10 30
 check timetables 8 20
-check kits 12 40
+check kits 12 20
