@@ -7,12 +7,13 @@
 
 import align { LabeledAlignment, Leftovers }
 import random
+import ./clique { Clique }
 import ./editions { Editions, Order }
 import ./kit { Kit }
 import ./shop { Shop }
 import ./timetable { Timetable }
 
-type Name = shop | timetable | junction | kit | small_kit | old_kit
+type Name = shop | timetable | junction | kit | small_kit | old_kit | fares | signs
 
 fn named(name: Name) -> Editions {
   match name {
@@ -35,6 +36,8 @@ fn named(name: Name) -> Editions {
       dropped_uses: 200,
       trusted_parts: 600_000,
     }.editions()
+    :fares => Clique { stations: 800, clue: :fares, trusted: 1 }.editions()
+    :signs => Clique { stations: 1000, clue: :signs, trusted: 40 }.editions()
   }
 }
 
@@ -63,6 +66,10 @@ fn times_as_long(take editions: Editions) -> Int {
 fn summary(editions: Editions, found: LabeledAlignment<Int, Int, Int>) -> Text {
   wrong = found.matches.count(each => each.left != each.right)
   var parts: List<Text> = ["{found.matches.size - wrong} right, {wrong} wrong"]
+  if found.matches[editions.trusted.size..].map(each => each.left).is_sorted() {
+    parts[0] += ", in order"
+  }
+
   if found.matches.get(editions.trusted.size) is some(first) {
     parts.push("first {first.left} by {first.evidence.size} and {first.second_votes.size} again")
   }
