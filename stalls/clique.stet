@@ -1,5 +1,6 @@
 // Stations of which each two are joined, and which can only be told apart one after another.
 
+import random
 import ./editions { Editions, Joined }
 
 // What tells the next station from the later ones.
@@ -43,4 +44,18 @@ pub fn Clique.editions(self) -> Editions {
   }
 
   editions
+}
+
+// It has about this many edges.
+pub fn Clique.draw(edit rng: random.Rng, size: Size) -> Clique {
+  stations = (2 * size).isqrt()
+  clue = Clue.all[rng.below(Clue.all.size)]
+  Clique {
+    stations,
+    clue,
+    trusted: 2 + rng.below(stations / 10),
+    closed: rng.below(2) * rng.below(stations / 4),
+    opened: if clue is :fares { rng.below(2) * rng.below(stations / 4) } else { 0 },
+    are_odd: clue is :fares and rng.chance(0.3),
+  }
 }
