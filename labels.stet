@@ -180,10 +180,6 @@ pub fn Labels.between(self, node: Node, neighbor: Node) -> [Mark] {
   marks[from..to]
 }
 
-pub fn Labels.has_any(self, node: Node, neighbor: Node) -> Bool {
-  not @is_empty() and not @between(node, neighbor).is_empty()
-}
-
 // The labels that lead from one node to another, in rising order.
 pub fn Labels.on(self, from: Node, to: Node) -> List<Label> {
   claim are_labels_on(result, @edges, from, to)

@@ -7,8 +7,8 @@ import ./kinds { Kind, Kinds, count_one_run }
 import ./labels {
   Label, LabeledEdge, Labels, Mark, alike_by_ways, are_among, are_labeled_alike, ways_with,
 }
-import ./network { Network, Node, Ways, reversed, ways_between }
-import ./votes { Edges }
+import ./network { Link, Network, Node, Ways, reversed, ways_between }
+import ./votes { Edges, votes_by }
 
 // Which list is meant: all of a hub's neighbors, or those that it has by one label.
 pub data Source { hub: Node, label: Label? = none }
@@ -139,6 +139,37 @@ inline fn Lists.add_sharing(self, edit found: List<Node>, own: Mark, partner: No
 
     if (reversed(mark.ways) & own.ways) != 0 { found.push(mark.neighbor) }
   }
+}
+
+// The most votes that a match can cast for a candidate of one of its neighbors.
+pub inline fn Lists.most_votes_from(self, taken: Node, partner: Node, node: Node) -> Size {
+  claim every other: Node {
+    @kinds.kind_of(other) != @kinds.kind_of(node)
+      or votes_by(@edges(), node, taken, other, partner) <= result
+  }
+
+  if @labels.is_empty() { return 1 }
+  is_shared = @labels.between(taken, node)
+    .any(mark => { not @marks(partner, mark.label, like: node).is_empty() })
+
+  if is_shared { 2 } else { 1 }
+}
+
+// The votes that it casts for one candidate of the neighbor at the end of a link.
+internal fn Lists.votes_from(
+  self,
+  network: Network,
+  taken: Node,
+  partner: Node,
+  link: Link,
+  candidate: Node,
+) -> Size {
+  proved require @kinds.edges == network.edges,
+    link.ways == ways_between(network.edges, taken, link.neighbor)
+  claim result == votes_by(@edges(), link.neighbor, taken, candidate, partner)
+
+  if (network.ways(partner, candidate) & link.ways) == 0 { return 0 }
+  if @labels.are_alike(taken, link.neighbor, partner, candidate) { 2 } else { 1 }
 }
 
 // The nodes on a list that are of the same kind as another node.

@@ -3,6 +3,7 @@
 //
 // A poll's outcome is kept until something happens that could change it: one of the node's
 // neighbors is matched, which casts new votes, or a candidate that decided the outcome is taken.
+// New votes can't change it if those candidates get as many of them as any other could.
 
 part proofs/search
 
@@ -10,23 +11,25 @@ import ./agenda { Agenda }
 import ./counter { Counter, stays_ready }
 import ./lists { Lists }
 import ./matching { Matching, Pair, second_votes_of_one_more, votes_of_one_more }
-import ./network { Network, Node, ways_between }
-import ./poll { Bar, Candidate, Poll, winner_wins, wins }
+import ./network { Link, Network, Node, ways_between }
+import ./poll { Bar, Poll, winner_wins, wins }
 import ./votes {
-  Edges, first_votes, has_true_evidence, is_taken, keeps_sides_apart, support, votes,
+  Edges, first_votes, has_true_evidence, is_taken, keeps_sides_apart, support, votes, votes_by,
 }
 
-// What's known of an unmatched node's poll.
-type Outcome = out_of_date | no_winner | won_by(Candidate)
+// What's known of an unmatched node's poll. In a tie, the leader has enough votes but a close
+// rival.
+type Outcome = out_of_date | no_winner | tied(leader: Node, rival: Node) | won_by(Node)
 
 type Standing {
   outcome: Outcome = :no_winner,
   // How many of the node's neighbors are matched.
   voters: u32 = 0,
-  // A candidate's votes can exceed that by at most this many, thanks to second votes.
-  extra_votes: u32 = 0,
-  // How many times its poll has been reopened since it was last held.
-  changes: Size = 0,
+  // No candidate has more votes than this, and a winner has just this many.
+  most_votes: u32 = 0,
+  // How many times its poll has been held, and how many matches have touched it since.
+  polls: u32 = 0,
+  changes: u32 = 0,
 }
 
 // A poll takes time for each voter. So a hub that can't be matched isn't polled again at each
@@ -34,20 +37,21 @@ type Standing {
 const voters_per_change = 16
 
 fn Standing.is_put_off(self) -> Bool {
-  @outcome is :out_of_date and @changes * voters_per_change < @voters
+  @outcome is :out_of_date and Int(@changes) * voters_per_change < @voters
 }
 
-// The lowest priorities are for polls that are put off, with one for each doubling of the voters.
-// The smallest go first, or a hub would be polled again after each match that the others lead to.
-const put_off_levels = 32
+// The lowest priorities are for polls that are put off, with one for each doubling of the time that
+// a node's polls will then have taken. The cheapest go first, or a hub or a hopeless node would be
+// polled again after each match that the others lead to.
+const put_off_levels = 64
 
 fn priority_for(votes: Int) -> u32 { u32(put_off_levels + votes) }
 
 fn Standing.priority(self) -> u32 {
   if @is_put_off() {
-    u32(@voters.leading_zeros())
+    u32((u64(@voters) * (u64(@polls) + 1)).leading_zeros())
   } else {
-    priority_for(Int(@voters) + @extra_votes)
+    priority_for(@most_votes)
   }
 }
 
@@ -188,8 +192,8 @@ pub spec fn are_true_polls(
 
 // Whether a pair may go now, when no other is waiting at a higher priority. To insist on the very
 // best pair would mean polling most of a dense graph again for each pair that's accepted.
-fn is_strong_enough(winner: Candidate, priority: u32) -> Bool {
-  4 * winner.votes >= 3 * (Int(priority) - put_off_levels)
+fn is_strong_enough(votes: Int, priority: u32) -> Bool {
+  4 * votes >= 3 * (Int(priority) - put_off_levels)
 }
 
 fn Search.start(network: Network, lists: Lists, matching: Matching, bar: Bar) -> Search {
@@ -215,9 +219,9 @@ fn Search.start(network: Network, lists: Lists, matching: Matching, bar: Bar) ->
     invariant search.has_started(lists.edges(), matching.pairs, matching.pairs[..at])
 
     spec before = search
-    search.announce(network, lists, matching, pair.left)
+    search.announce(network, matching, pair.left, pair.right)
     spec between = search
-    search.announce(network, lists, matching, pair.right)
+    search.announce(network, matching, pair.right, pair.left)
     proof announcing_starts(before, between, search, lists.edges(), matching.pairs, at)
   }
 
@@ -253,19 +257,20 @@ fn Search.partner(
 
   spec before = self
   found = @winner(network, lists, matching, node, could_match)
-  proof turn_can_end(before, self, edges, pairs, node, found?.node, could_match)
+  proof turn_can_end(before, self, edges, pairs, node, found, could_match)
   winner = try found
-  if not is_strong_enough(winner, priority) {
-    @agenda.put(node, priority_for(winner.votes))
-    proof turn_can_end(before, self, edges, pairs, node, winner.node, could_match)
+  most_votes = @standings[node].most_votes
+  if not is_strong_enough(most_votes, priority) {
+    @agenda.put(node, priority_for(most_votes))
+    proof turn_can_end(before, self, edges, pairs, node, winner, could_match)
     return none
   }
 
   // If the winner's poll comes to agree later, its own turn will accept the pair.
-  if @standings[winner.node].is_put_off() { return none }
-  agrees = @winner(network, lists, matching, winner.node, could_match)?.node == node
-  proof turn_can_end(before, self, edges, pairs, node, winner.node, could_match)
-  if agrees { winner.node } else { none }
+  if @standings[winner].is_put_off() { return none }
+  agrees = @winner(network, lists, matching, winner, could_match) == node
+  proof turn_can_end(before, self, edges, pairs, node, winner, could_match)
+  if agrees { winner } else { none }
 }
 
 // The winner of an unmatched node's poll, which is only held again if it's out of date.
@@ -276,7 +281,7 @@ fn Search.winner(
   matching: Matching,
   node: Node,
   could_match: pure fn(Node, Node) -> Bool,
-) -> Candidate? {
+) -> Node? {
   spec edges = lists.edges()
   spec pairs = matching.pairs
   proved require edges.all == network.edges,
@@ -284,7 +289,7 @@ fn Search.winner(
     not is_taken(pairs, node)
   claim @is_current(edges, pairs, could_match)
   claim every other: Node {
-    wins(edges, pairs, @bar, node, other, could_match) == (result?.node == other)
+    wins(edges, pairs, @bar, node, other, could_match) == (result == other)
   }
 
   claim has_polled(old self, self, edges, node)
@@ -304,17 +309,16 @@ fn Search.record(edit self, node: Node, poll: Poll, fewest_votes: Int) {
   claim has_recorded(old self, self, node, poll, fewest_votes)
   claim has_polled(old self, self, (old @counter).lists.edges(), node)
 
-  // If many labels have changed, a node that waited at two votes for each voter would be polled far
-  // too early, again and again.
-  most = poll.leader?.votes else 0
-  @standings[node].extra_votes = u32(max(most - @standings[node].voters, 0))
+  @standings[node].most_votes = u32(poll.leader?.votes else 0)
+  @standings[node].polls += 1
   @standings[node].changes = 0
   @standings[node].outcome = :no_winner
   if poll.winner(fewest_votes) is some(winner) {
-    @standings[node].outcome = :won_by(winner)
+    @standings[node].outcome = :won_by(winner.node)
     @watchers[winner.node].push(node)
   } else if poll.leader is some(leader) and leader.votes >= fewest_votes {
     rival = poll.rival else panic("a candidate with enough votes and no rival wins")
+    @standings[node].outcome = :tied(leader.node, rival.node)
     @watchers[leader.node].push(node)
     @watchers[rival.node].push(node)
   }
@@ -346,9 +350,9 @@ fn Search.accept(
   proof votes_cross_sides(matching, edges, one, other)
   matching.accept(network, min(one, other), max(one, other))
   spec before = self
-  @announce(network, lists, matching, one)
+  @announce(network, matching, one, other)
   spec between = self
-  @announce(network, lists, matching, other)
+  @announce(network, matching, other, one)
   proof {
     pair = matching.pairs[earlier.size]
     announcing_keeps_current(before, between, self, edges, earlier, pair, one, other, could_match)
@@ -357,26 +361,25 @@ fn Search.accept(
 }
 
 // Reopens every poll that could change now that a node is taken.
-fn Search.announce(edit self, network: Network, lists: Lists, matching: Matching, taken: Node) {
-  spec edges = lists.edges()
+fn Search.announce(edit self, network: Network, matching: Matching, taken: Node, partner: Node) {
+  spec edges = (old @counter).lists.edges()
   spec pairs = matching.pairs
   proved require edges.all == network.edges
-  claim has_announced(old self, self, edges, pairs, taken)
+  claim has_announced(old self, self, edges, pairs, taken, partner)
 
   // The neighbors' standings are scattered, and it's quicker to wait for all of them at once.
   links = network.links(taken)
   for link in links { @standings.prefetch(link.neighbor) }
   for at, link in links {
+    invariant identical(@counter, old @counter) and @bar == old @bar
+    invariant identical(@watchers, old @watchers)
     invariant every node: Node {
       is_taken(pairs, node)
-        or outcome_of(@standings, node)
-          == if at > 0
-              and node <= links[at - 1].neighbor
-              and ways_between(edges.all, taken, node) != 0 {
-                :out_of_date
-              } else {
-                outcome_of(old @standings, node)
-              }
+        or outcome_of(@standings, node) is :out_of_date
+        or (outcome_of(@standings, node) == outcome_of(old @standings, node)
+          and (at == 0
+            or node > links[at - 1].neighbor
+            or survives(outcome_of(@standings, node), @counter.lists, node, taken, partner)))
     }
 
     invariant keeps_schedule(old self, self, edges) and every node: Node {
@@ -387,11 +390,7 @@ fn Search.announce(edit self, network: Network, lists: Lists, matching: Matching
           )
     }
 
-    if not matching.is_free(link.neighbor) { continue }
-    @standings[link.neighbor].voters += 1
-    if lists.labels.has_any(taken, link.neighbor) { @standings[link.neighbor].extra_votes += 1 }
-
-    @reopen(network, link.neighbor)
+    if matching.is_free(link.neighbor) { @add_voter(network, taken, partner, link) }
   }
 
   spec standings = @standings
@@ -405,6 +404,31 @@ fn Search.announce(edit self, network: Network, lists: Lists, matching: Matching
 
     if matching.is_free(watcher) { @reopen(network, watcher) }
   }
+}
+
+// Tells the node at the end of one of a taken node's links that it has one more voter.
+inline fn Search.add_voter(edit self, network: Network, taken: Node, partner: Node, link: Link) {
+  spec edges = (old @counter).lists.edges()
+  proved require edges.all == network.edges,
+    link.ways == ways_between(edges.all, taken, link.neighbor)
+  claim has_added_voter(old self, self, edges, link.neighbor, taken, partner)
+
+  node = link.neighbor
+  lists = @counter.lists
+  most = lists.most_votes_from(taken, partner, node)
+  stands = match @standings[node].outcome {
+    :won_by(winner) => lists.votes_from(network, taken, partner, link, winner) == most
+    :tied(leader, rival) => lists.votes_from(network, taken, partner, link, leader) == most
+      and lists.votes_from(network, taken, partner, link, rival) == most
+    :out_of_date | :no_winner => false
+  }
+
+  edit standing = @standings[node]
+  standing.voters += 1
+  standing.most_votes += u32(most)
+  if not stands { return @reopen(network, node) }
+  standing.changes += 1
+  if standing.outcome is :won_by(_) { @agenda.put(node, standing.priority()) }
 }
 
 fn Search.reopen(edit self, network: Network, node: Node) {

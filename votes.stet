@@ -49,6 +49,12 @@ pub spec fn votes(edges: Edges, pairs: [Pair], a: Node, b: Node) -> Int {
   first_votes(edges.all, pairs, a, b) + second_votes(edges, pairs, a, b)
 }
 
+// The votes that a with b gets from the match of a_end with b_end.
+pub spec fn votes_by(edges: Edges, a: Node, a_end: Node, b: Node, b_end: Node) -> Int {
+  Int(are_joined_alike(edges.all, a, a_end, b, b_end))
+    + Int(earn_second_vote(edges, a, a_end, b, b_end))
+}
+
 // Whether the evidence lists each of the earlier pairs that votes for this one, once, and no other.
 pub spec fn has_true_evidence(edges: [Edge], earlier: [Pair], pair: Pair) -> Bool {
   opaque

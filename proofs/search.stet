@@ -42,15 +42,35 @@ spec fn holds(
 ) -> Bool {
   match outcome {
     :out_of_date => true
-    :won_by(winner) => watches(watchers, node, winner.node)
-      and wins(edges, pairs, bar, node, winner.node, could_match)
-    :no_winner => is_blocked(watchers, edges, pairs, bar, node, could_match)
+    :won_by(winner) =>
+      watches(watchers, node, winner) and wins(edges, pairs, bar, node, winner, could_match)
+    :tied(leader, rival) => watches(watchers, node, leader)
+      and watches(watchers, node, rival)
+      and are_tied(edges, pairs, bar, node, leader, rival, could_match)
+    :no_winner => has_too_few(edges, pairs, bar, node, could_match)
   }
 }
 
-// Whether each candidate that has enough votes is held back by a rival that the node watches.
-spec fn is_blocked(
-  watchers: [List<Node>],
+// Whether no candidate beats the leader, and the leader doesn't lead the rival by the margin.
+spec fn are_tied(
+  edges: Edges,
+  pairs: [Pair],
+  bar: Bar,
+  node: Node,
+  leader: Node,
+  rival: Node,
+  could_match: pure fn(Node, Node) -> Bool,
+) -> Bool {
+  opaque
+  most = support(edges, pairs, node, leader, could_match)
+  next = support(edges, pairs, node, rival, could_match)
+  rival != leader
+    and next > 0
+    and most - next < bar.margin
+    and every other: Node { support(edges, pairs, node, other, could_match) <= most }
+}
+
+spec fn has_too_few(
   edges: Edges,
   pairs: [Pair],
   bar: Bar,
@@ -59,12 +79,26 @@ spec fn is_blocked(
 ) -> Bool {
   opaque
   every other: Node {
-    count = support(edges, pairs, node, other, could_match)
-    count < bar.fewest_votes_at(edges, node) or any rival: Node {
-      rival != other
-        and watches(watchers, node, rival)
-        and count - support(edges, pairs, node, rival, could_match) < bar.margin
-    }
+    support(edges, pairs, node, other, could_match) < bar.fewest_votes_at(edges, node)
+  }
+}
+
+// Whether a new match casts as many votes for the candidates that decided an outcome as for any.
+spec fn survives(outcome: Outcome, lists: Lists, node: Node, taken: Node, partner: Node) -> Bool {
+  ways_between(lists.kinds.edges, taken, node) == 0 or match outcome {
+    :won_by(winner) => gains_most(lists, node, winner, taken, partner)
+    :tied(leader, rival) => gains_most(lists, node, leader, taken, partner)
+      and gains_most(lists, node, rival, taken, partner)
+    :out_of_date | :no_winner => false
+  }
+}
+
+spec fn gains_most(lists: Lists, node: Node, candidate: Node, taken: Node, partner: Node) -> Bool {
+  opaque
+  every other: Node {
+    lists.kinds.kind_of(other) != lists.kinds.kind_of(node)
+      or votes_by(lists.edges(), node, taken, other, partner)
+        <= votes_by(lists.edges(), node, taken, candidate, partner)
   }
 }
 
@@ -81,7 +115,7 @@ proof fn outcome_is_right(
     outcome is not :out_of_date
   claim every other: Node {
     wins(edges, pairs, bar, node, other, could_match)
-      == (outcome is :won_by(winner) and winner.node == other)
+      == (outcome is :won_by(winner) and winner == other)
   }
 }
 
@@ -176,7 +210,7 @@ spec fn Search.has_started(self, edges: Edges, pairs: [Pair], announced: [Pair])
         and not @is_overlooked(edges, node)
         and match outcome_of(@standings, node) {
           :out_of_date => true
-          :won_by(_) => false
+          :won_by(_) | :tied(_, _) => false
           :no_winner => voters_of(@standings, node) == 0
         })
   }
@@ -255,8 +289,8 @@ proof fn announcing_starts(
   at: Int,
 ) {
   require 0 <= at < pairs.size, before.has_started(edges, pairs, pairs[..at])
-  require has_announced(before, between, edges, pairs, pairs[at].left)
-  require has_announced(between, after, edges, pairs, pairs[at].right)
+  require has_announced(before, between, edges, pairs, pairs[at].left, pairs[at].right)
+  require has_announced(between, after, edges, pairs, pairs[at].right, pairs[at].left)
   claim after.has_started(edges, pairs, pairs[..at + 1])
 }
 
@@ -300,8 +334,8 @@ proof fn announcing_keeps_schedule(
   require before.is_current(edges, earlier, could_match),
     after.is_current(edges, pairs, could_match)
   require before.is_scheduled(edges, earlier, could_match, turn: one)
-  require has_announced(before, between, edges, pairs, one),
-    has_announced(between, after, edges, pairs, other)
+  require has_announced(before, between, edges, pairs, one, other),
+    has_announced(between, after, edges, pairs, other, one)
 
   claim after.is_scheduled(edges, pairs, could_match, turn: none)
 
@@ -378,15 +412,15 @@ spec fn has_recorded(
       }
     })
     and if poll.winner(fewest_votes) is some(winner) {
-      outcome_of(after.standings, node) == :won_by(winner)
+      outcome_of(after.standings, node) == :won_by(winner.node)
         and watches(after.watchers, node, winner.node)
+    } else if poll.leader is some(leader) and leader.votes >= fewest_votes {
+      poll.rival is some(rival)
+        and outcome_of(after.standings, node) == :tied(leader.node, rival.node)
+        and watches(after.watchers, node, leader.node)
+        and watches(after.watchers, node, rival.node)
     } else {
       outcome_of(after.standings, node) is :no_winner
-        and if poll.leader is some(leader) and leader.votes >= fewest_votes {
-          poll.rival is some(rival)
-            and watches(after.watchers, node, leader.node)
-            and watches(after.watchers, node, rival.node)
-        }
     }
 }
 
@@ -408,24 +442,50 @@ proof fn recording_keeps_current(
   claim after.is_current(edges, pairs, could_match)
 
   winner_wins(poll, edges, pairs, before.bar, node, could_match)
-  prove if poll.winner(fewest_votes) is none {
-    is_blocked(after.watchers, edges, pairs, after.bar, node, could_match)
-  }
-
-  prove every other: Node {
-    if is_blocked(before.watchers, edges, pairs, before.bar, other, could_match) {
-      is_blocked(after.watchers, edges, pairs, after.bar, other, could_match)
-    }
-  }
+  prove holds(
+    outcome_of(after.standings, node),
+    after.watchers,
+    edges,
+    pairs,
+    after.bar,
+    node,
+    could_match,
+  )
 }
 
-// Whether just the polls of a taken node's neighbors and watchers were reopened.
+// Whether a node has one more voter, and only kept its outcome if that survives.
+spec fn has_added_voter(
+  before: Search,
+  after: Search,
+  edges: Edges,
+  node: Node,
+  taken: Node,
+  partner: Node,
+) -> Bool {
+  outcome = outcome_of(after.standings, node)
+  after.bar == before.bar
+    and identical(after.counter, before.counter)
+    and identical(after.watchers, before.watchers)
+    and keeps_schedule(before, after, edges)
+    and (outcome is :out_of_date
+      or (outcome == outcome_of(before.standings, node)
+        and survives(outcome, before.counter.lists, node, taken, partner)))
+    and every other: Node {
+      voters_of(after.standings, other) == voters_of(before.standings, other) + Int(other == node)
+        and (other == node
+          or outcome_of(after.standings, other) == outcome_of(before.standings, other))
+    }
+}
+
+// Whether the polls of a taken node's watchers were reopened, and those of its neighbors unless
+// their outcomes survive.
 spec fn has_announced(
   before: Search,
   after: Search,
   edges: Edges,
   pairs: [Pair],
   taken: Node,
+  partner: Node,
 ) -> Bool {
   after.bar == before.bar
     and identical(after.counter, before.counter)
@@ -442,12 +502,16 @@ spec fn has_announced(
     })
     and every node: Node {
       is_taken(pairs, node)
-        or outcome_of(after.standings, node)
-          == if ways_between(edges.all, taken, node) != 0 or watches(before.watchers, node, taken) {
-            :out_of_date
-          } else {
-            outcome_of(before.standings, node)
-          }
+        or outcome_of(after.standings, node) is :out_of_date
+        or (outcome_of(after.standings, node) == outcome_of(before.standings, node)
+          and not watches(before.watchers, node, taken)
+          and survives(
+            outcome_of(before.standings, node),
+            before.counter.lists,
+            node,
+            taken,
+            partner,
+          ))
     }
 }
 
@@ -466,8 +530,8 @@ proof fn announcing_keeps_current(
 
   require pair.left == min(one, other), pair.right == max(one, other), one != other
   require before.is_current(edges, earlier, could_match)
-  require has_announced(before, between, edges, pairs, one),
-    has_announced(between, after, edges, pairs, other)
+  require has_announced(before, between, edges, pairs, one, other),
+    has_announced(between, after, edges, pairs, other, one)
 
   claim after.is_current(edges, pairs, could_match)
 
@@ -486,11 +550,11 @@ proof fn announcing_keeps_current(
       )
   } by {
     prove outcome_of(after.standings, node) == outcome_of(before.standings, node)
-    far_pair_keeps_outcome(
+    outcome_survives(
       outcome_of(before.standings, node),
       before.watchers,
       after.watchers,
-      edges,
+      before.counter.lists,
       earlier,
       pair,
       before.bar,
@@ -500,40 +564,105 @@ proof fn announcing_keeps_current(
   }
 }
 
-// A new pair changes nothing for a node that neither neighbors nor watches either of its nodes.
-proof fn far_pair_keeps_outcome(
+// An outcome still holds after a new pair, if it survives its votes and watches neither node.
+proof fn outcome_survives(
   outcome: Outcome,
   before: [List<Node>],
   after: [List<Node>],
-  edges: Edges,
+  lists: Lists,
   earlier: [Pair],
   pair: Pair,
   bar: Bar,
   node: Node,
   could_match: pure fn(Node, Node) -> Bool,
 ) {
+  edges = lists.edges()
+  pairs = earlier + [pair]
+
   require holds(outcome, before, edges, earlier, bar, node, could_match)
-  require ways_between(edges.all, pair.left, node) == 0,
-    ways_between(edges.all, pair.right, node) == 0
+  require lists.kinds.are_kept_by(could_match)
+  require survives(outcome, lists, node, pair.left, pair.right),
+    survives(outcome, lists, node, pair.right, pair.left)
   require every other: Node {
     if watches(before, node, other) {
       other != pair.left and other != pair.right and watches(after, node, other)
     }
   }
 
-  claim holds(outcome, after, edges, earlier + [pair], bar, node, could_match)
+  claim holds(outcome, after, edges, pairs, bar, node, could_match)
 
-  prove every other: Node {
-    support(edges, earlier + [pair], node, other, could_match)
-      == if other == pair.left or other == pair.right {
-        0
-      } else {
-        support(edges, earlier, node, other, could_match)
+  match outcome {
+    :won_by(winner) => keeps_its_lead(lists, earlier, pair, node, winner, could_match)
+    :tied(leader, rival) => {
+      keeps_its_lead(lists, earlier, pair, node, leader, could_match)
+      keeps_its_lead(lists, earlier, pair, node, rival, could_match)
+    }
+    :no_winner => {
+      prove every other: Node {
+        support(edges, pairs, node, other, could_match)
+          <= support(edges, earlier, node, other, could_match)
+      } by {
+        support_after(edges, earlier, pair, node, other, could_match)
       }
-  } by {
-    votes_of_one_more(edges.all, earlier, pair, node, other)
-    second_votes_of_one_more(edges, earlier, pair, node, other)
+    }
+    :out_of_date => {}
   }
+}
+
+// No candidate gains on one that gets as many of a new pair's votes as any.
+proof fn keeps_its_lead(
+  lists: Lists,
+  earlier: [Pair],
+  pair: Pair,
+  node: Node,
+  candidate: Node,
+  could_match: pure fn(Node, Node) -> Bool,
+) {
+  edges = lists.edges()
+  pairs = earlier + [pair]
+  gain = support(edges, pairs, node, candidate, could_match)
+    - support(edges, earlier, node, candidate, could_match)
+
+  require lists.kinds.are_kept_by(could_match), candidate != pair.left, candidate != pair.right
+  require support(edges, earlier, node, candidate, could_match) > 0
+  require survives(:won_by(candidate), lists, node, pair.left, pair.right),
+    survives(:won_by(candidate), lists, node, pair.right, pair.left)
+
+  claim gain >= 0
+  claim every other: Node {
+    support(edges, pairs, node, other, could_match)
+      <= support(edges, earlier, node, other, could_match) + gain
+  } by {
+    support_after(edges, earlier, pair, node, other, could_match)
+  }
+
+  support_after(edges, earlier, pair, node, candidate, could_match)
+}
+
+proof fn support_after(
+  edges: Edges,
+  earlier: [Pair],
+  pair: Pair,
+  node: Node,
+  other: Node,
+  could_match: pure fn(Node, Node) -> Bool,
+) {
+  is_open = could_match(node, other)
+    and not is_taken(earlier, other)
+    and other != pair.left
+    and other != pair.right
+
+  claim support(edges, earlier + [pair], node, other, could_match)
+    == if is_open {
+      support(edges, earlier, node, other, could_match)
+        + votes_by(edges, node, pair.left, other, pair.right)
+        + votes_by(edges, node, pair.right, other, pair.left)
+    } else {
+      0
+    }
+
+  votes_of_one_more(edges.all, earlier, pair, node, other)
+  second_votes_of_one_more(edges, earlier, pair, node, other)
 }
 
 proof fn votes_cross_sides(matching: Matching, edges: Edges, a: Node, b: Node) {

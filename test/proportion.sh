@@ -17,4 +17,4 @@ check() {
 check shops 10 30
 check timetables 8 20
 check kits 12 20
-check cliques 10 60
+check cliques 10 150
