@@ -155,6 +155,11 @@ pub inline fn Lists.most_votes_from(self, taken: Node, partner: Node, node: Node
   if is_shared { 2 } else { 1 }
 }
 
+// Whether it casts a second vote for some of them by a label that only a few have.
+pub fn Lists.shares_rare_label(self, taken: Node, partner: Node, node: Node) -> Bool {
+  @labels.between(taken, node).any(mark => 0 < @marks(partner, mark.label, like: node).size <= 4)
+}
+
 // The votes that it casts for one candidate of the neighbor at the end of a link.
 internal fn Lists.votes_from(
   self,

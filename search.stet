@@ -21,6 +21,10 @@ import ./votes {
 // rival.
 type Outcome = out_of_date | no_winner | tied(leader: Node, rival: Node) | won_by(Node)
 
+// A vote by a rare label often singles out a winner. So the first time that a node with many voters
+// gets one, its poll isn't put off, and goes ahead of any others that could have as many votes.
+type Clue = none_yet | fresh | followed
+
 type Standing {
   outcome: Outcome = :no_winner,
   // How many of the node's neighbors are matched.
@@ -30,6 +34,7 @@ type Standing {
   // How many times its poll has been held, and how many matches have touched it since.
   polls: u32 = 0,
   changes: u32 = 0,
+  clue: Clue = :none_yet,
 }
 
 // A poll takes time for each voter. So a hub that can't be matched isn't polled again at each
@@ -37,7 +42,7 @@ type Standing {
 const voters_per_change = 16
 
 fn Standing.is_put_off(self) -> Bool {
-  @outcome is :out_of_date and Int(@changes) * voters_per_change < @voters
+  @outcome is :out_of_date and @clue is not :fresh and Int(@changes) * voters_per_change < @voters
 }
 
 // The lowest priorities are for polls that are put off, with one for each doubling of the time that
@@ -51,7 +56,7 @@ fn Standing.priority(self) -> u32 {
   if @is_put_off() {
     u32((u64(@voters) * (u64(@polls) + 1)).leading_zeros())
   } else {
-    priority_for(@most_votes)
+    priority_for(@most_votes + Int(@clue is :fresh))
   }
 }
 
@@ -312,6 +317,7 @@ fn Search.record(edit self, node: Node, poll: Poll, fewest_votes: Int) {
   @standings[node].most_votes = u32(poll.leader?.votes else 0)
   @standings[node].polls += 1
   @standings[node].changes = 0
+  if @standings[node].clue is :fresh { @standings[node].clue = :followed }
   @standings[node].outcome = :no_winner
   if poll.winner(fewest_votes) is some(winner) {
     @standings[node].outcome = :won_by(winner.node)
@@ -426,9 +432,17 @@ inline fn Search.add_voter(edit self, network: Network, taken: Node, partner: No
   edit standing = @standings[node]
   standing.voters += 1
   standing.most_votes += u32(most)
-  if not stands { return @reopen(network, node) }
-  standing.changes += 1
-  if standing.outcome is :won_by(_) { @agenda.put(node, standing.priority()) }
+  if stands {
+    standing.changes += 1
+    if standing.outcome is :won_by(_) { @agenda.put(node, standing.priority()) }
+    return
+  }
+
+  if most == 2 and standing.voters > voters_per_change and standing.clue is :none_yet {
+    if lists.shares_rare_label(taken, partner, node) { standing.clue = :fresh }
+  }
+
+  @reopen(network, node)
 }
 
 fn Search.reopen(edit self, network: Network, node: Node) {

@@ -29,3 +29,12 @@ test "in a small input of each family, every step follows the rules" (seed: u64)
 
   model.replay_labeled(case, editions.solve().0)
 }
+
+test "a table of fares is matched from first to last, in any order of edges" (seed: u64) {
+  set_time_limit(120s)
+  var editions = Clique { stations: 30, clue: :fares, trusted: 1 }.editions()
+  editions.reorder(Order.all[Int(seed % u64(Order.all.size))], seed)
+  found = editions.solve().0
+  expect found.matches.map(each => (each.left, each.right)) == List.filled_by(30, at => (at, at))
+  expect found.matches[1].evidence == [0] and found.matches[1].second_votes == [0]
+}
