@@ -7,13 +7,26 @@
 
 import align { LabeledAlignment, Leftovers }
 import random
+import ./catalog { Catalog }
 import ./clique { Clique }
 import ./editions { Editions, Order }
 import ./kit { Kit }
 import ./shop { Shop }
 import ./timetable { Timetable }
 
-type Name = shop | timetable | junction | kit | small_kit | old_kit | fares | signs
+type Name =
+  | shop
+  | timetable
+  | junction
+  | kit
+  | small_kit
+  | old_kit
+  | fares
+  | signs
+  | catalog
+  | thinned
+  | large_catalog
+  | large_thinned
 
 fn named(name: Name) -> Editions {
   match name {
@@ -38,6 +51,11 @@ fn named(name: Name) -> Editions {
     }.editions()
     :fares => Clique { stations: 800, clue: :fares, trusted: 1 }.editions()
     :signs => Clique { stations: 1000, clue: :signs, trusted: 40 }.editions()
+    :catalog => Catalog { parts: 20_000, assemblies: 100_000 }.editions()
+    :thinned => Catalog { parts: 20_000, assemblies: 100_000, discontinued: 10_000 }.editions()
+    :large_catalog => Catalog { parts: 120_000, assemblies: 600_000 }.editions()
+    :large_thinned =>
+      Catalog { parts: 120_000, assemblies: 600_000, discontinued: 60_000 }.editions()
   }
 }
 
@@ -75,6 +93,7 @@ fn summary(editions: Editions, found: LabeledAlignment<Int, Int, Int>) -> Text {
     parts.push("first {first.left} by {first.evidence.size} and {first.second_votes.size} again")
   }
 
+  if not lists_every_node(editions, found) { parts = ["a node is missing"] }
   parts += [left_over(found.left), left_over(found.right)]
   for change in found.changed_labels {
     ways = if change.left.is_two_way { "two-way" } else { "one-way" }
@@ -82,6 +101,12 @@ fn summary(editions: Editions, found: LabeledAlignment<Int, Int, Int>) -> Text {
   }
 
   parts.join("; ")
+}
+
+fn lists_every_node(editions: Editions, found: LabeledAlignment<Int, Int, Int>) -> Bool {
+  doubtful = found.left.doubtful.map(doubt => doubt.node)
+  listed = Set.of(found.matches.map(each => each.left) + doubtful + found.left.unsupported)
+  editions.left.all(edge => listed.has(edge.from) and listed.has(edge.to))
 }
 
 // Counts what's alike, as in "5 tied at 2, 1 short at 1, 6 edges".
