@@ -35,3 +35,18 @@ pub fn Catalog.editions(self) -> Editions {
 
   editions
 }
+
+// It has about this many edges. Only one edition has assemblies of its own, since many on both
+// sides are one of the README's slow cases, unless it's small.
+pub fn Catalog.draw(edit rng: random.Rng, size: Size) -> Catalog {
+  parts_each = rng.between(6, 30)
+  assemblies = size / parts_each
+  (extra, is_left) = (rng.below(assemblies / 2), rng.chance(0.5))
+  Catalog {
+    parts: assemblies / rng.between(2, 5),
+    assemblies,
+    parts_each,
+    discontinued: if is_left or size < 10_000 { extra } else { 0 },
+    introduced: if is_left { 0 } else { extra },
+  }
+}

@@ -59,13 +59,14 @@ fn named(name: Name) -> Editions {
   }
 }
 
-type Family = shops | timetables | kits | cliques
+type Family = shops | timetables | kits | cliques | catalogs
 
 // It has about this many edges or labels on each side.
 fn drawn(family: Family, seed: u64, size: Size) -> Editions {
   var rng = random.new(seed)
   var editions = match family {
     :shops => Shop.draw(edit rng, size / 4).editions()
+    :catalogs => Catalog.draw(edit rng, 2 * size).editions()
     :cliques => Clique.draw(edit rng, size / 2).editions()
     :kits => Kit.draw(edit rng, size).editions()
     :timetables => Timetable.draw(edit rng, 2 * size).editions()
