@@ -78,11 +78,14 @@ pub spec fn Counter.is_ready(self, edges: Edges, pairs: [Pair]) -> Bool {
     and are_open(@rosters, @twins, @lists, pairs)
 }
 
+// The caller can do without the candidates that have no more votes than the floor. They're only
+// left out as far as that saves reading long lists.
 internal fn Counter.poll(
   edit self,
   network: Network,
   matching: Matching,
   node: Node,
+  floor: u32,
   could_match: pure fn(Node, Node) -> Bool,
 ) -> Poll {
   spec edges = (old @lists).edges()
@@ -91,17 +94,18 @@ internal fn Counter.poll(
     @is_ready(edges, pairs),
     @lists.kinds.are_kept_by(could_match)
   claim @is_ready(edges, pairs) and @bar == old @bar and identical(@lists, old @lists)
-  claim result.sums_up(edges, pairs, @bar, node, could_match)
+  claim result.sums_up_over_floor(edges, pairs, @bar, node, could_match) and result.floor <= floor
 
   @find_voters(network, matching, node)
   total = @voters.size
   if total == 0 { return Poll {} }
-  var poll = Poll {}, short = @short_count(), tallied: Size = 0
+  var short = @short_count(), tallied: Size = 0
+  var poll = Poll { floor: if short == total { 0 } else { min(floor, u32(total - short + 1)) } }
   loop {
     decreases total - short
     invariant tallied <= short <= total and @is_polling(network, pairs, node, tallied, could_match)
     invariant are_open(@rosters, @twins, @lists, pairs)
-    invariant poll.is_honest(edges, pairs, @bar, node, could_match)
+    invariant poll.is_honest(edges, pairs, @bar, node, could_match) and poll.floor <= floor
 
     tallied = @tally_enough(edit poll, network, matching, node, tallied, short, could_match)
     @consider_counted(edit poll, network, matching, node, tallied, could_match)
@@ -158,6 +162,7 @@ fn Counter.tally_enough(
   proved require poll.is_honest(edges, pairs, @bar, node, could_match)
   claim @is_polling(network, pairs, node, result, could_match) and result <= short
   claim poll.is_honest(edges, pairs, @bar, node, could_match)
+  claim poll.floor == old poll.floor
   claim result == short or @voters.size - result <= poll.cutoff(@bar)
 
   var tallied = from, batch = @long_factor * @voters.size
@@ -269,10 +274,11 @@ fn Counter.consider_long_lists(
   proved require covers_backed(poll, edges, pairs, @bar, node, could_match, @voters, tallied)
   claim are_open(@rosters, @twins, @lists, pairs)
     and poll.is_honest(edges, pairs, @bar, node, could_match)
+  claim poll.floor == old poll.floor
   claim if result is some(slow) {
     tallied <= slow < @voters.size
   } else {
-    poll.sums_up(edges, pairs, @bar, node, could_match)
+    poll.sums_up_over_floor(edges, pairs, @bar, node, could_match)
   }
 
   label_lists = if @lists.labels.is_empty() { List() } else { @label_lists(node, from: tallied) }

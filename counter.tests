@@ -40,7 +40,7 @@ fn is_allowed(kinds: Kinds, right: Node) -> Bool {
   right % 5 != 0 and kinds.of(right) == kinds.of(0)
 }
 
-fn expect_true_poll(edit counter: Counter, network: Network, matching: Matching) {
+fn expect_true_poll(edit counter: Counter, network: Network, matching: Matching, floor: u32) {
   var all_votes = Map<Node, Int>()
   for number in side_size..2 * side_size {
     right = u32(number)
@@ -51,7 +51,14 @@ fn expect_true_poll(edit counter: Counter, network: Network, matching: Matching)
   }
 
   kinds = counter.lists.kinds
-  poll = counter.poll(network, matching, 0, (_, right) => is_allowed(kinds, right))
+  poll = counter.poll(network, matching, 0, floor, (_, right) => is_allowed(kinds, right))
+  if not poll.is_settled(counter.bar) {
+    most = poll.leader?.votes else poll.floor
+    expect floor > 0 and most < floor + counter.bar.margin
+    expect all_votes.all((_, votes) => votes <= most)
+    return
+  }
+
   expect poll.leader?.votes == all_votes.values().max()
   leader = poll.leader else return
   expect all_votes.swap_remove(leader.node) == leader.votes
@@ -76,7 +83,8 @@ test "a poll finds the leader and any close rival, whichever lists count as long
       // The same counter goes on while the rest of the nodes are matched.
       var matching = trusted
       for node in matching.pairs.size + 1..side_size {
-        expect_true_poll(edit counter, network, matching)
+        expect_true_poll(edit counter, network, matching, floor: u32(rng.below(8)))
+        expect_true_poll(edit counter, network, matching, floor: 0)
         matching.trust(u32(node), u32(node + side_size))
       }
     }

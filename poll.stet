@@ -31,7 +31,8 @@ pub spec fn Bar.fewest_votes_at(self, edges: Edges, node: Node) -> Int {
 }
 
 // No candidate has more votes than the leader. The rival is one that it doesn't lead by the margin.
-pub data Poll { leader: Candidate? = none, rival: Candidate? = none }
+// Candidates with no more votes than the floor are left out, which makes a poll quicker to hold.
+pub data Poll { leader: Candidate? = none, rival: Candidate? = none, floor: u32 = 0 }
 
 // The candidate that has enough votes and a clear lead, if there is one.
 pub fn Poll.winner(self, fewest_votes: Int) -> Candidate? {
@@ -44,7 +45,12 @@ pub fn Poll.best_except(self, node: Node) -> Candidate? {
 }
 
 // A candidate with no more votes than this can't change the poll, and needn't be offered.
-pub fn Poll.cutoff(self, bar: Bar) -> Size {
+pub fn Poll.cutoff(self, bar: Bar) -> Size { max(@cutoff_without_floor(bar), @floor) }
+
+// Whether the candidates that were left out couldn't have changed it.
+pub fn Poll.is_settled(self, bar: Bar) -> Bool { @floor <= @cutoff_without_floor(bar) }
+
+fn Poll.cutoff_without_floor(self, bar: Bar) -> Size {
   leader = @leader else return 0
   if @rival is none { max(leader.votes - bar.margin, 0) } else { leader.votes }
 }
@@ -68,6 +74,18 @@ pub fn Poll.offer(edit self, candidate: Candidate, bar: Bar) {
 
 // Whether this is the node's true poll: its leader and rival are real, and nobody was overlooked.
 pub spec fn Poll.sums_up(
+  self,
+  edges: Edges,
+  pairs: [Pair],
+  bar: Bar,
+  node: Node,
+  could_match: pure fn(Node, Node) -> Bool,
+) -> Bool {
+  @is_settled(bar) and @sums_up_over_floor(edges, pairs, bar, node, could_match)
+}
+
+// The same, except that candidates may have been left out.
+pub spec fn Poll.sums_up_over_floor(
   self,
   edges: Edges,
   pairs: [Pair],

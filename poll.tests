@@ -23,3 +23,14 @@ test "a candidate that's offered twice isn't its own rival" {
   for _ in 0..2 { poll.offer(Candidate { node: 7, votes: 2 }, bar) }
   expect poll.winner(bar.fewest_votes(is_lowered: false))?.node == 7
 }
+
+test "a poll with a floor is settled just when its leader is clear of it, or has a rival over it" {
+  bar = Bar { min_votes: 1, margin: 2 }
+  var poll = Poll { floor: 3 }
+  poll.offer(Candidate { node: 1, votes: 3 }, bar)
+  expect poll.leader is none and not poll.is_settled(bar)
+  poll.offer(Candidate { node: 2, votes: 4 }, bar)
+  expect poll.leader?.node == 2 and not poll.is_settled(bar)
+  poll.offer(Candidate { node: 3, votes: each(4, 5, 6) }, bar)
+  expect poll.is_settled(bar)
+}

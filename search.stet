@@ -42,7 +42,9 @@ type Standing {
 const voters_per_change = 16
 
 fn Standing.is_put_off(self) -> Bool {
-  @outcome is :out_of_date and @clue is not :fresh and Int(@changes) * voters_per_change < @voters
+  @outcome is :out_of_date
+    and @clue is not :fresh
+    and 0 < Int(@changes) * voters_per_change < @voters
 }
 
 // The lowest priorities are for polls that are put off, with one for each doubling of the time that
@@ -128,7 +130,7 @@ internal fn extend(
 
     node = u32(number)
     if matching.is_free(node) {
-      poll = search.counter.poll(network, matching, node, could_match)
+      poll = search.counter.poll(network, matching, node, floor: 0, could_match)
     }
   }
 
@@ -201,6 +203,13 @@ fn is_strong_enough(votes: Int, priority: u32) -> Bool {
   4 * votes >= 3 * (Int(priority) - put_off_levels)
 }
 
+// A node's turn only looks for a candidate with about as many votes as it waited at. Finding a weak
+// best candidate means reading long lists, so that's left until most of their nodes are taken.
+fn wanted_votes(priority: u32) -> Int {
+  votes = Int(priority) - put_off_levels
+  votes - votes / 8
+}
+
 fn Search.start(network: Network, lists: Lists, matching: Matching, bar: Bar) -> Search {
   from lists
   proved require lists.kinds.edges == network.edges
@@ -261,30 +270,34 @@ fn Search.partner(
   claim @agenda.turns() <= (old @agenda).turns() + priority
 
   spec before = self
-  found = @winner(network, lists, matching, node, could_match)
-  proof turn_can_end(before, self, edges, pairs, node, found, could_match)
-  winner = try found
+  found = @winner(network, lists, matching, node, wanted_votes(priority), could_match)
   most_votes = @standings[node].most_votes
-  if not is_strong_enough(most_votes, priority) {
+  is_unsettled = @standings[node].outcome is :out_of_date
+  if is_unsettled or (found is not none and not is_strong_enough(most_votes, priority)) {
     @agenda.put(node, priority_for(most_votes))
-    proof turn_can_end(before, self, edges, pairs, node, winner, could_match)
+    proof waiting_ends_turn(before, self, edges, pairs, node, could_match)
     return none
   }
 
+  proof turn_can_end(before, self, edges, pairs, node, found, could_match)
+  winner = try found
+
   // If the winner's poll comes to agree later, its own turn will accept the pair.
   if @standings[winner].is_put_off() { return none }
-  agrees = @winner(network, lists, matching, winner, could_match) == node
+  agrees = @winner(network, lists, matching, winner, wanted: most_votes, could_match) == node
   proof turn_can_end(before, self, edges, pairs, node, winner, could_match)
   if agrees { winner } else { none }
 }
 
-// The winner of an unmatched node's poll, which is only held again if it's out of date.
+// The winner of an unmatched node's poll, which is only held again if it's out of date. If no
+// candidate has the votes that are wanted, it may stay out of date, and then this returns none.
 fn Search.winner(
   edit self,
   network: Network,
   lists: Lists,
   matching: Matching,
   node: Node,
+  wanted: Int,
   could_match: pure fn(Node, Node) -> Bool,
 ) -> Node? {
   spec edges = lists.edges()
@@ -293,14 +306,19 @@ fn Search.winner(
     @is_current(edges, pairs, could_match),
     not is_taken(pairs, node)
   claim @is_current(edges, pairs, could_match)
-  claim every other: Node {
-    wins(edges, pairs, @bar, node, other, could_match) == (result == other)
+  claim if outcome_of(@standings, node) is :out_of_date {
+    result is none and node < @standings.size and @standings[node].most_votes < wanted
+  } else {
+    every other: Node {
+      wins(edges, pairs, @bar, node, other, could_match) == (result == other)
+    }
   }
 
-  claim has_polled(old self, self, edges, node)
+  claim has_polled(old self, self, edges)
 
   if @standings[node].outcome is :out_of_date {
-    poll = @counter.poll(network, matching, node, could_match)
+    floor = if wanted > @bar.margin { u32(wanted - @bar.margin) } else { 0 }
+    poll = @counter.poll(network, matching, node, floor, could_match)
     spec before = self
     @record(node, poll, @bar.fewest_votes(@bar.is_lowered(network, node)))
     proof recording_keeps_current(before, self, edges, pairs, node, poll, could_match)
@@ -311,13 +329,15 @@ fn Search.winner(
 }
 
 fn Search.record(edit self, node: Node, poll: Poll, fewest_votes: Int) {
+  proved require outcome_of(@standings, node) is :out_of_date
   claim has_recorded(old self, self, node, poll, fewest_votes)
-  claim has_polled(old self, self, (old @counter).lists.edges(), node)
+  claim has_polled(old self, self, (old @counter).lists.edges())
 
-  @standings[node].most_votes = u32(poll.leader?.votes else 0)
+  @standings[node].most_votes = u32(poll.leader?.votes else poll.floor)
   @standings[node].polls += 1
   @standings[node].changes = 0
   if @standings[node].clue is :fresh { @standings[node].clue = :followed }
+  if not poll.is_settled(@bar) { return }
   @standings[node].outcome = :no_winner
   if poll.winner(fewest_votes) is some(winner) {
     @standings[node].outcome = :won_by(winner.node)

@@ -370,7 +370,8 @@ spec fn covers_all(
 
 // Whether whoever was covered still is.
 spec fn covers_more(before: Poll, after: Poll, bar: Bar) -> Bool {
-  after.cutoff(bar) >= before.cutoff(bar)
+  after.floor == before.floor
+    and after.cutoff(bar) >= before.cutoff(bar)
     and if before.leader is some(leader) { after.covers(bar, leader.node, leader.votes) }
 }
 

@@ -111,9 +111,8 @@ proof fn outcome_is_right(
   node: Node,
   could_match: pure fn(Node, Node) -> Bool,
 ) {
-  require holds(outcome, watchers, edges, pairs, bar, node, could_match),
-    outcome is not :out_of_date
-  claim every other: Node {
+  require holds(outcome, watchers, edges, pairs, bar, node, could_match)
+  claim outcome is :out_of_date or every other: Node {
     wins(edges, pairs, bar, node, other, could_match)
       == (outcome is :won_by(winner) and winner == other)
   }
@@ -192,13 +191,11 @@ spec fn keeps_schedule(before: Search, after: Search, edges: Edges) -> Bool {
     }
 }
 
-// Whether the node's poll is now up to date, and nothing else has changed about who's waiting.
-spec fn has_polled(before: Search, after: Search, edges: Edges, node: Node) -> Bool {
-  keeps_schedule(before, after, edges)
-    and outcome_of(after.standings, node) is not :out_of_date
-    and every other: Node {
-      voters_of(after.standings, other) == voters_of(before.standings, other)
-    }
+// Whether nothing has changed about who's waiting, except that polls may be up to date.
+spec fn has_polled(before: Search, after: Search, edges: Edges) -> Bool {
+  keeps_schedule(before, after, edges) and every other: Node {
+    voters_of(after.standings, other) == voters_of(before.standings, other)
+  }
 }
 
 // Whether the only polls that aren't out of date are those that the announced pairs don't vote in.
@@ -237,14 +234,14 @@ proof fn turn_can_end(
   winner: Node?,
   could_match: pure fn(Node, Node) -> Bool,
 ) {
-  can_end = after.agenda.has(node)
-    or if winner is some(other) {
-      outcome_of(after.standings, other) is :out_of_date
-        or not wins(edges, pairs, after.bar, other, node, could_match)
-    }
+  can_end = if winner is some(other) {
+    outcome_of(after.standings, other) is :out_of_date
+      or not wins(edges, pairs, after.bar, other, node, could_match)
+  }
 
   require before.is_scheduled(edges, pairs, could_match, turn: node)
-  require after.bar == before.bar, has_polled(before, after, edges, node)
+  require after.bar == before.bar, has_polled(before, after, edges)
+  require outcome_of(after.standings, node) is not :out_of_date
   require every other: Node {
     wins(edges, pairs, after.bar, node, other, could_match) == (winner == other)
   }
@@ -278,6 +275,19 @@ proof fn turn_can_end(
       cases a == node, b == node
     }
   }
+}
+
+proof fn waiting_ends_turn(
+  before: Search,
+  after: Search,
+  edges: Edges,
+  pairs: [Pair],
+  node: Node,
+  could_match: pure fn(Node, Node) -> Bool,
+) {
+  require before.is_scheduled(edges, pairs, could_match, turn: node)
+  require after.bar == before.bar, has_polled(before, after, edges), after.agenda.has(node)
+  claim after.is_scheduled(edges, pairs, could_match, turn: none)
 }
 
 proof fn announcing_starts(
@@ -411,7 +421,11 @@ spec fn has_recorded(
         not watches(before.watchers, a, b) or watches(after.watchers, a, b)
       }
     })
-    and if poll.winner(fewest_votes) is some(winner) {
+    and if not poll.is_settled(before.bar) {
+      outcome_of(after.standings, node) is :out_of_date
+        and node < after.standings.size
+        and after.standings[node].most_votes < poll.floor + before.bar.margin
+    } else if poll.winner(fewest_votes) is some(winner) {
       outcome_of(after.standings, node) == :won_by(winner.node)
         and watches(after.watchers, node, winner.node)
     } else if poll.leader is some(leader) and leader.votes >= fewest_votes {
@@ -437,11 +451,14 @@ proof fn recording_keeps_current(
 
   require before.is_current(edges, pairs, could_match)
   require has_recorded(before, after, node, poll, fewest_votes)
-  require poll.sums_up(edges, pairs, before.bar, node, could_match)
+  require poll.sums_up_over_floor(edges, pairs, before.bar, node, could_match)
 
   claim after.is_current(edges, pairs, could_match)
 
-  winner_wins(poll, edges, pairs, before.bar, node, could_match)
+  if poll.is_settled(before.bar) {
+    winner_wins(poll, edges, pairs, before.bar, node, could_match)
+  }
+
   prove holds(
     outcome_of(after.standings, node),
     after.watchers,

@@ -18,4 +18,4 @@ check shops 10 30
 check timetables 8 20
 check kits 12 20
 check cliques 10 150
-check catalogs 6 30
+check catalogs 4 70
