@@ -299,6 +299,7 @@ proof fn announcing_starts(
   at: Int,
 ) {
   require 0 <= at < pairs.size, before.has_started(edges, pairs, pairs[..at])
+  require edges.all == before.counter.lists.kinds.edges
   require has_announced(before, between, edges, pairs, pairs[at].left, pairs[at].right)
   require has_announced(between, after, edges, pairs, pairs[at].right, pairs[at].left)
   claim after.has_started(edges, pairs, pairs[..at + 1])

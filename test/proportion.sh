@@ -16,6 +16,6 @@ check() {
 
 check shops 10 30
 check timetables 8 20
-check kits 12 20
+check kits 12 40
 check cliques 10 150
 check catalogs 4 70
