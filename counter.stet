@@ -661,7 +661,7 @@ inline fn Counter.tally(
           edit @counts,
           edit @counted,
           matching,
-          @lists.seconded(node, neighbor, voter.partner),
+          @lists.seconded(network, node, neighbor, voter.partner),
         )
         prove every other: Node {
           is_counted(

@@ -85,10 +85,19 @@ pub fn Lists.has_at_least(self, count: Size, hub: Node, label: Label, like: Node
   @by_label[hub].size >= count and @marks(hub, label, like).size >= count
 }
 
+const many_times = 16
+
 // The nodes of a node's kind that get a second vote from its neighbor and the neighbor's partner.
 // Each is there once, however many labels it shares.
-pub fn Lists.seconded(self, node: Node, neighbor: Node, partner: Node) -> List<Node> {
+internal fn Lists.seconded(
+  self,
+  network: Network,
+  node: Node,
+  neighbor: Node,
+  partner: Node,
+) -> List<Node> {
   spec edges = @labels.edges
+  proved require @kinds.edges == network.edges
   claim every j in 0..result.size {
     every i in 0..j { result[i] < result[j] }
   }
@@ -99,8 +108,17 @@ pub fn Lists.seconded(self, node: Node, neighbor: Node, partner: Node) -> List<N
         and are_labeled_alike(edges, node, neighbor, other, partner))
   }
 
-  var found = List<Node>()
+  // If the lists name each node many times over, it's quicker to ask about each one.
   own = @labels.between(node, neighbor)
+  if own.size > many_times {
+    links = @kinds.links(network, partner, like: node)
+    if own.sum(mark => @marks(partner, mark.label, like: node).size) > many_times * links.size {
+      others = links.map(link => link.neighbor)
+      return others.filter(other => @labels.are_alike(node, neighbor, other, partner))
+    }
+  }
+
+  var found = List<Node>()
   for at, mark in own {
     invariant every other: Node {
       found.has(other) == any each in own[..at] { @shares(each, partner, node, other) }
