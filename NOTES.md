@@ -1,7 +1,7 @@
 # Notes
 
 ## Open questions about the spec
-1. Should the option for dead ends waive the margin too? It only replaces the number of votes that I asked for, since rule 3 keeps the margin. So with a margin of 2, two dead ends with one vote stay doubtful even if they have no rival, just as they do with `min_votes: 1`.
+None.
 
 ## Rules that must always hold
 1. No node is matched twice.
@@ -18,6 +18,7 @@
 ## Other rules
 - A dead end has exactly one neighbor in its own graph, not counting itself. Edges in either direction make a neighbor, and several edges to one node make just one. Matches, kinds, labels and my test have no part in that.
 - With the option on, one vote is enough for two dead ends. A pair with only one dead end needs the usual number. A doubt says that there are too few votes just when its own pair has too few.
+- The option doesn't waive the margin. So with a margin of 2, two dead ends with one vote stay doubtful even if they have no rival.
 - A pair that has too few votes is still a rival. So a dead end waits while a candidate that isn't one ties with its own.
 - A label belongs to a direction, and a two-way edge has it in both. An edge keeps every label that it was ever given, and their order and repeats don't matter.
 - A pair that votes casts a second vote if the two edges share a label in the same direction, and never more than two. Two edges without labels share none.

@@ -154,6 +154,16 @@ test "dead ends still have to lead by the margin" {
     == [Doubt { node: "x", candidate: "7", votes: 2, reason: :other_candidate("8", 1) }]
 }
 
+test "the option doesn't waive the margin, even for two dead ends that have no rival" {
+  found = aligned("P-x", "1-7", "P=1", Options { margin: 2 })
+  expect found.left.doubtful == [one_vote_short("x", "7")]
+  expect found.right.doubtful == [one_vote_short("7", "x")]
+
+  named = aligned_with_labels("P-x:Mill_Lane", "1-7:Mill_Lane", "P=1", Options { margin: 2 })
+  expect named.matches[1..]
+    == [LabeledMatch { left: "x", right: "7", evidence: [0], second_votes: [0] }]
+}
+
 test "a caller's pattern that lists the fields of Options still compiles" {
   Options { min_votes, margin } = Options {}
   expect min_votes == 2 and margin == 1
