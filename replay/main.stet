@@ -1,7 +1,8 @@
 // Aligns two editions of a generated graph that has hubs, and checks every step of the answer on a
 // plain model. Its arguments are a number of nodes, the most neighbors for a hub, a seed, and
 // perhaps a number of kinds, and after that a number of labels. A last word of "dead_ends" adds
-// many of those, and turns on the option for them.
+// many of those, and turns on the option for them. With up to 1,000 nodes, it also checks that
+// strong pairs go first.
 
 import align { Alignment, Graph, LabeledAlignment, LabeledGraph, Options }
 import random
@@ -197,19 +198,20 @@ fn main() {
     give_kinds(edit rng, edit case, count)
   }
 
-  (match_count, doubts) = if args.get(4) is some(count_text) {
+  (pairs, doubts) = if args.get(4) is some(count_text) {
     count = count_text.to_int() else fail Usage {}
     if not 1 <= count <= size { fail Usage {} }
     give_labels(edit rng, edit case, count)
     found = solve_labeled(edit rng, case)
     model.replay_labeled(case, found)
-    (found.matches.size, found.left.doubtful.size)
+    (found.matches.map(each => (each.left, each.right)), found.left.doubtful.size)
   } else {
     found = solve(edit rng, case)
     model.replay(case, found)
-    (found.matches.size, found.left.doubtful.size)
+    (found.matches.map(each => (each.left, each.right)), found.left.doubtful.size)
   }
 
-  steps = match_count - case.trusted.size
+  if size <= 1000 { model.check_order(case, pairs, steps: 30) }
+  steps = pairs.size - case.trusted.size
   Console.print("replayed {steps} steps and {doubts} doubts, with {case.options}")
 }

@@ -99,3 +99,13 @@ test "the model refuses an answer that's been tampered with" {
   case.options = Options { min_votes: 2, margin: 3 }
   expect model.replay(case, found) fails Broken { .. }
 }
+
+test "the model refuses an answer in which a weak pair went first" {
+  // Node 3 has three trusted neighbors, and node 4 has two.
+  var plain = Plain.new(6)
+  for (from, to) in [(0, 3), (1, 3), (2, 3), (2, 4), (5, 4)] { plain.join(from, to, true) }
+  trusted: List<(Int, Int)> = [(0, 0), (1, 1), (2, 2), (5, 5)]
+  case = Case { left: plain, right: plain, modulus: 1, trusted, options: Options {} }
+  model.check_order(case, trusted + [(3, 3), (4, 4)], steps: 10)
+  expect model.check_order(case, trusted + [(4, 4), (3, 3)], steps: 10) fails Broken { node: 3, .. }
+}

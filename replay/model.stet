@@ -168,6 +168,43 @@ pub fn replay_labeled(case: Case, found: LabeledAlignment<Int, Int, Int>) fails 
   view.check_changes(found.changed_labels)
 }
 
+// Checks that a pair had at least three quarters of the votes of any other that could have gone
+// then, unless that one has a node with over 16 matched neighbors. It polls every node, and so it
+// only checks about this many steps.
+pub fn check_order(case: Case, pairs: [(Int, Int)], steps: Size) fails Broken {
+  var lefts = Map<Int, Entry>(), rights = Map<Int, Entry>()
+  stride = 1 + pairs.size / steps
+  for position, (left, right) in pairs {
+    if position >= case.trusted.size and position % stride == 0 {
+      view = View { here: case.left, there: case.right, matched: lefts, taken: rights }
+      votes = view.poll(left, case.modulus)[right].count()
+      for node in 0..case.left.leads_to.size {
+        check(not view.goes_before(case, node, votes), "no much stronger pair was waiting", node)
+      }
+    }
+
+    lefts[left] = Entry { partner: right, position }
+    rights[right] = Entry { partner: left, position }
+  }
+}
+
+// Whether a node's pair has to be accepted before one with these votes.
+fn View.goes_before(self, case: Case, node: Int, votes: Int) -> Bool {
+  if @matched.has(node) or @may_wait(node) { return false }
+  poll = @poll(node, case.modulus)
+  best = poll.keys().max_by(other => poll[other].count()) else return false
+  most = poll[best].count()
+  4 * votes < 3 * most
+    and @has_enough(case, node, best, most)
+    and leads(poll, best, case.options.margin)
+    and leads(@mirrored().poll(best, case.modulus), node, case.options.margin)
+    and not @mirrored().may_wait(best)
+}
+
+fn View.may_wait(self, node: Int) -> Bool {
+  @here.leads_to[node].union(@here.leads_from[node]).count(other => @matched.has(other)) > 16
+}
+
 fn View.check_nodes(self, case: Case, found: Leftovers<Int, Int>) {
   listed = @matched.keys() + found.doubtful.map(doubt => doubt.node) + found.unsupported
   check(
