@@ -51,6 +51,9 @@ type Ceilings = Map<Node, Int>
 // About how many links can be tallied in the time that it takes to look one up.
 const links_per_lookup = 16
 
+// A matched node's count, so that a tally skips it without another look in memory.
+const retired: u32 = 0xffff_ffff
+
 pub type Counter {
   pub readonly lists: read Lists,
   pub readonly bar: Bar,
@@ -61,10 +64,12 @@ pub type Counter {
   twins: Twins = Twins(),
   // The seed is fixed, so that the same input gives the same answer.
   rng: random.Rng = random.new(0),
-  // The rest is scratch space. Between polls, every count is 0.
+  // The rest is scratch space. Between polls, every count is 0 or retired.
   voters: List<Voter> = [],
   counts: List<u32>,
   counted: List<Node> = [],
+  // How many of the pairs have had their nodes' counts retired.
+  retired_pairs: Size = 0,
 }
 
 pub fn Counter.new(node_count: Size, lists: Lists, bar: Bar) -> Counter {
@@ -74,7 +79,7 @@ pub fn Counter.new(node_count: Size, lists: Lists, bar: Bar) -> Counter {
 // Whether the scratch space is clear, and the rosters have lost only nodes that are taken.
 pub spec fn Counter.is_ready(self, edges: Edges, pairs: [Pair]) -> Bool {
   identical(@lists.edges(), edges)
-    and are_clear(@counts)
+    and are_clear(@counts, pairs)
     and are_open(@rosters, @twins, @lists, pairs)
 }
 
@@ -96,6 +101,7 @@ internal fn Counter.poll(
   claim @is_ready(edges, pairs) and @bar == old @bar and identical(@lists, old @lists)
   claim result.sums_up_over_floor(edges, pairs, @bar, node, could_match) and result.floor <= floor
 
+  @retire(matching)
   @find_voters(network, matching, node)
   total = @voters.size
   if total == 0 { return Poll {} }
@@ -103,7 +109,8 @@ internal fn Counter.poll(
   var poll = Poll { floor: if short == total { 0 } else { min(floor, u32(total - short + 1)) } }
   loop {
     decreases total - short
-    invariant tallied <= short <= total and @is_polling(network, pairs, node, tallied, could_match)
+    invariant max(tallied, short) <= total
+      and @is_polling(network, pairs, node, tallied, could_match)
     invariant are_open(@rosters, @twins, @lists, pairs)
     invariant poll.is_honest(edges, pairs, @bar, node, could_match) and poll.floor <= floor
 
@@ -143,8 +150,8 @@ inline fn Counter.short_count(self) -> Size {
   if last is some(at) { at + 1 } else { 0 }
 }
 
-// Tallies more of the short lists, in ever larger batches, and returns how many have been tallied.
-// The likeliest candidate's votes say how many are needed, and one more rules out the many
+// Tallies more lists, in ever larger batches, and returns how many have been tallied. The likeliest
+// candidate's votes say how many of the short ones are needed, and one more rules out the many
 // candidates that are on just one. After that, it goes on only while that's quicker than lookups.
 fn Counter.tally_enough(
   edit self,
@@ -158,26 +165,29 @@ fn Counter.tally_enough(
 ) -> Size {
   spec edges = (old @lists).edges()
   spec pairs = matching.pairs
-  proved require @is_polling(network, pairs, node, from, could_match), from <= short <= @voters.size
+  proved require @is_polling(network, pairs, node, from, could_match),
+    max(from, short) <= @voters.size
   proved require poll.is_honest(edges, pairs, @bar, node, could_match)
-  claim @is_polling(network, pairs, node, result, could_match) and result <= short
+  claim @is_polling(network, pairs, node, result, could_match) and result <= @voters.size
   claim poll.is_honest(edges, pairs, @bar, node, could_match)
   claim poll.floor == old poll.floor
-  claim result == short or @voters.size - result <= poll.cutoff(@bar)
+  claim result >= short or @voters.size - result <= poll.cutoff(@bar)
 
-  var tallied = from, batch = @long_factor * @voters.size
-  while tallied < short {
-    decreases short - tallied
-    invariant tallied <= short and @is_polling(network, pairs, node, tallied, could_match)
+  var tallied = from, batch = @long_factor / 4 * (@voters.size + 4)
+  while tallied < @voters.size {
+    decreases @voters.size - tallied
+    invariant tallied <= @voters.size and @is_polling(network, pairs, node, tallied, could_match)
     invariant poll.is_honest(edges, pairs, @bar, node, could_match)
 
     missing = @voters.size - tallied - poll.cutoff(@bar)
-    if missing <= 0 {
-      batch = 2 * @counted.sum(each => max(missing + @counts[each], 0))
-      if batch < @voters[tallied].weight + 2 * @long_factor { break }
+    is_needed = missing > 0 and tallied < short
+    if not is_needed {
+      saving = @lookup_cost(missing)
+      if saving < @voters[tallied].weight + 2 * @long_factor { break }
+      batch = min(batch / 2, saving)
     }
 
-    limit = if missing > 0 { min(tallied + missing + 1, short) } else { short }
+    limit = if is_needed { min(tallied + missing + 1, short) } else { @voters.size }
     end = tallied + batch_size(@voters[tallied..limit], batch)
     @tally(network, matching, node, tallied, end)
     (tallied, batch) = (end, 4 * batch)
@@ -189,6 +199,13 @@ fn Counter.tally_enough(
   tallied
 }
 
+// About how many links could be tallied while the counted candidates were looked up, if one with no
+// count could miss this many more votes. With more voters, they have more links to search.
+fn Counter.lookup_cost(self, missing: Int) -> Int {
+  lookups = @counted.sum(each => max(missing + @counts[each], 0))
+  lookups * (@voters.size / 4).clamp(2, links_per_lookup)
+}
+
 // The candidate with the highest count, or a random one of those that tie. Of just a few, it's the
 // first, so that a small graph's doubts follow the caller's order.
 fn Counter.likeliest(edit self, besides: Node?) -> Node? {
@@ -198,14 +215,14 @@ fn Counter.likeliest(edit self, besides: Node?) -> Node? {
   })
 }
 
-// How many of the first voters it takes to have more than this weight, or else all of them.
+// How many of the first voters have no more than this weight together, or else just one.
 fn batch_size(voters: [Voter], weight: Int) -> Size {
   claim min(voters.size, 1) <= result <= voters.size
 
   var sum = 0
   for at, voter in voters {
     sum += voter.weight
-    if sum > weight { return at + 1 }
+    if sum > weight { return max(at, 1) }
   }
 
   voters.size
@@ -230,12 +247,14 @@ fn Counter.consider_counted(
   claim covers_backed(poll, edges, pairs, @bar, node, could_match, @voters, tallied)
 
   untallied = @voters.size - tallied
-  var contenders = @counted.filter(each => untallied + @counts[each] > poll.cutoff(@bar))
+  var contenders = @counted.filter(
+    each => untallied + @counts[each] > poll.cutoff(@bar) and poll.leader?.node != each
+  )
   @rng.shuffle(edit contenders)
   prove every other: Node {
     contenders.has(other)
       or backers(edges, @voters, tallied, other) == 0
-      or support(edges, pairs, node, other, could_match) <= poll.cutoff(@bar)
+      or poll.covers(@bar, other, support(edges, pairs, node, other, could_match))
   } by {
     votes_so_far(edges, pairs, node, @voters, tallied, other)
   }
@@ -460,7 +479,9 @@ fn Counter.consider_list(
     covers_list(poll, edges, pairs, @bar, node, could_match, source)
   }
 
-  var allowance = @voters[at].weight / links_per_lookup, next: Size = 0
+  // That's counted in lookups. A tally only saves any if the next list is tallied too, and even
+  // then it leaves some to do.
+  var allowance = @voters[at..].first_items(2).sum(voter => voter.weight) / 4, next: Size = 0
   while next < groups.size and @voters.size - at > poll.cutoff(@bar) {
     invariant poll.is_honest(edges, pairs, @bar, node, could_match)
     invariant are_ceilings(ceilings, edges, @voters, at)
@@ -565,11 +586,35 @@ fn Counter.consider_group(
   }
 }
 
-fn Counter.clear_counts(edit self) {
-  proved require every other: Node { (@counts.get(other) else 0) == 0 or @counted.has(other) }
-  claim are_clear(@counts)
+fn Counter.retire(edit self, matching: Matching) {
+  proved require are_clear(@counts, matching.pairs)
+  claim are_clear(@counts, matching.pairs)
 
-  for candidate in @counted { @counts[candidate] = 0 }
+  for pair in matching.pairs[@retired_pairs..] {
+    invariant are_clear(@counts, matching.pairs)
+
+    @counts[pair.left] = retired
+    @counts[pair.right] = retired
+  }
+
+  @retired_pairs = matching.pairs.size
+}
+
+fn Counter.clear_counts(edit self) {
+  proved require are_listed(@counts, @counted)
+  claim every other: Node {
+    count_of(@counts, other) == 0
+      or (count_of(@counts, other) == retired and count_of(old @counts, other) == retired)
+  }
+
+  for at, candidate in @counted {
+    invariant every other: Node {
+      count_of(@counts, other)
+        == if @counted[..at].has(other) { 0 } else { count_of(old @counts, other) }
+    }
+
+    @counts[candidate] = 0
+  }
 
   @counted.clear()
 }
@@ -660,7 +705,6 @@ inline fn Counter.tally(
         add_votes(
           edit @counts,
           edit @counted,
-          matching,
           @lists.seconded(network, node, neighbor, voter.partner),
         )
         prove every other: Node {
@@ -697,39 +741,31 @@ inline fn Counter.tally(
       }
 
       if (link.ways & ways) == 0 { continue }
-      if @counts[link.neighbor] == 0 {
-        if not matching.is_free(link.neighbor) { continue }
-        @counted.push(link.neighbor)
-      }
-
-      @counts[link.neighbor] += 1
+      add_vote(edit @counts, edit @counted, link.neighbor)
     }
   }
 }
 
-fn add_votes(
-  edit counts: List<u32>,
-  edit counted: List<Node>,
-  matching: Matching,
-  candidates: [Node],
-) {
+fn add_votes(edit counts: List<u32>, edit counted: List<Node>, candidates: [Node]) {
   proved require every j in 0..candidates.size {
     every i in 0..j { candidates[i] < candidates[j] }
   }
 
-  proved require every other: Node { (counts.get(other) else 0) == 0 or counted.has(other) }
-  claim every other: Node {
-    (is_taken(matching.pairs, other)
-        or (counts.get(other) else 0)
-          == ((old counts).get(other) else 0) + Int(candidates.has(other)))
-      and ((counts.get(other) else 0) == 0 or counted.has(other))
+  proved require are_listed(counts, counted)
+  claim are_listed(counts, counted) and every other: Node {
+    (before, after) = (count_of(old counts, other), count_of(counts, other))
+    (after == retired) == (before == retired)
+      and (before == retired or after == before + Int(candidates.has(other)))
   }
 
-  for candidate in candidates {
-    if not matching.is_free(candidate) { continue }
-    if counts[candidate] == 0 { counted.push(candidate) }
-    counts[candidate] += 1
-  }
+  for candidate in candidates { add_vote(edit counts, edit counted, candidate) }
+}
+
+inline fn add_vote(edit counts: List<u32>, edit counted: List<Node>, candidate: Node) {
+  count = counts[candidate]
+  if count == 0 { counted.push(candidate) }
+  if count == retired - 1 { panic("a candidate has fewer than 2^32 - 1 votes") }
+  counts[candidate] = count + u32(count != retired)
 }
 
 // Offers an unmatched candidate to the node's poll, after looking up its votes in the lists not yet

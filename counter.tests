@@ -53,7 +53,7 @@ fn expect_true_poll(edit counter: Counter, network: Network, matching: Matching,
   kinds = counter.lists.kinds
   poll = counter.poll(network, matching, 0, floor, (_, right) => is_allowed(kinds, right))
   if not poll.is_settled(counter.bar) {
-    most = poll.leader?.votes else poll.floor
+    most = poll.most_votes()
     expect floor > 0 and most < floor + counter.bar.margin
     expect all_votes.all((_, votes) => votes <= most)
     return

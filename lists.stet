@@ -114,6 +114,15 @@ internal fn Lists.seconded(
     links = @kinds.links(network, partner, like: node)
     if own.sum(mark => @marks(partner, mark.label, like: node).size) > many_times * links.size {
       others = links.map(link => link.neighbor)
+      prove every other: Node {
+        if @kinds.kind_of(other) == @kinds.kind_of(node)
+            and are_labeled_alike(edges, node, neighbor, other, partner) {
+          others.has(other)
+        }
+      } by {
+        prove ways_between(network.edges, partner, other) != 0
+      }
+
       return others.filter(other => @labels.are_alike(node, neighbor, other, partner))
     }
   }

@@ -47,6 +47,9 @@ pub fn Poll.best_except(self, node: Node) -> Candidate? {
 // A candidate with no more votes than this can't change the poll, and needn't be offered.
 pub fn Poll.cutoff(self, bar: Bar) -> Size { max(@cutoff_without_floor(bar), @floor) }
 
+// No candidate has more votes than this, even one that was left out.
+pub fn Poll.most_votes(self) -> Size { max(@leader?.votes else 0, @floor) }
+
 // Whether the candidates that were left out couldn't have changed it.
 pub fn Poll.is_settled(self, bar: Bar) -> Bool { @floor <= @cutoff_without_floor(bar) }
 

@@ -7,7 +7,6 @@
 
 part proofs/roster
 
-import random
 import ./kinds { Kind }
 import ./labels { Label, Mark, ways_with }
 import ./lists { Lists, Source }
@@ -86,8 +85,8 @@ internal fn of(
 }
 
 fn scrambled(node: Node) -> Int {
-  var rng = random.new(node)
-  rng.below(1 << 32)
+  mixed = node *% 0x9e37_79b1
+  (mixed ^ (mixed >> 15)) *% 0x85eb_ca6b
 }
 
 fn rounded_down(weight: Size) -> Size {

@@ -317,10 +317,11 @@ fn Search.winner(
   claim has_polled(old self, self, edges)
 
   if @standings[node].outcome is :out_of_date {
-    floor = if wanted > @bar.margin { u32(wanted - @bar.margin) } else { 0 }
+    fewest_votes = @bar.fewest_votes(@bar.is_lowered(network, node))
+    floor = u32(min(max(wanted, fewest_votes) - @bar.margin, @standings[node].most_votes))
     poll = @counter.poll(network, matching, node, floor, could_match)
     spec before = self
-    @record(node, poll, @bar.fewest_votes(@bar.is_lowered(network, node)))
+    @record(node, poll, fewest_votes)
     proof recording_keeps_current(before, self, edges, pairs, node, poll, could_match)
   }
 
@@ -333,11 +334,11 @@ fn Search.record(edit self, node: Node, poll: Poll, fewest_votes: Int) {
   claim has_recorded(old self, self, node, poll, fewest_votes)
   claim has_polled(old self, self, (old @counter).lists.edges())
 
-  @standings[node].most_votes = u32(poll.leader?.votes else poll.floor)
+  @standings[node].most_votes = u32(poll.most_votes())
   @standings[node].polls += 1
   @standings[node].changes = 0
   if @standings[node].clue is :fresh { @standings[node].clue = :followed }
-  if not poll.is_settled(@bar) { return }
+  if poll.most_votes() >= fewest_votes and not poll.is_settled(@bar) { return }
   @standings[node].outcome = :no_winner
   if poll.winner(fewest_votes) is some(winner) {
     @standings[node].outcome = :won_by(winner.node)

@@ -140,8 +140,20 @@ spec fn is_counted(
   votes: Int,
 ) -> Bool {
   count = if lists.kinds.kind_of(other) == lists.kinds.kind_of(node) { votes } else { 0 }
-  found = counts.get(other) else 0
-  (is_taken(pairs, other) or found == count) and (found == 0 or counted.has(other))
+  found = count_of(counts, other)
+  if found == retired {
+    is_taken(pairs, other)
+  } else {
+    found == count and (found == 0 or counted.has(other))
+  }
+}
+
+spec fn count_of(counts: [u32], other: Node) -> Int { counts.get(other) else 0 }
+
+spec fn are_listed(counts: [u32], counted: [Node]) -> Bool {
+  every other: Node {
+    count_of(counts, other) == 0 or count_of(counts, other) == retired or counted.has(other)
+  }
 }
 
 spec fn are_open(
@@ -284,8 +296,10 @@ spec fn are_ceilings(ceilings: Ceilings, edges: Edges, voters: [Voter], at: Int)
   }
 }
 
-spec fn are_clear(counts: [u32]) -> Bool {
-  every other: Node { (counts.get(other) else 0) == 0 }
+spec fn are_clear(counts: [u32], pairs: [Pair]) -> Bool {
+  every other: Node {
+    count_of(counts, other) == 0 or (count_of(counts, other) == retired and is_taken(pairs, other))
+  }
 }
 
 // Whether the poll covers every candidate that one of the first few voters votes for.

@@ -422,10 +422,10 @@ spec fn has_recorded(
         not watches(before.watchers, a, b) or watches(after.watchers, a, b)
       }
     })
-    and if not poll.is_settled(before.bar) {
+    and if poll.most_votes() >= fewest_votes and not poll.is_settled(before.bar) {
       outcome_of(after.standings, node) is :out_of_date
         and node < after.standings.size
-        and after.standings[node].most_votes < poll.floor + before.bar.margin
+        and after.standings[node].most_votes == poll.most_votes()
     } else if poll.winner(fewest_votes) is some(winner) {
       outcome_of(after.standings, node) == :won_by(winner.node)
         and watches(after.watchers, node, winner.node)
