@@ -33,7 +33,7 @@ None.
 - A rival shares a node with the pair, its other node is unmatched too, and it's of one kind and passes my test. So a tie ends when one of the tied nodes is matched elsewhere.
 - The doubtful nodes are the unmatched ones that still have a candidate with at least one vote. The other unmatched nodes are in a list of their own.
 - An edge at an unmatched node is listed apart from those that are surely on one side only, since the node may be new or just unrecognized. Both lists depend only on the graphs and the matches.
-- Time and memory stay roughly in proportion to the graphs and their labels, at a hub too, whatever the sizes of the kinds, however common the labels, and in any order of input. README.md has the two exceptions.
+- Time and memory stay roughly in proportion to the graphs and their labels, at a hub too, whatever the sizes of the kinds, however common the labels, in any order of input, and with nodes that only one edition has. README.md names the only exceptions.
 - A program that gives no labels needs no edit for them: `Graph`, `graphs`, `graphs_with_kinds` and their answers have no type parameter or field for labels.
 - A pair has to lead by the margin even when no rival has a vote, so it needs at least as many votes as the margin.
 - A trusted pair that's given twice counts once.

@@ -151,24 +151,34 @@ Memory is roughly in proportion to the graphs and their labels, even with hubs. 
 | Each graph | Nodes | Trusted | Matched rightly | Wrongly | Time | Memory |
 |-|-:|-:|-:|-:|-:|-:|
 | Random, 6 million edges, 5% lost | 1,000,000 | 2% | 999,761 | 0 | 7 s | 600 MB |
-| Random, 5 million edges, 5% lost | 50,000 | 2% | 50,000 | 0 | 5 s | 350 MB |
-| A road grid, 1% lost, one vote needed | 1,000,000 | 2% | 724,384 | 27 | 2 s | 370 MB |
+| Random, 5 million edges, 5% lost | 50,000 | 2% | 50,000 | 0 | 4 s | 350 MB |
+| A road grid, 1% lost, one vote needed | 1,000,000 | 2% | 725,590 | 26 | 2 s | 370 MB |
 | A catalog with 8 parts used everywhere | 1,000,000 | 10 | 1,000,000 | 0 | 2 s | 420 MB |
 | A catalog with common fasteners, 1% lost, and a test of 50 categories | 600,000 | 2% | 479,269 | 5 | 5 s | 300 MB |
 | The same, with 200,000 descriptions as kinds | 600,000 | 2% | 487,752 | 0 | 3 s | 360 MB |
 | The same, with no kinds or test | 600,000 | 2% | 445,553 | 11 | 6 s | 280 MB |
-| The same, with 12 quantities as labels, 2% changed | 600,000 | 2% | 587,159 | 40 | 14 s | 590 MB |
+| The same, with 12 quantities as labels, 2% changed | 600,000 | 2% | 587,175 | 36 | 14 s | 590 MB |
 | A road grid, 1% lost, with 5,000 names as labels, 2% changed | 1,000,000 | 2% | 996,459 | 0 | 6 s | 700 MB |
 
 A few hubs don't make it slow, whatever order the input is in, and however the two graphs use them. Nor do kinds, whether they're few and large or many and small. 200,000 neighbors of three hubs, known only by their kinds, take up to a second or two. Millions of tiny kinds in a random order outgrow the processor's cache: 6 million such neighbors, in kinds of two, took 86 s, and 11 s in a tidy order.
 
-Nor do labels, whether a hub has a few common ones or very many rare ones. 200,000 neighbors known only by their labels take about half a second at one hub, and a second or two at three, or up to 7 s if they're tied in many small groups. Labels that have all changed cost the most: a dense graph took six times as long as without them.
+Nor do labels, whether a hub has a few common ones or very many rare ones. 200,000 neighbors known only by their labels take about half a second at one hub, and a second or two at three, or up to 7 s if they're tied in many small groups. A hub whose 5,000 edges each have the same 365 labels takes 2 s, and an edge with 100,000 labels a tenth of a second. Labels that have all changed cost the most: a dense graph took up to six times as long as without them.
 
 Nor do dead ends. 200,000 at one hub, known only by their kinds or their labels, take under a second.
 
-In two known cases, the time does grow with the square of a hub's size:
+Nor do many hubs that the same nodes all use, or nodes that are all joined to each other and are recognized one after another. A chain of 40,000 parts that each use the same 50 hubs takes under a second, and so does a table of fares between 800 stations, in any order.
+
+Nor do nodes that just one of the editions has. Take a catalog of 20,000 parts and 100,000 assemblies, each of which uses 10 parts, with the k-th part 1/k as likely as the first. It takes 1.3 s, and 1.6 s with a tenth more assemblies in one edition.
+
+In four known cases, the time does grow faster than the graphs, and at worst with the square of a hub's size:
 - **A strict test among very many nodes of one kind.** Without kinds, that's all of them. Each of a hub's neighbors that has no other support yet has to be tested against all of the other hub's neighbors of its kind. With a test that's just `==`, that took 0.6 s for 20,000 neighbors and 20 s for 100,000.
-- **Nodes known only by their mix of dozens of hubs.** For 20,000 nodes that each use about 7 of 20 hubs at random, it took 5 s, and for twice as many, 20 s. Each label at a hub counts as a hub here.
+- **Nodes that each have their own mix of many hubs,** while those are all that they're known by. Each label at a hub counts as a hub here, and so does each direction of a one-way edge.
+  - For 20,000 nodes that each use about 7 of 20 hubs at random, it took 6 s, and for twice as many, 28 s.
+  - That chain of parts, if each lacks a random tenth of the 50 hubs, took 3 s for 20,000 and 26 s for 80,000.
+  - That catalog at six times the size took 17 s, or 24 s with the extra assemblies.
+  - 2,000 nodes that each have their own half of 365 labels at one hub, and an edge to a second hub in only one edition, took 14 s. Twice as many took 50 s.
+- **Many nodes without a partner in both editions, at the same hubs.** They're all each other's candidates, and a doubt has to name the best. With a tenth more assemblies in each edition, that catalog took 3 s, and 64 s at six times the size.
+- **Editions that differ, of a graph whose nodes have hundreds of neighbors.** A node then costs up to the square of its number of neighbors. The table's graph of 50,000 nodes took 9 s if each edition also lacked a tenth of the nodes, and 11 s with 30% of the edges lost. With half of all pairs joined, and 5% of the nodes and edges lost, 1,500 nodes took 0.7 s and 3,000 took 9 s.
 
 The two graphs together must have fewer than 2^32 nodes, and fewer than 2^32 different labels.
 
@@ -202,4 +212,4 @@ rules.stet defines the words of these rules, and proofs/ has the lemmas.
 
 That the answers without `match_dead_ends` are just those from before it was added was only checked by hand.
 
-Two plain models replay each step of an answer, with kinds, labels and the option for dead ends and without, and check the proved rules again as they go. tests/model.tests takes generated graphs of up to 36 nodes, and is the one that checks that strong pairs go first. replay/ takes graphs with hubs, where the search uses its shortcuts. test/large.sh runs that on 50,000 nodes, and checks accuracy and time on the benchmark's shapes. test/labels.sh does both with labels. catalogs/ draws parts catalogs that are listed in a tidy order, or whose editions use their hubs differently. Its tests replay small ones, and test/catalogs.sh times large ones. test/hubs.sh times a hub's neighbors that are known only by their kinds, and test/spokes.sh those known only by their labels. test/dead_ends.sh times a hub's dead ends, and checks accuracy and replays large graphs with the option on. Memory was only measured by hand.
+Two plain models replay each step of an answer, with kinds, labels and the option for dead ends and without, and check the proved rules again as they go. tests/model.tests takes generated graphs of up to 36 nodes, and checks at each step that strong pairs go first. replay/ takes graphs with hubs, where the search uses its shortcuts, and test/order.sh checks that order there at a sample of the steps. test/large.sh runs that on 50,000 nodes, and checks accuracy and time on the benchmark's shapes. test/labels.sh does both with labels. catalogs/ draws parts catalogs that are listed in a tidy order, or whose editions use their hubs differently. Its tests replay small ones, and test/catalogs.sh times large ones. test/hubs.sh times a hub's neighbors that are known only by their kinds, and test/spokes.sh those known only by their labels. test/dead_ends.sh times a hub's dead ends, and checks accuracy and replays large graphs with the option on. stalls/ has catalogs with discontinued assemblies, parts that share many hubs, complete graphs, and edges with very many labels. Its tests replay small ones. test/stalls.sh and test/thinned.sh time large ones, slow/thinned.sh a larger catalog, and test/proportion.sh drawn ones in any order. Memory, and the slow cases under Speed, were only measured by hand.
