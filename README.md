@@ -162,7 +162,7 @@ Memory is roughly in proportion to the graphs and their labels, even with hubs. 
 
 A few hubs don't make it slow, whatever order the input is in, and however the two graphs use them. Nor do kinds, whether they're few and large or many and small. 200,000 neighbors of three hubs, known only by their kinds, take up to a second or two. Millions of tiny kinds in a random order outgrow the processor's cache: 6 million such neighbors, in kinds of two, took 86 s, and 11 s in a tidy order.
 
-Nor do labels, whether a hub has a few common ones or very many rare ones. 200,000 neighbors known only by their labels take about half a second at one hub, and a second or two at three, or up to 7 s if they're tied in many small groups. A hub whose 5,000 edges each have the same 365 labels takes 2 s, and an edge with 100,000 labels a tenth of a second. Labels that have all changed cost the most: a dense graph took up to six times as long as without them.
+Nor do labels, whether a hub has a few common ones or very many rare ones. 200,000 neighbors known only by their labels take about half a second at one hub, and a second or two at three, or up to 7 s if they're tied in many small groups. A hub whose 5,000 edges each have the same 365 labels takes 2 s, and an edge with 100,000 labels a tenth of a second. Labels that have all changed cost the most: a dense graph took seven times as long as without them.
 
 Nor do dead ends. 200,000 at one hub, known only by their kinds or their labels, take under a second.
 

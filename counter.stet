@@ -247,6 +247,14 @@ fn Counter.consider_counted(
   claim covers_backed(poll, edges, pairs, @bar, node, could_match, @voters, tallied)
 
   untallied = @voters.size - tallied
+
+  // Each voter that's left can add at most one vote to a candidate's count.
+  prove every other: Node {
+    support(edges, pairs, node, other, could_match) <= untallied + count_of(@counts, other)
+  } by {
+    votes_so_far(edges, pairs, node, @voters, tallied, other)
+  }
+
   var contenders = @counted.filter(
     each => untallied + @counts[each] > poll.cutoff(@bar) and poll.leader?.node != each
   )
@@ -255,8 +263,6 @@ fn Counter.consider_counted(
     contenders.has(other)
       or backers(edges, @voters, tallied, other) == 0
       or poll.covers(@bar, other, support(edges, pairs, node, other, could_match))
-  } by {
-    votes_so_far(edges, pairs, node, @voters, tallied, other)
   }
 
   for at, candidate in contenders {
@@ -266,10 +272,12 @@ fn Counter.consider_counted(
       poll.covers(@bar, contenders[i], support(edges, pairs, node, contenders[i], could_match))
     }
 
-    proof votes_so_far(edges, pairs, node, @voters, tallied, candidate)
     if untallied + @counts[candidate] > poll.cutoff(@bar) and matching.is_free(candidate) {
       @consider(edit poll, network, matching, node, candidate, tallied, could_match)
     }
+
+    // Otherwise it's taken, or has too few votes to matter.
+    prove poll.covers(@bar, candidate, support(edges, pairs, node, candidate, could_match))
   }
 }
 
