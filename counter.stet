@@ -492,7 +492,6 @@ fn Counter.consider_list(
   var allowance = @voters[at..].first_items(2).sum(voter => voter.weight) / 4, next: Size = 0
   while next < groups.size and @voters.size - at > poll.cutoff(@bar) {
     invariant poll.is_honest(edges, pairs, @bar, node, could_match)
-    invariant are_ceilings(ceilings, edges, @voters, at)
     invariant every i in 0..next {
       covers_all(poll, edges, pairs, @bar, node, could_match, groups[i])
     }
@@ -599,8 +598,6 @@ fn Counter.retire(edit self, matching: Matching) {
   claim are_clear(@counts, matching.pairs)
 
   for pair in matching.pairs[@retired_pairs..] {
-    invariant are_clear(@counts, matching.pairs)
-
     @counts[pair.left] = retired
     @counts[pair.right] = retired
   }

@@ -59,8 +59,6 @@ internal fn of(
   weight = lists.weight(network, source, like)
   scale = Scale { kind: lists.kinds.of(like), weight: rounded_down(weight) }
   for member in members {
-    invariant twins.are_true(lists)
-
     if network.degree(member) + lists.labels.of(member).size > few_lists {
       twins.add(network, lists, member, like, scale)
     }

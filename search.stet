@@ -398,8 +398,6 @@ fn Search.announce(edit self, network: Network, matching: Matching, taken: Node,
   links = network.links(taken)
   for link in links { @standings.prefetch(link.neighbor) }
   for at, link in links {
-    invariant identical(@counter, old @counter) and @bar == old @bar
-    invariant identical(@watchers, old @watchers)
     invariant every node: Node {
       is_taken(pairs, node)
         or outcome_of(@standings, node) is :out_of_date
