@@ -273,7 +273,11 @@ fn Counter.consider_counted(
     }
 
     if untallied + @counts[candidate] > poll.cutoff(@bar) and matching.is_free(candidate) {
+      spec before = poll
       @consider(edit poll, network, matching, node, candidate, tallied, could_match)
+
+      // Whoever was covered at the start still is.
+      proof covers_still_more(old poll, before, poll, @bar)
     }
 
     // Otherwise it's taken, or has too few votes to matter.

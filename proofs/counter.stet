@@ -389,6 +389,15 @@ spec fn covers_more(before: Poll, after: Poll, bar: Bar) -> Bool {
     and if before.leader is some(leader) { after.covers(bar, leader.node, leader.votes) }
 }
 
+proof fn covers_still_more(first: Poll, second: Poll, third: Poll, bar: Bar) {
+  require covers_more(first, second, bar), covers_more(second, third, bar)
+  require if first.leader is some(one) and second.leader is some(other) {
+    one.node != other.node or one.votes == other.votes
+  }
+
+  claim covers_more(first, third, bar)
+}
+
 spec fn only_lost_taken(before: [Node], after: [Node], pairs: [Pair]) -> Bool {
   (every member in after { before.has(member) })
     and every member in before { is_taken(pairs, member) or after.has(member) }
