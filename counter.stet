@@ -277,7 +277,7 @@ fn Counter.consider_counted(
       @consider(edit poll, network, matching, node, candidate, tallied, could_match)
 
       // Whoever was covered at the start still is.
-      proof covers_still_more(old poll, before, poll, @bar)
+      proof covers_still_more(old poll, before, poll, edges, pairs, @bar, node, could_match)
     }
 
     // Otherwise it's taken, or has too few votes to matter.

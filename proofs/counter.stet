@@ -389,12 +389,18 @@ spec fn covers_more(before: Poll, after: Poll, bar: Bar) -> Bool {
     and if before.leader is some(leader) { after.covers(bar, leader.node, leader.votes) }
 }
 
-proof fn covers_still_more(first: Poll, second: Poll, third: Poll, bar: Bar) {
-  require covers_more(first, second, bar), covers_more(second, third, bar)
-  require if first.leader is some(one) and second.leader is some(other) {
-    one.node != other.node or one.votes == other.votes
-  }
-
+proof fn covers_still_more(
+  first: Poll,
+  second: Poll,
+  third: Poll,
+  edges: Edges,
+  pairs: [Pair],
+  bar: Bar,
+  node: Node,
+  could_match: pure fn(Node, Node) -> Bool,
+) {
+  require first.is_honest(edges, pairs, bar, node, could_match), covers_more(first, second, bar)
+  require second.is_honest(edges, pairs, bar, node, could_match), covers_more(second, third, bar)
   claim covers_more(first, third, bar)
 }
 
